@@ -5,6 +5,8 @@ pub type Money = Decimal(2)
 
 // The bounds on a price and a quantity are generous, and keep a whole claim's total in range.
 pub type Price = Money where 0 <= it <= 1_000_000
+pub type Units = Int where 0 <= it <= 10_000_000
+pub type Quantity = Units where it >= 1
 
 pub type Name = Text where 1 <= it.char_count() <= 200
 
