@@ -1,13 +1,4 @@
-fn march(day: Int) -> Date { Date.of(2027, 3, day) else panic("that's a day in March") }
-
-// It runs from the 10th to the 20th.
-fn offer(price: Price, remaining: Units) -> Offer {
-  Offer { id: 1, price, starts_on: march(10), ends_on: march(20), is_closed: false, remaining }
-}
-
-fn lot(day: Int, cost: Price, unclaimed: Units) -> Lot {
-  Lot { id: 1, purchased_on: march(day), cost, unclaimed }
-}
+import ./samples { lot, march, offer }
 
 test "a resale is split across approvals and purchases, in their order" {
   expect match_units(9, march(15), [offer(7, 4), offer(8, 9)], [lot(1, 10, 6), lot(2, 9.50, 6)])
