@@ -1,0 +1,34 @@
+import ./values { Units }
+
+// Takes `wanted` units from several sources, emptying each before it starts on the next. Returns
+// how many came from each.
+pub fn in_order(wanted: Units, sources: [Units]) -> List<Units> {
+  claim result.size == sources.size
+  claim every at in 0..sources.size { result[at] <= sources[at] }
+  claim result.sum() == min(wanted, sources.sum())
+  claim every later in 0..sources.size {
+    every at in 0..later { if result[later] > 0 { result[at] == sources[at] } }
+  }
+  claim if wanted >= sources.sum() { result == sources }
+
+  var shares = List<Units>(), left: Units = wanted
+  for done, available in sources {
+    invariant shares.size == done and shares.sum() + left == wanted
+    invariant shares.sum() == min(wanted, sources[..done].sum())
+    invariant if wanted >= sources[..done].sum() { shares == sources[..done] }
+    invariant every at in 0..done { shares[at] <= sources[at] }
+    invariant every later in 0..done {
+      every at in 0..later { if shares[later] > 0 { shares[at] == sources[at] } }
+    }
+
+    share = min(left, available)
+    shares.push(share)
+    left -= share
+  }
+
+  shares
+}
+
+expect in_order(5, [2, 0, 4, 1]) == [2, 0, 3, 0]
+expect in_order(9, [2, 4]) == [2, 4]
+expect in_order(9, []) == []

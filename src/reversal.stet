@@ -1,0 +1,57 @@
+// What a customer's return takes back.
+import sql { Row }
+import ./allot
+import ./values { Money, Price, Units }
+
+// A match as it was saved. `live` counts its units that haven't come back, and `unit_credit` is
+// what each of them earned at the time.
+pub data Earned is Row { id: Int, live: Units, unit_credit: Price }
+
+// `undone` has the units that come back from each match, and `amount` is what they had earned.
+pub data Reversal { accepted: Units, undone: List<Units>, amount: Money }
+
+spec fn live_units(matches: [Earned]) -> Int { matches.sum(each => each.live) }
+
+// The customer has `kept` units of a resale, and returns `quantity` of them. Those that earned
+// nothing come back first, and then the matched ones in the order given.
+pub fn take_back(quantity: Units, kept: Units, matches: [Earned]) -> Reversal {
+  require matches.sum(each => each.live) <= kept
+
+  claim result.accepted == min(quantity, kept)
+
+  // No unit is reversed twice.
+  claim result.undone.size == matches.size
+  claim every at in 0..matches.size { result.undone[at] <= matches[at].live }
+
+  // A unit stays credited only if the customer still has it, and no more are reversed than that
+  // takes.
+  claim live_units(matches) - result.undone.sum()
+    == min(live_units(matches), kept - result.accepted)
+
+  // Each unit gives back what it earned.
+  claim result.amount.units
+    == range_list(0, matches.size).sum(at => result.undone[at] * matches[at].unit_credit.units)
+
+  // Once everything has come back, the distributor keeps none of the resale's credit.
+  claim if quantity >= kept {
+    result.amount.units == matches.sum(each => each.live * each.unit_credit.units)
+  }
+
+  accepted = min(quantity, kept)
+  live: List<Units> = matches.map(each => each.live)
+  unmatched = kept - live.sum()
+  undone = allot.in_order(max(accepted - unmatched, 0), live)
+
+  var amount: Money = 0
+  for done, earned in matches {
+    invariant amount.units
+      == range_list(0, done).sum(at => undone[at] * matches[at].unit_credit.units)
+    invariant if quantity >= kept {
+      amount.units == matches[..done].sum(each => each.live * each.unit_credit.units)
+    }
+
+    amount += earned.unit_credit * undone[done]
+  }
+
+  Reversal { accepted, undone, amount }
+}
