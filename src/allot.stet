@@ -7,8 +7,11 @@ pub fn in_order(wanted: Units, sources: [Units]) -> List<Units> {
   claim every at in 0..sources.size { result[at] <= sources[at] }
   claim result.sum() == min(wanted, sources.sum())
   claim every later in 0..sources.size {
-    every at in 0..later { if result[later] > 0 { result[at] == sources[at] } }
+    every at in 0..later {
+      if result[later] > 0 { result[at] == sources[at] }
+    }
   }
+
   claim if wanted >= sources.sum() { result == sources }
 
   var shares = List<Units>(), left: Units = wanted
@@ -18,7 +21,9 @@ pub fn in_order(wanted: Units, sources: [Units]) -> List<Units> {
     invariant if wanted >= sources[..done].sum() { shares == sources[..done] }
     invariant every at in 0..done { shares[at] <= sources[at] }
     invariant every later in 0..done {
-      every at in 0..later { if shares[later] > 0 { shares[at] == sources[at] } }
+      every at in 0..later {
+        if shares[later] > 0 { shares[at] == sources[at] }
+      }
     }
 
     share = min(left, available)

@@ -32,5 +32,18 @@ pub Migrations is db.Schema {
           standard_price numeric(9, 2) not null check (standard_price >= 0))
         """,
     ),
+    db.step(
+      "create_distributor",
+      """
+        create table distributor (id bigserial primary key, name text not null unique);
+        alter table account
+          add distributor_id bigint references distributor,
+          add check ((role = 'distributor') = (distributor_id is not null))
+        """,
+    ),
+    db.step(
+      "create_customer",
+      "create table customer (id bigserial primary key, code text not null unique, name text not null)",
+    ),
   ]
 }

@@ -2,16 +2,16 @@
 import json { Json }
 import ./values { Quantity, Units }
 
-pub table Reason        | explanation: Str {
-  future_date           | "The line is dated in the future."
-  differs_from_earlier  | "A resale with this reference was already matched or returned, and had other details."
-  already_credited      | "These units were accepted when this resale was sent before."
-  returned              | "The customer has returned these units."
-  no_approval           | "You have no approval for this customer and product."
-  outside_dates         | "No approval for this customer and product covers the day of the sale."
-  approval_closed       | "The approval has been closed to further claims."
-  limit_reached         | "The approval's quantity limit, which all of its distributors share, is used up."
-  no_purchase           | "You have no unclaimed units of this product that were bought by the day of the sale."
+pub table Reason       | explanation: Str {
+  future_date          | "The line is dated in the future."
+  differs_from_earlier | "A resale with this reference was already matched or returned, and had other details."
+  already_credited     | "These units were accepted when this resale was sent before."
+  returned             | "The customer has returned these units."
+  no_approval          | "You have no approval for this customer and product."
+  outside_dates        | "No approval for this customer and product covers the day of the sale."
+  approval_closed      | "The approval has been closed to further claims."
+  limit_reached        | "The approval's quantity limit, which all of its distributors share, is used up."
+  no_purchase          | "You have no unclaimed units of this product that were bought by the day of the sale."
 }
 
 pub Reason is Json

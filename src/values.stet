@@ -1,4 +1,8 @@
 // The values that requests carry. Their ranges are tested once, as they're read.
+import server/owned
+
+// A list's `after` and `limit`, from the query string.
+pub type Paging = owned.Wanted<100>
 
 // An amount in the manufacturer's one currency.
 pub type Money = Decimal(2)

@@ -1,0 +1,43 @@
+// The people and the steps that the scenes share. A scene runs the real server beside an empty
+// database, on a simulated network and clock. Its first day is 2027-03-01.
+import json
+import keys { FakeKeys }
+import server/db { Schema }
+import server/scenarios { Reply, TestClient, as_user }
+import server/test_db
+import ./database
+import ./main as server
+
+const admin_token: Str = "the admin's token for tests"
+
+// The test database accepts any client, so its password is empty.
+pub fn server_keys() -> FakeKeys {
+  FakeKeys.with_keys([("DATABASE_URL", "".bytes), ("ADMIN_TOKEN", admin_token.bytes)])
+}
+
+pub fn with_server(scene: fn()) { test_db.run(server.main, database.Migrations.steps, scene) }
+
+pub fn with_token(name: Str, token: Str) -> TestClient {
+  as_user(name).with_header("authorization", "Bearer {token}")
+}
+
+pub fn admin() -> TestClient { with_token("admin", admin_token) }
+
+// Returns the id of what a request has added.
+pub fn created(reply: Reply) -> Int {
+  expect reply.status() == 201
+  reply.int_at("id")
+}
+
+pub fn add_account(name: Str, role: Str, distributor_id: Int? = none) -> TestClient {
+  body = json.object().put("name", name).put("role", role).put("distributor_id", distributor_id)
+  id = created(admin().post("/accounts", body.finish()))
+  with_token(name, admin().post("/accounts/{id}/token", "").text_at("token"))
+}
+
+pub data Distributor { id: Int, client: TestClient }
+
+pub fn add_distributor(name: Str) -> Distributor {
+  id = created(admin().post("/distributors", json.object().put("name", name).finish()))
+  Distributor { id, client: add_account(name, "distributor", id) }
+}
