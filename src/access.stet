@@ -6,6 +6,7 @@ import json { Json }
 import keys
 import sql { Row }
 import server/auth
+import server/db { Tx }
 import server/http { SignedIn }
 import server/tables
 import server/verbs { NoDatabase }
@@ -67,11 +68,61 @@ pub Sales is verbs.Caller<Text> {
 // Someone in billing, or an admin.
 pub check Billing {}
 
+fn does_billing(caller: SignedIn<Text>) -> Bool { role_of(caller) is :billing | :admin }
+
 pub Billing is verbs.Caller<Text> {
   checks = ["not distributor", "not sales"]
   fn admit(take by: SignedIn<Text>, _given: (), edit _tx: NoDatabase) -> Billing {
-    if role_of(by) is not (:billing | :admin) { fail error.forbidden() }
+    if not does_billing(by) { fail error.forbidden() }
     Billing {}
+  }
+}
+
+data InPath { distributor: Int }
+
+// The right to read the rows of the distributor in the path. Employees have it, and so do that
+// distributor's own accounts. To any other, the distributor doesn't exist.
+pub check Books { pub distributor_id: Int }
+
+pub Books is verbs.Caller<Text> {
+  checks = ["employee or own distributor"]
+  fn admit(take by: SignedIn<Text>, given: InPath, edit tx: Tx) -> Books {
+    open_books(by, given.distributor, edit tx)
+  }
+}
+
+fn open_books(caller: SignedIn<Text>, id: Int, edit tx: Tx) -> Books {
+  found = if role_of(caller) is :distributor {
+    tx.one<Int>("select id from {own_account(caller)} where distributor_id = {id}")
+  } else {
+    tx.one<Int>("select id from {Distributors.rows()} where id = {id}")
+  }
+
+  if found is none { fail error.not_found() }
+  Books { distributor_id: id }
+}
+
+// Every write to a distributor's rows needs one of these, so they take turns, and what one has read
+// stays true until it commits.
+pub check LockedBooks { pub books: Books }
+
+fn lock_books(take books: Books, edit tx: Tx) -> LockedBooks {
+  // A plain `for update` would also hold up the rows that only refer to this distributor.
+  _ = tx.one<Int>(
+    "select id from {Distributors.rows()} where id = {books.distributor_id} for no key update"
+  )
+  LockedBooks { books }
+}
+
+// Billing, as it changes the rows of the distributor in the path.
+pub check Bookkeeper { pub locked: LockedBooks }
+
+pub Bookkeeper is verbs.Caller<Text> {
+  checks = ["not distributor", "not sales"]
+  fn admit(take by: SignedIn<Text>, given: InPath, edit tx: Tx) -> Bookkeeper {
+    if not does_billing(by) { fail error.forbidden() }
+    books = open_books(by, given.distributor, edit tx)
+    Bookkeeper { locked: lock_books(books, edit tx) }
   }
 }
 
@@ -114,3 +165,28 @@ Customers is tables.Shared {
 
 pub fn customers(_: Employee) -> sql.Rows<Customers> { Customers.rows().read_only() }
 pub fn editable_customers(_: Sales) -> Editable<Customers> { Customers.rows() }
+
+// ## Each distributor's tables
+
+pub type Purchases {}
+Purchases is tables.Shared { name = "purchase" }
+
+fn purchases_in(books: Books) -> Editable<Purchases> {
+  Purchases.rows().restrict_to("distributor_id = {books.distributor_id}")
+}
+
+pub fn purchases(books: Books) -> sql.Rows<Purchases> { purchases_in(books).read_only() }
+
+pub fn editable_purchases(keeper: Bookkeeper) -> Editable<Purchases> {
+  purchases_in(keeper.locked.books)
+}
+
+pub type Lots {}
+Lots is tables.Shared { name = "lot" }
+
+fn lots_in(books: Books) -> Editable<Lots> {
+  Lots.rows().restrict_to("distributor_id = {books.distributor_id}")
+}
+
+pub fn lots(books: Books) -> sql.Rows<Lots> { lots_in(books).read_only() }
+pub fn editable_lots(locked: LockedBooks) -> Editable<Lots> { lots_in(locked.books) }

@@ -32,6 +32,12 @@ fn list_products(_: Employee, paging: Paging) -> Page<Product> {
   db.page<Product>(access.products(), "id", paging.page())
 }
 
+// Fails with 400 unless a product has this SKU.
+pub fn check_sku(edit tx: Tx, sku: Str) {
+  found = tx.one<Int>("select id from {access.products()} where sku = {sku}")
+  _ = error.check_field("sku", found, "isn't a product's SKU")
+}
+
 data NewStandardPrice is Json { standard_price: Price }
 
 // This is for purchases that are yet to be made. Earlier ones keep the price that was paid.

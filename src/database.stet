@@ -1,5 +1,6 @@
 // The tables. `stet test` checks every statement in the program against them.
 import server/db
+import server/db_rules
 
 pub type Migrations {}
 
@@ -44,6 +45,51 @@ pub Migrations is db.Schema {
     db.step(
       "create_customer",
       "create table customer (id bigserial primary key, code text not null unique, name text not null)",
+    ),
+    // A lot is the units of one purchase that have had the same price cuts, and its cost is what
+    // was paid for each, less those. It repeats some of its purchase, so that one index finds the
+    // oldest unclaimed units.
+    db.step(
+      "create_purchase",
+      """
+        create table purchase (
+          id bigserial primary key,
+          distributor_id bigint not null references distributor,
+          reference text not null,
+          sku text not null references product (sku),
+          quantity integer not null check (quantity > 0),
+          unit_price numeric(9, 2) not null check (unit_price >= 0),
+          purchased_on date not null,
+          unique (distributor_id, reference),
+          unique (id, distributor_id, sku, purchased_on));
+        create index purchase_by_distributor on purchase (distributor_id, id);
+        create table lot (
+          id bigserial primary key,
+          distributor_id bigint not null,
+          purchase_id bigint not null,
+          sku text not null,
+          purchased_on date not null,
+          cost numeric(9, 2) not null check (cost >= 0),
+          units integer not null,
+          claimed integer not null default 0,
+          constraint unit_is_claimed_once check (claimed between 0 and units),
+          foreign key (purchase_id, distributor_id, sku, purchased_on)
+            references purchase (id, distributor_id, sku, purchased_on) on delete cascade);
+        create index lot_by_purchase on lot (purchase_id);
+        create index unclaimed_lot on lot (distributor_id, sku, purchased_on, purchase_id)
+          where claimed < units
+        """,
+    ),
+    db_rules.always(
+      "lots_add_up_to_purchase",
+      "purchase",
+      "quantity = (select coalesce(sum(units), 0) from lot where purchase_id = purchase.id)",
+    ),
+    db_rules.on_update("purchase_is_final", "purchase", "false"),
+    db_rules.on_update(
+      "lot_keeps_its_cost",
+      "lot",
+      "new.cost = old.cost and new.purchase_id = old.purchase_id",
     ),
   ]
 }

@@ -13,6 +13,7 @@ import ./access { Role }
 import ./accounts
 import ./catalog
 import ./database
+import ./purchases
 
 fn add_routes(edit router: http.Router<Text>) {
   // Whatever a client adds has a code or a reference of its own, which stops a repeat for good.
@@ -20,6 +21,7 @@ fn add_routes(edit router: http.Router<Text>) {
 
   accounts.add_routes(edit router)
   catalog.add_routes(edit router)
+  purchases.add_routes(edit router)
   router.health("/healthz", () => true)
 }
 
@@ -38,9 +40,10 @@ pub fn main() {
   // Check the settings first, since a migration can't be undone.
   http_config.validate(host)
 
-  // Transactions behave as if they ran one at a time, across all copies of the server. So what a
-  // handler has checked is still true when it commits.
-  var opened = db.open_from_settings(db.all_serializable())
+  // Writes take turns by the locks in access.stet. Claims are long transactions that share rows and
+  // arrive together at a month's end, so serializable ones would keep making each other start
+  // again.
+  var opened = db.open_from_settings(db.all_read_committed())
   opened.migrate<database.Migrations>()
 
   // Up to four cores serve requests. They share what's created above, and the database's

@@ -41,3 +41,11 @@ pub fn add_distributor(name: Str) -> Distributor {
   id = created(admin().post("/distributors", json.object().put("name", name).finish()))
   Distributor { id, client: add_account(name, "distributor", id) }
 }
+
+pub fn Distributor.path(self, rest: Str) -> Text { "/distributors/{@id}/{rest}" }
+
+// Adds the product CB-20, whose standard price is 10.00, and the customer CITY.
+pub fn add_catalog() {
+  _ = created(admin().post("/products", `{"sku":"CB-20","name":"Breaker","standard_price":10}`))
+  _ = created(admin().post("/customers", `{"code":"CITY","name":"City Hospital"}`))
+}

@@ -1,0 +1,78 @@
+// What each distributor has bought, and at what price.
+import error
+import format
+import json { Json }
+import sql { Row }
+import time { Date }
+import server/db { Page, Tx }
+import server/http { Created }
+import server/verbs { Verbs }
+import ./access { Bookkeeper, Books }
+import ./catalog
+import ./values { Code, Paging, Price, Quantity, Units }
+
+pub fn add_routes(edit router: http.Router<Text>) {
+  router.change("POST /distributors/:distributor/purchases", add_purchase)
+  router.query("GET /distributors/:distributor/purchases", list_purchases)
+  router.query("GET /distributors/:distributor/purchases/:id", show_purchase)
+}
+
+data NewPurchase is Json {
+  reference: Code,
+  sku: Code,
+  quantity: Quantity,
+  unit_price: Price,
+  purchased_on: Date,
+}
+
+data Purchase is Json, Row {
+  id: Int,
+  reference: Text,
+  sku: Text,
+  quantity: Quantity,
+  unit_price: Price,
+  purchased_on: Date,
+}
+
+fn add_purchase(keeper: Bookkeeper, edit tx: Tx, new: NewPurchase) -> Created<Purchase> {
+  catalog.check_sku(edit tx, new.sku)
+  distributor_id = keeper.locked.books.distributor_id
+  purchase = tx.execute_one<Purchase>("""
+    insert into {access.editable_purchases(keeper)}
+      (distributor_id, reference, sku, quantity, unit_price, purchased_on)
+    values
+      ({distributor_id}, {new.reference}, {new.sku}, {new.quantity}, {new.unit_price}, {new.purchased_on})
+    on conflict (distributor_id, reference) do nothing returning *
+    """)
+    else fail error.conflict("A purchase already has that reference.", code: "taken")
+
+  tx.execute("""
+    insert into {access.editable_lots(keeper.locked)}
+      (distributor_id, purchase_id, sku, purchased_on, cost, units)
+    values
+      ({distributor_id}, {purchase.id}, {new.sku}, {new.purchased_on}, {new.unit_price}, {new.quantity})
+    """)
+  Created(purchase)
+}
+
+data Filter is http.Query { reference: Code? = none, sku: Code? = none }
+
+fn list_purchases(books: Books, edit tx: Tx, filter: Filter, paging: Paging) -> Page<Purchase> {
+  var rows = access.purchases(books)
+  if filter.reference is some(reference) { rows = rows.where("reference = {reference}") }
+  if filter.sku is some(sku) { rows = rows.where("sku = {sku}") }
+  tx.page<Purchase>(rows, "id", paging.page())
+}
+
+data UnitsAtCost is Json, Row { cost: Price, claimed: Units, unclaimed: Units }
+data PurchaseInFull is Json { purchase: format.Flat<Purchase>, units: List<UnitsAtCost> }
+
+fn show_purchase(books: Books, edit tx: Tx, id: Int) -> PurchaseInFull {
+  purchase = error.found(tx.find<Purchase>(access.purchases(books), id))
+  units = tx.all<UnitsAtCost>("""
+    select cost, sum(claimed) as claimed, sum(units - claimed) as unclaimed
+    from {access.lots(books)} where purchase_id = {id} and units > 0
+    group by cost order by cost desc
+    """)
+  PurchaseInFull { purchase: format.Flat(purchase), units }
+}

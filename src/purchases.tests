@@ -1,0 +1,38 @@
+import keys
+import server/scenarios
+import ./scene { admin, with_server }
+
+with scenarios, Keys, KeyChecks = scene.server_keys()
+
+const invoice: Str =
+  `{"reference":"P1","sku":"CB-20","quantity":10,"unit_price":10,"purchased_on":"2027-01-05"}`
+
+test "billing records a purchase once, and only its distributor sees it" {
+  with_server(() => {
+    scene.add_catalog()
+    (acme, bolt) = (scene.add_distributor("acme"), scene.add_distributor("bolt"))
+    (billing, sales) = (scene.add_account("bea", "billing"), scene.add_account("sam", "sales"))
+    path = acme.path("purchases")
+    expect acme.client.post(path, invoice).status() == 403
+    expect sales.post(path, invoice).status() == 403
+    id = scene.created(billing.post(path, invoice))
+    expect billing.post(path, invoice).status() == 409
+
+    shown = acme.client.get("{path}/{id}")
+    expect shown.json_at("units") == `[{"cost":10.00,"claimed":0,"unclaimed":10}]`
+    expect sales.get("{path}?reference=P1").int_at("items.0.id") == id
+    expect sales.get("{path}?sku=other").int_at("items.size") == 0
+    expect bolt.client.get(path).status() == 404
+    expect bolt.client.get(bolt.path("purchases/{id}")).status() == 404
+  })
+}
+
+test "a purchase needs a distributor, a product and some units" {
+  with_server(() => {
+    scene.add_catalog()
+    path = scene.add_distributor("acme").path("purchases")
+    expect admin().post("/distributors/99/purchases", invoice).status() == 404
+    expect admin().post(path, invoice.replace("CB-20", "other")).text_at("field") == "sku"
+    expect admin().post(path, invoice.replace(`"quantity":10`, `"quantity":0`)).status() == 400
+  })
+}
