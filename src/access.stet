@@ -190,3 +190,16 @@ fn lots_in(books: Books) -> Editable<Lots> {
 
 pub fn lots(books: Books) -> sql.Rows<Lots> { lots_in(books).read_only() }
 pub fn editable_lots(locked: LockedBooks) -> Editable<Lots> { lots_in(locked.books) }
+
+pub type PriceCuts {}
+PriceCuts is tables.Shared { name = "price_cut" }
+
+fn price_cuts_in(books: Books) -> Editable<PriceCuts> {
+  PriceCuts.rows().restrict_to("distributor_id = {books.distributor_id}")
+}
+
+pub fn price_cuts(books: Books) -> sql.Rows<PriceCuts> { price_cuts_in(books).read_only() }
+
+pub fn editable_price_cuts(keeper: Bookkeeper) -> Editable<PriceCuts> {
+  price_cuts_in(keeper.locked.books)
+}

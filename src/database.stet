@@ -91,5 +91,31 @@ pub Migrations is db.Schema {
       "lot",
       "new.cost = old.cost and new.purchase_id = old.purchase_id",
     ),
+    db.step(
+      "create_price_cut",
+      """
+        create table price_cut (
+          id bigserial primary key,
+          distributor_id bigint not null references distributor,
+          purchase_id bigint not null references purchase on delete cascade,
+          reference text not null,
+          quantity integer not null check (quantity > 0),
+          from_price numeric(9, 2) not null,
+          to_price numeric(9, 2) not null check (to_price < from_price),
+          cut_on date not null,
+          amount numeric(18, 2) not null generated always as (quantity * (from_price - to_price)) stored,
+          unique (purchase_id, reference));
+        alter table lot add cut_on date
+        """,
+    ),
+    db_rules.always(
+      "lots_allow_for_price_cuts",
+      "purchase",
+      """
+        quantity * unit_price
+          - (select coalesce(sum(amount), 0) from price_cut where purchase_id = purchase.id)
+          = (select coalesce(sum(units * cost), 0) from lot where purchase_id = purchase.id)
+        """,
+    ),
   ]
 }

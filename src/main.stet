@@ -13,6 +13,7 @@ import ./access { Role }
 import ./accounts
 import ./catalog
 import ./database
+import ./price_cuts
 import ./purchases
 
 fn add_routes(edit router: http.Router<Text>) {
@@ -22,6 +23,7 @@ fn add_routes(edit router: http.Router<Text>) {
   accounts.add_routes(edit router)
   catalog.add_routes(edit router)
   purchases.add_routes(edit router)
+  price_cuts.add_routes(edit router)
   router.health("/healthz", () => true)
 }
 

@@ -9,6 +9,7 @@ import server/http { Created }
 import server/verbs { Verbs }
 import ./access { Bookkeeper, Books }
 import ./catalog
+import ./price_cuts { PriceCut }
 import ./values { Code, Paging, Price, Quantity, Units }
 
 pub fn add_routes(edit router: http.Router<Text>) {
@@ -25,7 +26,7 @@ data NewPurchase is Json {
   purchased_on: Date,
 }
 
-data Purchase is Json, Row {
+pub data Purchase is Json, Row {
   id: Int,
   reference: Text,
   sku: Text,
@@ -65,7 +66,12 @@ fn list_purchases(books: Books, edit tx: Tx, filter: Filter, paging: Paging) -> 
 }
 
 data UnitsAtCost is Json, Row { cost: Price, claimed: Units, unclaimed: Units }
-data PurchaseInFull is Json { purchase: format.Flat<Purchase>, units: List<UnitsAtCost> }
+
+data PurchaseInFull is Json {
+  purchase: format.Flat<Purchase>,
+  units: List<UnitsAtCost>,
+  price_cuts: List<PriceCut>,
+}
 
 fn show_purchase(books: Books, edit tx: Tx, id: Int) -> PurchaseInFull {
   purchase = error.found(tx.find<Purchase>(access.purchases(books), id))
@@ -74,5 +80,9 @@ fn show_purchase(books: Books, edit tx: Tx, id: Int) -> PurchaseInFull {
     from {access.lots(books)} where purchase_id = {id} and units > 0
     group by cost order by cost desc
     """)
-  PurchaseInFull { purchase: format.Flat(purchase), units }
+  PurchaseInFull {
+    purchase: format.Flat(purchase),
+    units,
+    price_cuts: price_cuts.of_purchase(books, edit tx, id),
+  }
 }

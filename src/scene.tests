@@ -7,6 +7,7 @@ import server/scenarios { Reply, TestClient, as_user }
 import server/test_db
 import ./database
 import ./main as server
+import ./values { Money }
 
 const admin_token: Str = "the admin's token for tests"
 
@@ -48,4 +49,33 @@ pub fn Distributor.path(self, rest: Str) -> Text { "/distributors/{@id}/{rest}" 
 pub fn add_catalog() {
   _ = created(admin().post("/products", `{"sku":"CB-20","name":"Breaker","standard_price":10}`))
   _ = created(admin().post("/customers", `{"code":"CITY","name":"City Hospital"}`))
+}
+
+// Records a purchase of CB-20, and returns its id.
+pub fn Distributor.buy(self, reference: Str, quantity: Int, price: Money, day: Str) -> Int {
+  body = json.object()
+    .put("reference", reference)
+    .put("sku", "CB-20")
+    .put("quantity", quantity)
+    .put("unit_price", price)
+    .put("purchased_on", day)
+  created(admin().post(@path("purchases"), body.finish()))
+}
+
+pub fn Distributor.cut(
+  self,
+  purchase_id: Int,
+  reference: Str,
+  quantity: Int,
+  from: Money,
+  to: Money,
+  day: Str = "2027-01-20",
+) -> Reply {
+  body = json.object()
+    .put("reference", reference)
+    .put("quantity", quantity)
+    .put("from_price", from)
+    .put("to_price", to)
+    .put("cut_on", day)
+  admin().post(@path("purchases/{purchase_id}/price-cuts"), body.finish())
 }
