@@ -203,3 +203,24 @@ pub fn price_cuts(books: Books) -> sql.Rows<PriceCuts> { price_cuts_in(books).re
 pub fn editable_price_cuts(keeper: Bookkeeper) -> Editable<PriceCuts> {
   price_cuts_in(keeper.locked.books)
 }
+
+// ## Approvals, which distributors share
+
+pub type Approvals {}
+Approvals is tables.Shared { name = "approval" }
+
+pub fn approvals(_: Employee) -> sql.Rows<Approvals> { Approvals.rows().read_only() }
+pub fn editable_approvals(_: Sales) -> Editable<Approvals> { Approvals.rows() }
+
+fn approvals_in(books: Books) -> Editable<Approvals> {
+  own_shares = Shares.rows().where("distributor_id = {books.distributor_id}")
+  Approvals.rows().where("id in (select approval_id from {own_shares})")
+}
+
+pub fn shared_approvals(books: Books) -> sql.Rows<Approvals> { approvals_in(books).read_only() }
+
+pub type Shares {}
+Shares is tables.Shared { name = "approval_share" }
+
+pub fn shares(_: Employee) -> sql.Rows<Shares> { Shares.rows().read_only() }
+pub fn editable_shares(_: Sales) -> Editable<Shares> { Shares.rows() }

@@ -62,3 +62,9 @@ fn add_customer(sales: Sales, edit tx: Tx, new: NewCustomer) -> Created<Customer
 fn list_customers(employee: Employee, paging: Paging) -> Page<Customer> {
   db.page<Customer>(access.customers(employee), "id", paging.page())
 }
+
+// Fails with 400 unless a customer has this code.
+pub fn check_customer(employee: Employee, edit tx: Tx, code: Str) {
+  found = tx.one<Int>("select id from {access.customers(employee)} where code = {code}")
+  _ = error.check_field("customer", found, "isn't a customer's code")
+}

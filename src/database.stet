@@ -117,5 +117,37 @@ pub Migrations is db.Schema {
           = (select coalesce(sum(units * cost), 0) from lot where purchase_id = purchase.id)
         """,
     ),
+    db.step(
+      "create_approval",
+      """
+        create table approval (
+          id bigserial primary key,
+          reference text not null unique,
+          customer text not null references customer (code),
+          sku text not null references product (sku),
+          price numeric(9, 2) not null check (price >= 0),
+          starts_on date not null,
+          ends_on date not null check (ends_on >= starts_on),
+          is_closed boolean not null default false,
+          quantity_limit integer not null,
+          used integer not null default 0,
+          remaining integer not null generated always as (quantity_limit - used) stored,
+          constraint limit_holds check (used between 0 and quantity_limit));
+        create index approval_by_customer on approval (customer, sku);
+        create table approval_share (
+          approval_id bigint not null references approval,
+          distributor_id bigint not null references distributor,
+          primary key (approval_id, distributor_id));
+        create index share_by_distributor on approval_share (distributor_id, approval_id)
+        """,
+    ),
+    db_rules.on_update(
+      "approval_keeps_its_terms",
+      "approval",
+      """
+        new.customer = old.customer and new.sku = old.sku and new.price = old.price
+          and new.starts_on = old.starts_on
+        """,
+    ),
   ]
 }

@@ -13,6 +13,7 @@ import ./access { Role }
 import ./accounts
 import ./catalog
 import ./database
+import ./approvals
 import ./price_cuts
 import ./purchases
 
@@ -24,6 +25,7 @@ fn add_routes(edit router: http.Router<Text>) {
   catalog.add_routes(edit router)
   purchases.add_routes(edit router)
   price_cuts.add_routes(edit router)
+  approvals.add_routes(edit router)
   router.health("/healthz", () => true)
 }
 

@@ -79,3 +79,35 @@ pub fn Distributor.cut(
     .put("cut_on", day)
   admin().post(@path("purchases/{purchase_id}/price-cuts"), body.finish())
 }
+
+pub fn Distributor.get(self, rest: Str) -> Reply { @client.get(@path(rest)) }
+
+// The body of an approval to sell CB-20 to CITY, from 2027-01-10.
+pub fn approval(
+  reference: Str,
+  price: Money,
+  limit: Int,
+  distributor_ids: List<Int>,
+  ends_on: Str = "2027-02-28",
+) -> Text {
+  json.object()
+    .put("reference", reference)
+    .put("customer", "CITY")
+    .put("sku", "CB-20")
+    .put("price", price)
+    .put("quantity_limit", limit)
+    .put("distributor_ids", distributor_ids)
+    .put("starts_on", "2027-01-10")
+    .put("ends_on", ends_on)
+    .finish()
+}
+
+pub fn approve(
+  reference: Str,
+  price: Money,
+  limit: Int,
+  distributor_ids: List<Int>,
+  ends_on: Str = "2027-02-28",
+) -> Int {
+  created(admin().post("/approvals", approval(reference, price, limit, distributor_ids, ends_on)))
+}

@@ -1,0 +1,170 @@
+// Sales managers' approvals of a special price, for one customer and one product.
+import error
+import format
+import json { Json }
+import sql { Row }
+import time { Date }
+import server/db { Page, Tx }
+import server/http { Created }
+import server/verbs { Verbs }
+import ./access { Books, Employee, Sales }
+import ./catalog
+import ./values { Code, Paging, Price, Quantity, Units }
+
+pub fn add_routes(edit router: http.Router<Text>) {
+  router.change("POST /approvals", add_approval)
+  router.query("GET /approvals", list_approvals)
+  router.query("GET /approvals/:id", show_approval)
+  router.change("PATCH /approvals/:id", amend_approval)
+  router.change("PUT /approvals/:id/distributors/:distributor_id", share_approval)
+  router.query("GET /distributors/:distributor/approvals", list_shared_approvals)
+}
+
+// What each of an approval's distributors may see. `used` counts all of their live claims.
+data Approval is Json, Row {
+  id: Int,
+  reference: Text,
+  customer: Text,
+  sku: Text,
+  price: Price,
+  starts_on: Date,
+  ends_on: Date,
+  is_closed: Bool,
+  quantity_limit: Units,
+  used: Units,
+  remaining: Units,
+}
+
+// What employees see.
+data ApprovalInFull is Json { approval: format.Flat<Approval>, distributor_ids: List<Int> }
+
+fn in_full(employee: Employee, edit tx: Tx, approval: Approval) -> ApprovalInFull {
+  distributor_ids = tx.all<Int>("""
+    select distributor_id from {access.shares(employee)} where approval_id = {approval.id}
+    order by distributor_id
+    """)
+  ApprovalInFull { approval: format.Flat(approval), distributor_ids }
+}
+
+type DistributorIds = List<Int> where 1 <= it.size <= 1000
+
+data NewApproval is Json {
+  reference: Code,
+  customer: Code,
+  sku: Code,
+  price: Price,
+  starts_on: Date,
+  ends_on: Date,
+  quantity_limit: Quantity,
+  distributor_ids: DistributorIds,
+}
+
+fn add_approval(sales: Sales, edit tx: Tx, new: NewApproval) -> Created<ApprovalInFull> {
+  check_dates(new.starts_on, new.ends_on)
+  catalog.check_sku(edit tx, new.sku)
+  catalog.check_customer(sales.employee, edit tx, new.customer)
+  approval = tx.execute_one<Approval>("""
+    insert into {access.editable_approvals(sales)}
+      (reference, customer, sku, price, starts_on, ends_on, quantity_limit)
+    values ({new.reference}, {new.customer}, {new.sku}, {new.price}, {new.starts_on},
+      {new.ends_on}, {new.quantity_limit})
+    on conflict (reference) do nothing returning *
+    """)
+    else fail error.conflict("An approval already has that reference.", code: "taken")
+
+  for id in new.distributor_ids {
+    found = tx.find<Known>(access.distributors(sales.employee), id)
+    add_share(
+      sales,
+      edit tx,
+      approval,
+      error.check_field("distributor_ids", found, "has an unknown id"),
+    )
+  }
+
+  Created(in_full(sales.employee, edit tx, approval))
+}
+
+fn check_dates(starts_on: Date, ends_on: Date) {
+  error.check(starts_on <= ends_on, "ends_on can't be before starts_on.")
+}
+
+data Known is Row { id: Int }
+
+fn add_share(sales: Sales, edit tx: Tx, approval: Approval, distributor: Known) {
+  tx.execute("""
+    insert into {access.editable_shares(sales)} (approval_id, distributor_id)
+    values ({approval.id}, {distributor.id}) on conflict do nothing
+    """)
+}
+
+fn share_approval(sales: Sales, edit tx: Tx, id: Int, distributor_id: Int) -> ApprovalInFull {
+  approval = error.found(tx.find<Approval>(access.approvals(sales.employee), id))
+  distributor = error.found(tx.find<Known>(access.distributors(sales.employee), distributor_id))
+  add_share(sales, edit tx, approval, distributor)
+  in_full(sales.employee, edit tx, approval)
+}
+
+// Credits have been worked out from the rest of an approval, so only these may change.
+data Amendment is Json { quantity_limit: Units, ends_on: Date, is_closed: Bool }
+
+fn amend_approval(
+  sales: Sales,
+  edit tx: Tx,
+  id: Int,
+  patch: http.Patch<Amendment>,
+) -> ApprovalInFull {
+  approvals = access.editable_approvals(sales)
+  before = error.found(tx.find_for_update<Approval>(approvals, id))
+  after = patch.applied_to(Amendment {
+    quantity_limit: before.quantity_limit,
+    ends_on: before.ends_on,
+    is_closed: before.is_closed,
+  })
+
+  check_dates(before.starts_on, after.ends_on)
+  if after.quantity_limit < before.used {
+    fail error.conflict("More units than that have been claimed.", code: "already_claimed")
+  }
+
+  tx.must_change("""
+    update {approvals} set quantity_limit = {after.quantity_limit}, ends_on = {after.ends_on},
+      is_closed = {after.is_closed}
+    where id = {id}
+    """)
+  show_approval(sales.employee, edit tx, id)
+}
+
+fn show_approval(employee: Employee, edit tx: Tx, id: Int) -> ApprovalInFull {
+  approval = error.found(tx.find<Approval>(access.approvals(employee), id))
+  in_full(employee, edit tx, approval)
+}
+
+data Filter is http.Query { reference: Code? = none, customer: Code? = none, sku: Code? = none }
+
+fn Filter.applied_to(self, take all: sql.Rows<access.Approvals>) -> sql.Rows<access.Approvals> {
+  var rows = all
+  if @reference is some(reference) { rows = rows.where("reference = {reference}") }
+  if @customer is some(customer) { rows = rows.where("customer = {customer}") }
+  if @sku is some(sku) { rows = rows.where("sku = {sku}") }
+  rows
+}
+
+fn list_approvals(
+  employee: Employee,
+  edit tx: Tx,
+  filter: Filter,
+  paging: Paging,
+) -> Page<ApprovalInFull> {
+  page = tx.page<Approval>(filter.applied_to(access.approvals(employee)), "id", paging.page())
+  Page { items: page.items.map(approval => in_full(employee, edit tx, approval)), next: page.next }
+}
+
+fn list_shared_approvals(
+  books: Books,
+  edit tx: Tx,
+  filter: Filter,
+  paging: Paging,
+) -> Page<Approval> {
+  tx.page<Approval>(filter.applied_to(access.shared_approvals(books)), "id", paging.page())
+}
