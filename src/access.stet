@@ -8,6 +8,7 @@ import sql { Row }
 import server/auth
 import server/db { Tx }
 import server/http { SignedIn }
+import server/owned
 import server/tables
 import server/verbs { NoDatabase }
 
@@ -106,11 +107,13 @@ fn open_books(caller: SignedIn<Text>, id: Int, edit tx: Tx) -> Books {
 // stays true until it commits.
 pub check LockedBooks { pub books: Books }
 
+type DistributorLock {}
+DistributorLock is auth.TenantKind { name = "distributor" }
+
+// Before a large body is read, `admit` also runs in a snapshot. That can't lock a row, and the
+// library's lock knows to do nothing there.
 fn lock_books(take books: Books, edit tx: Tx) -> LockedBooks {
-  // A plain `for update` would also hold up the rows that only refer to this distributor.
-  _ = tx.one<Int>(
-    "select id from {Distributors.rows()} where id = {books.distributor_id} for no key update"
-  )
+  tx.lock(owned.any_tenant<DistributorLock>("{books.distributor_id}"))
   LockedBooks { books }
 }
 
@@ -125,6 +128,20 @@ pub Bookkeeper is verbs.Caller<Text> {
     Bookkeeper { locked: lock_books(books, edit tx) }
   }
 }
+
+// One of a distributor's own accounts, as it sends a claim. Employees can't claim on its behalf.
+pub check Claimant { pub locked: LockedBooks }
+
+pub Claimant is verbs.Caller<Text> {
+  checks = ["own distributor"]
+  fn admit(take by: SignedIn<Text>, given: InPath, edit tx: Tx) -> Claimant {
+    if role_of(by) is not :distributor { fail error.forbidden() }
+    books = open_books(by, given.distributor, edit tx)
+    Claimant { locked: lock_books(books, edit tx) }
+  }
+}
+
+pub fn Claimant.books(self) -> read Books { @locked.books }
 
 // ## The manufacturer's tables
 
@@ -204,6 +221,36 @@ pub fn editable_price_cuts(keeper: Bookkeeper) -> Editable<PriceCuts> {
   price_cuts_in(keeper.locked.books)
 }
 
+pub type Claims {}
+Claims is tables.Shared { name = "claim" }
+
+fn claims_in(books: Books) -> Editable<Claims> {
+  Claims.rows().restrict_to("distributor_id = {books.distributor_id}")
+}
+
+pub fn claims(books: Books) -> sql.Rows<Claims> { claims_in(books).read_only() }
+pub fn editable_claims(claimant: Claimant) -> Editable<Claims> { claims_in(claimant.books()) }
+
+pub type Resales {}
+Resales is tables.Shared { name = "resale" }
+
+fn resales_in(books: Books) -> Editable<Resales> {
+  Resales.rows().restrict_to("distributor_id = {books.distributor_id}")
+}
+
+pub fn resales(books: Books) -> sql.Rows<Resales> { resales_in(books).read_only() }
+pub fn editable_resales(claimant: Claimant) -> Editable<Resales> { resales_in(claimant.books()) }
+
+pub type Matches {}
+Matches is tables.Shared { name = "resale_match" }
+
+fn matches_in(books: Books) -> Editable<Matches> {
+  Matches.rows().restrict_to("distributor_id = {books.distributor_id}")
+}
+
+pub fn matches(books: Books) -> sql.Rows<Matches> { matches_in(books).read_only() }
+pub fn editable_matches(claimant: Claimant) -> Editable<Matches> { matches_in(claimant.books()) }
+
 // ## Approvals, which distributors share
 
 pub type Approvals {}
@@ -218,6 +265,10 @@ fn approvals_in(books: Books) -> Editable<Approvals> {
 }
 
 pub fn shared_approvals(books: Books) -> sql.Rows<Approvals> { approvals_in(books).read_only() }
+
+pub fn claimable_approvals(claimant: Claimant) -> Editable<Approvals> {
+  approvals_in(claimant.books())
+}
 
 pub type Shares {}
 Shares is tables.Shared { name = "approval_share" }

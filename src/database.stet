@@ -149,5 +149,44 @@ pub Migrations is db.Schema {
           and new.starts_on = old.starts_on
         """,
     ),
+    // A resale's customer and SKU are as the distributor sent them, so they may not exist. A match
+    // is some of its units, from one lot and under one approval.
+    db.step(
+      "create_claim",
+      """
+        create table claim (
+          id bigserial primary key,
+          distributor_id bigint not null references distributor,
+          reference text not null,
+          credit numeric(19, 2) not null default 0,
+          unique (distributor_id, reference));
+        create table resale (
+          id bigserial primary key,
+          distributor_id bigint not null references distributor,
+          reference text not null,
+          customer text not null,
+          sku text not null,
+          quantity integer not null check (quantity > 0),
+          sold_on date not null,
+          returned integer not null default 0 check (returned >= 0),
+          unique (distributor_id, reference));
+        create table resale_match (
+          id bigserial primary key,
+          distributor_id bigint not null,
+          claim_id bigint not null references claim,
+          resale_id bigint not null references resale,
+          approval_id bigint not null,
+          lot_id bigint not null references lot,
+          quantity integer not null check (quantity > 0),
+          unit_credit numeric(9, 2) not null,
+          returned integer not null default 0 check (returned between 0 and quantity),
+          live integer not null generated always as (quantity - returned) stored,
+          foreign key (approval_id, distributor_id) references approval_share);
+        create index match_by_claim on resale_match (claim_id);
+        create index match_by_resale on resale_match (resale_id);
+        create index match_by_approval on resale_match (approval_id);
+        create index match_by_lot on resale_match (lot_id)
+        """,
+    ),
   ]
 }

@@ -13,6 +13,7 @@ import ./access { Role }
 import ./accounts
 import ./catalog
 import ./database
+import ./claims
 import ./approvals
 import ./price_cuts
 import ./purchases
@@ -26,6 +27,7 @@ fn add_routes(edit router: http.Router<Text>) {
   purchases.add_routes(edit router)
   price_cuts.add_routes(edit router)
   approvals.add_routes(edit router)
+  claims.add_routes(edit router)
   router.health("/healthz", () => true)
 }
 

@@ -51,6 +51,14 @@ pub fn add_catalog() {
   _ = created(admin().post("/customers", `{"code":"CITY","name":"City Hospital"}`))
 }
 
+// Runs a scene that begins with the catalog and one distributor.
+pub fn with_catalog(scene: fn(Distributor)) {
+  with_server(() => {
+    add_catalog()
+    scene(add_distributor("acme"))
+  })
+}
+
 // Records a purchase of CB-20, and returns its id.
 pub fn Distributor.buy(self, reference: Str, quantity: Int, price: Money, day: Str) -> Int {
   body = json.object()
@@ -110,4 +118,34 @@ pub fn approve(
   ends_on: Str = "2027-02-28",
 ) -> Int {
   created(admin().post("/approvals", approval(reference, price, limit, distributor_ids, ends_on)))
+}
+
+// A line that resells CB-20 to CITY.
+pub fn sale(reference: Str, quantity: Int, day: Str = "2027-02-10") -> Text {
+  json.object()
+    .put("type", "resale")
+    .put("reference", reference)
+    .put("customer", "CITY")
+    .put("sku", "CB-20")
+    .put("quantity", quantity)
+    .put("sold_on", day)
+    .finish()
+}
+
+pub fn claim_body(reference: Str, lines: [Text]) -> Text {
+  "\{\"reference\":{json.quote(reference)},\"lines\":[{lines.join(",")}]}"
+}
+
+pub fn Distributor.claim(self, reference: Str, lines: [Text]) -> Reply {
+  @client.post(@path("claims"), claim_body(reference, lines))
+}
+
+// Lists what was rejected of one line, as in "2 limit_reached, 3 no_purchase".
+pub fn rejections_of(reply: Reply, line: Int) -> Text {
+  path = "lines.{line}.rejections"
+  List
+    .filled_by(reply.int_at("{path}.size"), at => {
+      "{reply.int_at("{path}.{at}.quantity")} {reply.text_at("{path}.{at}.reason")}"
+    })
+    .join(", ")
 }

@@ -1,0 +1,131 @@
+// Settles a claim's resale line: loads what resale.stet needs to judge it, and saves the verdict.
+import format
+import sql { Row }
+import server/db { Tx }
+import server/row
+import ./access { Books, Claimant }
+import ./lines { Basis, Outcome, Part, ResaleLine }
+import ./matching { Lot, Match, Offer }
+import ./resale { Tally }
+import ./values { Money, Price, Units }
+
+pub fn settle(claimant: Claimant, edit tx: Tx, claim_id: Int, line: ResaleLine) -> Outcome {
+  (resale_id, tally) = record(claimant, edit tx, line)
+    else return Outcome.rejected(line.reference, line.quantity, :differs_from_earlier)
+
+  offers = lock_offers(claimant, edit tx, line)
+  lots = oldest_lots(claimant.books(), edit tx, line)
+  verdict =
+    resale.judge(tally, line.sold_on, offers.map(each => each.offer), lots.map(each => each.lot))
+
+  var parts = List<Part>()
+  for found in verdict.matches {
+    (approval, source) = (offers[found.offer_at], lots[found.lot_at])
+    save_match(claimant, edit tx, claim_id, resale_id, approval.offer, source.lot, found)
+    basis = Basis {
+      approval: approval.reference,
+      purchase: source.purchase,
+      paid: source.paid,
+      price_cuts: source.paid - source.lot.cost,
+      approved_price: approval.offer.price,
+      unit_credit: found.unit_credit,
+    }
+
+    parts.push(Part { quantity: found.quantity, basis: format.Flat(basis) })
+  }
+
+  accepted = verdict.matches.sum(found => found.quantity)
+  credit: Money = verdict.matches.sum(found => found.unit_credit * found.quantity)
+  Outcome(line.reference, accepted, credit, parts, verdict.rejections)
+}
+
+data Earlier is Row { id: Int, line: ResaleLine, returned: Units, live: Units, match_count: Int }
+
+// Saves the resale, even if none of it will be matched, and returns its id. Until some of it has
+// been matched, the distributor can correct it by sending it again. Returns none if it's too late.
+fn record(claimant: Claimant, edit tx: Tx, line: ResaleLine) -> (Int, Tally)? {
+  (resales, matches) = (access.editable_resales(claimant), access.matches(claimant.books()))
+  found = tx.one<Earlier>("""
+    select resale.*, coalesce(sum(resale_match.live), 0) as live, count(resale_match.id) as match_count
+    from {resales} left join {matches} on resale_match.resale_id = resale.id
+    where reference = {line.reference}
+    group by resale.id, resale.distributor_id, reference, customer, sku, resale.quantity, sold_on, resale.returned
+    """)
+  earlier = found else {
+    id = row.required(tx.execute_one<Int>("""
+      insert into {resales} (distributor_id, reference, customer, sku, quantity, sold_on)
+      values ({claimant.books().distributor_id}, {line.reference}, {line.customer}, {line.sku},
+        {line.quantity}, {line.sold_on})
+      returning id
+      """))
+    return (id, Tally { sold: line.quantity })
+  }
+
+  if earlier.line != line {
+    if earlier.match_count > 0 or line.quantity < earlier.returned { return none }
+    tx.must_change("""
+      update {resales} set customer = {line.customer}, sku = {line.sku},
+        quantity = {line.quantity}, sold_on = {line.sold_on}
+      where id = {earlier.id}
+      """)
+  }
+
+  (earlier.id, Tally { sold: line.quantity, returned: earlier.returned, live: earlier.live })
+}
+
+data NamedOffer is Row { offer: Offer, reference: Text }
+
+// The lowest price comes first, and then the approval that ends soonest.
+fn lock_offers(claimant: Claimant, edit tx: Tx, line: ResaleLine) -> List<NamedOffer> {
+  tx.all<NamedOffer>("""
+    select * from {access.claimable_approvals(claimant)}
+    where customer = {line.customer} and sku = {line.sku}
+    order by price, ends_on, id for no key update
+    """)
+}
+
+data NamedLot is Row { lot: Lot, purchase: Text, paid: Price }
+
+// Returns enough of the oldest lots to cover the line, or all that there are. Within a purchase,
+// the units that had been cut by the day of the sale come first, since they were the ones in stock.
+// Any that were cut after it come last, since they hadn't been sold.
+fn oldest_lots(books: Books, edit tx: Tx, line: ResaleLine) -> List<NamedLot> {
+  var limit = 8
+  loop {
+    lots = tx.all<NamedLot>("""
+      select lot.id, lot.purchased_on, cost, units - claimed as unclaimed,
+        purchase.reference as purchase, purchase.unit_price as paid
+      from {access.lots(books)} join {access.purchases(books)} on purchase.id = lot.purchase_id
+      where lot.sku = {line.sku} and lot.purchased_on <= {line.sold_on} and claimed < units
+      order by lot.purchased_on, purchase_id, coalesce(cut_on > {line.sold_on}, false), cost, lot.id
+      limit {limit}
+      """)
+    if lots.size < limit or lots.sum(each => each.lot.unclaimed) >= line.quantity { return lots }
+    limit *= 8
+  }
+}
+
+fn save_match(
+  claimant: Claimant,
+  edit tx: Tx,
+  claim_id: Int,
+  resale_id: Int,
+  offer: Offer,
+  lot: Lot,
+  found: Match,
+) {
+  tx.execute("""
+    insert into {access.editable_matches(claimant)}
+      (distributor_id, claim_id, resale_id, approval_id, lot_id, quantity, unit_credit)
+    values ({claimant.books().distributor_id}, {claim_id}, {resale_id}, {offer.id}, {lot.id},
+      {found.quantity}, {found.unit_credit})
+    """)
+  tx.must_change("""
+    update {access.editable_lots(claimant.locked)} set claimed = claimed + {found.quantity}
+    where id = {lot.id}
+    """)
+  tx.must_change("""
+    update {access.claimable_approvals(claimant)} set used = used + {found.quantity}
+    where id = {offer.id}
+    """)
+}
