@@ -251,6 +251,23 @@ fn matches_in(books: Books) -> Editable<Matches> {
 pub fn matches(books: Books) -> sql.Rows<Matches> { matches_in(books).read_only() }
 pub fn editable_matches(claimant: Claimant) -> Editable<Matches> { matches_in(claimant.books()) }
 
+pub type Returns {}
+Returns is tables.Shared { name = "customer_return" }
+
+fn returns_in(books: Books) -> Editable<Returns> {
+  Returns.rows().restrict_to("distributor_id = {books.distributor_id}")
+}
+
+pub fn returns(books: Books) -> sql.Rows<Returns> { returns_in(books).read_only() }
+pub fn editable_returns(claimant: Claimant) -> Editable<Returns> { returns_in(claimant.books()) }
+
+pub type Reversals {}
+Reversals is tables.Shared { name = "reversal" }
+
+pub fn editable_reversals(claimant: Claimant) -> Editable<Reversals> {
+  Reversals.rows().restrict_to("distributor_id = {claimant.books().distributor_id}")
+}
+
 // ## Approvals, which distributors share
 
 pub type Approvals {}

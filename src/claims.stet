@@ -8,6 +8,7 @@ import server/verbs { Verbs }
 import ./access { Claimant }
 import ./lines { Line, Outcome }
 import ./resale_lines
+import ./return_lines
 import ./values { Code, Money }
 
 pub fn add_routes(edit router: http.Router<Text>) {
@@ -48,6 +49,9 @@ fn settle_all(claimant: Claimant, edit tx: Tx, claim_id: Int, sent: [Line]) -> L
       :resale(line) if line.sold_on > today =>
         Outcome.rejected(line.reference, line.quantity, :future_date)
       :resale(line) => resale_lines.settle(claimant, edit tx, claim_id, line)
+      :customer_return(line) if line.returned_on > today =>
+        Outcome.rejected(line.reference, line.quantity, :future_date)
+      :customer_return(line) => return_lines.settle(claimant, edit tx, claim_id, line)
     }
 
     settled.push((at, outcome))
@@ -59,19 +63,23 @@ fn settle_all(claimant: Claimant, edit tx: Tx, claim_id: Int, sent: [Line]) -> L
 // Each line locks the approvals that it uses. Locking them all first, in one order, keeps two
 // distributors' claims from deadlocking.
 fn lock_approvals(claimant: Claimant, edit tx: Tx, sent: [Line]) {
-  var customers = List<Text>(), skus = List<Text>()
+  var customers = List<Text>(), skus = List<Text>(), returned = List<Text>()
   for line in sent {
     match line {
       :resale(sale) => {
         customers.push(sale.customer)
         skus.push(sale.sku)
       }
+      :customer_return(back) => returned.push(back.resale)
     }
   }
 
   _ = tx.all<Int>("""
     select id from {access.claimable_approvals(claimant)}
-    where (customer, sku) in (select * from unnest({customers}::text[], {skus}::text[]))
+    where (customer, sku) in (
+      select * from unnest({customers}::text[], {skus}::text[])
+      union select customer, sku from {access.editable_resales(claimant)}
+      where resale.reference = any({returned}))
     order by id for no key update
     """)
 }

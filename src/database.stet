@@ -188,5 +188,29 @@ pub Migrations is db.Schema {
         create index match_by_lot on resale_match (lot_id)
         """,
     ),
+    // A reversal is the units of a return that came back from one match.
+    db.step(
+      "create_return",
+      """
+        create table customer_return (
+          id bigserial primary key,
+          distributor_id bigint not null references distributor,
+          claim_id bigint not null references claim,
+          resale_id bigint not null references resale,
+          reference text not null,
+          quantity integer not null check (quantity > 0),
+          returned_on date not null,
+          unique (distributor_id, reference));
+        create index return_by_claim on customer_return (claim_id);
+        create index return_by_resale on customer_return (resale_id);
+        create table reversal (
+          distributor_id bigint not null references distributor,
+          return_id bigint not null references customer_return,
+          match_id bigint not null references resale_match,
+          quantity integer not null check (quantity > 0),
+          primary key (return_id, match_id));
+        create index reversal_by_match on reversal (match_id)
+        """,
+    ),
   ]
 }

@@ -6,8 +6,12 @@ import time { Date }
 import ./rejections { Reason, Rejection }
 import ./values { Code, Money, Price, Quantity, Units }
 
-pub type Line = resale(ResaleLine)
-pub Line is Json { tag = :member("type") }
+pub type Line = resale(ResaleLine) | customer_return(ReturnLine)
+
+pub Line is Json {
+  tag = :member("type")
+  customer_return as "return"
+}
 
 // `reference` names one line of the distributor's invoice to its customer.
 pub data ResaleLine is Json, Row {
@@ -18,29 +22,34 @@ pub data ResaleLine is Json, Row {
   sold_on: Date,
 }
 
-pub fn Line.day(self) -> Date {
-  match self {
-    :resale(sale) => sale.sold_on
-  }
-}
+// `resale` is the reference of the line that sold these units.
+pub data ReturnLine is Json { reference: Code, resale: Code, quantity: Quantity, returned_on: Date }
 
-// Returns the lines' positions, in the order to settle them. An earlier sale goes first, since
-// fewer purchases can support it.
+// Returns the lines' positions, in the order to settle them. That's by date, since fewer purchases
+// can support an earlier sale. Within a day it's as they were sent, except that a return waits for
+// a resale in the same claim.
 pub fn settling_order(lines: [Line]) -> List<Int> {
-  List.filled_by(lines.size, at => Int(at)).sorted_by(at => lines[at].day())
+  var resales = Set<Text>()
+  for line in lines {
+    if line is :resale(sale) { resales.add(sale.reference) }
+  }
+
+  List.filled_by(lines.size, at => Int(at)).sorted_by(at => match lines[at] {
+    :resale(sale) => (sale.sold_on, false)
+    :customer_return(back) => (back.returned_on, resales.has(back.resale))
+  })
 }
 
-// How one unit's credit was worked out.
+// What a unit's credit was worked out from.
 pub data Basis is Json, Row {
   approval: Text,
   purchase: Text,
   paid: Price,
   price_cuts: Price,
   approved_price: Price,
-  unit_credit: Price,
 }
 
-pub data Part is Json { quantity: Quantity, basis: format.Flat<Basis> }
+pub data Part is Json { quantity: Quantity, basis: format.Flat<Basis>, unit_credit: Price }
 
 data Explained is Json { quantity: Quantity, reason: Reason, explanation: Text }
 

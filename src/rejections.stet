@@ -12,6 +12,10 @@ pub table Reason       | explanation: Str {
   approval_closed      | "The approval has been closed to further claims."
   limit_reached        | "The approval's quantity limit, which all of its distributors share, is used up."
   no_purchase          | "You have no unclaimed units of this product that were bought by the day of the sale."
+  unknown_resale       | "You haven't sent a resale with that reference."
+  before_resale        | "The return is dated before its resale."
+  more_than_sold       | "That's more than the customer still has from the resale."
+  repeated_return      | "A return with this reference was already accepted."
 }
 
 pub Reason is Json

@@ -28,10 +28,13 @@ pub fn settle(claimant: Claimant, edit tx: Tx, claim_id: Int, line: ResaleLine) 
       paid: source.paid,
       price_cuts: source.paid - source.lot.cost,
       approved_price: approval.offer.price,
-      unit_credit: found.unit_credit,
     }
 
-    parts.push(Part { quantity: found.quantity, basis: format.Flat(basis) })
+    parts.push(Part {
+      quantity: found.quantity,
+      basis: format.Flat(basis),
+      unit_credit: found.unit_credit,
+    })
   }
 
   accepted = verdict.matches.sum(found => found.quantity)

@@ -132,6 +132,16 @@ pub fn sale(reference: Str, quantity: Int, day: Str = "2027-02-10") -> Text {
     .finish()
 }
 
+pub fn give_back(reference: Str, resale: Str, quantity: Int, day: Str = "2027-02-20") -> Text {
+  json.object()
+    .put("type", "return")
+    .put("reference", reference)
+    .put("resale", resale)
+    .put("quantity", quantity)
+    .put("returned_on", day)
+    .finish()
+}
+
 pub fn claim_body(reference: Str, lines: [Text]) -> Text {
   "\{\"reference\":{json.quote(reference)},\"lines\":[{lines.join(",")}]}"
 }

@@ -1,0 +1,115 @@
+// Settles a claim's return line: loads what reversal.stet needs, and saves what it takes back.
+import format
+import sql { Row }
+import time { Date }
+import server/db { Tx }
+import server/row
+import ./access { Books, Claimant }
+import ./lines { Basis, Outcome, Part, ReturnLine }
+import ./rejections
+import ./reversal { Earned }
+import ./values { Quantity, Units }
+
+data Resale is Row { id: Int, sold_on: Date, kept: Units }
+
+pub fn settle(claimant: Claimant, edit tx: Tx, claim_id: Int, line: ReturnLine) -> Outcome {
+  books = claimant.books()
+  if tx.one<Int>("select id from {access.returns(books)} where reference = {line.reference}")
+      is not none {
+    return Outcome.rejected(line.reference, line.quantity, :repeated_return)
+  }
+
+  resale = tx.one<Resale>("""
+    select id, sold_on, quantity - returned as kept from {access.resales(books)}
+    where reference = {line.resale}
+    """)
+    else return Outcome.rejected(line.reference, line.quantity, :unknown_resale)
+  if line.returned_on < resale.sold_on {
+    return Outcome.rejected(line.reference, line.quantity, :before_resale)
+  }
+
+  matches = latest_matches(books, edit tx, resale.id)
+  taken = reversal.take_back(line.quantity, resale.kept, matches.map(each => each.earned))
+  accepted = Quantity.of(taken.accepted)
+    else return Outcome.rejected(line.reference, line.quantity, :more_than_sold)
+
+  return_id = save_return(claimant, edit tx, claim_id, resale.id, line, accepted)
+  var parts = List<Part>()
+  for at, undone in taken.undone {
+    quantity = Quantity.of(undone) else continue
+    saved = matches[at]
+    save_reversal(claimant, edit tx, return_id, saved, quantity)
+    parts.push(Part {
+      quantity,
+      basis: format.Flat(copy saved.basis),
+      unit_credit: saved.earned.unit_credit,
+    })
+  }
+
+  rejected = rejections.of(line.quantity - accepted, :more_than_sold)
+  Outcome(line.reference, accepted, -taken.amount, parts, rejected)
+}
+
+data SavedMatch is Row { earned: Earned, lot_id: Int, approval_id: Int, basis: Basis }
+
+// The latest comes first, so a return leaves the credit that a smaller sale would have earned.
+fn latest_matches(books: Books, edit tx: Tx, resale_id: Int) -> List<SavedMatch> {
+  tx.all<SavedMatch>("""
+    select resale_match.id, live, unit_credit, lot_id, approval_id,
+      approval.reference as approval, approval.price as approved_price,
+      purchase.reference as purchase, unit_price as paid, unit_price - cost as price_cuts
+    from {access.matches(books)}
+      join {access.shared_approvals(books)} on approval.id = approval_id
+      join {access.lots(books)} on lot.id = lot_id
+      join {access.purchases(books)} on purchase.id = purchase_id
+    where resale_id = {resale_id} and live > 0
+    order by resale_match.id desc
+    """)
+}
+
+fn save_return(
+  claimant: Claimant,
+  edit tx: Tx,
+  claim_id: Int,
+  resale_id: Int,
+  line: ReturnLine,
+  accepted: Quantity,
+) -> Int {
+  tx.must_change("""
+    update {access.editable_resales(claimant)} set returned = returned + {accepted}
+    where id = {resale_id}
+    """)
+  row.required(tx.execute_one<Int>("""
+    insert into {access.editable_returns(claimant)}
+      (distributor_id, claim_id, resale_id, reference, quantity, returned_on)
+    values ({claimant.books().distributor_id}, {claim_id}, {resale_id}, {line.reference},
+      {accepted}, {line.returned_on})
+    returning id
+    """))
+}
+
+// The units go back to their lot, and their share of the limit goes back to their approval.
+fn save_reversal(
+  claimant: Claimant,
+  edit tx: Tx,
+  return_id: Int,
+  saved: SavedMatch,
+  quantity: Quantity,
+) {
+  tx.execute("""
+    insert into {access.editable_reversals(claimant)} (distributor_id, return_id, match_id, quantity)
+    values ({claimant.books().distributor_id}, {return_id}, {saved.earned.id}, {quantity})
+    """)
+  tx.must_change("""
+    update {access.editable_matches(claimant)} set returned = returned + {quantity}
+    where id = {saved.earned.id}
+    """)
+  tx.must_change("""
+    update {access.editable_lots(claimant.locked)} set claimed = claimed - {quantity}
+    where id = {saved.lot_id}
+    """)
+  tx.must_change("""
+    update {access.claimable_approvals(claimant)} set used = used - {quantity}
+    where id = {saved.approval_id}
+    """)
+}
