@@ -268,6 +268,16 @@ pub fn editable_reversals(claimant: Claimant) -> Editable<Reversals> {
   Reversals.rows().restrict_to("distributor_id = {claimant.books().distributor_id}")
 }
 
+pub type Credits {}
+Credits is tables.Shared { name = "credit" }
+
+fn credits_in(books: Books) -> Editable<Credits> {
+  Credits.rows().restrict_to("distributor_id = {books.distributor_id}")
+}
+
+pub fn credits(books: Books) -> sql.Rows<Credits> { credits_in(books).read_only() }
+pub fn editable_credits(claimant: Claimant) -> Editable<Credits> { credits_in(claimant.books()) }
+
 // ## Approvals, which distributors share
 
 pub type Approvals {}

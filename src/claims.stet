@@ -1,40 +1,66 @@
 // A claim is a batch of a distributor's lines, which is settled in one transaction as it arrives.
 import error
+import format
 import json { Json }
+import sql { Row }
 import time
-import server/db { Tx }
-import server/http { Created }
+import server/db { Page, Tx }
+import server/http
+import server/row
 import server/verbs { Verbs }
-import ./access { Claimant }
+import ./access { Books, Claimant }
+import ./credits
 import ./lines { Line, Outcome }
 import ./resale_lines
 import ./return_lines
-import ./values { Code, Money }
+import ./values { Code, Money, Paging }
 
 pub fn add_routes(edit router: http.Router<Text>) {
   router.with(http.Options { max_body: 1 << 20 }, group => {
     group.change("POST /distributors/:distributor/claims", submit)
   })
+
+  router.query("GET /distributors/:distributor/claims", list_claims)
+  router.query("GET /distributors/:distributor/claims/:id", show_claim)
 }
 
 type Lines = List<Line> where 1 <= it.size <= 1000
-data NewClaim is Json { reference: Code, lines: Lines }
+data NewClaim { reference: Code, lines: Lines }
+NewClaim is Json { is_saved = true }
 
-data Claim is Json { id: Int, reference: Text, credit: Money, lines: List<Outcome> }
+data Summary is Json, Row { id: Int, reference: Text, received_at: Moment, credit: Money }
+data Claim is Json { summary: format.Flat<Summary>, lines: List<Outcome> }
 
-fn submit(claimant: Claimant, edit tx: Tx, new: NewClaim) -> Created<Claim> {
+// What the distributor was told. Later returns don't change it.
+data Answer { lines: List<Outcome> = [] }
+Answer is Json { is_saved = true }
+
+data Earlier is Row { id: Int, sent: json.AsText<NewClaim> }
+
+// A claim that's sent again gets its first answer, so it's always safe to retry one.
+fn submit(claimant: Claimant, edit tx: Tx, new: NewClaim) -> http.Response {
   claims = access.editable_claims(claimant)
-  id = tx.execute_one<Int>("""
-    insert into {claims} (distributor_id, reference)
-    values ({claimant.books().distributor_id}, {new.reference})
-    on conflict (distributor_id, reference) do nothing returning id
-    """)
-    else fail error.conflict("A claim already has that reference.", code: "taken")
+  if tx.one<Earlier>("select id, sent from {claims} where reference = {new.reference}")
+      is some(earlier) {
+    if earlier.sent.value != new {
+      fail error.conflict("A claim with other lines already has that reference.", code: "taken")
+    }
 
-  outcomes = settle_all(claimant, edit tx, id, new.lines)
-  credit = outcomes.sum(outcome => outcome.credit)
-  tx.must_change("update {claims} set credit = {credit} where id = {id}")
-  Created(Claim { id, reference: new.reference, credit, lines: outcomes })
+    return http.json(200, json.encode(show_claim(claimant.books(), edit tx, earlier.id)))
+  }
+
+  id = row.required(tx.execute_one<Int>("""
+    insert into {claims} (distributor_id, reference, sent)
+    values ({claimant.books().distributor_id}, {new.reference}, {json.AsText(copy new)}) returning id
+    """))
+  answer = Answer { lines: settle_all(claimant, edit tx, id, new.lines) }
+  credit = answer.lines.sum(outcome => outcome.credit)
+  credits.issue(claimant, edit tx, id, credit)
+  summary = row.required(tx.execute_one<Summary>("""
+    update {claims} set credit = {credit}, answer = {json.AsText(copy answer)} where id = {id}
+    returning id, reference, received_at, credit
+    """))
+  http.json(201, json.encode(Claim { summary: format.Flat(summary), lines: answer.lines }))
 }
 
 // Returns the outcomes in the order that the lines were sent.
@@ -82,4 +108,23 @@ fn lock_approvals(claimant: Claimant, edit tx: Tx, sent: [Line]) {
       where resale.reference = any({returned}))
     order by id for no key update
     """)
+}
+
+data Filter is http.Query { reference: Code? = none }
+
+fn list_claims(books: Books, edit tx: Tx, filter: Filter, paging: Paging) -> Page<Summary> {
+  var rows = access.claims(books)
+  if filter.reference is some(reference) { rows = rows.where("reference = {reference}") }
+  tx.page<Summary>(rows, "id", paging.page())
+}
+
+data Answered is Row { summary: Summary, answer: json.AsText<Answer> }
+
+fn show_claim(books: Books, edit tx: Tx, id: Int) -> Claim {
+  found = error.found(
+    tx.one<Answered>(
+      "select id, reference, received_at, credit, answer from {access.claims(books)} where id = {id}"
+    )
+  )
+  Claim { summary: format.Flat(found.summary), lines: found.answer.value.lines }
 }

@@ -212,5 +212,22 @@ pub Migrations is db.Schema {
         create index reversal_by_match on reversal (match_id)
         """,
     ),
+    db.step(
+      "create_credit",
+      """
+        alter table claim
+          add received_at timestamptz not null default now(),
+          add sent jsonb not null,
+          add answer jsonb not null default '\{}';
+        create index claim_by_distributor on claim (distributor_id, id);
+        create table credit (
+          distributor_id bigint not null references distributor,
+          number bigint not null,
+          claim_id bigint not null unique references claim,
+          amount numeric(19, 2) not null check (amount <> 0),
+          issued_at timestamptz not null default now(),
+          primary key (distributor_id, number))
+        """,
+    ),
   ]
 }

@@ -13,6 +13,7 @@ import ./access { Role }
 import ./accounts
 import ./catalog
 import ./database
+import ./credits
 import ./claims
 import ./approvals
 import ./price_cuts
@@ -28,6 +29,7 @@ fn add_routes(edit router: http.Router<Text>) {
   price_cuts.add_routes(edit router)
   approvals.add_routes(edit router)
   claims.add_routes(edit router)
+  credits.add_routes(edit router)
   router.health("/healthz", () => true)
 }
 

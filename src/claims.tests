@@ -1,0 +1,64 @@
+import keys
+import server/scenarios { kill, start }
+import ./scene { add_distributor, admin, approve, give_back, sale, with_catalog }
+
+with scenarios, Keys, KeyChecks = scene.server_keys()
+
+test "each claim that's worth anything issues one numbered credit" {
+  with_catalog(acme => {
+    _ = acme.buy("P1", 10, 10, "2027-01-05")
+    _ = approve("A1", 7, 100, [acme.id])
+    _ = acme.claim("K1", [sale("S1", 2), sale("S2", 3)])
+    _ = acme.claim("K2", [sale("S3", 1, "2027-01-09")])
+    last = acme.claim("K3", [give_back("R1", "S1", 1)])
+
+    credits = admin().get(acme.path("credits"))
+    expect credits.int_at("items.size") == 2 and credits.json_at("items.0.amount") == "15.00"
+    later = acme.get("credits?from_number=2")
+    expect later.json_at("items.0.amount") == "-3.00"
+    expect later.int_at("items.0.claim_id") == last.int_at("id")
+  })
+}
+
+test "a claim's answer is kept as it was given, and a repeat gets it again" {
+  with_catalog(acme => {
+    _ = acme.buy("P1", 2, 10, "2027-01-05")
+    _ = approve("A1", 7, 100, [acme.id])
+    first = acme.claim("K1", [sale("S1", 3)])
+    expect first.text_at("lines.0.rejections.0.explanation").contains("no unclaimed units")
+
+    _ = acme.buy("P2", 2, 10, "2027-01-05")
+    kill()
+    start([])
+    again = acme.claim("K1", [sale("S1", 3)])
+    expect (first.status(), again.status()) == (201, 200) and again.body == first.body
+    expect admin().get(acme.path("claims/{first.int_at("id")}")).body == first.body
+    expect acme.claim("K1", [sale("S2", 3)]).status() == 409
+    expect acme.get("claims?reference=K1").json_at("items.0.credit") == "6.00"
+    expect acme.get("credits").int_at("items.size") == 1
+  })
+}
+
+test "a retry doesn't credit twice, whatever went wrong the first time" {
+  set_time_limit(5m)
+  with_catalog(acme => {
+    _ = acme.buy("P1", 10, 10, "2027-01-05")
+    _ = approve("A1", 7, 100, [acme.id])
+    lines = [sale("S1", 3), give_back("R1", "S1", 1)]
+    _ = simulate(() => acme.claim("K1", lines))
+    expect acme.claim("K1", lines).json_at("credit") == "6.00"
+    expect acme.get("credits").int_at("items.size") == 1
+    expect acme.get("approvals").int_at("items.0.used") == 2
+  })
+}
+
+test "only a distributor sends its claims, and one bad line refuses them all" {
+  with_catalog(acme => {
+    body = scene.claim_body("K1", [sale("S1", 1)])
+    expect admin().post(acme.path("claims"), body).status() == 403
+    expect add_distributor("bolt").client.post(acme.path("claims"), body).status() == 404
+    expect acme.claim("K1", [sale("S1", 1), sale("S2", -1)]).status() == 400
+    expect acme.claim("K1", []).status() == 400
+    expect acme.get("claims").int_at("items.size") == 0
+  })
+}
