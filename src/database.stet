@@ -229,5 +229,69 @@ pub Migrations is db.Schema {
           primary key (distributor_id, number))
         """,
     ),
+    // With `unit_is_claimed_once` and `limit_holds`, these two keep live claims within what was
+    // bought and what was approved.
+    db_rules.always(
+      "lot_counts_live_claims",
+      "lot",
+      "claimed = (select coalesce(sum(live), 0) from resale_match where lot_id = lot.id)",
+    ),
+    db_rules.always(
+      "approval_counts_live_claims",
+      "approval",
+      "used = (select coalesce(sum(live), 0) from resale_match where approval_id = approval.id)",
+    ),
+    db_rules.always(
+      "resale_is_credited_once",
+      "resale",
+      """
+        returned = (select coalesce(sum(quantity), 0) from customer_return where resale_id = resale.id)
+          and quantity - returned
+            >= (select coalesce(sum(live), 0) from resale_match where resale_id = resale.id)
+        """,
+    ),
+    db_rules.on_insert(
+      "match_is_supported",
+      "resale_match",
+      """
+        exists (
+          select 1 from resale, approval, lot
+          where resale.id = new.resale_id and approval.id = new.approval_id and lot.id = new.lot_id
+            and resale.distributor_id = new.distributor_id and lot.distributor_id = new.distributor_id
+            and approval.customer = resale.customer and approval.sku = resale.sku
+            and resale.sold_on between approval.starts_on and approval.ends_on
+            and not approval.is_closed
+            and lot.sku = resale.sku and lot.purchased_on <= resale.sold_on
+            and new.unit_credit = greatest(lot.cost - approval.price, 0))
+        """,
+    ),
+    db_rules.on_update(
+      "match_is_only_returned",
+      "resale_match",
+      """
+        (new.claim_id, new.resale_id, new.approval_id, new.lot_id, new.quantity, new.unit_credit)
+          = (old.claim_id, old.resale_id, old.approval_id, old.lot_id, old.quantity, old.unit_credit)
+        """,
+    ),
+    db_rules.always(
+      "match_counts_reversals",
+      "resale_match",
+      "returned = (select coalesce(sum(quantity), 0) from reversal where match_id = resale_match.id)",
+    ),
+    db_rules.always(
+      "claim_adds_up",
+      "claim",
+      """
+        credit = (select coalesce(sum(amount), 0) from credit where claim_id = claim.id)
+          and credit
+            = (select coalesce(sum(quantity * unit_credit), 0) from resale_match where claim_id = claim.id)
+            - (select coalesce(sum(reversal.quantity * resale_match.unit_credit), 0)
+              from customer_return
+                join reversal on reversal.return_id = customer_return.id
+                join resale_match on resale_match.id = reversal.match_id
+              where customer_return.claim_id = claim.id)
+        """,
+    ),
+    db_rules.on_update("credit_is_final", "credit", "false"),
   ]
 }
