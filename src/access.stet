@@ -205,6 +205,7 @@ fn lots_in(books: Books) -> Editable<Lots> {
   Lots.rows().restrict_to("distributor_id = {books.distributor_id}")
 }
 
+pub fn all_lots(_: Employee) -> sql.Rows<Lots> { Lots.rows().read_only() }
 pub fn lots(books: Books) -> sql.Rows<Lots> { lots_in(books).read_only() }
 pub fn editable_lots(locked: LockedBooks) -> Editable<Lots> { lots_in(locked.books) }
 
@@ -248,6 +249,7 @@ fn matches_in(books: Books) -> Editable<Matches> {
   Matches.rows().restrict_to("distributor_id = {books.distributor_id}")
 }
 
+pub fn all_matches(_: Employee) -> sql.Rows<Matches> { Matches.rows().read_only() }
 pub fn matches(books: Books) -> sql.Rows<Matches> { matches_in(books).read_only() }
 pub fn editable_matches(claimant: Claimant) -> Editable<Matches> { matches_in(claimant.books()) }
 

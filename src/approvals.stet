@@ -6,10 +6,12 @@ import sql { Row }
 import time { Date }
 import server/db { Page, Tx }
 import server/http { Created }
+import server/row
 import server/verbs { Verbs }
 import ./access { Books, Employee, Sales }
 import ./catalog
-import ./values { Code, Paging, Price, Quantity, Units }
+import ./exposure { Supply }
+import ./values { Code, Money, Paging, Price, Quantity, Units }
 
 pub fn add_routes(edit router: http.Router<Text>) {
   router.change("POST /approvals", add_approval)
@@ -35,15 +37,52 @@ data Approval is Json, Row {
   remaining: Units,
 }
 
-// What employees see.
-data ApprovalInFull is Json { approval: format.Flat<Approval>, distributor_ids: List<Int> }
+// What employees see. The amounts would tell one distributor what the others have paid.
+data ApprovalInFull is Json {
+  approval: format.Flat<Approval>,
+  distributor_ids: List<Int>,
+  credited: Money,
+  could_still_cost: Money,
+}
 
 fn in_full(employee: Employee, edit tx: Tx, approval: Approval) -> ApprovalInFull {
   distributor_ids = tx.all<Int>("""
     select distributor_id from {access.shares(employee)} where approval_id = {approval.id}
     order by distributor_id
     """)
-  ApprovalInFull { approval: format.Flat(approval), distributor_ids }
+  credited = row.required(tx.one<Money>("""
+    select coalesce(sum(live * unit_credit), 0) from {access.all_matches(employee)}
+    where approval_id = {approval.id}
+    """))
+  supplies = supplies_for(employee, edit tx, approval, distributor_ids)
+  could_still_cost = exposure.worst_case(approval.remaining, approval.price, supplies)
+  ApprovalInFull { approval: format.Flat(approval), distributor_ids, credited, could_still_cost }
+}
+
+// Returns the units that could still be claimed under an approval. Those are its distributors'
+// unclaimed ones, and until it ends, any that they go on to buy at the standard price.
+fn supplies_for(
+  employee: Employee,
+  edit tx: Tx,
+  approval: Approval,
+  distributor_ids: [Int],
+) -> List<Supply> {
+  if approval.is_closed { return [] }
+  var supplies = tx.all<Supply>("""
+    select cost, least(sum(units - claimed), {approval.remaining}) as units
+    from {access.all_lots(employee)}
+    where distributor_id = any({distributor_ids}) and sku = {approval.sku}
+      and purchased_on <= {approval.ends_on} and claimed < units
+    group by cost
+    """)
+  if approval.ends_on >= time.date(Clock.now()) {
+    cost = row.required(
+      tx.one<Price>("select standard_price from {access.products()} where sku = {approval.sku}")
+    )
+    supplies.push(Supply { cost, units: approval.remaining })
+  }
+
+  supplies
 }
 
 type DistributorIds = List<Int> where 1 <= it.size <= 1000

@@ -1,6 +1,6 @@
 import keys
 import server/scenarios
-import ./scene { add_distributor, admin, with_server }
+import ./scene { add_distributor, admin, give_back, sale, with_catalog, with_server }
 
 with scenarios, Keys, KeyChecks = scene.server_keys()
 
@@ -36,7 +36,8 @@ test "a distributor sees the approvals that it shares, but not who else does" {
     expect bolt.get("approvals").int_at("items.size") == 0
     expect admin().put("/approvals/{id}/distributors/{bolt.id}", "").status() == 200
     expect bolt.get("approvals").text_at("items.0.reference") == "A1"
-    expect not bolt.get("approvals").contains("distributor_ids")
+    expect not bolt.get("approvals")
+      .contains(each("distributor_ids", "credited", "could_still_cost"))
     expect bolt.client.get("/approvals/{id}").status() == 403
   })
 }
@@ -50,5 +51,41 @@ test "an approval's limit and end can change, and its price can't" {
     expect admin().patch(path, `{"ends_on":"2027-01-09"}`).status() == 400
     expect admin().patch(path, `{"price":1}`).status() == 400
     expect admin().get(path).text_at("ends_on") == "2027-06-30"
+  })
+}
+
+fn amounts(id: Int) -> (Text, Text) {
+  shown = admin().get("/approvals/{id}")
+  (shown.json_at("credited"), shown.json_at("could_still_cost"))
+}
+
+test "an approval could cost its dearest unclaimed units, and the rest at the standard price" {
+  with_catalog(acme => {
+    (bolt, outsider) = (add_distributor("bolt"), add_distributor("coil"))
+    id = scene.approve("A1", 7, 10, [acme.id, bolt.id], "2027-03-01")
+    expect amounts(id) == ("0.00", "30.00")
+
+    _ = (acme.buy("P1", 50, 8, "2027-01-05"), outsider.buy("P1", 50, 99, "2027-01-05"))
+    dear = bolt.buy("P1", 2, 12, "2027-01-05")
+    expect amounts(id) == ("0.00", "34.00")
+    _ = bolt.cut(dear, "C1", 1, 12, 11)
+    expect amounts(id) == ("0.00", "33.00")
+    _ = acme.claim("K1", [sale("S1", 5), give_back("R1", "S1", 1)])
+    expect amounts(id) == ("4.00", "21.00")
+    _ = admin().patch("/products/1", `{"standard_price":6}`)
+    expect amounts(id) == ("4.00", "13.00")
+  })
+}
+
+test "an approval that has ended could cost only late claims, and a closed one nothing" {
+  with_catalog(acme => {
+    id = scene.approve("A1", 7, 10, [acme.id], "2027-02-28")
+    _ = (acme.buy("P1", 3, 9, "2027-02-28"), acme.buy("P2", 3, 9, "2027-03-01"))
+    expect amounts(id) == ("0.00", "6.00")
+
+    _ = admin().patch("/approvals/{id}", `{"is_closed":true}`)
+    expect amounts(id) == ("0.00", "0.00")
+    expect scene.rejections_of(acme.claim("K1", [sale("S1", 1, "2027-02-28")]), 0)
+      == "1 approval_closed"
   })
 }
