@@ -239,6 +239,7 @@ fn resales_in(books: Books) -> Editable<Resales> {
   Resales.rows().restrict_to("distributor_id = {books.distributor_id}")
 }
 
+pub fn all_resales(_: Employee) -> sql.Rows<Resales> { Resales.rows().read_only() }
 pub fn resales(books: Books) -> sql.Rows<Resales> { resales_in(books).read_only() }
 pub fn editable_resales(claimant: Claimant) -> Editable<Resales> { resales_in(claimant.books()) }
 

@@ -166,12 +166,26 @@ fn amend_approval(
     fail error.conflict("More units than that have been claimed.", code: "already_claimed")
   }
 
+  if after.ends_on < before.ends_on
+      and has_live_sale_after(sales.employee, edit tx, id, after.ends_on) {
+    fail error.conflict("A sale after that day has been claimed.", code: "already_claimed")
+  }
+
   tx.must_change("""
     update {approvals} set quantity_limit = {after.quantity_limit}, ends_on = {after.ends_on},
       is_closed = {after.is_closed}
     where id = {id}
     """)
   show_approval(sales.employee, edit tx, id)
+}
+
+fn has_live_sale_after(employee: Employee, edit tx: Tx, approval_id: Int, day: Date) -> Bool {
+  found = tx.one<Int>("""
+    select resale.id
+    from {access.all_matches(employee)} join {access.all_resales(employee)} on resale.id = resale_id
+    where approval_id = {approval_id} and live > 0 and sold_on > {day} limit 1
+    """)
+  found is not none
 }
 
 fn show_approval(employee: Employee, edit tx: Tx, id: Int) -> ApprovalInFull {

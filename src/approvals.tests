@@ -89,3 +89,15 @@ test "an approval that has ended could cost only late claims, and a closed one n
       == "1 approval_closed"
   })
 }
+
+test "an approval can't end before a sale that it has credited" {
+  with_catalog(acme => {
+    _ = acme.buy("P1", 3, 9, "2027-01-05")
+    path = "/approvals/{scene.approve("A1", 7, 10, [acme.id])}"
+    _ = acme.claim("K1", [sale("S1", 1, "2027-02-10")])
+    expect admin().patch(path, `{"ends_on":"2027-02-09"}`).text_at("code") == "already_claimed"
+    expect admin().patch(path, `{"ends_on":"2027-02-10"}`).status() == 200
+    _ = acme.claim("K2", [give_back("R1", "S1", 1)])
+    expect admin().patch(path, `{"ends_on":"2027-02-09"}`).status() == 200
+  })
+}
