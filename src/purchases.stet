@@ -16,6 +16,7 @@ pub fn add_routes(edit router: http.Router<Text>) {
   router.change("POST /distributors/:distributor/purchases", add_purchase)
   router.query("GET /distributors/:distributor/purchases", list_purchases)
   router.query("GET /distributors/:distributor/purchases/:id", show_purchase)
+  router.change("DELETE /distributors/:distributor/purchases/:id", delete_purchase)
 }
 
 data NewPurchase is Json {
@@ -85,4 +86,18 @@ fn show_purchase(books: Books, edit tx: Tx, id: Int) -> PurchaseInFull {
     units,
     price_cuts: price_cuts.of_purchase(books, edit tx, id),
   }
+}
+
+// This is for a purchase that was entered wrongly. Its lots and price cuts go with it.
+fn delete_purchase(keeper: Bookkeeper, edit tx: Tx, id: Int) {
+  books = keeper.locked.books
+  matched = tx.one<Int>("""
+    select lot.id from {access.lots(books)} join {access.matches(books)} on lot_id = lot.id
+    where purchase_id = {id} limit 1
+    """)
+  if matched is not none {
+    fail error.conflict("A resale has been matched to this purchase.", code: "already_claimed")
+  }
+
+  tx.must_change("delete from {access.editable_purchases(keeper)} where id = {id}")
 }

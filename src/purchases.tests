@@ -36,3 +36,18 @@ test "a purchase needs a distributor, a product and some units" {
     expect admin().post(path, invoice.replace(`"quantity":10`, `"quantity":0`)).status() == 400
   })
 }
+
+test "a purchase can be deleted until a resale is matched to it" {
+  scene.with_catalog(acme => {
+    wrong = acme.buy("P1", 10, 100, "2027-01-05")
+    _ = acme.cut(wrong, "C1", 1, 100, 90)
+    expect acme.client.delete(acme.path("purchases/{wrong}")).status() == 403
+    expect admin().delete(acme.path("purchases/{wrong}")).status() == 204
+    expect admin().delete(acme.path("purchases/{wrong}")).status() == 404
+
+    right = acme.buy("P1", 10, 10, "2027-01-05")
+    _ = scene.approve("A1", 7, 10, [acme.id])
+    expect acme.claim("K1", [scene.sale("S1", 1)]).json_at("credit") == "3.00"
+    expect admin().delete(acme.path("purchases/{right}")).status() == 409
+  })
+}
