@@ -1,6 +1,7 @@
 // Tests of the whole server, across its features.
 import keys
 import random { Rng }
+import tasks
 import server/scenarios { Reply }
 import ./model { Approval, Model }
 import ./scene { Distributor, add_distributor, admin, approve, give_back, sale, with_catalog }
@@ -109,5 +110,66 @@ test "the server agrees with a model that follows each unit" {
 
       if step % 10 == 0 { trial.expect_totals() }
     }
+  })
+}
+
+test "distributors who claim at once share the limit, and none of them fails" {
+  with_catalog(acme => {
+    distributors = [copy acme, add_distributor("bolt"), add_distributor("coil")]
+    for each in distributors { _ = each.buy("P1", 10, 10, "2027-01-05") }
+    id = approve("A1", 7, 10, distributors.map(each => each.id))
+    accepted = tasks.map_index(
+      3,
+      at => distributors[at].claim("K1", [sale("S1", 4)]).int_at("lines.0.accepted"),
+    )
+    expect accepted.sorted() == [2, 4, 4]
+    expect admin().get("/approvals/{id}").json_at("credited") == "30.00"
+  })
+}
+
+test "a claim, a resale or a return that's sent twice at once counts once" {
+  with_catalog(acme => {
+    _ = acme.buy("P1", 99, 10, "2027-01-05")
+    _ = approve("A1", 7, 99, [acme.id])
+    statuses = tasks.map_index(2, _ => acme.claim("K", [sale("S1", 4)]).status())
+    expect statuses.sorted() == [200, 201]
+    for (name, line, cents) in [("S", sale("S2", 4), 1200), ("R", give_back("R1", "S2", 1), -300)] {
+      expect tasks
+          .map_index(2, at => cents_at(acme.claim("{name}{at}", [copy line]), "credit"))
+          .sum()
+        == cents
+    }
+  })
+}
+
+test "when a price cut races a claim, the units still end at the approved price" {
+  with_catalog(acme => {
+    id = acme.buy("P1", 5, 10, "2027-01-05")
+    _ = approve("A1", 7, 99, [acme.id])
+    claim_at = each(0, 1)
+    replies = tasks.map_index(2, at => if at == claim_at {
+      acme.claim("K1", [sale("S1", 5)])
+    } else {
+      acme.cut(id, "C1", 5, 10, 9)
+    })
+
+    outcome = (replies[1 - claim_at].status(), cents_at(replies[claim_at], "credit"))
+    expect outcome is (201, 1000) | (409, 1500)
+  })
+}
+
+test "when a lower limit races a claim, the limit that's saved holds" {
+  with_catalog(acme => {
+    _ = acme.buy("P1", 5, 10, "2027-01-05")
+    path = "/approvals/{approve("A1", 7, 5, [acme.id])}"
+    claim_at = each(0, 1)
+    replies = tasks.map_index(2, at => if at == claim_at {
+      acme.claim("K1", [sale("S1", 5)])
+    } else {
+      admin().patch(path, `{"quantity_limit":2}`)
+    })
+
+    outcome = (replies[1 - claim_at].status(), replies[claim_at].int_at("lines.0.accepted"))
+    expect outcome is (200, 2) | (409, 5)
   })
 }
