@@ -201,14 +201,19 @@ pub Migrations is db.Schema {
           quantity integer not null check (quantity > 0),
           returned_on date not null,
           unique (distributor_id, reference));
-        create index return_by_claim on customer_return (claim_id);
         create index return_by_resale on customer_return (resale_id);
+        alter table resale_match add unique (id, unit_credit);
         create table reversal (
           distributor_id bigint not null references distributor,
+          claim_id bigint not null references claim,
           return_id bigint not null references customer_return,
-          match_id bigint not null references resale_match,
+          match_id bigint not null,
           quantity integer not null check (quantity > 0),
-          primary key (return_id, match_id));
+          unit_credit numeric(9, 2) not null,
+          primary key (return_id, match_id),
+          constraint reverses_what_was_earned
+            foreign key (match_id, unit_credit) references resale_match (id, unit_credit));
+        create index reversal_by_claim on reversal (claim_id);
         create index reversal_by_match on reversal (match_id)
         """,
     ),
@@ -285,11 +290,7 @@ pub Migrations is db.Schema {
         credit = (select coalesce(sum(amount), 0) from credit where claim_id = claim.id)
           and credit
             = (select coalesce(sum(quantity * unit_credit), 0) from resale_match where claim_id = claim.id)
-            - (select coalesce(sum(reversal.quantity * resale_match.unit_credit), 0)
-              from customer_return
-                join reversal on reversal.return_id = customer_return.id
-                join resale_match on resale_match.id = reversal.match_id
-              where customer_return.claim_id = claim.id)
+            - (select coalesce(sum(quantity * unit_credit), 0) from reversal where claim_id = claim.id)
         """,
     ),
     db_rules.on_update("credit_is_final", "credit", "false"),

@@ -32,6 +32,7 @@ test "the database refuses a write that breaks a rule" {
     expect refusal(["update approval set used = 0"]).contains("approval_counts_live_claims")
     expect refusal(["update approval set price = 6"]).contains("approval_keeps_its_terms")
     expect refusal(["update resale set quantity = 4"]).contains("resale_is_credited_once")
+    expect refusal(["update reversal set unit_credit = 2"]).contains("reverses_what_was_earned")
     expect refusal(["update claim set credit = 1"]).contains("claim_adds_up")
     expect refusal(["delete from credit"]).contains("claim_adds_up")
     expect refusal(["update credit set number = 2"]).contains("credit_is_final")

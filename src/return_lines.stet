@@ -38,7 +38,7 @@ pub fn settle(claimant: Claimant, edit tx: Tx, claim_id: Int, line: ReturnLine) 
   for at, undone in taken.undone {
     quantity = Quantity.of(undone) else continue
     saved = matches[at]
-    save_reversal(claimant, edit tx, return_id, saved, quantity)
+    save_reversal(claimant, edit tx, claim_id, return_id, saved, quantity)
     parts.push(Part {
       quantity,
       basis: format.Flat(copy saved.basis),
@@ -92,13 +92,16 @@ fn save_return(
 fn save_reversal(
   claimant: Claimant,
   edit tx: Tx,
+  claim_id: Int,
   return_id: Int,
   saved: SavedMatch,
   quantity: Quantity,
 ) {
   tx.execute("""
-    insert into {access.editable_reversals(claimant)} (distributor_id, return_id, match_id, quantity)
-    values ({claimant.books().distributor_id}, {return_id}, {saved.earned.id}, {quantity})
+    insert into {access.editable_reversals(claimant)}
+      (distributor_id, claim_id, return_id, match_id, quantity, unit_credit)
+    values ({claimant.books().distributor_id}, {claim_id}, {return_id}, {saved.earned.id},
+      {quantity}, {saved.earned.unit_credit})
     """)
   tx.must_change("""
     update {access.editable_matches(claimant)} set returned = returned + {quantity}
