@@ -9,9 +9,20 @@ import ./values { Quantity, Units }
 pub data Tally { sold: Quantity, returned: Units = 0, live: Units = 0 }
   where returned + live <= sold
 
+fn Tally.open(self) -> Units { @sold - @returned - @live }
+
+// Returns how many of the resale's open units the offers have room for.
+pub fn approved_units(tally: Tally, sold_on: Date, offers: [Offer]) -> Units {
+  min(tally.open(), offers.sum(offer => offer.room_on(sold_on)))
+}
+
 pub data Verdict { matches: List<Match>, rejections: List<Rejection> }
 
 pub fn judge(tally: Tally, sold_on: Date, offers: [Offer], lots: [Lot]) -> Verdict {
+  // Every unit that's neither credited nor returned gets its chance, under the rules of matching.
+  claim result.matches
+    == matching.match_units(tally.sold - tally.returned - tally.live, sold_on, offers, lots)
+
   // Sending a resale again never credits a unit that's already credited, or that has come back.
   claim result.matches.sum(found => found.quantity) + tally.live + tally.returned <= tally.sold
 
@@ -20,16 +31,15 @@ pub fn judge(tally: Tally, sold_on: Date, offers: [Offer], lots: [Lot]) -> Verdi
       + result.rejections.sum(rejection => rejection.quantity)
     == tally.sold
 
-  open = tally.sold - tally.returned - tally.live
-  matches = matching.match_units(open, sold_on, offers, lots)
-  short = open - matches.sum(found => found.quantity)
-  unapproved = max(open - offers.sum(offer => offer.room_on(sold_on)), 0)
+  approved = approved_units(tally, sold_on, offers)
+  matches = matching.match_units(tally.open(), sold_on, offers, lots)
+  matched = matches.sum(found => found.quantity)
   Verdict {
     matches,
     rejections: rejections.of(tally.live, :already_credited)
       + rejections.of(tally.returned, :returned)
-      + rejections.of(unapproved, why_unapproved(offers, sold_on))
-      + rejections.of(short - unapproved, :no_purchase),
+      + rejections.of(tally.open() - approved, why_unapproved(offers, sold_on))
+      + rejections.of(approved - matched, :no_purchase),
   }
 }
 

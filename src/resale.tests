@@ -30,7 +30,6 @@ test "a resale that's sent again earns only for the units that were rejected" {
   expect reasons(tally, 15, offers, lots) == [(6, :already_credited), (1, :returned)]
 }
 
-// There can't be fewer units short than there are units without an approval.
 test "any resale can be judged" (
   tally: Tally,
   sold_on: Date,

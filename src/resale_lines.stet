@@ -13,14 +13,15 @@ pub fn settle(claimant: Claimant, edit tx: Tx, claim_id: Int, line: ResaleLine) 
   (resale_id, tally) = record(claimant, edit tx, line)
     else return Outcome.rejected(line.reference, line.quantity, :differs_from_earlier)
 
-  offers = lock_offers(claimant, edit tx, line)
-  lots = oldest_lots(claimant.books(), edit tx, line)
-  verdict =
-    resale.judge(tally, line.sold_on, offers.map(each => each.offer), lots.map(each => each.lot))
+  approvals = lock_offers(claimant, edit tx, line)
+  offers = approvals.map(each => each.offer)
+  approved = resale.approved_units(tally, line.sold_on, offers)
+  lots = oldest_lots(claimant.books(), edit tx, line, approved)
+  verdict = resale.judge(tally, line.sold_on, offers, lots.map(each => each.lot))
 
   var parts = List<Part>()
   for found in verdict.matches {
-    (approval, source) = (offers[found.offer_at], lots[found.lot_at])
+    (approval, source) = (approvals[found.offer_at], lots[found.lot_at])
     save_match(claimant, edit tx, claim_id, resale_id, approval.offer, source.lot, found)
     basis = Basis {
       approval: approval.reference,
@@ -89,10 +90,11 @@ fn lock_offers(claimant: Claimant, edit tx: Tx, line: ResaleLine) -> List<NamedO
 
 data NamedLot is Row { lot: Lot, purchase: Text, paid: Price }
 
-// Returns enough of the oldest lots to cover the line, or all that there are. Within a purchase,
-// the units that had been cut by the day of the sale come first, since they were the ones in stock.
-// Any that were cut after it come last, since they hadn't been sold.
-fn oldest_lots(books: Books, edit tx: Tx, line: ResaleLine) -> List<NamedLot> {
+// Returns enough of the oldest lots to cover the `wanted` units, or all that there are. Within a
+// purchase, the units that had been cut by the day of the sale come first, since they were the ones
+// in stock. Any that were cut after it come last, since they hadn't been sold.
+fn oldest_lots(books: Books, edit tx: Tx, line: ResaleLine, wanted: Units) -> List<NamedLot> {
+  if wanted == 0 { return [] }
   var limit = 8
   loop {
     lots = tx.all<NamedLot>("""
@@ -103,7 +105,7 @@ fn oldest_lots(books: Books, edit tx: Tx, line: ResaleLine) -> List<NamedLot> {
       order by lot.purchased_on, purchase_id, coalesce(cut_on > {line.sold_on}, false), cost, lot.id
       limit {limit}
       """)
-    if lots.size < limit or lots.sum(each => each.lot.unclaimed) >= line.quantity { return lots }
+    if lots.size < limit or lots.sum(each => each.lot.unclaimed) >= wanted { return lots }
     limit *= 8
   }
 }
