@@ -5,6 +5,11 @@ limits src/main.stet
   may listen on ($HOST or 127.0.0.1):($PORT or 8080)
   may connect to $DATABASE_URL
 
-  // One file says which rows a statement can reach. Plain SQL can reach any (stet doc POSTGRES).
+  // One file says which rows a statement can reach. Plain SQL can reach any.
   only src/access may use server/tables
   nobody may use db.unchecked
+
+  // Transactions rely on the locks that src/access takes.
+  only src/access may use owned.any_tenant
+  only src/main may use db.all_read_committed
+  nobody may use other opt-outs
