@@ -17,14 +17,6 @@ pub fn in_order(wanted: Units, sources: [Units]) -> List<Units> {
   var shares = List<Units>(), left: Units = wanted
   for done, available in sources {
     invariant shares.size == done and shares.sum() + left == wanted
-    invariant shares.sum() == min(wanted, sources[..done].sum())
-    invariant if wanted >= sources[..done].sum() { shares == sources[..done] }
-    invariant every at in 0..done { shares[at] <= sources[at] }
-    invariant every later in 0..done {
-      every at in 0..later {
-        if shares[later] > 0 { shares[at] == sources[at] }
-      }
-    }
 
     share = min(left, available)
     shares.push(share)

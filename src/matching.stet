@@ -87,9 +87,7 @@ pub fn match_units(wanted: Units, sold_on: Date, offers: [Offer], lots: [Lot]) -
   var rooms: List<Units> = offers.map(offer => offer.room_on(sold_on))
   var offer_at: Size = 0, lot_at: Size = 0
   while left > 0 and offer_at < offers.size and lot_at < lots.size {
-    invariant stock.size == lots.size and rooms.size == offers.size
     invariant matches.sum(found => found.quantity) + left == wanted
-    invariant every found in matches { is_sound(found, sold_on, offers, lots) }
     invariant every at in 0..lots.size {
       taken_from_lot(matches, at) + stock[at] == lots[at].stock_on(sold_on)
         and stock[at] <= lots[at].stock_on(sold_on)

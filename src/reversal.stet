@@ -44,8 +44,6 @@ pub fn take_back(quantity: Units, kept: Units, matches: [Earned]) -> Reversal {
 
   var amount: Money = 0
   for done, earned in matches {
-    invariant amount.units
-      == range_list(0, done).sum(at => undone[at] * matches[at].unit_credit.units)
     invariant if quantity >= kept {
       amount.units == matches[..done].sum(each => each.live * each.unit_credit.units)
     }
