@@ -29,3 +29,33 @@ SPEC.md doesn't settle these. Each says what the service does today.
    only against a purchase made by that day.
 6. Sending a claim or a line again never credits it, or reverses it, twice.
 7. A distributor never sees or changes another's purchases, prices or claims.
+
+## Other rules
+
+- Amounts are in one currency, with two decimal places, and nothing is rounded. A price is at most
+  1,000,000.00, and a quantity at most 10,000,000 whole units.
+- Codes and references are 1 to 64 printable ASCII characters, and case matters.
+- An approval covers its first and last days, and a purchase on the day of a sale counts as earlier.
+- Where approvals overlap, the lowest price is used first, then the one that ends soonest, then the
+  oldest. One line may be split across approvals and purchases.
+- Within a purchase, a sale first takes the units that had been cut by its day, cheapest first. Then
+  it takes those that were never cut, and last those that were cut later.
+- A claim's lines are settled by date. Within a day they go as sent, except that a return waits for a
+  resale in the same claim. Between claims, the first to arrive gets what's left of a limit.
+- A line is rejected if its day hasn't begun anywhere on Earth. A malformed line refuses its whole
+  claim with 400.
+- A claim that's sent again gets its first answer, with 200. Other lines under its reference get 409,
+  as does anything else whose code or reference is taken.
+- A resale's reference names one invoice line. Sending it in a later claim retries its rejected
+  units. Its details can be corrected that way only until some of it has been matched, and its
+  quantity can't go below what has been returned.
+- A return's reference is used up once any of it is accepted.
+- A return is taken even if its approval has ended or is closed. Its units can be claimed again, for
+  a sale on any day since their purchase, and their share of the limit is free again.
+- A claim issues one credit for its net amount, which may be negative, or none if that's zero.
+- An approval's price, customer, product and start can't change, and a distributor can't be taken off
+  it. Close it, and enter another. Its limit and end can't be moved so as to leave out a live claim.
+- `could_still_cost` supposes that an approval's remaining units are the dearest that could be
+  claimed. Those are its distributors' unclaimed units that were bought by its end, and until that
+  day is over in UTC, new ones at today's standard price. A return, a dearer purchase or an amendment
+  can raise it. Approvals that overlap each count the same units. A closed approval's is zero.

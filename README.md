@@ -1,3 +1,101 @@
 # Special Price Claims
 
 A manufacturer's HTTP service, on Postgres, that checks distributors' claims for discounted resales.
+Sales managers approve a special price for one customer and product. Billing records what each
+distributor bought, and the price cuts that it has credited. Distributors send resale and return
+lines. The service matches each resale to an approval and an earlier purchase, issues the credit,
+says why it rejected any units, and shows what each approval could still cost.
+
+[NOTES.md](NOTES.md) has the rules that must hold, and the questions that the spec leaves open.
+
+## Running it
+
+It needs Postgres 14 or later, and makes its own tables. Any number of copies can share a database.
+
+    stet build
+    export ADMIN_TOKEN=$(openssl rand -hex 16)
+    kit/bin/with-database tmp/main &
+
+That serves http://127.0.0.1:8080 on a development database. To use your own, set `DATABASE_URL` and
+run the program itself. `HOST` and `PORT` say where it listens, and `HOSTS` lists its names.
+
+    post() { curl -s "127.0.0.1:8080$2" -H "Authorization: Bearer $1" --json "$3"; echo; }
+    post $ADMIN_TOKEN /products '{"sku": "CB-20", "name": "20 A breaker", "standard_price": 10.00}'
+    post $ADMIN_TOKEN /customers '{"code": "CITY", "name": "City Hospital"}'
+    post $ADMIN_TOKEN /distributors '{"name": "Acme"}'
+    post $ADMIN_TOKEN /accounts '{"name": "ann", "role": "distributor", "distributor_id": 1}'
+    ACME=$(post $ADMIN_TOKEN /accounts/2/token '' | cut -d '"' -f 4)
+
+    post $ADMIN_TOKEN /distributors/1/purchases '{"reference": "PO-1", "sku": "CB-20",
+      "quantity": 100, "unit_price": 10.00, "purchased_on": "2026-01-05"}'
+    post $ADMIN_TOKEN /distributors/1/purchases/1/price-cuts '{"reference": "CUT-1",
+      "quantity": 100, "from_price": 10.00, "to_price": 9.50, "cut_on": "2026-01-20"}'
+    post $ADMIN_TOKEN /approvals '{"reference": "SPA-1", "customer": "CITY", "sku": "CB-20",
+      "price": 7.00, "starts_on": "2026-01-01", "ends_on": "2026-06-30", "quantity_limit": 50,
+      "distributor_ids": [1]}'
+
+    post $ACME /distributors/1/claims '{"reference": "FEB", "lines": [
+      {"type": "resale", "reference": "INV-7/1", "customer": "CITY", "sku": "CB-20",
+       "quantity": 60, "sold_on": "2026-02-10"},
+      {"type": "return", "reference": "RMA-1", "resale": "INV-7/1",
+       "quantity": 12, "returned_on": "2026-02-20"}]}'
+    curl -s 127.0.0.1:8080/approvals/1 -H "Authorization: Bearer $ADMIN_TOKEN"
+
+Of the 60 units, 50 earn 2.50 each, and 10 are rejected as `limit_reached`. The return takes back
+those 10, and two that were credited. So the claim's `credit` is 120.00, and the approval
+`could_still_cost` 5.00.
+
+## Routes
+
+An account's role is `distributor`, `sales`, `billing` or `admin`. The last three are employees, and
+an admin may do all that the other two may. Below, `…` is `/distributors/:id`, and its readers are
+employees and that distributor's own accounts.
+
+| Route | Who | What |
+|-|-|-|
+| `POST /distributors`, `POST` and `GET /accounts` | admin | Adds distributors and accounts |
+| `POST /accounts/:id/token` | admin | Gives a new token, and ends the last one |
+| `GET /me` | anyone signed in | The caller's role and `distributor_id` |
+| `POST /products`, `PATCH /products/:id` | billing | Products, and their `standard_price` |
+| `POST /customers` | sales | The customers that approvals name |
+| `GET /distributors`, `/products`, `/customers` | employees | Lists them |
+| `POST /approvals` | sales | Approves a price |
+| `PATCH /approvals/:id` | sales | Changes `quantity_limit`, `ends_on` or `is_closed` |
+| `PUT /approvals/:id/distributors/:id` | sales | Shares it with another distributor |
+| `GET /approvals`, `/approvals/:id` | employees | With `credited` and `could_still_cost` |
+| `GET …/approvals` | readers | With `remaining`, but no amounts spent or other distributors |
+| `POST …/purchases`, `DELETE …/purchases/:id` | billing | Records a purchase, or deletes one that was never matched |
+| `POST …/purchases/:id/price-cuts` | billing | Records a cut on unclaimed units that cost `from_price` |
+| `GET …/purchases`, `…/purchases/:id` | readers | The second has its cuts, and its claimed units |
+| `POST …/claims` | that distributor | Settles up to 1,000 lines, and answers each in order |
+| `GET …/claims`, `…/claims/:id` | readers | The second has the answer as it was given |
+| `GET …/credits?from_number=1` | readers | The credits to pay, numbered with no gaps |
+| `GET /healthz` | anyone | Whether the server is ready |
+
+A list has up to 100 `items`, and a `next` to pass as `?after=`. Approvals can be filtered by
+`reference`, `customer` and `sku`, purchases by `reference` and `sku`, and claims by `reference`.
+[src/rejections.stet](src/rejections.stet) lists the reasons for a rejection.
+
+## What's proved, and what's tested
+
+**Proved,** for one line and whatever rows are loaded for it:
+- A resale takes no more units from a purchase than are unclaimed, and no more from an approval than
+  it has left. Each match has an open approval for that day, and a purchase made by then.
+- A unit earns its cost less the approved price, or nothing if it already costs less. So its credit
+  never takes it below that price.
+- A resale's credited and returned units aren't matched again. Its other units are all matched,
+  unless those approvals or purchases run out, and every unit that isn't gets a reason.
+- A return takes back just what each of its units earned, and none of them twice. Returning
+  everything takes back the whole credit.
+- No choice of units, from the stock that's counted and within the limit, earns more than
+  `could_still_cost`. That this stock has been sorted by cost is checked on every call.
+
+**Checked by the database at every commit:** live claims stay within each purchase, each resale and
+each approval's shared limit. A new match has the right distributor, customer, product, dates and
+credit. A purchase's costs allow for all of its cuts. A reversal has its match's unit credit, and a
+claim's credit is its matches less its reversals.
+
+**Only tested:** finding, ordering and saving the rows, which reason a rejection gets, which stock
+`could_still_cost` counts, roles and keeping distributors apart, retries, and claims that arrive at
+once. The tests compare the server with a model that follows each unit, inject faults into a claim,
+and send the largest claims to two copies of the built program.
