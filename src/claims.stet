@@ -16,7 +16,8 @@ import ./return_lines
 import ./values { Code, Money, Paging }
 
 pub fn add_routes(edit router: http.Router<Text>) {
-  router.with(http.Options { max_body: 1 << 20 }, group => {
+  // Claims that share an approval take turns, so at a month's end one may wait for many others.
+  router.with(http.Options { max_body: 1 << 20, time_limit: 2m }, group => {
     group.change("POST /distributors/:distributor/claims", submit)
   })
 
