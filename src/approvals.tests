@@ -77,6 +77,27 @@ test "an approval could cost its dearest unclaimed units, and the rest at the st
   })
 }
 
+test "another product's stock and standard price add nothing to what an approval could cost" {
+  with_catalog(acme => {
+    scene.extend_catalog()
+    _ = (acme.buy("P1", 1, 11, "2027-01-05"), acme.buy("P2", 9, 50, "2027-01-05", "SW-15"))
+    breakers = scene.approve("A1", 7, 3, [acme.id], "2027-12-31")
+    body = scene.approval("A2", 7, 10, [acme.id], "2027-12-31").replace("CB-20", "SW-15")
+    switches = scene.created(admin().post("/approvals", body))
+    expect amounts(breakers) == ("0.00", "10.00") and amounts(switches) == ("0.00", "392.00")
+  })
+}
+
+test "an approval could cost new purchases until its last day is over in UTC" {
+  with_catalog(acme => {
+    id = scene.approve("A1", 7, 10, [acme.id], "2027-03-01")
+    scenarios.move_clock(14h + 59m)
+    expect amounts(id) == ("0.00", "30.00")
+    scenarios.move_clock(1m)
+    expect amounts(id) == ("0.00", "0.00")
+  })
+}
+
 test "an approval that has ended could cost only late claims, and a closed one nothing" {
   with_catalog(acme => {
     id = scene.approve("A1", 7, 10, [acme.id], "2027-02-28")

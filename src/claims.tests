@@ -1,6 +1,6 @@
 import keys
 import server/scenarios { kill, start }
-import ./scene { add_distributor, admin, approve, give_back, sale, with_catalog }
+import ./scene { add_distributor, admin, approve, give_back, rejections_of, sale, with_catalog }
 
 with scenarios, Keys, KeyChecks = scene.server_keys()
 
@@ -49,6 +49,21 @@ test "a retry doesn't credit twice, whatever went wrong the first time" {
     expect acme.claim("K1", lines).json_at("credit") == "6.00"
     expect acme.get("credits").int_at("items.size") == 1
     expect acme.get("approvals").int_at("items.0.used") == 2
+  })
+}
+
+// The 2nd of March first begins at 10:00 UTC on the 1st, an hour after the scene does.
+test "a line's day is in the future until it has begun somewhere on Earth" {
+  with_catalog(acme => {
+    _ = acme.buy("P1", 10, 10, "2027-01-05")
+    _ = approve("A1", 7, 100, [acme.id], "2027-12-31")
+    lines = [sale("S1", 3, "2027-03-02"), give_back("R1", "S1", 1, "2027-03-02")]
+    scenarios.move_clock(59m)
+    early = acme.claim("K1", lines)
+    expect rejections_of(early, 0) == "3 future_date" and rejections_of(early, 1) == "1 future_date"
+
+    scenarios.move_clock(1m)
+    expect acme.claim("K2", lines).json_at("credit") == "6.00"
   })
 }
 

@@ -59,6 +59,27 @@ test "a resale that's sent again earns only for what was rejected" {
   })
 }
 
+test "each detail of a resale can be corrected until it's matched, and none of them after" {
+  with_catalog(acme => {
+    scene.extend_catalog()
+    _ = acme.buy("P1", 20, 10, "2027-01-15")
+    path = "/approvals/{approve("A1", 7, 1, [acme.id])}"
+    _ = admin().patch(path, `{"quantity_limit":0}`)
+    wrong = each(
+      sale("S1", 4, customer: "PORT"),
+      sale("S1", 4, sku: "SW-15"),
+      sale("S1", 4, "2027-01-14"),
+      sale("S1", 2),
+    )
+    expect acme.claim("K1", [copy wrong]).int_at("lines.0.accepted") == 0
+
+    _ = admin().patch(path, `{"quantity_limit":20}`)
+    expect acme.claim("K2", [sale("S1", 4)]).json_at("credit") == "12.00"
+    expect rejections_of(acme.claim("K3", [sale("S1", 4)]), 0) == "4 already_credited"
+    expect rejections_of(acme.claim("K4", [copy wrong]), 0).ends_with(" differs_from_earlier")
+  })
+}
+
 test "a claim's earlier sales are settled first, and future ones not at all" {
   with_catalog(acme => {
     _ = (acme.buy("P1", 1, 10, "2027-01-05"), acme.buy("P2", 9, 10, "2027-02-01"))

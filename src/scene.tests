@@ -51,6 +51,12 @@ pub fn add_catalog() {
   _ = created(admin().post("/customers", `{"code":"CITY","name":"City Hospital"}`))
 }
 
+// Adds the product SW-15, whose standard price is 12.00, and the customer PORT.
+pub fn extend_catalog() {
+  _ = created(admin().post("/products", `{"sku":"SW-15","name":"Switch","standard_price":12}`))
+  _ = created(admin().post("/customers", `{"code":"PORT","name":"Port Authority"}`))
+}
+
 // Runs a scene that begins with the catalog and one distributor.
 pub fn with_catalog(scene: fn(Distributor)) {
   with_server(() => {
@@ -59,11 +65,18 @@ pub fn with_catalog(scene: fn(Distributor)) {
   })
 }
 
-// Records a purchase of CB-20, and returns its id.
-pub fn Distributor.buy(self, reference: Str, quantity: Int, price: Money, day: Str) -> Int {
+// Records a purchase, and returns its id.
+pub fn Distributor.buy(
+  self,
+  reference: Str,
+  quantity: Int,
+  price: Money,
+  day: Str,
+  sku: Str = "CB-20",
+) -> Int {
   body = json.object()
     .put("reference", reference)
-    .put("sku", "CB-20")
+    .put("sku", sku)
     .put("quantity", quantity)
     .put("unit_price", price)
     .put("purchased_on", day)
@@ -120,13 +133,18 @@ pub fn approve(
   created(admin().post("/approvals", approval(reference, price, limit, distributor_ids, ends_on)))
 }
 
-// A line that resells CB-20 to CITY.
-pub fn sale(reference: Str, quantity: Int, day: Str = "2027-02-10") -> Text {
+pub fn sale(
+  reference: Str,
+  quantity: Int,
+  day: Str = "2027-02-10",
+  customer: Str = "CITY",
+  sku: Str = "CB-20",
+) -> Text {
   json.object()
     .put("type", "resale")
     .put("reference", reference)
-    .put("customer", "CITY")
-    .put("sku", "CB-20")
+    .put("customer", customer)
+    .put("sku", sku)
     .put("quantity", quantity)
     .put("sold_on", day)
     .finish()
