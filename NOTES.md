@@ -18,6 +18,9 @@ SPEC.md doesn't settle these. Each says what the service does today.
    nothing, and counts toward the approval's limit.
 6. **Is there a deadline for claims?** No. An approval that has ended takes late claims for sales
    within its dates, until a sales manager closes it.
+7. **May distributors who share an approval see how much of its limit is left?** Yes. That tells each
+   how many units the others have claimed between them, which a `limit_reached` would tell it anyway.
+   It's all that rule 7 below lets through: not who claimed them, for which day, or at what cost.
 
 ## Rules that must always hold
 
@@ -35,6 +38,9 @@ SPEC.md doesn't settle these. Each says what the service does today.
 - Amounts are in one currency, with two decimal places, and nothing is rounded. A price is at most
   1,000,000.00, and a quantity at most 10,000,000 whole units.
 - Codes and references are 1 to 64 printable ASCII characters, and case matters.
+- The ids of purchases, price cuts and claims are counted for each distributor, so distributor 2's
+  begin at 2000000001. None is used twice. Approvals, accounts and distributors are the
+  manufacturer's own records, and each kind has one count.
 - An approval covers its first and last days, and a purchase on the day of a sale counts as earlier.
 - Where approvals overlap, the lowest price is used first, then the one that ends soonest, then the
   oldest. One line may be split across approvals and purchases.

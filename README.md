@@ -28,7 +28,7 @@ run the program itself. `HOST` and `PORT` say where it listens, and `HOSTS` list
 
     post $ADMIN_TOKEN /distributors/1/purchases '{"reference": "PO-1", "sku": "CB-20",
       "quantity": 100, "unit_price": 10.00, "purchased_on": "2026-01-05"}'
-    post $ADMIN_TOKEN /distributors/1/purchases/1/price-cuts '{"reference": "CUT-1",
+    post $ADMIN_TOKEN /distributors/1/purchases/1000000001/price-cuts '{"reference": "CUT-1",
       "quantity": 100, "from_price": 10.00, "to_price": 9.50, "cut_on": "2026-01-20"}'
     post $ADMIN_TOKEN /approvals '{"reference": "SPA-1", "customer": "CITY", "sku": "CB-20",
       "price": 7.00, "starts_on": "2026-01-01", "ends_on": "2026-06-30", "quantity_limit": 50,

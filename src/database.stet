@@ -294,5 +294,37 @@ pub Migrations is db.Schema {
         """,
     ),
     db_rules.on_update("credit_is_final", "credit", "false"),
+    // Gaps in a shared count would tell one distributor how much the others buy and claim. So the
+    // ids that it sees come from a block of its own, in which distributor 2's first is 2000000001.
+    // Older rows keep their ids, which still sort first.
+    db.step(
+      "count_ids_for_each_distributor",
+      """
+        create table id_count (
+          distributor_id bigint not null references distributor,
+          table_name text not null,
+          taken bigint not null check (taken < 1000000000),
+          primary key (distributor_id, table_name));
+        create function take_distributors_id() returns trigger language plpgsql as $$
+          begin
+            insert into id_count values (new.distributor_id, tg_table_name, 1)
+            on conflict (distributor_id, table_name) do update set taken = id_count.taken + 1
+            returning distributor_id * 1000000000 + taken into new.id;
+            return new;
+          end $$
+        """,
+    ),
+    db.step(
+      "give_purchases_own_ids",
+      "create trigger own_id before insert on purchase for each row execute function take_distributors_id()",
+    ),
+    db.step(
+      "give_price_cuts_own_ids",
+      "create trigger own_id before insert on price_cut for each row execute function take_distributors_id()",
+    ),
+    db.step(
+      "give_claims_own_ids",
+      "create trigger own_id before insert on claim for each row execute function take_distributors_id()",
+    ),
   ]
 }

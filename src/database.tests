@@ -3,6 +3,7 @@ import keys
 import sql
 import server/scenarios
 import server/test_db
+import ./main as server
 import ./scene { approve, give_back, sale, with_catalog }
 
 with scenarios, Keys, KeyChecks = scene.server_keys()
@@ -45,7 +46,7 @@ fn add_match(unit_credit: Int) -> List<sql.Statement> {
     """
       insert into resale_match
         (distributor_id, claim_id, resale_id, approval_id, lot_id, quantity, unit_credit)
-      values (1, 1, 2, 1, 1, 1, {unit_credit})
+      values (1, 1000000001, 2, 1, 1, 1, {unit_credit})
       """,
     "update lot set claimed = claimed + 1",
     "update approval set used = used + 1",
@@ -70,5 +71,26 @@ test "the database refuses a match that earns too much, or that nothing supports
     }
 
     expect refusal(add_match(3)) == "saved"
+  })
+}
+
+test "a purchase from before each distributor had its own ids keeps its id, and its turn" {
+  earlier_steps = Migrations.steps[..24]  // up to count_ids_for_each_distributor
+  inserts: List<Sql> = [
+    """
+      insert into product (sku, name, standard_price) values ('CB-20', 'Breaker', 10);
+      insert into customer (code, name) values ('CITY', 'City Hospital');
+      insert into distributor (name) values ('acme');
+      with old as (insert into purchase values (7, 1, 'OLD', 'CB-20', 1, 9, '2027-01-05'))
+      insert into lot (distributor_id, purchase_id, sku, purchased_on, cost, units)
+      values (1, 7, 'CB-20', '2027-01-05', 9, 1)
+      """,
+  ]
+  test_db.run(server.main, earlier_steps, inserts: inserts, () => {
+    acme = scene.Distributor { id: 1, client: scene.add_account("ann", "distributor", 1) }
+    expect acme.buy("NEW", 1, 10, "2027-01-05") == 1_000_000_001
+    expect acme.get("purchases/7").text_at("reference") == "OLD"
+    _ = approve("A1", 7, 8, [acme.id])
+    expect acme.claim("K1", [sale("S1", 1)]).text_at("lines.0.matches.0.purchase") == "OLD"
   })
 }

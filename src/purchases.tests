@@ -45,7 +45,9 @@ test "a purchase can be deleted until a resale is matched to it" {
     expect admin().delete(acme.path("purchases/{wrong}")).status() == 204
     expect admin().delete(acme.path("purchases/{wrong}")).status() == 404
 
+    // A late repeat of that request mustn't delete the purchase that took its place.
     right = acme.buy("P1", 10, 10, "2027-01-05")
+    expect admin().delete(acme.path("purchases/{wrong}")).status() == 404
     _ = scene.approve("A1", 7, 10, [acme.id])
     expect acme.claim("K1", [scene.sale("S1", 1)]).json_at("credit") == "3.00"
     expect admin().delete(acme.path("purchases/{right}")).status() == 409
