@@ -46,8 +46,8 @@ SPEC.md doesn't settle these. Each says what the service does today.
   oldest. One line may be split across approvals and purchases.
 - Within a purchase, a sale first takes the units that had been cut by its day, cheapest first. Then
   it takes those that were never cut, and last those that were cut later.
-- A claim's lines are settled by date. Within a day they go as sent, except that a return waits for a
-  resale in the same claim. Between claims, the first to arrive gets what's left of a limit.
+- A claim's lines are settled by date. Within a day they go as sent, except that a return waits for
+  its own resale. Between claims, the first to arrive gets what's left of a limit.
 - Claims that share a distributor or an approval take turns. One that isn't done in two minutes gets
   503, and can be sent again.
 - A line is rejected if its day hasn't begun anywhere on Earth. A malformed line refuses its whole

@@ -25,18 +25,87 @@ pub data ResaleLine is Json, Row {
 // `resale` is the reference of the line that sold these units.
 pub data ReturnLine is Json { reference: Code, resale: Code, quantity: Quantity, returned_on: Date }
 
+fn day_of(line: Line) -> Date {
+  match line {
+    :resale(sale) => sale.sold_on
+    :customer_return(back) => back.returned_on
+  }
+}
+
+spec fn waits_for(line: Line, other: Line) -> Bool {
+  line is :customer_return(back)
+    and other is :resale(sale)
+    and back.resale == sale.reference
+    and back.returned_on == sale.sold_on
+}
+
 // Returns the lines' positions, in the order to settle them. That's by date, since fewer purchases
 // can support an earlier sale. Within a day it's as they were sent, except that a return waits for
-// a resale in the same claim.
+// its own resale.
 pub fn settling_order(lines: [Line]) -> List<Int> {
-  var resales = Set<Text>()
-  for line in lines {
-    if line is :resale(sale) { resales.add(sale.reference) }
+  // Each line is settled once.
+  claim result.size == lines.size and every at in result { 0 <= at < lines.size }
+  claim every later in 0..result.size {
+    every turn in 0..later { result[turn] != result[later] }
   }
 
-  List.filled_by(lines.size, at => Int(at)).sorted_by(at => match lines[at] {
-    :resale(sale) => (sale.sold_on, false)
-    :customer_return(back) => (back.returned_on, resales.has(back.resale))
+  claim every later in 0..result.size {
+    every turn in 0..later {
+      day_of(lines[result[turn]]) <= day_of(lines[result[later]])
+        and not waits_for(lines[result[turn]], lines[result[later]])
+    }
+  }
+
+  // A line overtakes another of its day only if that one's resale hadn't yet been sent.
+  claim every later in 0..result.size {
+    every turn in 0..later {
+      if result[turn] > result[later]
+          and day_of(lines[result[turn]]) == day_of(lines[result[later]]) {
+        any at in result[turn]..lines.size { waits_for(lines[result[later]], lines[at]) }
+      }
+    }
+  }
+
+  places = places_in_day(lines)
+  List
+    .filled_by(lines.size, at => Int(at))
+    .sorted_by(at => (day_of(lines[at]), places[at], lines[at] is :customer_return(_)))
+}
+
+// Returns each line's own position, or for a return that was sent before its resale, that one's.
+fn places_in_day(lines: [Line]) -> List<Int> {
+  claim result.size == lines.size
+  claim every at in 0..lines.size {
+    result[at] == at or (at < result[at] < lines.size and waits_for(lines[at], lines[result[at]]))
+  }
+
+  claim every at in 0..lines.size {
+    every other in 0..lines.size {
+      if waits_for(lines[at], lines[other]) { result[at] >= other }
+    }
+  }
+
+  var resales = Map<(Text, Date), Int>()
+  for at, line in lines {
+    invariant every key, found in resales {
+      0 <= found < at
+        and lines[found] is :resale(sale)
+        and sale.reference == key.0
+        and sale.sold_on == key.1
+    }
+
+    invariant every other in 0..at {
+      if lines[other] is :resale(sale) {
+        resales.get((sale.reference, sale.sold_on)) is some(found) and found >= other
+      }
+    }
+
+    if line is :resale(sale) { resales.put((sale.reference, sale.sold_on), at) }
+  }
+
+  List.filled_by(lines.size, at => match lines[at] {
+    :resale(_) => Int(at)
+    :customer_return(back) => max(Int(at), resales.get((back.resale, back.returned_on)) else 0)
   })
 }
 

@@ -60,6 +60,17 @@ test "a return that's listed before its resale is settled after it" {
   })
 }
 
+test "a return waits only for its own resale, so a later sale that day can have its units" {
+  with_catalog(acme => {
+    _ = acme.buy("P1", 5, 10, "2027-01-05")
+    _ = approve("A1", 7, 100, [acme.id])
+    first = sale("S1", 5, each("2027-02-01", "2027-02-10"))
+    reply =
+      acme.claim("K1", [first, give_back("R1", "S1", 2, "2027-02-10"), sale("S2", 2, "2027-02-10")])
+    expect rejections_of(reply, 2) == "" and reply.json_at("credit") == "15.00"
+  })
+}
+
 test "a return is taken once, and only for the distributor's own earlier resale" {
   with_catalog(acme => {
     _ = acme.buy("P1", 5, 10, "2027-01-05")
