@@ -50,6 +50,8 @@ SPEC.md doesn't settle these. Each says what the service does today.
   its own resale. Between claims, the first to arrive gets what's left of a limit.
 - Claims that share a distributor or an approval take turns. One that isn't done in two minutes gets
   503, and can be sent again.
+- Of a resale's rejected units, those that the approvals had room for get `no_purchase`, and the rest
+  get a reason about the approvals.
 - A line is rejected if its day hasn't begun anywhere on Earth. A malformed line refuses its whole
   claim with 400.
 - A claim that's sent again gets its first answer, with 200. Other lines under its reference get 409,

@@ -1,117 +1,10 @@
-// Tests of the whole server, across its features.
+// Tests of callers who act at the same time.
 import keys
-import random { Rng }
 import tasks
-import server/scenarios { Reply }
-import ./model { Approval, Model }
-import ./scene { Distributor, add_distributor, admin, approve, give_back, sale, with_catalog }
-import ./values { Money }
+import server/scenarios
+import ./scene { add_distributor, admin, approve, cents_at, give_back, sale, with_catalog }
 
 with scenarios, Keys, KeyChecks = scene.server_keys()
-
-fn february(day: Int) -> Text { "2027-02-{day.zero_pad(2)}" }
-
-fn cents_at(reply: Reply, path: Str) -> Int {
-  (Money.read(reply.json_at(path)) else panic("that's an amount")).units
-}
-
-data Bought { id: Int, by: Int, cost: Int, day: Int }
-
-// The server and the model, side by side. Few values are drawn, so that steps often meet.
-type Trial { distributors: List<Distributor>, rng: Rng, model: Model, purchases: List<Bought> = [] }
-
-fn Trial.buy(edit self, name: Str) {
-  (by, quantity, day) = (@rng.below(2), 2 + @rng.below(6), 1 + @rng.below(4))
-  cost = 900 + 125 * @rng.below(3)
-  id = @distributors[by].buy(name, quantity, Money.units(cost), february(day))
-  @model.buy(by, id, quantity, cost, day)
-  @purchases.push(Bought { id, by, cost, day })
-}
-
-fn Trial.cut(edit self, name: Str) {
-  bought = @purchases[@rng.below(@purchases.size)]
-  (quantity, day) = (1 + @rng.below(3), bought.day + @rng.below(4))
-  from = bought.cost - 150 * (@rng.below(3) / 2)
-  to = from - 150
-  reply = @distributors[bought.by].cut(
-    bought.id,
-    name,
-    quantity,
-    Money.units(from),
-    Money.units(to),
-    february(day),
-  )
-  expect reply.status() == if @model.cut(bought.id, quantity, from, to, day) { 201 } else { 409 }
-}
-
-fn Trial.approve(edit self, name: Str) {
-  (price, limit, last_day) = (700 + 99 * @rng.below(3), 2 + @rng.below(10), 3 + @rng.below(5))
-  distributors: List<Int> = if @rng.below(3) == 0 { [@rng.below(2)] } else { [0, 1] }
-  ids = distributors.map(at => @distributors[at].id)
-  _ = approve(name, Money.units(price), limit, ids, february(last_day))
-  @model.approvals.push(Approval { price, limit, last_day, distributors })
-}
-
-// A reference usually comes with the same details, so that resales are sent again.
-fn Trial.sell(edit self, name: Str) {
-  (by, reference) = (@rng.below(2), @rng.below(6))
-  (quantity, day) = (1 + reference + @rng.below(8) / 7, 2 + reference)
-  expected = @model.sell(by, reference, quantity, day)
-  @expect_line(by, name, sale("S{reference}", quantity, february(day)), expected)
-}
-
-fn Trial.give_back(edit self, name: Str) {
-  (by, reference, resale, quantity) =
-    (@rng.below(2), @rng.below(12), @rng.below(6), 1 + @rng.below(3))
-  expected = @model.give_back(by, reference, resale, quantity)
-  @expect_line(by, name, give_back("R{reference}", "S{resale}", quantity), expected)
-}
-
-fn Trial.expect_line(self, by: Int, name: Str, line: Text, expected: (Int, Int)) {
-  reply = @distributors[by].claim(name, [copy line])
-  expect (reply.int_at("lines.0.accepted"), cents_at(reply, "credit")) == expected
-}
-
-fn Trial.expect_totals(self) {
-  shown = admin().get("/approvals")
-  var credited = 0
-  for at in 0..@model.approvals.size {
-    expect shown.int_at("items.{at}.used") == @model.used(at)
-    expect cents_at(shown, "items.{at}.credited") == @model.credited(at)
-    expect cents_at(shown, "items.{at}.could_still_cost") == @model.could_still_cost(at)
-    credited += @model.credited(at)
-  }
-
-  var issued = 0
-  for distributor in @distributors {
-    credits = distributor.get("credits")
-    for at in 0..credits.int_at("items.size") { issued += cents_at(credits, "items.{at}.amount") }
-  }
-
-  expect issued == credited
-}
-
-test "the server agrees with a model that follows each unit" {
-  set_time_limit(5m)
-  seed = each(0..12)
-  with_catalog(acme => {
-    distributors: List<Distributor> = [copy acme, add_distributor("bolt")]
-    var trial = Trial { distributors, rng: random.new(u64(seed)), model: Model() }
-    trial.buy("P")
-    trial.approve("A")
-    for step in 1..=80 {
-      match trial.rng.below(16) {
-        0..=2 => trial.buy("P{step}")
-        3..=5 => trial.cut("C{step}")
-        6 => trial.approve("A{step}")
-        7..=11 => trial.sell("K{step}")
-        else => trial.give_back("K{step}")
-      }
-
-      if step % 10 == 0 { trial.expect_totals() }
-    }
-  })
-}
 
 test "distributors who claim at once share the limit, and none of them fails" {
   with_catalog(acme => {

@@ -1,24 +1,60 @@
 // A plain model, which follows every unit by itself and shares no code with the server. Amounts are
-// in cents, and days are those of February 2027.
+// in cents, and days and distributors are small numbers.
 
-pub data Approval { price: Int, limit: Int, last_day: Int, distributors: List<Int> }
-
-// `batch` numbers the purchase or the cut that gave the unit its cost.
-data Unit {
-  distributor: Int,
-  purchase: Int,
-  bought_on: Int,
-  cost: Int,
-  batch: Int,
-  cut_on: Int = 0,
-  is_claimed: Bool = false,
+pub data Approval {
+  reference: Text,
+  customer: Text,
+  sku: Text,
+  price: Int,
+  limit: Int,
+  first_day: Int,
+  last_day: Int,
+  distributors: List<Int>,
 }
 
-data Earning { unit: Int, approval: Int, cents: Int }
+pub data Purchase {
+  distributor: Int,
+  reference: Text,
+  sku: Text,
+  quantity: Int,
+  paid: Int,
+  day: Int,
+}
+
+pub data Resale { reference: Text, customer: Text, sku: Text, quantity: Int, day: Int }
+pub data Return { reference: Text, resale: Text, quantity: Int, day: Int }
+pub type Line = resale(Resale) | give_back(Return)
+
+fn Line.day(self) -> Int {
+  match self {
+    :resale(sale) => sale.day
+    :give_back(back) => back.day
+  }
+}
+
+// What one unit's credit was worked out from.
+pub data Basis { approval: Text, purchase: Text, paid: Int, cuts: Int, price: Int, cents: Int }
+
+// `matched` has an item for each unit that was credited or reversed, and `reasons` has one for each
+// that was rejected.
+pub data Outcome {
+  accepted: Int = 0,
+  cents: Int = 0,
+  matched: List<Basis> = [],
+  reasons: List<Text> = [],
+}
+
+fn Outcome.reject(edit self, units: Int, reason: Text) { @reasons.grow_by(units, reason) }
+
+fn rejected(units: Int, reason: Text) -> Outcome { Outcome { reasons: List.filled(units, reason) } }
+
+// `batch` numbers the purchase or the cut that gave the unit its cost.
+data Unit { purchase: Int, cost: Int, batch: Int, cut_on: Int = 0, is_claimed: Bool = false }
+
+data Earning { unit: Int, approval: Int, basis: Basis }
 
 data Sale {
-  quantity: Int,
-  day: Int,
+  line: Resale,
   returned: Int = 0,
   was_matched: Bool = false,
   earnings: List<Earning> = [],
@@ -26,25 +62,40 @@ data Sale {
 
 pub type Model {
   pub approvals: List<Approval> = [],
+  pub readonly purchases: List<Purchase> = [],
+  pub readonly credits: List<(Int, Int)> = [],  // Each has its distributor and its amount.
   units: List<Unit> = [],
   batches: Int = 0,
-  sales: Map<(Int, Int), Sale> = Map(),
-  returns: Set<(Int, Int)> = Set(),
+  sales: Map<(Int, Text), Sale> = Map(),
+  returns: Set<(Int, Text)> = Set(),
 }
 
 pub fn Model.new() -> Model { Model {} }
 
-pub fn Model.buy(edit self, distributor: Int, purchase: Int, quantity: Int, cost: Int, day: Int) {
+fn positions(size: Int) -> List<Int> { List.filled_by(size, at => Int(at)) }
+
+// ## Purchases
+
+pub fn Model.buy(edit self, take purchase: Purchase) {
   @batches += 1
-  for _ in 0..quantity {
-    @units.push(Unit { distributor, purchase, bought_on: day, cost, batch: @batches })
-  }
+  @units.grow_by(purchase.quantity, Unit {
+    purchase: @purchases.size,
+    cost: purchase.paid,
+    batch: @batches,
+  })
+
+  @purchases.push(purchase)
 }
 
 fn Model.unclaimed(self, wanted: fn(Unit) -> Bool) -> List<Int> {
-  List
-    .filled_by(@units.size, at => Int(at))
-    .filter(at => not @units[at].is_claimed and wanted(@units[at]))
+  positions(@units.size).filter(at => not @units[at].is_claimed and wanted(@units[at]))
+}
+
+fn Model.stock(self, distributors: [Int], sku: Str, day: Int) -> List<Int> {
+  @unclaimed(unit => {
+    bought = @purchases[unit.purchase]
+    distributors.has(bought.distributor) and bought.sku == sku and bought.day <= day
+  })
 }
 
 // Returns whether there were enough units to cut.
@@ -60,95 +111,150 @@ pub fn Model.cut(edit self, purchase: Int, quantity: Int, from: Int, to: Int, da
   true
 }
 
+// Returns the cost of each of a purchase's units, and whether it's claimed.
+pub fn Model.units_of(self, purchase: Int) -> List<(Int, Bool)> {
+  @units.filter(unit => unit.purchase == purchase).map(unit => (unit.cost, unit.is_claimed))
+}
+
+// ## Approvals
+
 fn Model.earnings_under(self, approval: Int) -> List<Int> {
   @sales.values()
     .flat_map(sale => copy sale.earnings)
     .filter(each => each.approval == approval)
-    .map(each => each.cents)
+    .map(each => each.basis.cents)
 }
 
 pub fn Model.used(self, approval: Int) -> Int { @earnings_under(approval).size }
 pub fn Model.credited(self, approval: Int) -> Int { @earnings_under(approval).sum() }
+fn Model.room(self, approval: Int) -> Int { @approvals[approval].limit - @used(approval) }
 
 // Every approval has ended, so only the units that were bought by then can still be claimed.
 pub fn Model.could_still_cost(self, at: Int) -> Int {
   approval = @approvals[at]
-  @unclaimed(
-    unit => approval.distributors.has(unit.distributor) and unit.bought_on <= approval.last_day
-  )
-    .map(unit => max(@units[unit].cost - approval.price, 0))
-    .sorted()
-    .last_items(approval.limit - @used(at))
-    .sum()
+  costs =
+    @stock(approval.distributors, approval.sku, approval.last_day).map(unit => @units[unit].cost)
+  costs.map(cost => max(cost - approval.price, 0)).sorted().last_items(@room(at)).sum()
 }
 
-// Returns the units that were accepted, and their credit.
-pub fn Model.sell(
-  edit self,
-  distributor: Int,
-  reference: Int,
-  quantity: Int,
-  day: Int,
-) -> (Int, Int) {
-  key = (distributor, reference)
-  edit sale = @sales.get_or_insert(key, Sale { quantity, day })
-  if (sale.quantity, sale.day) != (quantity, day) {
-    if sale.was_matched or quantity < sale.returned { return (0, 0) }
-    sale.quantity = quantity
-    sale.day = day
-  }
+// ## Claims
 
-  wanted = quantity - sale.returned - sale.earnings.size
-  var accepted = 0, credit = 0
-  for _ in 0..wanted {
-    earning = @next_earning(distributor, day) else break
-    @units[earning.unit].is_claimed = true
-    edit credited = @sales.get(key) else panic("it was added above")
-    credited.earnings.push(earning)
-    credited.was_matched = true
-    accepted += 1
-    credit += earning.cents
-  }
-
-  (accepted, credit)
-}
-
-fn Model.next_earning(self, distributor: Int, day: Int) -> Earning? {
-  usable = List.filled_by(@approvals.size, at => Int(at)).filter(at => {
-    each = @approvals[at]
-    each.distributors.has(distributor) and day <= each.last_day and @used(at) < each.limit
-  })
-
-  approval = try usable.min_by(at => (@approvals[at].price, @approvals[at].last_day, at))
-  stock = @unclaimed(unit => unit.distributor == distributor and unit.bought_on <= day)
-  unit = try stock.min_by(at => {
-    each = @units[at]
-    ((each.bought_on, each.purchase), each.cut_on > day, each.cost, each.batch)
-  })
-
-  Earning { unit, approval, cents: max(@units[unit].cost - @approvals[approval].price, 0) }
-}
-
-// Returns the units that were accepted, and their credit, which is negative.
-pub fn Model.give_back(
-  edit self,
-  distributor: Int,
-  reference: Int,
-  resale: Int,
-  quantity: Int,
-) -> (Int, Int) {
-  if @returns.has((distributor, reference)) { return (0, 0) }
-  edit sale = @sales.get((distributor, resale)) else return (0, 0)
-  var accepted = 0, credit = 0
-  while accepted < quantity and sale.returned < sale.quantity {
-    accepted += 1
-    sale.returned += 1
-    if sale.earnings.size > sale.quantity - sale.returned and sale.earnings.pop() is some(earning) {
-      @units[earning.unit].is_claimed = false
-      credit -= earning.cents
+// Returns the outcomes in the order of the lines.
+pub fn Model.claim(edit self, distributor: Int, lines: [Line]) -> List<Outcome> {
+  var outcomes = List.filled(lines.size, Outcome {})
+  var waiting = positions(lines.size).sorted_by(at => lines[at].day())
+  while waiting.find_where(at => not waiting.any(other => holds_up(lines[other], lines[at])))
+      is some(next) {
+    at = waiting.remove(next)
+    outcomes[at] = match lines[at] {
+      :resale(sale) => @sell(distributor, sale)
+      :give_back(back) => @give_back(distributor, back)
     }
   }
 
-  if accepted > 0 { @returns.add((distributor, reference)) }
-  (accepted, credit)
+  cents = outcomes.sum(outcome => outcome.cents)
+  if cents != 0 { @credits.push((distributor, cents)) }
+  outcomes
+}
+
+fn holds_up(line: Line, other: Line) -> Bool {
+  line is :resale(sale)
+    and other is :give_back(back)
+    and sale.reference == back.resale
+    and sale.day == back.day
+}
+
+fn Model.sell(edit self, distributor: Int, line: Resale) -> Outcome {
+  key = (distributor, copy line.reference)
+  var sale = copy @sales.get_or_insert(key, Sale { line })
+  if sale.line != line and (sale.was_matched or line.quantity < sale.returned) {
+    return rejected(line.quantity, "differs_from_earlier")
+  }
+
+  sale.line = line
+  var outcome = rejected(sale.earnings.size, "already_credited")
+  outcome.reject(sale.returned, "returned")
+
+  // A unit that has approval and no purchase isn't blamed on the limit, and leaves less room for
+  // the next.
+  (usable, why_not) = @approvals_for(distributor, line)
+  room = usable.sum(at => @room(at))
+  for turn in 0..line.quantity - outcome.reasons.size {
+    if turn >= room {
+      outcome.reject(1, why_not)
+    } else if @next_earning(distributor, line, usable) is some(earning) {
+      @units[earning.unit].is_claimed = true
+      outcome.accepted += 1
+      outcome.cents += earning.basis.cents
+      outcome.matched.push(earning.basis)
+      sale.earnings.push(earning)
+      sale.was_matched = true
+      @sales[key] = sale
+    } else {
+      outcome.reject(1, "no_purchase")
+    }
+  }
+
+  @sales[key] = sale
+  outcome
+}
+
+// Returns the approvals that a resale may use, and the reason for any unit that they don't cover.
+fn Model.approvals_for(self, distributor: Int, line: Resale) -> (List<Int>, Text) {
+  var found = positions(@approvals.size).filter(at => {
+    each = @approvals[at]
+    each.distributors.has(distributor) and each.customer == line.customer and each.sku == line.sku
+  })
+
+  if found.is_empty() { return ([], "no_approval") }
+  found.retain(at => @approvals[at].first_day <= line.day <= @approvals[at].last_day)
+  if found.is_empty() { return ([], "outside_dates") }
+  (found, "limit_reached")
+}
+
+fn Model.next_earning(self, distributor: Int, line: Resale, usable: [Int]) -> Earning? {
+  with_room = usable.filter(at => @room(at) > 0)
+  approval = try with_room.min_by(at => (@approvals[at].price, @approvals[at].last_day, at))
+  stock = @stock([distributor], line.sku, line.day)
+  unit = try stock.min_by(at => {
+    each = @units[at]
+    ((@purchases[each.purchase].day, each.purchase), each.cut_on > line.day, each.cost, each.batch)
+  })
+
+  (bought, cost, price) =
+    (@purchases[@units[unit].purchase], @units[unit].cost, @approvals[approval].price)
+  basis = Basis {
+    approval: @approvals[approval].reference,
+    purchase: bought.reference,
+    paid: bought.paid,
+    cuts: bought.paid - cost,
+    price,
+    cents: max(cost - price, 0),
+  }
+
+  Earning { unit, approval, basis }
+}
+
+fn Model.give_back(edit self, distributor: Int, line: Return) -> Outcome {
+  key = (distributor, copy line.reference)
+  if @returns.has(key) { return rejected(line.quantity, "repeated_return") }
+  edit sale =
+    @sales.get((distributor, line.resale)) else return rejected(line.quantity, "unknown_resale")
+  if line.day < sale.line.day { return rejected(line.quantity, "before_resale") }
+
+  var outcome = Outcome {}
+  while outcome.accepted < line.quantity and sale.returned < sale.line.quantity {
+    outcome.accepted += 1
+    sale.returned += 1
+    if sale.earnings.size > sale.line.quantity - sale.returned
+        and sale.earnings.pop() is some(earning) {
+      @units[earning.unit].is_claimed = false
+      outcome.cents -= earning.basis.cents
+      outcome.matched.push(earning.basis)
+    }
+  }
+
+  outcome.reject(line.quantity - outcome.accepted, "more_than_sold")
+  if outcome.accepted > 0 { @returns.add(key) }
+  outcome
 }

@@ -177,3 +177,7 @@ pub fn rejections_of(reply: Reply, line: Int) -> Text {
     })
     .join(", ")
 }
+
+pub fn cents_at(reply: Reply, path: Str) -> Int {
+  (Money.read(reply.json_at(path)) else panic("that's an amount")).units
+}

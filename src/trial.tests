@@ -1,0 +1,256 @@
+// Takes random steps on the server and on the model, side by side, and compares what they answer.
+// Few values are drawn, so that steps often meet.
+import json
+import keys
+import random { Rng }
+import time { Date }
+import server/scenarios { Reply }
+import ./model { Approval, Basis, Line, Model, Outcome, Purchase, Resale, Return }
+import ./scene { Distributor, add_distributor, admin, cents_at }
+import ./values { Money }
+
+with scenarios, Keys, KeyChecks = scene.server_keys()
+
+test "the server agrees with a model that follows each unit" {
+  set_time_limit(5m)
+  seed = each(0..12)
+  scene.with_catalog(acme => {
+    scene.extend_catalog()
+    distributors: List<Distributor> = [copy acme, add_distributor("bolt")]
+    var trial = Trial { distributors, rng: random.new(u64(seed)), model: Model() }
+    for n in 1..=3 {
+      trial.buy("P-{n}")
+      trial.approve("A-{n}")
+    }
+
+    for step in 1..=80 {
+      match trial.rng.below(16) {
+        0..=3 => trial.buy("P{step}")
+        4..=6 => trial.cut("C{step}")
+        7..=8 => trial.approve("A{step}")
+        else => trial.claim("K{step}")
+      }
+
+      if step % 10 == 0 { trial.expect_approvals() }
+    }
+
+    trial.expect_purchases()
+    trial.expect_credits()
+  })
+}
+
+type Trial {
+  distributors: List<Distributor>,
+  rng: Rng,
+  model: Model,
+  purchase_ids: List<Int> = [],
+  resales: [List<Resale>; 2] = [[], []],  // what each distributor has sent
+}
+
+fn date(day: Int) -> Text {
+  "{Date.of(2027, 2, day) else panic("that's a day in February")}"
+}
+
+fn Trial.one_in(edit self, n: Int) -> Bool { @rng.below(n) == 0 }
+
+fn Trial.some_sku(edit self) -> Text {
+  if @one_in(4) { "SW-15" } else { "CB-20" }
+}
+
+fn Trial.some_customer(edit self) -> Text {
+  if @one_in(4) { "PORT" } else { "CITY" }
+}
+
+// ## The manufacturer's steps
+
+fn Trial.buy(edit self, reference: Str) {
+  new = Purchase {
+    distributor: @rng.below(2),
+    reference,
+    sku: @some_sku(),
+    quantity: 2 + @rng.below(6),
+    paid: 900 + 125 * @rng.below(3),
+    day: 1 + @rng.below(5),
+  }
+
+  buyer = @distributors[new.distributor]
+  @purchase_ids.push(
+    buyer.buy(reference, new.quantity, Money.units(new.paid), date(new.day), new.sku)
+  )
+  @model.buy(new)
+}
+
+fn Trial.cut(edit self, reference: Str) {
+  at = @rng.below(@purchase_ids.size)
+  bought = @model.purchases[at]
+  (quantity, day) = (1 + @rng.below(3), bought.day + @rng.below(4))
+  from = bought.paid - 150 * (@rng.below(3) / 2)
+  to = from - 150
+  reply = @distributors[bought.distributor].cut(
+    @purchase_ids[at],
+    reference,
+    quantity,
+    Money.units(from),
+    Money.units(to),
+    date(day),
+  )
+  expect reply.status() == if @model.cut(at, quantity, from, to, day) { 201 } else { 409 }
+}
+
+fn Trial.approve(edit self, reference: Str) {
+  new = Approval {
+    reference,
+    customer: @some_customer(),
+    sku: @some_sku(),
+    price: 700 + 99 * @rng.below(3),
+    limit: 2 + @rng.below(12),
+    first_day: 1 + @rng.below(4),
+    last_day: 4 + @rng.below(5),
+    distributors: if @one_in(3) { [@rng.below(2)] } else { [0, 1] },
+  }
+
+  body = json.object()
+    .put("reference", reference)
+    .put("customer", new.customer)
+    .put("sku", new.sku)
+    .put("price", Money.units(new.price))
+    .put("quantity_limit", new.limit)
+    .put("distributor_ids", new.distributors.map(at => @distributors[at].id))
+    .put("starts_on", date(new.first_day))
+    .put("ends_on", date(new.last_day))
+  _ = scene.created(admin().post("/approvals", body.finish()))
+  @model.approvals.push(new)
+}
+
+// ## Claims
+
+fn Trial.claim(edit self, reference: Str) {
+  by = @rng.below(2)
+  var lines = List<Line>()
+  for _ in 0..=@rng.below(4) {
+    lines.push(
+      if @rng.below(5) < 3 { :resale(@some_resale(by)) } else { :give_back(@some_return(by)) }
+    )
+  }
+
+  @rng.shuffle(edit lines)
+  reply = @distributors[by].claim(reference, lines.map(line => match line {
+    :resale(sale) =>
+      scene.sale(sale.reference, sale.quantity, date(sale.day), sale.customer, sale.sku)
+    :give_back(back) => scene.give_back(back.reference, back.resale, back.quantity, date(back.day))
+  }))
+
+  expected = @model.claim(by, lines)
+  for at, outcome in expected {
+    expect outcome_at(reply, "lines.{at}")
+      == Outcome { ..copy outcome, reasons: outcome.reasons.sorted() }
+  }
+
+  expect cents_at(reply, "credit") == expected.sum(outcome => outcome.cents)
+}
+
+// Returns a new resale, or a recent one again, which may have one detail changed.
+fn Trial.some_resale(edit self, by: Int) -> Resale {
+  new = Resale {
+    reference: "S{@resales[by].size}",
+    customer: @some_customer(),
+    sku: @some_sku(),
+    quantity: 1 + @rng.below(6),
+    day: 2 + @rng.below(6),
+  }
+
+  earlier = @recent_resale(by) else copy new
+  sale = match @rng.below(14) {
+    0..=2 => earlier
+    3 => Resale { ..earlier, customer: if earlier.customer == "CITY" { "PORT" } else { "CITY" } }
+    4 => Resale { ..earlier, sku: if earlier.sku == "CB-20" { "SW-15" } else { "CB-20" } }
+    5 => Resale { ..earlier, quantity: new.quantity }
+    6 => Resale { ..earlier, day: new.day }
+    else => new
+  }
+
+  @resales[by].push(sale)
+  sale
+}
+
+fn Trial.recent_resale(edit self, by: Int) -> Resale? {
+  copy @resales[by].get(@resales[by].size - 1 - @rng.below(1 + @rng.below(12)))
+}
+
+// Most are on their resale's day or the next. A reference is sometimes one that has been used.
+fn Trial.some_return(edit self, by: Int) -> Return {
+  sale = @recent_resale(by)
+  Return {
+    reference: "R{@rng.below(60)}",
+    resale: sale?.reference else "unknown",
+    quantity: 1 + @rng.below(3),
+    day: (sale?.day else 2) + if @one_in(10) { -1 } else { @rng.below(2) },
+  }
+}
+
+// Lists a part of a reply, with an item for each unit that it counts.
+fn units_at<T: Copy + Owned>(reply: Reply, path: Str, unit: fn(Str) -> T) -> List<T> {
+  var units = List<T>()
+  for at in 0..reply.int_at("{path}.size") {
+    units.grow_by(reply.int_at("{path}.{at}.quantity"), unit("{path}.{at}"))
+  }
+
+  units
+}
+
+fn outcome_at(reply: Reply, path: Str) -> Outcome {
+  Outcome {
+    accepted: reply.int_at("{path}.accepted"),
+    cents: cents_at(reply, "{path}.credit"),
+    matched: units_at(reply, "{path}.matches", part => Basis {
+      approval: reply.text_at("{part}.approval"),
+      purchase: reply.text_at("{part}.purchase"),
+      paid: cents_at(reply, "{part}.paid"),
+      cuts: cents_at(reply, "{part}.price_cuts"),
+      price: cents_at(reply, "{part}.approved_price"),
+      cents: cents_at(reply, "{part}.unit_credit"),
+    }),
+    reasons: units_at(reply, "{path}.rejections", part => reply.text_at("{part}.reason")).sorted(),
+  }
+}
+
+// ## What the server shows
+
+fn Trial.expect_approvals(self) {
+  shown = admin().get("/approvals")
+  for at in 0..@model.approvals.size {
+    expect shown.int_at("items.{at}.used") == @model.used(at)
+    expect cents_at(shown, "items.{at}.credited") == @model.credited(at)
+    expect cents_at(shown, "items.{at}.could_still_cost") == @model.could_still_cost(at)
+  }
+}
+
+fn Trial.expect_purchases(self) {
+  for at, bought in @model.purchases {
+    shown = @distributors[bought.distributor].get("purchases/{@purchase_ids[at]}")
+    var units = List<(Int, Bool)>()
+    for row in 0..shown.int_at("units.size") {
+      cost = cents_at(shown, "units.{row}.cost")
+      units.grow_by(shown.int_at("units.{row}.claimed"), (cost, true))
+      units.grow_by(shown.int_at("units.{row}.unclaimed"), (cost, false))
+    }
+
+    expect units.sorted() == @model.units_of(at).sorted()
+  }
+}
+
+fn Trial.expect_credits(self) {
+  var issued = 0
+  for by, distributor in @distributors {
+    shown = distributor.get("credits")
+    expected = @model.credits.filter(credit => credit.0 == by)
+    expect shown.int_at("items.size") == expected.size
+    for at, (_, cents) in expected {
+      expect (shown.int_at("items.{at}.number"), cents_at(shown, "items.{at}.amount"))
+        == (at + 1, cents)
+      issued += cents
+    }
+  }
+
+  expect issued == List.filled_by(@model.approvals.size, at => @model.credited(at)).sum()
+}
