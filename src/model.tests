@@ -10,6 +10,7 @@ pub data Approval {
   first_day: Int,
   last_day: Int,
   distributors: List<Int>,
+  is_closed: Bool = false,
 }
 
 pub data Purchase {
@@ -61,16 +62,20 @@ data Sale {
 }
 
 pub type Model {
+  pub hour: Int,  // since day 0 began in UTC
+  pub standard_prices: Map<Text, Int>,
   pub approvals: List<Approval> = [],
   pub readonly purchases: List<Purchase> = [],
   pub readonly credits: List<(Int, Int)> = [],  // Each has its distributor and its amount.
   units: List<Unit> = [],
   batches: Int = 0,
+  matched_purchases: Set<Int> = Set(),
+  pub readonly deleted_purchases: Set<Int> = Set(),
   sales: Map<(Int, Text), Sale> = Map(),
   returns: Set<(Int, Text)> = Set(),
 }
 
-pub fn Model.new() -> Model { Model {} }
+pub fn Model.new(hour: Int, take standard_prices: Map<Text, Int>) -> Model { Model { hour, standard_prices } }
 
 fn positions(size: Int) -> List<Int> { List.filled_by(size, at => Int(at)) }
 
@@ -95,20 +100,29 @@ fn Model.stock(self, distributors: [Int], sku: Str, day: Int) -> List<Int> {
   @unclaimed(unit => {
     bought = @purchases[unit.purchase]
     distributors.has(bought.distributor) and bought.sku == sku and bought.day <= day
+      and not @deleted_purchases.has(unit.purchase)
   })
 }
 
-// Returns whether there were enough units to cut.
-pub fn Model.cut(edit self, purchase: Int, quantity: Int, from: Int, to: Int, day: Int) -> Bool {
+// This and the manufacturer's other changes return the status that the server should send.
+pub fn Model.cut(edit self, purchase: Int, quantity: Int, from: Int, to: Int, day: Int) -> Int {
+  if @deleted_purchases.has(purchase) { return 404 }
   found = @unclaimed(unit => unit.purchase == purchase and unit.cost == from)
     .sorted_by(at => @units[at].batch)
-  if found.size < quantity { return false }
+  if found.size < quantity { return 409 }
   @batches += 1
   for at in found[..quantity] {
     @units[at] = Unit { ..@units[at], cost: to, cut_on: day, batch: @batches }
   }
 
-  true
+  201
+}
+
+pub fn Model.delete(edit self, purchase: Int) -> Int {
+  if @deleted_purchases.has(purchase) { return 404 }
+  if @matched_purchases.has(purchase) { return 409 }
+  @deleted_purchases.add(purchase)
+  204
 }
 
 // Returns the cost of each of a purchase's units, and whether it's claimed.
@@ -129,12 +143,21 @@ pub fn Model.used(self, approval: Int) -> Int { @earnings_under(approval).size }
 pub fn Model.credited(self, approval: Int) -> Int { @earnings_under(approval).sum() }
 fn Model.room(self, approval: Int) -> Int { @approvals[approval].limit - @used(approval) }
 
-// Every approval has ended, so only the units that were bought by then can still be claimed.
 pub fn Model.could_still_cost(self, at: Int) -> Int {
   approval = @approvals[at]
-  costs =
-    @stock(approval.distributors, approval.sku, approval.last_day).map(unit => @units[unit].cost)
+  if approval.is_closed { return 0 }
+  var costs = @stock(approval.distributors, approval.sku, approval.last_day).map(unit => @units[unit].cost)
+  if @hour < 24 * (approval.last_day + 1) { costs.grow_by(approval.limit, @standard_prices[approval.sku]) }
   costs.map(cost => max(cost - approval.price, 0)).sorted().last_items(@room(at)).sum()
+}
+
+pub fn Model.amend(edit self, at: Int, take amended: Approval) -> Int {
+  if amended.last_day < amended.first_day { return 400 }
+  is_sale_left_out = @sales.values()
+    .any(sale => sale.line.day > amended.last_day and sale.earnings.any(each => each.approval == at))
+  if is_sale_left_out or amended.limit < @used(at) { return 409 }
+  @approvals[at] = amended
+  200
 }
 
 // ## Claims
@@ -164,7 +187,11 @@ fn holds_up(line: Line, other: Line) -> Bool {
     and sale.day == back.day
 }
 
+// Kiritimati is the first place to begin each day.
+fn Model.has_begun(self, day: Int) -> Bool { @hour >= 24 * day - 14 }
+
 fn Model.sell(edit self, distributor: Int, line: Resale) -> Outcome {
+  if not @has_begun(line.day) { return rejected(line.quantity, "future_date") }
   key = (distributor, copy line.reference)
   var sale = copy @sales.get_or_insert(key, Sale { line })
   if sale.line != line and (sale.was_matched or line.quantity < sale.returned) {
@@ -184,6 +211,7 @@ fn Model.sell(edit self, distributor: Int, line: Resale) -> Outcome {
       outcome.reject(1, why_not)
     } else if @next_earning(distributor, line, usable) is some(earning) {
       @units[earning.unit].is_claimed = true
+      @matched_purchases.add(@units[earning.unit].purchase)
       outcome.accepted += 1
       outcome.cents += earning.basis.cents
       outcome.matched.push(earning.basis)
@@ -209,6 +237,8 @@ fn Model.approvals_for(self, distributor: Int, line: Resale) -> (List<Int>, Text
   if found.is_empty() { return ([], "no_approval") }
   found.retain(at => @approvals[at].first_day <= line.day <= @approvals[at].last_day)
   if found.is_empty() { return ([], "outside_dates") }
+  found.retain(at => not @approvals[at].is_closed)
+  if found.is_empty() { return ([], "approval_closed") }
   (found, "limit_reached")
 }
 
@@ -236,6 +266,7 @@ fn Model.next_earning(self, distributor: Int, line: Resale, usable: [Int]) -> Ea
 }
 
 fn Model.give_back(edit self, distributor: Int, line: Return) -> Outcome {
+  if not @has_begun(line.day) { return rejected(line.quantity, "future_date") }
   key = (distributor, copy line.reference)
   if @returns.has(key) { return rejected(line.quantity, "repeated_return") }
   edit sale =

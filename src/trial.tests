@@ -17,21 +17,27 @@ test "the server agrees with a model that follows each unit" {
   scene.with_catalog(acme => {
     scene.extend_catalog()
     distributors: List<Distributor> = [copy acme, add_distributor("bolt")]
-    var trial = Trial { distributors, rng: random.new(u64(seed)), model: Model() }
-    for n in 1..=3 {
+    start = Model(6 * 24 + 9, Map.of_pairs([("CB-20", 1000), ("SW-15", 1200)]))
+    var trial = Trial { distributors, rng: random.new(u64(seed)), model: start }
+    for n in 1..=5 {
       trial.buy("P-{n}")
       trial.approve("A-{n}")
     }
 
-    for step in 1..=80 {
-      match trial.rng.below(16) {
-        0..=3 => trial.buy("P{step}")
-        4..=6 => trial.cut("C{step}")
-        7..=8 => trial.approve("A{step}")
+    for step in 1..=120 {
+      match trial.rng.below(32) {
+        0..=4 => trial.buy("P{step}")
+        5..=8 => trial.cut("C{step}")
+        9 => trial.delete_purchase()
+        10..=11 => trial.approve("A{step}")
+        12..=15 => trial.amend()
+        16 => trial.share()
+        17 => trial.change_standard_price()
+        18..=19 => trial.pass_time()
         else => trial.claim("K{step}")
       }
 
-      if step % 10 == 0 { trial.expect_approvals() }
+      if step % 5 == 0 { trial.expect_approvals() }
     }
 
     trial.expect_purchases()
@@ -44,21 +50,23 @@ type Trial {
   rng: Rng,
   model: Model,
   purchase_ids: List<Int> = [],
+  approval_ids: List<Int> = [],
   resales: [List<Resale>; 2] = [[], []],  // what each distributor has sent
 }
 
+// A scene begins at 09:00 UTC on day 6.
 fn date(day: Int) -> Text {
-  "{Date.of(2027, 2, day) else panic("that's a day in February")}"
+  "{Date.of(2027, 3, 1)?.plus_days(day - 6) else panic("that's a date")}"
 }
 
 fn Trial.one_in(edit self, n: Int) -> Bool { @rng.below(n) == 0 }
 
 fn Trial.some_sku(edit self) -> Text {
-  if @one_in(4) { "SW-15" } else { "CB-20" }
+  if @one_in(5) { "SW-15" } else { "CB-20" }
 }
 
 fn Trial.some_customer(edit self) -> Text {
-  if @one_in(4) { "PORT" } else { "CITY" }
+  if @one_in(6) { "PORT" } else { "CITY" }
 }
 
 // ## The manufacturer's steps
@@ -70,7 +78,7 @@ fn Trial.buy(edit self, reference: Str) {
     sku: @some_sku(),
     quantity: 2 + @rng.below(6),
     paid: 900 + 125 * @rng.below(3),
-    day: 1 + @rng.below(5),
+    day: 1 + @rng.below(1 + @rng.below(7)),
   }
 
   buyer = @distributors[new.distributor]
@@ -94,7 +102,32 @@ fn Trial.cut(edit self, reference: Str) {
     Money.units(to),
     date(day),
   )
-  expect reply.status() == if @model.cut(at, quantity, from, to, day) { 201 } else { 409 }
+  expect reply.status() == @model.cut(at, quantity, from, to, day)
+}
+
+fn Trial.purchase_path(self, at: Int) -> Text {
+  @distributors[@model.purchases[at].distributor].path("purchases/{@purchase_ids[at]}")
+}
+
+fn Trial.delete_purchase(edit self) {
+  at = @rng.below(@purchase_ids.size)
+  expect admin().delete(@purchase_path(at)).status() == @model.delete(at)
+}
+
+fn Trial.change_standard_price(edit self) {
+  (sku, cents) = (@some_sku(), 750 + 200 * @rng.below(4))
+  path = "/products/{if sku == "CB-20" { 1 } else { 2 }}"
+  expect admin()
+      .patch(path, json.object().put("standard_price", Money.units(cents)).finish())
+      .status()
+    == 200
+  @model.standard_prices[sku] = cents
+}
+
+fn Trial.pass_time(edit self) {
+  hours = 1 + @rng.below(10)
+  scenarios.move_clock(1h * hours)
+  @model.hour += hours
 }
 
 fn Trial.approve(edit self, reference: Str) {
@@ -103,9 +136,9 @@ fn Trial.approve(edit self, reference: Str) {
     customer: @some_customer(),
     sku: @some_sku(),
     price: 700 + 99 * @rng.below(3),
-    limit: 2 + @rng.below(12),
-    first_day: 1 + @rng.below(4),
-    last_day: 4 + @rng.below(5),
+    limit: 2 + @rng.below(20),
+    first_day: 1 + @rng.below(3),
+    last_day: 5 + @rng.below(4),
     distributors: if @one_in(3) { [@rng.below(2)] } else { [0, 1] },
   }
 
@@ -118,8 +151,39 @@ fn Trial.approve(edit self, reference: Str) {
     .put("distributor_ids", new.distributors.map(at => @distributors[at].id))
     .put("starts_on", date(new.first_day))
     .put("ends_on", date(new.last_day))
-  _ = scene.created(admin().post("/approvals", body.finish()))
+  @approval_ids.push(scene.created(admin().post("/approvals", body.finish())))
   @model.approvals.push(new)
+}
+
+fn Trial.amend(edit self) {
+  at = @rng.below(@approval_ids.size)
+  var amended = copy @model.approvals[at]
+  change = match @rng.below(5) {
+    0..=1 => {
+      amended.limit = max(@model.used(at) - 1 + @rng.below(2) * (1 + @rng.below(9)), 0)
+      json.object().put("quantity_limit", amended.limit)
+    }
+    2..=3 => {
+      amended.last_day = 2 + @rng.below(8)
+      json.object().put("ends_on", date(amended.last_day))
+    }
+    else => {
+      amended.is_closed = not amended.is_closed
+      json.object().put("is_closed", amended.is_closed)
+    }
+  }
+
+  expect admin().patch("/approvals/{@approval_ids[at]}", change.finish()).status()
+    == @model.amend(at, amended)
+}
+
+fn Trial.share(edit self) {
+  (at, by) = (@rng.below(@approval_ids.size), @rng.below(2))
+  expect admin()
+      .put("/approvals/{@approval_ids[at]}/distributors/{@distributors[by].id}", "")
+      .status()
+    == 200
+  @model.approvals[at].distributors.push_unique(by)
 }
 
 // ## Claims
@@ -223,11 +287,31 @@ fn Trial.expect_approvals(self) {
     expect cents_at(shown, "items.{at}.credited") == @model.credited(at)
     expect cents_at(shown, "items.{at}.could_still_cost") == @model.could_still_cost(at)
   }
+
+  for by, distributor in @distributors {
+    var expected = List<(Text, Int)>()
+    for at, each in @model.approvals {
+      if each.distributors.has(by) {
+        expected.push((each.reference, each.limit - @model.used(at)))
+      }
+    }
+
+    own = distributor.get("approvals")
+    expect expected == List.filled_by(
+      own.int_at("items.size"),
+      at => (own.text_at("items.{at}.reference"), own.int_at("items.{at}.remaining")),
+    )
+  }
 }
 
 fn Trial.expect_purchases(self) {
   for at, bought in @model.purchases {
-    shown = @distributors[bought.distributor].get("purchases/{@purchase_ids[at]}")
+    shown = @distributors[bought.distributor].client.get(@purchase_path(at))
+    if @model.deleted_purchases.has(at) {
+      expect shown.status() == 404
+      continue
+    }
+
     var units = List<(Int, Bool)>()
     for row in 0..shown.int_at("units.size") {
       cost = cents_at(shown, "units.{row}.cost")
