@@ -326,5 +326,65 @@ pub Migrations is db.Schema {
       "give_claims_own_ids",
       "create trigger own_id before insert on claim for each row execute function take_distributors_id()",
     ),
+    // `match_is_supported` only looks at a new match. These two keep it supported when its approval
+    // or its resale changes.
+    db_rules.on_update(
+      "approval_covers_live_claims",
+      "approval",
+      """
+        new.ends_on >= old.ends_on or not exists (
+          select 1 from resale_match join resale on resale.id = resale_match.resale_id
+          where resale_match.approval_id = new.id and resale_match.live > 0
+            and resale.sold_on > new.ends_on)
+        """,
+    ),
+    db_rules.on_update(
+      "corrected_resale_fits_its_matches",
+      "resale",
+      """
+        (new.distributor_id, new.reference) = (old.distributor_id, old.reference)
+          and ((new.customer, new.sku, new.sold_on) = (old.customer, old.sku, old.sold_on)
+            or not exists (
+              select 1 from resale as saved
+                join resale_match on resale_match.resale_id = saved.id
+                join approval on approval.id = resale_match.approval_id
+                join lot on lot.id = resale_match.lot_id
+              where saved.id = new.id
+                and not (approval.customer = saved.customer and approval.sku = saved.sku
+                  and saved.sold_on between approval.starts_on and approval.ends_on
+                  and lot.purchased_on <= saved.sold_on)))
+        """,
+    ),
+    // A return takes credit back only from its own resale, and for no more units than came back.
+    db_rules.on_insert(
+      "reversal_is_of_returned_units",
+      "reversal",
+      """
+        exists (
+          select 1 from customer_return, resale_match
+          where customer_return.id = new.return_id and resale_match.id = new.match_id
+            and resale_match.resale_id = customer_return.resale_id
+            and customer_return.claim_id = new.claim_id
+            and customer_return.quantity
+              >= (select sum(quantity) from reversal where return_id = new.return_id))
+        """,
+    ),
+    db_rules.on_insert(
+      "credit_is_claimants_next",
+      "credit",
+      """
+        exists (select 1 from claim where id = new.claim_id and distributor_id = new.distributor_id)
+          and (new.number = 1 or exists (
+            select 1 from credit where distributor_id = new.distributor_id and number = new.number - 1))
+        """,
+    ),
+    // These rows are what stops a claim or a return from counting twice, and what has been paid.
+    db_rules.on_update("return_is_final", "customer_return", "false"),
+    db_rules.on_update("reversal_is_final", "reversal", "false"),
+    db_rules.on_delete("claim_is_kept", "claim", "false"),
+    db_rules.on_delete("match_is_kept", "resale_match", "false"),
+    db_rules.on_delete("return_is_kept", "customer_return", "false"),
+    db_rules.on_delete("reversal_is_kept", "reversal", "false"),
+    db_rules.on_delete("credit_is_kept", "credit", "false"),
   ]
 }

@@ -37,22 +37,125 @@ test "the database refuses a write that breaks a rule" {
     expect refusal(["update claim set credit = 1"]).contains("claim_adds_up")
     expect refusal(["delete from credit"]).contains("claim_adds_up")
     expect refusal(["update credit set number = 2"]).contains("credit_is_final")
+    expect refusal([
+      "update resale_match set returned = 2",
+      "update lot set claimed = 3",
+      "update approval set used = 3",
+    ]).contains("match_counts_reversals")
+    expect refusal(["update customer_return set reference = 'R2'"]).contains("return_is_final")
+    expect refusal(["update reversal set quantity = 1"]).contains("reversal_is_final")
+    expect refusal([
+      """
+        insert into price_cut (distributor_id, purchase_id, reference, quantity, from_price, to_price, cut_on)
+        select 1, id, 'C1', 1, 10, 9, purchased_on from purchase
+        """,
+    ]).contains("lots_allow_for_price_cuts")
+  })
+}
+
+test "the database refuses a change that leaves a match unsupported" {
+  with_catalog(acme => {
+    _ = acme.buy("P1", 10, 10, "2027-01-15")
+    _ = approve("A1", 7, 8, [acme.id])
+    _ = acme.claim("K1", [sale("S1", 5, "2027-02-10")])
+    expect refusal(["update approval set ends_on = '2027-02-09'"])
+      .contains("approval_covers_live_claims")
+    expect refusal(["update approval set ends_on = '2027-02-10'"]) == "saved"
+
+    changes: List<sql.Statement> = [
+      "update resale set customer = 'PORT'",
+      "update resale set sku = 'SW-15'",
+      "update resale set sold_on = '2027-01-14'",
+      "update resale set sold_on = '2027-02-11'",
+      "update resale set reference = 'S2'",
+    ]
+    for at in 0..changes.size {
+      expect refusal(changes[at..at + 1]).contains("corrected_resale_fits_its_matches")
+    }
+  })
+}
+
+// These units earn nothing, so each write can leave all of the totals right.
+test "the database loses no claim, match, return or reversal" {
+  with_catalog(acme => {
+    _ = acme.buy("P1", 10, 7, "2027-01-05")
+    _ = approve("A1", 7, 8, [acme.id])
+    _ = acme.claim("K1", [sale("S1", 1), give_back("R1", "S1", 1), sale("S2", 1)])
+    _ = acme.claim("K2", [sale("S3", 1, customer: "PORT"), give_back("R2", "S3", 1)])
+    _ = acme.claim("K3", [give_back("R3", "S4", 1)])
+    expect refusal(["delete from claim where reference = 'K3'"]).contains("claim_is_kept")
+    expect refusal(["update resale_match set claim_id = 1000000003"])
+      .contains("match_is_only_returned")
+    expect refusal([
+      "delete from resale_match where live = 1",
+      "update lot set claimed = 0",
+      "update approval set used = 0",
+    ]).contains("match_is_kept")
+    expect refusal([
+      "delete from customer_return where reference = 'R2'",
+      "update resale set returned = 0 where reference = 'S3'",
+    ]).contains("return_is_kept")
+    expect refusal([
+      "with gone as (delete from reversal returning *) insert into reversal select * from gone",
+    ]).contains("reversal_is_kept")
+  })
+}
+
+// Adds a second claim, which is worth `amount`, and its credit.
+fn add_claim(amount: Int, number: Int = 2, paid_to: Int = 1) -> List<sql.Statement> {
+  [
+    "insert into claim (distributor_id, reference, sent, credit) values (1, 'K2', 'null', {amount})",
+    """
+      insert into credit (distributor_id, number, claim_id, amount)
+      values ({paid_to}, {number}, 1000000002, {amount})
+      """,
+  ]
+}
+
+// Adds a return of one unit of a resale, which reverses `quantity` units of the first match, and
+// brings all of the totals into line with that.
+fn add_return(resale_id: Int, quantity: Int) -> List<sql.Statement> {
+  [
+    """
+      insert into customer_return (distributor_id, claim_id, resale_id, reference, quantity, returned_on)
+      values (1, 1000000002, {resale_id}, 'R1', 1, '2027-02-20')
+      """,
+    "insert into reversal select 1, claim_id, id, 1, {quantity}, 3 from customer_return",
+    "update resale set returned = 1 where id = {resale_id}",
+    "update resale_match set returned = {quantity} where id = 1",
+    "update lot set claimed = claimed - {quantity}",
+    "update approval set used = used - {quantity}",
+  ]
+}
+
+test "the database refuses a reversal of other units, and a credit that's out of place" {
+  with_catalog(acme => {
+    bolt = scene.add_distributor("bolt")
+    _ = acme.buy("P1", 5, 10, "2027-01-05")
+    _ = approve("A1", 7, 8, [acme.id])
+    _ = acme.claim("K1", [sale("S1", 5), sale("S2", 1)])
+    expect refusal(add_claim(-3) + add_return(2, 1)).contains("reversal_is_of_returned_units")
+    expect refusal(add_claim(-6) + add_return(1, 2)).contains("reversal_is_of_returned_units")
+    expect refusal(add_claim(-3, 3) + add_return(1, 1)).contains("credit_is_claimants_next")
+    expect refusal(add_claim(-3, 1, bolt.id) + add_return(1, 1))
+      .contains("credit_is_claimants_next")
+    expect refusal([
+      "with gone as (delete from credit returning *) insert into credit select * from gone",
+    ]).contains("credit_is_kept")
+    expect refusal(add_claim(-3) + add_return(1, 1)) == "saved"
   })
 }
 
 // Adds a match of one unit to the second resale, and brings all of the totals into line with it.
 fn add_match(unit_credit: Int) -> List<sql.Statement> {
-  [
+  add_claim(unit_credit) + [
     """
       insert into resale_match
         (distributor_id, claim_id, resale_id, approval_id, lot_id, quantity, unit_credit)
-      values (1, 1000000001, 2, 1, 1, 1, {unit_credit})
+      values (1, 1000000002, 2, 1, 1, 1, {unit_credit})
       """,
     "update lot set claimed = claimed + 1",
     "update approval set used = used + 1",
-    "update claim set credit = credit + {unit_credit}",
-    "delete from credit",
-    "insert into credit (distributor_id, number, claim_id, amount) select 1, 1, id, credit from claim",
   ]
 }
 

@@ -75,7 +75,9 @@ pub type Model {
   returns: Set<(Int, Text)> = Set(),
 }
 
-pub fn Model.new(hour: Int, take standard_prices: Map<Text, Int>) -> Model { Model { hour, standard_prices } }
+pub fn Model.new(hour: Int, take standard_prices: Map<Text, Int>) -> Model {
+  Model { hour, standard_prices }
+}
 
 fn positions(size: Int) -> List<Int> { List.filled_by(size, at => Int(at)) }
 
@@ -99,7 +101,9 @@ fn Model.unclaimed(self, wanted: fn(Unit) -> Bool) -> List<Int> {
 fn Model.stock(self, distributors: [Int], sku: Str, day: Int) -> List<Int> {
   @unclaimed(unit => {
     bought = @purchases[unit.purchase]
-    distributors.has(bought.distributor) and bought.sku == sku and bought.day <= day
+    distributors.has(bought.distributor)
+      and bought.sku == sku
+      and bought.day <= day
       and not @deleted_purchases.has(unit.purchase)
   })
 }
@@ -146,15 +150,20 @@ fn Model.room(self, approval: Int) -> Int { @approvals[approval].limit - @used(a
 pub fn Model.could_still_cost(self, at: Int) -> Int {
   approval = @approvals[at]
   if approval.is_closed { return 0 }
-  var costs = @stock(approval.distributors, approval.sku, approval.last_day).map(unit => @units[unit].cost)
-  if @hour < 24 * (approval.last_day + 1) { costs.grow_by(approval.limit, @standard_prices[approval.sku]) }
+  var costs =
+    @stock(approval.distributors, approval.sku, approval.last_day).map(unit => @units[unit].cost)
+  if @hour < 24 * (approval.last_day + 1) {
+    costs.grow_by(approval.limit, @standard_prices[approval.sku])
+  }
+
   costs.map(cost => max(cost - approval.price, 0)).sorted().last_items(@room(at)).sum()
 }
 
 pub fn Model.amend(edit self, at: Int, take amended: Approval) -> Int {
   if amended.last_day < amended.first_day { return 400 }
-  is_sale_left_out = @sales.values()
-    .any(sale => sale.line.day > amended.last_day and sale.earnings.any(each => each.approval == at))
+  is_sale_left_out = @sales.values().any(
+    sale => sale.line.day > amended.last_day and sale.earnings.any(each => each.approval == at)
+  )
   if is_sale_left_out or amended.limit < @used(at) { return 409 }
   @approvals[at] = amended
   200
