@@ -1,5 +1,6 @@
 import keys
 import server/access_test { Customer }
+import server/request_search
 import server/scenarios
 import server/test_db
 import server/two_worlds { Worlds }
@@ -16,10 +17,13 @@ fn with_catalog(rest: fn()) {
 
 fn set_up_distributor(name: Str) -> Customer {
   distributor = scene.add_distributor(name)
+  staff = ["admin", "sales", "billing"].map(role => scene.add_account("{name}-{role}", role))
   for n in 1..=2 {
     id = distributor.buy("{name}-P{n}", 10, 10, "2027-01-05")
     _ = distributor.cut(id, "{name}-C{n}", 2, 10, 9)
-    _ = scene.approve("{name}-A{n}", 7, 10, [distributor.id])
+    _ = scene.created(staff[1].post("/approvals", scene.approval("{name}-A{n}", 7, 10, [
+      distributor.id,
+    ])))
     lines = [sale("{name}-S{n}", 3), give_back("{name}-R{n}", "{name}-S{n}", 1)]
     _ = distributor.claim("{name}-K{n}", lines)
   }
@@ -30,7 +34,7 @@ fn set_up_distributor(name: Str) -> Customer {
 
   Customer {
     people: [copy distributor.client],
-    staff: ["admin", "sales", "billing"].map(role => scene.add_account("{name}-{role}", role)),
+    staff,
     staff_only: [
       "/accounts/*",
       "/approvals/*",
@@ -47,6 +51,12 @@ fn set_up_distributor(name: Str) -> Customer {
 test "each route keeps distributors apart" {
   set_time_limit(5m)
   access_test.run(with_catalog, set_up_distributor, [], read_rows: test_db.rows)
+}
+
+// A request that broke one of the database's rules would get 500. Each seed takes about 10 s.
+test "no request breaks a rule or panics" {
+  set_time_limit(5m)
+  request_search.run(with_catalog, u8(each(0..6)), set_up_distributor)
 }
 
 // ## What one distributor can learn of another

@@ -67,6 +67,21 @@ test "a line's day is in the future until it has begun somewhere on Earth" {
   })
 }
 
+test "the first and last dates that there are follow the same rules" {
+  with_catalog(acme => {
+    _ = (acme.buy("P1", 1, 10, "0001-01-01"), acme.buy("P2", 5, 20, "9999-12-31"))
+    id = approve("A1", 7, 3, [acme.id], "9999-12-31")
+    reply =
+      acme.claim("K1", [sale("S1", 1, "0001-01-01"), sale("S2", 2), sale("S3", 1, "9999-12-31")])
+    for at, reason in ["1 outside_dates", "1 no_purchase", "1 future_date"] {
+      expect rejections_of(reply, at) == reason
+    }
+
+    expect admin().get("/approvals/{id}").json_at("could_still_cost") == "26.00"
+    expect acme.claim("K2", [sale("S4", 1, "0000-01-01")]).status() == 400
+  })
+}
+
 test "only a distributor sends its claims, and one bad line refuses them all" {
   with_catalog(acme => {
     body = scene.claim_body("K1", [sale("S1", 1)])

@@ -1,7 +1,7 @@
 // Tests of callers who act at the same time.
 import keys
 import tasks
-import server/scenarios
+import server/scenarios { Reply }
 import ./scene { add_distributor, admin, approve, cents_at, give_back, sale, with_catalog }
 
 with scenarios, Keys, KeyChecks = scene.server_keys()
@@ -64,5 +64,56 @@ test "when a lower limit races a claim, the limit that's saved holds" {
 
     outcome = (replies[1 - claim_at].status(), replies[claim_at].int_at("lines.0.accepted"))
     expect outcome is (200, 2) | (409, 5)
+  })
+}
+
+// Sends a claim and another request at once, in either order, and returns their replies.
+fn race(claim: concurrent fn() -> Reply, other: concurrent fn() -> Reply) -> (Reply, Reply) {
+  claim_at = each(0, 1)
+  replies = simulate(only: [], () => tasks.map_index(2, at => if at == claim_at {
+    claim()
+  } else {
+    other()
+  }))
+
+  (replies[claim_at], replies[1 - claim_at])
+}
+
+test "when an earlier end races a claim, no sale after the end that's saved is credited" {
+  set_time_limit(5m)
+  with_catalog(acme => {
+    _ = acme.buy("P1", 5, 10, "2027-01-05")
+    path = "/approvals/{approve("A1", 7, 5, [acme.id])}"
+    (claimed, amended) = race(
+      () => acme.claim("K1", [sale("S1", 5, "2027-02-10")]),
+      () => admin().patch(path, `{"ends_on":"2027-02-09"}`),
+    )
+    expect (amended.status(), claimed.int_at("lines.0.accepted")) is (200, 0) | (409, 5)
+  })
+}
+
+test "when a purchase's deletion races a claim, only one of them has its units" {
+  set_time_limit(5m)
+  with_catalog(acme => {
+    path = acme.path("purchases/{acme.buy("P1", 5, 10, "2027-01-05")}")
+    _ = approve("A1", 7, 5, [acme.id])
+    (claimed, deleted) = race(() => acme.claim("K1", [sale("S1", 5)]), () => admin().delete(path))
+    expect (deleted.status(), claimed.int_at("lines.0.accepted")) is (204, 0) | (409, 5)
+  })
+}
+
+test "when one distributor's return races another's resale, the limit counts both" {
+  set_time_limit(5m)
+  with_catalog(acme => {
+    bolt = add_distributor("bolt")
+    for each in [acme, bolt] { _ = each.buy("P1", 5, 10, "2027-01-05") }
+    path = "/approvals/{approve("A1", 7, 5, [acme.id, bolt.id])}"
+    _ = acme.claim("K1", [sale("S1", 4)])
+    (sold, returned) = race(
+      () => bolt.claim("K1", [sale("S1", 5)]),
+      () => acme.claim("K2", [give_back("R1", "S1", 3)]),
+    )
+    expect cents_at(returned, "credit") == -900
+    expect (sold.int_at("lines.0.accepted"), admin().get(path).int_at("used")) is (1, 2) | (4, 5)
   })
 }
