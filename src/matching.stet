@@ -37,6 +37,10 @@ fn Lot.stock_on(self, day: Date) -> Units {
   if @purchased_on <= day { @unclaimed } else { 0 }
 }
 
+pub spec fn is_usable(offer: Offer, day: Date) -> Bool {
+  offer.starts_on <= day <= offer.ends_on and not offer.is_closed
+}
+
 spec fn taken_from_lot(matches: [Match], at: Int) -> Int {
   matches.sum(each => if each.lot_at == at { each.quantity } else { 0 })
 }
@@ -74,13 +78,29 @@ pub fn match_units(wanted: Units, sold_on: Date, offers: [Offer], lots: [Lot]) -
   // A unit is left out only if the approvals for that day, or the earlier purchases, are used up.
   claim result.sum(found => found.quantity) == wanted
     or every at in 0..offers.size {
-      if offers[at].starts_on <= sold_on <= offers[at].ends_on and not offers[at].is_closed {
-        taken_from_offer(result, at) == offers[at].remaining
-      }
+      if is_usable(offers[at], sold_on) { taken_from_offer(result, at) == offers[at].remaining }
     }
     or every at in 0..lots.size {
       if lots[at].purchased_on <= sold_on { taken_from_lot(result, at) == lots[at].unclaimed }
     }
+
+  // An offer or a lot is used only once those before it, that the sale could use, are used up.
+  claim every found in result {
+    every at in 0..found.offer_at {
+      if is_usable(offers[at], sold_on) { taken_from_offer(result, at) == offers[at].remaining }
+    }
+  }
+
+  claim every found in result {
+    every at in 0..found.lot_at {
+      if lots[at].purchased_on <= sold_on { taken_from_lot(result, at) == lots[at].unclaimed }
+    }
+  }
+
+  // So the matches are in that order too, which is what a return undoes.
+  claim every at in 1..result.size {
+    result[at - 1].offer_at <= result[at].offer_at and result[at - 1].lot_at <= result[at].lot_at
+  }
 
   var matches = List<Match>(), left: Units = wanted
   var stock: List<Units> = lots.map(lot => lot.stock_on(sold_on))
@@ -88,6 +108,7 @@ pub fn match_units(wanted: Units, sold_on: Date, offers: [Offer], lots: [Lot]) -
   var offer_at: Size = 0, lot_at: Size = 0
   while left > 0 and offer_at < offers.size and lot_at < lots.size {
     invariant matches.sum(found => found.quantity) + left == wanted
+    invariant every found in matches { found.offer_at <= offer_at and found.lot_at <= lot_at }
     invariant every at in 0..lots.size {
       taken_from_lot(matches, at) + stock[at] == lots[at].stock_on(sold_on)
         and stock[at] <= lots[at].stock_on(sold_on)

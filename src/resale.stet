@@ -18,6 +18,27 @@ pub fn approved_units(tally: Tally, sold_on: Date, offers: [Offer]) -> Units {
 
 pub data Verdict { matches: List<Match>, rejections: List<Rejection> }
 
+spec fn rejected_as(verdict: Verdict, reason: Reason) -> Int {
+  verdict.rejections.sum(each => if each.reason == reason { each.quantity } else { 0 })
+}
+
+spec fn room(offers: [Offer], day: Date) -> Int {
+  offers.sum(offer => if matching.is_usable(offer, day) { offer.remaining } else { 0 })
+}
+
+// Whether it's true to tell a distributor that this is why its approvals don't cover a unit.
+spec fn is_true_of(reason: Reason, offers: [Offer], day: Date) -> Bool {
+  is_in_dates = any offer in offers { offer.starts_on <= day <= offer.ends_on }
+  is_open = any offer in offers { matching.is_usable(offer, day) }
+  match reason {
+    :no_approval => offers.is_empty()
+    :outside_dates => not offers.is_empty() and not is_in_dates
+    :approval_closed => is_in_dates and not is_open
+    :limit_reached => is_open
+    else => false
+  }
+}
+
 pub fn judge(tally: Tally, sold_on: Date, offers: [Offer], lots: [Lot]) -> Verdict {
   // Every unit that's neither credited nor returned gets its chance, under the rules of matching.
   claim result.matches
@@ -30,6 +51,17 @@ pub fn judge(tally: Tally, sold_on: Date, offers: [Offer], lots: [Lot]) -> Verdi
   claim result.matches.sum(found => found.quantity)
       + result.rejections.sum(rejection => rejection.quantity)
     == tally.sold
+
+  // Each reason is true of the units that get it. Only those that the approvals have room for are
+  // blamed on the purchases, so with the claims above, the rest are blamed on the approvals.
+  claim rejected_as(result, :already_credited) == tally.live
+  claim rejected_as(result, :returned) == tally.returned
+  claim rejected_as(result, :no_purchase) + result.matches.sum(found => found.quantity)
+    == min(tally.sold - tally.returned - tally.live, room(offers, sold_on))
+  claim every each in result.rejections {
+    each.reason is :already_credited | :returned | :no_purchase
+      or is_true_of(each.reason, offers, sold_on)
+  }
 
   approved = approved_units(tally, sold_on, offers)
   matches = matching.match_units(tally.open(), sold_on, offers, lots)

@@ -28,6 +28,13 @@ pub fn take_back(quantity: Units, kept: Units, matches: [Earned]) -> Reversal {
   claim live_units(matches) - result.undone.sum()
     == min(live_units(matches), kept - result.accepted)
 
+  // A match gives up a unit only once those before it have none left.
+  claim every later in 0..matches.size {
+    every at in 0..later {
+      if result.undone[later] > 0 { result.undone[at] == matches[at].live }
+    }
+  }
+
   // Each unit gives back what it earned.
   claim result.amount.units
     == range_list(0, matches.size).sum(at => result.undone[at] * matches[at].unit_credit.units)
