@@ -8,13 +8,6 @@ pub data Supply is Row { cost: Price, units: Units }
 
 // Returns the most that `remaining` units could earn, which is when they're the dearest ones.
 pub fn worst_case(remaining: Units, approved_price: Price, supplies: [Supply]) -> Money {
-  credit_in_order(remaining, approved_price, supplies.sorted_by(supply => -supply.cost))
-}
-
-fn credit_in_order(remaining: Units, approved_price: Price, supplies: [Supply]) -> Money {
-  require every at in 1..supplies.size { supplies[at - 1].cost >= supplies[at].cost }
-  claim result.units == greedy_cents(remaining, approved_price, supplies)
-
   // However many units are claimed from each supply, within the limit, they earn no more than this.
   claim every picks: List<Units> {
     if fits(picks, supplies) and picks.sum() <= remaining {
@@ -22,14 +15,31 @@ fn credit_in_order(remaining: Units, approved_price: Price, supplies: [Supply]) 
     }
   }
 
+  // And some choice of them earns just this, so it's never too high.
+  claim any order: List<Supply> {
+    is_permutation(order, supplies) and can_earn(result.units, remaining, approved_price, order)
+  }
+
+  dearest_first = supplies.sorted_by(supply => -supply.cost)
+  spec bar = cheapest_taken(remaining, approved_price, dearest_first)
+  proof greedy_meets_bound(remaining, approved_price, dearest_first)
+  proof greedy_can_be_earned(remaining, approved_price, dearest_first)
+  prove cents_above(bar, approved_price, dearest_first)
+    == cents_above(bar, approved_price, supplies)
   prove every picks: List<Units> {
     if fits(picks, supplies) and picks.sum() <= remaining {
       earned_cents(picks, approved_price, supplies)
-        <= greedy_cents(remaining, approved_price, supplies)
+        <= remaining * bar + cents_above(bar, approved_price, supplies)
     }
   } by {
-    dearest_first_earns_most(picks, remaining, 0, approved_price, supplies)
+    picks_are_bounded(picks, bar, approved_price, supplies)
   }
+
+  credit_in_order(remaining, approved_price, dearest_first)
+}
+
+fn credit_in_order(remaining: Units, approved_price: Price, supplies: [Supply]) -> Money {
+  claim result.units == greedy_cents(remaining, approved_price, supplies)
 
   var total: Money = 0, left: Units = remaining
   for done, supply in supplies {
@@ -66,28 +76,84 @@ spec fn earned_cents(picks: [Units], approved_price: Price, supplies: [Supply]) 
     + earned_cents(picks[1..], approved_price, supplies[1..])
 }
 
-// `spare` counts the dearer units that the picks passed over. Each lets them take one more of
-// these.
-proof fn dearest_first_earns_most(
-  picks: [Units],
-  limit: Int,
-  spare: Int,
-  approved_price: Price,
-  supplies: [Supply],
-) {
-  require every at in 1..supplies.size { supplies[at - 1].cost >= supplies[at].cost }
-  require limit >= 0, spare >= 0, fits(picks, supplies), picks.sum() <= limit + spare
+spec fn can_earn(cents: Int, limit: Int, approved_price: Price, supplies: [Supply]) -> Bool {
+  any picks: List<Units> {
+    fits(picks, supplies)
+      and picks.sum() <= limit
+      and earned_cents(picks, approved_price, supplies) == cents
+  }
+}
+
+// ## Why the dearest units earn the most
+//
+// Whatever `bar` is, units earn at most that each, plus all that the supplies could earn above it.
+// That bound doesn't depend on the supplies' order. The dearest units meet it exactly, if the bar
+// is what the cheapest of them earns.
+
+spec fn cents_above(bar: Int, approved_price: Price, supplies: [Supply]) -> Int {
+  supplies.sum(supply => supply.units * max(supply.cost.units - approved_price.units - bar, 0))
+}
+
+spec fn cheapest_taken(limit: Int, approved_price: Price, supplies: [Supply]) -> Int {
+  claim result >= 0
+
+  first = supplies.first() else return 0
+  if limit <= first.units { return top_cents(approved_price, supplies) }
+  cheapest_taken(limit - first.units, approved_price, supplies[1..])
+}
+
+proof fn picks_are_bounded(picks: [Units], bar: Int, approved_price: Price, supplies: [Supply]) {
+  require bar >= 0, fits(picks, supplies)
   claim earned_cents(picks, approved_price, supplies)
-    <= greedy_cents(limit, approved_price, supplies) + spare * top_cents(approved_price, supplies)
+    <= picks.sum() * bar + cents_above(bar, approved_price, supplies)
+
+  if not supplies.is_empty() {
+    picks_are_bounded(picks[1..], bar, approved_price, supplies[1..])
+  }
+}
+
+proof fn greedy_meets_bound(limit: Int, approved_price: Price, supplies: [Supply]) {
+  require limit >= 0
+  require every later in 0..supplies.size {
+    every at in 0..later { supplies[at].cost >= supplies[later].cost }
+  }
+
+  spec bar = cheapest_taken(limit, approved_price, supplies)
+  claim bar <= top_cents(approved_price, supplies)
+  claim greedy_cents(limit, approved_price, supplies)
+    == limit * bar + cents_above(bar, approved_price, supplies)
 
   if supplies.first() is some(first) {
-    units = min(limit, first.units)
-    dearest_first_earns_most(
-      picks[1..],
-      limit - units,
-      spare + units - picks[0],
-      approved_price,
-      supplies[1..],
-    )
+    if limit <= first.units {
+      nothing_earns_nothing(approved_price, supplies[1..])
+      prove every supply in supplies {
+        supply.units * max(supply.cost.units - approved_price.units - bar, 0) == 0
+      }
+
+      prove cents_above(bar, approved_price, supplies) == 0
+    } else {
+      greedy_meets_bound(limit - first.units, approved_price, supplies[1..])
+    }
+  }
+}
+
+proof fn nothing_earns_nothing(approved_price: Price, supplies: [Supply]) {
+  claim greedy_cents(0, approved_price, supplies) == 0
+}
+
+spec fn greedy_picks(limit: Units, supplies: [Supply]) -> [Units] {
+  claim fits(result, supplies) and result.sum() <= limit
+
+  first = supplies.first() else return []
+  units: Units = min(limit, first.units)
+  [units] + greedy_picks(limit - units, supplies[1..])
+}
+
+proof fn greedy_can_be_earned(limit: Units, approved_price: Price, supplies: [Supply]) {
+  claim earned_cents(greedy_picks(limit, supplies), approved_price, supplies)
+    == greedy_cents(limit, approved_price, supplies)
+
+  if supplies.first() is some(first) {
+    greedy_can_be_earned(limit - min(limit, first.units), approved_price, supplies[1..])
   }
 }
