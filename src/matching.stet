@@ -41,11 +41,11 @@ pub spec fn is_usable(offer: Offer, day: Date) -> Bool {
   offer.starts_on <= day <= offer.ends_on and not offer.is_closed
 }
 
-spec fn taken_from_lot(matches: [Match], at: Int) -> Int {
+pub spec fn taken_from_lot(matches: [Match], at: Int) -> Int {
   matches.sum(each => if each.lot_at == at { each.quantity } else { 0 })
 }
 
-spec fn taken_from_offer(matches: [Match], at: Int) -> Int {
+pub spec fn taken_from_offer(matches: [Match], at: Int) -> Int {
   matches.sum(each => if each.offer_at == at { each.quantity } else { 0 })
 }
 

@@ -1,0 +1,106 @@
+// Takes random steps on the server and on the ledger, and compares their rows after each. This is
+// what ties the ledger's proofs to the server's statements.
+import json
+import keys
+import random { Rng }
+import sql
+import server/scenarios
+import server/test_db
+import ./scene { Distributor, add_distributor, admin }
+
+with scenarios, Keys, KeyChecks = scene.server_keys()
+
+test "the server's rows are those of the proved ledger" {
+  set_time_limit(5m)
+  seed = each(0..8)
+  scene.with_catalog(acme => {
+    distributors: List<Distributor> = [copy acme, add_distributor("bolt")]
+    var run = Run { distributors, rng: random.new(u64(seed)), ledger: Ledger() }
+    run.buy("P")
+    run.approve("A")
+    for step in 1..=80 {
+      match run.rng.below(10) {
+        0..=2 => run.buy("P{step}")
+        3 => run.approve("A{step}")
+        4 => run.amend()
+        else => run.sell("K{step}")
+      }
+
+      run.expect_same_rows()
+    }
+
+    expect run.ledger.matches.size > 10
+  })
+}
+
+// The distributors take turns to begin a resale, so its position says whose it is.
+type Run { distributors: List<Distributor>, rng: Rng, ledger: Ledger }
+
+fn day(text: Str) -> Date { Date.parse(text) else panic("that's a date") }
+
+fn numbers(query: Sql) -> List<List<Int>> {
+  test_db.rows(query).map(row => row.map(value => value?.to_int() else panic("that's a number")))
+}
+
+fn columns(values: [Int]) -> List<Int> { copy values }
+
+fn Run.expect_same_rows(self) {
+  expect numbers("select (cost * 100)::int, units, claimed from lot order by id")
+    == @ledger.lots.map(lot => columns([lot.cost.units, lot.units, lot.claimed]))
+  expect numbers("select (price * 100)::int, quantity_limit, used from approval order by id")
+    == @ledger.approvals.map(each => columns([each.price.units, each.limit, each.used]))
+  expect numbers("select quantity, returned from resale order by id")
+    == @ledger.sales.map(sale => columns([Int(sale.sold), sale.returned]))
+  expect saved_matches() == @ledger.matches
+}
+
+fn saved_matches() -> List<MatchRow> {
+  rows = numbers("""
+    select resale_id - 1, approval_id - 1, lot_id - 1, (unit_credit * 100)::int, live
+    from resale_match order by id desc
+    """)
+  rows.map(row => MatchRow {
+    sale: row[0],
+    approval: row[1],
+    lot: row[2],
+    unit_credit: Money.units(row[3]),
+    live: row[4],
+  })
+}
+
+fn Run.buy(edit self, reference: Str) {
+  (quantity, paid) = (2 + @rng.below(6), Money.units(800 + 100 * @rng.below(3)))
+  _ = @distributors[@rng.below(2)].buy(reference, quantity, paid, "2027-01-05")
+  @ledger.buy(quantity, paid, day("2027-01-05"))
+}
+
+fn Run.approve(edit self, reference: Str) {
+  (price, limit) = (Money.units(650 + 99 * @rng.below(3)), 2 + @rng.below(20))
+  _ = scene.approve(reference, price, limit, @distributors.map(each => each.id))
+  @ledger.approve(price, day("2027-01-10"), day("2027-02-28"), limit)
+}
+
+fn Run.amend(edit self) {
+  (at, limit, is_closed) = (@rng.below(@ledger.approvals.size), @rng.below(25), @rng.below(4) == 0)
+  change = json.object().put("quantity_limit", limit).put("is_closed", is_closed)
+  reply = admin().patch("/approvals/{at + 1}", change.finish())
+  expect (reply.status() == 200) == @ledger.amend(at, limit, day("2027-02-28"), is_closed)
+}
+
+// The ledger is given the approvals and the lots that the server used, in the same order.
+fn Run.sell(edit self, reference: Str) {
+  sale = min(@rng.below(2 * @ledger.sales.size + 1), @ledger.sales.size)
+  var sold = 1 + @rng.below(8)
+  if @ledger.sales.get(sale) is some(earlier) and @rng.below(4) > 0 { sold = earlier.sold }
+  reply = @distributors[sale % 2].claim(reference, [scene.sale("S{sale}", sold)])
+  if not @ledger.record(sale, sold) {
+    expect scene.rejections_of(reply, 0) == "{sold} differs_from_earlier"
+    return
+  }
+
+  saved = saved_matches()
+  new = saved[..saved.size - @ledger.matches.size].reversed()
+  approvals = Set.of(new.map(each => each.approval)).keys()
+  lots = Set.of(new.map(each => each.lot)).keys()
+  @ledger.sell(sale, day("2027-02-10"), approvals, lots)
+}
