@@ -1,15 +1,21 @@
-// The rules of SPEC.md, proved for any run of purchases, approvals and lines.
+// The rules of SPEC.md, proved for any run of purchases, price cuts, approvals, resales and
+// returns.
 //
 // A proof can't see what a statement does, so here the tables are lists, and a row's id is its
 // position. Each step asks the same function as the server does, and makes the same writes. The
 // server never runs this. ledger.tests checks that the two end up with the same rows.
 import time { Date }
+import ./allot
 import ./matching { Lot, Match, Offer }
 import ./resale { Tally }
+import ./reversal { Earned, Reversal }
 import ./values { Money, Price, Quantity, Units }
 
+// `cuts` is the total that its price cuts have credited.
+pub data PurchaseRow { quantity: Quantity, paid: Price, cuts: Money = 0 }
+
 // The counts are plain Ints, so that it's the proofs and not a range that keep them in bounds.
-pub data LotRow { purchased_on: Date, cost: Price, units: Units, claimed: Int = 0 }
+pub data LotRow { purchase: Size, purchased_on: Date, cost: Price, units: Units, claimed: Int = 0 }
 
 pub data ApprovalRow {
   price: Price,
@@ -20,7 +26,9 @@ pub data ApprovalRow {
   used: Int = 0,
 }
 
-pub data SaleRow { sold: Quantity, returned: Int = 0 }
+// `credited` is what its lines have earned, less what its returns have taken back.
+pub data SaleRow { sold: Quantity, returned: Int = 0, credited: Money = 0 }
+
 pub data MatchRow { sale: Size, approval: Size, lot: Size, unit_credit: Price, live: Units }
 
 spec fn live_in_lot(matches: [MatchRow], lot: Int) -> Int {
@@ -35,8 +43,21 @@ spec fn live_of_sale(matches: [MatchRow], sale: Int) -> Int {
   matches.sum(each => if each.sale == sale { each.live } else { 0 })
 }
 
+spec fn cents_of_sale(matches: [MatchRow], sale: Int) -> Int {
+  matches.sum(each => if each.sale == sale { each.live * each.unit_credit.units } else { 0 })
+}
+
+spec fn units_in(lots: [LotRow], purchase: Int) -> Int {
+  lots.sum(lot => if lot.purchase == purchase { lot.units } else { 0 })
+}
+
+spec fn cents_in(lots: [LotRow], purchase: Int) -> Int {
+  lots.sum(lot => if lot.purchase == purchase { lot.units * lot.cost.units } else { 0 })
+}
+
 // `matches` has the latest first.
 pub type Ledger {
+  pub readonly purchases: List<PurchaseRow> = [],
   pub readonly lots: List<LotRow> = [],
   pub readonly approvals: List<ApprovalRow> = [],
   pub readonly sales: List<SaleRow> = [],
@@ -44,6 +65,14 @@ pub type Ledger {
 }
   claim every each in @matches {
     each.sale < @sales.size and each.approval < @approvals.size and each.lot < @lots.size
+  }
+
+  claim every lot in @lots { lot.purchase < @purchases.size }
+
+  // A purchase's lots have just the units that were bought, and cost what was paid less its cuts.
+  claim every at, bought in @purchases { units_in(@lots, at) == bought.quantity }
+  claim every at, bought in @purchases {
+    cents_in(@lots, at) == bought.quantity * bought.paid.units - bought.cuts.units
   }
 
   // A purchased unit supports only one live claim.
@@ -67,12 +96,74 @@ pub type Ledger {
     sale.returned >= 0 and live_of_sale(@matches, at) + sale.returned <= sale.sold
   }
 
+  // Returns leave a resale with exactly what its units that haven't come back had earned.
+  claim every at, sale in @sales { sale.credited.units == cents_of_sale(@matches, at) }
+
+// Whatever has happened in between, a resale that has all come back has cost nothing, and no
+// distributor ever gives back more than a resale earned.
+pub proof fn returns_undo_credits(ledger: Ledger, sale: Size) {
+  require sale < ledger.sales.size
+
+  claim ledger.sales[sale].credited >= 0
+  claim if ledger.sales[sale].returned == ledger.sales[sale].sold {
+    ledger.sales[sale].credited == 0
+  }
+
+  prove cents_of_sale(ledger.matches, sale) <= live_of_sale(ledger.matches, sale) * 100_000_000
+}
+
 pub fn Ledger.new() -> Ledger { Ledger {} }
 
 // ## The manufacturer's steps
 
 pub fn Ledger.buy(edit self, quantity: Quantity, paid: Price, purchased_on: Date) {
-  @lots.push(LotRow { purchased_on, cost: paid, units: quantity })
+  @lots.push(LotRow { purchase: @purchases.size, purchased_on, cost: paid, units: quantity })
+  @purchases.push(PurchaseRow { quantity, paid })
+}
+
+// Returns false if the purchase doesn't have that many unclaimed units that cost `from`.
+pub fn Ledger.cut(edit self, purchase: Size, quantity: Quantity, from: Price, to: Price) -> Bool {
+  require purchase < @purchases.size
+
+  unclaimed: List<Units> = @lots.map(lot => if lot.purchase == purchase and lot.cost == from {
+    lot.units - lot.claimed
+  } else {
+    0
+  })
+
+  if unclaimed.sum() < quantity { return false }
+
+  purchased_on = @lots.first_where(lot => lot.purchase == purchase)?.purchased_on
+    else panic("a purchase has a lot")
+  shares = allot.in_order(quantity, unclaimed)
+  var lots = copy @lots
+  for at, share in shares {
+    invariant lots.size == @lots.size
+    invariant every other in 0..lots.size {
+      lots[other].purchase == @lots[other].purchase
+        and lots[other].cost == @lots[other].cost
+        and lots[other].claimed == @lots[other].claimed
+        and lots[other].units == @lots[other].units - if other < at { shares[other] } else { 0 }
+    }
+
+    invariant every other in 0..@purchases.size {
+      units_in(lots, other)
+        == units_in(@lots, other) - if other == purchase { shares[..at].sum() } else { 0 }
+    }
+
+    invariant every other in 0..@purchases.size {
+      cents_in(lots, other)
+        == cents_in(@lots, other)
+          - if other == purchase { shares[..at].sum() * from.units } else { 0 }
+    }
+
+    lots[at].units -= share
+  }
+
+  lots.push(LotRow { purchase, purchased_on, cost: to, units: quantity })
+  @lots = lots
+  @purchases[purchase].cuts += (from - to) * quantity
+  true
 }
 
 pub fn Ledger.approve(edit self, price: Price, starts_on: Date, ends_on: Date, limit: Units) {
@@ -121,21 +212,29 @@ fn lot_of(row: LotRow, id: Int) -> Lot {
   Lot { id, purchased_on: row.purchased_on, cost: row.cost, unclaimed: row.units - row.claimed }
 }
 
-// Settles a resale that has been recorded. It may be given any approvals and any lots, in any
-// order, so the rules don't depend on which of them the server's queries find.
-pub fn Ledger.sell(edit self, sale: Size, sold_on: Date, approvals: Loaded, lots: Loaded) {
+// Settles a resale that has been recorded, and returns its credit. It may be given any approvals
+// and any lots, in any order, so the rules don't depend on which of them the server's queries find.
+pub fn Ledger.sell(edit self, sale: Size, sold_on: Date, approvals: Loaded, lots: Loaded) -> Money {
   require sale < @sales.size
   require every at in approvals { at < @approvals.size }, every at in lots { at < @lots.size }
 
+  claim @sales[sale].credited.units == (old @sales)[sale].credited.units + result.units
+  claim every at in 0..@sales.size { at == sale or @sales[at] == (old @sales)[at] }
+
   live = @matches.sum(each => if each.sale == sale { each.live } else { 0 })
   tally = Tally { sold: @sales[sale].sold, returned: @sales[sale].returned, live }
-  offers = approvals.map(at => offer_of(@approvals[at], at))
-  stock = lots.map(at => lot_of(@lots[at], at))
+  offers = List.filled_by(approvals.size, at => offer_of(@approvals[approvals[at]], approvals[at]))
+  stock = List.filled_by(lots.size, at => lot_of(@lots[lots[at]], lots[at]))
   found = resale.judge(tally, sold_on, offers, stock).matches
   for done, each in found {
-    invariant @sales == old @sales
+    invariant @sales.size == old @sales.size
       and @lots.size == old @lots.size
       and @approvals.size == old @approvals.size
+    invariant every at in 0..@sales.size { at == sale or @sales[at] == (old @sales)[at] }
+    invariant @sales[sale].sold == tally.sold and @sales[sale].returned == tally.returned
+    invariant @sales[sale].credited.units
+      == (old @sales)[sale].credited.units
+        + found[..done].sum(part => part.quantity * part.unit_credit.units)
     invariant live_of_sale(@matches, sale) == live + found[..done].sum(part => part.quantity)
     invariant every at in 0..lots.size {
       @lots[lots[at]].cost == stock[at].cost
@@ -163,6 +262,8 @@ pub fn Ledger.sell(edit self, sale: Size, sold_on: Date, approvals: Loaded, lots
       live: each.quantity,
     })
   }
+
+  found.sum(part => part.unit_credit * part.quantity)
 }
 
 fn Ledger.save_match(edit self, new: MatchRow) {
@@ -177,4 +278,54 @@ fn Ledger.save_match(edit self, new: MatchRow) {
   @matches.insert(0, new)
   @lots[new.lot].claimed += new.live
   @approvals[new.approval].used += new.live
+  @sales[new.sale].credited += new.unit_credit * new.live
+}
+
+// ## Returns
+
+// Settles a return, and returns what the distributor is told of it.
+pub fn Ledger.give_back(edit self, sale: Size, quantity: Quantity) -> Reversal {
+  require sale < @sales.size
+
+  // It's taken in full if the customer has that many, and its amount comes off that resale alone.
+  claim @sales[sale].returned == min((old @sales)[sale].returned + quantity, @sales[sale].sold)
+  claim @sales[sale].credited.units == (old @sales)[sale].credited.units - result.amount.units
+  claim every at in 0..@sales.size { at == sale or @sales[at] == (old @sales)[at] }
+
+  earned = @matches.map(each => Earned {
+    id: 0,
+    live: if each.sale == sale { each.live } else { 0 },
+    unit_credit: each.unit_credit,
+  })
+
+  kept = @sales[sale].sold - @sales[sale].returned
+  prove earned.sum(each => each.live) == live_of_sale(@matches, sale)
+  taken = reversal.take_back(quantity, kept, earned)
+  for done, undone in taken.undone {
+    invariant @sales.size == old @sales.size and @matches.size == earned.size
+    invariant every at in done..@matches.size { @matches[at] == (old @matches)[at] }
+    invariant every at in 0..@sales.size { at == sale or @sales[at] == (old @sales)[at] }
+    invariant @sales[sale].sold == (old @sales)[sale].sold
+      and @sales[sale].returned == (old @sales)[sale].returned
+    invariant live_of_sale(@matches, sale)
+      == live_of_sale(old @matches, sale) - taken.undone[..done].sum()
+    invariant @sales[sale].credited.units
+      == (old @sales)[sale].credited.units
+        - range_list(0, done).sum(at => taken.undone[at] * earned[at].unit_credit.units)
+
+    if undone > 0 { @save_reversal(done, undone) }
+  }
+
+  @sales[sale].returned += taken.accepted
+  taken
+}
+
+fn Ledger.save_reversal(edit self, at: Size, quantity: Units) {
+  proved require at < @matches.size, quantity <= @matches[at].live
+
+  saved = @matches[at]
+  @matches[at].live -= quantity
+  @lots[saved.lot].claimed -= quantity
+  @approvals[saved.approval].used -= quantity
+  @sales[saved.sale].credited -= saved.unit_credit * quantity
 }

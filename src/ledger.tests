@@ -6,7 +6,7 @@ import random { Rng }
 import sql
 import server/scenarios
 import server/test_db
-import ./scene { Distributor, add_distributor, admin }
+import ./scene { Distributor, add_distributor, admin, cents_at }
 
 with scenarios, Keys, KeyChecks = scene.server_keys()
 
@@ -18,11 +18,14 @@ test "the server's rows are those of the proved ledger" {
     var run = Run { distributors, rng: random.new(u64(seed)), ledger: Ledger() }
     run.buy("P")
     run.approve("A")
-    for step in 1..=80 {
-      match run.rng.below(10) {
+    run.sell("K")
+    for step in 1..=100 {
+      match run.rng.below(16) {
         0..=2 => run.buy("P{step}")
         3 => run.approve("A{step}")
         4 => run.amend()
+        5..=6 => run.cut("C{step}")
+        7..=9 => run.give_back("R{step}")
         else => run.sell("K{step}")
       }
 
@@ -34,7 +37,12 @@ test "the server's rows are those of the proved ledger" {
 }
 
 // The distributors take turns to begin a resale, so its position says whose it is.
-type Run { distributors: List<Distributor>, rng: Rng, ledger: Ledger }
+type Run {
+  distributors: List<Distributor>,
+  rng: Rng,
+  ledger: Ledger,
+  purchase_ids: List<(Int, Int)> = [],
+}
 
 fn day(text: Str) -> Date { Date.parse(text) else panic("that's a date") }
 
@@ -70,8 +78,17 @@ fn saved_matches() -> List<MatchRow> {
 
 fn Run.buy(edit self, reference: Str) {
   (quantity, paid) = (2 + @rng.below(6), Money.units(800 + 100 * @rng.below(3)))
-  _ = @distributors[@rng.below(2)].buy(reference, quantity, paid, "2027-01-05")
+  by = @rng.below(2)
+  @purchase_ids.push((by, @distributors[by].buy(reference, quantity, paid, "2027-01-05")))
   @ledger.buy(quantity, paid, day("2027-01-05"))
+}
+
+fn Run.cut(edit self, reference: Str) {
+  (lot, quantity) = (@ledger.lots[@rng.below(@ledger.lots.size)], 1 + @rng.below(3))
+  (by, id) = @purchase_ids[lot.purchase]
+  to: Price = max(lot.cost - 1, 0)
+  reply = @distributors[by].cut(id, reference, quantity, lot.cost, to)
+  expect (reply.status() == 201) == @ledger.cut(lot.purchase, quantity, lot.cost, to)
 }
 
 fn Run.approve(edit self, reference: Str) {
@@ -102,5 +119,14 @@ fn Run.sell(edit self, reference: Str) {
   new = saved[..saved.size - @ledger.matches.size].reversed()
   approvals = Set.of(new.map(each => each.approval)).keys()
   lots = Set.of(new.map(each => each.lot)).keys()
-  @ledger.sell(sale, day("2027-02-10"), approvals, lots)
+  expect cents_at(reply, "credit") == @ledger.sell(sale, day("2027-02-10"), approvals, lots).units
+}
+
+fn Run.give_back(edit self, reference: Str) {
+  (sale, quantity) = (@rng.below(@ledger.sales.size), 1 + @rng.below(6))
+  reply =
+    @distributors[sale % 2].claim(reference, [scene.give_back(reference, "S{sale}", quantity)])
+  taken = @ledger.give_back(sale, quantity)
+  expect (reply.int_at("lines.0.accepted"), cents_at(reply, "credit"))
+    == (Int(taken.accepted), -taken.amount.units)
 }
