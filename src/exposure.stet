@@ -24,6 +24,8 @@ pub fn worst_case(remaining: Units, approved_price: Price, supplies: [Supply]) -
   spec bar = cheapest_taken(remaining, approved_price, dearest_first)
   proof greedy_meets_bound(remaining, approved_price, dearest_first)
   proof greedy_can_be_earned(remaining, approved_price, dearest_first)
+
+  // This is what carries the bound from the sorted list to the one that was given.
   prove cents_above(bar, approved_price, dearest_first)
     == cents_above(bar, approved_price, supplies)
   prove every picks: List<Units> {

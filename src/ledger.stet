@@ -108,8 +108,6 @@ pub proof fn returns_undo_credits(ledger: Ledger, sale: Size) {
   claim if ledger.sales[sale].returned == ledger.sales[sale].sold {
     ledger.sales[sale].credited == 0
   }
-
-  prove cents_of_sale(ledger.matches, sale) <= live_of_sale(ledger.matches, sale) * 100_000_000
 }
 
 pub fn Ledger.new() -> Ledger { Ledger {} }

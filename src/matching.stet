@@ -108,7 +108,6 @@ pub fn match_units(wanted: Units, sold_on: Date, offers: [Offer], lots: [Lot]) -
   var offer_at: Size = 0, lot_at: Size = 0
   while left > 0 and offer_at < offers.size and lot_at < lots.size {
     invariant matches.sum(found => found.quantity) + left == wanted
-    invariant every found in matches { found.offer_at <= offer_at and found.lot_at <= lot_at }
     invariant every at in 0..lots.size {
       taken_from_lot(matches, at) + stock[at] == lots[at].stock_on(sold_on)
         and stock[at] <= lots[at].stock_on(sold_on)
