@@ -34,6 +34,13 @@ fn set_up_distributor(name: Str) -> Customer {
 
   Customer {
     people: [copy distributor.client],
+    refused: [
+      (copy staff[1], "POST PUT PATCH DELETE /* except /approvals/* /customers"),
+      (
+        copy staff[2],
+        "POST PUT PATCH DELETE /* except /products/* /distributors/:distributor/purchases/*",
+      ),
+    ],
     staff,
     staff_only: [
       "/accounts/*",

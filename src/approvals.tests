@@ -24,7 +24,9 @@ test "a sales manager enters an approval once, and it has to make sense" {
     expect sales.post("/approvals", body).json_at("distributor_ids") == "[1]"
     expect sales.post("/approvals", body).status() == 409
     expect sales.get("/approvals?customer=CITY&sku=CB-20").int_at("items.0.remaining") == 10
-    expect sales.get("/approvals?reference=A2").int_at("items.size") == 0
+    for filter in ["reference=A2", "reference=A", "customer=CIT", "customer=X", "sku=CB", "sku=X"] {
+      expect sales.get("/approvals?{filter}").int_at("items.size") == 0
+    }
   })
 }
 
@@ -85,6 +87,13 @@ test "another product's stock and standard price add nothing to what an approval
     body = scene.approval("A2", 7, 10, [acme.id], "2027-12-31").replace("CB-20", "SW-15")
     switches = scene.created(admin().post("/approvals", body))
     expect amounts(breakers) == ("0.00", "10.00") and amounts(switches) == ("0.00", "392.00")
+  })
+}
+
+test "the stock that an approval counts can be more than the largest quantity" {
+  with_catalog(acme => {
+    for reference in ["P1", "P2"] { _ = acme.buy(reference, 10_000_000, 8, "2027-01-05") }
+    expect amounts(scene.approve("A1", 7, 10_000_000, [acme.id])) == ("0.00", "10000000.00")
   })
 }
 

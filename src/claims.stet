@@ -66,6 +66,10 @@ fn submit(claimant: Claimant, edit tx: Tx, new: NewClaim) -> http.Response {
 
 // Returns the outcomes in the order that the lines were sent.
 fn settle_all(claimant: Claimant, edit tx: Tx, claim_id: Int, sent: [Line]) -> List<Outcome> {
+  // Without this, claims that share approvals could deadlock, and would only seem slow.
+  claim before resale_lines.settle(_, _, _, _) { lock_approvals returned _ }
+  claim before return_lines.settle(_, _, _, _) { lock_approvals returned _ }
+
   lock_approvals(claimant, edit tx, sent)
 
   // It's already tomorrow in some places, and the furthest is 14 hours ahead of UTC.

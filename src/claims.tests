@@ -35,6 +35,14 @@ test "a claim's answer is kept as it was given, and a repeat gets it again" {
     expect admin().get(acme.path("claims/{first.int_at("id")}")).body == first.body
     expect acme.claim("K1", [sale("S2", 3)]).status() == 409
     expect acme.get("claims?reference=K1").json_at("items.0.credit") == "6.00"
+    for other in ["K", "K2"] {
+      expect acme.get("claims?reference={other}").int_at("items.size") == 0
+    }
+
+    for step in [-1, 1] {
+      expect acme.get("claims/{first.int_at("id") + step}").status() == 404
+    }
+
     expect acme.get("credits").int_at("items.size") == 1
   })
 }

@@ -21,7 +21,10 @@ test "billing records a purchase once, and only its distributor sees it" {
     shown = acme.client.get("{path}/{id}")
     expect shown.json_at("units") == `[{"cost":10.00,"claimed":0,"unclaimed":10}]`
     expect sales.get("{path}?reference=P1").int_at("items.0.id") == id
-    expect sales.get("{path}?sku=other").int_at("items.size") == 0
+    for filter in ["sku=other", "sku=CB", "reference=P", "reference=P2"] {
+      expect sales.get("{path}?{filter}").int_at("items.size") == 0
+    }
+
     expect bolt.client.get(path).status() == 404
     expect bolt.client.get(bolt.path("purchases/{id}")).status() == 404
   })
@@ -51,5 +54,7 @@ test "a purchase can be deleted until a resale is matched to it" {
     _ = scene.approve("A1", 7, 10, [acme.id])
     expect acme.claim("K1", [scene.sale("S1", 1)]).json_at("credit") == "3.00"
     expect admin().delete(acme.path("purchases/{right}")).status() == 409
+    expect acme.claim("K2", [scene.give_back("R1", "S1", 1)]).json_at("credit") == "-3.00"
+    expect admin().delete(acme.path("purchases/{right}")).text_at("code") == "already_claimed"
   })
 }
