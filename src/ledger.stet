@@ -219,6 +219,17 @@ pub fn Ledger.sell(edit self, sale: Size, sold_on: Date, approvals: Loaded, lots
   claim @sales[sale].credited.units == (old @sales)[sale].credited.units + result.units
   claim every at in 0..@sales.size { at == sale or @sales[at] == (old @sales)[at] }
 
+  // A unit goes uncredited only if those approvals, or those lots, have nothing left for that day.
+  claim live_of_sale(@matches, sale) + @sales[sale].returned == @sales[sale].sold
+    or every at in approvals {
+      if matching.is_usable(offer_of((old @approvals)[at], at), sold_on) {
+        @approvals[at].used == @approvals[at].limit
+      }
+    }
+    or every at in lots {
+      if (old @lots)[at].purchased_on <= sold_on { @lots[at].claimed == @lots[at].units }
+    }
+
   live = @matches.sum(each => if each.sale == sale { each.live } else { 0 })
   tally = Tally { sold: @sales[sale].sold, returned: @sales[sale].returned, live }
   offers = List.filled_by(approvals.size, at => offer_of(@approvals[approvals[at]], approvals[at]))

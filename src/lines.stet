@@ -26,6 +26,9 @@ pub data ResaleLine is Json, Row {
 pub data ReturnLine is Json { reference: Code, resale: Code, quantity: Quantity, returned_on: Date }
 
 fn day_of(line: Line) -> Date {
+  claim if line is :resale(sale) { result == sale.sold_on }
+  claim if line is :customer_return(back) { result == back.returned_on }
+
   match line {
     :resale(sale) => sale.sold_on
     :customer_return(back) => back.returned_on
