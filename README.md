@@ -78,24 +78,60 @@ A list has up to 100 `items`, and a `next` to pass as `?after=`. Approvals can b
 
 ## What's proved, and what's tested
 
-**Proved,** for one line and whatever rows are loaded for it:
+No proof can see what a SQL statement does. So the proofs cover the decisions, the database checks
+what's saved, and tests cover the statements in between.
+
+**Proved of one line,** for whatever rows are loaded for it:
 - A resale takes no more units from a purchase than are unclaimed, and no more from an approval than
   it has left. Each match has an open approval for that day, and a purchase made by then.
 - A unit earns its cost less the approved price, or nothing if it already costs less. So its credit
   never takes it below that price.
 - A resale's credited and returned units aren't matched again. Its other units are all matched,
-  unless those approvals or purchases run out, and every unit that isn't gets a reason.
-- A return takes back just what each of its units earned, and none of them twice. Returning
+  unless those approvals or purchases run out, and they're used in the order that they were loaded.
+- Every unit that matching leaves out gets a reason, which is true of those rows.
+- A return takes back just what each of its units earned, and none of them twice. Units that earned
+  nothing come back first, and then the matches in the order that they were loaded. Returning
   everything takes back the whole credit.
-- No choice of units, from the stock that's counted and within the limit, earns more than
-  `could_still_cost`. That this stock has been sorted by cost is checked on every call.
 
-**Checked by the database at every commit:** live claims stay within each purchase, each resale and
-each approval's shared limit. A new match has the right distributor, customer, product, dates and
-credit. A purchase's costs allow for all of its cuts. A reversal has its match's unit credit, and a
-claim's credit is its matches less its reversals.
+**Proved of a run of lines,** in [src/ledger.stet](src/ledger.stet). After any purchases, price cuts,
+approvals, amendments, resales, repeats and returns, in any order:
+- A purchase's live claims are within the units that were bought, and an approval's are within its
+  limit.
+- A purchase's units cost, in all, what was paid less its cuts. Each claimed unit has earned its
+  cost less the approved price, or nothing if it costs less.
+- A resale's net credit is what its matched units that haven't come back had earned. So it's never
+  negative, and it's zero once they've all come back.
 
-**Only tested:** finding, ordering and saving the rows, which reason a rejection gets, which stock
-`could_still_cost` counts, roles and keeping distributors apart, retries, and claims that arrive at
-once. The tests compare the server with a model that follows each unit, inject faults into a claim,
-and send the largest claims to two copies of the built program.
+The ledger calls the server's own functions to match a resale, share out a cut and reverse a return,
+but its tables are lists, and the server doesn't run it. That the server's statements make the same
+writes is only tested, by comparing their rows after each step. The ledger takes one step at a time,
+and knows nothing of distributors, customers, products or deleting a purchase.
+
+**Also proved:**
+- `could_still_cost` is the most that any choice of units could earn, from the stock that's counted
+  and within the limit. Which stock that is, and what's left of the limit, are only tested.
+- The order for a claim's lines has each of them once. It's by date, and then as they were sent,
+  except that a return waits for its own resale.
+- The statement that locks a claim's approvals is sent before any line is settled. Which rows it
+  locks isn't proved.
+
+**Checked by the database at every commit:**
+- Live claims stay within each purchase, each resale and each approval's shared limit.
+- A new match has the right distributor, customer, product, dates and credit. A change to its resale
+  has to fit it, and its approval can't end before the sale while it's live.
+- A purchase's costs, in all, allow for all of its cuts.
+- A reversal has its match's unit credit. It belongs to a return of the same resale, which reverses
+  no more units than came back.
+- A claim's credit is its matches less its reversals, and is its own distributor's next in number.
+- No claim, match, return, reversal or credit is deleted.
+
+**Only tested:**
+- Finding, ordering and saving the rows, correcting a resale, future dates, and why a return is
+  rejected. The server is compared with a model that follows each unit, over several products,
+  customers and lines, as approvals are amended and time passes. Generated requests look for a 500.
+- Roles, and keeping distributors apart. Every route is tried as the wrong caller. Scenes are also
+  played twice, with different purchases, prices and claims for one distributor, and another has to
+  be sent the same replies in both. It can still see how much of a shared limit is used, and from an
+  approval's id, how many were entered before it. How long a reply takes isn't compared.
+- Retries, and requests that arrive at once. The tests inject faults into a claim, race it with other
+  writes, and send the largest claims to two copies of the built program.
