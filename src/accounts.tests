@@ -1,4 +1,5 @@
 import keys
+import tasks
 import server/scenarios { anonymous }
 import ./scene { admin, with_server }
 
@@ -12,6 +13,23 @@ test "only admins hand out tokens, and a new token ends the last one" {
     expect admin().post("/accounts/2/token", "").status() == 201
     expect sales.get("/me").status() == 401
     expect admin().get("/accounts").int_at("items.size") == 2
+  })
+}
+
+test "claims that are waiting or running when their token is replaced earn nothing" {
+  scene.with_catalog(acme => {
+    _ = acme.buy("P1", 99, 10, "2027-01-05")
+    _ = scene.approve("A1", 7, 99, [acme.id])
+    scene.slow_the_database()
+    (statuses, replaced) = tasks.all(
+      () => tasks.map_index(2, at => acme.claim("K{at}", scene.sales("S{at}", 30)).status()),
+      () => {
+        scenarios.wait(3s)
+        admin().post("/accounts/2/token", "")
+      },
+    )
+    expect replaced.status() == 201 and statuses == [401, 401]
+    expect admin().get(acme.path("credits")).int_at("items.size") == 0
   })
 }
 

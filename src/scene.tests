@@ -168,6 +168,14 @@ pub fn Distributor.claim(self, reference: Str, lines: [Text]) -> Reply {
   @client.post(@path("claims"), claim_body(reference, lines))
 }
 
+// From now on each trip to the database takes time, so a claim of many lines takes seconds.
+pub fn slow_the_database() { scenarios.set_peer("sql", :slow(100ms)) }
+
+// Returns lines that each sell one unit.
+pub fn sales(prefix: Str, count: Size) -> List<Text> {
+  List.filled_by(count, at => sale("{prefix}/{at}", 1))
+}
+
 // Lists what was rejected of one line, as in "2 limit_reached, 3 no_purchase".
 pub fn rejections_of(reply: Reply, line: Int) -> Text {
   path = "lines.{line}.rejections"
