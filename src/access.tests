@@ -1,7 +1,8 @@
 import keys
+import tasks
 import server/access_test { Customer }
 import server/request_search
-import server/scenarios
+import server/scenarios { Reply, TestClient }
 import server/test_db
 import server/two_worlds { Worlds }
 import ./scene { Distributor, give_back, sale }
@@ -64,6 +65,68 @@ test "each route keeps distributors apart" {
 test "no request breaks a rule or panics" {
   set_time_limit(5m)
   request_search.run(with_catalog, u8(each(0..6)), set_up_distributor)
+}
+
+// ## Tokens that are replaced
+
+// Returns the status of a request whose token is replaced a while after it's sent.
+fn status_if_replaced(account_id: Int, after: Duration, send: fn(TestClient) -> Reply) -> Int {
+  path = "/accounts/{account_id}/token"
+  client = scene.with_token("leaver", scene.admin().post(path, "").text_at("token"))
+  (reply, _) = tasks.all(
+    () => send(client),
+    () => {
+      scenarios.wait(after)
+      expect scene.admin().post(path, "").status() == 201
+    },
+  )
+
+  reply.status()
+}
+
+// A caller is signed in as its headers arrive. This too finds each route by itself.
+test "no route serves a token that was replaced while the body arrived" {
+  set_time_limit(5m)
+  role = each("admin", "sales", "billing", "distributor")
+  scene.with_catalog(acme => {
+    own_id: Int? = if role == "distributor" { acme.id } else { none }
+    id = scene.add_account("leaver", role, own_id).get("/me").int_at("id")
+    for (method, pattern) in scenarios.served_routes() {
+      if pattern == "/healthz" { continue }
+      [path] = scenarios.fill_in_path(pattern, ["1"]) else panic("one value makes one path")
+      status = status_if_replaced(id, 200ms, client => {
+        client.with_slow_body(1s).call(method, path, `{"name":"late"}`)
+      })
+
+      expect (method, pattern, status) == (method, pattern, 401)
+    }
+  })
+}
+
+test "no write is saved if its token was replaced while it waited for a claim" {
+  (role, method, path, body) = each(
+    ("distributor", "POST", "/distributors/1/claims", scene.claim_body("K2", [sale("S2", 1)])),
+    ("billing", "DELETE", "/distributors/1/purchases/1000000002", ""),
+    ("sales", "PATCH", "/approvals/1", `{"is_closed":true}`),
+  )
+  scene.with_catalog(acme => {
+    _ = (acme.buy("P1", 99, 10, "2027-01-05"), acme.buy("P2", 1, 10, "2027-01-06"))
+    _ = scene.approve("A1", 7, 99, [acme.id])
+    own_id: Int? = if role == "distributor" { acme.id } else { none }
+    id = scene.add_account("leaver", role, own_id).get("/me").int_at("id")
+    scene.slow_the_database()
+    (status, claimed) = tasks.all(
+      () => {
+        scenarios.wait(2s)
+        status_if_replaced(id, 3s, client => client.call(method, path, body))
+      },
+      () => acme.claim("K1", scene.sales("S1", 40)),
+    )
+    expect (status, claimed.status()) == (401, 201)
+    expect acme.get("claims").int_at("items.size") == 1
+    expect acme.get("purchases").int_at("items.size") == 2
+    expect acme.get("approvals").json_at("items.0.is_closed") == "false"
+  })
 }
 
 // ## What one distributor can learn of another
