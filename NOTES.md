@@ -32,6 +32,8 @@ SPEC.md doesn't settle these. Each says what the service does today.
    only against a purchase made by that day.
 6. Sending a claim or a line again never credits it, or reverses it, twice.
 7. A distributor never sees or changes another's purchases, prices or claims.
+8. Once a token is replaced, a request that was still arriving or waiting with it gets 401, and saves
+   nothing.
 
 ## Other rules
 

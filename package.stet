@@ -9,6 +9,9 @@ limits src/main.stet
   only src/access may use server/tables
   nobody may use db.unchecked
 
+  // These callers don't check that their token still works, as those in src/access do.
+  nobody may use http.SignedIn.admit, http.Staff.admit
+
   // Transactions rely on the locks that src/access takes.
   only src/access may use owned.any_tenant
   only src/main may use db.all_read_committed

@@ -10,7 +10,7 @@ import server/db { Tx }
 import server/http { SignedIn }
 import server/owned
 import server/tables
-import server/verbs { NoDatabase }
+import server/verbs
 
 // ## Callers
 
@@ -20,61 +20,99 @@ pub Role is Json
 pub Role is Row
 
 // The first migration adds this account.
-const admin_id: Str = "1"
+const first_admin_id = 1
+
+// What a request signed in with. The first admin's token is a setting, and has no hash. Every other
+// is stored, as its hash.
+pub type Credential { account_id: Int, token_hash: [u8; 32]? }
+
+pub type Router = http.Router<Credential>
 
 data TokenOwner is Row { id: Int, role: Role }
 
-// The first admin's token is a setting. Every other is stored, as its hash.
-pub fn sign_in(request: http.SignInRequest, admin_token: keys.Key) -> auth.SignIn<Text> {
+pub fn sign_in(request: http.SignInRequest, admin_token: keys.Key) -> auth.SignIn<Credential> {
   proof = auth.verify_key("ADMIN_TOKEN", request.bearer(), admin_token) catch e {
     return auth.key_unavailable(e)
   }
 
   if proof is not none {
-    return auth.by_proof_lookup(proof, _ => :found(copy admin_id, Int(Role.admin)))
+    first = Credential { account_id: first_admin_id, token_hash: none }
+    return auth.by_proof_lookup_with_id(proof, _ => :found(first, Int(Role.admin)), name_of)
   }
 
-  auth.by_hash(request.bearer(), hash => {
+  auth.by_hash_with_id(request.bearer(), hash => {
     owner = Accounts.whole().find_by_token<TokenOwner>("token_hash", hash) else return :unknown
-    :found("{owner.id}", Int(owner.role))
-  })
+    :found(Credential { account_id: owner.id, token_hash: hash }, Int(owner.role))
+  }, name_of)
 }
 
-fn role_of(caller: SignedIn<Text>) -> Role { Role.all[caller.role] }
+fn name_of(credential: Credential) -> Text { "{credential.account_id}" }
 
-pub type Admin = http.Staff<Text>
+// Anyone who's signed in, with a token that still works. Every other caller begins as one of these.
+pub check User { credential: Credential, role: Role }
+
+pub User is verbs.Caller<Credential> {
+  checks = ["current token"]
+  fn admit(take by: SignedIn<Credential>, _given: (), edit tx: Tx) -> User { user_of(by, edit tx) }
+}
+
+fn user_of(by: SignedIn<Credential>, edit tx: Tx) -> User {
+  user = User { credential: by.id, role: Role.all[by.role] }
+  user.check_token(edit tx)
+  user
+}
+
+// Fails with 401 if the token has been replaced. A request signs in before its body has arrived,
+// and a write may then wait minutes for a lock, so call this again after any such wait.
+pub fn User.check_token(self, edit tx: Tx) {
+  hash = @credential.token_hash else return
+  if tx.one<Int>("select id from {own_account(self)} where token_hash = {hash}") is none {
+    fail error.new(401, code: "token_replaced")
+  }
+}
+
+pub check Admin {}
+
+pub Admin is verbs.Caller<Credential> {
+  checks = ["not distributor", "not sales", "not billing"]
+  fn admit(take by: SignedIn<Credential>, _given: (), edit tx: Tx) -> Admin {
+    if user_of(by, edit tx).role is not :admin { fail error.forbidden() }
+    Admin {}
+  }
+}
 
 // Anyone who works for the manufacturer. They may read everything but the accounts.
 pub check Employee {}
 
-pub Employee is verbs.Caller<Text> {
+pub Employee is verbs.Caller<Credential> {
   checks = ["not distributor"]
-  fn admit(take by: SignedIn<Text>, _given: (), edit _tx: NoDatabase) -> Employee {
-    if role_of(by) is :distributor { fail error.forbidden() }
+  fn admit(take by: SignedIn<Credential>, _given: (), edit tx: Tx) -> Employee {
+    if user_of(by, edit tx).role is :distributor { fail error.forbidden() }
     Employee {}
   }
 }
 
 // A sales manager, or an admin.
-pub check Sales { pub employee: Employee }
+pub check Sales { pub user: User, pub employee: Employee }
 
-pub Sales is verbs.Caller<Text> {
+pub Sales is verbs.Caller<Credential> {
   checks = ["not distributor", "not billing"]
-  fn admit(take by: SignedIn<Text>, _given: (), edit _tx: NoDatabase) -> Sales {
-    if role_of(by) is not (:sales | :admin) { fail error.forbidden() }
-    Sales { employee: Employee {} }
+  fn admit(take by: SignedIn<Credential>, _given: (), edit tx: Tx) -> Sales {
+    user = user_of(by, edit tx)
+    if user.role is not (:sales | :admin) { fail error.forbidden() }
+    Sales { user, employee: Employee {} }
   }
 }
 
 // Someone in billing, or an admin.
 pub check Billing {}
 
-fn does_billing(caller: SignedIn<Text>) -> Bool { role_of(caller) is :billing | :admin }
+fn User.does_billing(self) -> Bool { @role is :billing | :admin }
 
-pub Billing is verbs.Caller<Text> {
+pub Billing is verbs.Caller<Credential> {
   checks = ["not distributor", "not sales"]
-  fn admit(take by: SignedIn<Text>, _given: (), edit _tx: NoDatabase) -> Billing {
-    if not does_billing(by) { fail error.forbidden() }
+  fn admit(take by: SignedIn<Credential>, _given: (), edit tx: Tx) -> Billing {
+    if not user_of(by, edit tx).does_billing() { fail error.forbidden() }
     Billing {}
   }
 }
@@ -85,16 +123,16 @@ data InPath { distributor: Int }
 // distributor's own accounts. To any other, the distributor doesn't exist.
 pub check Books { pub distributor_id: Int }
 
-pub Books is verbs.Caller<Text> {
+pub Books is verbs.Caller<Credential> {
   checks = ["employee or own distributor"]
-  fn admit(take by: SignedIn<Text>, given: InPath, edit tx: Tx) -> Books {
-    open_books(by, given.distributor, edit tx)
+  fn admit(take by: SignedIn<Credential>, given: InPath, edit tx: Tx) -> Books {
+    open_books(user_of(by, edit tx), given.distributor, edit tx)
   }
 }
 
-fn open_books(caller: SignedIn<Text>, id: Int, edit tx: Tx) -> Books {
-  found = if role_of(caller) is :distributor {
-    tx.one<Int>("select id from {own_account(caller)} where distributor_id = {id}")
+fn open_books(user: User, id: Int, edit tx: Tx) -> Books {
+  found = if user.role is :distributor {
+    tx.one<Int>("select id from {own_account(user)} where distributor_id = {id}")
   } else {
     tx.one<Int>("select id from {Distributors.rows()} where id = {id}")
   }
@@ -112,32 +150,36 @@ DistributorLock is auth.TenantKind { name = "distributor" }
 
 // Before a large body is read, `admit` also runs in a snapshot. That can't lock a row, and the
 // library's lock knows to do nothing there.
-fn lock_books(take books: Books, edit tx: Tx) -> LockedBooks {
+fn lock_books(user: User, take books: Books, edit tx: Tx) -> LockedBooks {
   tx.lock(owned.any_tenant<DistributorLock>("{books.distributor_id}"))
+  user.check_token(edit tx)
   LockedBooks { books }
 }
 
 // Billing, as it changes the rows of the distributor in the path.
 pub check Bookkeeper { pub locked: LockedBooks }
 
-pub Bookkeeper is verbs.Caller<Text> {
+pub Bookkeeper is verbs.Caller<Credential> {
   checks = ["not distributor", "not sales"]
-  fn admit(take by: SignedIn<Text>, given: InPath, edit tx: Tx) -> Bookkeeper {
-    if not does_billing(by) { fail error.forbidden() }
-    books = open_books(by, given.distributor, edit tx)
-    Bookkeeper { locked: lock_books(books, edit tx) }
+  fn admit(take by: SignedIn<Credential>, given: InPath, edit tx: Tx) -> Bookkeeper {
+    user = user_of(by, edit tx)
+    if not user.does_billing() { fail error.forbidden() }
+    books = open_books(user, given.distributor, edit tx)
+    Bookkeeper { locked: lock_books(user, books, edit tx) }
   }
 }
 
 // One of a distributor's own accounts, as it sends a claim. Employees can't claim on its behalf.
-pub check Claimant { pub locked: LockedBooks }
+pub check Claimant { pub user: User, pub locked: LockedBooks }
 
-pub Claimant is verbs.Caller<Text> {
+pub Claimant is verbs.Caller<Credential> {
   checks = ["own distributor"]
-  fn admit(take by: SignedIn<Text>, given: InPath, edit tx: Tx) -> Claimant {
-    if role_of(by) is not :distributor { fail error.forbidden() }
-    books = open_books(by, given.distributor, edit tx)
-    Claimant { locked: lock_books(books, edit tx) }
+  fn admit(take by: SignedIn<Credential>, given: InPath, edit tx: Tx) -> Claimant {
+    user = user_of(by, edit tx)
+    if user.role is not :distributor { fail error.forbidden() }
+    books = open_books(user, given.distributor, edit tx)
+    locked = lock_books(user, books, edit tx)
+    Claimant { user, locked }
   }
 }
 
@@ -152,9 +194,8 @@ Accounts is tables.Shared { name = "account" }
 
 pub fn editable_accounts(_: Admin) -> Editable<Accounts> { Accounts.rows() }
 
-pub fn own_account(caller: SignedIn<Text>) -> sql.Rows<Accounts> {
-  id = caller.id.to_int() else panic("sign_in makes a caller's id from a number")
-  Accounts.rows().where("id = {id}").read_only()
+pub fn own_account(user: User) -> sql.Rows<Accounts> {
+  Accounts.rows().where("id = {user.credential.account_id}").read_only()
 }
 
 pub type Distributors {}

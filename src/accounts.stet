@@ -4,13 +4,13 @@ import json { Json }
 import sql { Row }
 import server/auth
 import server/db { Page, Tx }
-import server/http { Created, SignedIn }
+import server/http { Created }
 import server/row
 import server/verbs { Verbs }
-import ./access { Admin, Employee, Role }
+import ./access { Admin, Employee, Role, User }
 import ./values { Name, Paging }
 
-pub fn add_routes(edit router: http.Router<Text>) {
+pub fn add_routes(edit router: access.Router) {
   router.change("POST /distributors", add_distributor)
   router.read("GET /distributors", list_distributors)
   router.change("POST /accounts", add_account)
@@ -68,6 +68,6 @@ fn replace_token(admin: Admin, edit tx: Tx, id: Int) -> http.Response {
   http.json_with_token(201, "token", token)
 }
 
-fn show_own_account(caller: SignedIn<Text>) -> Account {
-  row.required(db.one<Account>("select * from {access.own_account(caller)}"))
+fn show_own_account(user: User) -> Account {
+  row.required(db.one<Account>("select * from {access.own_account(user)}"))
 }

@@ -13,7 +13,7 @@ import ./catalog
 import ./exposure { Supply }
 import ./values { Code, Money, Paging, Price, Quantity, Units }
 
-pub fn add_routes(edit router: http.Router<Text>) {
+pub fn add_routes(edit router: access.Router) {
   router.change("POST /approvals", add_approval)
   router.query("GET /approvals", list_approvals)
   router.query("GET /approvals/:id", show_approval)
@@ -155,6 +155,7 @@ fn amend_approval(
 ) -> ApprovalInFull {
   approvals = access.editable_approvals(sales)
   before = error.found(tx.find_for_update<Approval>(approvals, id))
+  sales.user.check_token(edit tx)
   after = patch.applied_to(Amendment {
     quantity_limit: before.quantity_limit,
     ends_on: before.ends_on,

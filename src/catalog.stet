@@ -8,7 +8,7 @@ import server/verbs { Verbs }
 import ./access { Billing, Employee, Sales }
 import ./values { Code, Name, Paging, Price }
 
-pub fn add_routes(edit router: http.Router<Text>) {
+pub fn add_routes(edit router: access.Router) {
   router.change("POST /products", add_product)
   router.read("GET /products", list_products)
   router.change("PATCH /products/:id", change_standard_price)

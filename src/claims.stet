@@ -15,7 +15,7 @@ import ./resale_lines
 import ./return_lines
 import ./values { Code, Money, Paging }
 
-pub fn add_routes(edit router: http.Router<Text>) {
+pub fn add_routes(edit router: access.Router) {
   // Claims that share an approval take turns, so at a month's end one may wait for many others.
   router.with(http.Options { max_body: 1 << 20, time_limit: 2m }, group => {
     group.change("POST /distributors/:distributor/claims", submit)
@@ -55,6 +55,7 @@ fn submit(claimant: Claimant, edit tx: Tx, new: NewClaim) -> http.Response {
     values ({claimant.books().distributor_id}, {new.reference}, {json.AsText(copy new)}) returning id
     """))
   answer = Answer { lines: settle_all(claimant, edit tx, id, new.lines) }
+  claimant.user.check_token(edit tx)
   credit = answer.lines.sum(outcome => outcome.credit)
   credits.issue(claimant, edit tx, id, credit)
   summary = row.required(tx.execute_one<Summary>("""

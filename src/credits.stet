@@ -8,7 +8,7 @@ import server/verbs { Verbs }
 import ./access { Books, Claimant }
 import ./values { Money, Paging }
 
-pub fn add_routes(edit router: http.Router<Text>) {
+pub fn add_routes(edit router: access.Router) {
   router.query("GET /distributors/:distributor/credits", list_credits)
 }
 

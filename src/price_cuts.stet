@@ -13,7 +13,7 @@ import ./matching { Lot }
 import ./purchases { Purchase }
 import ./values { Code, Money, Price, Quantity, Units }
 
-pub fn add_routes(edit router: http.Router<Text>) {
+pub fn add_routes(edit router: access.Router) {
   router.change("POST /distributors/:distributor/purchases/:id/price-cuts", add_price_cut)
 }
 

@@ -12,7 +12,7 @@ import ./catalog
 import ./price_cuts { PriceCut }
 import ./values { Code, Paging, Price, Quantity, Units }
 
-pub fn add_routes(edit router: http.Router<Text>) {
+pub fn add_routes(edit router: access.Router) {
   router.change("POST /distributors/:distributor/purchases", add_purchase)
   router.query("GET /distributors/:distributor/purchases", list_purchases)
   router.query("GET /distributors/:distributor/purchases/:id", show_purchase)
