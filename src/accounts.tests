@@ -16,6 +16,13 @@ test "only admins hand out tokens, and a new token ends the last one" {
   })
 }
 
+test "the first admin isn't given a new token, since that wouldn't end the one in ADMIN_TOKEN" {
+  with_server(() => {
+    reply = admin().post("/accounts/1/token", "")
+    expect reply.status() == 409 and reply.text_at("code") == "token_is_a_setting"
+  })
+}
+
 test "claims that are waiting or running when their token is replaced earn nothing" {
   scene.with_catalog(acme => {
     _ = acme.buy("P1", 99, 10, "2027-01-05")
