@@ -386,5 +386,14 @@ pub Migrations is db.Schema {
     db_rules.on_delete("return_is_kept", "customer_return", "false"),
     db_rules.on_delete("reversal_is_kept", "reversal", "false"),
     db_rules.on_delete("credit_is_kept", "credit", "false"),
+    // An account has one token, and the first admin's is ADMIN_TOKEN.
+    db.step(
+      "keep_first_admins_token_a_setting",
+      """
+        update account set token_hash = null where id = 1;
+        alter table account
+          add constraint first_admin_has_one_token check (id <> 1 or token_hash is null)
+        """,
+    ),
   ]
 }

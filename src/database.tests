@@ -197,3 +197,20 @@ test "a purchase from before each distributor had its own ids keeps its id, and 
     expect acme.claim("K1", [sale("S1", 1)]).text_at("lines.0.matches.0.purchase") == "OLD"
   })
 }
+
+test "the first admin has no token but the setting, even if it was once given one" {
+  earlier_steps = Migrations.steps[..39]  // up to keep_first_admins_token_a_setting
+  inserts: List<Sql> = [
+    """
+      insert into account (name, role) values ('ann', 'admin');
+      update account set token_hash = sha256(convert_to('the stored token of ' || name, 'UTF8'))
+      """,
+  ]
+  test_db.run(server.main, earlier_steps, inserts: inserts, () => {
+    expect scene.with_token("old", "the stored token of admin").get("/me").status() == 401
+    expect scene.with_token("ann", "the stored token of ann").get("/me").int_at("id") == 2
+    expect scene.admin().get("/me").int_at("id") == 1
+    expect refusal(["update account set token_hash = 'x' where id = 1"])
+      .contains("first_admin_has_one_token")
+  })
+}
