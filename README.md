@@ -54,7 +54,7 @@ employees and that distributor's own accounts.
 | Route | Who | What |
 |-|-|-|
 | `POST /distributors`, `POST` and `GET /accounts` | admin | Adds distributors and accounts |
-| `POST /accounts/:id/token` | admin | Gives a new token, and ends the last one |
+| `POST /accounts/:id/token` | admin | Gives a new token, and ends the last one. Account 1's is `ADMIN_TOKEN`, so it gets 409 |
 | `GET /me` | anyone signed in | The caller's role and `distributor_id` |
 | `POST /products`, `PATCH /products/:id` | billing | Products, and their `standard_price` |
 | `POST /customers` | sales | The customers that approvals name |

@@ -20,7 +20,7 @@ pub Role is Json
 pub Role is Row
 
 // The first migration adds this account.
-const first_admin_id = 1
+pub const first_admin_id = 1
 
 // What a request signed in with. The first admin's token is a setting, and has no hash. Every other
 // is stored, as its hash.

@@ -61,6 +61,13 @@ fn list_accounts(admin: Admin, paging: Paging) -> Page<Account> {
 
 // The account's last token stops working.
 fn replace_token(admin: Admin, edit tx: Tx, id: Int) -> http.Response {
+  if id == access.first_admin_id {
+    fail error.conflict(
+      "The first admin's token is the setting ADMIN_TOKEN. Change that, and restart every copy.",
+      code: "token_is_a_setting",
+    )
+  }
+
   token = auth.new_token()
   tx.must_change(
     "update {access.editable_accounts(admin)} set token_hash = {token.hash} where id = {id}"
