@@ -117,3 +117,30 @@ test "when one distributor's return races another's resale, the limit counts bot
     expect (sold.int_at("lines.0.accepted"), admin().get(path).int_at("used")) is (1, 2) | (4, 5)
   })
 }
+
+// ## Claims that pile up
+
+// Returns how long a request takes when it's sent just after a flood of others.
+fn time_during(flood: concurrent fn(), send: fn() -> Reply) -> Duration {
+  (took, _) = tasks.all(() => {
+    scenarios.wait(3s)
+    began = Clock.monotonic()
+    expect send().status() is 200 | 201
+    Clock.monotonic() - began
+  }, flood)
+
+  took
+}
+
+test "one distributor's many claims don't hold up another's" {
+  set_time_limit(5m)
+  with_catalog(acme => {
+    bolt = add_distributor("bolt")
+    scene.slow_the_database()
+    took = time_during(
+      () => _ = tasks.map_index(24, at => acme.claim("K{at}", scene.sales("S{at}", 4))),
+      () => bolt.claim("K1", [sale("S1", 1)]),
+    )
+    expect took < 3s
+  })
+}
