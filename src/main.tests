@@ -144,3 +144,35 @@ test "one distributor's many claims don't hold up another's" {
     expect took < 3s
   })
 }
+
+test "claims that wait for a distributor or an approval leave the server to everyone else" {
+  set_time_limit(5m)
+  (distributors, accounts) = each((1, 1), (1, 20), (20, 20))
+  with_catalog(acme => {
+    others = List.filled_by(distributors, at => add_distributor("other {at}"))
+    for each in others { _ = each.buy("P1", 99, 10, "2027-01-05") }
+    senders = List.filled_by(accounts, at => {
+      id = others[at % distributors].id
+      client = scene.add_account("clerk {at}", "distributor", id).with_timeout(3m)
+      scene.Distributor { id, client }
+    })
+
+    path = "/approvals/{approve("A1", 7, 99, others.map(each => each.id))}"
+    purchase = acme.buy("P1", 5, 10, "2027-01-05")
+    scene.slow_the_database()
+    took = time_during(
+      () => {
+        statuses = tasks.map_index(
+          20,
+          at => senders[at % accounts].claim("K{at}", scene.sales("S{at}", 4)).status(),
+        )
+        expect statuses == List.filled(20, 201)
+      },
+      () => {
+        expect acme.get("credits").status() == 200 and admin().get(path).status() == 200
+        acme.cut(purchase, "C1", 1, 10, 9)
+      },
+    )
+    expect took < 6s and admin().get(path).int_at("used") == 80
+  })
+}
