@@ -50,8 +50,9 @@ SPEC.md doesn't settle these. Each says what the service does today.
   it takes those that were never cut, and last those that were cut later.
 - A claim's lines are settled by date. Within a day they go as sent, except that a return waits for
   its own resale. Between claims, the first to arrive gets what's left of a limit.
-- Claims that share a distributor or an approval take turns. One that isn't done in two minutes gets
-  503, and can be sent again.
+- Claims that share a distributor or an approval take turns, and each copy of the server works on
+  eight distributors' claims at most. One that isn't done in two minutes gets 503, and can be sent
+  again.
 - Of a resale's rejected units, those that the approvals had room for get `no_purchase`, and the rest
   get a reason about the approvals.
 - A line is rejected if its day hasn't begun anywhere on Earth. A malformed line refuses its whole

@@ -17,7 +17,8 @@ It needs Postgres 14 or later, and makes its own tables. Any number of copies ca
     kit/bin/with-database tmp/main &
 
 That serves http://127.0.0.1:8080 on a development database. To use your own, set `DATABASE_URL` and
-run the program itself. `HOST` and `PORT` say where it listens, and `HOSTS` lists its names.
+run the program itself. `HOST` and `PORT` say where it listens, and `HOSTS` lists its names. Claims
+can hold eight of a copy's 16 connections, so if you set `SQL_POOL`, keep it well above eight.
 
     post() { curl -s "127.0.0.1:8080$2" -H "Authorization: Bearer $1" --json "$3"; echo; }
     post $ADMIN_TOKEN /products '{"sku": "CB-20", "name": "20 A breaker", "standard_price": 10.00}'

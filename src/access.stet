@@ -170,17 +170,23 @@ pub Bookkeeper is verbs.Caller<Credential> {
 }
 
 // One of a distributor's own accounts, as it sends a claim. Employees can't claim on its behalf.
-pub check Claimant { pub user: User, pub locked: LockedBooks }
+pub check Sender { user: User, pub books: Books }
 
-pub Claimant is verbs.Caller<Credential> {
+pub Sender is verbs.Caller<Credential> {
   checks = ["own distributor"]
-  fn admit(take by: SignedIn<Credential>, given: InPath, edit tx: Tx) -> Claimant {
+  fn admit(take by: SignedIn<Credential>, given: InPath, edit tx: Tx) -> Sender {
     user = user_of(by, edit tx)
     if user.role is not :distributor { fail error.forbidden() }
     books = open_books(user, given.distributor, edit tx)
-    locked = lock_books(user, books, edit tx)
-    Claimant { user, locked }
+    Sender { user, books }
   }
+}
+
+// A sender whose claim's turn has come.
+pub check Claimant { pub user: User, pub locked: LockedBooks }
+
+pub fn Sender.lock(self, edit tx: Tx) -> Claimant {
+  Claimant { user: @user, locked: lock_books(@user, @books, edit tx) }
 }
 
 pub fn Claimant.books(self) -> read Books { @locked.books }

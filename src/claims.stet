@@ -7,18 +7,24 @@ import time
 import server/db { Page, Tx }
 import server/http
 import server/row
+import server/slots
 import server/verbs { Verbs }
-import ./access { Books, Claimant }
+import ./access { Books, Claimant, Sender }
 import ./credits
 import ./lines { Line, Outcome }
 import ./resale_lines
 import ./return_lines
 import ./values { Code, Money, Paging }
 
+// Claims that share an approval take turns, so at a month's end one may wait for many others.
+const time_limit = 2m
+
+// This is half of the database's connections, unless SQL_POOL is set.
+const max_claims_at_once = 8
+
 pub fn add_routes(edit router: access.Router) {
-  // Claims that share an approval take turns, so at a month's end one may wait for many others.
-  router.with(http.Options { max_body: 1 << 20, time_limit: 2m }, group => {
-    group.change("POST /distributors/:distributor/claims", submit)
+  router.with(http.Options { max_body: 1 << 20, time_limit }, group => {
+    group.write("POST /distributors/:distributor/claims", submit_in_turn)
   })
 
   router.query("GET /distributors/:distributor/claims", list_claims)
@@ -35,6 +41,24 @@ data Claim is Json { summary: format.Flat<Summary>, lines: List<Outcome> }
 // What the distributor was told. Later returns don't change it.
 data Answer { lines: List<Outcome> = [] }
 Answer is Json { is_saved = true }
+
+// A claim that waits for a lock keeps its connection, and enough of those would leave none for
+// other callers. So claims queue here first, where each distributor has one place.
+fn submit_in_turn(sender: Sender, new: NewClaim) -> http.Response {
+  when_free("claims of {sender.books.distributor_id}", 1, () => {
+    when_free("claims", max_claims_at_once, () => {
+      db.transaction(tx => submit(sender.lock(edit tx), edit tx, new))
+    })
+  })
+}
+
+fn when_free(
+  queue: Str,
+  places: Int,
+  work: fn() -> http.Response fails error.Error,
+) -> http.Response {
+  slots.run_when_free(queue, () => places, time_limit, work) else fail error.new(503, code: "busy")
+}
 
 data Earlier is Row { id: Int, sent: json.AsText<NewClaim> }
 

@@ -9,6 +9,7 @@ import system
 import server/config
 import server/db { Db, Tx }
 import server/http
+import server/slots
 import ./access
 import ./accounts
 import ./catalog
@@ -54,19 +55,21 @@ pub fn main() {
   var opened = db.open_from_settings(db.all_read_committed())
   opened.migrate<database.Migrations>()
 
-  // Up to four cores serve requests. They share what's created above, and the database's
-  // connections. Each has its own copy of anything that's created inside this call
+  // Up to four cores serve requests. They share the claims' queues, and the database's connections.
+  // Each has its own copy of anything that's created inside `cores.each`
   // (`stet doc SERVICE.cores`).
-  cores.each(config.core_count(port), _ => {
-    with Db = opened {
-      http.serve(
-        host,
-        port,
-        http_config,
-        request => access.sign_in(request, admin_token),
-        http.json_errors,
-        add_routes,
-      )
-    }
-  })
+  with slots.Slots = slots.SlotTable.new() {
+    cores.each(config.core_count(port), _ => {
+      with Db = opened {
+        http.serve(
+          host,
+          port,
+          http_config,
+          request => access.sign_in(request, admin_token),
+          http.json_errors,
+          add_routes,
+        )
+      }
+    })
+  }
 }

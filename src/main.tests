@@ -120,16 +120,22 @@ test "when one distributor's return races another's resale, the limit counts bot
 
 // ## Claims that pile up
 
-// Returns how long a request takes when it's sent just after a flood of others.
-fn time_during(flood: concurrent fn(), send: fn() -> Reply) -> Duration {
-  (took, _) = tasks.all(() => {
+fn time_of(work: fn()) -> Duration {
+  began = Clock.monotonic()
+  work()
+  Clock.monotonic() - began
+}
+
+// Returns how much longer some requests take just after a flood of others than they do alone. They
+// are sent twice, so they're given a reference to use.
+fn delay_by(flood: concurrent fn(), send: fn(Str)) -> Duration {
+  alone = time_of(() => send("ALONE"))
+  (crowded, _) = tasks.all(() => {
     scenarios.wait(3s)
-    began = Clock.monotonic()
-    expect send().status() is 200 | 201
-    Clock.monotonic() - began
+    time_of(() => send("CROWDED"))
   }, flood)
 
-  took
+  crowded - alone
 }
 
 test "one distributor's many claims don't hold up another's" {
@@ -137,11 +143,11 @@ test "one distributor's many claims don't hold up another's" {
   with_catalog(acme => {
     bolt = add_distributor("bolt")
     scene.slow_the_database()
-    took = time_during(
+    delay = delay_by(
       () => _ = tasks.map_index(24, at => acme.claim("K{at}", scene.sales("S{at}", 4))),
-      () => bolt.claim("K1", [sale("S1", 1)]),
+      reference => expect bolt.claim(reference, [sale(reference, 1)]).status() == 201,
     )
-    expect took < 3s
+    expect delay < 1s
   })
 }
 
@@ -160,7 +166,7 @@ test "claims that wait for a distributor or an approval leave the server to ever
     path = "/approvals/{approve("A1", 7, 99, others.map(each => each.id))}"
     purchase = acme.buy("P1", 5, 10, "2027-01-05")
     scene.slow_the_database()
-    took = time_during(
+    delay = delay_by(
       () => {
         statuses = tasks.map_index(
           20,
@@ -168,11 +174,11 @@ test "claims that wait for a distributor or an approval leave the server to ever
         )
         expect statuses == List.filled(20, 201)
       },
-      () => {
+      reference => {
         expect acme.get("credits").status() == 200 and admin().get(path).status() == 200
-        acme.cut(purchase, "C1", 1, 10, 9)
+        expect acme.cut(purchase, reference, 1, 10, 9).status() == 201
       },
     )
-    expect took < 6s and admin().get(path).int_at("used") == 80
+    expect delay < 1s and admin().get(path).int_at("used") == 80
   })
 }
