@@ -95,6 +95,9 @@ fn settle_all(claimant: Claimant, edit tx: Tx, claim_id: Int, sent: [Line]) -> L
   claim before resale_lines.settle(_, _, _, _) { lock_approvals returned _ }
   claim before return_lines.settle(_, _, _, _) { lock_approvals returned _ }
 
+  // However its lines reuse the same units, a claim that could be split has only so many matches.
+  claim if succeeds { sent.size == 1 or result.sum(outcome => outcome.matches.size) <= 10_000 }
+
   lock_approvals(claimant, edit tx, sent)
 
   // It's already tomorrow in some places, and the furthest is 14 hours ahead of UTC.

@@ -129,7 +129,7 @@ pub type Outcome {
   reference: Text,
   accepted: Units,
   pub readonly credit: Money,
-  matches: List<Part>,
+  pub readonly matches: List<Part>,
   rejections: List<Explained>,
 }
 
