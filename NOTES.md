@@ -53,6 +53,8 @@ SPEC.md doesn't settle these. Each says what the service does today.
 - Claims that share a distributor or an approval take turns, and each copy of the server works on
   eight distributors' claims at most. One that isn't done in two minutes gets 503, and can be sent
   again.
+- A claim whose answer would list more than 10,000 matches, counting those of its returns, gets 422
+  and saves nothing. Send its lines as several claims. A claim of one line has no such limit.
 - Of a resale's rejected units, those that the approvals had room for get `no_purchase`, and the rest
   get a reason about the approvals.
 - A line is rejected if its day hasn't begun anywhere on Earth. A malformed line refuses its whole

@@ -22,6 +22,10 @@ const time_limit = 2m
 // This is half of the database's connections, unless SQL_POOL is set.
 const max_claims_at_once = 8
 
+// A return frees its units for the next line, so a few lines could otherwise keep an approval
+// locked for minutes. One line alone can't be split, and can't reuse its own units.
+const max_matches = 10_000
+
 pub fn add_routes(edit router: access.Router) {
   router.with(http.Options { max_body: 1 << 20, time_limit }, group => {
     group.write("POST /distributors/:distributor/claims", submit_in_turn)
@@ -96,14 +100,18 @@ fn settle_all(claimant: Claimant, edit tx: Tx, claim_id: Int, sent: [Line]) -> L
   claim before return_lines.settle(_, _, _, _) { lock_approvals returned _ }
 
   // However its lines reuse the same units, a claim that could be split has only so many matches.
-  claim if succeeds { sent.size == 1 or result.sum(outcome => outcome.matches.size) <= 10_000 }
+  claim if succeeds {
+    sent.size == 1 or result.sum(outcome => outcome.matches.size) <= 10_000
+  }
 
   lock_approvals(claimant, edit tx, sent)
 
   // It's already tomorrow in some places, and the furthest is 14 hours ahead of UTC.
   today = time.date(Clock.now() + 14h)
-  var settled = List<(Int, Outcome)>()
+  var settled = List<(Int, Outcome)>(), match_count = 0
   for at in lines.settling_order(sent) {
+    invariant match_count == settled.sum(each => each.1.matches.size)
+
     outcome = match sent[at] {
       :resale(line) if line.sold_on > today =>
         Outcome.rejected(line.reference, line.quantity, :future_date)
@@ -111,6 +119,15 @@ fn settle_all(claimant: Claimant, edit tx: Tx, claim_id: Int, sent: [Line]) -> L
       :customer_return(line) if line.returned_on > today =>
         Outcome.rejected(line.reference, line.quantity, :future_date)
       :customer_return(line) => return_lines.settle(claimant, edit tx, claim_id, line)
+    }
+
+    match_count += outcome.matches.size
+    if match_count > max_matches and sent.size > 1 {
+      fail error.new(
+        422,
+        "These lines have too many matches for one claim. Send them as several.",
+        code: "too_many_matches",
+      )
     }
 
     settled.push((at, outcome))
