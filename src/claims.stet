@@ -139,6 +139,8 @@ fn settle_all(claimant: Claimant, edit tx: Tx, claim_id: Int, sent: [Line]) -> L
 // Each line locks the approvals that it uses. Locking them all first, in one order, keeps two
 // distributors' claims from deadlocking.
 fn lock_approvals(claimant: Claimant, edit tx: Tx, sent: [Line]) {
+  claim if succeeds { db.Tx.all returned _ }
+
   var customers = List<Text>(), skus = List<Text>(), returned = List<Text>()
   for line in sent {
     match line {
