@@ -2,6 +2,7 @@
 import keys
 import tasks
 import server/scenarios { Reply }
+import server/test_db
 import ./scene { add_distributor, admin, approve, cents_at, give_back, sale, with_catalog }
 
 with scenarios, Keys, KeyChecks = scene.server_keys()
@@ -115,6 +116,60 @@ test "when one distributor's return races another's resale, the limit counts bot
     )
     expect cents_at(returned, "credit") == -900
     expect (sold.int_at("lines.0.accepted"), admin().get(path).int_at("used")) is (1, 2) | (4, 5)
+  })
+}
+
+test "a price cut that's sent at any point in a claim goes wholly before it or after it" {
+  set_time_limit(5m)
+  with_catalog(acme => {
+    _ = approve("A1", 7, 999, [acme.id])
+    scene.slow_the_database()
+    var seen = Set<Int>()
+    for n in 0..30 {
+      id = acme.buy("P{n}", 5, 10, "2027-01-05")
+      (claimed, cut) = tasks.all(
+        () => acme.claim("K{n}", [sale("S{n}", 5)]),
+        () => {
+          scenarios.wait(100ms * n)
+          acme.cut(id, "C1", 5, 10, 9)
+        },
+      )
+
+      expect claimed.status() == 201
+      expect (cut.status(), cents_at(claimed, "credit")) is (201, 1000) | (409, 1500)
+      seen.add(cut.status())
+    }
+
+    expect seen.size == 2
+  })
+}
+
+// A claim that deadlocks is run again, which only shows in the ids that its first run used up.
+test "claims that use the same approvals in opposite orders don't deadlock" {
+  with_catalog(acme => {
+    scene.extend_catalog()
+    both = [copy acme, add_distributor("bolt")]
+    body = scene.approval("A1", 7, 99, both.map(each => each.id))
+    for terms in [copy body, body.replace("A1", "A2").replace("CITY", "PORT")] {
+      _ = scene.created(admin().post("/approvals", terms))
+    }
+
+    for each in both { _ = each.buy("P1", 10, 10, "2027-01-05") }
+    scene.slow_the_database()
+    customers = ["CITY", "PORT"]
+    credits = tasks.map_index(
+      2,
+      at => cents_at(
+        both[at].claim("K1", [
+          sale("S1", 1, customer: customers[at]),
+          sale("S2", 1, customer: customers[at]),
+          sale("S3", 1, customer: customers[1 - at]),
+        ]),
+        "credit",
+      ),
+    )
+    expect credits == [900, 900]
+    expect test_db.rows("select max(id) from resale")[0][0] == "6"
   })
 }
 

@@ -2,7 +2,7 @@
 """Four distributors send the largest claims at once, to two copies of the built server.
 
 They share every approval, and together ask for more than each allows. Then they return it all.
-Last come the claims with the largest amounts, and with the most matches.
+Last come one claim sent to both copies, the largest amounts, and the most matches.
 """
 import json
 import os
@@ -114,6 +114,18 @@ def month_end(distributors):
         assert approval["could_still_cost"] == LIMIT * Decimal("2.50")
 
 
+def twice_at_once(distributor):
+    """Each copy has its own queue, so only the database can make these two take turns."""
+    call("POST", "/products", {"sku": "TWICE", "name": "Twice", "standard_price": 10})
+    approve("TWICE", 7, 2 * LINES, [distributor[0]])
+    buy(distributor[0], "TWICE", "TWICE", 2 * LINES, 10)
+    first, second = claim_at_once([distributor, distributor], "twice", lambda _: [
+        resale(f"TWICE{n}", "TWICE", 1) for n in range(LINES)
+    ])
+    assert first == second and first["credit"] == 3 * LINES
+    assert call("GET", "/approvals?sku=TWICE")["items"][0]["used"] == LINES
+
+
 def largest_amounts(distributor):
     units, price = 10_000_000, 1_000_000
     for n in range(LINES):
@@ -174,6 +186,7 @@ try:
     call("POST", "/customers", {"code": longest("CITY"), "name": "City Hospital"})
     everyone = [add_distributor(f"D{n}") for n in range(DISTRIBUTORS)]
     month_end(everyone)
+    twice_at_once(everyone[3])
     largest_amounts(everyone[0])
     most_matches(everyone[1], everyone[2])
 except BaseException:
