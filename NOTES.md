@@ -9,6 +9,8 @@ SPEC.md doesn't settle these. Each says what the service does today.
    amount of its own.
 2. **Which purchase did a resold unit come from?** The oldest that has an unclaimed unit. The service
    never hears of ordinary sales, so it can't tell that such a unit has already left the shelf.
+   A match is never moved, so a late line can get `no_purchase` because a later sale, which could
+   have used a newer purchase, was claimed first. The alternative is to redo the later credit.
 3. **Which units come back, when only part of a resale was credited?** Those that earned nothing
    first, and then those that were matched last. That leaves the credit that the smaller sale would
    have earned.
@@ -21,6 +23,19 @@ SPEC.md doesn't settle these. Each says what the service does today.
 7. **May distributors who share an approval see how much of its limit is left?** Yes. That tells each
    how many units the others have claimed between them, which a `limit_reached` would tell it anyway.
    It's all that rule 7 below lets through: not who claimed them, for which day, or at what cost.
+   An approval's id also tells them how many approvals were entered before it, for anyone.
+8. **May returned units support a sale from before they came back?** Yes, in a later claim, and so
+   may their share of the limit. With 5 units bought, sold on the 1st and returned on the 20th, a
+   sale of 5 on the 10th is rejected in that claim and credited when it's sent again. The alternative
+   is to free them only from the day of the return.
+9. **What becomes of a deleted purchase's price cuts?** They're deleted with it. If billing had paid
+   them and enters the purchase again, it has to enter them again too, or claims will take those
+   units below the approved price. The alternative is to refuse the deletion, but it's the only way
+   to undo a wrong cut. Once a purchase has been matched, neither it nor its cuts can be corrected.
+10. **May a resale be corrected to a day after its return?** Yes, if none of it has been matched. The
+    return stands, and those units earn nothing. The alternative is to reject the correction.
+11. **Should one distributor's claims have a quota?** They have none, beyond the size of each. Every
+    claim is kept for good, with its rejected lines.
 
 ## Rules that must always hold
 
@@ -33,7 +48,7 @@ SPEC.md doesn't settle these. Each says what the service does today.
 6. Sending a claim or a line again never credits it, or reverses it, twice.
 7. A distributor never sees or changes another's purchases, prices or claims.
 8. Once a token is replaced, a request that was still arriving or waiting with it gets 401, and saves
-   nothing.
+   nothing. Only a write that's already past its last wait may finish.
 
 ## Other rules
 
@@ -46,8 +61,8 @@ SPEC.md doesn't settle these. Each says what the service does today.
 - An approval covers its first and last days, and a purchase on the day of a sale counts as earlier.
 - Where approvals overlap, the lowest price is used first, then the one that ends soonest, then the
   oldest. One line may be split across approvals and purchases.
-- Within a purchase, a sale first takes the units that had been cut by its day, cheapest first. Then
-  it takes those that were never cut, and last those that were cut later.
+- Within a purchase, a sale first takes the units whose last cut was by its day, cheapest first.
+  Then it takes those that were never cut, and last those that were cut later.
 - A claim's lines are settled by date. Within a day they go as sent, except that a return waits for
   its own resale. Between claims, the first to arrive gets what's left of a limit.
 - Claims that share a distributor or an approval take turns, and each copy of the server works on
@@ -65,12 +80,13 @@ SPEC.md doesn't settle these. Each says what the service does today.
   units. Its details can be corrected that way only until some of it has been matched, and its
   quantity can't go below what has been returned.
 - A return's reference is used up once any of it is accepted.
-- A return is taken even if its approval has ended or is closed. Its units can be claimed again, for
-  a sale on any day since their purchase, and their share of the limit is free again.
+- A return is taken even if its approval has ended or is closed. Its units can be claimed again, and
+  their share of the limit is free again.
 - A claim issues one credit for its net amount, which may be negative, or none if that's zero.
 - An approval's price, customer, product and start can't change, and a distributor can't be taken off
   it. Close it, and enter another. Its limit and end can't be moved so as to leave out a live claim.
 - `could_still_cost` supposes that an approval's remaining units are the dearest that could be
   claimed. Those are its distributors' unclaimed units that were bought by its end, and until that
-  day is over in UTC, new ones at today's standard price. A return, a dearer purchase or an amendment
-  can raise it. Approvals that overlap each count the same units. A closed approval's is zero.
+  day is over in UTC, new ones at today's standard price. A return, an amendment, or a purchase
+  that's dearer or recorded late can raise it. Approvals that overlap each count the same units. A
+  closed approval's is zero.

@@ -65,7 +65,7 @@ employees and that distributor's own accounts.
 | `PUT /approvals/:id/distributors/:id` | sales | Shares it with another distributor |
 | `GET /approvals`, `/approvals/:id` | employees | With `credited` and `could_still_cost` |
 | `GET …/approvals` | readers | With `remaining`, but no amounts spent or other distributors |
-| `POST …/purchases`, `DELETE …/purchases/:id` | billing | Records a purchase, or deletes one that was never matched |
+| `POST …/purchases`, `DELETE …/purchases/:id` | billing | Records a purchase, or deletes one that was never matched, with its cuts |
 | `POST …/purchases/:id/price-cuts` | billing | Records a cut on unclaimed units that cost `from_price` |
 | `GET …/purchases`, `…/purchases/:id` | readers | The second has its cuts, and its claimed units |
 | `POST …/claims` | that distributor | Settles up to 1,000 lines, and answers each in order |
@@ -113,8 +113,10 @@ and knows nothing of distributors, customers, products or deleting a purchase.
   and within the limit. Which stock that is, and what's left of the limit, are only tested.
 - The order for a claim's lines has each of them once. It's by date, and then as they were sent,
   except that a return waits for its own resale.
-- The statement that locks a claim's approvals is sent before any line is settled. Which rows it
-  locks isn't proved.
+- `lock_approvals` has sent a statement before any of a claim's lines is settled. That the statement
+  locks the right rows is only tested.
+- A claim of several lines is answered with at most 10,000 matches. That's checked after each line,
+  and that a claim within the limit is taken is only tested.
 
 **Checked by the database at every commit:**
 - Live claims stay within each purchase, each resale and each approval's shared limit.
@@ -125,6 +127,7 @@ and knows nothing of distributors, customers, products or deleting a purchase.
   no more units than came back.
 - A claim's credit is its matches less its reversals, and is its own distributor's next in number.
 - No claim, match, return, reversal or credit is deleted.
+- The first admin has no stored token.
 
 **Only tested:**
 - Finding, ordering and saving the rows, correcting a resale, future dates, and why a return is
@@ -134,5 +137,8 @@ and knows nothing of distributors, customers, products or deleting a purchase.
   played twice, with different purchases, prices and claims for one distributor, and another has to
   be sent the same replies in both. It can still see how much of a shared limit is used, and from an
   approval's id, how many were entered before it. How long a reply takes isn't compared.
+- Replacing a token. Every route is tried with one that's replaced while the request arrives, and so
+  are a claim, a deletion and an amendment that are waiting for a lock.
 - Retries, and requests that arrive at once. The tests inject faults into a claim, race it with other
-  writes, and send the largest claims to two copies of the built program.
+  writes, and send the largest claims to two copies of the built program. While claims pile up,
+  other callers have to be answered about as quickly as before.
