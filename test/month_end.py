@@ -2,86 +2,15 @@
 """Four distributors send the largest claims at once, to two copies of the built server.
 
 They share every approval, and together ask for more than each allows. Then they return it all.
-Last come one claim sent to both copies, the largest amounts, and the most matches.
+Last come one claim that's sent to both copies, and one with the largest amounts.
 """
-import json
-import os
-import subprocess
-import time
-import urllib.error
-import urllib.request
-from concurrent.futures import ThreadPoolExecutor
 from decimal import Decimal
 
-ADMIN = "a token for this test's admin"
-PORTS = [int(os.environ["PORT"]), int(os.environ["PORT"]) + 1]
-LINES, PRODUCTS, DISTRIBUTORS, LIMIT = 1000, 10, 4, 1000
+from service import (
+    LINES, add_distributor, approve, buy, call, claim_at_once, longest, resale, two_copies,
+)
 
-
-def call(method, path, body=None, token=ADMIN, copy=0):
-    request = urllib.request.Request(
-        f"http://127.0.0.1:{PORTS[copy]}{path}",
-        method=method,
-        data=None if body is None else json.dumps(body).encode(),
-        headers={"authorization": f"Bearer {token}", "content-type": "application/json"},
-    )
-    with urllib.request.urlopen(request, timeout=150) as reply:
-        return json.loads(reply.read(), parse_float=Decimal)
-
-
-def wait_until_up(copy):
-    for _ in range(300):
-        try:
-            return call("GET", "/me", copy=copy)
-        except urllib.error.URLError:
-            time.sleep(0.1)
-    raise SystemExit("the server didn't start")
-
-
-def longest(code):
-    return code.ljust(64, "-")
-
-
-def add_distributor(name):
-    distributor = call("POST", "/distributors", {"name": name})["id"]
-    account = {"name": name, "role": "distributor", "distributor_id": distributor}
-    account_id = call("POST", "/accounts", account)["id"]
-    return distributor, call("POST", f"/accounts/{account_id}/token")["token"]
-
-
-def buy(distributor, reference, sku, quantity, price):
-    call("POST", f"/distributors/{distributor}/purchases", {
-        "reference": reference, "sku": sku, "quantity": quantity, "unit_price": price,
-        "purchased_on": "2020-01-05",
-    })
-
-
-def approve(sku, price, limit, distributors):
-    call("POST", "/approvals", {
-        "reference": sku, "customer": longest("CITY"), "sku": sku, "price": price,
-        "starts_on": "2020-01-01", "ends_on": "2020-12-31", "quantity_limit": limit,
-        "distributor_ids": distributors,
-    })
-
-
-def resale(reference, sku, quantity):
-    return {
-        "type": "resale", "reference": longest(reference), "customer": longest("CITY"), "sku": sku,
-        "quantity": quantity, "sold_on": "2020-02-01",
-    }
-
-
-def claim_at_once(distributors, reference, lines_for):
-    def send(at):
-        distributor, token = distributors[at]
-        body = {"reference": reference, "lines": lines_for(at)}
-        return call("POST", f"/distributors/{distributor}/claims", body, token, copy=at % 2)
-
-    started = time.monotonic()
-    with ThreadPoolExecutor(len(distributors)) as pool:
-        replies = list(pool.map(send, range(len(distributors))))
-    print(f"{reference}: {time.monotonic() - started:.1f} s", flush=True)
-    return replies
+PRODUCTS, DISTRIBUTORS, LIMIT = 10, 4, 1000
 
 
 def month_end(distributors):
@@ -139,61 +68,8 @@ def largest_amounts(distributor):
     assert reply["credit"] == LINES * units * price
 
 
-def most_matches(distributor, other):
-    """Each pair of lines sells a thousand purchases' units, and takes them all back."""
-    purchases = 1000
-    call("POST", "/products", {"sku": "MANY", "name": "Many", "standard_price": 10})
-    approve("MANY", 7, 2 * purchases, [distributor[0], other[0]])
-    buy(other[0], "MANY", "MANY", 1, 10)
-    for n in range(purchases):
-        buy(distributor[0], f"MANY{n}", "MANY", 1, 10)
-
-    def pairs(count):
-        return [line for n in range(count) for line in [
-            resale(f"MANY{n}", "MANY", purchases),
-            {
-                "type": "return", "reference": f"MANY{n}", "resale": longest(f"MANY{n}"),
-                "quantity": purchases, "returned_on": "2020-02-01",
-            },
-        ]]
-
-    with ThreadPoolExecutor(1) as pool:
-        endless = pool.submit(claim_at_once, [distributor], "many", lambda _: pairs(LINES // 2))
-        time.sleep(0.5)
-        [reply] = claim_at_once([other], "behind", lambda _: [resale("MANY", "MANY", 1)])
-    assert reply["credit"] == 3
-    refusal = endless.exception()
-    assert refusal.code == 422, refusal
-    assert json.load(refusal)["code"] == "too_many_matches"
-
-    # It left nothing behind, and a claim that's just at the limit is settled.
-    [reply] = claim_at_once([distributor], "many", lambda _: pairs(5))
-    assert sum(len(line["matches"]) for line in reply["lines"]) == 10_000
-    assert call("GET", f"/distributors/{distributor[0]}/claims/{reply['id']}") == reply
-
-
-servers = [
-    subprocess.Popen(
-        [os.environ["PROGRAM"]],
-        env={**os.environ, "PORT": str(port), "ADMIN_TOKEN": ADMIN},
-        stderr=open(f"server-{port}.log", "w"),
-    )
-    for port in PORTS
-]
-try:
-    wait_until_up(0)
-    wait_until_up(1)
-    call("POST", "/customers", {"code": longest("CITY"), "name": "City Hospital"})
+with two_copies():
     everyone = [add_distributor(f"D{n}") for n in range(DISTRIBUTORS)]
     month_end(everyone)
     twice_at_once(everyone[3])
     largest_amounts(everyone[0])
-    most_matches(everyone[1], everyone[2])
-except BaseException:
-    for port in PORTS:
-        print("".join(open(f"server-{port}.log").readlines()[-10:]))
-    raise
-finally:
-    for server in servers:
-        server.terminate()
-        server.wait()

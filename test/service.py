@@ -1,0 +1,105 @@
+"""Starts two copies of the built server, and calls them, for the scripts beside this file."""
+import json
+import os
+import subprocess
+import time
+import urllib.error
+import urllib.request
+from concurrent.futures import ThreadPoolExecutor
+from contextlib import contextmanager
+from decimal import Decimal
+
+ADMIN = "a token for this test's admin"
+PORTS = [int(os.environ["PORT"]), int(os.environ["PORT"]) + 1]
+LINES = 1000
+
+
+def call(method, path, body=None, token=ADMIN, copy=0):
+    request = urllib.request.Request(
+        f"http://127.0.0.1:{PORTS[copy]}{path}",
+        method=method,
+        data=None if body is None else json.dumps(body).encode(),
+        headers={"authorization": f"Bearer {token}", "content-type": "application/json"},
+    )
+    with urllib.request.urlopen(request, timeout=150) as reply:
+        return json.loads(reply.read(), parse_float=Decimal)
+
+
+def wait_until_up(copy):
+    for _ in range(300):
+        try:
+            return call("GET", "/me", copy=copy)
+        except urllib.error.URLError:
+            time.sleep(0.1)
+    raise SystemExit("the server didn't start")
+
+
+def longest(code):
+    return code.ljust(64, "-")
+
+
+def add_distributor(name):
+    distributor = call("POST", "/distributors", {"name": name})["id"]
+    account = {"name": name, "role": "distributor", "distributor_id": distributor}
+    account_id = call("POST", "/accounts", account)["id"]
+    return distributor, call("POST", f"/accounts/{account_id}/token")["token"]
+
+
+def buy(distributor, reference, sku, quantity, price):
+    call("POST", f"/distributors/{distributor}/purchases", {
+        "reference": reference, "sku": sku, "quantity": quantity, "unit_price": price,
+        "purchased_on": "2020-01-05",
+    })
+
+
+def approve(sku, price, limit, distributors):
+    call("POST", "/approvals", {
+        "reference": sku, "customer": longest("CITY"), "sku": sku, "price": price,
+        "starts_on": "2020-01-01", "ends_on": "2020-12-31", "quantity_limit": limit,
+        "distributor_ids": distributors,
+    })
+
+
+def resale(reference, sku, quantity):
+    return {
+        "type": "resale", "reference": longest(reference), "customer": longest("CITY"), "sku": sku,
+        "quantity": quantity, "sold_on": "2020-02-01",
+    }
+
+
+def claim_at_once(distributors, reference, lines_for):
+    def send(at):
+        distributor, token = distributors[at]
+        body = {"reference": reference, "lines": lines_for(at)}
+        return call("POST", f"/distributors/{distributor}/claims", body, token, copy=at % 2)
+
+    started = time.monotonic()
+    with ThreadPoolExecutor(len(distributors)) as pool:
+        replies = list(pool.map(send, range(len(distributors))))
+    print(f"{reference}: {time.monotonic() - started:.1f} s", flush=True)
+    return replies
+
+
+@contextmanager
+def two_copies():
+    servers = [
+        subprocess.Popen(
+            [os.environ["PROGRAM"]],
+            env={**os.environ, "PORT": str(port), "ADMIN_TOKEN": ADMIN},
+            stderr=open(f"server-{port}.log", "w"),
+        )
+        for port in PORTS
+    ]
+    try:
+        wait_until_up(0)
+        wait_until_up(1)
+        call("POST", "/customers", {"code": longest("CITY"), "name": "City Hospital"})
+        yield
+    except BaseException:
+        for port in PORTS:
+            print("".join(open(f"server-{port}.log").readlines()[-10:]))
+        raise
+    finally:
+        for server in servers:
+            server.terminate()
+            server.wait()
