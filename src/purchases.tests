@@ -58,3 +58,18 @@ test "a purchase can be deleted until a resale is matched to it" {
     expect admin().delete(acme.path("purchases/{right}")).text_at("code") == "already_claimed"
   })
 }
+
+test "a purchase that has a price cut can't be deleted, so the cut still counts" {
+  scene.with_catalog(acme => {
+    id = acme.buy("P1", 100, 10, "2027-01-05")
+    _ = scene.approve("A1", 7, 100, [acme.id])
+    _ = scene.created(acme.cut(id, "C1", 100, 10, 9))
+    path = acme.path("purchases/{id}")
+    before = admin().get(path).body
+    expect scene.outcome_of(admin().delete(path)) == "409 has_price_cuts"
+    expect admin().get(path).body == before
+
+    expect acme.claim("K1", [scene.sale("S1", 100)]).json_at("credit") == "200.00"
+    expect scene.outcome_of(admin().delete(path)) == "409 already_claimed"
+  })
+}

@@ -30,6 +30,11 @@ pub fn created(reply: Reply) -> Int {
   reply.int_at("id")
 }
 
+// Returns a reply's status, and its code if that's a conflict, as in "204" or "409 taken".
+pub fn outcome_of(reply: Reply) -> Text {
+  if reply.status() == 409 { "409 {reply.text_at("code")}" } else { "{reply.status()}" }
+}
+
 pub fn add_account(name: Str, role: Str, distributor_id: Int? = none) -> TestClient {
   body = json.object().put("name", name).put("role", role).put("distributor_id", distributor_id)
   id = created(admin().post("/accounts", body.finish()))
