@@ -395,5 +395,15 @@ pub Migrations is db.Schema {
           add constraint first_admin_has_one_token check (id <> 1 or token_hash is null)
         """,
     ),
+    // Billing has paid a cut, so it can't be changed, or go as a side effect of another deletion.
+    db.step(
+      "keep_price_cuts",
+      """
+        alter table price_cut
+          drop constraint price_cut_purchase_id_fkey,
+          add constraint price_cut_purchase_id_fkey foreign key (purchase_id) references purchase
+        """,
+    ),
+    db_rules.on_update("price_cut_is_final", "price_cut", "false"),
   ]
 }

@@ -101,6 +101,15 @@ test "the database loses no claim, match, return or reversal" {
   })
 }
 
+test "the database doesn't lose or change a price cut" {
+  with_catalog(acme => {
+    _ = acme.cut(acme.buy("P1", 10, 10, "2027-01-05"), "C1", 4, 10, 9)
+    expect refusal(["delete from purchase"]).contains("price_cut_purchase_id_fkey")
+    expect refusal(["delete from price_cut"]).contains("lots_allow_for_price_cuts")
+    expect refusal(["update price_cut set reference = 'C2'"]).contains("price_cut_is_final")
+  })
+}
+
 // Adds a second claim, which is worth `amount`, and its credit.
 fn add_claim(amount: Int, number: Int = 2, paid_to: Int = 1) -> List<sql.Statement> {
   [

@@ -125,6 +125,7 @@ pub fn Model.cut(edit self, purchase: Int, quantity: Int, from: Int, to: Int, da
 pub fn Model.delete(edit self, purchase: Int) -> Int {
   if @deleted_purchases.has(purchase) { return 404 }
   if @matched_purchases.has(purchase) { return 409 }
+  if @units_of(purchase).any(unit => unit.0 < @purchases[purchase].paid) { return 409 }
   @deleted_purchases.add(purchase)
   204
 }
