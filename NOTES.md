@@ -28,10 +28,7 @@ SPEC.md doesn't settle these. Each says what the service does today.
    may their share of the limit. With 5 units bought, sold on the 1st and returned on the 20th, a
    sale of 5 on the 10th is rejected in that claim and credited when it's sent again. The alternative
    is to free them only from the day of the return.
-9. **What becomes of a deleted purchase's price cuts?** They're deleted with it. If billing had paid
-   them and enters the purchase again, it has to enter them again too, or claims will take those
-   units below the approved price. The alternative is to refuse the deletion, but it's the only way
-   to undo a wrong cut. Once a purchase has been matched, neither it nor its cuts can be corrected.
+9. **What becomes of a deleted purchase's price cuts?** A purchase that has one can't be deleted.
 10. **May a resale be corrected to a day after its return?** Yes, if none of it has been matched. The
     return stands, and those units earn nothing. The alternative is to reject the correction.
 11. **Should one distributor's claims have a quota?** They have none, beyond the size of each. Every

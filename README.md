@@ -65,7 +65,7 @@ employees and that distributor's own accounts.
 | `PUT /approvals/:id/distributors/:id` | sales | Shares it with another distributor |
 | `GET /approvals`, `/approvals/:id` | employees | With `credited` and `could_still_cost` |
 | `GET …/approvals` | readers | With `remaining`, but no amounts spent or other distributors |
-| `POST …/purchases`, `DELETE …/purchases/:id` | billing | Records a purchase, or deletes one that was never matched, with its cuts |
+| `POST …/purchases`, `DELETE …/purchases/:id` | billing | Records a purchase, or deletes one that was never matched and has no cuts |
 | `POST …/purchases/:id/price-cuts` | billing | Records a cut on unclaimed units that cost `from_price` |
 | `GET …/purchases`, `…/purchases/:id` | readers | The second has its cuts, and its claimed units |
 | `POST …/claims` | that distributor | Settles up to 1,000 lines, and answers each in order |
@@ -122,7 +122,8 @@ and knows nothing of distributors, customers, products or deleting a purchase.
 - Live claims stay within each purchase, each resale and each approval's shared limit.
 - A new match has the right distributor, customer, product, dates and credit. A change to its resale
   has to fit it, and its approval can't end before the sale while it's live.
-- A purchase's costs, in all, allow for all of its cuts.
+- A purchase's costs, in all, allow for all of its cuts. No cut is changed, or deleted with its
+  purchase.
 - A reversal has its match's unit credit. It belongs to a return of the same resale, which reverses
   no more units than came back.
 - A claim's credit is its matches less its reversals, and is its own distributor's next in number.

@@ -88,7 +88,7 @@ fn show_purchase(books: Books, edit tx: Tx, id: Int) -> PurchaseInFull {
   }
 }
 
-// This is for a purchase that was entered wrongly. Its lots and price cuts go with it.
+// This is for a purchase that was entered wrongly. Its lot goes with it.
 fn delete_purchase(keeper: Bookkeeper, edit tx: Tx, id: Int) {
   books = keeper.locked.books
   matched = tx.one<Int>("""
@@ -97,6 +97,10 @@ fn delete_purchase(keeper: Bookkeeper, edit tx: Tx, id: Int) {
     """)
   if matched is not none {
     fail error.conflict("A resale has been matched to this purchase.", code: "already_claimed")
+  }
+
+  if not price_cuts.of_purchase(books, edit tx, id).is_empty() {
+    fail error.conflict("This purchase has a price cut.", code: "has_price_cuts")
   }
 
   tx.must_change("delete from {access.editable_purchases(keeper)} where id = {id}")

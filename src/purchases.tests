@@ -43,7 +43,6 @@ test "a purchase needs a distributor, a product and some units" {
 test "a purchase can be deleted until a resale is matched to it" {
   scene.with_catalog(acme => {
     wrong = acme.buy("P1", 10, 100, "2027-01-05")
-    _ = acme.cut(wrong, "C1", 1, 100, 90)
     expect acme.client.delete(acme.path("purchases/{wrong}")).status() == 403
     expect admin().delete(acme.path("purchases/{wrong}")).status() == 204
     expect admin().delete(acme.path("purchases/{wrong}")).status() == 404
