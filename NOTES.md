@@ -2,37 +2,7 @@
 
 ## Open questions
 
-SPEC.md doesn't settle these. Each says what the service does today.
-
-1. **Is the approved price what the distributor pays, or what its customer pays?** What the
-   distributor pays. A unit earns its cost less the approved price, so a resale line has no price or
-   amount of its own.
-2. **Which purchase did a resold unit come from?** The oldest that has an unclaimed unit. The service
-   never hears of ordinary sales, so it can't tell that such a unit has already left the shelf.
-   A match is never moved, so a late line can get `no_purchase` because a later sale, which could
-   have used a newer purchase, was claimed first. The alternative is to redo the later credit.
-3. **Which units come back, when only part of a resale was credited?** Those that earned nothing
-   first, and then those that were matched last. That leaves the credit that the smaller sale would
-   have earned.
-4. **Who pays a price cut?** Billing does, outside this service, and records it here. A cut on units
-   that support a live claim is refused, so record a cut before paying it.
-5. **What of a unit that already costs the approved price or less?** It's matched in its turn, earns
-   nothing, and counts toward the approval's limit.
-6. **Is there a deadline for claims?** No. An approval that has ended takes late claims for sales
-   within its dates, until a sales manager closes it.
-7. **May distributors who share an approval see how much of its limit is left?** Yes. That tells each
-   how many units the others have claimed between them, which a `limit_reached` would tell it anyway.
-   It's all that rule 7 below lets through: not who claimed them, for which day, or at what cost.
-   An approval's id also tells them how many approvals were entered before it, for anyone.
-8. **May returned units support a sale from before they came back?** Yes, in a later claim, and so
-   may their share of the limit. With 5 units bought, sold on the 1st and returned on the 20th, a
-   sale of 5 on the 10th is rejected in that claim and credited when it's sent again. The alternative
-   is to free them only from the day of the return.
-9. **What becomes of a deleted purchase's price cuts?** A purchase that has one can't be deleted.
-10. **May a resale be corrected to a day after its return?** Yes, if none of it has been matched. The
-    return stands, and those units earn nothing. The alternative is to reject the correction.
-11. **Should one distributor's claims have a quota?** They have none, beyond the size of each. Every
-    claim is kept for good, with its rejected lines.
+None.
 
 ## Rules that must always hold
 
@@ -49,6 +19,29 @@ SPEC.md doesn't settle these. Each says what the service does today.
 
 ## Other rules
 
+- The approved price is what the distributor pays. A unit earns its cost less that price, so a resale
+  line has no price or amount of its own.
+- A resold unit comes from the oldest purchase that has an unclaimed one, since the service never
+  hears of ordinary sales. A match is never moved, so a late line can get `no_purchase` because a
+  later sale, which could have used a newer purchase, was claimed first.
+- A unit that already costs the approved price or less is matched in its turn, earns nothing, and
+  counts toward the approval's limit.
+- When only part of a resale was credited, the units that earned nothing come back first, and then
+  those that were matched last. That leaves the credit that the smaller sale would have earned.
+- In a later claim, returned units and their share of the limit may support a sale from before they
+  came back. With 5 units bought, sold on the 1st and returned on the 20th, a sale of 5 on the 10th
+  is rejected in that claim, and credited when it's sent again.
+- Billing pays a price cut outside this service, and records it here. A cut on units that support a
+  live claim is refused, so record a cut before paying it.
+- A purchase can't be deleted once it has been matched (`already_claimed`), or otherwise while it has
+  a price cut (`has_price_cuts`).
+- Claims have no deadline. An approval that has ended takes late claims for sales within its dates,
+  until a sales manager closes it.
+- A distributor's claims have no quota, beyond the size of each. Every claim is kept for good, with
+  its rejected lines.
+- Distributors who share an approval see how much of its limit is left, and so how many units the
+  others have claimed between them. An approval's id tells them how many were entered before it, for
+  anyone. That's all that rule 7 lets through: not who claimed, for which day, or at what cost.
 - Amounts are in one currency, with two decimal places, and nothing is rounded. A price is at most
   1,000,000.00, and a quantity at most 10,000,000 whole units.
 - Codes and references are 1 to 64 printable ASCII characters, and case matters.
@@ -75,7 +68,8 @@ SPEC.md doesn't settle these. Each says what the service does today.
   as does anything else whose code or reference is taken.
 - A resale's reference names one invoice line. Sending it in a later claim retries its rejected
   units. Its details can be corrected that way only until some of it has been matched, and its
-  quantity can't go below what has been returned.
+  quantity can't go below what has been returned. It may be moved to a day after its return. The
+  return then stands, and those units earn nothing.
 - A return's reference is used up once any of it is accepted.
 - A return is taken even if its approval has ended or is closed. Its units can be claimed again, and
   their share of the limit is free again.

@@ -6,7 +6,7 @@ distributor bought, and the price cuts that it has credited. Distributors send r
 lines. The service matches each resale to an approval and an earlier purchase, issues the credit,
 says why it rejected any units, and shows what each approval could still cost.
 
-[NOTES.md](NOTES.md) has the rules that must hold, and the questions that the spec leaves open.
+[NOTES.md](NOTES.md) has the rules that must hold, and those that the spec leaves unsaid.
 
 ## Running it
 
