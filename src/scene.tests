@@ -106,6 +106,10 @@ pub fn Distributor.cut(
   admin().post(@path("purchases/{purchase_id}/price-cuts"), body.finish())
 }
 
+pub fn Distributor.withdraw(self, purchase_id: Int, cut_id: Int) -> Reply {
+  admin().delete(@path("purchases/{purchase_id}/price-cuts/{cut_id}"))
+}
+
 pub fn Distributor.get(self, rest: Str) -> Reply { @client.get(@path(rest)) }
 
 // The body of an approval to sell CB-20 to CITY, from 2027-01-10.
