@@ -49,8 +49,22 @@ fn Outcome.reject(edit self, units: Int, reason: Text) { @reasons.grow_by(units,
 
 fn rejected(units: Int, reason: Text) -> Outcome { Outcome { reasons: List.filled(units, reason) } }
 
-// `batch` numbers the purchase or the cut that gave the unit its cost.
-data Unit { purchase: Int, cost: Int, batch: Int, cut_on: Int = 0, is_claimed: Bool = false }
+// `batch` numbers the purchase or the cut that gave the unit its cost. `earlier` has what the unit
+// was before each of its cuts.
+data Unit {
+  purchase: Int,
+  cost: Int,
+  batch: Int,
+  cut_on: Int = 0,
+  is_claimed: Bool = false,
+  earlier: List<Unit> = [],
+}
+
+fn Unit.has_cut(self, batch: Int) -> Bool {
+  @batch == batch or @earlier.any(unit => unit.batch == batch)
+}
+
+pub data Cut { purchase: Int, batch: Int, was_matched: Bool = false, is_withdrawn: Bool = false }
 
 data Earning { unit: Int, approval: Int, basis: Basis }
 
@@ -67,6 +81,7 @@ pub type Model {
   pub approvals: List<Approval> = [],
   pub readonly purchases: List<Purchase> = [],
   pub readonly credits: List<(Int, Int)> = [],  // Each has its distributor and its amount.
+  pub readonly cuts: List<Cut> = [],
   units: List<Unit> = [],
   batches: Int = 0,
   matched_purchases: Set<Int> = Set(),
@@ -116,10 +131,27 @@ pub fn Model.cut(edit self, purchase: Int, quantity: Int, from: Int, to: Int, da
   if found.size < quantity { return 409 }
   @batches += 1
   for at in found[..quantity] {
-    @units[at] = Unit { ..@units[at], cost: to, cut_on: day, batch: @batches }
+    earlier = @units[at].earlier + [copy @units[at]]
+    @units[at] = Unit { purchase, cost: to, cut_on: day, batch: @batches, earlier }
   }
 
+  @cuts.push(Cut { purchase, batch: @batches })
   201
+}
+
+// This one also returns the code of a conflict.
+pub fn Model.withdraw(edit self, at: Int) -> Text {
+  cut = @cuts[at]
+  if cut.is_withdrawn { return "404" }
+  own = positions(@units.size).filter(unit => @units[unit].has_cut(cut.batch))
+  if own.any(unit => @units[unit].batch != cut.batch) { return "409 cut_again" }
+  if cut.was_matched { return "409 already_claimed" }
+  for unit in own {
+    @units[unit] = @units[unit].earlier.pop() else panic("it has been cut")
+  }
+
+  @cuts[at].is_withdrawn = true
+  "204"
 }
 
 pub fn Model.delete(edit self, purchase: Int) -> Int {
@@ -222,6 +254,10 @@ fn Model.sell(edit self, distributor: Int, line: Resale) -> Outcome {
     } else if @next_earning(distributor, line, usable) is some(earning) {
       @units[earning.unit].is_claimed = true
       @matched_purchases.add(@units[earning.unit].purchase)
+      for edit cut in @cuts {
+        if @units[earning.unit].has_cut(cut.batch) { cut.was_matched = true }
+      }
+
       outcome.accepted += 1
       outcome.cents += earning.basis.cents
       outcome.matched.push(earning.basis)

@@ -15,17 +15,14 @@ test "the server agrees with a model that follows each unit" {
   set_time_limit(5m)
   seed = each(0..12)
   scene.with_catalog(acme => {
-    scene.extend_catalog()
-    distributors: List<Distributor> = [copy acme, add_distributor("bolt")]
-    start = Model(6 * 24 + 9, Map.of_pairs([("CB-20", 1000), ("SW-15", 1200)]))
-    var trial = Trial { distributors, rng: random.new(u64(seed)), model: start }
+    var trial = Trial(acme, seed)
     for n in 1..=5 {
       trial.buy("P-{n}")
       trial.approve("A-{n}")
     }
 
     for step in 1..=120 {
-      match trial.rng.below(32) {
+      match trial.rng.below(34) {
         0..=4 => trial.buy("P{step}")
         5..=8 => trial.cut("C{step}")
         9 => trial.delete_purchase()
@@ -34,6 +31,7 @@ test "the server agrees with a model that follows each unit" {
         16 => trial.share()
         17 => trial.change_standard_price()
         18..=19 => trial.pass_time()
+        20..=21 => trial.withdraw()
         else => trial.claim("K{step}")
       }
 
@@ -45,13 +43,47 @@ test "the server agrees with a model that follows each unit" {
   })
 }
 
+// Here the steps crowd onto one purchase at a time, so that cuts share units and prices.
+test "the server agrees with the model as cuts pile up and are withdrawn" {
+  set_time_limit(5m)
+  seed = each(0..8)
+  scene.with_catalog(acme => {
+    var trial = Trial(acme, seed)
+    for n in 1..=8 { trial.approve("A-{n}") }
+    for step in 0..150 {
+      if step % 50 == 0 { trial.buy("P{step}", least: 12) }
+      match trial.rng.below(10) {
+        0..=4 => trial.cut("C{step}", among_last: 1)
+        5..=7 => trial.withdraw()
+        else => trial.claim("K{step}")
+      }
+
+      trial.expect_purchases()
+    }
+
+    expect trial.model.cuts.count(cut => cut.is_withdrawn) > 5
+    trial.expect_approvals()
+    trial.expect_credits()
+  })
+}
+
 type Trial {
   distributors: List<Distributor>,
   rng: Rng,
   model: Model,
   purchase_ids: List<Int> = [],
+  cut_ids: List<Int> = [],
   approval_ids: List<Int> = [],
   resales: [List<Resale>; 2] = [[], []],  // what each distributor has sent
+}
+
+fn Trial.new(acme: Distributor, seed: Int) -> Trial {
+  scene.extend_catalog()
+  Trial {
+    distributors: [copy acme, add_distributor("bolt")],
+    rng: random.new(u64(seed)),
+    model: Model(6 * 24 + 9, Map.of_pairs([("CB-20", 1000), ("SW-15", 1200)])),
+  }
 }
 
 // A scene begins at 09:00 UTC on day 6.
@@ -71,12 +103,12 @@ fn Trial.some_customer(edit self) -> Text {
 
 // ## The manufacturer's steps
 
-fn Trial.buy(edit self, reference: Str) {
+fn Trial.buy(edit self, reference: Str, least: Int = 2) {
   new = Purchase {
     distributor: @rng.below(2),
     reference,
     sku: @some_sku(),
-    quantity: 2 + @rng.below(6),
+    quantity: least + @rng.below(6),
     paid: 900 + 125 * @rng.below(3),
     day: 1 + @rng.below(1 + @rng.below(7)),
   }
@@ -88,8 +120,8 @@ fn Trial.buy(edit self, reference: Str) {
   @model.buy(new)
 }
 
-fn Trial.cut(edit self, reference: Str) {
-  at = @rng.below(@purchase_ids.size)
+fn Trial.cut(edit self, reference: Str, among_last: Int? = none) {
+  at = @purchase_ids.size - 1 - @rng.below(among_last else @purchase_ids.size)
   bought = @model.purchases[at]
   (quantity, day) = (1 + @rng.below(3), bought.day + @rng.below(4))
   from = bought.paid - 150 * (@rng.below(3) / 2)
@@ -103,6 +135,17 @@ fn Trial.cut(edit self, reference: Str) {
     date(day),
   )
   expect reply.status() == @model.cut(at, quantity, from, to, day)
+  if reply.status() == 201 { @cut_ids.push(reply.int_at("id")) }
+}
+
+// Most are recent cuts, since an old one has usually been matched.
+fn Trial.withdraw(edit self) {
+  if @cut_ids.is_empty() { return }
+  at = @cut_ids.size - 1 - @rng.below(min(@cut_ids.size, 1 + @rng.below(10)))
+  purchase = @model.cuts[at].purchase
+  buyer = @distributors[@model.purchases[purchase].distributor]
+  expect scene.outcome_of(buyer.withdraw(@purchase_ids[purchase], @cut_ids[at]))
+    == @model.withdraw(at)
 }
 
 fn Trial.purchase_path(self, at: Int) -> Text {
@@ -320,6 +363,14 @@ fn Trial.expect_purchases(self) {
     }
 
     expect units.sorted() == @model.units_of(at).sorted()
+
+    var standing = List<Int>()
+    for cut_at, cut in @model.cuts {
+      if cut.purchase == at and not cut.is_withdrawn { standing.push(@cut_ids[cut_at]) }
+    }
+
+    expect standing
+      == List.filled_by(shown.int_at("price_cuts.size"), row => shown.int_at("price_cuts.{row}.id"))
   }
 }
 
