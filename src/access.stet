@@ -269,6 +269,13 @@ pub fn editable_price_cuts(keeper: Bookkeeper) -> Editable<PriceCuts> {
   price_cuts_in(keeper.locked.books)
 }
 
+pub type CutSources {}
+CutSources is tables.Shared { name = "cut_source" }
+
+pub fn editable_cut_sources(keeper: Bookkeeper) -> Editable<CutSources> {
+  CutSources.rows().restrict_to("distributor_id = {keeper.locked.books.distributor_id}")
+}
+
 pub type Claims {}
 Claims is tables.Shared { name = "claim" }
 

@@ -1,4 +1,5 @@
 // The tables. `stet test` checks every statement in the program against them.
+import sql
 import server/db
 import server/db_rules
 
@@ -405,5 +406,90 @@ pub Migrations is db.Schema {
         """,
     ),
     db_rules.on_update("price_cut_is_final", "price_cut", "false"),
+    // Each cut moves its units to a lot of its own, so a purchase's cuts and lots are in the same
+    // order. An older build can't record a cut after this.
+    db.step(
+      "link_lots_to_their_cuts",
+      """
+        alter table lot
+          add cut_id bigint unique references price_cut on delete cascade,
+          add constraint cut_lot_has_its_cut check ((cut_id is null) = (cut_on is null)) not valid;
+        update lot set cut_id = cut.id
+        from (select id, purchase_id, rank() over (partition by purchase_id order by id) from lot
+            where cut_on is not null) made
+          join (select id, purchase_id, rank() over (partition by purchase_id order by id)
+            from price_cut) cut using (purchase_id, rank)
+        where lot.id = made.id
+        """,
+    ).block_rollback(),
+    // A source is the units that a cut took from one lot.
+    db.step(
+      "create_cut_source",
+      """
+        create table cut_source (
+          distributor_id bigint not null references distributor,
+          cut_id bigint not null references price_cut on delete cascade,
+          lot_id bigint not null references lot,
+          units integer not null check (units > 0),
+          primary key (cut_id, lot_id));
+        create index source_by_lot on cut_source (lot_id)
+        """,
+    ),
+    db.step("find_sources_of_earlier_cuts", find_sources_of_earlier_cuts),
+    // With these, a cut that's withdrawn can only give its units back to where it took them from.
+    db_rules.always(
+      "cut_has_its_sources",
+      "price_cut",
+      "quantity = (select coalesce(sum(units), 0) from cut_source where cut_id = price_cut.id)",
+    ),
+    db_rules.always(
+      "lot_loses_units_only_to_cuts",
+      "lot",
+      """
+        units + (select coalesce(sum(units), 0) from cut_source where lot_id = lot.id) = coalesce(
+          (select quantity from price_cut where id = lot.cut_id),
+          (select quantity from purchase where id = lot.purchase_id))
+        """,
+    ),
+    db_rules.on_update("cut_source_is_final", "cut_source", "false"),
   ]
 }
+
+// The rows say how many units each lot has lost, but not to which cut. So each cut in turn takes
+// them from the oldest lots at its price, as it did when it was entered. It has to leave those that
+// were claimed at the time, and all that's known of that is that it came before any claim on its
+// own lot or a later cut's.
+const find_sources_of_earlier_cuts: Sql = """
+  create temporary table before_claim on commit drop as
+    select lot_id, claim_id,
+      sum(sum(quantity)) over (partition by lot_id order by claim_id) - sum(quantity) as claimed
+    from (select lot_id, claim_id, quantity from resale_match
+      union all select lot_id, reversal.claim_id, -reversal.quantity
+      from reversal join resale_match on resale_match.id = match_id) change
+    group by lot_id, claim_id;
+  create index on before_claim (lot_id, claim_id);
+  do $$
+    declare cut record; source record; share integer;
+    begin
+      for cut in
+        select price_cut.*, min((select min(claim_id) from resale_match where lot_id = lot.id))
+          over (partition by lot.purchase_id order by lot.id desc) as later_claim
+        from price_cut join lot on cut_id = price_cut.id order by price_cut.id
+      loop
+        for source in
+          select lot.id, coalesce(price_cut.quantity, purchase.quantity)
+            - (select coalesce(sum(units), 0) from cut_source where lot_id = lot.id)
+            - greatest(lot.units, (select max(claimed) from before_claim
+              where lot_id = lot.id and claim_id >= cut.later_claim)) as spare
+          from lot join purchase on purchase.id = lot.purchase_id
+            left join price_cut on price_cut.id = lot.cut_id
+          where lot.purchase_id = cut.purchase_id and cost = cut.from_price order by lot.id
+        loop
+          share := least(source.spare, cut.quantity);
+          continue when share = 0;
+          insert into cut_source values (cut.distributor_id, cut.id, source.id, share);
+          cut.quantity := cut.quantity - share;
+        end loop;
+      end loop;
+    end $$
+  """

@@ -105,8 +105,25 @@ test "the database doesn't lose or change a price cut" {
   with_catalog(acme => {
     _ = acme.cut(acme.buy("P1", 10, 10, "2027-01-05"), "C1", 4, 10, 9)
     expect refusal(["delete from purchase"]).contains("price_cut_purchase_id_fkey")
-    expect refusal(["delete from price_cut"]).contains("lots_allow_for_price_cuts")
+    expect refusal(["delete from price_cut"]).contains("lots_add_up_to_purchase")
     expect refusal(["update price_cut set reference = 'C2'"]).contains("price_cut_is_final")
+  })
+}
+
+test "the database refuses to give a cut's units to a lot that they didn't come from" {
+  with_catalog(acme => {
+    id = acme.buy("P1", 10, 10, "2027-01-05")
+    _ = (acme.cut(id, "A", 2, 10, 9), acme.cut(id, "B", 2, 10, 9), acme.cut(id, "C", 2, 9, 8))
+    expect refusal(["delete from price_cut where reference = 'A'"])
+      .contains("cut_source_lot_id_fkey")
+    expect refusal(["delete from cut_source"]).contains("cut_has_its_sources")
+    expect refusal(["update cut_source set units = 2"]).contains("cut_source_is_final")
+    for (lot, outcome) in [(3, "lot_loses_units_only_to_cuts"), (2, "saved")] {
+      expect refusal([
+        "update lot set units = units + 2 where id = {lot}",
+        "delete from price_cut where reference = 'C'",
+      ]).contains(outcome)
+    }
   })
 }
 
@@ -221,5 +238,59 @@ test "the first admin has no token but the setting, even if it was once given on
     expect scene.admin().get("/me").int_at("id") == 1
     expect refusal(["update account set token_hash = 'x' where id = 1"])
       .contains("first_admin_has_one_token")
+  })
+}
+
+// What the last build saved for two purchases of 30 units at 10.00, in this order.
+// - P1: A and B each cut 10 to 9.00. A claim took 4 of A's. C cut 8 from 9.00, and D cut 3.
+// - P2: A and B likewise. A claim took all of A's. C cut 5 from 9.00, and a claim took one of
+//   those. Then A's were returned, and D cut 5 from 9.00.
+const earlier_cuts: Sql = """
+  do $$ begin
+  insert into product (sku, name, standard_price) values ('CB-20', 'Breaker', 10);
+  insert into customer (code, name) values ('CITY', 'City Hospital');
+  insert into distributor (name) values ('acme');
+  insert into approval (reference, customer, sku, price, starts_on, ends_on, quantity_limit, used)
+  values ('A1', 'CITY', 'CB-20', 9, '2027-01-01', '2027-02-28', 99, 5);
+  insert into approval_share values (1, 1);
+  insert into purchase (distributor_id, reference, sku, quantity, unit_price, purchased_on)
+  select 1, 'P' || n, 'CB-20', 30, 10, '2027-01-05' from generate_series(1, 2) n;
+  insert into price_cut (distributor_id, purchase_id, reference, quantity, from_price, to_price, cut_on)
+  select 1, 1000000000 + column1, column2, column3, column4, column5, '2027-01-20' from (values
+    (1, 'A', 10, 10, 9), (1, 'B', 10, 10, 9), (1, 'C', 8, 9, 8), (1, 'D', 3, 9, 8),
+    (2, 'A', 10, 10, 9), (2, 'B', 10, 10, 9), (2, 'C', 5, 9, 8), (2, 'D', 5, 9, 8)) cuts;
+  insert into lot (distributor_id, purchase_id, sku, purchased_on, cost, units, claimed, cut_on)
+  select 1, 1000000000 + column1, 'CB-20', '2027-01-05', column2, column3, column4,
+    case when column2 < 10 then date '2027-01-20' end
+  from (values
+    (1, 10, 10, 0), (1, 9, 4, 4), (1, 9, 5, 0), (1, 8, 8, 0), (1, 8, 3, 0),
+    (2, 10, 10, 0), (2, 9, 5, 0), (2, 9, 5, 0), (2, 8, 5, 1), (2, 8, 5, 0)) lots;
+  insert into claim (distributor_id, reference, sent)
+  select 1, 'K' || n, 'null' from generate_series(1, 4) n;
+  insert into resale (distributor_id, reference, customer, sku, quantity, sold_on, returned)
+  select 1, column1, 'CITY', 'CB-20', column2, '2027-02-10', column3
+  from (values ('S1', 4, 0), ('S2', 10, 10), ('S3', 1, 0)) sales;
+  insert into resale_match
+    (distributor_id, claim_id, resale_id, approval_id, lot_id, quantity, unit_credit, returned)
+  select 1, 1000000000 + id, id, 1, (array[2, 7, 9])[id], quantity, 0, returned from resale order by id;
+  insert into customer_return (distributor_id, claim_id, resale_id, reference, quantity, returned_on)
+  values (1, 1000000004, 2, 'R1', 10, '2027-02-20');
+  insert into reversal values (1, 1000000004, 1, 2, 10, 0);
+  end $$
+  """
+
+test "cuts from before their sources were saved are given the ones that they took" {
+  earlier_steps = Migrations.steps[..40]  // up to keep_price_cuts
+  test_db.run(server.main, earlier_steps, inserts: [earlier_cuts], () => {
+    sources = test_db.rows("""
+      select string_agg(cut.reference || ' took ' || cut_source.units || ' of '
+        || coalesce(earlier.reference, 'new'), ', ' order by cut.id, lot.id)
+      from cut_source join price_cut cut on cut.id = cut_source.cut_id
+        join lot on lot.id = lot_id left join price_cut earlier on earlier.id = lot.cut_id
+      group by cut.purchase_id order by cut.purchase_id
+      """)
+    expect sources[0][0]
+      == "A took 10 of new, B took 10 of new, C took 6 of A, C took 2 of B, D took 3 of B"
+    expect sources[1][0] == "A took 10 of new, B took 10 of new, C took 5 of B, D took 5 of A"
   })
 }

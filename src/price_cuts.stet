@@ -70,14 +70,20 @@ fn move_to_new_lot(keeper: Bookkeeper, edit tx: Tx, purchase: Purchase, cut: Pri
     )
   }
 
+  distributor_id = keeper.locked.books.distributor_id
   for at, share in allot.in_order(cut.quantity, unclaimed) {
+    if share == 0 { continue }
     tx.must_change("update {lots} set units = units - {share} where id = {sources[at].id}")
+    tx.execute("""
+      insert into {access.editable_cut_sources(keeper)} (distributor_id, cut_id, lot_id, units)
+      values ({distributor_id}, {cut.id}, {sources[at].id}, {share})
+      """)
   }
 
   tx.execute("""
-    insert into {lots} (distributor_id, purchase_id, sku, purchased_on, cost, units, cut_on)
-    values ({keeper.locked.books.distributor_id}, {purchase.id}, {purchase.sku},
-      {purchase.purchased_on}, {cut.to_price}, {cut.quantity}, {cut.cut_on})
+    insert into {lots} (distributor_id, purchase_id, sku, purchased_on, cost, units, cut_on, cut_id)
+    values ({distributor_id}, {purchase.id}, {purchase.sku}, {purchase.purchased_on},
+      {cut.to_price}, {cut.quantity}, {cut.cut_on}, {cut.id})
     """)
 }
 
