@@ -16,6 +16,8 @@ None.
 7. A distributor never sees or changes another's purchases, prices or claims.
 8. Once a token is replaced, a request that was still arriving or waiting with it gets 401, and saves
    nothing. Only a write that's already past its last wait may finish.
+9. A price cut counts against its units' credits until billing withdraws that very cut.
+10. Withdrawing a cut never changes what a claim has earned, or what a return takes back.
 
 ## Other rules
 
@@ -33,6 +35,12 @@ None.
   is rejected in that claim, and credited when it's sent again.
 - Billing pays a price cut outside this service, and records it here. A cut on units that support a
   live claim is refused, so record a cut before paying it.
+- A cut takes the units that have been at its `from_price` longest. Withdrawing it gives them back
+  their cost, their earlier cuts and their place in the order of matching, and issues no credit. Its
+  reference is then free.
+- An older build didn't save which equally priced units a cut took. Such a cut is taken to have had
+  the oldest that fit the saved counts, matches and returns. That can differ from what it really took
+  only if a return freed units at that price.
 - A purchase can't be deleted once it has been matched (`already_claimed`), or otherwise while it has
   a price cut (`has_price_cuts`).
 - Claims have no deadline. An approval that has ended takes late claims for sales within its dates,

@@ -67,6 +67,7 @@ employees and that distributor's own accounts.
 | `GET …/approvals` | readers | With `remaining`, but no amounts spent or other distributors |
 | `POST …/purchases`, `DELETE …/purchases/:id` | billing | Records a purchase, or deletes one that was never matched and has no cuts |
 | `POST …/purchases/:id/price-cuts` | billing | Records a cut on unclaimed units that cost `from_price` |
+| `DELETE …/purchases/:id/price-cuts/:cut` | billing | Withdraws a cut, and puts its units back as they were |
 | `GET …/purchases`, `…/purchases/:id` | readers | The second has its cuts, and its claimed units |
 | `POST …/claims` | that distributor | Settles up to 1,000 lines, and answers each in order |
 | `GET …/claims`, `…/claims/:id` | readers | The second has the answer as it was given |
@@ -76,6 +77,10 @@ employees and that distributor's own accounts.
 A list has up to 100 `items`, and a `next` to pass as `?after=`. Approvals can be filtered by
 `reference`, `customer` and `sku`, purchases by `reference` and `sku`, and claims by `reference`.
 [src/rejections.stet](src/rejections.stet) lists the reasons for a rejection.
+
+A cut can't be withdrawn while any of its units has a later cut (409, `cut_again`), so withdraw that
+one first. Once a resale has been matched to any of its units, it can never be withdrawn (409,
+`already_claimed`), even if they were returned.
 
 ## What's proved, and what's tested
 
@@ -123,7 +128,7 @@ and knows nothing of distributors, customers, products or deleting a purchase.
 - A new match has the right distributor, customer, product, dates and credit. A change to its resale
   has to fit it, and its approval can't end before the sale while it's live.
 - A purchase's costs, in all, allow for all of its cuts. No cut is changed, or deleted with its
-  purchase.
+  purchase. Units change their cost only by a cut, and its withdrawal puts them back where they were.
 - A reversal has its match's unit credit. It belongs to a return of the same resale, which reverses
   no more units than came back.
 - A claim's credit is its matches less its reversals, and is its own distributor's next in number.

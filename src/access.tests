@@ -50,7 +50,7 @@ fn set_up_distributor(name: Str) -> Customer {
       "/products/*",
       "/distributors",
       "POST /distributors/:distributor/purchases/*",
-      "DELETE /distributors/:distributor/purchases/:id",
+      "DELETE /distributors/:distributor/purchases/*",
     ],
   }
 }

@@ -4,7 +4,7 @@ import sql
 import server/scenarios
 import server/test_db
 import ./main as server
-import ./scene { approve, give_back, sale, with_catalog }
+import ./scene { admin, approve, give_back, outcome_of, sale, with_catalog }
 
 with scenarios, Keys, KeyChecks = scene.server_keys()
 
@@ -279,7 +279,7 @@ const earlier_cuts: Sql = """
   end $$
   """
 
-test "cuts from before their sources were saved are given the ones that they took" {
+test "cuts from before their sources were saved are given them, and can be withdrawn" {
   earlier_steps = Migrations.steps[..40]  // up to keep_price_cuts
   test_db.run(server.main, earlier_steps, inserts: [earlier_cuts], () => {
     sources = test_db.rows("""
@@ -292,5 +292,9 @@ test "cuts from before their sources were saved are given the ones that they too
     expect sources[0][0]
       == "A took 10 of new, B took 10 of new, C took 6 of A, C took 2 of B, D took 3 of B"
     expect sources[1][0] == "A took 10 of new, B took 10 of new, C took 5 of B, D took 5 of A"
+
+    acme = scene.Distributor { id: 1, client: admin() }
+    outcomes = [2, 3, 4, 2, 1].map(n => outcome_of(acme.withdraw(1_000_000_001, 1_000_000_000 + n)))
+    expect outcomes.join(", ") == "409 cut_again, 204, 204, 204, 409 already_claimed"
   })
 }

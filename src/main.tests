@@ -103,6 +103,18 @@ test "when a purchase's deletion races a claim, only one of them has its units" 
   })
 }
 
+test "when a cut's withdrawal races a claim, the cut either counts and stands, or neither" {
+  set_time_limit(5m)
+  with_catalog(acme => {
+    id = acme.buy("P1", 5, 10, "2027-01-05")
+    cut = scene.created(acme.cut(id, "C1", 5, 10, 9))
+    _ = approve("A1", 7, 5, [acme.id])
+    (claimed, withdrawn) =
+      race(() => acme.claim("K1", [sale("S1", 5)]), () => acme.withdraw(id, cut))
+    expect (withdrawn.status(), cents_at(claimed, "credit")) is (204, 1500) | (409, 1000)
+  })
+}
+
 test "when one distributor's return races another's resale, the limit counts both" {
   set_time_limit(5m)
   with_catalog(acme => {

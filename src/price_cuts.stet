@@ -15,6 +15,7 @@ import ./values { Code, Money, Price, Quantity, Units }
 
 pub fn add_routes(edit router: access.Router) {
   router.change("POST /distributors/:distributor/purchases/:id/price-cuts", add_price_cut)
+  router.change("DELETE /distributors/:distributor/purchases/:id/price-cuts/:cut", withdraw_cut)
 }
 
 // A purchase's units can have different costs, so `from_price` says which of them were cut.
@@ -85,6 +86,37 @@ fn move_to_new_lot(keeper: Bookkeeper, edit tx: Tx, purchase: Purchase, cut: Pri
     values ({distributor_id}, {purchase.id}, {purchase.sku}, {purchase.purchased_on},
       {cut.to_price}, {cut.quantity}, {cut.cut_on}, {cut.id})
     """)
+}
+
+data CutLot is Row { id: Int, units: Units, cut_quantity: Quantity }
+data Source is Row { lot_id: Int, units: Quantity }
+
+// This is for a cut that was entered wrongly. Its units go back to the lots that they came from.
+fn withdraw_cut(keeper: Bookkeeper, edit tx: Tx, id: Int, cut: Int) {
+  (lots, cuts) = (access.editable_lots(keeper.locked), access.editable_price_cuts(keeper))
+  lot = error.found(tx.one<CutLot>("""
+    select lot.id, units, quantity as cut_quantity from {lots} join {cuts} on price_cut.id = cut_id
+    where price_cut.id = {cut} and price_cut.purchase_id = {id}
+    """))
+  if lot.units < lot.cut_quantity {
+    fail error.conflict(
+      "Some of its units have a later cut. Withdraw that first.",
+      code: "cut_again",
+    )
+  }
+
+  matches = access.matches(keeper.locked.books)
+  if tx.one<Int>("select id from {matches} where lot_id = {lot.id} limit 1") is not none {
+    fail error.conflict("A resale has been matched to this cut's units.", code: "already_claimed")
+  }
+
+  sources = access.editable_cut_sources(keeper)
+  for source in tx.all<Source>("select lot_id, units from {sources} where cut_id = {cut}") {
+    tx.must_change("update {lots} set units = units + {source.units} where id = {source.lot_id}")
+  }
+
+  // Its lot and its sources go with it.
+  tx.must_change("delete from {cuts} where id = {cut}")
 }
 
 pub fn of_purchase(books: Books, edit tx: Tx, purchase_id: Int) -> List<PriceCut> {
