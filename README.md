@@ -100,13 +100,15 @@ what's saved, and tests cover the statements in between.
   everything takes back the whole credit.
 
 **Proved of a run of lines,** in [src/ledger.stet](src/ledger.stet). After any purchases, price cuts,
-approvals, amendments, resales, repeats and returns, in any order:
+withdrawals, approvals, amendments, resales, repeats and returns, in any order:
 - A purchase's live claims are within the units that were bought, and an approval's are within its
   limit.
 - A purchase's units cost, in all, what was paid less its cuts. Each claimed unit has earned its
   cost less the approved price, or nothing if it costs less.
 - A resale's net credit is what its matched units that haven't come back had earned. So it's never
   negative, and it's zero once they've all come back.
+- A withdrawal changes no match, and no resale's credit. That its units get their place back, and
+  when it's refused, are only tested.
 
 The ledger calls the server's own functions to match a resale, share out a cut and reverse a return,
 but its tables are lists, and the server doesn't run it. That the server's statements make the same

@@ -1,5 +1,5 @@
-// The rules of SPEC.md, proved for any run of purchases, price cuts, approvals, resales and
-// returns.
+// The rules of SPEC.md, proved for any run of purchases, price cuts, withdrawals, approvals,
+// resales and returns.
 //
 // A proof can't see what a statement does, so here the tables are lists, and a row's id is its
 // position. Each step asks the same function as the server does, and makes the same writes. The
@@ -16,6 +16,9 @@ pub data PurchaseRow { quantity: Quantity, paid: Price, cuts: Money = 0 }
 
 // The counts are plain Ints, so that it's the proofs and not a range that keep them in bounds.
 pub data LotRow { purchase: Size, purchased_on: Date, cost: Price, units: Units, claimed: Int = 0 }
+
+// `lot` is the one that it made, and `shares` has the units that it took from each earlier lot.
+pub data CutRow { lot: Size, quantity: Quantity, from: Price, shares: List<Units> }
 
 pub data ApprovalRow {
   price: Price,
@@ -59,6 +62,7 @@ spec fn cents_in(lots: [LotRow], purchase: Int) -> Int {
 pub type Ledger {
   pub readonly purchases: List<PurchaseRow> = [],
   pub readonly lots: List<LotRow> = [],
+  pub readonly cuts: List<CutRow> = [],
   pub readonly approvals: List<ApprovalRow> = [],
   pub readonly sales: List<SaleRow> = [],
   pub readonly matches: List<MatchRow> = [],
@@ -68,6 +72,16 @@ pub type Ledger {
   }
 
   claim every lot in @lots { lot.purchase < @purchases.size }
+
+  claim every cut in @cuts {
+    cut.shares.size == cut.lot < @lots.size
+      and cut.shares.sum() == cut.quantity
+      and every at, share in cut.shares {
+        if share > 0 {
+          @lots[at].purchase == @lots[cut.lot].purchase and @lots[at].cost == cut.from
+        }
+      }
+  }
 
   // A purchase's lots have just the units that were bought, and cost what was paid less its cuts.
   claim every at, bought in @purchases { units_in(@lots, at) == bought.quantity }
@@ -158,9 +172,53 @@ pub fn Ledger.cut(edit self, purchase: Size, quantity: Quantity, from: Price, to
     lots[at].units -= share
   }
 
+  @cuts.push(CutRow { lot: lots.size, quantity, from, shares })
   lots.push(LotRow { purchase, purchased_on, cost: to, units: quantity })
   @lots = lots
   @purchases[purchase].cuts += (from - to) * quantity
+  true
+}
+
+// Returns false if the cut's units have been cut again, or matched. The server deletes the cut's
+// lot, but here it's left empty, so that the others keep their positions.
+pub fn Ledger.withdraw(edit self, cut_at: Size) -> Bool {
+  require cut_at < @cuts.size
+
+  // What each resale has earned, and so what its return would take back, stays as it was.
+  claim @matches == old @matches and @sales == old @sales and @approvals == old @approvals
+
+  cut = copy @cuts[cut_at]
+  own = @lots[cut.lot]
+  if own.units != cut.quantity or @matches.any(each => each.lot == cut.lot) { return false }
+
+  var lots = copy @lots
+  for at, share in cut.shares {
+    invariant lots.size == @lots.size
+    invariant every other in 0..lots.size {
+      lots[other].purchase == @lots[other].purchase
+        and lots[other].cost == @lots[other].cost
+        and lots[other].claimed == @lots[other].claimed
+        and lots[other].units == @lots[other].units + if other < at { cut.shares[other] } else { 0 }
+    }
+
+    invariant every other in 0..@purchases.size {
+      units_in(lots, other)
+        == units_in(@lots, other) + if other == own.purchase { cut.shares[..at].sum() } else { 0 }
+    }
+
+    invariant every other in 0..@purchases.size {
+      cents_in(lots, other)
+        == cents_in(@lots, other)
+          + if other == own.purchase { cut.shares[..at].sum() * cut.from.units } else { 0 }
+    }
+
+    lots[at].units += share
+  }
+
+  lots[cut.lot].units = 0
+  @lots = lots
+  @purchases[own.purchase].cuts -= (cut.from - own.cost) * cut.quantity
+  _ = @cuts.remove(cut_at)
   true
 }
 

@@ -20,12 +20,13 @@ test "the server's rows are those of the proved ledger" {
     run.approve("A")
     run.sell("K")
     for step in 1..=100 {
-      match run.rng.below(16) {
+      match run.rng.below(18) {
         0..=2 => run.buy("P{step}")
         3 => run.approve("A{step}")
         4 => run.amend()
-        5..=6 => run.cut("C{step}")
-        7..=9 => run.give_back("R{step}")
+        5..=7 => run.cut("C{step}")
+        8 => run.withdraw()
+        9..=11 => run.give_back("R{step}")
         else => run.sell("K{step}")
       }
 
@@ -42,6 +43,8 @@ type Run {
   rng: Rng,
   ledger: Ledger,
   purchase_ids: List<(Int, Int)> = [],
+  cut_ids: List<Int> = [],
+  withdrawn_lots: Set<Int> = Set(),
 }
 
 fn day(text: Str) -> Date { Date.parse(text) else panic("that's a date") }
@@ -53,8 +56,12 @@ fn numbers(query: Sql) -> List<List<Int>> {
 fn columns(values: [Int]) -> List<Int> { copy values }
 
 fn Run.expect_same_rows(self) {
-  expect numbers("select (cost * 100)::int, units, claimed from lot order by id")
-    == @ledger.lots.map(lot => columns([lot.cost.units, lot.units, lot.claimed]))
+  var lots = List<List<Int>>()
+  for at, lot in @ledger.lots {
+    if not @withdrawn_lots.has(at) { lots.push([at, lot.cost.units, lot.units, lot.claimed]) }
+  }
+
+  expect numbers("select id - 1, (cost * 100)::int, units, claimed from lot order by id") == lots
   expect numbers("select (price * 100)::int, quantity_limit, used from approval order by id")
     == @ledger.approvals.map(each => columns([each.price.units, each.limit, each.used]))
   expect numbers("select quantity, returned from resale order by id")
@@ -89,6 +96,20 @@ fn Run.cut(edit self, reference: Str) {
   to: Price = max(lot.cost - 1, 0)
   reply = @distributors[by].cut(id, reference, quantity, lot.cost, to)
   expect (reply.status() == 201) == @ledger.cut(lot.purchase, quantity, lot.cost, to)
+  if reply.status() == 201 { @cut_ids.push(reply.int_at("id")) }
+}
+
+fn Run.withdraw(edit self) {
+  if @cut_ids.is_empty() { return }
+  at = @rng.below(@cut_ids.size)
+  lot = @ledger.cuts[at].lot
+  (by, id) = @purchase_ids[@ledger.lots[lot].purchase]
+  status = @distributors[by].withdraw(id, @cut_ids[at]).status()
+  expect status == if @ledger.withdraw(at) { 204 } else { 409 }
+  if status == 204 {
+    _ = @cut_ids.remove(at)
+    @withdrawn_lots.add(lot)
+  }
 }
 
 fn Run.approve(edit self, reference: Str) {
