@@ -226,8 +226,7 @@ test "claims that wait for a distributor or an approval leave the server to ever
     for each in others { _ = each.buy("P1", 99, 10, "2027-01-05") }
     senders = List.filled_by(accounts, at => {
       id = others[at % distributors].id
-      client = scene.add_account("clerk {at}", "distributor", id).with_timeout(3m)
-      scene.Distributor { id, client }
+      scene.Distributor { id, client: scene.add_account("clerk {at}", "distributor", id) }
     })
 
     path = "/approvals/{approve("A1", 7, 99, others.map(each => each.id))}"

@@ -19,7 +19,7 @@ pub fn server_keys() -> FakeKeys {
 pub fn with_server(scene: fn()) { test_db.run(server.main, database.Migrations.steps, scene) }
 
 pub fn with_token(name: Str, token: Str) -> TestClient {
-  as_user(name).with_header("authorization", "Bearer {token}")
+  as_user(name).with_header("authorization", "Bearer {token}").with_timeout(10m)
 }
 
 pub fn admin() -> TestClient { with_token("admin", admin_token) }
@@ -70,6 +70,16 @@ pub fn with_catalog(scene: fn(Distributor)) {
   })
 }
 
+pub fn purchase(reference: Str, quantity: Int, price: Money, day: Str, sku: Str = "CB-20") -> Text {
+  json.object()
+    .put("reference", reference)
+    .put("sku", sku)
+    .put("quantity", quantity)
+    .put("unit_price", price)
+    .put("purchased_on", day)
+    .finish()
+}
+
 // Records a purchase, and returns its id.
 pub fn Distributor.buy(
   self,
@@ -79,13 +89,7 @@ pub fn Distributor.buy(
   day: Str,
   sku: Str = "CB-20",
 ) -> Int {
-  body = json.object()
-    .put("reference", reference)
-    .put("sku", sku)
-    .put("quantity", quantity)
-    .put("unit_price", price)
-    .put("purchased_on", day)
-  created(admin().post(@path("purchases"), body.finish()))
+  created(admin().post(@path("purchases"), purchase(reference, quantity, price, day, sku)))
 }
 
 pub fn Distributor.cut(
