@@ -2,7 +2,7 @@
 import keys
 import tasks
 import server/scenarios { Reply }
-import ./scene { Distributor, add_distributor, admin, approve, sale, with_catalog }
+import ./scene { Distributor, add_distributor, admin, approve, created, sale, with_catalog }
 
 with scenarios, Keys, KeyChecks = scene.server_keys()
 
@@ -33,6 +33,103 @@ test "writes that wait for one distributor's claim don't hold up another distrib
       } else {
         expect admin().patch(path, `{"quantity_limit":200}`).status() == 200
       })),
+    )
+    expect others < claimed
+  })
+}
+
+// Acme's long claim has all of its approvals, the first of which the `sharers` have too. They also
+// share the approval `side` with Bolt, which Acme doesn't.
+data MonthEnd {
+  acme: Distributor,
+  bolt: Distributor,
+  sharers: List<Distributor>,
+  approvals: List<Int>,
+  side: Int,
+  purchases: List<Int>,  // Acme's, which are too late for its claim. The first `crowd` have a cut.
+  cuts: List<Int>,
+}
+
+// This is more than the server has connections.
+const crowd = 20
+
+fn MonthEnd.new(acme: Distributor) -> MonthEnd {
+  scene.extend_catalog()
+  bolt = add_distributor("bolt")
+  sharers = List.filled_by(crowd, at => add_distributor("sharer {at}"))
+  for each in sharers + [copy acme, copy bolt] { _ = each.buy("P", 99, 10, "2027-01-05") }
+  ids = sharers.map(each => each.id)
+  terms = scene.approval("SIDE", 7, 999, ids + [bolt.id]).replace("CITY", "PORT")
+  side = created(admin().post("/approvals", terms))
+  approvals = List.filled_by(
+    crowd,
+    at => approve("A{at}", 7, 999, if at == 0 { ids + [acme.id] } else { [acme.id] }),
+  )
+  purchases = List.filled_by(2 * crowd, at => acme.buy("P{at}", 2, 10, "2027-01-06"))
+  cuts = List.filled_by(crowd, at => created(acme.cut(purchases[at], "C", 1, 10, 9)))
+  MonthEnd { acme, bolt, sharers, approvals, side, purchases, cuts }
+}
+
+type Kind =
+  | purchase
+  | deletion
+  | cut
+  | withdrawal
+  | amendment
+  | spread_amendment
+  | share
+  | shared_claim
+
+// Sends one of a crowd of writes, and expects its usual answer.
+fn MonthEnd.write(self, kind: Kind, at: Size) {
+  limit = `{"quantity_limit":500}`
+  match kind {
+    :purchase => _ = @acme.buy("W{at}", 1, 10, "2027-01-06")
+    :deletion =>
+      expect admin().delete(@acme.path("purchases/{@purchases[crowd + at]}")).status() == 204
+    :cut => _ = created(@acme.cut(@purchases[at], "W", 1, 10, 8))
+    :withdrawal => expect @acme.withdraw(@purchases[at], @cuts[at]).status() == 204
+    :amendment => expect admin().patch("/approvals/{@approvals[0]}", limit).status() == 200
+    :spread_amendment => expect admin().patch("/approvals/{@approvals[at]}", limit).status() == 200
+    :share => expect admin()
+        .put("/approvals/{@approvals[0]}/distributors/{@sharers[at].id}", "")
+        .status()
+      == 200
+    :shared_claim => expect @sharers[at].claim("W", [
+      sale("S1", 1),
+      sale("S2", 1, customer: "PORT"),
+    ]).json_at("credit") == "6.00"
+  }
+}
+
+// Returns how long some requests take that need neither Acme's turn nor its approvals'. Each needs
+// something that a sharer's claim does too.
+fn MonthEnd.time_others(self, reference: Str) -> Duration {
+  began = Clock.monotonic()
+  expect @bolt.claim(reference, [sale(reference, 1, customer: "PORT")]).json_at("credit") == "3.00"
+  expect @bolt.get("credits").status() == 200
+  _ = @sharers[0].buy(reference, 1, 10, "2027-01-05")
+  expect admin().patch("/approvals/{@side}", `{"quantity_limit":500}`).status() == 200
+  Clock.monotonic() - began
+}
+
+test "no crowd of waiting writes holds up other callers, and each gets its usual answer" {
+  set_time_limit(5m)
+  kinds = Kind.all.map(kind => List.filled(1, kind)) + [copy Kind.all[..]]
+  sent = kinds[each(0..kinds.size)]
+  with_catalog(acme => {
+    month_end = MonthEnd(acme)
+    scene.slow_the_database()
+    alone = month_end.time_others("ALONE")
+    (claimed, others, _) = tasks.all(
+      () => end_of(0s, () => expect acme.claim("K1", scene.sales("S", 70)).status() == 201),
+      () => end_of(20s, () => expect month_end.time_others("CROWDED") < alone + 1s),
+      () => end_of(5s, () => {
+        tasks.each_index(
+          crowd * sent.size,
+          n => month_end.write(sent[n % sent.size], n / sent.size),
+        )
+      }),
     )
     expect others < claimed
   })
