@@ -18,6 +18,8 @@ None.
    nothing. Only a write that's already past its last wait may finish.
 9. A price cut counts against its units' credits until billing withdraws that very cut.
 10. Withdrawing a cut never changes what a claim has earned, or what a return takes back.
+11. Writes that are waiting for one distributor or approval don't hold up callers who have nothing to
+    do with it.
 
 ## Other rules
 
@@ -62,10 +64,13 @@ None.
 - Within a purchase, a sale first takes the units whose last cut was by its day, cheapest first.
   Then it takes those that were never cut, and last those that were cut later.
 - A claim's lines are settled by date. Within a day they go as sent, except that a return waits for
-  its own resale. Between claims, the first to arrive gets what's left of a limit.
-- Claims that share a distributor or an approval take turns, and each copy of the server works on
-  eight distributors' claims at most. One that isn't done in two minutes gets 503, and can be sent
-  again.
+  its own resale.
+- Writes that share a distributor or an approval take turns, in the order that they reach a copy of
+  the server. So between claims, the first to arrive gets what's left of a limit. But a claim that's
+  waiting behind another lets others use the turns that it also needs, apart from its own
+  distributor's later claims, which join the queue one at a time.
+- Each copy works on eight distributors' claims at most. A claim that isn't done in two minutes, or
+  another write in five, gets 503 and can be sent again.
 - A claim whose answer would list more than 10,000 matches, counting those of its returns, gets 422
   and saves nothing. Send its lines as several claims. A claim of one line has no such limit.
 - Of a resale's rejected units, those that the approvals had room for get `no_purchase`, and the rest

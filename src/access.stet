@@ -11,6 +11,8 @@ import server/http { SignedIn }
 import server/owned
 import server/tables
 import server/verbs
+import ./turn_queue { Turn }
+import ./turns
 
 // ## Callers
 
@@ -148,25 +150,32 @@ pub check LockedBooks { pub books: Books }
 type DistributorLock {}
 DistributorLock is auth.TenantKind { name = "distributor" }
 
-// Before a large body is read, `admit` also runs in a snapshot. That can't lock a row, and the
-// library's lock knows to do nothing there.
 fn lock_books(user: User, take books: Books, edit tx: Tx) -> LockedBooks {
   tx.lock(owned.any_tenant<DistributorLock>("{books.distributor_id}"))
   user.check_token(edit tx)
   LockedBooks { books }
 }
 
-// Billing, as it changes the rows of the distributor in the path.
-pub check Bookkeeper { pub locked: LockedBooks }
+// Billing, as it sends a change to the rows of the distributor in the path.
+pub check Clerk { user: User, books: Books }
 
-pub Bookkeeper is verbs.Caller<Credential> {
+pub Clerk is verbs.Caller<Credential> {
   checks = ["not distributor", "not sales"]
-  fn admit(take by: SignedIn<Credential>, given: InPath, edit tx: Tx) -> Bookkeeper {
+  fn admit(take by: SignedIn<Credential>, given: InPath, edit tx: Tx) -> Clerk {
     user = user_of(by, edit tx)
     if not user.does_billing() { fail error.forbidden() }
     books = open_books(user, given.distributor, edit tx)
-    Bookkeeper { locked: lock_books(user, books, edit tx) }
+    Clerk { user, books }
   }
+}
+
+// A clerk whose turn has come.
+pub check Bookkeeper { pub locked: LockedBooks }
+
+pub fn Clerk.in_turn<R: Owned>(self, write: fn(Bookkeeper, edit Tx) -> R fails error.Error) -> R {
+  turns.transaction(:brief, [Turn.distributor(@books.distributor_id)], tx => {
+    write(Bookkeeper { locked: lock_books(@user, @books, edit tx) }, edit tx)
+  })
 }
 
 // One of a distributor's own accounts, as it sends a claim. Employees can't claim on its behalf.

@@ -11,13 +11,15 @@ import server/verbs { Verbs }
 import ./access { Books, Employee, Sales }
 import ./catalog
 import ./exposure { Supply }
+import ./turn_queue { Turn }
+import ./turns
 import ./values { Code, Money, Paging, Price, Quantity, Units }
 
 pub fn add_routes(edit router: access.Router) {
   router.change("POST /approvals", add_approval)
   router.query("GET /approvals", list_approvals)
   router.query("GET /approvals/:id", show_approval)
-  router.change("PATCH /approvals/:id", amend_approval)
+  router.with(turns.may_wait, group => group.write("PATCH /approvals/:id", amend_in_turn))
   router.change("PUT /approvals/:id/distributors/:distributor_id", share_approval)
   router.query("GET /distributors/:distributor/approvals", list_shared_approvals)
 }
@@ -146,6 +148,10 @@ fn share_approval(sales: Sales, edit tx: Tx, id: Int, distributor_id: Int) -> Ap
 
 // Credits have been worked out from the rest of an approval, so only these may change.
 data Amendment is Json { quantity_limit: Units, ends_on: Date, is_closed: Bool }
+
+fn amend_in_turn(sales: Sales, id: Int, patch: http.Patch<Amendment>) -> ApprovalInFull {
+  turns.transaction(:brief, [Turn.approval(id)], tx => amend_approval(sales, edit tx, id, patch))
+}
 
 fn amend_approval(
   sales: Sales,

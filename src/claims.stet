@@ -14,13 +14,12 @@ import ./credits
 import ./lines { Line, Outcome }
 import ./resale_lines
 import ./return_lines
+import ./turn_queue { Turn }
+import ./turns
 import ./values { Code, Money, Paging }
 
 // Claims that share an approval take turns, so at a month's end one may wait for many others.
 const time_limit = 2m
-
-// This is half of the database's connections, unless SQL_POOL is set.
-const max_claims_at_once = 8
 
 // A return frees its units for the next line, so a few lines could otherwise keep an approval
 // locked for minutes. One line alone can't be split, and can't reuse its own units.
@@ -46,22 +45,44 @@ data Claim is Json { summary: format.Flat<Summary>, lines: List<Outcome> }
 data Answer { lines: List<Outcome> = [] }
 Answer is Json { is_saved = true }
 
-// A claim that waits for a lock keeps its connection, and enough of those would leave none for
-// other callers. So claims queue here first, where each distributor has one place.
+// A distributor's claims join the queue one at a time, so that they stay in order, and a pile of
+// them doesn't go ahead of everyone who comes later.
 fn submit_in_turn(sender: Sender, new: NewClaim) -> http.Response {
-  when_free("claims of {sender.books.distributor_id}", 1, () => {
-    when_free("claims", max_claims_at_once, () => {
-      db.transaction(tx => submit(sender.lock(edit tx), edit tx, new))
+  slots.run_when_free("claims of {sender.books.distributor_id}", () => 1, time_limit, () => {
+    turns.transaction(:claim, turns_for(sender.books, new), tx => {
+      submit(sender.lock(edit tx), edit tx, new)
     })
-  })
+  }) else fail turns.busy()
 }
 
-fn when_free(
-  queue: Str,
-  places: Int,
-  work: fn() -> http.Response fails error.Error,
-) -> http.Response {
-  slots.run_when_free(queue, () => places, time_limit, work) else fail error.new(503, code: "busy")
+// A claim that's sent again only gets its first answer, so it needs no approval.
+fn turns_for(books: Books, new: NewClaim) -> List<Turn> {
+  approval_ids = db.all<Int>("""
+    select id from {approvals_for(books, new.lines)}
+    where not exists (select 1 from {access.claims(books)} where claim.reference = {new.reference})
+    """)
+  [Turn.distributor(books.distributor_id)] + approval_ids.map(id => Turn.approval(id))
+}
+
+// Returns the approvals that some lines could use.
+fn approvals_for(books: Books, sent: [Line]) -> sql.Rows<access.Approvals> {
+  var customers = List<Text>(), skus = List<Text>(), returned = List<Text>()
+  for line in sent {
+    match line {
+      :resale(sale) => {
+        customers.push(sale.customer)
+        skus.push(sale.sku)
+      }
+      :customer_return(back) => returned.push(back.resale)
+    }
+  }
+
+  access.shared_approvals(books).where("""
+    (customer, sku) in (
+      select * from unnest({customers}::text[], {skus}::text[])
+      union select resale.customer, resale.sku from {access.resales(books)}
+      where resale.reference = any({returned}))
+    """)
 }
 
 data Earlier is Row { id: Int, sent: json.AsText<NewClaim> }
@@ -141,23 +162,9 @@ fn settle_all(claimant: Claimant, edit tx: Tx, claim_id: Int, sent: [Line]) -> L
 fn lock_approvals(claimant: Claimant, edit tx: Tx, sent: [Line]) {
   claim if succeeds { db.Tx.all returned _ }
 
-  var customers = List<Text>(), skus = List<Text>(), returned = List<Text>()
-  for line in sent {
-    match line {
-      :resale(sale) => {
-        customers.push(sale.customer)
-        skus.push(sale.sku)
-      }
-      :customer_return(back) => returned.push(back.resale)
-    }
-  }
-
+  ids = tx.all<Int>("select id from {approvals_for(claimant.books(), sent)}")
   _ = tx.all<Int>("""
-    select id from {access.claimable_approvals(claimant)}
-    where (customer, sku) in (
-      select * from unnest({customers}::text[], {skus}::text[])
-      union select customer, sku from {access.editable_resales(claimant)}
-      where resale.reference = any({returned}))
+    select id from {access.claimable_approvals(claimant)} where id = any({ids})
     order by id for no key update
     """)
 }

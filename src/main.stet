@@ -19,6 +19,7 @@ import ./claims
 import ./approvals
 import ./price_cuts
 import ./purchases
+import ./turn_queue
 
 fn add_routes(edit router: access.Router) {
   // Whatever a client adds has a code or a reference of its own, which stops a repeat for good.
@@ -55,10 +56,10 @@ pub fn main() {
   var opened = db.open_from_settings(db.all_read_committed())
   opened.migrate<database.Migrations>()
 
-  // Up to four cores serve requests. They share the claims' queues, and the database's connections.
+  // Up to four cores serve requests. They share the writes' queues, and the database's connections.
   // Each has its own copy of anything that's created inside `cores.each`
   // (`stet doc SERVICE.cores`).
-  with slots.Slots = slots.SlotTable.new() {
+  with slots.Slots = slots.SlotTable.new(), turn_queue.Turns = turn_queue.Queue() {
     cores.each(config.core_count(port), _ => {
       with Db = opened {
         http.serve(

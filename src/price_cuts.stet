@@ -7,15 +7,18 @@ import time { Date }
 import server/db { Tx }
 import server/http { Created }
 import server/verbs { Verbs }
-import ./access { Bookkeeper, Books }
+import ./access { Bookkeeper, Books, Clerk }
 import ./allot
 import ./matching { Lot }
 import ./purchases { Purchase }
+import ./turns
 import ./values { Code, Money, Price, Quantity, Units }
 
 pub fn add_routes(edit router: access.Router) {
-  router.change("POST /distributors/:distributor/purchases/:id/price-cuts", add_price_cut)
-  router.change("DELETE /distributors/:distributor/purchases/:id/price-cuts/:cut", withdraw_cut)
+  router.with(turns.may_wait, group => {
+    group.write("POST /distributors/:distributor/purchases/:id/price-cuts", add_in_turn)
+    group.write("DELETE /distributors/:distributor/purchases/:id/price-cuts/:cut", withdraw_in_turn)
+  })
 }
 
 // A purchase's units can have different costs, so `from_price` says which of them were cut.
@@ -35,6 +38,10 @@ pub data PriceCut is Json, Row {
   to_price: Price,
   cut_on: Date,
   amount: Money,
+}
+
+fn add_in_turn(clerk: Clerk, id: Int, new: NewPriceCut) -> Created<PriceCut> {
+  clerk.in_turn((keeper, tx) => add_price_cut(keeper, edit tx, id, new))
 }
 
 fn add_price_cut(keeper: Bookkeeper, edit tx: Tx, id: Int, new: NewPriceCut) -> Created<PriceCut> {
@@ -86,6 +93,10 @@ fn move_to_new_lot(keeper: Bookkeeper, edit tx: Tx, purchase: Purchase, cut: Pri
     values ({distributor_id}, {purchase.id}, {purchase.sku}, {purchase.purchased_on},
       {cut.to_price}, {cut.quantity}, {cut.cut_on}, {cut.id})
     """)
+}
+
+fn withdraw_in_turn(clerk: Clerk, id: Int, cut: Int) {
+  clerk.in_turn((keeper, tx) => withdraw_cut(keeper, edit tx, id, cut))
 }
 
 data CutLot is Row { id: Int, units: Units, cut_quantity: Quantity }

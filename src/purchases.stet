@@ -7,16 +7,20 @@ import time { Date }
 import server/db { Page, Tx }
 import server/http { Created }
 import server/verbs { Verbs }
-import ./access { Bookkeeper, Books }
+import ./access { Bookkeeper, Books, Clerk }
 import ./catalog
 import ./price_cuts { PriceCut }
+import ./turns
 import ./values { Code, Paging, Price, Quantity, Units }
 
 pub fn add_routes(edit router: access.Router) {
-  router.change("POST /distributors/:distributor/purchases", add_purchase)
+  router.with(turns.may_wait, group => {
+    group.write("POST /distributors/:distributor/purchases", add_in_turn)
+    group.write("DELETE /distributors/:distributor/purchases/:id", delete_in_turn)
+  })
+
   router.query("GET /distributors/:distributor/purchases", list_purchases)
   router.query("GET /distributors/:distributor/purchases/:id", show_purchase)
-  router.change("DELETE /distributors/:distributor/purchases/:id", delete_purchase)
 }
 
 data NewPurchase is Json {
@@ -34,6 +38,10 @@ pub data Purchase is Json, Row {
   quantity: Quantity,
   unit_price: Price,
   purchased_on: Date,
+}
+
+fn add_in_turn(clerk: Clerk, new: NewPurchase) -> Created<Purchase> {
+  clerk.in_turn((keeper, tx) => add_purchase(keeper, edit tx, new))
 }
 
 fn add_purchase(keeper: Bookkeeper, edit tx: Tx, new: NewPurchase) -> Created<Purchase> {
@@ -86,6 +94,10 @@ fn show_purchase(books: Books, edit tx: Tx, id: Int) -> PurchaseInFull {
     units,
     price_cuts: price_cuts.of_purchase(books, edit tx, id),
   }
+}
+
+fn delete_in_turn(clerk: Clerk, id: Int) {
+  clerk.in_turn((keeper, tx) => delete_purchase(keeper, edit tx, id))
 }
 
 // This is for a purchase that was entered wrongly. Its lot goes with it.
