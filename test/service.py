@@ -45,19 +45,19 @@ def add_distributor(name):
     return distributor, call("POST", f"/accounts/{account_id}/token")["token"]
 
 
-def buy(distributor, reference, sku, quantity, price):
+def buy(distributor, reference, sku, quantity, price, copy=0):
     call("POST", f"/distributors/{distributor}/purchases", {
         "reference": reference, "sku": sku, "quantity": quantity, "unit_price": price,
         "purchased_on": "2020-01-05",
-    })
+    }, copy=copy)
 
 
 def approve(sku, price, limit, distributors):
-    call("POST", "/approvals", {
+    return call("POST", "/approvals", {
         "reference": sku, "customer": longest("CITY"), "sku": sku, "price": price,
         "starts_on": "2020-01-01", "ends_on": "2020-12-31", "quantity_limit": limit,
         "distributor_ids": distributors,
-    })
+    })["id"]
 
 
 def resale(reference, sku, quantity):
