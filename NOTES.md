@@ -69,8 +69,11 @@ None.
   the server. So between claims, the first to arrive gets what's left of a limit. But a claim that's
   waiting behind another lets others use the turns that it also needs, apart from its own
   distributor's later claims, which join the queue one at a time.
-- Each copy works on eight distributors' claims at most. A claim that isn't done in two minutes, or
-  another write in five, gets 503 and can be sent again.
+- Between copies there's no set order. Two of a copy's writes wait in the database, and any others
+  that need another copy's locks try again within two seconds.
+- A claim uses the approvals that were there when its turn came.
+- Each copy works on eight distributors' claims at most, besides those two writes. A claim that
+  isn't done in two minutes, or another write in five, gets 503 and can be sent again.
 - A claim whose answer would list more than 10,000 matches, counting those of its returns, gets 422
   and saves nothing. Send its lines as several claims. A claim of one line has no such limit.
 - Of a resale's rejected units, those that the approvals had room for get `no_purchase`, and the rest

@@ -17,8 +17,10 @@ It needs Postgres 14 or later, and makes its own tables. Any number of copies ca
     kit/bin/with-database tmp/main &
 
 That serves http://127.0.0.1:8080 on a development database. To use your own, set `DATABASE_URL` and
-run the program itself. `HOST` and `PORT` say where it listens, and `HOSTS` lists its names. Claims
-can hold eight of a copy's 16 connections, so if you set `SQL_POOL`, keep it well above eight.
+run the program itself. `HOST` and `PORT` say where it listens, and `HOSTS` lists its names. Claims,
+and writes that wait for another copy, can hold ten of a copy's 16 connections, so if you set
+`SQL_POOL`, keep it well above ten. To upgrade from a build that can't withdraw cuts, stop all of its
+copies first. It takes other locks, and won't start again on the new tables.
 
     post() { curl -s "127.0.0.1:8080$2" -H "Authorization: Bearer $1" --json "$3"; echo; }
     post $ADMIN_TOKEN /products '{"sku": "CB-20", "name": "20 A breaker", "standard_price": 10.00}'
@@ -124,6 +126,10 @@ and knows nothing of distributors, customers, products or deleting a purchase.
   locks the right rows is only tested.
 - A claim of several lines is answered with at most 10,000 matches. That's checked after each line,
   and that a claim within the limit is taken is only tested.
+- A copy's queue never starts a write on a distributor or an approval that's in use. It passes a write
+  over only for a running or earlier one that needs the same, or a claim for eight other claims, and
+  those that are waiting behind a claim never count. That each write asks for the right turns, and
+  what happens between copies, are only tested.
 
 **Checked by the database at every commit:**
 - Live claims stay within each purchase, each resale and each approval's shared limit.
@@ -148,5 +154,6 @@ and knows nothing of distributors, customers, products or deleting a purchase.
 - Replacing a token. Every route is tried with one that's replaced while the request arrives, and so
   are a claim, a deletion and an amendment that are waiting for a lock.
 - Retries, and requests that arrive at once. The tests inject faults into a claim, race it with other
-  writes, and send the largest claims to two copies of the built program. While claims pile up,
-  other callers have to be answered about as quickly as before.
+  writes, and send the largest claims to two copies of the built program. While writes of each
+  kind pile up behind a claim, on its copy or another, other callers have to be answered about as
+  quickly as before.

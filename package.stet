@@ -13,6 +13,9 @@ limits src/main.stet
   nobody may use http.SignedIn.admit, http.Staff.admit
 
   // Transactions rely on the locks that src/access takes.
-  only src/access may use owned.any_tenant
   only src/main may use db.all_read_committed
   nobody may use other opt-outs
+
+  // A write that waits for a lock keeps its connection, so only src/turns decides when one may.
+  only src/turns may use src/access.wait_for_lock, db.transaction
+  nobody may use db.Tx.lock, db.Tx.find_for_update

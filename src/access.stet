@@ -8,11 +8,10 @@ import sql { Row }
 import server/auth
 import server/db { Tx }
 import server/http { SignedIn }
-import server/owned
 import server/tables
 import server/verbs
 import ./turn_queue { Turn }
-import ./turns
+import ./turns { Taken }
 
 // ## Callers
 
@@ -147,11 +146,14 @@ fn open_books(user: User, id: Int, edit tx: Tx) -> Books {
 // stays true until it commits.
 pub check LockedBooks { pub books: Books }
 
-type DistributorLock {}
-DistributorLock is auth.TenantKind { name = "distributor" }
-
 fn lock_books(user: User, take books: Books, edit tx: Tx) -> LockedBooks {
-  tx.lock(owned.any_tenant<DistributorLock>("{books.distributor_id}"))
+  id = books.distributor_id
+  if tx.one<Int>(
+    "select id from {Distributors.rows()} where id = {id} for no key update skip locked"
+  ) is none {
+    fail Taken { turn: :distributor(id) }
+  }
+
   user.check_token(edit tx)
   LockedBooks { books }
 }
@@ -199,6 +201,26 @@ pub fn Sender.lock(self, edit tx: Tx) -> Claimant {
 }
 
 pub fn Claimant.books(self) -> read Books { @locked.books }
+
+// Locks all of some approvals, which have to exist, or fails with Taken. It never waits.
+pub fn lock_approvals(edit tx: Tx, approvals: Editable<Approvals>, ids: [Int]) {
+  claim if succeeds { db.Tx.all returned _ }
+
+  locked = Set.of(
+    tx.all<Int>("select id from {approvals} where id = any({ids}) for no key update skip locked")
+  )
+  if ids.first_where(id => not locked.has(id)) is some(id) { fail Taken { turn: :approval(id) } }
+}
+
+// Only a transaction that has no lock yet may wait for one, so none can deadlock.
+pub fn wait_for_lock(edit tx: Tx, turn: Turn) {
+  _ = match turn {
+    :distributor(id) =>
+      tx.one<Int>("select id from {Distributors.rows()} where id = {id} for no key update")
+    :approval(id) =>
+      tx.one<Int>("select id from {Approvals.rows()} where id = {id} for no key update")
+  }
+}
 
 // ## The manufacturer's tables
 

@@ -160,8 +160,10 @@ fn amend_approval(
   patch: http.Patch<Amendment>,
 ) -> ApprovalInFull {
   approvals = access.editable_approvals(sales)
-  before = error.found(tx.find_for_update<Approval>(approvals, id))
   sales.user.check_token(edit tx)
+  _ = error.found(tx.find<Known>(approvals, id))
+  access.lock_approvals(edit tx, approvals, [id])
+  before = row.required(tx.find<Approval>(approvals, id))
   after = patch.applied_to(Amendment {
     quantity_limit: before.quantity_limit,
     ends_on: before.ends_on,

@@ -116,8 +116,8 @@ fn submit(claimant: Claimant, edit tx: Tx, new: NewClaim) -> http.Response {
 
 // Returns the outcomes in the order that the lines were sent.
 fn settle_all(claimant: Claimant, edit tx: Tx, claim_id: Int, sent: [Line]) -> List<Outcome> {
-  // Without this, claims that share approvals could deadlock, and would only seem slow.
-  claim before resale_lines.settle(_, _, _, _) { lock_approvals returned _ }
+  // Without this, another copy could change an approval while a line is using it.
+  claim before resale_lines.settle(_, _, _, _, _) { lock_approvals returned _ }
   claim before return_lines.settle(_, _, _, _) { lock_approvals returned _ }
 
   // However its lines reuse the same units, a claim that could be split has only so many matches.
@@ -125,7 +125,7 @@ fn settle_all(claimant: Claimant, edit tx: Tx, claim_id: Int, sent: [Line]) -> L
     sent.size == 1 or result.sum(outcome => outcome.matches.size) <= 10_000
   }
 
-  lock_approvals(claimant, edit tx, sent)
+  approval_ids = lock_approvals(claimant, edit tx, sent)
 
   // It's already tomorrow in some places, and the furthest is 14 hours ahead of UTC.
   today = time.date(Clock.now() + 14h)
@@ -136,7 +136,7 @@ fn settle_all(claimant: Claimant, edit tx: Tx, claim_id: Int, sent: [Line]) -> L
     outcome = match sent[at] {
       :resale(line) if line.sold_on > today =>
         Outcome.rejected(line.reference, line.quantity, :future_date)
-      :resale(line) => resale_lines.settle(claimant, edit tx, claim_id, line)
+      :resale(line) => resale_lines.settle(claimant, edit tx, claim_id, approval_ids, line)
       :customer_return(line) if line.returned_on > today =>
         Outcome.rejected(line.reference, line.quantity, :future_date)
       :customer_return(line) => return_lines.settle(claimant, edit tx, claim_id, line)
@@ -157,16 +157,13 @@ fn settle_all(claimant: Claimant, edit tx: Tx, claim_id: Int, sent: [Line]) -> L
   settled.sorted_by(each => each.0).map(each => each.1)
 }
 
-// Each line locks the approvals that it uses. Locking them all first, in one order, keeps two
-// distributors' claims from deadlocking.
-fn lock_approvals(claimant: Claimant, edit tx: Tx, sent: [Line]) {
-  claim if succeeds { db.Tx.all returned _ }
+// Returns their ids. More may have been entered or shared since the claim joined the queue.
+fn lock_approvals(claimant: Claimant, edit tx: Tx, sent: [Line]) -> Set<Int> {
+  claim if succeeds { access.lock_approvals returned _ }
 
-  ids = tx.all<Int>("select id from {approvals_for(claimant.books(), sent)}")
-  _ = tx.all<Int>("""
-    select id from {access.claimable_approvals(claimant)} where id = any({ids})
-    order by id for no key update
-    """)
+  ids = tx.all<Int>("select id from {approvals_for(claimant.books(), sent)} order by id")
+  access.lock_approvals(edit tx, access.claimable_approvals(claimant), ids)
+  Set.of(ids)
 }
 
 data Filter is http.Query { reference: Code? = none }

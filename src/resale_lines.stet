@@ -9,11 +9,20 @@ import ./matching { Lot, Match, Offer }
 import ./resale { Tally }
 import ./values { Money, Price, Units }
 
-pub fn settle(claimant: Claimant, edit tx: Tx, claim_id: Int, line: ResaleLine) -> Outcome {
+// It uses only the approvals that its claim has locked, and so none that's entered or shared during
+// it.
+pub fn settle(
+  claimant: Claimant,
+  edit tx: Tx,
+  claim_id: Int,
+  locked_ids: Set<Int>,
+  line: ResaleLine,
+) -> Outcome {
   (resale_id, tally) = record(claimant, edit tx, line)
     else return Outcome.rejected(line.reference, line.quantity, :differs_from_earlier)
 
-  approvals = lock_offers(claimant, edit tx, line)
+  approvals =
+    offers_for(claimant.books(), edit tx, line).filter(each => locked_ids.has(each.offer.id))
   offers = approvals.map(each => each.offer)
   approved = resale.approved_units(tally, line.sold_on, offers)
   lots = oldest_lots(claimant.books(), edit tx, line, approved)
@@ -80,11 +89,11 @@ fn record(claimant: Claimant, edit tx: Tx, line: ResaleLine) -> (Int, Tally)? {
 data NamedOffer is Row { offer: Offer, reference: Text }
 
 // The lowest price comes first, and then the approval that ends soonest.
-fn lock_offers(claimant: Claimant, edit tx: Tx, line: ResaleLine) -> List<NamedOffer> {
+fn offers_for(books: Books, edit tx: Tx, line: ResaleLine) -> List<NamedOffer> {
   tx.all<NamedOffer>("""
-    select * from {access.claimable_approvals(claimant)}
+    select * from {access.shared_approvals(books)}
     where customer = {line.customer} and sku = {line.sku}
-    order by price, ends_on, id for no key update
+    order by price, ends_on, id
     """)
 }
 

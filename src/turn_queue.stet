@@ -5,8 +5,9 @@ import tasks { Notify }
 // Writes that have a distributor or an approval in common go one at a time.
 pub type Turn = distributor(Int) | approval(Int)
 
-// A claim may keep its turns for minutes. The manufacturer's writes take a few statements.
-pub type Kind = brief | claim
+// A claim may keep its turns for minutes. The manufacturer's writes take a few statements, unless
+// they're waiting for a lock that another copy of the server has.
+pub type Kind = brief | claim | behind_other_copy
 
 // This is half of the database's connections, unless SQL_POOL is set.
 const max_claims_at_once = 8
@@ -120,11 +121,16 @@ pub type Queue { tickets: List<Notify> = [], writes: List<Write> = [] }
 
 pub fn Queue.new() -> Queue { Queue {} }
 
-pub locked port Turns = Queue { join, is_running, leave }
+pub locked port Turns = Queue { ask, is_running, leave }
 
-fn Queue.join(edit self, ticket: Notify, take write: Write) {
-  @tickets.push(ticket)
-  @writes.push(write)
+fn Queue.ask(edit self, ticket: Notify, take write: Write) {
+  if @tickets.find(ticket) is some(at) {
+    @writes[at] = write
+  } else {
+    @tickets.push(ticket)
+    @writes.push(write)
+  }
+
   @start_ready()
 }
 
@@ -150,8 +156,9 @@ pub unique type Place { ticket: Notify } cleanup Turns.leave(ticket)
 
 pub fn Place.new() -> Place { Place { ticket: Notify.new() } }
 
-// Returns false if the request's time runs out before it has the turns.
+// Gives up any turns that it had, but not its place, and waits for these. Returns false if the
+// request's time runs out first.
 pub fn Place.wait_for(self, kind: Kind, turns: [Turn]) -> Bool {
-  Turns.join(@ticket, Write { kind, turns: copy turns })
+  Turns.ask(@ticket, Write { kind, turns: copy turns })
   @ticket.wait_until(() => Turns.is_running(@ticket))
 }

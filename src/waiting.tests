@@ -1,7 +1,9 @@
 // Tests of writes that wait for their turn, and of the callers who needn't.
 import keys
 import tasks
-import server/scenarios { Reply }
+import server/db
+import server/scenarios
+import server/test_db
 import ./scene { Distributor, add_distributor, admin, approve, created, sale, with_catalog }
 
 with scenarios, Keys, KeyChecks = scene.server_keys()
@@ -120,16 +122,33 @@ fn MonthEnd.time_on_quiet_server(self) -> Duration {
   List.filled_by(4, n => @time_others("QUIET{n}")).max() else panic("there are four")
 }
 
+// Holds the locks that a claim would on another copy of the server.
+fn hold_locks(time: Duration, distributor_id: Int, approval_ids: [Int]) {
+  until = Clock.monotonic() + time
+  with db.Pool = db.new_pool(), db.Db = test_db.of_scene() {
+    db.transaction(tx => {
+      _ = tx.all<Int>("select id from distributor where id = {distributor_id} for no key update")
+      _ = tx.all<Int>("select id from approval where id = any({approval_ids}) for no key update")
+      while Clock.monotonic() < until { _ = tx.one<Int>("select 1") }
+    })
+  }
+}
+
 test "no crowd of waiting writes holds up other callers, and each gets its usual answer" {
   set_time_limit(5m)
   kinds = Kind.all.map(kind => List.filled(1, kind)) + [copy Kind.all[..]]
   sent = kinds[each(0..kinds.size)]
+  is_on_other_copy = each(false, true)
   with_catalog(acme => {
     month_end = MonthEnd(acme)
     scene.slow_the_database()
     alone = month_end.time_on_quiet_server()
     (claimed, others, _) = tasks.all(
-      () => end_of(0s, () => expect acme.claim("K1", scene.sales("S", 70)).status() == 201),
+      () => end_of(0s, () => if is_on_other_copy {
+        hold_locks(50s, acme.id, month_end.approvals)
+      } else {
+        expect acme.claim("K1", scene.sales("S", 70)).status() == 201
+      }),
       () => end_of(20s, () => expect month_end.time_others("CROWDED") < alone + 1s),
       () => end_of(5s, () => {
         tasks.each_index(
@@ -139,5 +158,66 @@ test "no crowd of waiting writes holds up other callers, and each gets its usual
       }),
     )
     expect others < claimed
+  })
+}
+
+// The queue keeps one copy's writes apart, so this is what shows that they take the locks too.
+test "each write waits for another copy's lock on its distributor, or on its approval" {
+  set_time_limit(5m)
+  kind = each(Kind.all.filter(kind => kind != :share))
+  with_catalog(acme => {
+    month_end = MonthEnd(acme)
+    (distributor_id, approval_ids): (Int, List<Int>) = match kind {
+      :amendment | :spread_amendment => (0, [month_end.approvals[0]])
+      :shared_claim => if each(false, true) {
+        (0, [month_end.side])
+      } else {
+        (month_end.sharers[0].id, [])
+      }
+      else => (acme.id, [])
+    }
+
+    scene.slow_the_database()
+    began = Clock.monotonic()
+    (_, written) = tasks.all(
+      () => hold_locks(40s, distributor_id, approval_ids),
+      () => end_of(5s, () => month_end.write(kind, 0)),
+    )
+    expect written > began + 40s
+  })
+}
+
+test "a write gets its turn between another copy's claims, however closely they follow each other" {
+  with_catalog(acme => {
+    path = "/approvals/{approve("A1", 7, 100, [acme.id])}"
+    is_amendment = each(false, true)
+    scene.slow_the_database()
+    (_, second_claim, written) = tasks.all(
+      () => end_of(0s, () => hold_locks(20s, acme.id, [1])),
+      () => end_of(10s, () => hold_locks(30s, acme.id, [1])),
+      () => end_of(5s, () => if is_amendment {
+        expect admin().patch(path, `{"is_closed":true}`).status() == 200
+      } else {
+        _ = acme.buy("P1", 1, 10, "2027-01-05")
+      }),
+    )
+    expect written < second_claim
+  })
+}
+
+test "a claim uses an approval that's entered while it waits, but not one that comes after it began" {
+  with_catalog(acme => {
+    _ = acme.buy("P1", 100, 10, "2027-01-05")
+    _ = approve("A1", 7, 100, [acme.id])
+    scene.slow_the_database()
+    var credits: List<Text> = ["", ""]
+    _ = tasks.all(
+      () => tasks.each(edit credits, (at, credit) => {
+        scenarios.wait(2s * at)
+        credit = acme.claim("K{at}", scene.sales("S{at}", 20)).json_at("credit")
+      }),
+      () => end_of(6s, () => _ = approve("A2", 6, 100, [acme.id])),
+    )
+    expect credits == ["60.00", "80.00"]
   })
 }
