@@ -19,8 +19,8 @@ It needs Postgres 14 or later, and makes its own tables. Any number of copies ca
 That serves http://127.0.0.1:8080 on a development database. To use your own, set `DATABASE_URL` and
 run the program itself. `HOST` and `PORT` say where it listens, and `HOSTS` lists its names. Claims,
 and writes that wait for another copy, can hold ten of a copy's 16 connections, so if you set
-`SQL_POOL`, keep it well above ten. To upgrade from a build that can't withdraw cuts, stop all of its
-copies first. It takes other locks, and won't start again on the new tables.
+`SQL_POOL`, keep it well above ten. Each waiting write keeps its caller's connection open, and those
+may take three eighths of `ulimit -Hn`.
 
     post() { curl -s "127.0.0.1:8080$2" -H "Authorization: Bearer $1" --json "$3"; echo; }
     post $ADMIN_TOKEN /products '{"sku": "CB-20", "name": "20 A breaker", "standard_price": 10.00}'
@@ -47,6 +47,9 @@ copies first. It takes other locks, and won't start again on the new tables.
 Of the 60 units, 50 earn 2.50 each, and 10 are rejected as `limit_reached`. The return takes back
 those 10, and two that were credited. So the claim's `credit` is 120.00, and the approval
 `could_still_cost` 5.00.
+
+To upgrade from a build that can't withdraw cuts, stop all of its copies first. It takes other
+locks, and won't start again on the new tables.
 
 ## Routes
 
@@ -126,10 +129,10 @@ and knows nothing of distributors, customers, products or deleting a purchase.
   locks the right rows is only tested.
 - A claim of several lines is answered with at most 10,000 matches. That's checked after each line,
   and that a claim within the limit is taken is only tested.
-- A copy's queue never starts a write on a distributor or an approval that's in use. It passes a write
-  over only for a running or earlier one that needs the same, or a claim for eight other claims, and
-  those that are waiting behind a claim never count. That each write asks for the right turns, and
-  what happens between copies, are only tested.
+- The rule that picks which queued writes start never picks one whose distributor or approval is in
+  use. It passes a write over only for a running or earlier one that needs the same, or a claim for
+  eight other claims, and writes that are waiting behind a claim never count. That the queue follows
+  this rule, that each write asks for the right turns, and what happens between copies are only tested.
 
 **Checked by the database at every commit:**
 - Live claims stay within each purchase, each resale and each approval's shared limit.
@@ -147,6 +150,8 @@ and knows nothing of distributors, customers, products or deleting a purchase.
 - Finding, ordering and saving the rows, correcting a resale, future dates, and why a return is
   rejected. The server is compared with a model that follows each unit, over several products,
   customers and lines, as approvals are amended and time passes. Generated requests look for a 500.
+- Which cuts can be withdrawn, and what that puts back. The model withdraws cuts too, and the migration
+  that finds where older cuts took their units from has an example.
 - Roles, and keeping distributors apart. Every route is tried as the wrong caller. Scenes are also
   played twice, with different purchases, prices and claims for one distributor, and another has to
   be sent the same replies in both. It can still see how much of a shared limit is used, and from an

@@ -30,6 +30,7 @@ spec fn is_behind_claim(write: Write, writes: [Write]) -> Bool {
   }
 }
 
+// The write at `at` has no turn in common with another that's running or starting.
 spec fn is_alone(at: Int, writes: [Write], starting: [Size]) -> Bool {
   every other in 0..writes.size {
     if writes[other].is_running or other != at and starting.has(other) {
@@ -44,6 +45,7 @@ spec fn claims_ahead(at: Int, writes: [Write]) -> Int {
   )
 }
 
+// These are the only reasons for which a write may be passed over.
 spec fn has_to_wait(at: Int, writes: [Write]) -> Bool {
   any other in 0..writes.size {
     (writes[other].is_running or other < at)
