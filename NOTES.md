@@ -13,21 +13,37 @@ None.
 5. A resale is credited only under an approval for that distributor, customer, product and day, and
    only against a purchase made by that day.
 6. Sending a claim or a line again never credits it, or reverses it, twice.
-7. A distributor never sees or changes another's purchases, prices or claims.
+7. A distributor never sees or changes another's purchases, prices, stock or claims.
 8. Once a token is replaced, a request that was still arriving or waiting with it gets 401, and saves
    nothing. Only a write that's already past its last wait may finish.
 9. A price cut counts against its units' credits until billing withdraws that very cut.
 10. Withdrawing a cut never changes what a claim has earned, or what a return takes back.
 11. Writes that are waiting for one distributor or approval don't hold up callers who have nothing to
     do with it.
+12. While a stock report stands, no resale after its day is matched to more of the earlier purchases
+    than it had on hand, allowing for what has been claimed or returned since.
+13. Entering or withdrawing a stock report never changes what a claim has earned, or what a return
+    takes back.
 
 ## Other rules
 
 - The approved price is what the distributor pays. A unit earns its cost less that price, so a resale
   line has no price or amount of its own.
-- A resold unit comes from the oldest purchase that has an unclaimed one, since the service never
-  hears of ordinary sales. A match is never moved, so a late line can get `no_purchase` because a
-  later sale, which could have used a newer purchase, was claimed first.
+- A resale takes purchases oldest first, each up to its share. A match is never moved, so a late line
+  can get `no_purchase` because a later sale, which could have used a newer purchase, was claimed
+  first.
+- A stock report limits what resales dated after its day may take from purchases made by its day, for
+  the products that it lists. Its allowance for a product, never below zero, is `on_hand`, plus the
+  matched units of resales dated by its day whose returns are dated after it, less the live claims on
+  those purchases for resales dated after its day.
+- The units still held are the newest. So going backwards from the order of matching, a purchase's
+  share is as many of its unclaimed units as fit what's left of every allowance that limits it. One
+  that no report limits has all of them. Shares are worked out afresh for each line.
+- Reports may arrive in any order, and may share a day. One gets 400 if it has an unknown or repeated
+  product, or if its day hasn't begun anywhere on Earth. Its lines are shown as they were sent.
+  Withdrawing it frees its reference.
+- `GET …/stock` is paged as other lists are. It may be asked about any day, and an unknown product
+  has no stock.
 - A unit that already costs the approved price or less is matched in its turn, earns nothing, and
   counts toward the approval's limit.
 - When only part of a resale was credited, the units that earned nothing come back first, and then
@@ -55,9 +71,9 @@ None.
 - Amounts are in one currency, with two decimal places, and nothing is rounded. A price is at most
   1,000,000.00, and a quantity at most 10,000,000 whole units.
 - Codes and references are 1 to 64 printable ASCII characters, and case matters.
-- The ids of purchases, price cuts and claims are counted for each distributor, so distributor 2's
-  begin at 2000000001. None is used twice. Approvals, accounts and distributors are the
-  manufacturer's own records, and each kind has one count.
+- The ids of purchases, price cuts, stock reports and claims are counted for each distributor, so
+  distributor 2's begin at 2000000001. None is used twice. Approvals, accounts and distributors are
+  the manufacturer's own records, and each kind has one count.
 - An approval covers its first and last days, and a purchase on the day of a sale counts as earlier.
 - Where approvals overlap, the lowest price is used first, then the one that ends soonest, then the
   oldest. One line may be split across approvals and purchases.
@@ -76,8 +92,8 @@ None.
   isn't done in two minutes, or another write in five, gets 503 and can be sent again.
 - A claim whose answer would list more than 10,000 matches, counting those of its returns, gets 422
   and saves nothing. Send its lines as several claims. A claim of one line has no such limit.
-- Of a resale's rejected units, those that the approvals had room for get `no_purchase`, and the rest
-  get a reason about the approvals.
+- Of a resale's rejected units that the approvals had room for, as many as stock reports kept from the
+  line get `not_in_stock`, and the rest get `no_purchase`. The others get a reason about the approvals.
 - A line is rejected if its day hasn't begun anywhere on Earth. A malformed line refuses its whole
   claim with 400.
 - A claim that's sent again gets its first answer, with 200. Other lines under its reference get 409,
@@ -94,6 +110,7 @@ None.
   it. Close it, and enter another. Its limit and end can't be moved so as to leave out a live claim.
 - `could_still_cost` supposes that an approval's remaining units are the dearest that could be
   claimed. Those are its distributors' unclaimed units that were bought by its end, and until that
-  day is over in UTC, new ones at today's standard price. A return, an amendment, or a purchase
-  that's dearer or recorded late can raise it. Approvals that overlap each count the same units. A
-  closed approval's is zero.
+  day is over in UTC, new ones at today's standard price. Of each purchase it counts only the dearest,
+  up to its share under the reports dated before the approval starts. A return, an amendment, a
+  withdrawal, or a purchase that's dearer, recorded late or deleted can raise it. Approvals that
+  overlap each count the same units. A closed approval's is zero.
