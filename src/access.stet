@@ -175,9 +175,37 @@ pub Clerk is verbs.Caller<Credential> {
 pub check Bookkeeper { pub locked: LockedBooks }
 
 pub fn Clerk.in_turn<R: Owned>(self, write: fn(Bookkeeper, edit Tx) -> R fails error.Error) -> R {
-  turns.transaction(:brief, [Turn.distributor(@books.distributor_id)], tx => {
-    write(Bookkeeper { locked: lock_books(@user, @books, edit tx) }, edit tx)
+  in_turn(@user, @books, (locked, tx) => write(Bookkeeper { locked }, edit tx))
+}
+
+fn in_turn<R: Owned>(
+  user: User,
+  books: Books,
+  write: fn(LockedBooks, edit Tx) -> R fails error.Error,
+) -> R {
+  turns.transaction(:brief, [Turn.distributor(books.distributor_id)], tx => {
+    write(lock_books(user, books, edit tx), edit tx)
   })
+}
+
+// Billing, or one of the distributor's own accounts, as it sends a stock report.
+pub check Reporter { user: User, books: Books }
+
+pub Reporter is verbs.Caller<Credential> {
+  checks = ["not sales", "employee or own distributor"]
+  fn admit(take by: SignedIn<Credential>, given: InPath, edit tx: Tx) -> Reporter {
+    user = user_of(by, edit tx)
+    if not (user.does_billing() or user.role is :distributor) { fail error.forbidden() }
+    books = open_books(user, given.distributor, edit tx)
+    Reporter { user, books }
+  }
+}
+
+pub fn Reporter.in_turn<R: Owned>(
+  self,
+  write: fn(LockedBooks, edit Tx) -> R fails error.Error,
+) -> R {
+  in_turn(@user, @books, write)
 }
 
 // One of a distributor's own accounts, as it sends a claim. Employees can't claim on its behalf.
@@ -305,6 +333,32 @@ CutSources is tables.Shared { name = "cut_source" }
 
 pub fn editable_cut_sources(keeper: Bookkeeper) -> Editable<CutSources> {
   CutSources.rows().restrict_to("distributor_id = {keeper.locked.books.distributor_id}")
+}
+
+pub type StockReports {}
+StockReports is tables.Shared { name = "stock_report" }
+
+fn stock_reports_in(books: Books) -> Editable<StockReports> {
+  StockReports.rows().restrict_to("distributor_id = {books.distributor_id}")
+}
+
+pub fn stock_reports(books: Books) -> sql.Rows<StockReports> { stock_reports_in(books).read_only() }
+
+pub fn editable_stock_reports(locked: LockedBooks) -> Editable<StockReports> {
+  stock_reports_in(locked.books)
+}
+
+pub type StockCounts {}
+StockCounts is tables.Shared { name = "stock_count" }
+
+fn stock_counts_in(books: Books) -> Editable<StockCounts> {
+  StockCounts.rows().restrict_to("distributor_id = {books.distributor_id}")
+}
+
+pub fn stock_counts(books: Books) -> sql.Rows<StockCounts> { stock_counts_in(books).read_only() }
+
+pub fn editable_stock_counts(locked: LockedBooks) -> Editable<StockCounts> {
+  stock_counts_in(locked.books)
 }
 
 pub type Claims {}

@@ -27,9 +27,10 @@ fn set_up_distributor(name: Str) -> Customer {
     ])))
     lines = [sale("{name}-S{n}", 3), give_back("{name}-R{n}", "{name}-S{n}", 1)]
     _ = distributor.claim("{name}-K{n}", lines)
+    _ = distributor.report("{name}-H{n}", 15)
   }
 
-  for list in ["purchases", "approvals", "claims", "credits"] {
+  for list in ["purchases", "stock-reports", "approvals", "claims", "credits"] {
     _ = distributor.get("{list}?after={distributor.get("{list}?limit=1").text_at("next")}")
   }
 
@@ -39,7 +40,8 @@ fn set_up_distributor(name: Str) -> Customer {
       (copy staff[1], "POST PUT PATCH DELETE /* except /approvals/* /customers"),
       (
         copy staff[2],
-        "POST PUT PATCH DELETE /* except /products/* /distributors/:distributor/purchases/*",
+        "POST PUT PATCH DELETE /* except /products/* /distributors/:distributor/purchases/*"
+          + " /distributors/:distributor/stock-reports/*",
       ),
     ],
     staff,

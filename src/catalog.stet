@@ -33,8 +33,13 @@ fn list_products(_: Employee, paging: Paging) -> Page<Product> {
 }
 
 // Fails with 400 unless a product has this SKU.
-pub fn check_sku(edit tx: Tx, sku: Str) {
-  found = tx.one<Int>("select id from {access.products()} where sku = {sku}")
+pub fn check_sku(edit tx: Tx, sku: Str) { check_skus(edit tx, [sku]) }
+
+// The same for several, which have to differ.
+pub fn check_skus(edit tx: Tx, skus: List<Text>) {
+  found = tx.one<Int>("""
+    select count(*) from {access.products()} where sku = any({skus}) having count(*) = {skus.size}
+    """)
   _ = error.check_field("sku", found, "isn't a product's SKU")
 }
 

@@ -3,7 +3,6 @@ import error
 import format
 import json { Json }
 import sql { Row }
-import time
 import server/db { Page, Tx }
 import server/http
 import server/row
@@ -126,9 +125,7 @@ fn settle_all(claimant: Claimant, edit tx: Tx, claim_id: Int, sent: [Line]) -> L
   }
 
   approval_ids = lock_approvals(claimant, edit tx, sent)
-
-  // It's already tomorrow in some places, and the furthest is 14 hours ahead of UTC.
-  today = time.date(Clock.now() + 14h)
+  today = values.latest_day()
   var settled = List<(Int, Outcome)>(), match_count = 0
   for at in lines.settling_order(sent) {
     invariant match_count == settled.sum(each => each.1.matches.size)

@@ -452,6 +452,33 @@ pub Migrations is db.Schema {
         """,
     ),
     db_rules.on_update("cut_source_is_final", "cut_source", "false"),
+    // A count is one line of a stock report. It repeats some of its report, so that one index finds
+    // a product's counts. An older build would match resales as if there were none.
+    db.step(
+      "create_stock_report",
+      """
+        create table stock_report (
+          id bigint primary key,
+          distributor_id bigint not null references distributor,
+          reference text not null,
+          counted_on date not null,
+          unique (distributor_id, reference),
+          unique (distributor_id, id, counted_on));
+        create trigger own_id before insert on stock_report
+          for each row execute function take_distributors_id();
+        create table stock_count (
+          distributor_id bigint not null,
+          report_id bigint not null,
+          counted_on date not null,
+          sku text not null references product (sku),
+          on_hand integer not null check (on_hand >= 0),
+          position integer not null,
+          primary key (report_id, sku),
+          foreign key (distributor_id, report_id, counted_on)
+            references stock_report (distributor_id, id, counted_on) on delete cascade);
+        create index count_by_product on stock_count (distributor_id, sku, counted_on)
+        """,
+    ).block_rollback(),
   ]
 }
 

@@ -114,6 +114,17 @@ pub fn Distributor.withdraw(self, purchase_id: Int, cut_id: Int) -> Reply {
   admin().delete(@path("purchases/{purchase_id}/price-cuts/{cut_id}"))
 }
 
+// Each line has a SKU and its units on hand.
+pub fn stock_report(reference: Str, day: Str, lines: [(Text, Int)]) -> Text {
+  listed = lines.map(((sku, units)) => json.object().put("sku", sku).put("on_hand", units).finish())
+  "\{\"reference\":\"{reference}\",\"counted_on\":\"{day}\",\"lines\":[{listed.join(",")}]}"
+}
+
+// Reports how many of CB-20 it held, and returns the report's id.
+pub fn Distributor.report(self, reference: Str, on_hand: Int, day: Str = "2027-01-31") -> Int {
+  created(@client.post(@path("stock-reports"), stock_report(reference, day, [("CB-20", on_hand)])))
+}
+
 pub fn Distributor.get(self, rest: Str) -> Reply { @client.get(@path(rest)) }
 
 // The body of an approval to sell CB-20 to CITY, from 2027-01-10.

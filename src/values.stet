@@ -1,4 +1,5 @@
 // The values that requests carry. Their ranges are tested once, as they're read.
+import time { Date }
 import server/owned
 
 // A list's `after` and `limit`, from the query string.
@@ -25,3 +26,6 @@ fn is_code(text: Str) -> Bool {
 
 expect is_code("NM-B 12/2")
 expect not is_code(each("", " a", "a ", "a\tb", "é", "x".repeat(65)))
+
+// Returns the last day that has begun anywhere. The furthest place is 14 hours ahead of UTC.
+pub fn latest_day() -> Date { time.date(Clock.now() + 14h) }
