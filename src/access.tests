@@ -53,6 +53,7 @@ fn set_up_distributor(name: Str) -> Customer {
       "/distributors",
       "POST /distributors/:distributor/purchases/*",
       "DELETE /distributors/:distributor/purchases/*",
+      "DELETE /distributors/:distributor/stock-reports/*",
     ],
   }
 }
@@ -106,8 +107,10 @@ test "no route serves a token that was replaced while the body arrived" {
 }
 
 test "no write is saved if its token was replaced while it waited for a claim" {
+  report = scene.stock_report("H", "2027-01-31", [("CB-20", 5)])
   (role, method, path, body) = each(
     ("distributor", "POST", "/distributors/1/claims", scene.claim_body("K2", [sale("S2", 1)])),
+    ("distributor", "POST", "/distributors/1/stock-reports", report),
     ("billing", "DELETE", "/distributors/1/purchases/1000000002", ""),
     ("sales", "PATCH", "/approvals/1", `{"is_closed":true}`),
   )
@@ -127,6 +130,7 @@ test "no write is saved if its token was replaced while it waited for a claim" {
     expect (status, claimed.status()) == (401, 201)
     expect acme.get("claims").int_at("items.size") == 1
     expect acme.get("purchases").int_at("items.size") == 2
+    expect acme.get("stock-reports").int_at("items.size") == 0
     expect acme.get("approvals").json_at("items.0.is_closed") == "false"
   })
 }
@@ -142,17 +146,19 @@ fn expect_hidden(secret: concurrent fn(edit Worlds, Distributor, Distributor)) {
     trade(bolt, 1)
     secret(edit worlds, acme, bolt)
     trade(bolt, 2)
-    worlds.also_get(["purchases", "claims", "credits"].map(list => bolt.path("{list}?limit=1")))
+    lists = ["purchases", "stock-reports", "claims", "credits"]
+    worlds.also_get(lists.map(list => bolt.path("{list}?limit=1")))
   })
 }
 
 // Two distributors who do this use the same references.
 fn trade(distributor: Distributor, n: Int) {
   _ = distributor.cut(distributor.buy("P{n}", 10, 10, "2027-01-05"), "C{n}", 2, 10, 9)
+  _ = distributor.report("H{n}", 15)
   _ = distributor.claim("K{n}", [sale("S{n}", 3), give_back("R{n}", "S{n}", 1)])
 }
 
-test "a distributor can't tell that another has bought, had a price cut, or claimed" {
+test "a distributor can't tell that another has bought, had a price cut, counted or claimed" {
   set_time_limit(5m)
   expect_hidden((edit worlds, acme, bolt) => {
     scene.extend_catalog()
@@ -160,6 +166,7 @@ test "a distributor can't tell that another has bought, had a price cut, or clai
     _ = scene.created(scene.admin().post("/approvals", own))
     _ = worlds.secretly(owner: acme.client, outsiders: [copy bolt.client], () => {
       _ = acme.cut(acme.buy("P2", 10, 11, "2027-01-04"), "C2", 2, 11, 8)
+      _ = acme.report("H2", 4)
       acme.claim("K2", [sale("S2", 3, customer: "PORT"), give_back("R2", "S2", 1)])
     })
   })

@@ -125,6 +125,10 @@ pub fn Distributor.report(self, reference: Str, on_hand: Int, day: Str = "2027-0
   created(@client.post(@path("stock-reports"), stock_report(reference, day, [("CB-20", on_hand)])))
 }
 
+pub fn Distributor.withdraw_report(self, id: Int) -> Reply {
+  admin().delete(@path("stock-reports/{id}"))
+}
+
 pub fn Distributor.get(self, rest: Str) -> Reply { @client.get(@path(rest)) }
 
 // The body of an approval to sell CB-20 to CITY, from 2027-01-10.

@@ -7,7 +7,7 @@ import time { Date }
 import server/db { Page, Tx }
 import server/http { Created }
 import server/verbs { Verbs }
-import ./access { Books, LockedBooks, Reporter }
+import ./access { Books, Clerk, LockedBooks, Reporter }
 import ./catalog
 import ./turns
 import ./values { Code, Paging, Units }
@@ -15,6 +15,10 @@ import ./values { Code, Paging, Units }
 pub fn add_routes(edit router: access.Router) {
   router.with(http.Options { ..turns.may_wait, max_body: 1 << 20 }, group => {
     group.write("POST /distributors/:distributor/stock-reports", add_in_turn)
+  })
+
+  router.with(turns.may_wait, group => {
+    group.write("DELETE /distributors/:distributor/stock-reports/:id", withdraw_in_turn)
   })
 
   router.query("GET /distributors/:distributor/stock-reports", list_reports)
@@ -80,4 +84,11 @@ fn show_report(books: Books, edit tx: Tx, id: Int) -> ReportInFull {
     "select sku, on_hand from {access.stock_counts(books)} where report_id = {id} order by position"
   )
   ReportInFull { report: format.Flat(report), lines }
+}
+
+// This is for a report that was wrong. Its counts go with it, and no match is moved.
+fn withdraw_in_turn(clerk: Clerk, id: Int) {
+  clerk.in_turn((keeper, tx) => {
+    tx.must_change("delete from {access.editable_stock_reports(keeper.locked)} where id = {id}")
+  })
 }

@@ -79,3 +79,22 @@ test "a report is taken once its day has begun somewhere" {
     expect acme.client.post(path, body).status() == 201
   })
 }
+
+test "billing may withdraw a report, which frees its reference and not its id" {
+  with_catalog(acme => {
+    bolt = scene.add_distributor("bolt")
+    (billing, sales) = (scene.add_account("bea", "billing"), scene.add_account("sam", "sales"))
+    id = acme.report("JAN", 5)
+    path = acme.path("stock-reports/{id}")
+    expect (acme.client.delete(path).status(), sales.delete(path).status()) == (403, 403)
+    expect bolt.withdraw_report(id).status() == 404
+    expect billing.delete(path).status() == 204
+    expect acme.client.get(path).status() == 404
+    expect test_db.rows("select sku from stock_count") == []
+
+    // A late repeat of that request mustn't withdraw the report that took its place.
+    right = acme.report("JAN", 50)
+    expect billing.delete(path).status() == 404
+    expect acme.get("stock-reports/{right}").int_at("lines.0.on_hand") == 50
+  })
+}

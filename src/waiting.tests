@@ -50,6 +50,7 @@ data MonthEnd {
   side: Int,
   purchases: List<Int>,  // Acme's, which are too late for its claim. The first `crowd` have a cut.
   cuts: List<Int>,
+  reports: List<Int>,
 }
 
 // This is more than the server has connections.
@@ -69,7 +70,8 @@ fn MonthEnd.new(acme: Distributor) -> MonthEnd {
   )
   purchases = List.filled_by(2 * crowd, at => acme.buy("P{at}", 2, 10, "2027-01-06"))
   cuts = List.filled_by(crowd, at => created(acme.cut(purchases[at], "C", 1, 10, 9)))
-  MonthEnd { acme, bolt, sharers, approvals, side, purchases, cuts }
+  reports = List.filled_by(crowd, at => acme.report("H{at}", 999))
+  MonthEnd { acme, bolt, sharers, approvals, side, purchases, cuts, reports }
 }
 
 type Kind =
@@ -77,6 +79,8 @@ type Kind =
   | deletion
   | cut
   | withdrawal
+  | report
+  | report_withdrawal
   | amendment
   | spread_amendment
   | share
@@ -91,6 +95,8 @@ fn MonthEnd.write(self, kind: Kind, at: Size) {
       expect admin().delete(@acme.path("purchases/{@purchases[crowd + at]}")).status() == 204
     :cut => _ = created(@acme.cut(@purchases[at], "W", 1, 10, 8))
     :withdrawal => expect @acme.withdraw(@purchases[at], @cuts[at]).status() == 204
+    :report => _ = @acme.report("W{at}", 999)
+    :report_withdrawal => expect @acme.withdraw_report(@reports[at]).status() == 204
     :amendment => expect admin().patch("/approvals/{@approvals[0]}", limit).status() == 200
     :spread_amendment => expect admin().patch("/approvals/{@approvals[at]}", limit).status() == 200
     :share => expect admin()
