@@ -1,0 +1,92 @@
+// Decides how much of each purchase the stock reports leave for a resale.
+import sql { Row }
+import time { Date }
+import ./values { Units }
+
+// What a report says of one product. `balance` is its `on_hand`, plus the matched units that were
+// out with customers and have come back, less the live claims on its stock for later resales.
+pub data Count is Row { counted_on: Date, balance: Int }
+
+// A purchase, and its units that support no live claim.
+pub data Bought is Row { id: Int, purchased_on: Date, unclaimed: Units }
+
+// One distributor's counts and purchases of one product, oldest first.
+pub type Shelf { counts: List<Count>, purchases: List<Bought> }
+  claim every later in 0..@counts.size {
+    every at in 0..later { @counts[at].counted_on <= @counts[later].counted_on }
+  }
+
+  claim every later in 0..@purchases.size {
+    every at in 0..later {
+      @purchases[at].purchased_on <= @purchases[later].purchased_on
+    }
+  }
+
+pub fn Shelf.new(counts: [Count], purchases: [Bought]) -> Shelf {
+  Shelf {
+    counts: counts.sorted_by(count => count.counted_on),
+    purchases: purchases.sorted_by(bought => (bought.purchased_on, bought.id)),
+  }
+}
+
+// The units still held are the newest, so one purchase marks where the shares end. It's at position
+// `at`, and has only `share` of its unclaimed units. Newer ones have all of theirs, and older ones
+// have none. `kept_back` counts all the unclaimed units that are in no share.
+pub data Cutoff { at: Size, purchase: Bought, share: Units, kept_back: Int }
+
+spec fn unclaimed_by(day: Date, purchases: [Bought]) -> Int {
+  purchases.sum(bought => if bought.purchased_on <= day { bought.unclaimed } else { 0 })
+}
+
+// The shares of the purchases that were made by a day.
+spec fn shares_by(day: Date, purchases: [Bought], cutoff: Cutoff?) -> Int {
+  end = cutoff else return unclaimed_by(day, purchases)
+  unclaimed_by(day, purchases.last_items(max(purchases.size - end.at - 1, 0)))
+    + if end.purchase.purchased_on <= day { end.share } else { 0 }
+}
+
+// Returns where the shares end for a resale on that day, or none if the reports keep nothing back.
+pub fn Shelf.cutoff(self, sold_on: Date) -> Cutoff? {
+  // The resale is never offered more of the purchases that a report counted than it allows.
+  claim every count in @counts {
+    if count.counted_on < sold_on {
+      shares_by(count.counted_on, @purchases, result) <= max(count.balance, 0)
+    }
+  }
+
+  // Units are kept from it only by an earlier report that counted them, and that has no room left.
+  claim if result is some(end) {
+    any count in @counts {
+      end.purchase.purchased_on <= count.counted_on < sold_on
+        and shares_by(count.counted_on, @purchases, result) == max(count.balance, 0)
+    }
+  }
+
+  claim if result is some(end) {
+    end.at < @purchases.size
+      and end.purchase == @purchases[end.at]
+      and end.share < end.purchase.unclaimed
+      and end.kept_back + end.share == @purchases[..end.at + 1].sum(bought => bought.unclaimed)
+  }
+
+  // A report limits every purchase before its day, so only the least that any has left matters.
+  var room: Int? = none, unseen = @counts.size
+  for at, bought in reverse @purchases {
+    while unseen > 0 and @counts[unseen - 1].counted_on >= bought.purchased_on {
+      unseen -= 1
+      count = @counts[unseen]
+      allowance = max(count.balance, 0)
+      if count.counted_on < sold_on { room = min(room else allowance, allowance) }
+    }
+
+    left = room else continue
+    if left < bought.unclaimed {
+      kept_back = @purchases[..at + 1].sum(each => each.unclaimed) - left
+      return Cutoff { at, purchase: bought, share: left, kept_back }
+    }
+
+    room = left - bought.unclaimed
+  }
+
+  none
+}
