@@ -406,8 +406,12 @@ pub fn editable_returns(claimant: Claimant) -> Editable<Returns> { returns_in(cl
 pub type Reversals {}
 Reversals is tables.Shared { name = "reversal" }
 
+fn reversals_in(books: Books) -> Editable<Reversals> {
+  Reversals.rows().restrict_to("distributor_id = {books.distributor_id}")
+}
+
 pub fn editable_reversals(claimant: Claimant) -> Editable<Reversals> {
-  Reversals.rows().restrict_to("distributor_id = {claimant.books().distributor_id}")
+  reversals_in(claimant.books())
 }
 
 pub type Credits {}
@@ -419,6 +423,27 @@ fn credits_in(books: Books) -> Editable<Credits> {
 
 pub fn credits(books: Books) -> sql.Rows<Credits> { credits_in(books).read_only() }
 pub fn editable_credits(claimant: Claimant) -> Editable<Credits> { credits_in(claimant.books()) }
+
+// The rows that say what's in stock.
+pub data StockTables {
+  counts: sql.Rows<StockCounts>,
+  lots: sql.Rows<Lots>,
+  resales: sql.Rows<Resales>,
+  matches: sql.Rows<Matches>,
+  returns: sql.Rows<Returns>,
+  reversals: sql.Rows<Reversals>,
+}
+
+pub fn stock_tables(books: Books) -> StockTables {
+  StockTables {
+    counts: stock_counts(books),
+    lots: lots(books),
+    resales: resales(books),
+    matches: matches(books),
+    returns: returns(books),
+    reversals: reversals_in(books).read_only(),
+  }
+}
 
 // ## Approvals, which distributors share
 

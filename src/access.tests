@@ -34,6 +34,9 @@ fn set_up_distributor(name: Str) -> Customer {
     _ = distributor.get("{list}?after={distributor.get("{list}?limit=1").text_at("next")}")
   }
 
+  stock = "stock?sku=CB-20&on=2027-02-15"
+  _ = distributor.get("{stock}&after={distributor.get("{stock}&limit=1").text_at("next")}")
+
   Customer {
     people: [copy distributor.client],
     refused: [
@@ -148,6 +151,7 @@ fn expect_hidden(secret: concurrent fn(edit Worlds, Distributor, Distributor)) {
     trade(bolt, 2)
     lists = ["purchases", "stock-reports", "claims", "credits"]
     worlds.also_get(lists.map(list => bolt.path("{list}?limit=1")))
+    worlds.also_get(["01-31", "02-15"].map(day => bolt.path("stock?sku=CB-20&on=2027-{day}")))
   })
 }
 

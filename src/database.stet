@@ -479,6 +479,10 @@ pub Migrations is db.Schema {
         create index count_by_product on stock_count (distributor_id, sku, counted_on)
         """,
     ).block_rollback(),
+    db.step(
+      "index_lots_by_product",
+      "create index concurrently if not exists lot_by_product on lot (distributor_id, sku)",
+    ),
   ]
 }
 

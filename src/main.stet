@@ -19,6 +19,7 @@ import ./claims
 import ./approvals
 import ./price_cuts
 import ./purchases
+import ./stock
 import ./stock_reports
 import ./turn_queue
 
@@ -31,6 +32,7 @@ fn add_routes(edit router: access.Router) {
   purchases.add_routes(edit router)
   price_cuts.add_routes(edit router)
   stock_reports.add_routes(edit router)
+  stock.add_routes(edit router)
   approvals.add_routes(edit router)
   claims.add_routes(edit router)
   credits.add_routes(edit router)
