@@ -115,6 +115,39 @@ test "when a cut's withdrawal races a claim, the cut either counts and stands, o
   })
 }
 
+test "when a stock report or its withdrawal races a claim, it limits all of the lines or none" {
+  set_time_limit(5m)
+  is_withdrawn = each(false, true)
+  with_catalog(acme => {
+    _ = acme.buy("P1", 9, 10, "2027-01-05")
+    _ = approve("A1", 7, 9, [acme.id])
+    id = acme.report("H1", if is_withdrawn { 1 } else { 9 })
+    body = scene.stock_report("H2", "2027-01-31", [("CB-20", 1)])
+    (claimed, other) = race(
+      () => acme.claim("K1", [sale("S1", 3), sale("S2", 3)]),
+      () => if is_withdrawn {
+        acme.withdraw_report(id)
+      } else {
+        acme.client.post(acme.path("stock-reports"), body)
+      },
+    )
+    expect other.status() == if is_withdrawn { 204 } else { 201 }
+    expect (claimed.int_at("lines.0.accepted"), claimed.int_at("lines.1.accepted")) is (1, 0)
+      | (3, 3)
+  })
+}
+
+test "claims that are sent at once share a report's allowance" {
+  with_catalog(acme => {
+    _ = acme.buy("P1", 99, 10, "2027-01-05")
+    _ = approve("A1", 7, 99, [acme.id])
+    _ = acme.report("H1", 10)
+    accepted =
+      tasks.map_index(3, at => acme.claim("K{at}", [sale("S{at}", 4)]).int_at("lines.0.accepted"))
+    expect accepted.sorted() == [2, 4, 4]
+  })
+}
+
 test "when one distributor's return races another's resale, the limit counts both" {
   set_time_limit(5m)
   with_catalog(acme => {

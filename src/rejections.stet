@@ -11,6 +11,7 @@ pub table Reason       | explanation: Str {
   outside_dates        | "No approval for this customer and product covers the day of the sale."
   approval_closed      | "The approval has been closed to further claims."
   limit_reached        | "The approval's quantity limit, which all of its distributors share, is used up."
+  not_in_stock         | "By your stock reports, your unclaimed units of this product were gone before the day of the sale."
   no_purchase          | "You have no unclaimed units of this product that were bought by the day of the sale."
   unknown_resale       | "You haven't sent a resale with that reference."
   before_resale        | "The return is dated before its resale."

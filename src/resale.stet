@@ -39,7 +39,14 @@ spec fn is_true_of(reason: Reason, offers: [Offer], day: Date) -> Bool {
   }
 }
 
-pub fn judge(tally: Tally, sold_on: Date, offers: [Offer], lots: [Lot]) -> Verdict {
+// `kept_back` counts the unclaimed units that stock reports have kept out of the lots.
+pub fn judge(
+  tally: Tally,
+  sold_on: Date,
+  offers: [Offer],
+  lots: [Lot],
+  kept_back: Size = 0,
+) -> Verdict {
   // Every unit that's neither credited nor returned gets its chance, under the rules of matching.
   claim result.matches
     == matching.match_units(tally.sold - tally.returned - tally.live, sold_on, offers, lots)
@@ -56,22 +63,30 @@ pub fn judge(tally: Tally, sold_on: Date, offers: [Offer], lots: [Lot]) -> Verdi
   // blamed on the purchases, so with the claims above, the rest are blamed on the approvals.
   claim rejected_as(result, :already_credited) == tally.live
   claim rejected_as(result, :returned) == tally.returned
-  claim rejected_as(result, :no_purchase) + result.matches.sum(found => found.quantity)
+  claim rejected_as(result, :not_in_stock)
+      + rejected_as(result, :no_purchase)
+      + result.matches.sum(found => found.quantity)
     == min(tally.sold - tally.returned - tally.live, room(offers, sold_on))
+
+  // The reports are blamed for as many as they kept back, and no more.
+  claim rejected_as(result, :not_in_stock)
+    == min(kept_back, rejected_as(result, :not_in_stock) + rejected_as(result, :no_purchase))
   claim every each in result.rejections {
-    each.reason is :already_credited | :returned | :no_purchase
+    each.reason is :already_credited | :returned | :not_in_stock | :no_purchase
       or is_true_of(each.reason, offers, sold_on)
   }
 
   approved = approved_units(tally, sold_on, offers)
   matches = matching.match_units(tally.open(), sold_on, offers, lots)
-  matched = matches.sum(found => found.quantity)
+  unmatched = approved - matches.sum(found => found.quantity)
+  not_in_stock = min(unmatched, kept_back)
   Verdict {
     matches,
     rejections: rejections.of(tally.live, :already_credited)
       + rejections.of(tally.returned, :returned)
       + rejections.of(tally.open() - approved, why_unapproved(offers, sold_on))
-      + rejections.of(approved - matched, :no_purchase),
+      + rejections.of(not_in_stock, :not_in_stock)
+      + rejections.of(unmatched - not_in_stock, :no_purchase),
   }
 }
 

@@ -1,7 +1,14 @@
 import ./samples { lot, march, offer }
 
-fn reasons(tally: Tally, day: Int, offers: [Offer], lots: [Lot]) -> List<(Int, Reason)> {
-  judge(tally, march(day), offers, lots).rejections.map(each => (Int(each.quantity), each.reason))
+fn reasons(
+  tally: Tally,
+  day: Int,
+  offers: [Offer],
+  lots: [Lot],
+  kept_back: Size = 0,
+) -> List<(Int, Reason)> {
+  judge(tally, march(day), offers, lots, kept_back).rejections
+    .map(each => (Int(each.quantity), each.reason))
 }
 
 const ten = Tally { sold: 10 }
@@ -15,6 +22,13 @@ test "a line that's short of both its limit and its purchases gets both reasons"
   expect reasons(ten, 15, [offer(7, 8)], [lot(1, 10, 5)])
     == [(2, :limit_reached), (3, :no_purchase)]
   expect reasons(ten, 15, [offer(7, 5)], [lot(1, 10, 8)]) == [(5, :limit_reached)]
+}
+
+test "stock reports are blamed only for units that they kept back, and that had approval" {
+  expect reasons(ten, 15, [offer(7, 8)], [lot(1, 10, 5)], kept_back: 2)
+    == [(2, :limit_reached), (2, :not_in_stock), (1, :no_purchase)]
+  expect reasons(ten, 15, [offer(7, 8)], [lot(1, 10, 5)], kept_back: 99)
+    == [(2, :limit_reached), (3, :not_in_stock)]
 }
 
 test "a closed approval is the reason only if no open one covers the day" {
@@ -35,7 +49,8 @@ test "any resale can be judged" (
   sold_on: Date,
   offers: List<Offer>,
   lots: List<Lot>,
+  kept_back: Size,
 ) {
-  verdict = judge(tally, sold_on, offers, lots)
+  verdict = judge(tally, sold_on, offers, lots, kept_back)
   expect verdict.rejections.all(each => each.quantity <= tally.sold)
 }

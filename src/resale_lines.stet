@@ -4,9 +4,12 @@ import sql { Row }
 import server/db { Tx }
 import server/row
 import ./access { Books, Claimant }
+import ./allot
 import ./lines { Basis, Outcome, Part, ResaleLine }
 import ./matching { Lot, Match, Offer }
 import ./resale { Tally }
+import ./shelf { Cutoff, Shelf }
+import ./stock
 import ./values { Money, Price, Units }
 
 // It uses only the approvals that its claim has locked, and so none that's entered or shared during
@@ -16,6 +19,7 @@ pub fn settle(
   edit tx: Tx,
   claim_id: Int,
   locked_ids: Set<Int>,
+  edit shelves: Map<Text, Shelf>,
   line: ResaleLine,
 ) -> Outcome {
   (resale_id, tally) = record(claimant, edit tx, line)
@@ -25,13 +29,19 @@ pub fn settle(
     offers_for(claimant.books(), edit tx, line).filter(each => locked_ids.has(each.offer.id))
   offers = approvals.map(each => each.offer)
   approved = resale.approved_units(tally, line.sold_on, offers)
-  lots = oldest_lots(claimant.books(), edit tx, line, approved)
-  verdict = resale.judge(tally, line.sold_on, offers, lots.map(each => each.lot))
+  cutoff = shelves.get(line.sku)?.cutoff(line.sold_on)
+  lots = oldest_lots(claimant.books(), edit tx, line, cutoff, approved)
+  kept_back = cutoff?.kept_back else 0
+  verdict = resale.judge(tally, line.sold_on, offers, lots.map(each => each.lot), kept_back)
 
   var parts = List<Part>()
   for found in verdict.matches {
     (approval, source) = (approvals[found.offer_at], lots[found.lot_at])
     save_match(claimant, edit tx, claim_id, resale_id, approval.offer, source.lot, found)
+    if edit shelves.get(line.sku) is some(shelf) {
+      shelf.add_match(source.purchase_id, line.sold_on, found.quantity)
+    }
+
     basis = Basis {
       approval: approval.reference,
       purchase: source.purchase,
@@ -97,26 +107,40 @@ fn offers_for(books: Books, edit tx: Tx, line: ResaleLine) -> List<NamedOffer> {
     """)
 }
 
-data NamedLot is Row { lot: Lot, purchase: Text, paid: Price }
+data NamedLot is Row { lot: Lot, purchase_id: Int, purchase: Text, paid: Price }
 
 // Returns enough of the oldest lots to cover the `wanted` units, or all that there are. Within a
 // purchase, the units that had been cut by the day of the sale come first, since they were the ones
 // in stock. Any that were cut after it come last, since they hadn't been sold.
-fn oldest_lots(books: Books, edit tx: Tx, line: ResaleLine, wanted: Units) -> List<NamedLot> {
+fn oldest_lots(
+  books: Books,
+  edit tx: Tx,
+  line: ResaleLine,
+  cutoff: Cutoff?,
+  wanted: Units,
+) -> List<NamedLot> {
   if wanted == 0 { return [] }
   var limit = 8
   loop {
-    lots = tx.all<NamedLot>("""
+    var lots = tx.all<NamedLot>("""
       select lot.id, lot.purchased_on, cost, units - claimed as unclaimed,
-        purchase.reference as purchase, purchase.unit_price as paid
-      from {access.lots(books)} join {access.purchases(books)} on purchase.id = lot.purchase_id
-      where lot.sku = {line.sku} and lot.purchased_on <= {line.sold_on} and claimed < units
+        purchase_id, purchase.reference as purchase, purchase.unit_price as paid
+      from {stock.lots_for(books, line.sku, line.sold_on, cutoff)}
+        join {access.purchases(books)} on purchase.id = lot.purchase_id
       order by lot.purchased_on, purchase_id, coalesce(cut_on > {line.sold_on}, false), cost, lot.id
       limit {limit}
       """)
+    if cutoff is some(end) { keep_to_share(edit lots, end) }
     if lots.size < limit or lots.sum(each => each.lot.unclaimed) >= wanted { return lots }
     limit *= 8
   }
+}
+
+// The cutoff's purchase comes first, and gives its share from its lots in their order.
+fn keep_to_share(edit lots: List<NamedLot>, cutoff: Cutoff) {
+  own: List<Units> =
+    lots.filter(each => each.purchase_id == cutoff.purchase.id).map(each => each.lot.unclaimed)
+  for at, units in allot.in_order(cutoff.share, own) { lots[at].lot.unclaimed = units }
 }
 
 fn save_match(

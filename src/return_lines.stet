@@ -8,11 +8,18 @@ import ./access { Books, Claimant }
 import ./lines { Basis, Outcome, Part, ReturnLine }
 import ./rejections
 import ./reversal { Earned }
+import ./shelf { Shelf }
 import ./values { Quantity, Units }
 
-data Resale is Row { id: Int, sold_on: Date, kept: Units }
+data Resale is Row { id: Int, sku: Text, sold_on: Date, kept: Units }
 
-pub fn settle(claimant: Claimant, edit tx: Tx, claim_id: Int, line: ReturnLine) -> Outcome {
+pub fn settle(
+  claimant: Claimant,
+  edit tx: Tx,
+  claim_id: Int,
+  edit shelves: Map<Text, Shelf>,
+  line: ReturnLine,
+) -> Outcome {
   books = claimant.books()
   if tx.one<Int>("select id from {access.returns(books)} where reference = {line.reference}")
       is not none {
@@ -20,7 +27,7 @@ pub fn settle(claimant: Claimant, edit tx: Tx, claim_id: Int, line: ReturnLine) 
   }
 
   resale = tx.one<Resale>("""
-    select id, sold_on, quantity - returned as kept from {access.resales(books)}
+    select id, sku, sold_on, quantity - returned as kept from {access.resales(books)}
     where reference = {line.resale}
     """)
     else return Outcome.rejected(line.reference, line.quantity, :unknown_resale)
@@ -39,6 +46,10 @@ pub fn settle(claimant: Claimant, edit tx: Tx, claim_id: Int, line: ReturnLine) 
     quantity = Quantity.of(undone) else continue
     saved = matches[at]
     save_reversal(claimant, edit tx, claim_id, return_id, saved, quantity)
+    if edit shelves.get(resale.sku) is some(shelf) {
+      shelf.add_reversal(saved.purchase_id, line.returned_on, quantity)
+    }
+
     parts.push(Part {
       quantity,
       basis: format.Flat(copy saved.basis),
@@ -50,12 +61,18 @@ pub fn settle(claimant: Claimant, edit tx: Tx, claim_id: Int, line: ReturnLine) 
   Outcome(line.reference, accepted, -taken.amount, parts, rejected)
 }
 
-data SavedMatch is Row { earned: Earned, lot_id: Int, approval_id: Int, basis: Basis }
+data SavedMatch is Row {
+  earned: Earned,
+  lot_id: Int,
+  purchase_id: Int,
+  approval_id: Int,
+  basis: Basis,
+}
 
 // The latest comes first, so a return leaves the credit that a smaller sale would have earned.
 fn latest_matches(books: Books, edit tx: Tx, resale_id: Int) -> List<SavedMatch> {
   tx.all<SavedMatch>("""
-    select resale_match.id, live, unit_credit, lot_id, approval_id,
+    select resale_match.id, live, unit_credit, lot_id, purchase_id, approval_id,
       approval.reference as approval, approval.price as approved_price,
       purchase.reference as purchase, unit_price as paid, unit_price - cost as price_cuts
     from {access.matches(books)}

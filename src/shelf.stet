@@ -10,8 +10,9 @@ pub data Count is Row { counted_on: Date, balance: Int }
 // A purchase, and its units that support no live claim.
 pub data Bought is Row { id: Int, purchased_on: Date, unclaimed: Units }
 
-// One distributor's counts and purchases of one product, oldest first.
-pub type Shelf { counts: List<Count>, purchases: List<Bought> }
+// One distributor's counts and purchases of one product, oldest first. `positions` finds a purchase
+// by its id.
+pub type Shelf { counts: List<Count>, purchases: List<Bought>, positions: Map<Int, Size> }
   claim every later in 0..@counts.size {
     every at in 0..later { @counts[at].counted_on <= @counts[later].counted_on }
   }
@@ -23,16 +24,36 @@ pub type Shelf { counts: List<Count>, purchases: List<Bought> }
   }
 
 pub fn Shelf.new(counts: [Count], purchases: [Bought]) -> Shelf {
-  Shelf {
-    counts: counts.sorted_by(count => count.counted_on),
-    purchases: purchases.sorted_by(bought => (bought.purchased_on, bought.id)),
+  in_order = purchases.sorted_by(bought => (bought.purchased_on, bought.id))
+  var positions = Map<Int, Size>()
+  for at, bought in in_order { positions.put(bought.id, at) }
+  Shelf { counts: counts.sorted_by(count => count.counted_on), purchases: in_order, positions }
+}
+
+// A match uses up the allowance of each report from its purchase's day until before its resale's.
+pub fn Shelf.add_match(edit self, purchase_id: Int, sold_on: Date, quantity: Units) {
+  @change(purchase_id, sold_on, -quantity)
+}
+
+// A reversal gives that back, and adds to each report from the resale's day until before the
+// return's, since those didn't count its units.
+pub fn Shelf.add_reversal(edit self, purchase_id: Int, returned_on: Date, quantity: Units) {
+  @change(purchase_id, returned_on, quantity)
+}
+
+fn Shelf.change(edit self, purchase_id: Int, day: Date, units: Int) {
+  at = @positions.get(purchase_id) else panic("a shelf has all of its product's purchases")
+  @purchases[at].unclaimed += units
+  purchased_on = @purchases[at].purchased_on
+  for edit count in @counts {
+    if purchased_on <= count.counted_on < day { count.balance += units }
   }
 }
 
 // The units still held are the newest, so one purchase marks where the shares end. It's at position
 // `at`, and has only `share` of its unclaimed units. Newer ones have all of theirs, and older ones
 // have none. `kept_back` counts all the unclaimed units that are in no share.
-pub data Cutoff { at: Size, purchase: Bought, share: Units, kept_back: Int }
+pub data Cutoff { at: Size, purchase: Bought, share: Units, kept_back: Size }
 
 spec fn unclaimed_by(day: Date, purchases: [Bought]) -> Int {
   purchases.sum(bought => if bought.purchased_on <= day { bought.unclaimed } else { 0 })

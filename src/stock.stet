@@ -70,10 +70,17 @@ pub fn shelves(
 }
 
 // Returns none if the distributor hasn't reported that product.
-pub fn shelf_of(books: Books, edit tx: Tx, sku: Str) -> Shelf? {
+fn shelf_of(books: Books, edit tx: Tx, sku: Str) -> Shelf? {
   id = books.distributor_id
   var found = shelves(edit tx, access.stock_tables(books), sku, [id])
   found.swap_remove(id)
+}
+
+// Returns the shelves of those products that the distributor has reported, by SKU.
+pub fn shelves_of(books: Books, edit tx: Tx, skus: [Text]) -> Map<Text, Shelf> {
+  reported =
+    tx.all<Text>("select distinct sku from {access.stock_counts(books)} where sku = any({skus})")
+  Map.of_pairs(reported.filter_map(sku => (copy sku, try shelf_of(books, edit tx, sku))))
 }
 
 // Returns the unclaimed lots that a resale could use. Those of the cutoff's own purchase may have

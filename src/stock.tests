@@ -36,6 +36,32 @@ fn stock_on(by: Distributor, day: Str) -> Text {
     .join(", ")
 }
 
+// Sends a line in a claim of its own. Returns its credit, each match and each rejection.
+fn send(by: Distributor, line: Text) -> Text {
+  reply = by.claim("K{by.get("claims").int_at("items.size")}", [line])
+  var parts = List<Text>()
+  for at in 0..reply.int_at("lines.0.matches.size") {
+    path = "lines.0.matches.{at}"
+    parts.push("{reply.int_at("{path}.quantity")} of {reply.text_at("{path}.purchase")}")
+  }
+
+  rejected = scene.rejections_of(reply, 0)
+  if not rejected.is_empty() { parts.push(rejected) }
+  "{reply.json_at("credit")}: {parts.join(", ")}"
+}
+
+fn sell(by: Distributor, reference: Str, quantity: Int, day: Str) -> Text {
+  send(by, sale(reference, quantity, "2026-{day}"))
+}
+
+fn take_back(by: Distributor, resale: Str, quantity: Int, day: Str) -> Text {
+  send(by, give_back("{resale} on {day}", resale, quantity, "2026-{day}"))
+}
+
+fn earned(by: Distributor) -> Text { by.get("credits").body + by.get("claims/1000000001").body }
+
+// ## Seeing the stock
+
 test "without reports, the stock is the unclaimed units that were bought by that day" {
   with_purchases(acme => {
     _ = acme.cut(1_000_000_002, "C1", 40, 11, 9)
@@ -103,5 +129,108 @@ test "the stock needs a product and a day" {
     for query in ["sku=CB-20", "on=2026-02-15", "sku=&on=2026-02-15", "sku=CB-20&on=2026-02-30"] {
       expect acme.get("stock?{query}").status() == 400
     }
+  })
+}
+
+// ## Matching
+
+test "a resale takes what was on the shelf, and a late one takes what had gone by the report" {
+  with_purchases(acme => {
+    _ = report(acme, 120)
+    expect sell(acme, "S1", 30, "02-15") == "100.00: 20 of P1, 10 of P2"
+    expect sell(acme, "S2", 50, "01-31") == "150.00: 50 of P1"
+    expect stock_on(acme, "02-15") == "P2 90, P3 100"
+  })
+}
+
+test "units that a report kept back can be sent again once it's withdrawn" {
+  with_purchases(acme => {
+    id = report(acme, 30)
+    expect sell(acme, "S1", 250, "02-05") == "120.00: 30 of P2, 170 not_in_stock, 50 no_purchase"
+    (billing, path) = (scene.add_account("bea", "billing"), acme.path("stock-reports/{id}"))
+    expect [acme.client, billing, billing].map(by => by.delete(path).status()) == [403, 204, 404]
+    expect sell(acme, "S1", 250, "02-05")
+      == "580.00: 100 of P1, 70 of P2, 30 already_credited, 50 no_purchase"
+  })
+}
+
+test "every report limits a resale, in whatever order they arrived" {
+  with_purchases(acme => {
+    _ = (report(acme, 250, "02-28"), report(acme, 50))
+    expect stock_on(acme, "03-01") == "P2 50, P3 100"
+    body = scene.stock_report("RECOUNT", "2026-02-28", [("CB-20", 60)])
+    _ = created(scene.add_account("bea", "billing").post(acme.path("stock-reports"), body))
+    expect sell(acme, "S1", 70, "03-01") == "300.00: 60 of P3, 10 not_in_stock"
+  })
+}
+
+test "only units that came back after a report add to its allowance" {
+  with_purchases(acme => {
+    expect sell(acme, "S1", 10, "01-10") == "30.00: 10 of P1"
+    _ = report(acme, 0)
+    expect take_back(acme, "S1", 4, "01-25") == "-12.00: 4 of P1"
+    expect take_back(acme, "S1", 3, "02-02") == "-9.00: 3 of P1"
+    expect sell(acme, "S2", 10, "02-05") == "12.00: 3 of P2, 7 not_in_stock"
+  })
+}
+
+test "a purchase's share comes from its units in their usual order" {
+  with_purchases(acme => {
+    _ = report(acme, 140)
+    _ = created(acme.cut(1_000_000_001, "C1", 40, 10, 9, "2026-02-01"))
+    expect sell(acme, "S1", 50, "02-05") == "120.00: 40 of P1, 10 of P2"
+    expect sell(acme, "S2", 10, "01-15") == "30.00: 10 of P1"
+  })
+}
+
+test "a share is filled from however many lots its purchase has" {
+  with_purchases(acme => {
+    _ = report(acme, 110)
+    for n in 1..=12 {
+      _ = created(acme.cut(1_000_000_001, "C{n}", 1, 10, 9, "2026-01-10"))
+    }
+
+    expect acme.claim("K", [sale("S1", 15, "2026-02-05")]).json_at("credit")
+      == "{10 * 2 + 5 * 4}.00"
+  })
+}
+
+test "a report that's below what has been claimed changes no credit, and allows no more" {
+  with_purchases(acme => {
+    expect sell(acme, "S1", 60, "02-05") == "180.00: 60 of P1"
+    before = earned(acme)
+    _ = report(acme, 50)
+    expect earned(acme) == before
+    expect sell(acme, "S2", 5, "02-06") == "0.00: 5 not_in_stock"
+    expect take_back(acme, "S1", 20, "02-07") == "-60.00: 20 of P1"
+    expect sell(acme, "S2", 5, "02-06") == "20.00: 5 of P2"
+    _ = acme.buy("P4", 3, 13, "2026-01-30")
+    expect stock_on(acme, "02-08") == "P2 2, P4 3"
+  })
+}
+
+test "withdrawing a report changes no credit, and a return still takes back what was earned" {
+  with_purchases(acme => {
+    id = report(acme, 30)
+    expect sell(acme, "S1", 30, "02-05") == "120.00: 30 of P2"
+    before = earned(acme)
+    expect acme.withdraw_report(id).status() == 204
+    expect earned(acme) == before
+    expect take_back(acme, "S1", 30, "02-07") == "-120.00: 30 of P2"
+  })
+}
+
+test "each line of a claim counts the matches and the returns of those before it" {
+  with_purchases(acme => {
+    _ = report(acme, 10)
+    reply = acme.claim("K", [
+      sale("S1", 105, "2026-01-25"),
+      sale("S2", 8, "2026-02-01"),
+      sale("S3", 8, "2026-02-02"),
+      give_back("R1", "S1", 4, "2026-02-03"),
+      give_back("R2", "S2", 1, "2026-02-03"),
+      sale("S4", 8, "2026-02-04"),
+    ])
+    expect [0, 1, 2, 5].map(at => reply.int_at("lines.{at}.accepted")) == [105, 8, 2, 5]
   })
 }
