@@ -445,6 +445,17 @@ pub fn stock_tables(books: Books) -> StockTables {
   }
 }
 
+pub fn all_stock_tables(employee: Employee) -> StockTables {
+  StockTables {
+    counts: StockCounts.rows().read_only(),
+    lots: all_lots(employee),
+    resales: all_resales(employee),
+    matches: all_matches(employee),
+    returns: Returns.rows().read_only(),
+    reversals: Reversals.rows().read_only(),
+  }
+}
+
 // ## Approvals, which distributors share
 
 pub type Approvals {}

@@ -9,8 +9,11 @@ import server/http { Created }
 import server/row
 import server/verbs { Verbs }
 import ./access { Books, Employee, Sales }
+import ./allot
 import ./catalog
 import ./exposure { Supply }
+import ./shelf { Cutoff, Shelf }
+import ./stock
 import ./turn_queue { Turn }
 import ./turns
 import ./values { Code, Money, Paging, Price, Quantity, Units }
@@ -48,40 +51,107 @@ data ApprovalInFull is Json {
 }
 
 fn in_full(employee: Employee, edit tx: Tx, approval: Approval) -> ApprovalInFull {
-  distributor_ids = tx.all<Int>("""
-    select distributor_id from {access.shares(employee)} where approval_id = {approval.id}
-    order by distributor_id
-    """)
+  all_in_full(employee, edit tx, [copy approval])[0]
+}
+
+// Returns them in the order of their ids. Those for one product share its shelves, which take all
+// of its history to load.
+fn all_in_full(employee: Employee, edit tx: Tx, approvals: [Approval]) -> List<ApprovalInFull> {
+  var shown = List<ApprovalInFull>()
+  for sku, group in approvals.group_by(approval => copy approval.sku) {
+    sharers = group.map(approval => tx.all<Int>("""
+      select distributor_id from {access.shares(employee)} where approval_id = {approval.id}
+      order by distributor_id
+      """))
+    everyone = Set.of(sharers.flat_map(ids => copy ids)).keys()
+    shelves = stock.shelves(edit tx, access.all_stock_tables(employee), sku, everyone)
+    for at, approval in group {
+      shown.push(with_amounts(employee, edit tx, approval, sharers[at], shelves))
+    }
+  }
+
+  shown.sorted_by(each => each.approval.value.id)
+}
+
+fn with_amounts(
+  employee: Employee,
+  edit tx: Tx,
+  approval: Approval,
+  take distributor_ids: List<Int>,
+  shelves: Map<Int, Shelf>,
+) -> ApprovalInFull {
   credited = row.required(tx.one<Money>("""
     select coalesce(sum(live * unit_credit), 0) from {access.all_matches(employee)}
     where approval_id = {approval.id}
     """))
-  supplies = supplies_for(employee, edit tx, approval, distributor_ids)
+  supplies = supplies_for(employee, edit tx, approval, distributor_ids, shelves)
   could_still_cost = exposure.worst_case(approval.remaining, approval.price, supplies)
   ApprovalInFull { approval: format.Flat(approval), distributor_ids, credited, could_still_cost }
 }
 
 // Returns the units that could still be claimed under an approval. Those are its distributors'
-// unclaimed ones, and until it ends, any that they go on to buy at the standard price.
+// unclaimed ones that its first day's resales could take, or that were bought since. Until it ends,
+// they also include any that they go on to buy at the standard price.
 fn supplies_for(
   employee: Employee,
   edit tx: Tx,
   approval: Approval,
   distributor_ids: [Int],
+  shelves: Map<Int, Shelf>,
 ) -> List<Supply> {
   if approval.is_closed { return [] }
+  var cutoffs = Map<Int, Cutoff>()
+  for id in distributor_ids {
+    if shelves.get(id)?.cutoff(approval.starts_on) is some(cutoff) { cutoffs.put(id, cutoff) }
+  }
+
   var supplies = tx.all<Supply>("""
     select cost, least(sum(units - claimed), {approval.remaining}) as units
-    from {access.all_lots(employee)}
+    from {lots_after(employee, cutoffs)}
     where distributor_id = any({distributor_ids}) and sku = {approval.sku}
       and purchased_on <= {approval.ends_on} and claimed < units
     group by cost
     """)
+  supplies.append(dearest_shares(employee, edit tx, cutoffs.values()))
   if approval.ends_on >= time.date(Clock.now()) {
     cost = row.required(
       tx.one<Price>("select standard_price from {access.products()} where sku = {approval.sku}")
     )
     supplies.push(Supply { cost, units: approval.remaining })
+  }
+
+  supplies
+}
+
+// Leaves out the lots of each distributor's cutoff, and of its older purchases.
+fn lots_after(employee: Employee, cutoffs: Map<Int, Cutoff>) -> sql.Rows<access.Lots> {
+  if cutoffs.is_empty() { return access.all_lots(employee) }
+  purchases = cutoffs.values().map(cutoff => cutoff.purchase)
+  (days, ids) = (purchases.map(each => each.purchased_on), purchases.map(each => each.id))
+  access.all_lots(employee).where("""
+    not exists (
+      select 1 from unnest({cutoffs.keys()}::bigint[], {days}::date[], {ids}::bigint[])
+        as cutoff (distributor_id, purchased_on, purchase_id)
+      where cutoff.distributor_id = lot.distributor_id
+        and (cutoff.purchased_on, cutoff.purchase_id) >= (lot.purchased_on, lot.purchase_id))
+    """)
+}
+
+data PurchaseSupply is Row { purchase_id: Int, supply: Supply }
+
+// Returns the dearest unclaimed units of each cutoff's purchase, up to its share.
+fn dearest_shares(employee: Employee, edit tx: Tx, cutoffs: [Cutoff]) -> List<Supply> {
+  if cutoffs.is_empty() { return [] }
+  shares = Map.of(cutoffs, cutoff => (cutoff.purchase.id, cutoff.share))
+  lots = tx.all<PurchaseSupply>("""
+    select purchase_id, cost, units - claimed as units from {access.all_lots(employee)}
+    where purchase_id = any({shares.keys()}) order by cost desc
+    """)
+  var supplies = List<Supply>()
+  for id, own in lots.group_by(lot => lot.purchase_id) {
+    for at, units in allot.in_order(shares[id], own.map(lot => lot.supply.units)) {
+      supplies.push(Supply { cost: own[at].supply.cost, units })
+    }
   }
 
   supplies
@@ -219,7 +289,7 @@ fn list_approvals(
   paging: Paging,
 ) -> Page<ApprovalInFull> {
   page = tx.page<Approval>(filter.applied_to(access.approvals(employee)), "id", paging.page())
-  Page { items: page.items.map(approval => in_full(employee, edit tx, approval)), next: page.next }
+  Page { items: all_in_full(employee, edit tx, page.items), next: page.next }
 }
 
 fn list_shared_approvals(

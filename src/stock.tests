@@ -234,3 +234,31 @@ test "each line of a claim counts the matches and the returns of those before it
     expect [0, 1, 2, 5].map(at => reply.int_at("lines.{at}.accepted")) == [105, 8, 2, 5]
   })
 }
+
+// ## What an approval could still cost
+
+fn could_still_cost(id: Int) -> Text {
+  scene.admin().get("/approvals/{id}").json_at("could_still_cost")
+}
+
+test "only the reports from before an approval starts lower what it could still cost" {
+  with_purchases(acme => {
+    second = approve_from("02-01", "A2", 8, 150, [acme.id])
+    expect (could_still_cost(1), could_still_cost(second)) == ("1200.00", "550.00")
+    _ = report(acme, 20)
+    expect (could_still_cost(1), could_still_cost(second)) == ("1200.00", "460.00")
+    _ = report(acme, 0, "02-01")
+    expect could_still_cost(second) == "460.00"
+  })
+}
+
+test "an approval could still cost the dearest units of each distributor's shares" {
+  with_purchases(acme => {
+    (bolt, coil) = (scene.add_distributor("bolt"), scene.add_distributor("coil"))
+    for each in [bolt, coil] { _ = each.buy("P1", 10, 20, "2026-01-05") }
+    _ = created(acme.cut(1_000_000_002, "C1", 95, 11, 9, "2026-01-25"))
+    _ = (report(acme, 20), report(bolt, 3))
+    id = approve_from("02-01", "A2", 8, 1000, [acme.id, bolt.id, coil.id])
+    expect could_still_cost(id) == "{5 * 3 + 15 * 1 + 100 * 4 + 3 * 12 + 10 * 12}.00"
+  })
+}
