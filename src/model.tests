@@ -22,6 +22,8 @@ pub data Purchase {
   day: Int,
 }
 
+pub data Report { distributor: Int, day: Int, on_hand: Map<Text, Int>, is_withdrawn: Bool = false }
+
 pub data Resale { reference: Text, customer: Text, sku: Text, quantity: Int, day: Int }
 pub data Return { reference: Text, resale: Text, quantity: Int, day: Int }
 pub type Line = resale(Resale) | give_back(Return)
@@ -68,11 +70,13 @@ pub data Cut { purchase: Int, batch: Int, was_matched: Bool = false, is_withdraw
 
 data Earning { unit: Int, approval: Int, basis: Basis }
 
+// `came_back` has the day that each of its matched units was returned.
 data Sale {
   line: Resale,
   returned: Int = 0,
   was_matched: Bool = false,
   earnings: List<Earning> = [],
+  came_back: List<Int> = [],
 }
 
 pub type Model {
@@ -82,6 +86,7 @@ pub type Model {
   pub readonly purchases: List<Purchase> = [],
   pub readonly credits: List<(Int, Int)> = [],  // Each has its distributor and its amount.
   pub readonly cuts: List<Cut> = [],
+  pub readonly reports: List<Report> = [],
   units: List<Unit> = [],
   batches: Int = 0,
   matched_purchases: Set<Int> = Set(),
@@ -167,6 +172,57 @@ pub fn Model.units_of(self, purchase: Int) -> List<(Int, Bool)> {
   @units.filter(unit => unit.purchase == purchase).map(unit => (unit.cost, unit.is_claimed))
 }
 
+// ## Stock reports
+
+pub fn Model.report(edit self, take report: Report) -> Int {
+  if not @has_begun(report.day) { return 400 }
+  @reports.push(report)
+  201
+}
+
+pub fn Model.withdraw_report(edit self, at: Int) -> Int {
+  if @reports[at].is_withdrawn { return 404 }
+  @reports[at].is_withdrawn = true
+  204
+}
+
+fn Model.allowance(self, report: Report, sku: Str) -> Int {
+  var units = report.on_hand[sku]
+  for (distributor, _), sale in @sales {
+    if distributor != report.distributor or sale.line.sku != sku { continue }
+    if sale.line.day <= report.day {
+      units += sale.came_back.count(day => day > report.day)
+    } else {
+      units -= sale.earnings.count(each => @purchases[@units[each.unit].purchase].day <= report.day)
+    }
+  }
+
+  max(units, 0)
+}
+
+// Returns the share of each purchase that's made by `bought_by`, under the reports before a day.
+// The oldest comes first.
+pub fn Model.shares(self, distributor: Int, sku: Str, day: Int, bought_by: Int) -> Map<Int, Int> {
+  reports = @reports.filter(each => {
+    each.distributor == distributor
+      and not each.is_withdrawn
+      and each.day < day
+      and each.on_hand.has(sku)
+  })
+
+  var left = reports.map(each => @allowance(each, sku)), shares = List<(Int, Int)>()
+  stock = @stock([distributor], sku, bought_by)
+  for purchase in positions(@purchases.size).sorted_by(at => @purchases[at].day).reversed() {
+    limits = positions(reports.size).filter(at => @purchases[purchase].day <= reports[at].day)
+    var share = stock.count(unit => @units[unit].purchase == purchase)
+    for at in limits { share = min(share, left[at]) }
+    for at in limits { left[at] -= share }
+    if share > 0 { shares.insert(0, (purchase, share)) }
+  }
+
+  Map.of_pairs(shares)
+}
+
 // ## Approvals
 
 fn Model.earnings_under(self, approval: Int) -> List<Int> {
@@ -183,8 +239,16 @@ fn Model.room(self, approval: Int) -> Int { @approvals[approval].limit - @used(a
 pub fn Model.could_still_cost(self, at: Int) -> Int {
   approval = @approvals[at]
   if approval.is_closed { return 0 }
-  var costs =
-    @stock(approval.distributors, approval.sku, approval.last_day).map(unit => @units[unit].cost)
+  var costs = List<Int>()
+  for distributor in approval.distributors {
+    for purchase, share in @shares(
+      distributor, approval.sku, approval.first_day, approval.last_day,
+    ) {
+      own = @unclaimed(unit => unit.purchase == purchase).map(unit => @units[unit].cost)
+      costs.extend(own.sorted().last_items(share))
+    }
+  }
+
   if @hour < 24 * (approval.last_day + 1) {
     costs.grow_by(approval.limit, @standard_prices[approval.sku])
   }
@@ -248,10 +312,13 @@ fn Model.sell(edit self, distributor: Int, line: Resale) -> Outcome {
   // the next.
   (usable, why_not) = @approvals_for(distributor, line)
   room = usable.sum(at => @room(at))
+  var shares = @shares(distributor, line.sku, line.day, line.day)
+  var kept_back = @stock([distributor], line.sku, line.day).size - shares.values().sum()
   for turn in 0..line.quantity - outcome.reasons.size {
     if turn >= room {
       outcome.reject(1, why_not)
-    } else if @next_earning(distributor, line, usable) is some(earning) {
+    } else if @next_earning(distributor, line, usable, shares) is some(earning) {
+      shares[@units[earning.unit].purchase] -= 1
       @units[earning.unit].is_claimed = true
       @matched_purchases.add(@units[earning.unit].purchase)
       for edit cut in @cuts {
@@ -264,6 +331,9 @@ fn Model.sell(edit self, distributor: Int, line: Resale) -> Outcome {
       sale.earnings.push(earning)
       sale.was_matched = true
       @sales[key] = sale
+    } else if kept_back > 0 {
+      outcome.reject(1, "not_in_stock")
+      kept_back -= 1
     } else {
       outcome.reject(1, "no_purchase")
     }
@@ -288,10 +358,17 @@ fn Model.approvals_for(self, distributor: Int, line: Resale) -> (List<Int>, Text
   (found, "limit_reached")
 }
 
-fn Model.next_earning(self, distributor: Int, line: Resale, usable: [Int]) -> Earning? {
+fn Model.next_earning(
+  self,
+  distributor: Int,
+  line: Resale,
+  usable: [Int],
+  shares: Map<Int, Int>,
+) -> Earning? {
   with_room = usable.filter(at => @room(at) > 0)
   approval = try with_room.min_by(at => (@approvals[at].price, @approvals[at].last_day, at))
   stock = @stock([distributor], line.sku, line.day)
+    .filter(at => (shares.get(@units[at].purchase) else 0) > 0)
   unit = try stock.min_by(at => {
     each = @units[at]
     ((@purchases[each.purchase].day, each.purchase), each.cut_on > line.day, each.cost, each.batch)
@@ -326,6 +403,7 @@ fn Model.give_back(edit self, distributor: Int, line: Return) -> Outcome {
     if sale.earnings.size > sale.line.quantity - sale.returned
         and sale.earnings.pop() is some(earning) {
       @units[earning.unit].is_claimed = false
+      sale.came_back.push(line.day)
       outcome.cents -= earning.basis.cents
       outcome.matched.push(earning.basis)
     }

@@ -5,7 +5,8 @@ import keys
 import random { Rng }
 import time { Date }
 import server/scenarios { Reply }
-import ./model { Approval, Basis, Line, Model, Outcome, Purchase, Resale, Return }
+import server/test_db
+import ./model { Approval, Basis, Line, Model, Outcome, Purchase, Report, Resale, Return }
 import ./scene { Distributor, add_distributor, admin, cents_at }
 import ./values { Money }
 
@@ -67,12 +68,70 @@ test "the server agrees with the model as cuts pile up and are withdrawn" {
   })
 }
 
+test "the server agrees with the model as stock reports come and go" {
+  set_time_limit(5m)
+  seed = each(0..10)
+  scene.with_catalog(acme => {
+    var trial = Trial(acme, seed)
+    for n in 1..=8 {
+      trial.buy("P-{n}", least: 5)
+      trial.approve("A-{n}", latest_start: 5)
+    }
+
+    for step in 1..=120 {
+      before = balances()
+      match trial.rng.below(30) {
+        0..=3 => trial.buy("P{step}", least: 5)
+        4..=6 => trial.cut("C{step}")
+        7 => trial.withdraw()
+        8 => trial.delete_purchase()
+        9 => trial.approve("A{step}", latest_start: 5)
+        10 => trial.pass_time()
+        11..=14 => trial.report("H{step}")
+        15..=17 => trial.withdraw_report()
+        else => trial.claim("K{step}", most_lines: 8)
+      }
+
+      // However the shares are worked out, no step takes a report past what it had on hand.
+      for count, balance in balances() {
+        if before.get(count) is some(earlier) { expect balance >= min(earlier, 0) }
+      }
+
+      trial.expect_stock()
+      if step % 5 == 0 { trial.expect_approvals() }
+    }
+
+    expect test_db.rows("select id from claim where answer::text like '%not_in_stock%'").size > 0
+    trial.expect_purchases()
+    trial.expect_credits()
+  })
+}
+
+// Returns what each line of a report had on hand or got back, less what later resales have of it.
+fn balances() -> Map<Text, Int> {
+  rows = test_db.rows("""
+    select report_id || sku, on_hand + (
+      select coalesce(sum(case when sold_on > counted_on then -live else (
+        select sum(reversal.quantity) from reversal join customer_return on id = return_id
+        where match_id = resale_match.id and returned_on > counted_on) end), 0)
+      from resale_match join resale on resale.id = resale_id join lot on lot.id = lot_id
+      where (lot.distributor_id, lot.sku) = (stock_count.distributor_id, stock_count.sku)
+        and purchased_on <= counted_on)
+    from stock_count
+    """)
+  Map.of(
+    rows,
+    row => (row[0] else panic("it has a key"), row[1]?.to_int() else panic("that's a number")),
+  )
+}
+
 type Trial {
   distributors: List<Distributor>,
   rng: Rng,
   model: Model,
   purchase_ids: List<Int> = [],
   cut_ids: List<Int> = [],
+  report_ids: List<Int> = [],
   approval_ids: List<Int> = [],
   resales: [List<Resale>; 2] = [[], []],  // what each distributor has sent
 }
@@ -173,14 +232,14 @@ fn Trial.pass_time(edit self) {
   @model.hour += hours
 }
 
-fn Trial.approve(edit self, reference: Str) {
+fn Trial.approve(edit self, reference: Str, latest_start: Int = 3) {
   new = Approval {
     reference,
     customer: @some_customer(),
     sku: @some_sku(),
     price: 700 + 99 * @rng.below(3),
     limit: 2 + @rng.below(20),
-    first_day: 1 + @rng.below(3),
+    first_day: 1 + @rng.below(latest_start),
     last_day: 5 + @rng.below(4),
     distributors: if @one_in(3) { [@rng.below(2)] } else { [0, 1] },
   }
@@ -229,12 +288,32 @@ fn Trial.share(edit self) {
   @model.approvals[at].distributors.push_unique(by)
 }
 
+// ## Stock reports
+
+fn Trial.report(edit self, reference: Str) {
+  var new = Report { distributor: @rng.below(2), day: 1 + @rng.below(7), on_hand: Map() }
+  for _ in 0..2 { new.on_hand.put(@some_sku(), @rng.below(1 + @rng.below(40))) }
+  by = @distributors[new.distributor]
+  body =
+    scene.stock_report(reference, date(new.day), new.on_hand.map((sku, units) => (copy sku, units)))
+  reply = by.client.post(by.path("stock-reports"), body)
+  expect reply.status() == @model.report(new)
+  if reply.status() == 201 { @report_ids.push(reply.int_at("id")) }
+}
+
+fn Trial.withdraw_report(edit self) {
+  if @report_ids.is_empty() { return }
+  at = @rng.below(@report_ids.size)
+  expect @distributors[@model.reports[at].distributor].withdraw_report(@report_ids[at]).status()
+    == @model.withdraw_report(at)
+}
+
 // ## Claims
 
-fn Trial.claim(edit self, reference: Str) {
+fn Trial.claim(edit self, reference: Str, most_lines: Int = 4) {
   by = @rng.below(2)
   var lines = List<Line>()
-  for _ in 0..=@rng.below(4) {
+  for _ in 0..=@rng.below(most_lines) {
     lines.push(
       if @rng.below(5) < 3 { :resale(@some_resale(by)) } else { :give_back(@some_return(by)) }
     )
@@ -345,6 +424,16 @@ fn Trial.expect_approvals(self) {
       at => (own.text_at("items.{at}.reference"), own.int_at("items.{at}.remaining")),
     )
   }
+}
+
+fn Trial.expect_stock(edit self) {
+  (by, sku, day) = (@rng.below(2), @some_sku(), 2 + @rng.below(7))
+  shown = @distributors[by].get("stock?sku={sku}&on={date(day)}")
+  expect @model.shares(by, sku, day, day).map((at, units) => (@purchase_ids[at], units))
+    == List.filled_by(
+      shown.int_at("items.size"),
+      at => (shown.int_at("items.{at}.purchase_id"), shown.int_at("items.{at}.units")),
+    )
 }
 
 fn Trial.expect_purchases(self) {
