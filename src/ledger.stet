@@ -264,34 +264,54 @@ fn offer_of(row: ApprovalRow, id: Int) -> Offer {
   }
 }
 
-fn lot_of(row: LotRow, id: Int) -> Lot {
-  Lot { id, purchased_on: row.purchased_on, cost: row.cost, unclaimed: row.units - row.claimed }
+fn lot_of(row: LotRow, id: Int, share: Units) -> Lot {
+  Lot {
+    id,
+    purchased_on: row.purchased_on,
+    cost: row.cost,
+    unclaimed: min(row.units - row.claimed, share),
+  }
 }
 
 // Settles a resale that has been recorded, and returns its credit. It may be given any approvals
 // and any lots, in any order, so the rules don't depend on which of them the server's queries find.
-pub fn Ledger.sell(edit self, sale: Size, sold_on: Date, approvals: Loaded, lots: Loaded) -> Money {
-  require sale < @sales.size
+// Nor do they depend on `shares`, which has the most that the stock reports let it take from each
+// lot.
+pub fn Ledger.sell(
+  edit self,
+  sale: Size,
+  sold_on: Date,
+  approvals: Loaded,
+  lots: Loaded,
+  shares: [Units],
+) -> Money {
+  require sale < @sales.size, shares.size == lots.size
   require every at in approvals { at < @approvals.size }, every at in lots { at < @lots.size }
 
   claim @sales[sale].credited.units == (old @sales)[sale].credited.units + result.units
   claim every at in 0..@sales.size { at == sale or @sales[at] == (old @sales)[at] }
 
-  // A unit goes uncredited only if those approvals, or those lots, have nothing left for that day.
+  // No lot gives more than its share.
+  claim every at, lot in lots { @lots[lot].claimed - (old @lots)[lot].claimed <= shares[at] }
+
+  // A unit goes uncredited only if those approvals, or those lots' shares, have nothing left for
+  // that day.
   claim live_of_sale(@matches, sale) + @sales[sale].returned == @sales[sale].sold
     or every at in approvals {
       if matching.is_usable(offer_of((old @approvals)[at], at), sold_on) {
         @approvals[at].used == @approvals[at].limit
       }
     }
-    or every at in lots {
-      if (old @lots)[at].purchased_on <= sold_on { @lots[at].claimed == @lots[at].units }
+    or every at, lot in lots {
+      if (old @lots)[lot].purchased_on <= sold_on {
+        @lots[lot].claimed == min(@lots[lot].units, (old @lots)[lot].claimed + shares[at])
+      }
     }
 
   live = @matches.sum(each => if each.sale == sale { each.live } else { 0 })
   tally = Tally { sold: @sales[sale].sold, returned: @sales[sale].returned, live }
   offers = List.filled_by(approvals.size, at => offer_of(@approvals[approvals[at]], approvals[at]))
-  stock = List.filled_by(lots.size, at => lot_of(@lots[lots[at]], lots[at]))
+  stock = List.filled_by(lots.size, at => lot_of(@lots[lots[at]], lots[at], shares[at]))
   found = resale.judge(tally, sold_on, offers, stock).matches
   for done, each in found {
     invariant @sales.size == old @sales.size
@@ -305,8 +325,9 @@ pub fn Ledger.sell(edit self, sale: Size, sold_on: Date, approvals: Loaded, lots
     invariant live_of_sale(@matches, sale) == live + found[..done].sum(part => part.quantity)
     invariant every at in 0..lots.size {
       @lots[lots[at]].cost == stock[at].cost
-        and @lots[lots[at]].units - @lots[lots[at]].claimed
-          == stock[at].unclaimed - matching.taken_from_lot(found[..done], at)
+        and @lots[lots[at]].units == (old @lots)[lots[at]].units
+        and @lots[lots[at]].claimed
+          == (old @lots)[lots[at]].claimed + matching.taken_from_lot(found[..done], at)
     }
 
     invariant every at in 0..approvals.size {

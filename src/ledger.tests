@@ -12,7 +12,7 @@ with scenarios, Keys, KeyChecks = scene.server_keys()
 
 test "the server's rows are those of the proved ledger" {
   set_time_limit(5m)
-  seed = each(0..8)
+  seed = each(0..12)
   scene.with_catalog(acme => {
     distributors: List<Distributor> = [copy acme, add_distributor("bolt")]
     var run = Run { distributors, rng: random.new(u64(seed)), ledger: Ledger() }
@@ -20,6 +20,7 @@ test "the server's rows are those of the proved ledger" {
     run.approve("A")
     run.sell("K")
     for step in 1..=100 {
+      if seed >= 8 and step % 10 == 0 { run.recount("H{step}") }
       match run.rng.below(18) {
         0..=2 => run.buy("P{step}")
         3 => run.approve("A{step}")
@@ -45,6 +46,7 @@ type Run {
   purchase_ids: List<(Int, Int)> = [],
   cut_ids: List<Int> = [],
   withdrawn_lots: Set<Int> = Set(),
+  report_ids: [Int?; 2] = [none, none],
 }
 
 fn day(text: Str) -> Date { Date.parse(text) else panic("that's a date") }
@@ -112,6 +114,25 @@ fn Run.withdraw(edit self) {
   }
 }
 
+// Replaces a distributor's stock report. The ledger isn't told, since that changes none of its
+// rows.
+fn Run.recount(edit self, reference: Str) {
+  by = @rng.below(2)
+  if @report_ids[by] is some(id) { expect @distributors[by].withdraw_report(id).status() == 204 }
+  @report_ids[by] = @distributors[by].report(reference, @rng.below(30))
+}
+
+// Returns each purchase's share, by its id.
+fn Run.stock(self, by: Int) -> Map<Int, Int> {
+  shown = @distributors[by].get("stock?sku=CB-20&on=2027-02-10")
+  Map.of_pairs(
+    List.filled_by(
+      shown.int_at("items.size"),
+      at => (shown.int_at("items.{at}.purchase_id"), shown.int_at("items.{at}.units")),
+    )
+  )
+}
+
 fn Run.approve(edit self, reference: Str) {
   (price, limit) = (Money.units(650 + 99 * @rng.below(3)), 2 + @rng.below(20))
   _ = scene.approve(reference, price, limit, @distributors.map(each => each.id))
@@ -125,11 +146,13 @@ fn Run.amend(edit self) {
   expect (reply.status() == 200) == @ledger.amend(at, limit, day("2027-02-28"), is_closed)
 }
 
-// The ledger is given the approvals and the lots that the server used, in the same order.
+// The ledger is given the approvals and the lots that the server used, in the same order, and
+// the shares that it showed.
 fn Run.sell(edit self, reference: Str) {
   sale = min(@rng.below(2 * @ledger.sales.size + 1), @ledger.sales.size)
   var sold = 1 + @rng.below(8)
   if @ledger.sales.get(sale) is some(earlier) and @rng.below(4) > 0 { sold = earlier.sold }
+  var stock = @stock(sale % 2)
   reply = @distributors[sale % 2].claim(reference, [scene.sale("S{sale}", sold)])
   if not @ledger.record(sale, sold) {
     expect scene.rejections_of(reply, 0) == "{sold} differs_from_earlier"
@@ -140,7 +163,16 @@ fn Run.sell(edit self, reference: Str) {
   new = saved[..saved.size - @ledger.matches.size].reversed()
   approvals = Set.of(new.map(each => each.approval)).keys()
   lots = Set.of(new.map(each => each.lot)).keys()
-  expect cents_at(reply, "credit") == @ledger.sell(sale, day("2027-02-10"), approvals, lots).units
+  var shares = List<Units>()
+  for at in lots {
+    lot = @ledger.lots[at]
+    edit left = stock[@purchase_ids[lot.purchase].1]
+    shares.push(left)
+    left -= min(left, lot.units - lot.claimed)
+  }
+
+  expect cents_at(reply, "credit")
+    == @ledger.sell(sale, day("2027-02-10"), approvals, lots, shares).units
 }
 
 fn Run.give_back(edit self, reference: Str) {
