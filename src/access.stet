@@ -427,6 +427,7 @@ pub fn editable_credits(claimant: Claimant) -> Editable<Credits> { credits_in(cl
 // The rows that say what's in stock.
 pub data StockTables {
   counts: sql.Rows<StockCounts>,
+  purchases: sql.Rows<Purchases>,
   lots: sql.Rows<Lots>,
   resales: sql.Rows<Resales>,
   matches: sql.Rows<Matches>,
@@ -437,6 +438,7 @@ pub data StockTables {
 pub fn stock_tables(books: Books) -> StockTables {
   StockTables {
     counts: stock_counts(books),
+    purchases: purchases(books),
     lots: lots(books),
     resales: resales(books),
     matches: matches(books),
@@ -448,6 +450,7 @@ pub fn stock_tables(books: Books) -> StockTables {
 pub fn all_stock_tables(employee: Employee) -> StockTables {
   StockTables {
     counts: StockCounts.rows().read_only(),
+    purchases: Purchases.rows().read_only(),
     lots: all_lots(employee),
     resales: all_resales(employee),
     matches: all_matches(employee),

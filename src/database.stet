@@ -479,9 +479,14 @@ pub Migrations is db.Schema {
         create index count_by_product on stock_count (distributor_id, sku, counted_on)
         """,
     ).block_rollback(),
+    // These begin with the SKU, so that no lookup by a reference or an id is planned on them.
     db.step(
-      "index_lots_by_product",
-      "create index concurrently if not exists lot_by_product on lot (distributor_id, sku)",
+      "index_purchases_by_product",
+      "create index concurrently if not exists purchase_by_product on purchase (sku, distributor_id)",
+    ),
+    db.step(
+      "index_resales_by_product",
+      "create index concurrently if not exists resale_by_product on resale (sku, distributor_id)",
     ),
   ]
 }

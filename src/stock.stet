@@ -33,7 +33,11 @@ pub fn shelves(
   // A count's balance loses the matches that span its day, from their purchase to their resale. It
   // gains the reversals that do, from their purchase to their return. So each is a change at one
   // day that's undone at a later one, and a running total gives every balance at once.
-  lots = tables.lots.where("sku = {sku} and distributor_id = any({reporters})")
+  //
+  // These use subqueries, and `offset 0`, so that each step follows an index. Joins were planned as
+  // every pair of rows whenever the tables had outgrown their statistics.
+  purchases = tables.purchases.where("sku = {sku} and distributor_id = any({reporters})")
+  resales = tables.resales.where("sku = {sku} and distributor_id = any({reporters})")
   counts = tx.all<Whose<Count>>("""
     select distributor_id, day as counted_on, on_hand + total as balance
     from (
@@ -43,29 +47,33 @@ pub fn shelves(
         select distributor_id, counted_on as day, on_hand, 0 as units from {tables.counts}
         where sku = {sku} and distributor_id = any({reporters})
         union all
-        select distributor_id, purchased_on, null, -claimed from {lots} where claimed > 0
+        select distributor_id, purchased_on, null,
+          -(select sum(claimed) from {tables.lots} where purchase_id = purchase.id)
+        from {purchases}
         union all
-        select lot.distributor_id, sold_on, null, resale_match.quantity
-        from {lots} join {tables.matches} on lot_id = lot.id
-          join {tables.resales} on resale.id = resale_id
+        select distributor_id, sold_on, null,
+          (select sum(quantity) from {tables.matches} where resale_id = resale.id)
+        from {resales}
         union all
-        select lot.distributor_id, returned_on, null, -reversal.quantity
-        from {lots} join {tables.matches} on lot_id = lot.id and resale_match.returned > 0
-          join {tables.reversals} on match_id = resale_match.id
-          join {tables.returns} on customer_return.id = return_id
+        select distributor_id, returned_on, null,
+          -(select sum(quantity) from {tables.reversals} where return_id = back.id)
+        from {resales},
+          lateral (select id, returned_on from {tables.returns} where resale_id = resale.id offset 0) back
+        where returned > 0
       ) change
       group by distributor_id, day
     ) totals
     where on_hand is not null
     """)
-  purchases = tx.all<Whose<Bought>>("""
-    select distributor_id, purchase_id as id, purchased_on, sum(units - claimed) as unclaimed
-    from {lots} group by distributor_id, purchase_id, purchased_on
+  bought = tx.all<Whose<Bought>>("""
+    select distributor_id, id, purchased_on,
+      quantity - (select coalesce(sum(claimed), 0) from {tables.lots} where purchase_id = purchase.id) as unclaimed
+    from {purchases}
     """)
 
   var rows = Map.of(reporters, id => (id, (List<Count>(), List<Bought>())))
   for each in counts { rows[each.distributor_id].0.push(each.row) }
-  for each in purchases { rows[each.distributor_id].1.push(each.row) }
+  for each in bought { rows[each.distributor_id].1.push(each.row) }
   Map.of_pairs(rows.map((id, own) => (id, Shelf(own.0, own.1))))
 }
 
