@@ -9,7 +9,6 @@ import server/http { Created }
 import server/row
 import server/verbs { Verbs }
 import ./access { Books, Employee, Sales }
-import ./allot
 import ./catalog
 import ./exposure { Supply }
 import ./shelf { Cutoff, Shelf }
@@ -105,14 +104,15 @@ fn supplies_for(
     if shelves.get(id)?.cutoff(approval.starts_on) is some(cutoff) { cutoffs.put(id, cutoff) }
   }
 
+  unlimited = distributor_ids.filter(id => not cutoffs.has(id))
   var supplies = tx.all<Supply>("""
     select cost, least(sum(units - claimed), {approval.remaining}) as units
-    from {lots_after(employee, cutoffs)}
-    where distributor_id = any({distributor_ids}) and sku = {approval.sku}
+    from {access.all_lots(employee)}
+    where distributor_id = any({unlimited}) and sku = {approval.sku}
       and purchased_on <= {approval.ends_on} and claimed < units
     group by cost
     """)
-  supplies.append(dearest_shares(employee, edit tx, cutoffs.values()))
+  supplies.append(shelved_supplies(employee, edit tx, approval, cutoffs))
   if approval.ends_on >= time.date(Clock.now()) {
     cost = row.required(
       tx.one<Price>("select standard_price from {access.products()} where sku = {approval.sku}")
@@ -123,35 +123,44 @@ fn supplies_for(
   supplies
 }
 
-// Leaves out the lots of each distributor's cutoff, and of its older purchases.
-fn lots_after(employee: Employee, cutoffs: Map<Int, Cutoff>) -> sql.Rows<access.Lots> {
-  if cutoffs.is_empty() { return access.all_lots(employee) }
+// `cutoff_id` is the units' purchase, if that's one of the cutoffs.
+data Shelved is Row { cutoff_id: Int?, supply: Supply }
+
+// Returns the supplies of the distributors whose reports keep some units back. Of a cutoff's own
+// purchase, those are the dearest, up to its share.
+fn shelved_supplies(
+  employee: Employee,
+  edit tx: Tx,
+  approval: Approval,
+  cutoffs: Map<Int, Cutoff>,
+) -> List<Supply> {
+  if cutoffs.is_empty() { return [] }
   purchases = cutoffs.values().map(cutoff => cutoff.purchase)
   (days, ids) = (purchases.map(each => each.purchased_on), purchases.map(each => each.id))
-  access.all_lots(employee).where("""
-    not exists (
-      select 1 from unnest({cutoffs.keys()}::bigint[], {days}::date[], {ids}::bigint[])
-        as cutoff (distributor_id, purchased_on, purchase_id)
-      where cutoff.distributor_id = lot.distributor_id
-        and (cutoff.purchased_on, cutoff.purchase_id) >= (lot.purchased_on, lot.purchase_id))
+  dearest_first = tx.all<Shelved>("""
+    select case when purchase_id = cutoff.id then purchase_id end as cutoff_id, cost,
+      least(sum(units - claimed), {approval.remaining}) as units
+    from unnest({cutoffs.keys()}::bigint[], {days}::date[], {ids}::bigint[])
+        as cutoff (distributor_id, day, id),
+      lateral (
+        select purchase_id, cost, units, claimed from {access.all_lots(employee)}
+        where lot.distributor_id = cutoff.distributor_id and sku = {approval.sku}
+          and (purchased_on, purchase_id) >= (cutoff.day, cutoff.id)
+          and purchased_on <= {approval.ends_on} and claimed < units
+        offset 0) shelved
+    group by cutoff_id, cost order by cost desc
     """)
-}
 
-data PurchaseSupply is Row { purchase_id: Int, supply: Supply }
-
-// Returns the dearest unclaimed units of each cutoff's purchase, up to its share.
-fn dearest_shares(employee: Employee, edit tx: Tx, cutoffs: [Cutoff]) -> List<Supply> {
-  if cutoffs.is_empty() { return [] }
-  shares = Map.of(cutoffs, cutoff => (cutoff.purchase.id, cutoff.share))
-  lots = tx.all<PurchaseSupply>("""
-    select purchase_id, cost, units - claimed as units from {access.all_lots(employee)}
-    where purchase_id = any({shares.keys()}) order by cost desc
-    """)
+  var left = Map.of(cutoffs.values(), cutoff => (cutoff.purchase.id, cutoff.share))
   var supplies = List<Supply>()
-  for id, own in lots.group_by(lot => lot.purchase_id) {
-    for at, units in allot.in_order(shares[id], own.map(lot => lot.supply.units)) {
-      supplies.push(Supply { cost: own[at].supply.cost, units })
+  for each in dearest_first {
+    var supply = each.supply
+    if each.cutoff_id is some(id) {
+      supply.units = min(supply.units, left[id])
+      left[id] -= supply.units
     }
+
+    supplies.push(supply)
   }
 
   supplies
