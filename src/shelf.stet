@@ -30,14 +30,39 @@ pub fn Shelf.new(counts: [Count], purchases: [Bought]) -> Shelf {
   Shelf { counts: counts.sorted_by(count => count.counted_on), purchases: in_order, positions }
 }
 
-// A match uses up the allowance of each report from its purchase's day until before its resale's.
+spec fn Shelf.day_of(self, purchase_id: Int) -> Date {
+  @purchases[@positions[purchase_id]].purchased_on
+}
+
+// The units of a match that a count's balance loses for as long as they're live.
+spec fn charged(count: Count, purchased_on: Date, sold_on: Date, units: Int) -> Int {
+  if purchased_on <= count.counted_on and sold_on > count.counted_on { units } else { 0 }
+}
+
 pub fn Shelf.add_match(edit self, purchase_id: Int, sold_on: Date, quantity: Units) {
+  spec purchased_on = (old self).day_of(purchase_id)
+  claim every at, count in old @counts {
+    @counts[at].balance == count.balance - charged(count, purchased_on, sold_on, quantity)
+  }
+
   @change(purchase_id, sold_on, -quantity)
 }
 
-// A reversal gives that back, and adds to each report from the resale's day until before the
-// return's, since those didn't count its units.
 pub fn Shelf.add_reversal(edit self, purchase_id: Int, returned_on: Date, quantity: Units) {
+  // Whenever the resale was, its claim is undone, and each count gains the units that were out with
+  // the customer on its day.
+  spec purchased_on = (old self).day_of(purchase_id)
+  claim every sold_on: Date {
+    every at, count in old @counts {
+      if purchased_on <= sold_on <= returned_on {
+        @counts[at].balance
+          == count.balance
+            + charged(count, purchased_on, sold_on, quantity)
+            + if sold_on <= count.counted_on < returned_on { quantity } else { 0 }
+      }
+    }
+  }
+
   @change(purchase_id, returned_on, quantity)
 }
 
@@ -64,6 +89,29 @@ spec fn shares_by(day: Date, purchases: [Bought], cutoff: Cutoff?) -> Int {
   end = cutoff else return unclaimed_by(day, purchases)
   unclaimed_by(day, purchases.last_items(max(purchases.size - end.at - 1, 0)))
     + if end.purchase.purchased_on <= day { end.share } else { 0 }
+}
+
+// What's left of a count's allowance once some purchases have had all of their units.
+spec fn left_after(count: Count, purchases: [Bought]) -> Int {
+  max(count.balance, 0) - unclaimed_by(count.counted_on, purchases)
+}
+
+// Whether `room` is the least that's left of the counts, from `first` on, that limit a resale.
+spec fn is_least_left(
+  room: Int?,
+  sold_on: Date,
+  counts: [Count],
+  first: Size,
+  newer: [Bought],
+) -> Bool {
+  least = room else return every at in first..counts.size { counts[at].counted_on >= sold_on }
+  least >= 0
+    and every at in first..counts.size {
+      if counts[at].counted_on < sold_on { least <= left_after(counts[at], newer) }
+    }
+    and any at in first..counts.size {
+      counts[at].counted_on < sold_on and least == left_after(counts[at], newer)
+    }
 }
 
 // Returns where the shares end for a resale on that day, or none if the reports keep nothing back.
@@ -93,7 +141,29 @@ pub fn Shelf.cutoff(self, sold_on: Date) -> Cutoff? {
   // A report limits every purchase before its day, so only the least that any has left matters.
   var room: Int? = none, unseen = @counts.size
   for at, bought in reverse @purchases {
+    invariant 0 <= unseen <= @counts.size
+    invariant every earlier in 0..unseen {
+      unclaimed_by(@counts[earlier].counted_on, @purchases[at..]) == 0
+    }
+
+    invariant every seen in unseen..@counts.size {
+      every older in 0..at { @purchases[older].purchased_on <= @counts[seen].counted_on }
+    }
+
+    invariant is_least_left(room, sold_on, @counts, unseen, @purchases[at..])
+
     while unseen > 0 and @counts[unseen - 1].counted_on >= bought.purchased_on {
+      invariant 0 <= unseen <= @counts.size
+      invariant every earlier in 0..unseen {
+        unclaimed_by(@counts[earlier].counted_on, @purchases[at + 1..]) == 0
+      }
+
+      invariant every seen in unseen..@counts.size {
+        bought.purchased_on <= @counts[seen].counted_on
+      }
+
+      invariant is_least_left(room, sold_on, @counts, unseen, @purchases[at + 1..])
+
       unseen -= 1
       count = @counts[unseen]
       allowance = max(count.balance, 0)
