@@ -22,7 +22,7 @@ def call(method, path, body=None, token=ADMIN, copy=0):
         headers={"authorization": f"Bearer {token}", "content-type": "application/json"},
     )
     with urllib.request.urlopen(request, timeout=150) as reply:
-        return json.loads(reply.read(), parse_float=Decimal)
+        return json.loads(reply.read() or "null", parse_float=Decimal)
 
 
 def wait_until_up(copy):
