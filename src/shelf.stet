@@ -141,19 +141,9 @@ pub fn Shelf.cutoff(self, sold_on: Date) -> Cutoff? {
   // A report limits every purchase before its day, so only the least that any has left matters.
   var room: Int? = none, unseen = @counts.size
   for at, bought in reverse @purchases {
-    invariant 0 <= unseen <= @counts.size
-    invariant every earlier in 0..unseen {
-      unclaimed_by(@counts[earlier].counted_on, @purchases[at..]) == 0
-    }
-
-    invariant every seen in unseen..@counts.size {
-      every older in 0..at { @purchases[older].purchased_on <= @counts[seen].counted_on }
-    }
-
     invariant is_least_left(room, sold_on, @counts, unseen, @purchases[at..])
 
     while unseen > 0 and @counts[unseen - 1].counted_on >= bought.purchased_on {
-      invariant 0 <= unseen <= @counts.size
       invariant every earlier in 0..unseen {
         unclaimed_by(@counts[earlier].counted_on, @purchases[at + 1..]) == 0
       }
