@@ -27,21 +27,21 @@ None.
 
 ## Other rules
 
-- The approved price is what the distributor pays. A unit earns its cost less that price, so a resale
-  line has no price or amount of its own.
-- A resale takes purchases oldest first, each up to its share. A match is never moved, so a late line
-  can get `no_purchase` because a later sale, which could have used a newer purchase, was claimed
-  first.
-- A stock report limits what resales dated after its day may take from purchases made by its day, for
-  the products that it lists. Its allowance for a product, never below zero, is `on_hand`, plus the
-  matched units of resales dated by its day whose returns are dated after it, less the live claims on
-  those purchases for resales dated after its day.
+- The approved price is what the distributor pays. A unit earns its cost less that price, so a
+  resale line has no price or amount of its own.
+- A resale takes purchases oldest first, each up to its share. A match is never moved, so a late
+  line can get `no_purchase` because a later sale, which could have used a newer purchase, was
+  claimed first.
+- A stock report limits what resales dated after its day may take from purchases made by its day,
+  for the products that it lists. Its allowance for a product, never below zero, is `on_hand`, plus
+  the matched units of resales dated by its day whose returns are dated after it, less the live
+  claims on those purchases for resales dated after its day.
 - The units still held are the newest. So going backwards from the order of matching, a purchase's
   share is as many of its unclaimed units as fit what's left of every allowance that limits it. One
   that no report limits has all of them. Shares are worked out afresh for each line.
-- Reports may arrive in any order, and may share a day. One gets 400 if it has an unknown or repeated
-  product, or if its day hasn't begun anywhere on Earth. Its lines are shown as they were sent.
-  Withdrawing it frees its reference.
+- Reports may arrive in any order, and may share a day. One gets 400 if it has an unknown or
+  repeated product, or if its day hasn't begun anywhere on Earth. Its lines are shown as they were
+  sent. Withdrawing it frees its reference.
 - `GET …/stock` is paged as other lists are. It may be asked about any day, and an unknown product
   has no stock.
 - A unit that already costs the approved price or less is matched in its turn, earns nothing, and
@@ -57,10 +57,10 @@ None.
   their cost, their earlier cuts and their place in the order of matching, and issues no credit. Its
   reference is then free.
 - An older build didn't save which equally priced units a cut took. Such a cut is taken to have had
-  the oldest that fit the saved counts, matches and returns. That can differ from what it really took
-  only if a return freed units at that price.
-- A purchase can't be deleted once it has been matched (`already_claimed`), or otherwise while it has
-  a price cut (`has_price_cuts`).
+  the oldest that fit the saved counts, matches and returns. That can differ from what it really
+  took only if a return freed units at that price.
+- A purchase can't be deleted once it has been matched (`already_claimed`), or otherwise while it
+  has a price cut (`has_price_cuts`).
 - Claims have no deadline. An approval that has ended takes late claims for sales within its dates,
   until a sales manager closes it.
 - A distributor's claims have no quota, beyond the size of each. Every claim is kept for good, with
@@ -92,12 +92,13 @@ None.
   isn't done in two minutes, or another write in five, gets 503 and can be sent again.
 - A claim whose answer would list more than 10,000 matches, counting those of its returns, gets 422
   and saves nothing. Send its lines as several claims. A claim of one line has no such limit.
-- Of a resale's rejected units that the approvals had room for, as many as stock reports kept from the
-  line get `not_in_stock`, and the rest get `no_purchase`. The others get a reason about the approvals.
+- Of a resale's rejected units that the approvals had room for, as many as stock reports kept from
+  the line get `not_in_stock`, and the rest get `no_purchase`. The others get a reason about the
+  approvals.
 - A line is rejected if its day hasn't begun anywhere on Earth. A malformed line refuses its whole
   claim with 400.
-- A claim that's sent again gets its first answer, with 200. Other lines under its reference get 409,
-  as does anything else whose code or reference is taken.
+- A claim that's sent again gets its first answer, with 200. Other lines under its reference get
+  409, as does anything else whose code or reference is taken.
 - A resale's reference names one invoice line. Sending it in a later claim retries its rejected
   units. Its details can be corrected that way only until some of it has been matched, and its
   quantity can't go below what has been returned. It may be moved to a day after its return. The
@@ -106,11 +107,12 @@ None.
 - A return is taken even if its approval has ended or is closed. Its units can be claimed again, and
   their share of the limit is free again.
 - A claim issues one credit for its net amount, which may be negative, or none if that's zero.
-- An approval's price, customer, product and start can't change, and a distributor can't be taken off
-  it. Close it, and enter another. Its limit and end can't be moved so as to leave out a live claim.
+- An approval's price, customer, product and start can't change, and a distributor can't be taken
+  off it. Close it, and enter another. Its limit and end can't be moved so as to leave out a live
+  claim.
 - `could_still_cost` supposes that an approval's remaining units are the dearest that could be
   claimed. Those are its distributors' unclaimed units that were bought by its end, and until that
-  day is over in UTC, new ones at today's standard price. Of each purchase it counts only the dearest,
-  up to its share under the reports dated before the approval starts. A return, an amendment, a
-  withdrawal, or a purchase that's dearer, recorded late or deleted can raise it. Approvals that
-  overlap each count the same units. A closed approval's is zero.
+  day is over in UTC, new ones at today's standard price. Of each purchase it counts only the
+  dearest, up to its share under the reports dated before the approval starts. A return, an
+  amendment, a withdrawal, or a purchase that's dearer, recorded late or deleted can raise it.
+  Approvals that overlap each count the same units. A closed approval's is zero.

@@ -2,9 +2,10 @@
 
 A manufacturer's HTTP service, on Postgres, that checks distributors' claims for discounted resales.
 Sales managers approve a special price for one customer and product. Billing records what each
-distributor bought, and the price cuts that it has credited. Distributors send resale and return
-lines. The service matches each resale to an approval and an earlier purchase, issues the credit,
-says why it rejected any units, and shows what each approval could still cost.
+distributor bought, and the price cuts that it has credited. Distributors report their stock, and
+send resale and return lines. The service matches each resale to an approval and an earlier purchase
+that was still on the shelf, issues the credit, says why it rejected any units, and shows what each
+approval could still cost.
 
 [NOTES.md](NOTES.md) has the rules that must hold, and those that the spec leaves unsaid.
 
@@ -48,8 +49,9 @@ Of the 60 units, 50 earn 2.50 each, and 10 are rejected as `limit_reached`. The 
 those 10, and two that were credited. So the claim's `credit` is 120.00, and the approval
 `could_still_cost` 5.00.
 
-To upgrade from a build that can't withdraw cuts, stop all of its copies first. It takes other
-locks, and won't start again on the new tables.
+To upgrade from a build that can't withdraw cuts, stop all of its copies first, since it takes other
+locks. A build that has no stock reports ignores them, so stop its copies before the first report is
+entered. Neither starts again on the new tables.
 
 ## Routes
 
@@ -74,18 +76,38 @@ employees and that distributor's own accounts.
 | `POST …/purchases/:id/price-cuts` | billing | Records a cut on unclaimed units that cost `from_price` |
 | `DELETE …/purchases/:id/price-cuts/:cut` | billing | Withdraws a cut, and puts its units back as they were |
 | `GET …/purchases`, `…/purchases/:id` | readers | The second has its cuts, and its claimed units |
+| `POST …/stock-reports` | that distributor, billing | Records the units `on_hand` of up to 1,000 products |
+| `GET …/stock-reports`, `…/stock-reports/:id` | readers | The second has its lines |
+| `DELETE …/stock-reports/:id` | billing | Withdraws a report, and frees its reference |
+| `GET …/stock?sku=CB-20&on=2026-02-15` | readers | The `units` of each purchase that a resale on that day could take, oldest first |
 | `POST …/claims` | that distributor | Settles up to 1,000 lines, and answers each in order |
 | `GET …/claims`, `…/claims/:id` | readers | The second has the answer as it was given |
 | `GET …/credits?from_number=1` | readers | The credits to pay, numbered with no gaps |
 | `GET /healthz` | anyone | Whether the server is ready |
 
 A list has up to 100 `items`, and a `next` to pass as `?after=`. Approvals can be filtered by
-`reference`, `customer` and `sku`, purchases by `reference` and `sku`, and claims by `reference`.
-[src/rejections.stet](src/rejections.stet) lists the reasons for a rejection.
+`reference`, `customer` and `sku`, purchases by `reference` and `sku`, and claims and stock reports by
+`reference`. [src/rejections.stet](src/rejections.stet) lists the reasons for a rejection.
 
 A cut can't be withdrawn while any of its units has a later cut (409, `cut_again`), so withdraw that
 one first. Once a resale has been matched to any of its units, it can never be withdrawn (409,
 `already_claimed`), even if they were returned.
+
+## Stock reports
+
+The service never hears of ordinary sales, so a report says what was left at the end of a day,
+including any units in transit.
+
+    post $ACME /distributors/1/stock-reports '{"reference": "JAN", "counted_on": "2026-01-31",
+      "lines": [{"sku": "CB-20", "on_hand": 70}]}'
+
+Resales after that day can then take only that many units from the purchases made by it, and those
+are the newest. Here 48 are already claimed, so 22 are left. Units that a report keeps from a line
+are rejected as `not_in_stock`, and can be sent again. [NOTES.md](NOTES.md) has the exact rule.
+There are two limits:
+
+- A higher count doesn't undo an earlier, lower one, so billing has to withdraw a wrong report.
+- Matches never move, so a late line can get `not_in_stock` because a later sale was claimed first.
 
 ## What's proved, and what's tested
 
@@ -99,7 +121,11 @@ what's saved, and tests cover the statements in between.
   never takes it below that price.
 - A resale's credited and returned units aren't matched again. Its other units are all matched,
   unless those approvals or purchases run out, and they're used in the order that they were loaded.
-- Every unit that matching leaves out gets a reason, which is true of those rows.
+- Every unit that matching leaves out gets a reason, which is true of those rows. As many get
+  `not_in_stock` as the reports kept back, out of those that the approvals had room for.
+- The purchases' shares fit the allowance of every report from before the resale. They go to the
+  newest purchases, and a unit is left out only if a report that counted it has no allowance left.
+  Loading the allowances, and holding the resale's lots to those shares, are only tested.
 - A return takes back just what each of its units earned, and none of them twice. Units that earned
   nothing come back first, and then the matches in the order that they were loaded. Returning
   everything takes back the whole credit.
@@ -118,11 +144,14 @@ withdrawals, approvals, amendments, resales, repeats and returns, in any order:
 The ledger calls the server's own functions to match a resale, share out a cut and reverse a return,
 but its tables are lists, and the server doesn't run it. That the server's statements make the same
 writes is only tested, by comparing their rows after each step. The ledger takes one step at a time,
-and knows nothing of distributors, customers, products or deleting a purchase.
+and knows nothing of distributors, customers, products or deleting a purchase. It's given each lot's
+share, so its rules hold whatever the stock reports say.
 
 **Also proved:**
 - `could_still_cost` is the most that any choice of units could earn, from the stock that's counted
   and within the limit. Which stock that is, and what's left of the limit, are only tested.
+- A match or a return changes a loaded report's allowance as NOTES.md says. That each of a claim's
+  lines records those for the next is only tested.
 - The order for a claim's lines has each of them once. It's by date, and then as they were sent,
   except that a return waits for its own resale.
 - `lock_approvals` has sent a statement before any of a claim's lines is settled. That the statement
@@ -132,14 +161,16 @@ and knows nothing of distributors, customers, products or deleting a purchase.
 - The rule that picks which queued writes start never picks one whose distributor or approval is in
   use. It passes a write over only for a running or earlier one that needs the same, or a claim for
   eight other claims, and writes that are waiting behind a claim never count. That the queue follows
-  this rule, that each write asks for the right turns, and what happens between copies are only tested.
+  this rule, that each write asks for the right turns, and what happens between copies are only
+  tested.
 
 **Checked by the database at every commit:**
 - Live claims stay within each purchase, each resale and each approval's shared limit.
 - A new match has the right distributor, customer, product, dates and credit. A change to its resale
   has to fit it, and its approval can't end before the sale while it's live.
 - A purchase's costs, in all, allow for all of its cuts. No cut is changed, or deleted with its
-  purchase. Units change their cost only by a cut, and its withdrawal puts them back where they were.
+  purchase. Units change their cost only by a cut, and its withdrawal puts them back where they
+  were.
 - A reversal has its match's unit credit. It belongs to a return of the same resale, which reverses
   no more units than came back.
 - A claim's credit is its matches less its reversals, and is its own distributor's next in number.
@@ -150,15 +181,18 @@ and knows nothing of distributors, customers, products or deleting a purchase.
 - Finding, ordering and saving the rows, correcting a resale, future dates, and why a return is
   rejected. The server is compared with a model that follows each unit, over several products,
   customers and lines, as approvals are amended and time passes. Generated requests look for a 500.
-- Which cuts can be withdrawn, and what that puts back. The model withdraws cuts too, and the migration
-  that finds where older cuts took their units from has an example.
+- Which cuts can be withdrawn, and what that puts back. The model withdraws cuts too, and the
+  migration that finds where older cuts took their units from has an example.
+- Entering and withdrawing stock reports, that neither changes a credit, and the stock that's shown.
+  The model follows reports too, and after each step the saved rows are checked for a report whose
+  allowance has been passed. A script times the largest claims after three years of reports.
 - Roles, and keeping distributors apart. Every route is tried as the wrong caller. Scenes are also
   played twice, with different purchases, prices and claims for one distributor, and another has to
   be sent the same replies in both. It can still see how much of a shared limit is used, and from an
   approval's id, how many were entered before it. How long a reply takes isn't compared.
 - Replacing a token. Every route is tried with one that's replaced while the request arrives, and so
-  are a claim, a deletion and an amendment that are waiting for a lock.
-- Retries, and requests that arrive at once. The tests inject faults into a claim, race it with other
-  writes, and send the largest claims to two copies of the built program. While writes of each
+  are a claim, a report, a deletion and an amendment that are waiting for a lock.
+- Retries, and requests that arrive at once. The tests inject faults into a claim, race it with
+  other writes, and send the largest claims to two copies of the built program. While writes of each
   kind pile up behind a claim, on its copy or another, other callers have to be answered about as
   quickly as before.
