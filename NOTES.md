@@ -2,7 +2,11 @@
 
 ## Open questions
 
-None.
+- Should billing be able to lower a purchase's price under a claim that was credited from the higher
+  one? The ticket allows any lower price, and leaves earlier credits alone. But a unit that earned
+  3.00 at 10.00, for an approval at 7.00, would cost 5.00 once it's corrected to 8.00, which breaks
+  rule 2. So for now that correction is refused, and the unclaimed units go on earning from the
+  higher price. Allowing it needs a way to take the difference back, or an exception to rule 2.
 
 ## Rules that must always hold
 
@@ -24,6 +28,10 @@ None.
     than it had on hand, allowing for what has been claimed or returned since.
 13. Entering or withdrawing a stock report never changes what a claim has earned, or what a return
     takes back.
+14. Once a purchase's price is corrected, every resale that's then matched to it earns from the
+    corrected price.
+15. A correction changes no other purchase, and one that's refused changes nothing.
+16. A correction never changes what a claim has earned, or what a return takes back.
 
 ## Other rules
 
@@ -43,7 +51,7 @@ None.
   repeated product, or if its day hasn't begun anywhere on Earth. Its lines are shown as they were
   sent. Withdrawing it frees its reference.
 - `GET …/stock` is paged as other lists are. It may be asked about any day, and an unknown product
-  has no stock.
+  has no stock. The 400 for a missing `sku` or `on` names no `field`.
 - A unit that already costs the approved price or less is matched in its turn, earns nothing, and
   counts toward the approval's limit.
 - When only part of a resale was credited, the units that earned nothing come back first, and then
@@ -61,6 +69,13 @@ None.
   took only if a return freed units at that price.
 - A purchase can't be deleted once it has been matched (`already_claimed`), or otherwise while it
   has a price cut (`has_price_cuts`).
+- A corrected price is what was paid for every unit of the purchase, which keeps its id, its place
+  in the order of matching and its share. It applies to whatever is matched afterwards, whatever the
+  resale's date. A return shows the `paid` and `price_cuts` that its units were matched at.
+- Correcting a purchase to the price that it has gets 200, and changes nothing. Any other price gets
+  409 while the purchase has a price cut (`has_price_cuts`), or otherwise if a live claim's credit
+  would then take its unit below the approved price (`already_claimed`). Units that earned nothing,
+  or have been returned, never stand in the way.
 - Claims have no deadline. An approval that has ended takes late claims for sales within its dates,
   until a sales manager closes it.
 - A distributor's claims have no quota, beyond the size of each. Every claim is kept for good, with
@@ -114,5 +129,5 @@ None.
   claimed. Those are its distributors' unclaimed units that were bought by its end, and until that
   day is over in UTC, new ones at today's standard price. Of each purchase it counts only the
   dearest, up to its share under the reports dated before the approval starts. A return, an
-  amendment, a withdrawal, or a purchase that's dearer, recorded late or deleted can raise it.
-  Approvals that overlap each count the same units. A closed approval's is zero.
+  amendment, a withdrawal, or a purchase that's dearer, corrected, recorded late or deleted can
+  raise it. Approvals that overlap each count the same units. A closed approval's is zero.
