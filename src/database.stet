@@ -488,6 +488,18 @@ pub Migrations is db.Schema {
       "index_resales_by_product",
       "create index concurrently if not exists resale_by_product on resale (sku, distributor_id)",
     ),
+    // A match keeps its purchase's price at the time, for its return to show. No price had changed
+    // before this. An older build can't save a match after it.
+    db.step(
+      "save_what_matches_paid",
+      """
+        alter table resale_match add paid numeric(9, 2);
+        update resale_match set paid = purchase.unit_price
+        from lot join purchase on purchase.id = lot.purchase_id where lot.id = resale_match.lot_id;
+        alter table resale_match alter paid set not null
+        """,
+    ).block_rollback(),
+    db_rules.on_update("match_keeps_what_was_paid", "resale_match", "new.paid = old.paid"),
   ]
 }
 

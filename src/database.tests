@@ -34,6 +34,7 @@ test "the database refuses a write that breaks a rule" {
     expect refusal(["update approval set price = 6"]).contains("approval_keeps_its_terms")
     expect refusal(["update resale set quantity = 4"]).contains("resale_is_credited_once")
     expect refusal(["update reversal set unit_credit = 2"]).contains("reverses_what_was_earned")
+    expect refusal(["update resale_match set paid = 9"]).contains("match_keeps_what_was_paid")
     expect refusal(["update claim set credit = 1"]).contains("claim_adds_up")
     expect refusal(["delete from credit"]).contains("claim_adds_up")
     expect refusal(["update credit set number = 2"]).contains("credit_is_final")
@@ -177,8 +178,8 @@ fn add_match(unit_credit: Int) -> List<sql.Statement> {
   add_claim(unit_credit) + [
     """
       insert into resale_match
-        (distributor_id, claim_id, resale_id, approval_id, lot_id, quantity, unit_credit)
-      values (1, 1000000002, 2, 1, 1, 1, {unit_credit})
+        (distributor_id, claim_id, resale_id, approval_id, lot_id, quantity, unit_credit, paid)
+      values (1, 1000000002, 2, 1, 1, 1, {unit_credit}, 10)
       """,
     "update lot set claimed = claimed + 1",
     "update approval set used = used + 1",
@@ -296,5 +297,47 @@ test "cuts from before their sources were saved are given them, and can be withd
     acme = scene.Distributor { id: 1, client: admin() }
     outcomes = [2, 3, 4, 2, 1].map(n => outcome_of(acme.withdraw(1_000_000_001, 1_000_000_000 + n)))
     expect outcomes.join(", ") == "409 cut_again, 204, 204, 204, 409 already_claimed"
+  })
+}
+
+// What an earlier build saved for a resale of 20, which took P1's 10 units at 8.00, and P2's 10 at
+// 11.00 with a cut of 0.50.
+const earlier_matches: Sql = """
+  do $$ begin
+  insert into product (sku, name, standard_price) values ('CB-20', 'Breaker', 10);
+  insert into customer (code, name) values ('CITY', 'City Hospital');
+  insert into distributor (name) values ('acme');
+  insert into approval (reference, customer, sku, price, starts_on, ends_on, quantity_limit, used)
+  values ('A1', 'CITY', 'CB-20', 7, '2027-01-01', '2027-02-28', 99, 20);
+  insert into approval_share values (1, 1);
+  insert into purchase (distributor_id, reference, sku, quantity, unit_price, purchased_on)
+  values (1, 'P1', 'CB-20', 10, 8, '2027-01-05'), (1, 'P2', 'CB-20', 10, 11, '2027-01-05');
+  insert into price_cut (distributor_id, purchase_id, reference, quantity, from_price, to_price, cut_on)
+  values (1, 1000000002, 'C1', 10, 11, 10.50, '2027-01-20');
+  insert into lot (distributor_id, purchase_id, sku, purchased_on, cost, units, claimed, cut_on, cut_id)
+  values (1, 1000000001, 'CB-20', '2027-01-05', 8, 10, 10, null, null),
+    (1, 1000000002, 'CB-20', '2027-01-05', 11, 0, 0, null, null),
+    (1, 1000000002, 'CB-20', '2027-01-05', 10.50, 10, 10, '2027-01-20', 1000000001);
+  insert into cut_source values (1, 1000000001, 2, 10);
+  insert into claim (distributor_id, reference, sent, credit) values (1, 'K1', 'null', 45);
+  insert into credit (distributor_id, number, claim_id, amount) values (1, 1, 1000000001, 45);
+  insert into resale (distributor_id, reference, customer, sku, quantity, sold_on)
+  values (1, 'S1', 'CITY', 'CB-20', 20, '2027-02-10');
+  insert into resale_match
+    (distributor_id, claim_id, resale_id, approval_id, lot_id, quantity, unit_credit)
+  values (1, 1000000001, 1, 1, 1, 10, 1), (1, 1000000001, 1, 1, 3, 10, 3.50);
+  end $$
+  """
+
+test "matches from before they saved what was paid still show it when they're returned" {
+  earlier_steps = Migrations.steps[..51]  // up to save_what_matches_paid
+  test_db.run(server.main, earlier_steps, inserts: [earlier_matches], () => {
+    acme = scene.Distributor { id: 1, client: scene.add_account("ann", "distributor", 1) }
+    reply = acme.claim("K2", [give_back("R1", "S1", 20)])
+    expect reply.json_at("credit") == "-45.00"
+    for at, shown in [("11.00", "0.50"), ("8.00", "0.00")] {
+      path = "lines.0.matches.{at}"
+      expect (reply.json_at("{path}.paid"), reply.json_at("{path}.price_cuts")) == shown
+    }
   })
 }

@@ -37,7 +37,7 @@ pub fn settle(
   var parts = List<Part>()
   for found in verdict.matches {
     (approval, source) = (approvals[found.offer_at], lots[found.lot_at])
-    save_match(claimant, edit tx, claim_id, resale_id, approval.offer, source.lot, found)
+    save_match(claimant, edit tx, claim_id, resale_id, approval.offer, source, found)
     if edit shelves.get(line.sku) is some(shelf) {
       shelf.add_match(source.purchase_id, line.sold_on, found.quantity)
     }
@@ -149,18 +149,18 @@ fn save_match(
   claim_id: Int,
   resale_id: Int,
   offer: Offer,
-  lot: Lot,
+  source: NamedLot,
   found: Match,
 ) {
   tx.execute("""
     insert into {access.editable_matches(claimant)}
-      (distributor_id, claim_id, resale_id, approval_id, lot_id, quantity, unit_credit)
-    values ({claimant.books().distributor_id}, {claim_id}, {resale_id}, {offer.id}, {lot.id},
-      {found.quantity}, {found.unit_credit})
+      (distributor_id, claim_id, resale_id, approval_id, lot_id, quantity, unit_credit, paid)
+    values ({claimant.books().distributor_id}, {claim_id}, {resale_id}, {offer.id}, {source.lot.id},
+      {found.quantity}, {found.unit_credit}, {source.paid})
     """)
   tx.must_change("""
     update {access.editable_lots(claimant.locked)} set claimed = claimed + {found.quantity}
-    where id = {lot.id}
+    where id = {source.lot.id}
     """)
   tx.must_change("""
     update {access.claimable_approvals(claimant)} set used = used + {found.quantity}

@@ -74,7 +74,7 @@ fn latest_matches(books: Books, edit tx: Tx, resale_id: Int) -> List<SavedMatch>
   tx.all<SavedMatch>("""
     select resale_match.id, live, unit_credit, lot_id, purchase_id, approval_id,
       approval.reference as approval, approval.price as approved_price,
-      purchase.reference as purchase, unit_price as paid, unit_price - cost as price_cuts
+      purchase.reference as purchase, paid, unit_price - cost as price_cuts
     from {access.matches(books)}
       join {access.shared_approvals(books)} on approval.id = approval_id
       join {access.lots(books)} on lot.id = lot_id
