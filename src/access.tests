@@ -55,6 +55,7 @@ fn set_up_distributor(name: Str) -> Customer {
       "/products/*",
       "/distributors",
       "POST /distributors/:distributor/purchases/*",
+      "PATCH /distributors/:distributor/purchases/*",
       "DELETE /distributors/:distributor/purchases/*",
       "DELETE /distributors/:distributor/stock-reports/*",
     ],

@@ -500,6 +500,36 @@ pub Migrations is db.Schema {
         """,
     ).block_rollback(),
     db_rules.on_update("match_keeps_what_was_paid", "resale_match", "new.paid = old.paid"),
+    // Billing may correct the price of a purchase that has no cuts. It then has one lot, and
+    // `lots_allow_for_price_cuts` keeps that at the same price.
+    db_rules.on_update(
+      "purchase_is_only_repriced",
+      "purchase",
+      """
+        (new.id, new.distributor_id, new.reference, new.sku, new.quantity, new.purchased_on)
+          = (old.id, old.distributor_id, old.reference, old.sku, old.quantity, old.purchased_on)
+        """,
+    ),
+    db_rules.on_update(
+      "lot_keeps_its_cost_under_cuts",
+      "lot",
+      """
+        new.purchase_id = old.purchase_id and (new.cost = old.cost
+          or not exists (select 1 from price_cut where purchase_id = new.purchase_id))
+        """,
+    ),
+    db_rules.on_update(
+      "lot_cost_covers_live_credits",
+      "lot",
+      """
+        new.cost >= old.cost or not exists (
+          select 1 from resale_match join approval on approval.id = resale_match.approval_id
+          where resale_match.lot_id = new.id and resale_match.live > 0
+            and resale_match.unit_credit > greatest(new.cost - approval.price, 0))
+        """,
+    ),
+    db_rules.drop("purchase_is_final"),
+    db_rules.drop("lot_keeps_its_cost"),
   ]
 }
 

@@ -27,8 +27,8 @@ test "the database refuses a write that breaks a rule" {
     expect refusal(["update lot set claimed = 11"]).contains("unit_is_claimed_once")
     expect refusal(["update lot set claimed = 0"]).contains("lot_counts_live_claims")
     expect refusal(["update lot set units = 11"]).contains("lots_add_up_to_purchase")
-    expect refusal(["update lot set cost = 9"]).contains("lot_keeps_its_cost")
-    expect refusal(["update purchase set reference = 'P2'"]).contains("purchase_is_final")
+    expect refusal(["update lot set cost = 11"]).contains("lots_allow_for_price_cuts")
+    expect refusal(["update purchase set reference = 'P2'"]).contains("purchase_is_only_repriced")
     expect refusal(["update approval set quantity_limit = 3"]).contains("limit_holds")
     expect refusal(["update approval set used = 0"]).contains("approval_counts_live_claims")
     expect refusal(["update approval set price = 6"]).contains("approval_keeps_its_terms")
@@ -125,6 +125,25 @@ test "the database refuses to give a cut's units to a lot that they didn't come 
         "delete from price_cut where reference = 'C'",
       ]).contains(outcome)
     }
+  })
+}
+
+fn reprice(price: Int) -> List<sql.Statement> {
+  ["update purchase set unit_price = {price}", "update lot set cost = {price}"]
+}
+
+test "the database refuses a new price that's half saved, too low for a credit, or under a cut" {
+  with_catalog(acme => {
+    id = acme.buy("P1", 10, 10, "2027-01-05")
+    _ = approve("A1", 7, 8, [acme.id])
+    _ = acme.claim("K1", [sale("S1", 5)])
+    expect refusal(["update purchase set unit_price = 11"]).contains("lots_allow_for_price_cuts")
+    expect refusal(reprice(9)).contains("lot_cost_covers_live_credits")
+    expect refusal(reprice(11)) == "saved" and refusal(reprice(10)) == "saved"
+
+    _ = acme.cut(id, "C1", 4, 10, 9)
+    expect refusal(["update purchase set unit_price = 11", "update lot set cost = cost + 1"])
+      .contains("lot_keeps_its_cost_under_cuts")
   })
 }
 

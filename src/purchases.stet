@@ -9,6 +9,7 @@ import server/http { Created }
 import server/verbs { Verbs }
 import ./access { Bookkeeper, Books, Clerk }
 import ./catalog
+import ./matching
 import ./price_cuts { PriceCut }
 import ./turns
 import ./values { Code, Paging, Price, Quantity, Units }
@@ -16,6 +17,7 @@ import ./values { Code, Paging, Price, Quantity, Units }
 pub fn add_routes(edit router: access.Router) {
   router.with(turns.may_wait, group => {
     group.write("POST /distributors/:distributor/purchases", add_in_turn)
+    group.write("PATCH /distributors/:distributor/purchases/:id", correct_in_turn)
     group.write("DELETE /distributors/:distributor/purchases/:id", delete_in_turn)
   })
 
@@ -96,6 +98,55 @@ fn show_purchase(books: Books, edit tx: Tx, id: Int) -> PurchaseInFull {
   }
 }
 
+data Correction is Json { unit_price: Price }
+
+fn correct_in_turn(clerk: Clerk, id: Int, correction: Correction) -> PurchaseInFull {
+  clerk.in_turn((keeper, tx) => correct_price(keeper, edit tx, id, correction.unit_price))
+}
+
+// This is for a price that was keyed wrongly. Earlier matches keep what they earned.
+fn correct_price(keeper: Bookkeeper, edit tx: Tx, id: Int, price: Price) -> PurchaseInFull {
+  books = keeper.locked.books
+  if error.found(tx.find<Purchase>(access.purchases(books), id)).unit_price != price {
+    check_no_cuts(books, edit tx, id)
+    check_live_credits(books, edit tx, id, price)
+    tx.must_change(
+      "update {access.editable_purchases(keeper)} set unit_price = {price} where id = {id}"
+    )
+    tx.must_change(
+      "update {access.editable_lots(keeper.locked)} set cost = {price} where purchase_id = {id}"
+    )
+  }
+
+  show_purchase(books, edit tx, id)
+}
+
+fn check_no_cuts(books: Books, edit tx: Tx, id: Int) {
+  if not price_cuts.of_purchase(books, edit tx, id).is_empty() {
+    fail error.conflict("This purchase has a price cut.", code: "has_price_cuts")
+  }
+}
+
+data LiveCredit is Row { unit_credit: Price, approved_price: Price }
+
+// A correction takes no credit back. So a unit that has earned more than it would at the new price
+// would be left below its approved price.
+fn check_live_credits(books: Books, edit tx: Tx, id: Int, price: Price) {
+  credits = tx.all<LiveCredit>("""
+    select distinct unit_credit, approval.price as approved_price
+    from {access.lots(books)}
+      join {access.matches(books)} on lot_id = lot.id
+      join {access.shared_approvals(books)} on approval.id = approval_id
+    where purchase_id = {id} and live > 0
+    """)
+  if credits.any(each => each.unit_credit > matching.unit_credit(price, each.approved_price)) {
+    fail error.conflict(
+      "At that price, a live claim's credit would take its units below the approved price.",
+      code: "already_claimed",
+    )
+  }
+}
+
 fn delete_in_turn(clerk: Clerk, id: Int) {
   clerk.in_turn((keeper, tx) => delete_purchase(keeper, edit tx, id))
 }
@@ -111,9 +162,6 @@ fn delete_purchase(keeper: Bookkeeper, edit tx: Tx, id: Int) {
     fail error.conflict("A resale has been matched to this purchase.", code: "already_claimed")
   }
 
-  if not price_cuts.of_purchase(books, edit tx, id).is_empty() {
-    fail error.conflict("This purchase has a price cut.", code: "has_price_cuts")
-  }
-
+  check_no_cuts(books, edit tx, id)
   tx.must_change("delete from {access.editable_purchases(keeper)} where id = {id}")
 }

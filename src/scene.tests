@@ -92,6 +92,10 @@ pub fn Distributor.buy(
   created(admin().post(@path("purchases"), purchase(reference, quantity, price, day, sku)))
 }
 
+pub fn Distributor.correct(self, purchase_id: Int, price: Money) -> Reply {
+  admin().patch(@path("purchases/{purchase_id}"), json.object().put("unit_price", price).finish())
+}
+
 pub fn Distributor.cut(
   self,
   purchase_id: Int,
