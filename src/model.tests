@@ -159,6 +159,27 @@ pub fn Model.withdraw(edit self, at: Int) -> Text {
   "204"
 }
 
+// This one also returns the code of a conflict.
+pub fn Model.correct(edit self, purchase: Int, paid: Int) -> Text {
+  if @deleted_purchases.has(purchase) { return "404" }
+  if paid == @purchases[purchase].paid { return "200" }
+  if @cuts.any(cut => cut.purchase == purchase and not cut.is_withdrawn) {
+    return "409 has_price_cuts"
+  }
+
+  for each in @sales.values().flat_map(sale => copy sale.earnings) {
+    is_credited = @units[each.unit].purchase == purchase and each.basis.cents > 0
+    if is_credited and paid - each.basis.cents < each.basis.price { return "409 already_claimed" }
+  }
+
+  @purchases[purchase].paid = paid
+  for edit unit in @units {
+    if unit.purchase == purchase { unit.cost = paid }
+  }
+
+  "200"
+}
+
 pub fn Model.delete(edit self, purchase: Int) -> Int {
   if @deleted_purchases.has(purchase) { return 404 }
   if @matched_purchases.has(purchase) { return 409 }

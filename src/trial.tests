@@ -107,6 +107,51 @@ test "the server agrees with the model as stock reports come and go" {
   })
 }
 
+test "the server agrees with the model as prices are corrected" {
+  set_time_limit(5m)
+  seed = each(0..8)
+  scene.with_catalog(acme => {
+    var trial = Trial(acme, seed), outcomes = Set<Text>()
+    for n in 1..=6 {
+      trial.buy("P-{n}", least: 8)
+      trial.approve("A-{n}")
+    }
+
+    for step in 1..=120 {
+      match trial.rng.below(30) {
+        0..=1 => trial.buy("P{step}", least: 8)
+        2..=3 => trial.cut("C{step}")
+        4..=5 => trial.withdraw()
+        6 => trial.delete_purchase()
+        7..=8 => trial.approve("A{step}", latest_start: 5)
+        9 => trial.report("H{step}")
+        10 => trial.withdraw_report()
+        11..=19 => {
+          outcomes.add(trial.correct())
+          trial.expect_purchases()
+          trial.expect_approvals()
+          trial.expect_stock()
+        }
+        else => trial.claim("K{step}", most_lines: 6)
+      }
+
+      expect matches_below_approved_price() == 0
+    }
+
+    expect outcomes.has("200") and outcomes.has("409 already_claimed")
+    trial.expect_credits()
+  })
+}
+
+// Counts the live claims that leave a unit cheaper than was approved, at today's price and cuts.
+fn matches_below_approved_price() -> Int {
+  test_db.rows("""
+    select resale_match.id
+    from resale_match join lot on lot.id = lot_id join approval on approval.id = approval_id
+    where live > 0 and unit_credit > 0 and cost - unit_credit < price
+    """).size
+}
+
 // Returns what each line of a report had on hand or got back, less what later resales have of it.
 fn balances() -> Map<Text, Int> {
   rows = test_db.rows("""
@@ -209,6 +254,15 @@ fn Trial.withdraw(edit self) {
 
 fn Trial.purchase_path(self, at: Int) -> Text {
   @distributors[@model.purchases[at].distributor].path("purchases/{@purchase_ids[at]}")
+}
+
+// Some of these prices are below an approved one, and some are the price that it has.
+fn Trial.correct(edit self) -> Text {
+  (at, paid) = (@rng.below(@purchase_ids.size), 650 + 125 * @rng.below(6))
+  buyer = @distributors[@model.purchases[at].distributor]
+  outcome = scene.outcome_of(buyer.correct(@purchase_ids[at], Money.units(paid)))
+  expect outcome == @model.correct(at, paid)
+  outcome
 }
 
 fn Trial.delete_purchase(edit self) {
@@ -444,6 +498,7 @@ fn Trial.expect_purchases(self) {
       continue
     }
 
+    expect cents_at(shown, "unit_price") == bought.paid
     var units = List<(Int, Bool)>()
     for row in 0..shown.int_at("units.size") {
       cost = cents_at(shown, "units.{row}.cost")
