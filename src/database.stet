@@ -518,14 +518,15 @@ pub Migrations is db.Schema {
           or not exists (select 1 from price_cut where purchase_id = new.purchase_id))
         """,
     ),
+    // A credit took its units from what was `paid` down to the approved price, so they can't get
+    // cheaper while it's live. A join to the approval would make all claims take turns to commit.
     db_rules.on_update(
       "lot_cost_covers_live_credits",
       "lot",
       """
         new.cost >= old.cost or not exists (
-          select 1 from resale_match join approval on approval.id = resale_match.approval_id
-          where resale_match.lot_id = new.id and resale_match.live > 0
-            and resale_match.unit_credit > greatest(new.cost - approval.price, 0))
+          select 1 from resale_match
+          where lot_id = new.id and live > 0 and unit_credit > 0 and paid > new.cost)
         """,
     ),
     db_rules.drop("purchase_is_final"),
