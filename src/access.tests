@@ -20,7 +20,8 @@ fn set_up_distributor(name: Str) -> Customer {
   distributor = scene.add_distributor(name)
   staff = ["admin", "sales", "billing"].map(role => scene.add_account("{name}-{role}", role))
   for n in 1..=2 {
-    id = distributor.buy("{name}-P{n}", 10, 10, "2027-01-05")
+    id = distributor.buy("{name}-P{n}", 10, 11, "2027-01-05")
+    _ = distributor.correct(id, 10)
     _ = distributor.cut(id, "{name}-C{n}", 2, 10, 9)
     _ = scene.created(staff[1].post("/approvals", scene.approval("{name}-A{n}", 7, 10, [
       distributor.id,
@@ -115,6 +116,7 @@ test "no write is saved if its token was replaced while it waited for a claim" {
   (role, method, path, body) = each(
     ("distributor", "POST", "/distributors/1/claims", scene.claim_body("K2", [sale("S2", 1)])),
     ("distributor", "POST", "/distributors/1/stock-reports", report),
+    ("billing", "PATCH", "/distributors/1/purchases/1000000002", `{"unit_price":11}`),
     ("billing", "DELETE", "/distributors/1/purchases/1000000002", ""),
     ("sales", "PATCH", "/approvals/1", `{"is_closed":true}`),
   )
@@ -134,6 +136,7 @@ test "no write is saved if its token was replaced while it waited for a claim" {
     expect (status, claimed.status()) == (401, 201)
     expect acme.get("claims").int_at("items.size") == 1
     expect acme.get("purchases").int_at("items.size") == 2
+    expect acme.get("purchases").json_at("items.1.unit_price") == "10.00"
     expect acme.get("stock-reports").int_at("items.size") == 0
     expect acme.get("approvals").json_at("items.0.is_closed") == "false"
   })
@@ -163,14 +166,15 @@ fn trade(distributor: Distributor, n: Int) {
   _ = distributor.claim("K{n}", [sale("S{n}", 3), give_back("R{n}", "S{n}", 1)])
 }
 
-test "a distributor can't tell that another has bought, had a price cut, counted or claimed" {
+test "a distributor can't tell that another has bought, had a price corrected or cut, counted or claimed" {
   set_time_limit(5m)
   expect_hidden((edit worlds, acme, bolt) => {
     scene.extend_catalog()
     own = scene.approval("OWN", 6, 9, [acme.id]).replace("CITY", "PORT")
     _ = scene.created(scene.admin().post("/approvals", own))
     _ = worlds.secretly(owner: acme.client, outsiders: [copy bolt.client], () => {
-      _ = acme.cut(acme.buy("P2", 10, 11, "2027-01-04"), "C2", 2, 11, 8)
+      id = acme.buy("P2", 10, 12, "2027-01-04")
+      _ = (acme.correct(id, 11), acme.cut(id, "C2", 2, 11, 8))
       _ = acme.report("H2", 4)
       acme.claim("K2", [sale("S2", 3, customer: "PORT"), give_back("R2", "S2", 1)])
     })

@@ -115,6 +115,36 @@ test "when a cut's withdrawal races a claim, the cut either counts and stands, o
   })
 }
 
+test "when a correction races a claim, all of its lines earn from one price, and none too much" {
+  set_time_limit(5m)
+  is_lower = each(false, true)
+  with_catalog(acme => {
+    id = acme.buy("P1", 9, 10, "2027-01-05")
+    _ = approve("A1", 7, 9, [acme.id])
+    (claimed, corrected) = race(
+      () => acme.claim("K1", [sale("S1", 1), sale("S2", 1)]),
+      () => acme.correct(id, if is_lower { 8 } else { 12 }),
+    )
+    outcome = (corrected.status(), cents_at(claimed, "credit"))
+    expect if is_lower {
+      outcome is (200, 200) | (409, 600)
+    } else {
+      outcome is (200, 1000) | (200, 600)
+    }
+  })
+}
+
+test "when a correction races a cut, only one of them is saved" {
+  set_time_limit(5m)
+  with_catalog(acme => {
+    id = acme.buy("P1", 5, 10, "2027-01-05")
+    _ = approve("A1", 7, 5, [acme.id])
+    (cut, corrected) = race(() => acme.cut(id, "C1", 5, 10, 9), () => acme.correct(id, 12))
+    credit = cents_at(acme.claim("K1", [sale("S1", 5)]), "credit")
+    expect (cut.status(), corrected.status(), credit) is (201, 409, 1000) | (409, 200, 2500)
+  })
+}
+
 test "when a stock report or its withdrawal races a claim, it limits all of the lines or none" {
   set_time_limit(5m)
   is_withdrawn = each(false, true)

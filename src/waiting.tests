@@ -68,7 +68,7 @@ fn MonthEnd.new(acme: Distributor) -> MonthEnd {
     crowd,
     at => approve("A{at}", 7, 999, if at == 0 { ids + [acme.id] } else { [acme.id] }),
   )
-  purchases = List.filled_by(2 * crowd, at => acme.buy("P{at}", 2, 10, "2027-01-06"))
+  purchases = List.filled_by(3 * crowd, at => acme.buy("P{at}", 2, 10, "2027-01-06"))
   cuts = List.filled_by(crowd, at => created(acme.cut(purchases[at], "C", 1, 10, 9)))
   reports = List.filled_by(crowd, at => acme.report("H{at}", 999))
   MonthEnd { acme, bolt, sharers, approvals, side, purchases, cuts, reports }
@@ -76,6 +76,7 @@ fn MonthEnd.new(acme: Distributor) -> MonthEnd {
 
 type Kind =
   | purchase
+  | correction
   | deletion
   | cut
   | withdrawal
@@ -91,6 +92,7 @@ fn MonthEnd.write(self, kind: Kind, at: Size) {
   limit = `{"quantity_limit":500}`
   match kind {
     :purchase => _ = @acme.buy("W{at}", 1, 10, "2027-01-06")
+    :correction => expect @acme.correct(@purchases[2 * crowd + at], 11).status() == 200
     :deletion =>
       expect admin().delete(@acme.path("purchases/{@purchases[crowd + at]}")).status() == 204
     :cut => _ = created(@acme.cut(@purchases[at], "W", 1, 10, 8))
