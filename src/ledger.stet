@@ -1,5 +1,5 @@
-// The rules of SPEC.md, proved for any run of purchases, price cuts, withdrawals, approvals,
-// resales and returns.
+// The rules of SPEC.md, proved for any run of purchases, corrections, price cuts, withdrawals,
+// approvals, resales and returns.
 //
 // A proof can't see what a statement does, so here the tables are lists, and a row's id is its
 // position. Each step asks the same function as the server does, and makes the same writes. The
@@ -11,14 +11,22 @@ import ./resale { Tally }
 import ./reversal { Earned, Reversal }
 import ./values { Money, Price, Quantity, Units }
 
-// `cuts` is the total that its price cuts have credited.
-pub data PurchaseRow { quantity: Quantity, paid: Price, cuts: Money = 0 }
+// `cuts` is the total that its price cuts have credited. `earlier_matches` is how many matches the
+// ledger had when its price was last corrected.
+pub data PurchaseRow { quantity: Quantity, paid: Price, cuts: Money = 0, earlier_matches: Size = 0 }
 
 // The counts are plain Ints, so that it's the proofs and not a range that keep them in bounds.
 pub data LotRow { purchase: Size, purchased_on: Date, cost: Price, units: Units, claimed: Int = 0 }
 
 // `lot` is the one that it made, and `shares` has the units that it took from each earlier lot.
-pub data CutRow { lot: Size, quantity: Quantity, from: Price, shares: List<Units> }
+pub data CutRow {
+  purchase: Size,
+  lot: Size,
+  quantity: Quantity,
+  from: Price,
+  amount: Money,
+  shares: List<Units>,
+}
 
 pub data ApprovalRow {
   price: Price,
@@ -58,6 +66,10 @@ spec fn cents_in(lots: [LotRow], purchase: Int) -> Int {
   lots.sum(lot => if lot.purchase == purchase { lot.units * lot.cost.units } else { 0 })
 }
 
+spec fn cents_cut(cuts: [CutRow], purchase: Int) -> Int {
+  cuts.sum(cut => if cut.purchase == purchase { cut.amount.units } else { 0 })
+}
+
 // `matches` has the latest first.
 pub type Ledger {
   pub readonly purchases: List<PurchaseRow> = [],
@@ -75,6 +87,8 @@ pub type Ledger {
 
   claim every cut in @cuts {
     cut.shares.size == cut.lot < @lots.size
+      and @lots[cut.lot].purchase == cut.purchase
+      and cut.amount.units == cut.quantity * (cut.from.units - @lots[cut.lot].cost.units)
       and cut.shares.sum() == cut.quantity
       and every at, share in cut.shares {
         if share > 0 {
@@ -89,15 +103,28 @@ pub type Ledger {
     cents_in(@lots, at) == bought.quantity * bought.paid.units - bought.cuts.units
   }
 
+  claim every at, bought in @purchases { bought.cuts.units == cents_cut(@cuts, at) }
+
   // A purchased unit supports only one live claim.
   claim every at, lot in @lots {
     lot.claimed == live_in_lot(@matches, at) and lot.claimed <= lot.units
   }
 
-  // A unit's credit takes its cost down to the approved price, and never below it.
+  // A unit's credit takes its cost down to the approved price, unless its purchase's price has been
+  // corrected since it was matched.
+  claim every bought in @purchases { bought.earlier_matches <= @matches.size }
+  claim every at, each in @matches {
+    if at < @matches.size - @purchases[@lots[each.lot].purchase].earlier_matches {
+      each.unit_credit.units
+        == max(@lots[each.lot].cost.units - @approvals[each.approval].price.units, 0)
+    }
+  }
+
+  // Corrected or not, no unit's live credit takes its cost below the approved price.
   claim every each in @matches {
-    each.unit_credit.units
-      == max(@lots[each.lot].cost.units - @approvals[each.approval].price.units, 0)
+    if each.live > 0 and each.unit_credit > 0 {
+      @lots[each.lot].cost.units - each.unit_credit.units >= @approvals[each.approval].price.units
+    }
   }
 
   // An approval's limit holds, whoever claims under it.
@@ -131,6 +158,67 @@ pub fn Ledger.new() -> Ledger { Ledger {} }
 pub fn Ledger.buy(edit self, quantity: Quantity, paid: Price, purchased_on: Date) {
   @lots.push(LotRow { purchase: @purchases.size, purchased_on, cost: paid, units: quantity })
   @purchases.push(PurchaseRow { quantity, paid })
+}
+
+// Returns false if the purchase has a cut, or a live claim that has earned too much for that price.
+pub fn Ledger.correct(edit self, purchase: Size, paid: Price) -> Bool {
+  require purchase < @purchases.size
+
+  spec is_new = paid != (old @purchases)[purchase].paid
+
+  // A new price is refused only for a cut, or to keep a credited unit at its approved price.
+  claim result
+    == not (is_new
+      and ((any cut in old @cuts { cut.purchase == purchase }) or any each in old @matches {
+        (old @lots)[each.lot].purchase == purchase
+          and each.live > 0
+          and each.unit_credit > 0
+          and paid.units - each.unit_credit.units < (old @approvals)[each.approval].price.units
+      }))
+
+  claim if not (result and is_new) { identical(self, old self) }
+
+  // All of its units then cost the new price, and nothing else changes.
+  claim @purchases.size == old @purchases.size and @lots.size == old @lots.size
+  claim if result and is_new {
+    @purchases[purchase]
+      == PurchaseRow { ..(old @purchases)[purchase], paid, earlier_matches: @matches.size }
+  }
+
+  claim every at, bought in old @purchases { at == purchase or @purchases[at] == bought }
+  claim every at, lot in old @lots {
+    @lots[at]
+      == if result and is_new and lot.purchase == purchase {
+        LotRow { ..lot, cost: paid }
+      } else {
+        lot
+      }
+  }
+
+  claim @matches == old @matches and @sales == old @sales
+  claim @approvals == old @approvals and @cuts == old @cuts
+
+  if paid == @purchases[purchase].paid { return true }
+  if @cuts.any(cut => cut.purchase == purchase) { return false }
+  is_overpaid = @matches.any(each => {
+    @lots[each.lot].purchase == purchase
+      and each.live > 0
+      and each.unit_credit > matching.unit_credit(paid, @approvals[each.approval].price)
+  })
+
+  if is_overpaid { return false }
+
+  lots = @lots.map(lot => if lot.purchase == purchase { LotRow { ..lot, cost: paid } } else { lot })
+  prove cents_cut(@cuts, purchase) == 0
+  prove cents_in(lots, purchase) == units_in(@lots, purchase) * paid.units
+  prove every other in 0..@purchases.size {
+    other == purchase or cents_in(lots, other) == cents_in(@lots, other)
+  }
+
+  @lots = lots
+  @purchases[purchase].paid = paid
+  @purchases[purchase].earlier_matches = @matches.size
+  true
 }
 
 // Returns false if the purchase doesn't have that many unclaimed units that cost `from`.
@@ -172,10 +260,11 @@ pub fn Ledger.cut(edit self, purchase: Size, quantity: Quantity, from: Price, to
     lots[at].units -= share
   }
 
-  @cuts.push(CutRow { lot: lots.size, quantity, from, shares })
+  amount = (from - to) * quantity
+  @cuts.push(CutRow { purchase, lot: lots.size, quantity, from, amount, shares })
   lots.push(LotRow { purchase, purchased_on, cost: to, units: quantity })
   @lots = lots
-  @purchases[purchase].cuts += (from - to) * quantity
+  @purchases[purchase].cuts += amount
   true
 }
 
@@ -217,7 +306,7 @@ pub fn Ledger.withdraw(edit self, cut_at: Size) -> Bool {
 
   lots[cut.lot].units = 0
   @lots = lots
-  @purchases[own.purchase].cuts -= (cut.from - own.cost) * cut.quantity
+  @purchases[own.purchase].cuts -= cut.amount
   _ = @cuts.remove(cut_at)
   true
 }

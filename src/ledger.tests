@@ -12,7 +12,7 @@ with scenarios, Keys, KeyChecks = scene.server_keys()
 
 test "the server's rows are those of the proved ledger" {
   set_time_limit(5m)
-  seed = each(0..12)
+  seed = each(0..16)
   scene.with_catalog(acme => {
     distributors: List<Distributor> = [copy acme, add_distributor("bolt")]
     var run = Run { distributors, rng: random.new(u64(seed)), ledger: Ledger() }
@@ -20,6 +20,7 @@ test "the server's rows are those of the proved ledger" {
     run.approve("A")
     run.sell("K")
     for step in 1..=100 {
+      if seed >= 12 and step % 3 == 0 { run.correct() }
       if seed >= 8 and step % 10 == 0 { run.recount("H{step}") }
       match run.rng.below(18) {
         0..=2 => run.buy("P{step}")
@@ -64,6 +65,11 @@ fn Run.expect_same_rows(self) {
   }
 
   expect numbers("select id - 1, (cost * 100)::int, units, claimed from lot order by id") == lots
+  expect numbers("""
+    select (unit_price * 100)::int from purchase join lot on purchase_id = purchase.id
+    where cut_id is null order by lot.id
+    """)
+    == @ledger.purchases.map(bought => columns([bought.paid.units]))
   expect numbers("select (price * 100)::int, quantity_limit, used from approval order by id")
     == @ledger.approvals.map(each => columns([each.price.units, each.limit, each.used]))
   expect numbers("select quantity, returned from resale order by id")
@@ -90,6 +96,13 @@ fn Run.buy(edit self, reference: Str) {
   by = @rng.below(2)
   @purchase_ids.push((by, @distributors[by].buy(reference, quantity, paid, "2027-01-05")))
   @ledger.buy(quantity, paid, day("2027-01-05"))
+}
+
+fn Run.correct(edit self) {
+  (at, paid) = (@rng.below(@purchase_ids.size), Money.units(700 + 100 * @rng.below(5)))
+  (by, id) = @purchase_ids[at]
+  expect @distributors[by].correct(id, paid).status()
+    == if @ledger.correct(at, paid) { 200 } else { 409 }
 }
 
 fn Run.cut(edit self, reference: Str) {
