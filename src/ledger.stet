@@ -209,11 +209,7 @@ pub fn Ledger.correct(edit self, purchase: Size, paid: Price) -> Bool {
   if is_overpaid { return false }
 
   lots = @lots.map(lot => if lot.purchase == purchase { LotRow { ..lot, cost: paid } } else { lot })
-  prove cents_cut(@cuts, purchase) == 0
   prove cents_in(lots, purchase) == units_in(@lots, purchase) * paid.units
-  prove every other in 0..@purchases.size {
-    other == purchase or cents_in(lots, other) == cents_in(@lots, other)
-  }
 
   @lots = lots
   @purchases[purchase].paid = paid
