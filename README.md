@@ -51,7 +51,8 @@ those 10, and two that were credited. So the claim's `credit` is 120.00, and the
 
 To upgrade from a build that can't withdraw cuts, stop all of its copies first, since it takes other
 locks. A build that has no stock reports ignores them, so stop its copies before the first report is
-entered. Neither starts again on the new tables.
+entered. A build that can't correct prices fails to match any resale once this one has started, so
+stop its copies first too. None of them starts again on the new tables.
 
 ## Routes
 
@@ -73,6 +74,7 @@ employees and that distributor's own accounts.
 | `GET /approvals`, `/approvals/:id` | employees | With `credited` and `could_still_cost` |
 | `GET …/approvals` | readers | With `remaining`, but no amounts spent or other distributors |
 | `POST …/purchases`, `DELETE …/purchases/:id` | billing | Records a purchase, or deletes one that was never matched and has no cuts |
+| `PATCH …/purchases/:id` | billing | Corrects its `unit_price` |
 | `POST …/purchases/:id/price-cuts` | billing | Records a cut on unclaimed units that cost `from_price` |
 | `DELETE …/purchases/:id/price-cuts/:cut` | billing | Withdraws a cut, and puts its units back as they were |
 | `GET …/purchases`, `…/purchases/:id` | readers | The second has its cuts, and its claimed units |
@@ -92,6 +94,19 @@ A list has up to 100 `items`, and a `next` to pass as `?after=`. Approvals can b
 A cut can't be withdrawn while any of its units has a later cut (409, `cut_again`), so withdraw that
 one first. Once a resale has been matched to any of its units, it can never be withdrawn (409,
 `already_claimed`), even if they were returned.
+
+An approval's `GET` is exact, since it reads one snapshot. The reply to its `POST`, `PATCH` or `PUT`
+may have a `could_still_cost` that's off, if a claim lands at that moment.
+
+## Correcting a price
+
+Billing can send `{"unit_price": 10.00}` for a purchase that was keyed wrongly. Whatever is matched
+to it from then on earns from the new price. No credit is issued, earlier claims read as before, and
+a return shows the `paid` that its units were matched at. A new price gets 409 in two cases:
+
+- `has_price_cuts`: the purchase has a price cut, so withdraw that first.
+- `already_claimed`: a live claim earned credit from a higher price, so its units would end up below
+  the approved price. The price can come down once those units have been returned.
 
 ## Stock reports
 
@@ -130,12 +145,16 @@ what's saved, and tests cover the statements in between.
   nothing come back first, and then the matches in the order that they were loaded. Returning
   everything takes back the whole credit.
 
-**Proved of a run of lines,** in [src/ledger.stet](src/ledger.stet). After any purchases, price cuts,
-withdrawals, approvals, amendments, resales, repeats and returns, in any order:
+**Proved of a run of lines,** in [src/ledger.stet](src/ledger.stet). After any purchases, corrections,
+price cuts, withdrawals, approvals, amendments, resales, repeats and returns, in any order:
 - A purchase's live claims are within the units that were bought, and an approval's are within its
   limit.
 - A purchase's units cost, in all, what was paid less its cuts. Each claimed unit has earned its
-  cost less the approved price, or nothing if it costs less.
+  cost less the approved price, or nothing if it costs less, unless its price was corrected after it
+  was matched. Either way, no live credit takes a unit below the approved price.
+- A correction gives all of a purchase's units the new price, and changes no other purchase, match
+  or credit. It's refused in just the two cases above. One that's refused, or has the same price,
+  changes nothing.
 - A resale's net credit is what its matched units that haven't come back had earned. So it's never
   negative, and it's zero once they've all come back.
 - A withdrawal changes no match, and no resale's credit. That its units get their place back, and
@@ -143,9 +162,9 @@ withdrawals, approvals, amendments, resales, repeats and returns, in any order:
 
 The ledger calls the server's own functions to match a resale, share out a cut and reverse a return,
 but its tables are lists, and the server doesn't run it. That the server's statements make the same
-writes is only tested, by comparing their rows after each step. The ledger takes one step at a time,
-and knows nothing of distributors, customers, products or deleting a purchase. It's given each lot's
-share, so its rules hold whatever the stock reports say.
+writes, and refuse the same corrections, is only tested, by comparing their rows after each step.
+The ledger takes one step at a time, and knows nothing of distributors, customers, products or
+deleting a purchase. It's given each lot's share, so its rules hold whatever the stock reports say.
 
 **Also proved:**
 - `could_still_cost` is the most that any choice of units could earn, from the stock that's counted
@@ -169,8 +188,10 @@ share, so its rules hold whatever the stock reports say.
 - A new match has the right distributor, customer, product, dates and credit. A change to its resale
   has to fit it, and its approval can't end before the sale while it's live.
 - A purchase's costs, in all, allow for all of its cuts. No cut is changed, or deleted with its
-  purchase. Units change their cost only by a cut, and its withdrawal puts them back where they
-  were.
+  purchase. Units change their cost only by a cut or a correction, and a cut's withdrawal puts them
+  back where they were.
+- Only a purchase's price can change. Its units' cost changes with it, only while it has no cuts, and
+  can't fall below the `paid` of a live match that earned credit. A match's `paid` never changes.
 - A reversal has its match's unit credit. It belongs to a return of the same resale, which reverses
   no more units than came back.
 - A claim's credit is its matches less its reversals, and is its own distributor's next in number.
@@ -186,12 +207,15 @@ share, so its rules hold whatever the stock reports say.
 - Entering and withdrawing stock reports, that neither changes a credit, and the stock that's shown.
   The model follows reports too, and after each step the saved rows are checked for a report whose
   allowance has been passed. A script times the largest claims after three years of reports.
+- That a corrected purchase keeps its place and its share, and the `paid` and `price_cuts` that a
+  claim or a return shows. The model corrects prices too, and the migration that gives older matches
+  their `paid` has an example. A script corrects the largest purchase between the largest claims.
 - Roles, and keeping distributors apart. Every route is tried as the wrong caller. Scenes are also
   played twice, with different purchases, prices and claims for one distributor, and another has to
   be sent the same replies in both. It can still see how much of a shared limit is used, and from an
   approval's id, how many were entered before it. How long a reply takes isn't compared.
 - Replacing a token. Every route is tried with one that's replaced while the request arrives, and so
-  are a claim, a report, a deletion and an amendment that are waiting for a lock.
+  are a claim, a report, a correction, a deletion and an amendment that are waiting for a lock.
 - Retries, and requests that arrive at once. The tests inject faults into a claim, race it with
   other writes, and send the largest claims to two copies of the built program. While writes of each
   kind pile up behind a claim, on its copy or another, other callers have to be answered about as
