@@ -152,8 +152,8 @@ price cuts, withdrawals, approvals, amendments, resales, repeats and returns, in
 - A purchase's units cost, in all, what was paid less its cuts. Each claimed unit has earned its
   cost less the approved price, or nothing if it costs less, unless its price was corrected after it
   was matched. Either way, no live credit takes a unit below the approved price.
-- A correction gives all of a purchase's units the new price, and changes no other purchase, match
-  or credit. It's refused in just the two cases above. One that's refused, or has the same price,
+- A correction gives all of a purchase's units the new price, and changes no match, credit or other
+  purchase. It's refused in just the two cases above. One that's refused, or has the same price,
   changes nothing.
 - A resale's net credit is what its matched units that haven't come back had earned. So it's never
   negative, and it's zero once they've all come back.
