@@ -129,59 +129,64 @@ There are two limits:
 No proof can see what a SQL statement does. So the proofs cover the decisions, the database checks
 what's saved, and tests cover the statements in between.
 
-**Proved of one line,** for whatever rows are loaded for it:
+**Proved of one line,** given the approvals, purchases, reports and matches that are loaded for it.
+That the right ones are loaded, and in the order that NOTES.md gives, is only tested.
 - A resale takes no more units from a purchase than are unclaimed, and no more from an approval than
   it has left. Each match has an open approval for that day, and a purchase made by then.
 - A unit earns its cost less the approved price, or nothing if it already costs less. So its credit
   never takes it below that price.
 - A resale's credited and returned units aren't matched again. Its other units are all matched,
-  unless those approvals or purchases run out, and they're used in the order that they were loaded.
-- Every unit that matching leaves out gets a reason, which is true of those rows. As many get
-  `not_in_stock` as the reports kept back, out of those that the approvals had room for.
-- The purchases' shares fit the allowance of every report from before the resale. They go to the
-  newest purchases, and a unit is left out only if a report that counted it has no allowance left.
-  Loading the allowances, and holding the resale's lots to those shares, are only tested.
-- A return takes back just what each of its units earned, and none of them twice. Units that earned
-  nothing come back first, and then the matches in the order that they were loaded. Returning
-  everything takes back the whole credit.
+  unless the approvals or the purchases run out. Those are used up in order.
+- Each unit of a resale that matching leaves out gets a reason that fits. `limit_reached` means that
+  the line asked for more than its open approvals had left, even if none of that was then used. Of
+  the units that they had room for, as many get `not_in_stock` as the reports kept back.
+- The purchases' shares of the stock fit every report from before the resale. The newest purchases
+  get theirs first, and a unit is left out only if a report that counted it has no allowance left.
+  That the resale then keeps to those shares is only tested.
+- A return takes back just what each of its units earned, and no unit comes back twice. The resale's
+  unmatched units come back first. The matched ones follow in order, whether or not they earned
+  anything. Returning everything takes back the whole credit.
 
-**Proved of a run of lines,** in [src/ledger.stet](src/ledger.stet). After any purchases, corrections,
-price cuts, withdrawals, approvals, amendments, resales, repeats and returns, in any order:
+**Proved of a run of steps,** in a model of the books, [src/ledger.stet](src/ledger.stet). Its steps
+are purchases, corrections, price cuts and their withdrawals, approvals, amendments, resales (new or
+sent again) and returns. After any of them, in any order:
 - A purchase's live claims are within the units that were bought, and an approval's are within its
   limit.
-- A purchase's units cost, in all, what was paid less its cuts. Each claimed unit has earned its
-  cost less the approved price, or nothing if it costs less, unless its price was corrected after it
-  was matched. Either way, no live credit takes a unit below the approved price.
+- A purchase's units cost, in all, what was paid less the cuts that are recorded at the time. No live
+  credit takes a unit's cost below the approved price.
+- Each claimed unit has earned its cost less the approved price, or nothing if it costs less. The
+  exception is a unit whose price was corrected after it was matched, which keeps what it earned.
 - A correction gives all of a purchase's units the new price, and changes no match, credit or other
-  purchase. It's refused in just the two cases above. One that's refused, or has the same price,
-  changes nothing.
-- A resale's net credit is what its matched units that haven't come back had earned. So it's never
+  purchase. It's refused in just the two cases under "Correcting a price". One that's refused, or has
+  the same price, changes nothing.
+- A resale's net credit is what was earned by its matched units that haven't come back. So it's never
   negative, and it's zero once they've all come back.
-- A withdrawal changes no match, and no resale's credit. That its units get their place back, and
-  when it's refused, are only tested.
+- Withdrawing a cut changes no match, and no resale's credit. That its units get their place back,
+  and when it's refused, are only tested.
 
-The ledger calls the server's own functions to match a resale, share out a cut and reverse a return,
-but its tables are lists, and the server doesn't run it. That the server's statements make the same
-writes, and refuse the same corrections, is only tested, by comparing their rows after each step.
-The ledger takes one step at a time, and knows nothing of distributors, customers, products or
-deleting a purchase. It's given each lot's share, so its rules hold whatever the stock reports say.
+The server doesn't run the ledger. They share the code that matches a resale, picks a cut's units and
+reverses a return. That they save the same rows, and refuse the same corrections, is only tested.
+The ledger takes one step at a time, and its rules hold whatever the stock reports say. It knows
+nothing of distributors, customers, products, references or deleting a purchase. So it isn't proved
+that a claim or a return that's sent twice counts only once. That's tested, and the database refuses
+a second one with the same reference.
 
 **Also proved:**
 - `could_still_cost` is the most that any choice of units could earn, from the stock that's counted
   and within the limit. Which stock that is, and what's left of the limit, are only tested.
-- A match or a return changes a loaded report's allowance as NOTES.md says. That each of a claim's
-  lines records those for the next is only tested.
+- A match or a return changes a report's allowance as NOTES.md says. That each line of a claim passes
+  that change on to the next is only tested.
 - The order for a claim's lines has each of them once. It's by date, and then as they were sent,
-  except that a return waits for its own resale.
-- `lock_approvals` has sent a statement before any of a claim's lines is settled. That the statement
-  locks the right rows is only tested.
+  except that a return waits for its own resale if that's on the same day.
+- A claim asks the database to lock its approvals before it settles any line. That the right ones get
+  locked is only tested.
 - A claim of several lines is answered with at most 10,000 matches. That's checked after each line,
   and that a claim within the limit is taken is only tested.
-- The rule that picks which queued writes start never picks one whose distributor or approval is in
-  use. It passes a write over only for a running or earlier one that needs the same, or a claim for
-  eight other claims, and writes that are waiting behind a claim never count. That the queue follows
-  this rule, that each write asks for the right turns, and what happens between copies are only
-  tested.
+- The queue's rule never starts a write whose distributor or approval is in use. It makes a write
+  wait only for a running or earlier one that needs the same distributor or approval, or makes a claim
+  wait because eight others are ahead of it. A write that's waiting behind a claim holds nobody up.
+  That the queue follows this rule, that each write names the right distributor and approvals, and
+  what happens between copies are only tested.
 
 **Checked by the database at every commit:**
 - Live claims stay within each purchase, each resale and each approval's shared limit.
