@@ -1,5 +1,80 @@
 # Reviews
 
+## 2027-01-09, a second look at the same code (3694777)
+
+One more bug, which can change a credit when price cuts are entered out of date order. I found no
+lost data and no panic. Days below are in 2026, and the approval is at 7.00 unless it says otherwise.
+
+### What I tried
+
+- Upgrading from the builds before withdrawals (d4f8393) and before corrections (68f57aa), each with
+  150 distributors' random cuts, claims and returns. Approvals, purchases, credits and repeated claims
+  read as before. After withdrawing and correcting what could be, returning everything left each
+  distributor at 0.00. Neither old build started again.
+- Dropping the database's connections several times a second during 400 claims, which were sent again
+  until they were answered. Each was credited once, with no gap in the numbers. So was a claim whose
+  caller hung up, and one whose copy was frozen or told to stop.
+- 12,000 reads of an approval while claims landed on another copy, all of them exact. Sharing or
+  entering an approval during a long claim, and 16 callers at once entering one approval or replacing
+  one token.
+- Codes such as `NULL`, `{a,b}` and `1/2" EMT, 10'` in claims, reports and filters. Odd names, odd
+  amendments, and today's and tomorrow's dates. The largest claim there can be, for 10^16, and its
+  return.
+- Three years of one distributor, with 20,000 approvals, 28,800 purchases, 144,000 lines and monthly
+  reports of 200 products. No claim of 1,000 lines took 2 s, and a page of approvals took 0.3 s.
+- The gaps that README.md and NOTES.md name, and that the last review didn't list. They're below.
+
+### Bugs
+
+1. **A cut takes the units of the cut that was entered first, and not those that have been at its
+   price longest.** Buy 100 at 10.00 on 01-05. Enter cuts of 10 units each in this order: B, from
+   10.00 to 9.00 on 04-01; A, from 10.00 to 9.00 on 01-20, recorded late; and C, from 9.00 to 8.00 on
+   02-01. Send a resale of 20 on 03-01.
+   - Right: 40.00. NOTES.md says that a cut "takes the units that have been at its `from_price`
+     longest". Those are A's, and B's still cost 10.00 on C's day. So the resale takes C's 10 at 1.00
+     each, and then 10 that were never cut at 3.00, since B's were cut later. The same cuts give
+     40.00 if A is entered before B.
+   - Got: 30.00, for 10 at 1.00 and 10 at 2.00, with no warning. The other 10.00 is paid only if the
+     rest of the purchase is claimed too.
+   - Withdrawals are the wrong way round as well. Before the resale, withdrawing B gets 409
+     `cut_again`, "Some of its units have a later cut", though no cut is dated after it. Withdrawing A
+     gets 204, though C was a cut on its units.
+
+### For the owner to decide
+
+I saw each of these happen, and none breaks a written rule. The costliest come first.
+
+1. **What a mistyped approval has overpaid stays paid.** An approval for 100 units is keyed at 0.70,
+   and a resale of 60 that cost 10.00 earns 558.00, where 180.00 is due. Sales closes it and enters
+   another, as NOTES.md says. The resale, sent again, is `already_credited`, so only a made-up return
+   could take the 378.00 back. The new approval also starts with none used. If it's given the same
+   limit, 160 units are credited where 100 were meant.
+2. **A distributor can choose its dearer purchases with a report.** It has 100 at 7.50 from 01-05, and
+   100 at 10.00 from 02-01. A resale of 100 on 02-10 earns 50.00. If it first reports 0 for 01-31,
+   that earns 300.00. Its report of 200 for 02-05 is accepted too, though it had bought only 100 in
+   between, and nothing tells billing that the two disagree.
+3. **A report doesn't limit the resales before it.** Buy 100 at 10.00, and report all 100 on hand on
+   01-31. A resale of 100 on 01-20 then earns 300.00, though the report says that none had been sold.
+4. **A good resale can be lost for being sent late.** Buy 100 at 10.00 on 01-05, and 100 on 02-01.
+   Resales of 100 on 01-20 and on 02-10 earn 600.00 in one claim. If February's is claimed first,
+   January's gets `no_purchase`, and they earn 300.00. With a report, a late line gets `not_in_stock`
+   in the same way.
+5. **A cut that's paid before it's recorded can be paid twice.** Billing pays a cut from 10.00 to 9.00
+   on 100 units, and their resale arrives first and earns 300.00. The cut gets 409 `too_few_units`,
+   so the service has no record of it, and the units have really cost 6.00.
+6. **Units that earn nothing can use up a shared limit.** Two distributors share a limit of 100. One
+   resells 100 that cost it 6.00, and earns 0.00. The other's 100, which cost 10.00, then get
+   `limit_reached`, under an approval that has credited nothing.
+7. **A cut may be dated in the future, and counts at once.** A cut from 10.00 to 9.00 that's misdated
+   2062 gets 201. A resale in 2026 then earns 2.00 on one of its units. Lines and reports that are
+   dated in the future are refused.
+8. **Two more things raise `could_still_cost`,** and NOTES.md's list has neither. For 100 units under a
+   running approval, it went from 300.00 to 500.00 when the standard price rose from 10.00 to 12.00.
+   It went to 1,300.00 when the approval was shared with a distributor whose stock cost 20.00.
+9. **`/healthz` says `ok` while the database can't be reached,** and other calls get 503. README.md
+   says that it shows "whether the server is ready", so a load balancer would go on using a copy
+   that's cut off.
+
 ## 2027-01-09, after price corrections (4b4f546)
 
 One small bug, in a rejection's reason. I found no credit that breaks the written rules, no lost
