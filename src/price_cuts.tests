@@ -38,6 +38,56 @@ test "a cut is refused if it's a repeat, a rise, too early or on another's purch
   })
 }
 
+// ## Cuts that are recorded late
+
+// Enters three cuts of 10 units in the order given, and returns their ids. A and B are from 10.00
+// to 9.00, and C is from 9.00 to 8.00.
+fn enter_cuts(
+  acme: Distributor,
+  id: Int,
+  order: Str,
+  day_of_b: Str = "2026-04-01",
+) -> Map<Text, Int> {
+  var ids = Map<Text, Int>()
+  for name in order.words() {
+    ids[name] = created(match name {
+      "A" => acme.cut(id, name, 10, 10, 9, "2026-01-20")
+      "B" => acme.cut(id, name, 10, 10, 9, day_of_b)
+      else => acme.cut(id, name, 10, 9, 8, "2026-02-01")
+    })
+  }
+
+  ids
+}
+
+test "a cut takes the units that reached its price first, whichever was entered first" {
+  scene.with_2026((acme, id) => {
+    _ = enter_cuts(acme, id, each("B A C", "A B C"))
+    reply = acme.claim("K1", [sale("S", 20, "2026-03-01")])
+    expect reply.json_at("credit") == "40.00"
+    for at, cuts in ["2.00", "0.00"] {
+      expect reply.int_at("lines.0.matches.{at}.quantity") == 10
+      expect reply.json_at("lines.0.matches.{at}.price_cuts") == cuts
+    }
+  })
+}
+
+test "a cut keeps its units when an earlier one is entered after it" {
+  scene.with_2026((acme, id) => {
+    _ = enter_cuts(acme, id, "B C A")
+    expect acme.claim("K1", [sale("S", 20, "2026-03-01")]).json_at("credit") == "30.00"
+  })
+}
+
+test "it's the earlier cut that has been cut again, or on one day the one entered first" {
+  (day_of_b, taken, left) = each(("2026-04-01", "A", "B"), ("2026-01-20", "B", "A"))
+  scene.with_2026((acme, id) => {
+    cuts = enter_cuts(acme, id, "B A C", day_of_b)
+    expect outcome_of(acme.withdraw(id, cuts[taken])) == "409 cut_again"
+    expect outcome_of(acme.withdraw(id, cuts[left])) == "204"
+  })
+}
+
 // ## Withdrawing a cut
 
 // Runs a scene that begins with a purchase of 100 units at 10.00, and an approval for them at 7.00.

@@ -165,6 +165,20 @@ pub fn approve(
   created(admin().post("/approvals", approval(reference, price, limit, distributor_ids, ends_on)))
 }
 
+// Approves 1,000 units at 7.00 for the first half of 2026, which is over when a scene begins.
+pub fn Distributor.approve_2026(self) -> Int {
+  terms = approval("A1", 7, 1000, [@id], "2026-06-30").replace("2027-01-10", "2026-01-01")
+  created(admin().post("/approvals", terms))
+}
+
+// Runs a scene that begins with that approval, and a purchase of 100 units at 10.00 on 2026-01-05.
+pub fn with_2026(scene: fn(Distributor, Int)) {
+  with_catalog(acme => {
+    _ = acme.approve_2026()
+    scene(acme, acme.buy("P1", 100, 10, "2026-01-05"))
+  })
+}
+
 pub fn sale(
   reference: Str,
   quantity: Int,
