@@ -5,7 +5,7 @@
 // position. Each step asks the same function as the server does, and makes the same writes. The
 // server never runs this. ledger.tests checks that the two end up with the same rows.
 import time { Date }
-import ./allot
+import ./cutting { Candidate }
 import ./matching { Lot, Match, Offer }
 import ./resale { Tally }
 import ./reversal { Earned, Reversal }
@@ -16,7 +16,15 @@ import ./values { Money, Price, Quantity, Units }
 pub data PurchaseRow { quantity: Quantity, paid: Price, cuts: Money = 0, earlier_matches: Size = 0 }
 
 // The counts are plain Ints, so that it's the proofs and not a range that keep them in bounds.
-pub data LotRow { purchase: Size, purchased_on: Date, cost: Price, units: Units, claimed: Int = 0 }
+// `priced_on` is the day of its cut, or else of its purchase.
+pub data LotRow {
+  purchase: Size,
+  purchased_on: Date,
+  priced_on: Date,
+  cost: Price,
+  units: Units,
+  claimed: Int = 0,
+}
 
 // `lot` is the one that it made, and `shares` has the units that it took from each earlier lot.
 pub data CutRow {
@@ -156,7 +164,14 @@ pub fn Ledger.new() -> Ledger { Ledger {} }
 // ## The manufacturer's steps
 
 pub fn Ledger.buy(edit self, quantity: Quantity, paid: Price, purchased_on: Date) {
-  @lots.push(LotRow { purchase: @purchases.size, purchased_on, cost: paid, units: quantity })
+  @lots.push(LotRow {
+    purchase: @purchases.size,
+    purchased_on,
+    priced_on: purchased_on,
+    cost: paid,
+    units: quantity,
+  })
+
   @purchases.push(PurchaseRow { quantity, paid })
 }
 
@@ -218,20 +233,29 @@ pub fn Ledger.correct(edit self, purchase: Size, paid: Price) -> Bool {
 }
 
 // Returns false if the purchase doesn't have that many unclaimed units that cost `from`.
-pub fn Ledger.cut(edit self, purchase: Size, quantity: Quantity, from: Price, to: Price) -> Bool {
+pub fn Ledger.cut(
+  edit self,
+  purchase: Size,
+  quantity: Quantity,
+  from: Price,
+  to: Price,
+  cut_on: Date,
+) -> Bool {
   require purchase < @purchases.size
 
-  unclaimed: List<Units> = @lots.map(lot => if lot.purchase == purchase and lot.cost == from {
-    lot.units - lot.claimed
-  } else {
-    0
+  candidates = @lots.map(lot => Candidate {
+    id: 0,
+    priced_on: lot.priced_on,
+    unclaimed: if lot.purchase == purchase and lot.cost == from {
+      lot.units - lot.claimed
+    } else {
+      0
+    },
   })
 
-  if unclaimed.sum() < quantity { return false }
-
+  shares = cutting.shares(quantity, candidates) else return false
   purchased_on = @lots.first_where(lot => lot.purchase == purchase)?.purchased_on
     else panic("a purchase has a lot")
-  shares = allot.in_order(quantity, unclaimed)
   var lots = copy @lots
   for at, share in shares {
     invariant lots.size == @lots.size
@@ -258,7 +282,7 @@ pub fn Ledger.cut(edit self, purchase: Size, quantity: Quantity, from: Price, to
 
   amount = (from - to) * quantity
   @cuts.push(CutRow { purchase, lot: lots.size, quantity, from, amount, shares })
-  lots.push(LotRow { purchase, purchased_on, cost: to, units: quantity })
+  lots.push(LotRow { purchase, purchased_on, priced_on: cut_on, cost: to, units: quantity })
   @lots = lots
   @purchases[purchase].cuts += amount
   true

@@ -109,8 +109,11 @@ fn Run.cut(edit self, reference: Str) {
   (lot, quantity) = (@ledger.lots[@rng.below(@ledger.lots.size)], 1 + @rng.below(3))
   (by, id) = @purchase_ids[lot.purchase]
   to: Price = max(lot.cost - 1, 0)
-  reply = @distributors[by].cut(id, reference, quantity, lot.cost, to)
-  expect (reply.status() == 201) == @ledger.cut(lot.purchase, quantity, lot.cost, to)
+
+  // Each cut makes a lot, so this puts their days out of order, with some ties.
+  cut_on = "2027-01-{20 + @ledger.lots.size * 2 % 5}"
+  reply = @distributors[by].cut(id, reference, quantity, lot.cost, to, cut_on)
+  expect (reply.status() == 201) == @ledger.cut(lot.purchase, quantity, lot.cost, to, day(cut_on))
   if reply.status() == 201 { @cut_ids.push(reply.int_at("id")) }
 }
 

@@ -132,7 +132,7 @@ fn Model.stock(self, distributors: [Int], sku: Str, day: Int) -> List<Int> {
 pub fn Model.cut(edit self, purchase: Int, quantity: Int, from: Int, to: Int, day: Int) -> Int {
   if @deleted_purchases.has(purchase) { return 404 }
   found = @unclaimed(unit => unit.purchase == purchase and unit.cost == from)
-    .sorted_by(at => @units[at].batch)
+    .sorted_by(at => (@units[at].cut_on, @units[at].batch))
   if found.size < quantity { return 409 }
   @batches += 1
   for at in found[..quantity] {

@@ -8,8 +8,7 @@ import server/db { Tx }
 import server/http { Created }
 import server/verbs { Verbs }
 import ./access { Bookkeeper, Books, Clerk }
-import ./allot
-import ./matching { Lot }
+import ./cutting { Candidate }
 import ./purchases { Purchase }
 import ./turns
 import ./values { Code, Money, Price, Quantity, Units }
@@ -66,20 +65,17 @@ fn add_price_cut(keeper: Bookkeeper, edit tx: Tx, id: Int, new: NewPriceCut) -> 
 // A claimed unit is already down to its approved price, so only unclaimed ones can be cut.
 fn move_to_new_lot(keeper: Bookkeeper, edit tx: Tx, purchase: Purchase, cut: PriceCut) {
   lots = access.editable_lots(keeper.locked)
-  sources = tx.all<Lot>("""
-    select id, purchased_on, cost, units - claimed as unclaimed from {lots}
+  sources = tx.all<Candidate>("""
+    select id, coalesce(cut_on, purchased_on) as priced_on, units - claimed as unclaimed from {lots}
     where purchase_id = {purchase.id} and cost = {cut.from_price} and claimed < units order by id
     """)
-  unclaimed: List<Units> = sources.map(lot => lot.unclaimed)
-  if unclaimed.sum() < cut.quantity {
-    fail error.conflict(
-      "The purchase doesn't have that many unclaimed units that cost from_price.",
-      code: "too_few_units",
-    )
-  }
+  shares = cutting.shares(cut.quantity, sources) else fail error.conflict(
+    "The purchase doesn't have that many unclaimed units that cost from_price.",
+    code: "too_few_units",
+  )
 
   distributor_id = keeper.locked.books.distributor_id
-  for at, share in allot.in_order(cut.quantity, unclaimed) {
+  for at, share in shares {
     if share == 0 { continue }
     tx.must_change("update {lots} set units = units - {share} where id = {sources[at].id}")
     tx.execute("""

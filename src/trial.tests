@@ -239,7 +239,21 @@ fn Trial.cut(edit self, reference: Str, among_last: Int? = none) {
     date(day),
   )
   expect reply.status() == @model.cut(at, quantity, from, to, day)
-  if reply.status() == 201 { @cut_ids.push(reply.int_at("id")) }
+  if reply.status() == 201 {
+    @cut_ids.push(reply.int_at("id"))
+    expect lots_passed_over(reply.int_at("id")) == 0
+  }
+}
+
+// Counts the lots in which a new cut left unclaimed units that reached its price before some that
+// it took.
+fn lots_passed_over(cut_id: Int) -> Int {
+  test_db.rows("""
+    select passed.id from cut_source
+      join lot taken on taken.id = lot_id
+      join lot passed on (passed.purchase_id, passed.cost) = (taken.purchase_id, taken.cost)
+    where cut_source.cut_id = {cut_id} and passed.claimed < passed.units and passed.cut_on < taken.cut_on
+    """).size
 }
 
 // Most are recent cuts, since an old one has usually been matched.
