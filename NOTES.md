@@ -32,6 +32,8 @@
     corrected price.
 15. A correction changes no other purchase, and one that's refused changes nothing.
 16. A correction never changes what a claim has earned, or what a return takes back.
+17. A cut never takes a unit while leaving an unclaimed one of that purchase that reached the same
+    price on an earlier day.
 
 ## Other rules
 
@@ -61,9 +63,11 @@
   is rejected in that claim, and credited when it's sent again.
 - Billing pays a price cut outside this service, and records it here. A cut on units that support a
   live claim is refused, so record a cut before paying it.
-- A cut takes the units that have been at its `from_price` longest. Withdrawing it gives them back
-  their cost, their earlier cuts and their place in the order of matching, and issues no credit. Its
-  reference is then free.
+- A cut takes the unclaimed units that have been at its `from_price` longest by `cut_on`, with ties
+  going to the cut that was entered first. Once entered, it keeps them, even if an earlier cut is
+  recorded afterwards, or if an older build chose them by entry alone.
+- Withdrawing a cut gives its units back their cost, their earlier cuts and their place in the order
+  of matching, and issues no credit. Its reference is then free.
 - An older build didn't save which equally priced units a cut took. Such a cut is taken to have had
   the oldest that fit the saved counts, matches and returns. That can differ from what it really
   took only if a return freed units at that price.
@@ -93,7 +97,8 @@
 - Where approvals overlap, the lowest price is used first, then the one that ends soonest, then the
   oldest. One line may be split across approvals and purchases.
 - Within a purchase, a sale first takes the units whose last cut was by its day, cheapest first.
-  Then it takes those that were never cut, and last those that were cut later.
+  Then it takes those that were never cut, and last those that were cut later. Ties go to the cut
+  that was entered first.
 - A claim's lines are settled by date. Within a day they go as sent, except that a return waits for
   its own resale.
 - Writes that share a distributor or an approval take turns, in the order that they reach a copy of

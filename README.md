@@ -172,6 +172,9 @@ that a claim or a return that's sent twice counts only once. That's tested, and 
 a second one with the same reference.
 
 **Also proved:**
+- A cut takes just its quantity from the unclaimed units, and finds too few only if there are. It
+  never takes one and leaves another that reached the price on an earlier day, or on the same day by
+  a cut that was entered first. That the right units and days are loaded for it is only tested.
 - `could_still_cost` is the most that any choice of units could earn, from the stock that's counted
   and within the limit. Which stock that is, and what's left of the limit, are only tested.
 - A match or a return changes a report's allowance as NOTES.md says. That each line of a claim passes
