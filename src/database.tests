@@ -360,3 +360,28 @@ test "matches from before they saved what was paid still show it when they're re
     }
   })
 }
+
+// What an earlier build saved when 5 units of that resale were then returned.
+const earlier_return: Sql = """
+  do $$ begin
+  insert into claim (distributor_id, reference, sent, credit) values (1, 'K2', 'null', -17.50);
+  insert into credit (distributor_id, number, claim_id, amount) values (1, 2, 1000000002, -17.50);
+  insert into customer_return (distributor_id, claim_id, resale_id, reference, quantity, returned_on)
+  values (1, 1000000002, 1, 'R1', 5, '2027-02-20');
+  insert into reversal values (1, 1000000002, 1, 2, 5, 3.50);
+  update resale set returned = 5;
+  update resale_match set returned = 5 where id = 2;
+  update lot set claimed = 5 where id = 3;
+  update approval set used = 15;
+  end $$
+  """
+
+test "a return that an earlier build saved can be sent again for more" {
+  earlier_steps = Migrations.steps[..51]  // up to save_what_matches_paid
+  test_db.run(server.main, earlier_steps, inserts: [earlier_matches, earlier_return], () => {
+    acme = scene.Distributor { id: 1, client: scene.add_account("ann", "distributor", 1) }
+    reply = acme.claim("K3", [give_back("R1", "S1", 7)])
+    expect reply.json_at("credit") == "-7.00"
+    expect scene.rejections_of(reply, 0) == "5 repeated_return"
+  })
+}

@@ -36,6 +36,20 @@ test "a claim, a resale or a return that's sent twice at once counts once" {
   })
 }
 
+test "a return that's sent again for more, several times at once, takes back only the largest" {
+  with_catalog(acme => {
+    _ = acme.buy("P1", 99, 10, "2027-01-05")
+    _ = approve("A1", 7, 99, [acme.id])
+    _ = acme.claim("K", [sale("S1", 50), give_back("R1", "S1", 2)])
+    quantities = [5, 8, 8, 3]
+    credits = tasks.map_index(
+      4,
+      at => cents_at(acme.claim("K{at}", [give_back("R1", "S1", quantities[at])]), "credit"),
+    )
+    expect credits.sum() == -1800
+  })
+}
+
 test "when a price cut races a claim, the units still end at the approved price" {
   with_catalog(acme => {
     id = acme.buy("P1", 5, 10, "2027-01-05")

@@ -1,5 +1,5 @@
 import keys
-import server/scenarios
+import server/scenarios { Reply }
 import ./scene { add_distributor, admin, approve, give_back, rejections_of, sale, with_catalog }
 
 with scenarios, Keys, KeyChecks = scene.server_keys()
@@ -90,5 +90,69 @@ test "a return is taken once, and only for the distributor's own earlier resale"
 
     other = add_distributor("bolt").claim("K1", [give_back("R1", "S1", 1)])
     expect rejections_of(other, 0) == "1 unknown_resale"
+  })
+}
+
+// ## Returns that are sent again
+
+// Shows a line's answer, as in "3 for -9.00; 5 repeated_return".
+fn answer_to(reply: Reply, line: Int) -> Text {
+  (accepted, credit) = (reply.int_at("lines.{line}.accepted"), reply.json_at("lines.{line}.credit"))
+  "{accepted} for {credit}; {rejections_of(reply, line)}"
+}
+
+test "the rest of a partly accepted return is taken when it's sent again" {
+  with_catalog(acme => {
+    _ = acme.buy("P1", 100, 10, "2026-01-05")
+    back = give_back("R", "S", 20, "2026-03-20")
+    first = acme.claim("K1", [sale("S", 10, "2026-02-10"), copy back])
+    expect answer_to(first, 1) == "10 for 0.00; 10 more_than_sold"
+
+    id = acme.approve_2026()
+    second = acme.claim("K2", [sale("S", 100, "2026-02-10"), copy back])
+    expect answer_to(second, 0) == "90 for 270.00; 10 returned"
+    expect answer_to(second, 1) == "10 for -30.00; 10 repeated_return"
+    expect second.json_at("credit") == "240.00"
+    expect admin().get("/approvals/{id}").int_at("used") == 80
+
+    expect answer_to(acme.claim("K3", [back]), 0) == "0 for 0.00; 20 repeated_return"
+    expect acme.get("credits").int_at("items.size") == 1
+  })
+}
+
+test "a return that's sent again for more takes just the extra units, for its own resale and day" {
+  scene.with_2026((acme, _) => {
+    first = acme.claim("K1", [sale("S", 50, "2026-02-10"), give_back("R", "S", 5, "2026-03-20")])
+    expect first.json_at("credit") == "135.00"
+    others = acme.claim("K2", [
+      give_back("R", "S", 8, "2026-03-21"),
+      sale("T", 10, "2026-02-10"),
+      give_back("R", "T", 8, "2026-03-20"),
+    ])
+    for line in [0, 2] {
+      expect answer_to(others, line) == "0 for 0.00; 8 repeated_return"
+    }
+
+    twice = acme.claim("K3", List.filled(2, give_back("R", "S", 8, "2026-03-20")))
+    expect answer_to(twice, 0) == "3 for -9.00; 5 repeated_return"
+    expect answer_to(twice, 1) == "0 for 0.00; 8 repeated_return"
+    fewer = acme.claim("K4", [give_back("R", "S", 3, "2026-03-20")])
+    expect answer_to(fewer, 0) == "0 for 0.00; 3 repeated_return"
+  })
+}
+
+test "a return's extra units are rejected for the reasons that a new return's would be" {
+  scene.with_2026((acme, _) => {
+    unapproved = sale("S", 6, "2026-02-10", "PORT")
+    _ = acme.claim("K1", [unapproved, give_back("R", "S", 5, "2026-03-20")])
+    back = give_back("R", "S", 9, "2026-03-20")
+    expect answer_to(acme.claim("K2", [copy back]), 0)
+      == "1 for 0.00; 5 repeated_return, 3 more_than_sold"
+    expect answer_to(acme.claim("K3", [copy back]), 0)
+      == "0 for 0.00; 6 repeated_return, 3 more_than_sold"
+
+    _ = acme.claim("K4", [sale("S", 20, "2026-03-21")])
+    expect answer_to(acme.claim("K5", [back]), 0)
+      == "0 for 0.00; 6 repeated_return, 3 before_resale"
   })
 }
