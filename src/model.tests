@@ -92,7 +92,7 @@ pub type Model {
   matched_purchases: Set<Int> = Set(),
   pub readonly deleted_purchases: Set<Int> = Set(),
   sales: Map<(Int, Text), Sale> = Map(),
-  returns: Set<(Int, Text)> = Set(),
+  returns: Map<(Int, Text), List<Return>> = Map(),  // Each accepted unit has its line.
 }
 
 pub fn Model.new(hour: Int, take standard_prices: Map<Text, Int>) -> Model {
@@ -412,25 +412,35 @@ fn Model.next_earning(
 fn Model.give_back(edit self, distributor: Int, line: Return) -> Outcome {
   if not @has_begun(line.day) { return rejected(line.quantity, "future_date") }
   key = (distributor, copy line.reference)
-  if @returns.has(key) { return rejected(line.quantity, "repeated_return") }
+  edit taken = @returns.get_or_insert(key, [])
+  if taken.any(each => each.resale != line.resale or each.day != line.day) {
+    return rejected(line.quantity, "repeated_return")
+  }
+
   edit sale =
     @sales.get((distributor, line.resale)) else return rejected(line.quantity, "unknown_resale")
-  if line.day < sale.line.day { return rejected(line.quantity, "before_resale") }
 
   var outcome = Outcome {}
-  while outcome.accepted < line.quantity and sale.returned < sale.line.quantity {
-    outcome.accepted += 1
-    sale.returned += 1
-    if sale.earnings.size > sale.line.quantity - sale.returned
-        and sale.earnings.pop() is some(earning) {
-      @units[earning.unit].is_claimed = false
-      sale.came_back.push(line.day)
-      outcome.cents -= earning.basis.cents
-      outcome.matched.push(earning.basis)
+  for unit in 0..line.quantity {
+    if unit < taken.size {
+      outcome.reject(1, "repeated_return")
+    } else if line.day < sale.line.day {
+      outcome.reject(1, "before_resale")
+    } else if sale.returned == sale.line.quantity {
+      outcome.reject(1, "more_than_sold")
+    } else {
+      taken.push(line)
+      outcome.accepted += 1
+      sale.returned += 1
+      if sale.earnings.size > sale.line.quantity - sale.returned
+          and sale.earnings.pop() is some(earning) {
+        @units[earning.unit].is_claimed = false
+        sale.came_back.push(line.day)
+        outcome.cents -= earning.basis.cents
+        outcome.matched.push(earning.basis)
+      }
     }
   }
 
-  outcome.reject(line.quantity - outcome.accepted, "more_than_sold")
-  if outcome.accepted > 0 { @returns.add(key) }
   outcome
 }

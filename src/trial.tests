@@ -143,6 +143,33 @@ test "the server agrees with the model as prices are corrected" {
   })
 }
 
+// Here the lines share a few references, so that each is sent many times, with other details.
+test "the server agrees with the model as resales and returns are sent again" {
+  set_time_limit(5m)
+  seed = each(0..8)
+  scene.with_catalog(acme => {
+    var trial = Trial(acme, seed)
+    for step in 0..80 {
+      if step % 8 == 0 {
+        trial.buy("P{step}", least: 12)
+        trial.approve("A{step}")
+      }
+
+      if step == 40 { trial.report("H{step}") }
+      trial.claim_again("K{step}", family: step / 8)
+      trial.expect_stock()
+    }
+
+    expect test_db.rows("""
+      select reference from customer_return group by distributor_id, reference having count(*) > 1
+      """).size
+      > 0
+    trial.expect_approvals()
+    trial.expect_purchases()
+    trial.expect_credits()
+  })
+}
+
 // Counts the live claims that leave a unit cheaper than was approved, at today's price and cuts.
 fn matches_below_approved_price() -> Int {
   test_db.rows("""
@@ -178,8 +205,11 @@ type Trial {
   cut_ids: List<Int> = [],
   report_ids: List<Int> = [],
   approval_ids: List<Int> = [],
-  resales: [List<Resale>; 2] = [[], []],  // what each distributor has sent
+  resales: [List<Resale>; 2] = [[], []],            // what each distributor has sent
+  returns: Map<(Int, Text), ReturnTotals> = Map(),  // by distributor and reference
 }
+
+data ReturnTotals { largest_sent: Int = 0, accepted: Int = 0 }
 
 fn Trial.new(acme: Distributor, seed: Int) -> Trial {
   scene.extend_catalog()
@@ -388,12 +418,45 @@ fn Trial.claim(edit self, reference: Str, most_lines: Int = 4) {
   }
 
   @rng.shuffle(edit lines)
+  @send_claim(by, reference, lines)
+}
+
+// A family has two resales and two returns. Each return is usually of its own resale, on day 4.
+fn Trial.claim_again(edit self, reference: Str, family: Int) {
+  var lines = List<Line>()
+  for _ in 0..=@rng.below(5) {
+    own = @rng.below(2)
+    lines.push(
+      if @one_in(3) {
+        :resale(Resale {
+          reference: "S{family}/{own}",
+          customer: @some_customer(),
+          sku: @some_sku(),
+          quantity: 1 + @rng.below(12),
+          day: if @one_in(4) { 4 + @rng.below(5) } else { 3 },
+        })
+      } else {
+        :give_back(Return {
+          reference: "R{family}/{own}",
+          resale: "S{family}/{if @one_in(8) { 1 - own } else { own }}",
+          quantity: 1 + @rng.below(8),
+          day: if @one_in(6) { 2 + @rng.below(7) } else { 4 },
+        })
+      }
+    )
+  }
+
+  @send_claim(@rng.below(2), reference, lines)
+}
+
+fn Trial.send_claim(edit self, by: Int, reference: Str, lines: [Line]) {
   reply = @distributors[by].claim(reference, lines.map(line => match line {
     :resale(sale) =>
       scene.sale(sale.reference, sale.quantity, date(sale.day), sale.customer, sale.sku)
     :give_back(back) => scene.give_back(back.reference, back.resale, back.quantity, date(back.day))
   }))
 
+  @expect_fair_returns(by, lines, reply)
   expected = @model.claim(by, lines)
   for at, outcome in expected {
     expect outcome_at(reply, "lines.{at}")
@@ -401,6 +464,17 @@ fn Trial.claim(edit self, reference: Str, most_lines: Int = 4) {
   }
 
   expect cents_at(reply, "credit") == expected.sum(outcome => outcome.cents)
+}
+
+// These hold whatever the model says.
+fn Trial.expect_fair_returns(edit self, by: Int, lines: [Line], reply: Reply) {
+  for at, line in lines {
+    :give_back(back) = line else continue
+    edit totals = @returns.get_or_insert((by, back.reference), ReturnTotals {})
+    totals.largest_sent = max(totals.largest_sent, back.quantity)
+    totals.accepted += reply.int_at("lines.{at}.accepted")
+    expect totals.accepted <= totals.largest_sent
+  }
 }
 
 // Returns a new resale, or a recent one again, which may have one detail changed.
