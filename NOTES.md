@@ -34,6 +34,8 @@
 16. A correction never changes what a claim has earned, or what a return takes back.
 17. A cut never takes a unit while leaving an unclaimed one of that purchase that reached the same
     price on an earlier day.
+18. However often a return is sent, its reference never takes back more units than the largest
+    quantity that it was sent with.
 
 ## Other rules
 
@@ -123,7 +125,9 @@
   units. Its details can be corrected that way only until some of it has been matched, and its
   quantity can't go below what has been returned. It may be moved to a day after its return. The
   return then stands, and those units earn nothing.
-- A return's reference is used up once any of it is accepted.
+- When a return's reference comes again with the same resale and day, as many of its units as have
+  been accepted under it get `repeated_return`. Any beyond those are settled as a new return's would
+  be. Once any have been accepted, all get `repeated_return` if it has another resale or day.
 - A return is taken even if its approval has ended or is closed. Its units can be claimed again, and
   their share of the limit is free again.
 - A claim issues one credit for its net amount, which may be negative, or none if that's zero.

@@ -52,7 +52,8 @@ those 10, and two that were credited. So the claim's `credit` is 120.00, and the
 To upgrade from a build that can't withdraw cuts, stop all of its copies first, since it takes other
 locks. A build that has no stock reports ignores them, so stop its copies before the first report is
 entered. A build that can't correct prices fails to match any resale once this one has started, so
-stop its copies first too. None of them starts again on the new tables.
+stop its copies first too. So too with a build that can't take the rest of a return, which fails on
+one that was accepted in parts. None of them starts again on the new tables.
 
 ## Routes
 
@@ -146,6 +147,8 @@ That the right ones are loaded, and in the order that NOTES.md gives, is only te
 - A return takes back just what each of its units earned, and no unit comes back twice. The resale's
   unmatched units come back first. The matched ones follow in order, whether or not they earned
   anything. Returning everything takes back the whole credit.
+- A return that's sent again has just its units beyond those already accepted counted as new, and
+  none if its resale or day differs. That only those are then settled is only tested.
 
 **Proved of a run of steps,** in a model of the books, [src/ledger.stet](src/ledger.stet). Its steps
 are purchases, corrections, price cuts and their withdrawals, approvals, amendments, resales (new or
@@ -169,7 +172,7 @@ reverses a return. That they save the same rows, and refuse the same corrections
 The ledger takes one step at a time, and its rules hold whatever the stock reports say. It knows
 nothing of distributors, customers, products, references or deleting a purchase. So it isn't proved
 that a claim or a return that's sent twice counts only once. That's tested, and the database refuses
-a second one with the same reference.
+a second claim with the same reference.
 
 **Also proved:**
 - A cut takes just its quantity from the unclaimed units, and finds too few only if there are. It
@@ -202,6 +205,7 @@ a second one with the same reference.
   can't fall below the `paid` of a live match that earned credit. A match's `paid` never changes.
 - A reversal has its match's unit credit. It belongs to a return of the same resale, which reverses
   no more units than came back.
+- Units that are added to a return have its resale and day, and count on from those that it had.
 - A claim's credit is its matches less its reversals, and is its own distributor's next in number.
 - No claim, match, return, reversal or credit is deleted.
 - The first admin has no stored token.

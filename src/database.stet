@@ -531,6 +531,34 @@ pub Migrations is db.Schema {
     ),
     db_rules.drop("purchase_is_final"),
     db_rules.drop("lot_keeps_its_cost"),
+    // A return that's sent again for more gets another row, which counts on from the last one's
+    // units. So none of them is accepted twice. An older build fails on a reference that has two.
+    db.step(
+      "count_units_under_a_return",
+      "alter table customer_return add accepted_before integer not null default 0",
+    ),
+    db.step(
+      "index_parts_of_returns",
+      """
+        create unique index concurrently if not exists returned_unit_counts_once
+          on customer_return (distributor_id, reference, accepted_before)
+        """,
+    ),
+    db_rules.on_insert(
+      "return_follows_its_last_part",
+      "customer_return",
+      """
+        new.accepted_before = 0 or (new.resale_id, new.returned_on, new.accepted_before) = (
+          select resale_id, returned_on, accepted_before + quantity from customer_return
+          where distributor_id = new.distributor_id and reference = new.reference
+            and accepted_before < new.accepted_before
+          order by accepted_before desc limit 1)
+        """,
+    ),
+    db.step(
+      "let_returns_have_parts",
+      "alter table customer_return drop constraint customer_return_distributor_id_reference_key",
+    ).block_rollback(),
   ]
 }
 

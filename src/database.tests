@@ -192,6 +192,31 @@ test "the database refuses a reversal of other units, and a credit that's out of
   })
 }
 
+// Adds one unit to the return R1, which earned nothing, and brings its resale into line with that.
+fn add_part(accepted_before: Int, resale_id: Int = 1, days_later: Int = 0) -> List<sql.Statement> {
+  [
+    """
+      insert into customer_return
+        (distributor_id, claim_id, resale_id, reference, accepted_before, quantity, returned_on)
+      values (1, 1000000001, {resale_id}, 'R1', {accepted_before}, 1, date '2027-02-20' + {days_later}::int)
+      """,
+    "update resale set returned = returned + 1 where id = {resale_id}",
+  ]
+}
+
+test "the database refuses a return's units twice, or under another resale or day" {
+  with_catalog(acme => {
+    _ = acme.claim("K1", [sale("S1", 9), sale("S2", 9), give_back("R1", "S1", 2)])
+    expect refusal(add_part(0)).contains("returned_unit_counts_once")
+    for part in [add_part(1), add_part(3), add_part(2, resale_id: 2), add_part(2, days_later: 1)] {
+      expect refusal(part).contains("return_follows_its_last_part")
+    }
+
+    expect refusal(add_part(2)) == "saved"
+    expect refusal(add_part(2)).contains("returned_unit_counts_once")
+  })
+}
+
 // Adds a match of one unit to the second resale, and brings all of the totals into line with it.
 fn add_match(unit_credit: Int) -> List<sql.Statement> {
   add_claim(unit_credit) + [

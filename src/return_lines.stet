@@ -7,7 +7,7 @@ import server/row
 import ./access { Books, Claimant }
 import ./lines { Basis, Outcome, Part, ReturnLine }
 import ./rejections
-import ./reversal { Earned }
+import ./reversal { Accepted, Earned }
 import ./shelf { Shelf }
 import ./values { Quantity, Units }
 
@@ -21,8 +21,9 @@ pub fn settle(
   line: ReturnLine,
 ) -> Outcome {
   books = claimant.books()
-  if tx.one<Int>("select id from {access.returns(books)} where reference = {line.reference}")
-      is not none {
+  repeated = reversal.repeated_units(line, accepted_under(books, edit tx, line.reference))
+  rest = line.quantity - repeated
+  if rest == 0 {
     return Outcome.rejected(line.reference, line.quantity, :repeated_return)
   }
 
@@ -31,16 +32,17 @@ pub fn settle(
     where reference = {line.resale}
     """)
     else return Outcome.rejected(line.reference, line.quantity, :unknown_resale)
+  repeats = rejections.of(repeated, :repeated_return)
   if line.returned_on < resale.sold_on {
-    return Outcome.rejected(line.reference, line.quantity, :before_resale)
+    return Outcome(line.reference, 0, 0, [], repeats + rejections.of(rest, :before_resale))
   }
 
   matches = latest_matches(books, edit tx, resale.id)
-  taken = reversal.take_back(line.quantity, resale.kept, matches.map(each => each.earned))
-  accepted = Quantity.of(taken.accepted)
-    else return Outcome.rejected(line.reference, line.quantity, :more_than_sold)
+  taken = reversal.take_back(rest, resale.kept, matches.map(each => each.earned))
+  rejected = repeats + rejections.of(rest - taken.accepted, :more_than_sold)
+  accepted = Quantity.of(taken.accepted) else return Outcome(line.reference, 0, 0, [], rejected)
 
-  return_id = save_return(claimant, edit tx, claim_id, resale.id, line, accepted)
+  return_id = save_return(claimant, edit tx, claim_id, resale.id, line, repeated, accepted)
   var parts = List<Part>()
   for at, undone in taken.undone {
     quantity = Quantity.of(undone) else continue
@@ -57,8 +59,16 @@ pub fn settle(
     })
   }
 
-  rejected = rejections.of(line.quantity - accepted, :more_than_sold)
   Outcome(line.reference, accepted, -taken.amount, parts, rejected)
+}
+
+fn accepted_under(books: Books, edit tx: Tx, reference: Str) -> Accepted? {
+  tx.one<Accepted>("""
+    select returned_on, accepted_before + quantity as units,
+      (select reference from {access.resales(books)} where id = customer_return.resale_id) as resale
+    from {access.returns(books)} where reference = {reference}
+    order by accepted_before desc limit 1
+    """)
 }
 
 data SavedMatch is Row {
@@ -90,6 +100,7 @@ fn save_return(
   claim_id: Int,
   resale_id: Int,
   line: ReturnLine,
+  accepted_before: Units,
   accepted: Quantity,
 ) -> Int {
   tx.must_change("""
@@ -98,9 +109,9 @@ fn save_return(
     """)
   row.required(tx.execute_one<Int>("""
     insert into {access.editable_returns(claimant)}
-      (distributor_id, claim_id, resale_id, reference, quantity, returned_on)
+      (distributor_id, claim_id, resale_id, reference, accepted_before, quantity, returned_on)
     values ({claimant.books().distributor_id}, {claim_id}, {resale_id}, {line.reference},
-      {accepted}, {line.returned_on})
+      {accepted_before}, {accepted}, {line.returned_on})
     returning id
     """))
 }

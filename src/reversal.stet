@@ -1,7 +1,34 @@
 // What a customer's return takes back.
 import sql { Row }
+import time { Date }
 import ./allot
-import ./values { Money, Price, Units }
+import ./lines { ReturnLine }
+import ./values { Money, Price, Quantity, Units }
+
+// All the units that have been accepted under a return's reference, with their resale and day.
+pub data Accepted is Row { resale: Text, returned_on: Date, units: Quantity }
+
+// Returns how many of a return's units are repeats. The rest are settled as a new return's are.
+pub fn repeated_units(line: ReturnLine, earlier: Accepted?) -> Units {
+  spec before = earlier?.units else 0
+  spec after = before + line.quantity - result
+
+  // If all the rest are accepted, the reference has no more units than it had, or was now sent
+  // with.
+  claim before <= after <= max(before, line.quantity)
+
+  // Nor is any left out. But a reference stays with its first resale and day.
+  claim if earlier is some(first)
+      and (first.resale != line.resale or first.returned_on != line.returned_on) {
+    after == before
+  } else {
+    after >= line.quantity
+  }
+
+  first = earlier else return 0
+  is_same = first.resale == line.resale and first.returned_on == line.returned_on
+  if is_same { min(first.units, line.quantity) } else { line.quantity }
+}
 
 // A match as it was saved. `live` counts its units that haven't come back, and `unit_credit` is
 // what each of them earned at the time.
