@@ -38,6 +38,26 @@ test "a cut is refused if it's a repeat, a rise, too early or on another's purch
   })
 }
 
+test "a cut that's dated in the future is refused, and saves nothing" {
+  scene.with_2026((acme, id) => {
+    refusal = acme.cut(id, "C1", 100, 10, 9, "2062-01-20")
+    expect refusal.status() == 400 and refusal.contains("cut_on")
+    expect acme.get("purchases/{id}").int_at("price_cuts.size") == 0
+    expect acme.claim("K1", [sale("S", 1, "2026-02-10")]).json_at("credit") == "3.00"
+    expect acme.cut(id, "C1", 99, 10, 9, "2027-03-01").status() == 201
+  })
+}
+
+// The 2nd of March first begins at 10:00 UTC on the 1st, an hour after the scene does.
+test "a cut's day is in the future until it has begun somewhere on Earth" {
+  scene.with_2026((acme, id) => {
+    scenarios.move_clock(59m)
+    expect acme.cut(id, "C1", 1, 10, 9, "2027-03-02").status() == 400
+    scenarios.move_clock(1m)
+    expect acme.cut(id, "C1", 1, 10, 9, "2027-03-02").status() == 201
+  })
+}
+
 // ## Cuts that are recorded late
 
 // Enters three cuts of 10 units in the order given, and returns their ids. A and B are from 10.00
