@@ -131,6 +131,7 @@ fn Model.stock(self, distributors: [Int], sku: Str, day: Int) -> List<Int> {
 // This and the manufacturer's other changes return the status that the server should send.
 pub fn Model.cut(edit self, purchase: Int, quantity: Int, from: Int, to: Int, day: Int) -> Int {
   if @deleted_purchases.has(purchase) { return 404 }
+  if not @has_begun(day) { return 400 }
   found = @unclaimed(unit => unit.purchase == purchase and unit.cost == from)
     .sorted_by(at => (@units[at].cut_on, @units[at].batch))
   if found.size < quantity { return 409 }
