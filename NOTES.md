@@ -65,6 +65,8 @@
   is rejected in that claim, and credited when it's sent again.
 - Billing pays a price cut outside this service, and records it here. A cut on units that support a
   live claim is refused, so record a cut before paying it.
+- A cut gets 400 if its day hasn't begun anywhere on Earth. One that an older build saved with such a
+  day stands, and counts at once.
 - A cut takes the unclaimed units that have been at its `from_price` longest by `cut_on`, with ties
   going to the cut that was entered first. Once entered, it keeps them, even if an earlier cut is
   recorded afterwards, or if an older build chose them by entry alone.

@@ -128,6 +128,24 @@ test "the database refuses to give a cut's units to a lot that they didn't come 
   })
 }
 
+test "a cut that an earlier build saved with a day in the future stands" {
+  scene.with_2026((acme, id) => {
+    expect refusal([
+      """
+        insert into price_cut (distributor_id, purchase_id, reference, quantity, from_price, to_price, cut_on)
+        values (1, {id}, 'C1', 100, 10, 9, '2062-01-20')
+        """,
+      "update lot set units = 0",
+      "insert into cut_source values (1, 1000000001, 1, 100)",
+      """
+        insert into lot (distributor_id, purchase_id, sku, purchased_on, cost, units, cut_on, cut_id)
+        values (1, {id}, 'CB-20', '2026-01-05', 9, 100, '2062-01-20', 1000000001)
+        """,
+    ]) == "saved"
+    expect acme.claim("K1", [sale("S1", 1, "2026-02-10")]).json_at("credit") == "2.00"
+  })
+}
+
 fn reprice(price: Int) -> List<sql.Statement> {
   ["update purchase set unit_price = {price}", "update lot set cost = {price}"]
 }

@@ -48,6 +48,7 @@ fn add_price_cut(keeper: Bookkeeper, edit tx: Tx, id: Int, new: NewPriceCut) -> 
   purchase = error.found(tx.find<Purchase>(access.purchases(books), id))
   error.check(new.to_price < new.from_price, "to_price has to be less than from_price.")
   error.check(new.cut_on >= purchase.purchased_on, "cut_on can't be before the purchase.")
+  error.check(new.cut_on <= values.latest_day(), "cut_on can't be in the future.")
 
   cut = tx.execute_one<PriceCut>("""
     insert into {access.editable_price_cuts(keeper)}
