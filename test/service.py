@@ -25,6 +25,14 @@ def call(method, path, body=None, token=ADMIN, copy=0):
         return json.loads(reply.read() or "null", parse_float=Decimal)
 
 
+def health():
+    """Returns the status of the first copy's /healthz, which has to come within 15 seconds."""
+    try:
+        return urllib.request.urlopen(f"http://127.0.0.1:{PORTS[0]}/healthz", timeout=15).status
+    except urllib.error.HTTPError as refusal:
+        return refusal.code
+
+
 def wait_until_up(copy):
     for _ in range(300):
         try:

@@ -1,0 +1,31 @@
+#!/usr/bin/env python3
+"""A copy stays healthy while 20 distributors send it the largest claims at once."""
+import time
+from concurrent.futures import ThreadPoolExecutor
+
+from service import LINES, add_distributor, approve, buy, call, health, resale, two_copies
+
+DISTRIBUTORS = 20
+
+
+def set_up(name):
+    distributor, token = add_distributor(name)
+    call("POST", "/products", {"sku": name, "name": name, "standard_price": 10})
+    approve(name, 7, LINES, [distributor])
+    buy(distributor, name, name, LINES, 10)
+    body = {"reference": "K", "lines": [resale(f"S{n}", name, 1) for n in range(LINES)]}
+    return "POST", f"/distributors/{distributor}/claims", body, token
+
+
+with two_copies(), ThreadPoolExecutor(DISTRIBUTORS) as pool:
+    requests = [set_up(f"D{n}") for n in range(DISTRIBUTORS)]
+    claims = [pool.submit(call, *request) for request in requests]
+    slowest = 0
+    while not all(each.done() for each in claims):
+        began = time.monotonic()
+        assert health() == 200
+        slowest = max(slowest, time.monotonic() - began)
+        time.sleep(0.1)
+
+    assert [each.result()["credit"] for each in claims] == [3 * LINES] * DISTRIBUTORS
+    print(f"the slowest probe took {slowest:.2f} s")
