@@ -114,6 +114,8 @@
 - A claim uses the approvals that were there when its turn came.
 - Each copy works on eight distributors' claims at most, besides those two writes. A claim that
   isn't done in two minutes, or another write in five, gets 503 and can be sent again.
+- `/healthz` gets 503 if the database hasn't answered it in ten seconds, and 200 again once it does,
+  with no restart. A copy that's only busy with claims or waiting writes gets 200.
 - A claim whose answer would list more than 10,000 matches, counting those of its returns, gets 422
   and saves nothing. Send its lines as several claims. A claim of one line has no such limit.
 - Of a resale's rejected units that the approvals had room for, as many as stock reports kept from

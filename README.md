@@ -86,7 +86,7 @@ employees and that distributor's own accounts.
 | `POST …/claims` | that distributor | Settles up to 1,000 lines, and answers each in order |
 | `GET …/claims`, `…/claims/:id` | readers | The second has the answer as it was given |
 | `GET …/credits?from_number=1` | readers | The credits to pay, numbered with no gaps |
-| `GET /healthz` | anyone | Whether the server is ready |
+| `GET /healthz` | anyone | 200 if this copy can serve, or 503 within 15 seconds if its database is down or silent |
 
 A list has up to 100 `items`, and a `next` to pass as `?after=`. Approvals can be filtered by
 `reference`, `customer` and `sku`, purchases by `reference` and `sku`, and claims and stock reports by
@@ -232,3 +232,5 @@ a second claim with the same reference.
   other writes, and send the largest claims to two copies of the built program. While writes of each
   kind pile up behind a claim, on its copy or another, other callers have to be answered about as
   quickly as before.
+- `/healthz`. It's probed while the database refuses connections, is silent and comes back, and has
+  to stay 200 while 20 of the largest claims arrive at once.

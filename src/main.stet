@@ -6,6 +6,7 @@ import cores
 import keys
 import settings
 import system
+import tasks
 import server/config
 import server/db { Db, Tx }
 import server/http
@@ -36,7 +37,14 @@ fn add_routes(edit router: access.Router) {
   approvals.add_routes(edit router)
   claims.add_routes(edit router)
   credits.add_routes(edit router)
-  router.health("/healthz", () => true)
+  router.health("/healthz", is_database_answering)
+}
+
+// The pool keeps two connections for statements outside a transaction, so claims and waiting writes
+// can't hold this up. The limit has to be under the 15 s in which /healthz answers.
+fn is_database_answering() -> Bool {
+  _ = tasks.limit_waits(10s, () => db.one<Int>("select 1")) catch _ { return false }
+  true
 }
 
 // HOSTS lists the names that the server answers to, and DATABASE_URL names the database.
