@@ -156,3 +156,28 @@ test "a return's extra units are rejected for the reasons that a new return's wo
       == "0 for 0.00; 6 repeated_return, 3 before_resale"
   })
 }
+
+// ## Returns that are dated before their resale
+
+test "a return that's dated before a resale in its own claim is told so, in any order of lines" {
+  order = each([0, 1, 2], [0, 2, 1], [1, 0, 2], [1, 2, 0], [2, 0, 1], [2, 1, 0])
+  lines: List<(Text, Text)> = [
+    (sale("S", 10, "2026-02-10"), "10 for 30.00; "),
+    (give_back("R", "S", 5, "2026-02-05"), "0 for 0.00; 5 before_resale"),
+    (give_back("Q", "T", 5, "2026-02-05"), "0 for 0.00; 5 unknown_resale"),
+  ]
+  scene.with_2026((acme, _) => {
+    reply = acme.claim("K1", order.map(at => copy lines[at].0))
+    for line, at in order { expect answer_to(reply, line) == lines[at].1 }
+    expect acme.claim("K2", [give_back("R", "S", 5, "2026-02-15")]).json_at("credit") == "-15.00"
+  })
+}
+
+test "a return is told that it's before a resale in its claim, even one that's rejected" {
+  scene.with_2026((acme, _) => {
+    reply = acme.claim("K1", [sale("S", 10, "2062-02-10"), give_back("R", "S", 5, "2026-02-15")])
+    expect rejections_of(reply, 0) == "10 future_date"
+    expect rejections_of(reply, 1) == "5 before_resale"
+    expect acme.get("credits").int_at("items.size") == 0
+  })
+}
