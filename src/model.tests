@@ -299,7 +299,7 @@ pub fn Model.claim(edit self, distributor: Int, lines: [Line]) -> List<Outcome> 
     at = waiting.remove(next)
     outcomes[at] = match lines[at] {
       :resale(sale) => @sell(distributor, sale)
-      :give_back(back) => @give_back(distributor, back)
+      :give_back(back) => @give_back(distributor, back, lines)
     }
   }
 
@@ -410,7 +410,7 @@ fn Model.next_earning(
   Earning { unit, approval, basis }
 }
 
-fn Model.give_back(edit self, distributor: Int, line: Return) -> Outcome {
+fn Model.give_back(edit self, distributor: Int, line: Return, claimed: [Line]) -> Outcome {
   if not @has_begun(line.day) { return rejected(line.quantity, "future_date") }
   key = (distributor, copy line.reference)
   edit taken = @returns.get_or_insert(key, [])
@@ -418,8 +418,11 @@ fn Model.give_back(edit self, distributor: Int, line: Return) -> Outcome {
     return rejected(line.quantity, "repeated_return")
   }
 
-  edit sale =
-    @sales.get((distributor, line.resale)) else return rejected(line.quantity, "unknown_resale")
+  is_sold_later = claimed.any(
+    other => other is :resale(later) and later.reference == line.resale and later.day > line.day
+  )
+  edit sale = @sales.get((distributor, line.resale))
+    else return rejected(line.quantity, if is_sold_later { "before_resale" } else { "unknown_resale" })
 
   var outcome = Outcome {}
   for unit in 0..line.quantity {

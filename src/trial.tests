@@ -474,6 +474,10 @@ fn Trial.expect_fair_returns(edit self, by: Int, lines: [Line], reply: Reply) {
     totals.largest_sent = max(totals.largest_sent, back.quantity)
     totals.accepted += reply.int_at("lines.{at}.accepted")
     expect totals.accepted <= totals.largest_sent
+
+    if lines.any(other => other is :resale(sale) and sale.reference == back.resale) {
+      expect not scene.rejections_of(reply, at).contains("unknown_resale")
+    }
   }
 }
 
