@@ -36,6 +36,7 @@
     price on an earlier day.
 18. However often a return is sent, its reference never takes back more units than the largest
     quantity that it was sent with.
+19. A return is never told that its resale wasn't sent when that resale is in the same claim.
 
 ## Other rules
 
@@ -132,6 +133,8 @@
 - When a return's reference comes again with the same resale and day, as many of its units as have
   been accepted under it get `repeated_return`. Any beyond those are settled as a new return's would
   be. Once any have been accepted, all get `repeated_return` if it has another resale or day.
+- A return gets `before_resale`, and not `unknown_resale`, if its claim has a later-dated resale with
+  that reference, whatever becomes of that line.
 - A return is taken even if its approval has ended or is closed. Its units can be claimed again, and
   their share of the limit is free again.
 - A claim issues one credit for its net amount, which may be negative, or none if that's zero.

@@ -118,7 +118,7 @@ fn submit(claimant: Claimant, edit tx: Tx, new: NewClaim) -> http.Response {
 fn settle_all(claimant: Claimant, edit tx: Tx, claim_id: Int, sent: [Line]) -> List<Outcome> {
   // Without this, another copy could change an approval while a line is using it.
   claim before resale_lines.settle(_, _, _, _, _, _) { lock_approvals returned _ }
-  claim before return_lines.settle(_, _, _, _, _) { lock_approvals returned _ }
+  claim before return_lines.settle(_, _, _, _, _, _) { lock_approvals returned _ }
 
   // However its lines reuse the same units, a claim that could be split has only so many matches.
   claim if succeeds {
@@ -144,7 +144,7 @@ fn settle_all(claimant: Claimant, edit tx: Tx, claim_id: Int, sent: [Line]) -> L
         resale_lines.settle(claimant, edit tx, claim_id, approval_ids, edit shelves, line)
       :customer_return(line) if line.returned_on > today =>
         Outcome.rejected(line.reference, line.quantity, :future_date)
-      :customer_return(line) => return_lines.settle(claimant, edit tx, claim_id, edit shelves, line)
+      :customer_return(line) => return_lines.settle(claimant, edit tx, claim_id, edit shelves, sent, line)
     }
 
     match_count += outcome.matches.size

@@ -5,19 +5,21 @@ import time { Date }
 import server/db { Tx }
 import server/row
 import ./access { Books, Claimant }
-import ./lines { Basis, Outcome, Part, ReturnLine }
-import ./rejections
+import ./lines { Basis, Line, Outcome, Part, ReturnLine }
+import ./rejections { Reason }
 import ./reversal { Accepted, Earned }
 import ./shelf { Shelf }
 import ./values { Quantity, Units }
 
 data Resale is Row { id: Int, sku: Text, sold_on: Date, kept: Units }
 
+// `sent` has all of the claim's lines.
 pub fn settle(
   claimant: Claimant,
   edit tx: Tx,
   claim_id: Int,
   edit shelves: Map<Text, Shelf>,
+  sent: [Line],
   line: ReturnLine,
 ) -> Outcome {
   books = claimant.books()
@@ -31,7 +33,7 @@ pub fn settle(
     select id, sku, sold_on, quantity - returned as kept from {access.resales(books)}
     where reference = {line.resale}
     """)
-    else return Outcome.rejected(line.reference, line.quantity, :unknown_resale)
+    else return Outcome.rejected(line.reference, line.quantity, why_unsaved(line.resale, sent))
   repeats = rejections.of(repeated, :repeated_return)
   if line.returned_on < resale.sold_on {
     return Outcome(line.reference, 0, 0, [], repeats + rejections.of(rest, :before_resale))
@@ -60,6 +62,13 @@ pub fn settle(
   }
 
   Outcome(line.reference, accepted, -taken.amount, parts, rejected)
+}
+
+// Lines are settled by date, so a resale of this claim's that hasn't been saved is dated after its
+// return.
+fn why_unsaved(resale: Str, sent: [Line]) -> Reason {
+  is_in_claim = sent.any(line => line is :resale(sale) and sale.reference == resale)
+  if is_in_claim { :before_resale } else { :unknown_resale }
 }
 
 fn accepted_under(books: Books, edit tx: Tx, reference: Str) -> Accepted? {
