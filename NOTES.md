@@ -2,11 +2,7 @@
 
 ## Open questions
 
-- Should billing be able to lower a purchase's price under a claim that was credited from the higher
-  one? The ticket allows any lower price, and leaves earlier credits alone. But a unit that earned
-  3.00 at 10.00, for an approval at 7.00, would cost 5.00 once it's corrected to 8.00, which breaks
-  rule 2. So for now that correction is refused, and the unclaimed units go on earning from the
-  higher price. Allowing it needs a way to take the difference back, or an exception to rule 2.
+None.
 
 ## Rules that must always hold
 
@@ -59,8 +55,9 @@
   has no stock. The 400 for a missing `sku` or `on` names no `field`.
 - A unit that already costs the approved price or less is matched in its turn, earns nothing, and
   counts toward the approval's limit.
-- When only part of a resale was credited, the units that earned nothing come back first, and then
-  those that were matched last. That leaves the credit that the smaller sale would have earned.
+- When only part of a resale was credited, the units that were never matched come back first, and
+  then those that were matched last, whether or not they earned anything. That leaves the credit that
+  the smaller sale would have earned.
 - In a later claim, returned units and their share of the limit may support a sale from before they
   came back. With 5 units bought, sold on the 1st and returned on the 20th, a sale of 5 on the 10th
   is rejected in that claim, and credited when it's sent again.
@@ -84,7 +81,8 @@
 - Correcting a purchase to the price that it has gets 200, and changes nothing. Any other price gets
   409 while the purchase has a price cut (`has_price_cuts`), or otherwise if a live claim's credit
   would then take its unit below the approved price (`already_claimed`). Units that earned nothing,
-  or have been returned, never stand in the way.
+  or have been returned, never stand in the way. Rule 2 has no exception for a price that was keyed
+  too high.
 - Claims have no deadline. An approval that has ended takes late claims for sales within its dates,
   until a sales manager closes it.
 - A distributor's claims have no quota, beyond the size of each. Every claim is kept for good, with
@@ -145,5 +143,6 @@
   claimed. Those are its distributors' unclaimed units that were bought by its end, and until that
   day is over in UTC, new ones at today's standard price. Of each purchase it counts only the
   dearest, up to its share under the reports dated before the approval starts. A return, an
-  amendment, a withdrawal, or a purchase that's dearer, corrected, recorded late or deleted can
-  raise it. Approvals that overlap each count the same units. A closed approval's is zero.
+  amendment, a withdrawal, a higher standard price, sharing the approval, or a purchase that's
+  dearer, corrected, recorded late or deleted can raise it. Approvals that overlap each count the
+  same units. A closed approval's is zero.

@@ -109,6 +109,11 @@ a return shows the `paid` that its units were matched at. A new price gets 409 i
 - `already_claimed`: a live claim earned credit from a higher price, so its units would end up below
   the approved price. The price can come down once those units have been returned.
 
+To stop the unclaimed units from earning too much in that second case, record a price cut on them,
+from the price that was keyed to the right one. The service issues no credit for a cut, and the live
+claims keep what they earned. Once a resale is matched to those units, the cut stands for good, and
+so the purchase's own price can no longer be corrected.
+
 ## Stock reports
 
 The service never hears of ordinary sales, so a report says what was left at the end of a day,

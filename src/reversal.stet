@@ -39,8 +39,8 @@ pub data Reversal { accepted: Units, undone: List<Units>, amount: Money }
 
 spec fn live_units(matches: [Earned]) -> Int { matches.sum(each => each.live) }
 
-// The customer has `kept` units of a resale, and returns `quantity` of them. Those that earned
-// nothing come back first, and then the matched ones in the order given.
+// The customer has `kept` units of a resale, and returns `quantity` of them. Those that were never
+// matched come back first, and then the matched ones in the order given.
 pub fn take_back(quantity: Units, kept: Units, matches: [Earned]) -> Reversal {
   require matches.sum(each => each.live) <= kept
 

@@ -7,7 +7,7 @@ test "each returned unit gives back its own credit, and not an average" {
   expect take_back(3, 6, matches) == Reversal { accepted: 3, undone: [2, 1], amount: 5.50 }
 }
 
-test "units that earned nothing come back first" {
+test "units that were never matched come back first" {
   expect take_back(4, 10, matches) == Reversal { accepted: 4, undone: [0, 0], amount: 0 }
   expect take_back(5, 10, matches) == Reversal { accepted: 5, undone: [1, 0], amount: 1.25 }
 }
