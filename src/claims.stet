@@ -144,7 +144,8 @@ fn settle_all(claimant: Claimant, edit tx: Tx, claim_id: Int, sent: [Line]) -> L
         resale_lines.settle(claimant, edit tx, claim_id, approval_ids, edit shelves, line)
       :customer_return(line) if line.returned_on > today =>
         Outcome.rejected(line.reference, line.quantity, :future_date)
-      :customer_return(line) => return_lines.settle(claimant, edit tx, claim_id, edit shelves, sent, line)
+      :customer_return(line) =>
+        return_lines.settle(claimant, edit tx, claim_id, edit shelves, sent, line)
     }
 
     match_count += outcome.matches.size

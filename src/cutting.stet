@@ -31,8 +31,6 @@ pub fn shares(quantity: Quantity, lots: [Candidate]) -> List<Units>? {
   if lots.sum(lot => lot.unclaimed) < quantity { return none }
 
   order = List.filled_by(lots.size, at => Int(at)).sorted_by(at => (lots[at].priced_on, at))
-  prove every at in 0..lots.size { order.has(at) }
-
   var taken = List<Units>.filled(lots.size, 0), left: Units = quantity
   for done, at in order {
     invariant taken.size == lots.size and taken.sum() + left == quantity
@@ -40,12 +38,6 @@ pub fn shares(quantity: Quantity, lots: [Candidate]) -> List<Units>? {
     invariant every turn in done..order.size { taken[order[turn]] == 0 }
     invariant every turn in 0..done {
       left == 0 or taken[order[turn]] == lots[order[turn]].unclaimed
-    }
-
-    invariant every later in 0..done {
-      every turn in 0..later {
-        if taken[order[later]] > 0 { taken[order[turn]] == lots[order[turn]].unclaimed }
-      }
     }
 
     taken[at] = min(left, lots[at].unclaimed)

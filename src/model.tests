@@ -421,8 +421,10 @@ fn Model.give_back(edit self, distributor: Int, line: Return, claimed: [Line]) -
   is_sold_later = claimed.any(
     other => other is :resale(later) and later.reference == line.resale and later.day > line.day
   )
-  edit sale = @sales.get((distributor, line.resale))
-    else return rejected(line.quantity, if is_sold_later { "before_resale" } else { "unknown_resale" })
+  edit sale = @sales.get((distributor, line.resale)) else return rejected(
+    line.quantity,
+    if is_sold_later { "before_resale" } else { "unknown_resale" },
+  )
 
   var outcome = Outcome {}
   for unit in 0..line.quantity {
