@@ -52,8 +52,8 @@ those 10, and two that were credited. So the claim's `credit` is 120.00, and the
 To upgrade from a build that can't withdraw cuts, stop all of its copies first, since it takes other
 locks. A build that has no stock reports ignores them, so stop its copies before the first report is
 entered. A build that can't correct prices fails to match any resale once this one has started, so
-stop its copies first too. So too with a build that can't take the rest of a return, which fails on
-one that was accepted in parts. None of them starts again on the new tables.
+stop its copies first too. Do the same with a build that can't take the rest of a return, which
+fails on one that has been accepted in parts. None of them starts again on the new tables.
 
 ## Routes
 
@@ -135,8 +135,8 @@ There are two limits:
 No proof can see what a SQL statement does. So the proofs cover the decisions, the database checks
 what's saved, and tests cover the statements in between.
 
-**Proved of one line,** given the approvals, purchases, reports and matches that are loaded for it.
-That the right ones are loaded, and in the order that NOTES.md gives, is only tested.
+**Proved of one line,** given the approvals, purchases, reports, matches and returns that are loaded
+for it. That the right ones are loaded, and in the order that NOTES.md gives, is only tested.
 - A resale takes no more units from a purchase than are unclaimed, and no more from an approval than
   it has left. Each match has an open approval for that day, and a purchase made by then.
 - A unit earns its cost less the approved price, or nothing if it already costs less. So its credit
@@ -152,8 +152,9 @@ That the right ones are loaded, and in the order that NOTES.md gives, is only te
 - A return takes back just what each of its units earned, and no unit comes back twice. The resale's
   unmatched units come back first. The matched ones follow in order, whether or not they earned
   anything. Returning everything takes back the whole credit.
-- A return that's sent again has just its units beyond those already accepted counted as new, and
-  none if its resale or day differs. That only those are then settled is only tested.
+- When a return is sent again, the units that count as new are just those beyond what its reference
+  has had accepted, and none if its resale or day differs. That the server then settles those and no
+  others, and so never takes back more than the largest quantity sent, is only tested.
 
 **Proved of a run of steps,** in a model of the books, [src/ledger.stet](src/ledger.stet). Its steps
 are purchases, corrections, price cuts and their withdrawals, approvals, amendments, resales (new or
@@ -180,9 +181,10 @@ that a claim or a return that's sent twice counts only once. That's tested, and 
 a second claim with the same reference.
 
 **Also proved:**
-- A cut takes just its quantity from the unclaimed units, and finds too few only if there are. It
+- A cut gets exactly its quantity of the unclaimed units at its price, if there are that many. It
   never takes one and leaves another that reached the price on an earlier day, or on the same day by
-  a cut that was entered first. That the right units and days are loaded for it is only tested.
+  a cut that was entered first. That the right units and days are loaded for it, in the order of
+  entry, is only tested.
 - `could_still_cost` is the most that any choice of units could earn, from the stock that's counted
   and within the limit. Which stock that is, and what's left of the limit, are only tested.
 - A match or a return changes a report's allowance as NOTES.md says. That each line of a claim passes
