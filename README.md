@@ -74,45 +74,53 @@ employees and that distributor's own accounts.
 | `PUT /approvals/:id/distributors/:id` | sales | Shares it with another distributor |
 | `GET /approvals`, `/approvals/:id` | employees | With `credited` and `could_still_cost` |
 | `GET …/approvals` | readers | With `remaining`, but no amounts spent or other distributors |
-| `POST …/purchases`, `DELETE …/purchases/:id` | billing | Records a purchase, or deletes one that was never matched and has no cuts |
+| `POST …/purchases`, `DELETE …/purchases/:id` | billing | Records a purchase, or deletes one |
 | `PATCH …/purchases/:id` | billing | Corrects its `unit_price` |
 | `POST …/purchases/:id/price-cuts` | billing | Records a cut on unclaimed units that cost `from_price` |
-| `DELETE …/purchases/:id/price-cuts/:cut` | billing | Withdraws a cut, and puts its units back as they were |
+| `DELETE …/purchases/:id/price-cuts/:cut` | billing | Withdraws a cut |
 | `GET …/purchases`, `…/purchases/:id` | readers | The second has its cuts, and its claimed units |
 | `POST …/stock-reports` | that distributor, billing | Records the units `on_hand` of up to 1,000 products |
 | `GET …/stock-reports`, `…/stock-reports/:id` | readers | The second has its lines |
-| `DELETE …/stock-reports/:id` | billing | Withdraws a report, and frees its reference |
+| `DELETE …/stock-reports/:id` | billing | Withdraws a report |
 | `GET …/stock?sku=CB-20&on=2026-02-15` | readers | The `units` of each purchase that a resale on that day could take, oldest first |
 | `POST …/claims` | that distributor | Settles up to 1,000 lines, and answers each in order |
 | `GET …/claims`, `…/claims/:id` | readers | The second has the answer as it was given |
 | `GET …/credits?from_number=1` | readers | The credits to pay, numbered with no gaps |
-| `GET /healthz` | anyone | 200 if this copy can serve, or 503 within 15 seconds if its database is down or silent |
+| `GET /healthz` | anyone | Says whether this copy can serve |
 
 A list has up to 100 `items`, and a `next` to pass as `?after=`. Approvals can be filtered by
 `reference`, `customer` and `sku`, purchases by `reference` and `sku`, and claims and stock reports by
 `reference`. [src/rejections.stet](src/rejections.stet) lists the reasons for a rejection.
 
-A cut can't be withdrawn while any of its units has a later cut (409, `cut_again`), so withdraw that
-one first. Once a resale has been matched to any of its units, it can never be withdrawn (409,
-`already_claimed`), even if they were returned.
+`GET /healthz` gets 503 if the database hasn't answered it in ten seconds, and 200 again once it does,
+with no restart. A copy that's only busy with claims or waiting writes gets 200.
 
-An approval's `GET` is exact, since it reads one snapshot. The reply to its `POST`, `PATCH` or `PUT`
-may have a `could_still_cost` that's off, if a claim lands at that moment.
+## Putting a mistake right
 
-## Correcting a price
+Billing can do each of these. None of them issues a credit, or changes the answer to an earlier claim.
 
-Billing can send `{"unit_price": 10.00}` for a purchase that was keyed wrongly. Whatever is matched
-to it from then on earns from the new price. No credit is issued, earlier claims read as before, and
-a return shows the `paid` that its units were matched at. A new price gets 409 in two cases:
+**Correct a purchase's price** by sending `{"unit_price": 10.00}`. That becomes what was paid for all
+of its units, and applies to whatever is matched from then on, whatever the resale's date. The
+purchase keeps its id, its place in the order of matching and its share of the stock. Sending the
+price that it already has gets 200, and changes nothing. Any other price gets 409 in two cases:
 
-- `has_price_cuts`: the purchase has a price cut, so withdraw that first.
-- `already_claimed`: a live claim earned credit from a higher price, so its units would end up below
-  the approved price. The price can come down once those units have been returned.
+- `has_price_cuts` means that the purchase has a price cut, so withdraw that first.
+- Otherwise, `already_claimed` means that a live claim's credit would take its units below the
+  approved price. Units that earned nothing, or have been returned, never stand in the way.
 
 To stop the unclaimed units from earning too much in that second case, record a price cut on them,
-from the price that was keyed to the right one. The service issues no credit for a cut, and the live
-claims keep what they earned. Once a resale is matched to those units, the cut stands for good, and
-so the purchase's own price can no longer be corrected.
+from the price that was keyed to the right one. Once a resale is matched to those units, the cut
+stands for good, and so the purchase's own price can no longer be corrected.
+
+**Delete a purchase** if anything else about it is wrong. That gets 409 if it has ever been matched
+(`already_claimed`), or otherwise while it has a price cut (`has_price_cuts`).
+
+**Withdraw a price cut** to give its units back their cost, their earlier cuts and their place in the
+order of matching. That gets 409 while any of them has a later cut (`cut_again`), and for good once a
+resale has been matched to any of them (`already_claimed`), even if they were returned.
+
+**Withdraw a stock report** if its count was too low, since a higher count doesn't undo a lower one.
+The reference of a report or a cut that's withdrawn can be used again.
 
 ## Stock reports
 
@@ -125,10 +133,6 @@ including any units in transit.
 Resales after that day can then take only that many units from the purchases made by it, and those
 are the newest. Here 48 are already claimed, so 22 are left. Units that a report keeps from a line
 are rejected as `not_in_stock`, and can be sent again. [NOTES.md](NOTES.md) has the exact rule.
-There are two limits:
-
-- A higher count doesn't undo an earlier, lower one, so billing has to withdraw a wrong report.
-- Matches never move, so a late line can get `not_in_stock` because a later sale was claimed first.
 
 ## What's proved, and what's tested
 
@@ -166,7 +170,7 @@ sent again) and returns. After any of them, in any order:
 - Each claimed unit has earned its cost less the approved price, or nothing if it costs less. The
   exception is a unit whose price was corrected after it was matched, which keeps what it earned.
 - A correction gives all of a purchase's units the new price, and changes no match, credit or other
-  purchase. It's refused in just the two cases under "Correcting a price". One that's refused, or has
+  purchase. It's refused in just the two cases under "Putting a mistake right". One that's refused, or has
   the same price, changes nothing.
 - A resale's net credit is what was earned by its matched units that haven't come back. So it's never
   negative, and it's zero once they've all come back.
