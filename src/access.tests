@@ -9,13 +9,6 @@ import ./scene { Distributor, give_back, sale }
 
 with scenarios, Keys, KeyChecks = scene.server_keys()
 
-fn with_catalog(rest: fn()) {
-  scene.with_server(() => {
-    scene.add_catalog()
-    rest()
-  })
-}
-
 fn set_up_distributor(name: Str) -> Customer {
   distributor = scene.add_distributor(name)
   staff = ["admin", "sales", "billing"].map(role => scene.add_account("{name}-{role}", role))
@@ -66,13 +59,13 @@ fn set_up_distributor(name: Str) -> Customer {
 // This finds each route by itself, including any that are added later.
 test "each route keeps distributors apart" {
   set_time_limit(5m)
-  access_test.run(with_catalog, set_up_distributor, [], read_rows: test_db.rows)
+  access_test.run(scene.with_catalog, set_up_distributor, [], read_rows: test_db.rows)
 }
 
 // A request that broke one of the database's rules would get 500. Each seed takes about 10 s.
 test "no request breaks a rule or panics" {
   set_time_limit(5m)
-  request_search.run(with_catalog, u8(each(0..6)), set_up_distributor)
+  request_search.run(scene.with_catalog, u8(each(0..6)), set_up_distributor)
 }
 
 // ## Tokens that are replaced
@@ -96,7 +89,7 @@ fn status_if_replaced(account_id: Int, after: Duration, send: fn(TestClient) -> 
 test "no route serves a token that was replaced while the body arrived" {
   set_time_limit(5m)
   role = each("admin", "sales", "billing", "distributor")
-  scene.with_catalog(acme => {
+  scene.with_distributor(acme => {
     own_id: Int? = if role == "distributor" { acme.id } else { none }
     id = scene.add_account("leaver", role, own_id).get("/me").int_at("id")
     for (method, pattern) in scenarios.served_routes() {
@@ -120,7 +113,7 @@ test "no write is saved if its token was replaced while it waited for a claim" {
     ("billing", "DELETE", "/distributors/1/purchases/1000000002", ""),
     ("sales", "PATCH", "/approvals/1", `{"is_closed":true}`),
   )
-  scene.with_catalog(acme => {
+  scene.with_distributor(acme => {
     _ = (acme.buy("P1", 99, 10, "2027-01-05"), acme.buy("P2", 1, 10, "2027-01-06"))
     _ = scene.approve("A1", 7, 99, [acme.id])
     own_id: Int? = if role == "distributor" { acme.id } else { none }
@@ -147,7 +140,7 @@ test "no write is saved if its token was replaced while it waited for a claim" {
 // Plays a scene twice, and fails if Bolt is sent anything different. `secret` is what happens in
 // each world, and has to be something that Acme can tell. Bolt trades before it and after it.
 fn expect_hidden(secret: concurrent fn(edit Worlds, Distributor, Distributor)) {
-  two_worlds.run(with_catalog, worlds => {
+  two_worlds.run(scene.with_catalog, worlds => {
     (acme, bolt) = (scene.add_distributor("acme"), scene.add_distributor("bolt"))
     _ = scene.approve("SHARED", 7, 8, [acme.id, bolt.id])
     trade(bolt, 1)
@@ -170,8 +163,7 @@ test "a distributor can't tell that another has bought, had a price corrected or
   set_time_limit(5m)
   expect_hidden((edit worlds, acme, bolt) => {
     scene.extend_catalog()
-    own = scene.approval("OWN", 6, 9, [acme.id]).replace("CITY", "PORT")
-    _ = scene.created(scene.admin().post("/approvals", own))
+    _ = scene.approve("OWN", 6, 9, [acme.id], customer: "PORT")
     _ = worlds.secretly(owner: acme.client, outsiders: [copy bolt.client], () => {
       id = acme.buy("P2", 10, 12, "2027-01-04")
       _ = (acme.correct(id, 11), acme.cut(id, "C2", 2, 11, 8))
@@ -210,7 +202,8 @@ test "a distributor can't tell the terms of an approval that it doesn't share" {
       owner: acme.client,
       outsiders: [copy bolt.client],
       () => scene.admin().post("/approvals", scene.approval("LOW", 1, 99, [acme.id])),
-      () => scene.admin().post("/approvals", scene.approval("HIGH", 9, 1, [acme.id], "2027-01-31")),
+      () => scene.admin()
+        .post("/approvals", scene.approval("HIGH", 9, 1, [acme.id], ends_on: "2027-01-31")),
     )
   })
 }

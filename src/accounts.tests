@@ -24,7 +24,7 @@ test "the first admin isn't given a new token, since that wouldn't end the one i
 }
 
 test "claims that are waiting or running when their token is replaced earn nothing" {
-  scene.with_catalog(acme => {
+  scene.with_distributor(acme => {
     _ = acme.buy("P1", 99, 10, "2027-01-05")
     _ = scene.approve("A1", 7, 99, [acme.id])
     scene.slow_the_database()

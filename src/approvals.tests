@@ -1,24 +1,23 @@
 import keys
 import server/scenarios
-import ./scene { add_distributor, admin, give_back, sale, with_catalog, with_server }
+import ./scene { add_distributor, admin, give_back, sale, with_distributor }
 
 with scenarios, Keys, KeyChecks = scene.server_keys()
 
 test "a sales manager enters an approval once, and it has to make sense" {
-  with_server(() => {
-    scene.add_catalog()
-    (acme, sales) = (add_distributor("acme"), scene.add_account("sam", "sales"))
+  with_distributor(acme => {
+    sales = scene.add_account("sam", "sales")
     body = scene.approval("A1", 7, 10, [acme.id, acme.id])
     expect acme.client.post("/approvals", body).status() == 403
     expect scene.add_account("bea", "billing").post("/approvals", body).status() == 403
-    for (good, bad) in [
-      ("CITY", "X"),
-      ("CB-20", "X"),
-      ("2027-02-28", "2027-01-09"),
-      ("[1,1]", "[1,9]"),
-      ("[1,1]", "[]"),
+    for bad in [
+      scene.approval("A1", 7, 10, [acme.id], customer: "X"),
+      scene.approval("A1", 7, 10, [acme.id], sku: "X"),
+      scene.approval("A1", 7, 10, [acme.id], "2027-01-10", "2027-01-09"),
+      scene.approval("A1", 7, 10, [acme.id, 9]),
+      scene.approval("A1", 7, 10, []),
     ] {
-      expect sales.post("/approvals", body.replace(good, bad)).status() == 400
+      expect sales.post("/approvals", bad).status() == 400
     }
 
     expect sales.post("/approvals", body).json_at("distributor_ids") == "[1]"
@@ -31,9 +30,8 @@ test "a sales manager enters an approval once, and it has to make sense" {
 }
 
 test "a distributor sees the approvals that it shares, but not who else does" {
-  with_server(() => {
-    scene.add_catalog()
-    (acme, bolt) = (add_distributor("acme"), add_distributor("bolt"))
+  with_distributor(acme => {
+    bolt = add_distributor("bolt")
     id = scene.approve("A1", 7, 10, [acme.id])
     expect bolt.get("approvals").int_at("items.size") == 0
     expect admin().put("/approvals/{id}/distributors/{bolt.id}", "").status() == 200
@@ -45,9 +43,8 @@ test "a distributor sees the approvals that it shares, but not who else does" {
 }
 
 test "an approval's limit and end can change, and its price can't" {
-  with_server(() => {
-    scene.add_catalog()
-    path = "/approvals/{scene.approve("A1", 7, 10, [add_distributor("acme").id])}"
+  with_distributor(acme => {
+    path = "/approvals/{scene.approve("A1", 7, 10, [acme.id])}"
     expect admin().patch(path, `{"quantity_limit":25}`).int_at("remaining") == 25
     expect admin().patch(path, `{"ends_on":"2027-06-30"}`).int_at("quantity_limit") == 25
     expect admin().patch(path, `{"ends_on":"2027-01-09"}`).status() == 400
@@ -62,9 +59,9 @@ fn amounts(id: Int) -> (Text, Text) {
 }
 
 test "an approval could cost its dearest unclaimed units, and the rest at the standard price" {
-  with_catalog(acme => {
+  with_distributor(acme => {
     (bolt, outsider) = (add_distributor("bolt"), add_distributor("coil"))
-    id = scene.approve("A1", 7, 10, [acme.id, bolt.id], "2027-03-01")
+    id = scene.approve("A1", 7, 10, [acme.id, bolt.id], ends_on: "2027-03-01")
     expect amounts(id) == ("0.00", "30.00")
 
     _ = (acme.buy("P1", 50, 8, "2027-01-05"), outsider.buy("P1", 50, 99, "2027-01-05"))
@@ -80,26 +77,25 @@ test "an approval could cost its dearest unclaimed units, and the rest at the st
 }
 
 test "another product's stock and standard price add nothing to what an approval could cost" {
-  with_catalog(acme => {
+  with_distributor(acme => {
     scene.extend_catalog()
     _ = (acme.buy("P1", 1, 11, "2027-01-05"), acme.buy("P2", 9, 50, "2027-01-05", "SW-15"))
-    breakers = scene.approve("A1", 7, 3, [acme.id], "2027-12-31")
-    body = scene.approval("A2", 7, 10, [acme.id], "2027-12-31").replace("CB-20", "SW-15")
-    switches = scene.created(admin().post("/approvals", body))
+    breakers = scene.approve("A1", 7, 3, [acme.id], ends_on: "2027-12-31")
+    switches = scene.approve("A2", 7, 10, [acme.id], ends_on: "2027-12-31", sku: "SW-15")
     expect amounts(breakers) == ("0.00", "10.00") and amounts(switches) == ("0.00", "392.00")
   })
 }
 
 test "the stock that an approval counts can be more than the largest quantity" {
-  with_catalog(acme => {
+  with_distributor(acme => {
     for reference in ["P1", "P2"] { _ = acme.buy(reference, 10_000_000, 8, "2027-01-05") }
     expect amounts(scene.approve("A1", 7, 10_000_000, [acme.id])) == ("0.00", "10000000.00")
   })
 }
 
 test "an approval could cost new purchases until its last day is over in UTC" {
-  with_catalog(acme => {
-    id = scene.approve("A1", 7, 10, [acme.id], "2027-03-01")
+  with_distributor(acme => {
+    id = scene.approve("A1", 7, 10, [acme.id], ends_on: "2027-03-01")
     scenarios.move_clock(14h + 59m)
     expect amounts(id) == ("0.00", "30.00")
     scenarios.move_clock(1m)
@@ -108,8 +104,8 @@ test "an approval could cost new purchases until its last day is over in UTC" {
 }
 
 test "an approval that has ended could cost only late claims, and a closed one nothing" {
-  with_catalog(acme => {
-    id = scene.approve("A1", 7, 10, [acme.id], "2027-02-28")
+  with_distributor(acme => {
+    id = scene.approve("A1", 7, 10, [acme.id], ends_on: "2027-02-28")
     _ = (acme.buy("P1", 3, 9, "2027-02-28"), acme.buy("P2", 3, 9, "2027-03-01"))
     expect amounts(id) == ("0.00", "6.00")
 
@@ -121,7 +117,7 @@ test "an approval that has ended could cost only late claims, and a closed one n
 }
 
 test "an approval can't end before a sale that it has credited" {
-  with_catalog(acme => {
+  with_distributor(acme => {
     _ = acme.buy("P1", 3, 9, "2027-01-05")
     path = "/approvals/{scene.approve("A1", 7, 10, [acme.id])}"
     _ = acme.claim("K1", [sale("S1", 1, "2027-02-10")])

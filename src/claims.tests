@@ -3,12 +3,12 @@ import server/scenarios { kill, start }
 import server/test_db
 import ./database
 import ./main as server
-import ./scene { add_distributor, admin, approve, give_back, rejections_of, sale, with_catalog }
+import ./scene { add_distributor, admin, approve, give_back, rejections_of, sale, with_distributor }
 
 with scenarios, Keys, KeyChecks = scene.server_keys()
 
 test "each claim that's worth anything issues one numbered credit" {
-  with_catalog(acme => {
+  with_distributor(acme => {
     _ = acme.buy("P1", 10, 10, "2027-01-05")
     _ = approve("A1", 7, 100, [acme.id])
     _ = acme.claim("K1", [sale("S1", 2), sale("S2", 3)])
@@ -24,7 +24,7 @@ test "each claim that's worth anything issues one numbered credit" {
 }
 
 test "a claim's answer is kept as it was given, and a repeat gets it again" {
-  with_catalog(acme => {
+  with_distributor(acme => {
     _ = acme.buy("P1", 2, 10, "2027-01-05")
     _ = approve("A1", 7, 100, [acme.id])
     first = acme.claim("K1", [sale("S1", 3)])
@@ -52,7 +52,7 @@ test "a claim's answer is kept as it was given, and a repeat gets it again" {
 
 test "a retry doesn't credit twice, whatever went wrong the first time" {
   set_time_limit(5m)
-  with_catalog(acme => {
+  with_distributor(acme => {
     _ = acme.buy("P1", 10, 10, "2027-01-05")
     _ = approve("A1", 7, 100, [acme.id])
     lines = [sale("S1", 3), give_back("R1", "S1", 1)]
@@ -65,9 +65,9 @@ test "a retry doesn't credit twice, whatever went wrong the first time" {
 
 // The 2nd of March first begins at 10:00 UTC on the 1st, an hour after the scene does.
 test "a line's day is in the future until it has begun somewhere on Earth" {
-  with_catalog(acme => {
+  with_distributor(acme => {
     _ = acme.buy("P1", 10, 10, "2027-01-05")
-    _ = approve("A1", 7, 100, [acme.id], "2027-12-31")
+    _ = approve("A1", 7, 100, [acme.id], ends_on: "2027-12-31")
     lines = [sale("S1", 3, "2027-03-02"), give_back("R1", "S1", 1, "2027-03-02")]
     scenarios.move_clock(59m)
     early = acme.claim("K1", lines)
@@ -79,9 +79,9 @@ test "a line's day is in the future until it has begun somewhere on Earth" {
 }
 
 test "the first and last dates that there are follow the same rules" {
-  with_catalog(acme => {
+  with_distributor(acme => {
     _ = (acme.buy("P1", 1, 10, "0001-01-01"), acme.buy("P2", 5, 20, "9999-12-31"))
-    id = approve("A1", 7, 3, [acme.id], "9999-12-31")
+    id = approve("A1", 7, 3, [acme.id], ends_on: "9999-12-31")
     reply =
       acme.claim("K1", [sale("S1", 1, "0001-01-01"), sale("S2", 2), sale("S3", 1, "9999-12-31")])
     for at, reason in ["1 outside_dates", "1 no_purchase", "1 future_date"] {
@@ -94,7 +94,7 @@ test "the first and last dates that there are follow the same rules" {
 }
 
 test "only a distributor sends its claims, and one bad line refuses them all" {
-  with_catalog(acme => {
+  with_distributor(acme => {
     body = scene.claim_body("K1", [sale("S1", 1)])
     expect admin().post(acme.path("claims"), body).status() == 403
     expect add_distributor("bolt").client.post(acme.path("claims"), body).status() == 404

@@ -4,7 +4,7 @@ import sql
 import server/scenarios
 import server/test_db
 import ./main as server
-import ./scene { admin, approve, give_back, outcome_of, sale, with_catalog }
+import ./scene { admin, approve, give_back, outcome_of, sale, with_distributor }
 
 with scenarios, Keys, KeyChecks = scene.server_keys()
 
@@ -20,7 +20,7 @@ fn refusal(statements: [sql.Statement]) -> Text {
 }
 
 test "the database refuses a write that breaks a rule" {
-  with_catalog(acme => {
+  with_distributor(acme => {
     _ = acme.buy("P1", 10, 10, "2027-01-05")
     _ = approve("A1", 7, 8, [acme.id])
     _ = acme.claim("K1", [sale("S1", 5), give_back("R1", "S1", 1)])
@@ -55,7 +55,7 @@ test "the database refuses a write that breaks a rule" {
 }
 
 test "the database refuses a change that leaves a match unsupported" {
-  with_catalog(acme => {
+  with_distributor(acme => {
     _ = acme.buy("P1", 10, 10, "2027-01-15")
     _ = approve("A1", 7, 8, [acme.id])
     _ = acme.claim("K1", [sale("S1", 5, "2027-02-10")])
@@ -78,7 +78,7 @@ test "the database refuses a change that leaves a match unsupported" {
 
 // These units earn nothing, so each write can leave all of the totals right.
 test "the database loses no claim, match, return or reversal" {
-  with_catalog(acme => {
+  with_distributor(acme => {
     _ = acme.buy("P1", 10, 7, "2027-01-05")
     _ = approve("A1", 7, 8, [acme.id])
     _ = acme.claim("K1", [sale("S1", 1), give_back("R1", "S1", 1), sale("S2", 1)])
@@ -103,7 +103,7 @@ test "the database loses no claim, match, return or reversal" {
 }
 
 test "the database doesn't lose or change a price cut" {
-  with_catalog(acme => {
+  with_distributor(acme => {
     _ = acme.cut(acme.buy("P1", 10, 10, "2027-01-05"), "C1", 4, 10, 9)
     expect refusal(["delete from purchase"]).contains("price_cut_purchase_id_fkey")
     expect refusal(["delete from price_cut"]).contains("lots_add_up_to_purchase")
@@ -112,7 +112,7 @@ test "the database doesn't lose or change a price cut" {
 }
 
 test "the database refuses to give a cut's units to a lot that they didn't come from" {
-  with_catalog(acme => {
+  with_distributor(acme => {
     id = acme.buy("P1", 10, 10, "2027-01-05")
     _ = (acme.cut(id, "A", 2, 10, 9), acme.cut(id, "B", 2, 10, 9), acme.cut(id, "C", 2, 9, 8))
     expect refusal(["delete from price_cut where reference = 'A'"])
@@ -151,7 +151,7 @@ fn reprice(price: Int) -> List<sql.Statement> {
 }
 
 test "the database refuses a new price that's half saved, too low for a credit, or under a cut" {
-  with_catalog(acme => {
+  with_distributor(acme => {
     id = acme.buy("P1", 10, 10, "2027-01-05")
     _ = approve("A1", 7, 8, [acme.id])
     _ = acme.claim("K1", [sale("S1", 5)])
@@ -193,7 +193,7 @@ fn add_return(resale_id: Int, quantity: Int) -> List<sql.Statement> {
 }
 
 test "the database refuses a reversal of other units, and a credit that's out of place" {
-  with_catalog(acme => {
+  with_distributor(acme => {
     bolt = scene.add_distributor("bolt")
     _ = acme.buy("P1", 5, 10, "2027-01-05")
     _ = approve("A1", 7, 8, [acme.id])
@@ -223,7 +223,7 @@ fn add_part(accepted_before: Int, resale_id: Int = 1, days_later: Int = 0) -> Li
 }
 
 test "the database refuses a return's units twice, or under another resale or day" {
-  with_catalog(acme => {
+  with_distributor(acme => {
     _ = acme.claim("K1", [sale("S1", 9), sale("S2", 9), give_back("R1", "S1", 2)])
     expect refusal(add_part(0)).contains("returned_unit_counts_once")
     for part in [add_part(1), add_part(3), add_part(2, resale_id: 2), add_part(2, days_later: 1)] {
@@ -249,10 +249,10 @@ fn add_match(unit_credit: Int) -> List<sql.Statement> {
 }
 
 test "the database refuses a match that earns too much, or that nothing supports" {
-  with_catalog(acme => {
+  with_distributor(acme => {
     _ = acme.buy("P1", 10, 10, "2027-01-15")
     _ = approve("A1", 7, 8, [acme.id])
-    _ = acme.claim("K1", [sale("S1", 1, "2027-01-15"), sale("S2", 1).replace("CITY", "OTHER")])
+    _ = acme.claim("K1", [sale("S1", 1, "2027-01-15"), sale("S2", 1, customer: "OTHER")])
     expect refusal(add_match(3)).contains("match_is_supported")
 
     for (day, unit_credit) in [("2027-01-14", 3), ("2027-03-01", 3), ("2027-01-15", 4)] {

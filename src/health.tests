@@ -4,7 +4,7 @@ import keys
 import random
 import tasks
 import server/scenarios { PeerResponse, anonymous, set_peer }
-import ./scene { add_distributor, admin, with_catalog }
+import ./scene { add_distributor, admin, with_distributor }
 
 with scenarios, Keys, KeyChecks = scene.server_keys()
 
@@ -12,7 +12,7 @@ with scenarios, Keys, KeyChecks = scene.server_keys()
 fn health() -> Int { anonymous().with_timeout(15s).get("/healthz").status() }
 
 test "a copy is unhealthy while its database is down or silent, and healthy once that's back" {
-  with_catalog(_ => {
+  with_distributor(_ => {
     expect health() == 200
     for outage in [PeerResponse.down, :stall] {
       set_peer("sql", outage)
@@ -38,7 +38,7 @@ test "whatever has happened to the database, each probe says whether it's answer
     (:stall, 503),
     (:drop, 503),
   ]
-  with_catalog(acme => {
+  with_distributor(acme => {
     var rng = random.new(u64(seed))
     for _ in 0..12 {
       (state, status) = states[rng.below(states.size)]
@@ -57,7 +57,7 @@ test "whatever has happened to the database, each probe says whether it's answer
 
 test "a copy that's busy with claims, and the writes that wait for them, stays healthy" {
   set_time_limit(5m)
-  with_catalog(_ => {
+  with_distributor(_ => {
     distributors = List.filled_by(20, at => add_distributor("busy {at}"))
     scene.slow_the_database()
     _ = tasks.all(

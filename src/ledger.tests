@@ -13,7 +13,7 @@ with scenarios, Keys, KeyChecks = scene.server_keys()
 test "the server's rows are those of the proved ledger" {
   set_time_limit(5m)
   seed = each(0..16)
-  scene.with_catalog(acme => {
+  scene.with_distributor(acme => {
     distributors: List<Distributor> = [copy acme, add_distributor("bolt")]
     var run = Run { distributors, rng: random.new(u64(seed)), ledger: Ledger() }
     run.buy("P")

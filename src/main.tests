@@ -3,12 +3,12 @@ import keys
 import tasks
 import server/scenarios { Reply }
 import server/test_db
-import ./scene { add_distributor, admin, approve, cents_at, give_back, sale, with_catalog }
+import ./scene { add_distributor, admin, approve, cents_at, give_back, sale, with_distributor }
 
 with scenarios, Keys, KeyChecks = scene.server_keys()
 
 test "distributors who claim at once share the limit, and none of them fails" {
-  with_catalog(acme => {
+  with_distributor(acme => {
     distributors = [copy acme, add_distributor("bolt"), add_distributor("coil")]
     for each in distributors { _ = each.buy("P1", 10, 10, "2027-01-05") }
     id = approve("A1", 7, 10, distributors.map(each => each.id))
@@ -22,7 +22,7 @@ test "distributors who claim at once share the limit, and none of them fails" {
 }
 
 test "a claim, a resale or a return that's sent twice at once counts once" {
-  with_catalog(acme => {
+  with_distributor(acme => {
     _ = acme.buy("P1", 99, 10, "2027-01-05")
     _ = approve("A1", 7, 99, [acme.id])
     statuses = tasks.map_index(2, _ => acme.claim("K", [sale("S1", 4)]).status())
@@ -37,7 +37,7 @@ test "a claim, a resale or a return that's sent twice at once counts once" {
 }
 
 test "a return that's sent again for more, several times at once, takes back only the largest" {
-  with_catalog(acme => {
+  with_distributor(acme => {
     _ = acme.buy("P1", 99, 10, "2027-01-05")
     _ = approve("A1", 7, 99, [acme.id])
     _ = acme.claim("K", [sale("S1", 50), give_back("R1", "S1", 2)])
@@ -51,7 +51,7 @@ test "a return that's sent again for more, several times at once, takes back onl
 }
 
 test "when a price cut races a claim, the units still end at the approved price" {
-  with_catalog(acme => {
+  with_distributor(acme => {
     id = acme.buy("P1", 5, 10, "2027-01-05")
     _ = approve("A1", 7, 99, [acme.id])
     claim_at = each(0, 1)
@@ -67,7 +67,7 @@ test "when a price cut races a claim, the units still end at the approved price"
 }
 
 test "when a lower limit races a claim, the limit that's saved holds" {
-  with_catalog(acme => {
+  with_distributor(acme => {
     _ = acme.buy("P1", 5, 10, "2027-01-05")
     path = "/approvals/{approve("A1", 7, 5, [acme.id])}"
     claim_at = each(0, 1)
@@ -96,7 +96,7 @@ fn race(claim: concurrent fn() -> Reply, other: concurrent fn() -> Reply) -> (Re
 
 test "when an earlier end races a claim, no sale after the end that's saved is credited" {
   set_time_limit(5m)
-  with_catalog(acme => {
+  with_distributor(acme => {
     _ = acme.buy("P1", 5, 10, "2027-01-05")
     path = "/approvals/{approve("A1", 7, 5, [acme.id])}"
     (claimed, amended) = race(
@@ -109,7 +109,7 @@ test "when an earlier end races a claim, no sale after the end that's saved is c
 
 test "when a purchase's deletion races a claim, only one of them has its units" {
   set_time_limit(5m)
-  with_catalog(acme => {
+  with_distributor(acme => {
     path = acme.path("purchases/{acme.buy("P1", 5, 10, "2027-01-05")}")
     _ = approve("A1", 7, 5, [acme.id])
     (claimed, deleted) = race(() => acme.claim("K1", [sale("S1", 5)]), () => admin().delete(path))
@@ -119,7 +119,7 @@ test "when a purchase's deletion races a claim, only one of them has its units" 
 
 test "when a cut's withdrawal races a claim, the cut either counts and stands, or neither" {
   set_time_limit(5m)
-  with_catalog(acme => {
+  with_distributor(acme => {
     id = acme.buy("P1", 5, 10, "2027-01-05")
     cut = scene.created(acme.cut(id, "C1", 5, 10, 9))
     _ = approve("A1", 7, 5, [acme.id])
@@ -132,7 +132,7 @@ test "when a cut's withdrawal races a claim, the cut either counts and stands, o
 test "when a correction races a claim, all of its lines earn from one price, and none too much" {
   set_time_limit(5m)
   is_lower = each(false, true)
-  with_catalog(acme => {
+  with_distributor(acme => {
     id = acme.buy("P1", 9, 10, "2027-01-05")
     _ = approve("A1", 7, 9, [acme.id])
     (claimed, corrected) = race(
@@ -150,7 +150,7 @@ test "when a correction races a claim, all of its lines earn from one price, and
 
 test "when a correction races a cut, only one of them is saved" {
   set_time_limit(5m)
-  with_catalog(acme => {
+  with_distributor(acme => {
     id = acme.buy("P1", 5, 10, "2027-01-05")
     _ = approve("A1", 7, 5, [acme.id])
     (cut, corrected) = race(() => acme.cut(id, "C1", 5, 10, 9), () => acme.correct(id, 12))
@@ -162,7 +162,7 @@ test "when a correction races a cut, only one of them is saved" {
 test "when a stock report or its withdrawal races a claim, it limits all of the lines or none" {
   set_time_limit(5m)
   is_withdrawn = each(false, true)
-  with_catalog(acme => {
+  with_distributor(acme => {
     _ = acme.buy("P1", 9, 10, "2027-01-05")
     _ = approve("A1", 7, 9, [acme.id])
     id = acme.report("H1", if is_withdrawn { 1 } else { 9 })
@@ -182,7 +182,7 @@ test "when a stock report or its withdrawal races a claim, it limits all of the 
 }
 
 test "claims that are sent at once share a report's allowance" {
-  with_catalog(acme => {
+  with_distributor(acme => {
     _ = acme.buy("P1", 99, 10, "2027-01-05")
     _ = approve("A1", 7, 99, [acme.id])
     _ = acme.report("H1", 10)
@@ -194,7 +194,7 @@ test "claims that are sent at once share a report's allowance" {
 
 test "when one distributor's return races another's resale, the limit counts both" {
   set_time_limit(5m)
-  with_catalog(acme => {
+  with_distributor(acme => {
     bolt = add_distributor("bolt")
     for each in [acme, bolt] { _ = each.buy("P1", 5, 10, "2027-01-05") }
     path = "/approvals/{approve("A1", 7, 5, [acme.id, bolt.id])}"
@@ -210,7 +210,7 @@ test "when one distributor's return races another's resale, the limit counts bot
 
 test "a price cut that's sent at any point in a claim goes wholly before it or after it" {
   set_time_limit(5m)
-  with_catalog(acme => {
+  with_distributor(acme => {
     _ = approve("A1", 7, 999, [acme.id])
     scene.slow_the_database()
     var seen = Set<Int>()
@@ -235,14 +235,11 @@ test "a price cut that's sent at any point in a claim goes wholly before it or a
 
 // A claim that deadlocks is run again, which only shows in the ids that its first run used up.
 test "claims that use the same approvals in opposite orders don't deadlock" {
-  with_catalog(acme => {
+  with_distributor(acme => {
     scene.extend_catalog()
     both = [copy acme, add_distributor("bolt")]
-    body = scene.approval("A1", 7, 99, both.map(each => each.id))
-    for terms in [copy body, body.replace("A1", "A2").replace("CITY", "PORT")] {
-      _ = scene.created(admin().post("/approvals", terms))
-    }
-
+    ids = both.map(each => each.id)
+    _ = (approve("A1", 7, 99, ids), approve("A2", 7, 99, ids, customer: "PORT"))
     for each in both { _ = each.buy("P1", 10, 10, "2027-01-05") }
     scene.slow_the_database()
     customers = ["CITY", "PORT"]
@@ -284,7 +281,7 @@ fn delay_by(flood: concurrent fn(), send: fn(Str)) -> Duration {
 
 test "one distributor's many claims don't hold up another's" {
   set_time_limit(5m)
-  with_catalog(acme => {
+  with_distributor(acme => {
     bolt = add_distributor("bolt")
     scene.slow_the_database()
     delay = delay_by(
@@ -298,7 +295,7 @@ test "one distributor's many claims don't hold up another's" {
 test "claims that wait for a distributor or an approval leave the server to everyone else" {
   set_time_limit(5m)
   (distributors, accounts) = each((1, 1), (1, 20), (20, 20))
-  with_catalog(acme => {
+  with_distributor(acme => {
     others = List.filled_by(distributors, at => add_distributor("other {at}"))
     for each in others { _ = each.buy("P1", 99, 10, "2027-01-05") }
     senders = List.filled_by(accounts, at => {

@@ -1,13 +1,11 @@
 import keys
 import server/scenarios
-import ./scene { Distributor, admin, created, outcome_of, sale, with_server }
+import ./scene { Distributor, admin, created, outcome_of, sale }
 
 with scenarios, Keys, KeyChecks = scene.server_keys()
 
 test "cuts lower the cost of just the units that they name" {
-  with_server(() => {
-    scene.add_catalog()
-    acme = scene.add_distributor("acme")
+  scene.with_distributor(acme => {
     id = acme.buy("P1", 10, 10, "2027-01-05")
     expect acme.cut(id, "C1", 6, 10, 9).json_at("amount") == "6.00"
     expect acme.cut(id, "C2", 2, 9, 8.50).json_at("amount") == "1.00"
@@ -26,9 +24,8 @@ test "cuts lower the cost of just the units that they name" {
 }
 
 test "a cut is refused if it's a repeat, a rise, too early or on another's purchase" {
-  with_server(() => {
-    scene.add_catalog()
-    (acme, bolt) = (scene.add_distributor("acme"), scene.add_distributor("bolt"))
+  scene.with_distributor(acme => {
+    bolt = scene.add_distributor("bolt")
     id = acme.buy("P1", 10, 10, "2027-01-05")
     expect acme.cut(id, "C1", 1, 10, 9).status() == 201
     expect acme.cut(id, "C1", 1, 10, 9).text_at("code") == "taken"
@@ -112,7 +109,7 @@ test "it's the earlier cut that has been cut again, or on one day the one entere
 
 // Runs a scene that begins with a purchase of 100 units at 10.00, and an approval for them at 7.00.
 fn with_purchase(rest: fn(Distributor, Int)) {
-  scene.with_catalog(acme => {
+  scene.with_distributor(acme => {
     _ = scene.approve("A1", 7, 100, [acme.id])
     rest(acme, acme.buy("P1", 100, 10, "2027-01-05"))
   })

@@ -1,6 +1,6 @@
 import keys
 import server/scenarios
-import ./scene { Distributor, admin, created, outcome_of, with_server }
+import ./scene { Distributor, admin, created, outcome_of }
 
 with scenarios, Keys, KeyChecks = scene.server_keys()
 
@@ -8,9 +8,8 @@ const invoice: Str =
   `{"reference":"P1","sku":"CB-20","quantity":10,"unit_price":10,"purchased_on":"2027-01-05"}`
 
 test "billing records a purchase once, and only its distributor sees it" {
-  with_server(() => {
-    scene.add_catalog()
-    (acme, bolt) = (scene.add_distributor("acme"), scene.add_distributor("bolt"))
+  scene.with_distributor(acme => {
+    bolt = scene.add_distributor("bolt")
     (billing, sales) = (scene.add_account("bea", "billing"), scene.add_account("sam", "sales"))
     path = acme.path("purchases")
     expect acme.client.post(path, invoice).status() == 403
@@ -31,9 +30,8 @@ test "billing records a purchase once, and only its distributor sees it" {
 }
 
 test "a purchase needs a distributor, a product and some units" {
-  with_server(() => {
-    scene.add_catalog()
-    path = scene.add_distributor("acme").path("purchases")
+  scene.with_distributor(acme => {
+    path = acme.path("purchases")
     expect admin().post("/distributors/99/purchases", invoice).status() == 404
     expect admin().post(path, invoice.replace("CB-20", "other")).text_at("field") == "sku"
     expect admin().post(path, invoice.replace(`"quantity":10`, `"quantity":0`)).status() == 400
@@ -41,7 +39,7 @@ test "a purchase needs a distributor, a product and some units" {
 }
 
 test "a purchase can be deleted until a resale is matched to it" {
-  scene.with_catalog(acme => {
+  scene.with_distributor(acme => {
     wrong = acme.buy("P1", 10, 100, "2027-01-05")
     expect acme.client.delete(acme.path("purchases/{wrong}")).status() == 403
     expect admin().delete(acme.path("purchases/{wrong}")).status() == 204
@@ -59,7 +57,7 @@ test "a purchase can be deleted until a resale is matched to it" {
 }
 
 test "a purchase that has a price cut can't be deleted, so the cut still counts" {
-  scene.with_catalog(acme => {
+  scene.with_distributor(acme => {
     id = acme.buy("P1", 100, 10, "2027-01-05")
     _ = scene.approve("A1", 7, 100, [acme.id])
     _ = scene.created(acme.cut(id, "C1", 100, 10, 9))
@@ -81,10 +79,9 @@ const p2 = 1_000_000_002
 // Acme has two purchases of 100 units, and an approval at 7.00 that has ended. A scene begins in
 // March 2027, so the days here are all in 2026.
 fn with_purchases(rest: fn(Distributor)) {
-  scene.with_catalog(acme => {
+  scene.with_distributor(acme => {
     _ = (acme.buy("P1", 100, 8, "2026-01-05"), acme.buy("P2", 100, 11, "2026-01-20"))
-    terms = scene.approval("A1", 7, 1000, [acme.id], "2026-06-30")
-    _ = created(admin().post("/approvals", terms.replace("2027-01-10", "2026-01-01")))
+    _ = acme.approve_2026()
     expect could_still_cost() == "500.00"
     rest(acme)
   })

@@ -1,11 +1,11 @@
 import keys
 import server/scenarios
-import ./scene { add_distributor, admin, approve, rejections_of, sale, with_catalog }
+import ./scene { add_distributor, admin, approve, rejections_of, sale, with_distributor }
 
 with scenarios, Keys, KeyChecks = scene.server_keys()
 
 test "a resale earns what was paid, less price cuts, less the approved price" {
-  with_catalog(acme => {
+  with_distributor(acme => {
     _ = acme.buy("NEW", 10, 12, "2027-01-06")
     expect acme.cut(acme.buy("OLD", 4, 10, "2027-01-05"), "C1", 4, 10, 9).status() == 201
     _ = approve("A1", 7, 100, [acme.id])
@@ -21,7 +21,7 @@ test "a resale earns what was paid, less price cuts, less the approved price" {
 }
 
 test "a purchased unit supports one claim, and takes no cut while it does" {
-  with_catalog(acme => {
+  with_distributor(acme => {
     id = acme.buy("P1", 5, 10, "2027-01-05")
     _ = approve("A1", 7, 100, [acme.id])
     expect acme.claim("K1", [sale("S1", 3)]).json_at("credit") == "9.00"
@@ -31,7 +31,7 @@ test "a purchased unit supports one claim, and takes no cut while it does" {
 }
 
 test "distributors share an approval's limit, and others can't use it" {
-  with_catalog(acme => {
+  with_distributor(acme => {
     (bolt, coil) = (add_distributor("bolt"), add_distributor("coil"))
     for each in [acme, bolt, coil] { _ = each.buy("P1", 10, 10, "2027-01-05") }
     _ = approve("A1", 7, 10, [acme.id, bolt.id])
@@ -42,10 +42,10 @@ test "distributors share an approval's limit, and others can't use it" {
 }
 
 test "a resale that's sent again earns only for what was rejected" {
-  with_catalog(acme => {
+  with_distributor(acme => {
     _ = acme.buy("P1", 20, 10, "2027-01-05")
     path = "/approvals/{approve("A1", 7, 6, [acme.id])}"
-    typo = sale("S1", 10).replace("CITY", "CTY")
+    typo = sale("S1", 10, customer: "CTY")
     expect rejections_of(acme.claim("K1", [typo]), 0) == "10 no_approval"
     expect acme.claim("K2", [sale("S1", 10)]).json_at("credit") == "18.00"
 
@@ -60,7 +60,7 @@ test "a resale that's sent again earns only for what was rejected" {
 }
 
 test "each detail of a resale can be corrected until it's matched, and none of them after" {
-  with_catalog(acme => {
+  with_distributor(acme => {
     scene.extend_catalog()
     _ = acme.buy("P1", 20, 10, "2027-01-15")
     path = "/approvals/{approve("A1", 7, 1, [acme.id])}"
@@ -81,9 +81,9 @@ test "each detail of a resale can be corrected until it's matched, and none of t
 }
 
 test "a claim's earlier sales are settled first, and future ones not at all" {
-  with_catalog(acme => {
+  with_distributor(acme => {
     _ = (acme.buy("P1", 1, 10, "2027-01-05"), acme.buy("P2", 9, 10, "2027-02-01"))
-    _ = approve("A1", 7, 100, [acme.id], "2027-12-31")
+    _ = approve("A1", 7, 100, [acme.id], ends_on: "2027-12-31")
     reply =
       acme.claim("K1", [sale("S2", 1), sale("S1", 1, "2027-01-15"), sale("S3", 1, "2027-03-02")])
     expect reply.text_at("lines.0.matches.0.purchase") == "P2"
@@ -93,7 +93,7 @@ test "a claim's earlier sales are settled first, and future ones not at all" {
 }
 
 test "a sale from before a price cut uses the units that weren't cut, and a later one those that were" {
-  with_catalog(acme => {
+  with_distributor(acme => {
     expect acme.cut(acme.buy("P1", 10, 10, "2027-01-05"), "C1", 5, 10, 9, "2027-01-20").status()
       == 201
     _ = approve("A1", 7, 100, [acme.id])
@@ -103,7 +103,7 @@ test "a sale from before a price cut uses the units that weren't cut, and a late
 }
 
 test "a resale can draw on many purchases, and takes the lowest approved price first" {
-  with_catalog(acme => {
+  with_distributor(acme => {
     for n in 0..10 { _ = acme.buy("P{n}", 1, 10, "2027-01-05") }
     _ = (approve("HIGH", 9, 100, [acme.id]), approve("LOW", 7, 4, [acme.id]))
     expect acme.claim("K1", [sale("S1", 10)]).json_at("credit") == "18.00"

@@ -1,11 +1,11 @@
 import keys
 import server/scenarios { Reply }
-import ./scene { add_distributor, admin, approve, give_back, rejections_of, sale, with_catalog }
+import ./scene { add_distributor, admin, approve, give_back, rejections_of, sale, with_distributor }
 
 with scenarios, Keys, KeyChecks = scene.server_keys()
 
 test "a return reverses what its units earned, whatever has changed since" {
-  with_catalog(acme => {
+  with_distributor(acme => {
     _ = acme.buy("P1", 4, 10, "2027-01-05")
     later = acme.buy("P2", 4, 12, "2027-01-06")
     id = approve("A1", 7, 100, [acme.id])
@@ -27,7 +27,7 @@ test "a return reverses what its units earned, whatever has changed since" {
 }
 
 test "a return frees its units, and its share of the limit" {
-  with_catalog(acme => {
+  with_distributor(acme => {
     bolt = add_distributor("bolt")
     for each in [acme, bolt] { _ = each.buy("P1", 5, 10, "2027-01-05") }
     _ = approve("A1", 7, 5, [acme.id, bolt.id])
@@ -38,7 +38,7 @@ test "a return frees its units, and its share of the limit" {
 }
 
 test "rejected units come back first, and can't then be claimed" {
-  with_catalog(acme => {
+  with_distributor(acme => {
     _ = acme.buy("P1", 6, 10, "2027-01-05")
     _ = approve("A1", 7, 100, [acme.id])
     expect acme.claim("K1", [sale("S1", 10)]).json_at("credit") == "18.00"
@@ -52,7 +52,7 @@ test "rejected units come back first, and can't then be claimed" {
 }
 
 test "a return that's listed before its resale is settled after it" {
-  with_catalog(acme => {
+  with_distributor(acme => {
     _ = acme.buy("P1", 5, 10, "2027-01-05")
     _ = approve("A1", 7, 100, [acme.id])
     reply = acme.claim("K1", [give_back("R1", "S1", 2, "2027-02-10"), sale("S1", 5, "2027-02-10")])
@@ -61,7 +61,7 @@ test "a return that's listed before its resale is settled after it" {
 }
 
 test "a return waits only for its own resale, so a later sale that day can have its units" {
-  with_catalog(acme => {
+  with_distributor(acme => {
     _ = acme.buy("P1", 5, 10, "2027-01-05")
     _ = approve("A1", 7, 100, [acme.id])
     first = sale("S1", 5, each("2027-02-01", "2027-02-10"))
@@ -72,7 +72,7 @@ test "a return waits only for its own resale, so a later sale that day can have 
 }
 
 test "a return is taken once, and only for the distributor's own earlier resale" {
-  with_catalog(acme => {
+  with_distributor(acme => {
     _ = acme.buy("P1", 5, 10, "2027-01-05")
     _ = approve("A1", 7, 100, [acme.id])
     _ = acme.claim("K1", [sale("S1", 2), give_back("R1", "S1", 2)])
@@ -102,7 +102,7 @@ fn answer_to(reply: Reply, line: Int) -> Text {
 }
 
 test "the rest of a partly accepted return is taken when it's sent again" {
-  with_catalog(acme => {
+  with_distributor(acme => {
     _ = acme.buy("P1", 100, 10, "2026-01-05")
     back = give_back("R", "S", 20, "2026-03-20")
     first = acme.claim("K1", [sale("S", 10, "2026-02-10"), copy back])

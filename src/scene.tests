@@ -50,10 +50,14 @@ pub fn add_distributor(name: Str) -> Distributor {
 
 pub fn Distributor.path(self, rest: Str) -> Text { "/distributors/{@id}/{rest}" }
 
-// Adds the product CB-20, whose standard price is 10.00, and the customer CITY.
-pub fn add_catalog() {
-  _ = created(admin().post("/products", `{"sku":"CB-20","name":"Breaker","standard_price":10}`))
-  _ = created(admin().post("/customers", `{"code":"CITY","name":"City Hospital"}`))
+// Runs a scene that begins with the product CB-20, whose standard price is 10.00, and the customer
+// CITY.
+pub fn with_catalog(scene: fn()) {
+  with_server(() => {
+    _ = created(admin().post("/products", `{"sku":"CB-20","name":"Breaker","standard_price":10}`))
+    _ = created(admin().post("/customers", `{"code":"CITY","name":"City Hospital"}`))
+    scene()
+  })
 }
 
 // Adds the product SW-15, whose standard price is 12.00, and the customer PORT.
@@ -63,11 +67,8 @@ pub fn extend_catalog() {
 }
 
 // Runs a scene that begins with the catalog and one distributor.
-pub fn with_catalog(scene: fn(Distributor)) {
-  with_server(() => {
-    add_catalog()
-    scene(add_distributor("acme"))
-  })
+pub fn with_distributor(scene: fn(Distributor)) {
+  with_catalog(() => scene(add_distributor("acme")))
 }
 
 pub fn purchase(reference: Str, quantity: Int, price: Money, day: Str, sku: Str = "CB-20") -> Text {
@@ -135,45 +136,52 @@ pub fn Distributor.withdraw_report(self, id: Int) -> Reply {
 
 pub fn Distributor.get(self, rest: Str) -> Reply { @client.get(@path(rest)) }
 
-// The body of an approval to sell CB-20 to CITY, from 2027-01-10.
+// Returns the body that enters an approval.
 pub fn approval(
   reference: Str,
   price: Money,
   limit: Int,
   distributor_ids: List<Int>,
+  starts_on: Str = "2027-01-10",
   ends_on: Str = "2027-02-28",
+  customer: Str = "CITY",
+  sku: Str = "CB-20",
 ) -> Text {
   json.object()
     .put("reference", reference)
-    .put("customer", "CITY")
-    .put("sku", "CB-20")
+    .put("customer", customer)
+    .put("sku", sku)
     .put("price", price)
     .put("quantity_limit", limit)
     .put("distributor_ids", distributor_ids)
-    .put("starts_on", "2027-01-10")
+    .put("starts_on", starts_on)
     .put("ends_on", ends_on)
     .finish()
 }
 
+// Enters an approval, and returns its id.
 pub fn approve(
   reference: Str,
   price: Money,
   limit: Int,
   distributor_ids: List<Int>,
+  starts_on: Str = "2027-01-10",
   ends_on: Str = "2027-02-28",
+  customer: Str = "CITY",
+  sku: Str = "CB-20",
 ) -> Int {
-  created(admin().post("/approvals", approval(reference, price, limit, distributor_ids, ends_on)))
+  body = approval(reference, price, limit, distributor_ids, starts_on, ends_on, customer, sku)
+  created(admin().post("/approvals", body))
 }
 
 // Approves 1,000 units at 7.00 for the first half of 2026, which is over when a scene begins.
 pub fn Distributor.approve_2026(self) -> Int {
-  terms = approval("A1", 7, 1000, [@id], "2026-06-30").replace("2027-01-10", "2026-01-01")
-  created(admin().post("/approvals", terms))
+  approve("A1", 7, 1000, [@id], "2026-01-01", "2026-06-30")
 }
 
 // Runs a scene that begins with that approval, and a purchase of 100 units at 10.00 on 2026-01-05.
 pub fn with_2026(scene: fn(Distributor, Int)) {
-  with_catalog(acme => {
+  with_distributor(acme => {
     _ = acme.approve_2026()
     scene(acme, acme.buy("P1", 100, 10, "2026-01-05"))
   })

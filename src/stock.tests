@@ -1,25 +1,19 @@
 import keys
 import server/scenarios
 import ./scene { Distributor, created, give_back, sale }
-import ./values { Money }
 
 with scenarios, Keys, KeyChecks = scene.server_keys()
 
 // Acme has three purchases of 100 units, and an approval at 7.00 that has ended. A scene begins in
 // March 2027, so the days here are all in 2026.
 fn with_purchases(rest: fn(Distributor)) {
-  scene.with_catalog(acme => {
+  scene.with_distributor(acme => {
     _ = acme.buy("P1", 100, 10, "2026-01-05")
     _ = acme.buy("P2", 100, 11, "2026-01-20")
     _ = acme.buy("P3", 100, 12, "2026-02-10")
-    _ = approve_from("01-01", "A1", 7, 1000, [acme.id])
+    _ = acme.approve_2026()
     rest(acme)
   })
-}
-
-fn approve_from(day: Str, reference: Str, price: Money, limit: Int, ids: List<Int>) -> Int {
-  terms = scene.approval(reference, price, limit, ids, "2026-06-30")
-  created(scene.admin().post("/approvals", terms.replace("2027-01-10", "2026-{day}")))
 }
 
 fn report(by: Distributor, on_hand: Int, day: Str = "01-31") -> Int {
@@ -243,7 +237,7 @@ fn could_still_cost(id: Int) -> Text {
 
 test "only the reports from before an approval starts lower what it could still cost" {
   with_purchases(acme => {
-    second = approve_from("02-01", "A2", 8, 150, [acme.id])
+    second = scene.approve("A2", 8, 150, [acme.id], "2026-02-01", "2026-06-30")
     expect (could_still_cost(1), could_still_cost(second)) == ("1200.00", "550.00")
     _ = report(acme, 20)
     expect (could_still_cost(1), could_still_cost(second)) == ("1200.00", "460.00")
@@ -258,7 +252,7 @@ test "an approval could still cost the dearest units of each distributor's share
     for each in [bolt, coil] { _ = each.buy("P1", 10, 20, "2026-01-05") }
     _ = created(acme.cut(1_000_000_002, "C1", 95, 11, 9, "2026-01-25"))
     _ = (report(acme, 20), report(bolt, 3))
-    id = approve_from("02-01", "A2", 8, 1000, [acme.id, bolt.id, coil.id])
+    id = scene.approve("A2", 8, 1000, [acme.id, bolt.id, coil.id], "2026-02-01", "2026-06-30")
     expect could_still_cost(id) == "{5 * 3 + 15 * 1 + 100 * 4 + 3 * 12 + 10 * 12}.00"
   })
 }

@@ -1,12 +1,12 @@
 import keys
 import server/scenarios
 import server/test_db
-import ./scene { admin, created, outcome_of, stock_report, with_catalog }
+import ./scene { admin, created, outcome_of, stock_report, with_distributor }
 
 with scenarios, Keys, KeyChecks = scene.server_keys()
 
 test "a report is saved once, and is shown with its lines as they were sent" {
-  with_catalog(acme => {
+  with_distributor(acme => {
     scene.extend_catalog()
     path = acme.path("stock-reports")
     body = stock_report("JAN", "2027-01-31", [("SW-15", 0), ("CB-20", 10_000_000)])
@@ -22,7 +22,7 @@ test "a report is saved once, and is shown with its lines as they were sent" {
 }
 
 test "reports may share a day or come late, and are listed in the order that they arrived" {
-  with_catalog(acme => {
+  with_distributor(acme => {
     _ = (acme.report("A", 1, "2027-02-28"), acme.report("B", 2), acme.report("C", 3))
     first = acme.get("stock-reports?limit=2")
     expect (first.text_at("items.0.reference"), first.text_at("items.1.reference")) == ("A", "B")
@@ -34,7 +34,7 @@ test "reports may share a day or come late, and are listed in the order that the
 }
 
 test "its distributor, billing and admins may enter a report, and no other distributor sees it" {
-  with_catalog(acme => {
+  with_distributor(acme => {
     bolt = scene.add_distributor("bolt")
     (billing, sales) = (scene.add_account("bea", "billing"), scene.add_account("sam", "sales"))
     (path, body) = (acme.path("stock-reports"), stock_report("R", "2027-01-31", [("CB-20", 5)]))
@@ -51,7 +51,7 @@ test "its distributor, billing and admins may enter a report, and no other distr
 }
 
 test "a report that's malformed gets 400, and saves nothing" {
-  with_catalog(acme => {
+  with_distributor(acme => {
     for body in [
       stock_report("R", "2027-01-31", []),
       stock_report("R", "2027-01-31", [("CB-20", 1), ("other", 1)]),
@@ -71,7 +71,7 @@ test "a report that's malformed gets 400, and saves nothing" {
 
 // A scene begins at 09:00 UTC, and the next day begins in Kiritimati an hour later.
 test "a report is taken once its day has begun somewhere" {
-  with_catalog(acme => {
+  with_distributor(acme => {
     (path, body) = (acme.path("stock-reports"), stock_report("R", "2027-03-02", [("CB-20", 1)]))
     scenarios.move_clock(55m)
     expect acme.client.post(path, body).status() == 400
@@ -81,7 +81,7 @@ test "a report is taken once its day has begun somewhere" {
 }
 
 test "billing may withdraw a report, which frees its reference and not its id" {
-  with_catalog(acme => {
+  with_distributor(acme => {
     bolt = scene.add_distributor("bolt")
     (billing, sales) = (scene.add_account("bea", "billing"), scene.add_account("sam", "sales"))
     id = acme.report("JAN", 5)

@@ -15,7 +15,7 @@ with scenarios, Keys, KeyChecks = scene.server_keys()
 test "the server agrees with a model that follows each unit" {
   set_time_limit(5m)
   seed = each(0..12)
-  scene.with_catalog(acme => {
+  scene.with_distributor(acme => {
     var trial = Trial(acme, seed)
     for n in 1..=5 {
       trial.buy("P-{n}")
@@ -48,7 +48,7 @@ test "the server agrees with a model that follows each unit" {
 test "the server agrees with the model as cuts pile up and are withdrawn" {
   set_time_limit(5m)
   seed = each(0..8)
-  scene.with_catalog(acme => {
+  scene.with_distributor(acme => {
     var trial = Trial(acme, seed)
     for n in 1..=8 { trial.approve("A-{n}") }
     for step in 0..150 {
@@ -71,7 +71,7 @@ test "the server agrees with the model as cuts pile up and are withdrawn" {
 test "the server agrees with the model as stock reports come and go" {
   set_time_limit(5m)
   seed = each(0..10)
-  scene.with_catalog(acme => {
+  scene.with_distributor(acme => {
     var trial = Trial(acme, seed)
     for n in 1..=8 {
       trial.buy("P-{n}", least: 5)
@@ -110,7 +110,7 @@ test "the server agrees with the model as stock reports come and go" {
 test "the server agrees with the model as prices are corrected" {
   set_time_limit(5m)
   seed = each(0..8)
-  scene.with_catalog(acme => {
+  scene.with_distributor(acme => {
     var trial = Trial(acme, seed), outcomes = Set<Text>()
     for n in 1..=6 {
       trial.buy("P-{n}", least: 8)
@@ -147,7 +147,7 @@ test "the server agrees with the model as prices are corrected" {
 test "the server agrees with the model as resales and returns are sent again" {
   set_time_limit(5m)
   seed = each(0..8)
-  scene.with_catalog(acme => {
+  scene.with_distributor(acme => {
     var trial = Trial(acme, seed)
     for step in 0..80 {
       if step % 8 == 0 {
@@ -342,16 +342,18 @@ fn Trial.approve(edit self, reference: Str, latest_start: Int = 3) {
     distributors: if @one_in(3) { [@rng.below(2)] } else { [0, 1] },
   }
 
-  body = json.object()
-    .put("reference", reference)
-    .put("customer", new.customer)
-    .put("sku", new.sku)
-    .put("price", Money.units(new.price))
-    .put("quantity_limit", new.limit)
-    .put("distributor_ids", new.distributors.map(at => @distributors[at].id))
-    .put("starts_on", date(new.first_day))
-    .put("ends_on", date(new.last_day))
-  @approval_ids.push(scene.created(admin().post("/approvals", body.finish())))
+  @approval_ids.push(
+    scene.approve(
+      reference,
+      Money.units(new.price),
+      new.limit,
+      new.distributors.map(at => @distributors[at].id),
+      date(new.first_day),
+      date(new.last_day),
+      new.customer,
+      new.sku,
+    )
+  )
   @model.approvals.push(new)
 }
 

@@ -4,7 +4,7 @@ import tasks
 import server/db
 import server/scenarios
 import server/test_db
-import ./scene { Distributor, add_distributor, admin, approve, created, sale, with_catalog }
+import ./scene { Distributor, add_distributor, admin, approve, created, sale, with_distributor }
 
 with scenarios, Keys, KeyChecks = scene.server_keys()
 
@@ -17,7 +17,7 @@ fn end_of(delay: Duration, work: fn()) -> MonotonicTime {
 
 test "writes that wait for one distributor's claim don't hold up another distributor" {
   set_time_limit(5m)
-  with_catalog(acme => {
+  with_distributor(acme => {
     bolt = add_distributor("bolt")
     for each in [acme, bolt] { _ = each.buy("P1", 100, 10, "2027-01-05") }
     path = "/approvals/{approve("A1", 7, 100, [acme.id])}"
@@ -62,8 +62,7 @@ fn MonthEnd.new(acme: Distributor) -> MonthEnd {
   sharers = List.filled_by(crowd, at => add_distributor("sharer {at}"))
   for each in sharers + [copy acme, copy bolt] { _ = each.buy("P", 99, 10, "2027-01-05") }
   ids = sharers.map(each => each.id)
-  terms = scene.approval("SIDE", 7, 999, ids + [bolt.id]).replace("CITY", "PORT")
-  side = created(admin().post("/approvals", terms))
+  side = approve("SIDE", 7, 999, ids + [bolt.id], customer: "PORT")
   approvals = List.filled_by(
     crowd,
     at => approve("A{at}", 7, 999, if at == 0 { ids + [acme.id] } else { [acme.id] }),
@@ -147,7 +146,7 @@ test "no crowd of waiting writes holds up other callers, and each gets its usual
   kinds = Kind.all.map(kind => List.filled(1, kind)) + [copy Kind.all[..]]
   sent = kinds[each(0..kinds.size)]
   is_on_other_copy = each(false, true)
-  with_catalog(acme => {
+  with_distributor(acme => {
     month_end = MonthEnd(acme)
     scene.slow_the_database()
     alone = month_end.time_on_quiet_server()
@@ -173,7 +172,7 @@ test "no crowd of waiting writes holds up other callers, and each gets its usual
 test "each write waits for another copy's lock on its distributor, or on its approval" {
   set_time_limit(5m)
   kind = each(Kind.all.filter(kind => kind != :share))
-  with_catalog(acme => {
+  with_distributor(acme => {
     month_end = MonthEnd(acme)
     (distributor_id, approval_ids): (Int, List<Int>) = match kind {
       :amendment | :spread_amendment => (0, [month_end.approvals[0]])
@@ -196,7 +195,7 @@ test "each write waits for another copy's lock on its distributor, or on its app
 }
 
 test "a write gets its turn between another copy's claims, however closely they follow each other" {
-  with_catalog(acme => {
+  with_distributor(acme => {
     path = "/approvals/{approve("A1", 7, 100, [acme.id])}"
     is_amendment = each(false, true)
     scene.slow_the_database()
@@ -214,7 +213,7 @@ test "a write gets its turn between another copy's claims, however closely they 
 }
 
 test "a claim uses an approval that's entered while it waits, but not one that comes after it began" {
-  with_catalog(acme => {
+  with_distributor(acme => {
     _ = acme.buy("P1", 100, 10, "2027-01-05")
     _ = approve("A1", 7, 100, [acme.id])
     scene.slow_the_database()
