@@ -88,7 +88,7 @@ test "the first and last dates that there are follow the same rules" {
       expect rejections_of(reply, at) == reason
     }
 
-    expect admin().get("/approvals/{id}").json_at("could_still_cost") == "26.00"
+    expect scene.could_still_cost(id) == "26.00"
     expect acme.claim("K2", [sale("S4", 1, "0000-01-01")]).status() == 400
   })
 }

@@ -107,24 +107,16 @@ test "it's the earlier cut that has been cut again, or on one day the one entere
 
 // ## Withdrawing a cut
 
-// Runs a scene that begins with a purchase of 100 units at 10.00, and an approval for them at 7.00.
-fn with_purchase(rest: fn(Distributor, Int)) {
-  scene.with_distributor(acme => {
-    _ = scene.approve("A1", 7, 100, [acme.id])
-    rest(acme, acme.buy("P1", 100, 10, "2027-01-05"))
-  })
-}
-
 test "a mistyped cut can be withdrawn, and entered again under its reference" {
-  with_purchase((acme, id) => {
-    expect acme.claim("K1", [sale("S1", 1, "2027-01-10")]).json_at("credit") == "3.00"
-    wrong = created(acme.cut(id, "C1", 99, 10, 0.95))
+  scene.with_2026((acme, id) => {
+    expect acme.claim("K1", [sale("S1", 1, "2026-01-10")]).json_at("credit") == "3.00"
+    wrong = created(acme.cut(id, "C1", 99, 10, 0.95, "2026-01-20"))
     expect outcome_of(acme.withdraw(id, wrong)) == "204"
-    expect created(acme.cut(id, "C1", 99, 10, 9.50)) > wrong
+    expect created(acme.cut(id, "C1", 99, 10, 9.50, "2026-01-20")) > wrong
 
     // A late repeat of the withdrawal mustn't take the cut that replaced it.
     expect outcome_of(acme.withdraw(id, wrong)) == "404"
-    expect acme.claim("K2", [sale("S2", 99)]).json_at("credit") == "247.50"
+    expect acme.claim("K2", [sale("S2", 99, "2026-02-10")]).json_at("credit") == "247.50"
     expect admin().get(acme.path("credits")).int_at("items.size") == 2
   })
 }
@@ -132,13 +124,13 @@ test "a mistyped cut can be withdrawn, and entered again under its reference" {
 fn units_of(acme: Distributor, id: Int) -> Text { acme.get("purchases/{id}").json_at("units") }
 
 test "only billing withdraws a cut, under its own purchase, which can then be deleted" {
-  with_purchase((acme, id) => {
-    cut = created(acme.cut(id, "C1", 100, 10, 9))
+  scene.with_2026((acme, id) => {
+    cut = created(acme.cut(id, "C1", 100, 10, 9, "2026-01-20"))
     path = acme.path("purchases/{id}/price-cuts/{cut}")
     (billing, sales) = (scene.add_account("bea", "billing"), scene.add_account("sam", "sales"))
     expect sales.delete(path).status() == 403 and acme.client.delete(path).status() == 403
 
-    second = acme.buy("P2", 100, 10, "2027-01-05")
+    second = acme.buy("P2", 100, 10, "2026-01-05")
     expect billing.delete(acme.path("purchases/{second}/price-cuts/{cut}")).status() == 404
     expect scene.add_distributor("bolt").withdraw(id, cut).status() == 404
     expect billing.delete(path).status() == 204
@@ -148,8 +140,11 @@ test "only billing withdraws a cut, under its own purchase, which can then be de
 }
 
 test "cuts on the same units are withdrawn latest first" {
-  with_purchase((acme, id) => {
-    (a, b) = (created(acme.cut(id, "A", 60, 10, 9)), created(acme.cut(id, "B", 20, 9, 8)))
+  scene.with_2026((acme, id) => {
+    (a, b) = (
+      created(acme.cut(id, "A", 60, 10, 9, "2026-01-20")),
+      created(acme.cut(id, "B", 20, 9, 8, "2026-01-20")),
+    )
     expect outcome_of(acme.withdraw(id, a)) == "409 cut_again"
     expect outcome_of(acme.withdraw(id, b)) == "204"
     expect units_of(acme, id)
@@ -161,40 +156,42 @@ test "cuts on the same units are withdrawn latest first" {
 }
 
 test "a cut stands for good once a resale is matched to its units, even if they come back" {
-  with_purchase((acme, id) => {
-    cut = created(acme.cut(id, "A", 60, 10, 9))
-    expect acme.claim("K1", [sale("S1", 1)]).json_at("credit") == "2.00"
+  scene.with_2026((acme, id) => {
+    cut = created(acme.cut(id, "A", 60, 10, 9, "2026-01-20"))
+    expect acme.claim("K1", [sale("S1", 1, "2026-02-10")]).json_at("credit") == "2.00"
     expect outcome_of(acme.withdraw(id, cut)) == "409 already_claimed"
-    expect acme.claim("K2", [scene.give_back("R1", "S1", 1)]).json_at("credit") == "-2.00"
+    expect acme.claim("K2", [scene.give_back("R1", "S1", 1, "2026-02-20")]).json_at("credit")
+      == "-2.00"
     expect outcome_of(acme.withdraw(id, cut)) == "409 already_claimed"
 
     // That match came before this cut, so it's only in the way of the first.
-    later = created(acme.cut(id, "B", 60, 9, 8))
+    later = created(acme.cut(id, "B", 60, 9, 8, "2026-01-20"))
     expect outcome_of(acme.withdraw(id, cut)) == "409 cut_again"
     expect outcome_of(acme.withdraw(id, later)) == "204"
   })
 }
 
 test "withdrawing a cut leaves other units, and what they earned, as they were" {
-  with_purchase((acme, id) => {
-    a = created(acme.cut(id, "A", 30, 10, 9))
-    _ = created(acme.cut(id, "B", 20, 10, 8.50))
-    expect acme.claim("K1", [sale("S1", 20)]).json_at("credit") == "30.00"
-    expect admin().get("/approvals/1").json_at("could_still_cost") == "210.00"
+  scene.with_2026((acme, id) => {
+    a = created(acme.cut(id, "A", 30, 10, 9, "2026-01-20"))
+    _ = created(acme.cut(id, "B", 20, 10, 8.50, "2026-01-20"))
+    expect acme.claim("K1", [sale("S1", 20, "2026-02-10")]).json_at("credit") == "30.00"
+    expect scene.could_still_cost() == "210.00"
     expect outcome_of(acme.withdraw(id, a)) == "204"
     expect units_of(acme, id)
       == `[{"cost":10.00,"claimed":0,"unclaimed":80},{"cost":8.50,"claimed":20,"unclaimed":0}]`
-    expect admin().get("/approvals/1").json_at("could_still_cost") == "240.00"
-    expect acme.claim("K2", [scene.give_back("R1", "S1", 20)]).json_at("credit") == "-30.00"
+    expect scene.could_still_cost() == "240.00"
+    expect acme.claim("K2", [scene.give_back("R1", "S1", 20, "2026-02-20")]).json_at("credit")
+      == "-30.00"
   })
 }
 
 test "a withdrawn cut's units get their earlier cuts back, and their turn to be matched" {
-  with_purchase((acme, id) => {
-    _ = created(acme.cut(id, "A", 10, 10, 9, "2027-01-20"))
-    _ = created(acme.cut(id, "B", 10, 10, 9, "2027-02-15"))
-    both = created(acme.cut(id, "C", 20, 9, 8, "2027-02-25"))
+  scene.with_2026((acme, id) => {
+    _ = created(acme.cut(id, "A", 10, 10, 9, "2026-01-20"))
+    _ = created(acme.cut(id, "B", 10, 10, 9, "2026-02-15"))
+    both = created(acme.cut(id, "C", 20, 9, 8, "2026-02-25"))
     expect outcome_of(acme.withdraw(id, both)) == "204"
-    expect acme.claim("K1", [sale("S1", 15, "2027-02-10")]).json_at("credit") == "35.00"
+    expect acme.claim("K1", [sale("S1", 15, "2026-02-10")]).json_at("credit") == "35.00"
   })
 }

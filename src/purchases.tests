@@ -1,6 +1,7 @@
 import keys
 import server/scenarios
-import ./scene { Distributor, admin, created, outcome_of }
+import ./scene { Distributor, admin, could_still_cost, created, outcome_of, p1, p2, with_purchases }
+import ./values { Money }
 
 with scenarios, Keys, KeyChecks = scene.server_keys()
 
@@ -73,41 +74,7 @@ test "a purchase that has a price cut can't be deleted, so the cut still counts"
 
 // ## Correcting a price
 
-const p1 = 1_000_000_001
-const p2 = 1_000_000_002
-
-// Acme has two purchases of 100 units, and an approval at 7.00 that has ended. A scene begins in
-// March 2027, so the days here are all in 2026.
-fn with_purchases(rest: fn(Distributor)) {
-  scene.with_distributor(acme => {
-    _ = (acme.buy("P1", 100, 8, "2026-01-05"), acme.buy("P2", 100, 11, "2026-01-20"))
-    _ = acme.approve_2026()
-    expect could_still_cost() == "500.00"
-    rest(acme)
-  })
-}
-
-fn could_still_cost() -> Text { admin().get("/approvals/1").json_at("could_still_cost") }
-
-// Sends a line in a claim of its own. Returns its credit, and each match's `paid` and `price_cuts`.
-fn send(by: Distributor, line: Text) -> Text {
-  reply = by.claim("K{by.get("claims").int_at("items.size")}", [line])
-  parts = List.filled_by(reply.int_at("lines.0.matches.size"), at => {
-    path = "lines.0.matches.{at}"
-    "{reply.int_at("{path}.quantity")} of {reply.text_at("{path}.purchase")}"
-      + " at {reply.json_at("{path}.paid")} less {reply.json_at("{path}.price_cuts")}"
-  })
-
-  "{reply.json_at("credit")}: {parts.join(", ")}"
-}
-
-fn sell(by: Distributor, reference: Str, quantity: Int, day: Str) -> Text {
-  send(by, scene.sale(reference, quantity, "2026-{day}"))
-}
-
-fn take_back(by: Distributor, resale: Str, quantity: Int, day: Str) -> Text {
-  send(by, scene.give_back("{resale} on {day}", resale, quantity, "2026-{day}"))
-}
+const two_purchases: List<(Int, Money, Text)> = [(100, 8, "2026-01-05"), (100, 11, "2026-01-20")]
 
 // Returns all that can be seen of the purchases and the credits.
 fn books_of(by: Distributor) -> List<Text> {
@@ -115,7 +82,8 @@ fn books_of(by: Distributor) -> List<Text> {
 }
 
 test "a price that was keyed too low is corrected, and later resales earn from it" {
-  with_purchases(acme => {
+  with_purchases(two_purchases, acme => {
+    expect could_still_cost() == "500.00"
     other = acme.get("purchases/{p2}").body
     billing = scene.add_account("bea", "billing")
     reply = billing.patch(acme.path("purchases/{p1}"), `{"unit_price":10.00}`)
@@ -124,46 +92,44 @@ test "a price that was keyed too low is corrected, and later resales earn from i
     expect reply.json_at("units") == `[{"cost":10.00,"claimed":0,"unclaimed":100}]`
     expect acme.get("purchases/{p2}").body == other
     expect acme.get("credits").int_at("items.size") == 0 and could_still_cost() == "700.00"
-    expect sell(acme, "S1", 120, "02-01")
-      == "380.00: 100 of P1 at 10.00 less 0.00, 20 of P2 at 11.00 less 0.00"
+    expect acme.sell("S1", 120, "2026-02-01") == "380.00: 100 of P1 at 10.00, 20 of P2 at 11.00"
   })
 }
 
 test "a price that was keyed too high is corrected" {
-  with_purchases(acme => {
+  with_purchases(two_purchases, acme => {
     expect acme.correct(p2, 9.50).status() == 200 and could_still_cost() == "350.00"
-    expect sell(acme, "S1", 120, "02-01")
-      == "150.00: 100 of P1 at 8.00 less 0.00, 20 of P2 at 9.50 less 0.00"
+    expect acme.sell("S1", 120, "2026-02-01") == "150.00: 100 of P1 at 8.00, 20 of P2 at 9.50"
   })
 }
 
 test "a correction leaves earlier claims as they were, and applies to a late resale" {
-  with_purchases(acme => {
-    expect sell(acme, "S1", 30, "02-01") == "30.00: 30 of P1 at 8.00 less 0.00"
+  with_purchases(two_purchases, acme => {
+    expect acme.sell("S1", 30, "2026-02-01") == "30.00: 30 of P1 at 8.00"
     answer = acme.get("claims/1000000001").body
     expect acme.correct(p1, 10).json_at("units") == `[{"cost":10.00,"claimed":30,"unclaimed":70}]`
     expect acme.get("claims/1000000001").body == answer
     expect acme.claim("K0", [scene.sale("S1", 30, "2026-02-01")]).body == answer
-    expect sell(acme, "S1", 30, "02-01") == "0.00: "
+    expect acme.sell("S1", 30, "2026-02-01") == "0.00: 30 already_credited"
     expect acme.get("credits").int_at("items.size") == 1
 
-    expect sell(acme, "S2", 10, "01-10") == "30.00: 10 of P1 at 10.00 less 0.00"
+    expect acme.sell("S2", 10, "2026-01-10") == "30.00: 10 of P1 at 10.00"
     expect admin().get("/approvals/1").json_at("credited") == "60.00"
     expect could_still_cost() == "580.00"
   })
 }
 
 test "a return shows the price that its units were matched at, and they then earn from the new one" {
-  with_purchases(acme => {
-    expect sell(acme, "S1", 30, "02-01") == "30.00: 30 of P1 at 8.00 less 0.00"
+  with_purchases(two_purchases, acme => {
+    expect acme.sell("S1", 30, "2026-02-01") == "30.00: 30 of P1 at 8.00"
     expect acme.correct(p1, 10).status() == 200
-    expect take_back(acme, "S1", 10, "02-05") == "-10.00: 10 of P1 at 8.00 less 0.00"
-    expect sell(acme, "S2", 80, "02-10") == "240.00: 80 of P1 at 10.00 less 0.00"
+    expect acme.take_back("S1", 10, "2026-02-05") == "-10.00: 10 of P1 at 8.00"
+    expect acme.sell("S2", 80, "2026-02-10") == "240.00: 80 of P1 at 10.00"
   })
 }
 
 test "a purchase's cut has to be withdrawn before its price is corrected" {
-  with_purchases(acme => {
+  with_purchases(two_purchases, acme => {
     cut = created(acme.cut(p1, "C1", 40, 8, 7.50, "2026-01-10"))
     before = books_of(acme)
     expect outcome_of(acme.correct(p1, 10)) == "409 has_price_cuts"
@@ -173,13 +139,13 @@ test "a purchase's cut has to be withdrawn before its price is corrected" {
 
     expect acme.withdraw(p1, cut).status() == 204 and acme.correct(p1, 10).status() == 200
     _ = created(acme.cut(p1, "C1", 40, 10, 9.50, "2026-01-10"))
-    expect sell(acme, "S1", 50, "02-01")
-      == "130.00: 40 of P1 at 10.00 less 0.50, 10 of P1 at 10.00 less 0.00"
+    expect acme.sell("S1", 50, "2026-02-01")
+      == "130.00: 40 of P1 at 10.00 less 0.50, 10 of P1 at 10.00"
   })
 }
 
 test "a corrected purchase keeps its share of the stock" {
-  with_purchases(acme => {
+  with_purchases(two_purchases, acme => {
     _ = acme.report("H1", 120, "2026-01-31")
     expect acme.correct(p1, 10).status() == 200
     stock = acme.get("stock?sku=CB-20&on=2026-02-15")
@@ -188,13 +154,12 @@ test "a corrected purchase keeps its share of the stock" {
       expect (stock.int_at("items.{at}.purchase_id"), stock.int_at("items.{at}.units")) == share
     }
 
-    expect sell(acme, "S1", 30, "02-15")
-      == "100.00: 20 of P1 at 10.00 less 0.00, 10 of P2 at 11.00 less 0.00"
+    expect acme.sell("S1", 30, "2026-02-15") == "100.00: 20 of P1 at 10.00, 10 of P2 at 11.00"
   })
 }
 
 test "a correction takes only a price, from billing, for that distributor's purchase" {
-  with_purchases(acme => {
+  with_purchases(two_purchases, acme => {
     bolt = scene.add_distributor("bolt")
     (billing, sales) = (scene.add_account("bea", "billing"), scene.add_account("sam", "sales"))
     (path, good) = (acme.path("purchases/{p1}"), `{"unit_price":10}`)
@@ -213,8 +178,8 @@ test "a correction takes only a price, from billing, for that distributor's purc
 }
 
 test "a price can't go so low that a live claim's units end below the approved price" {
-  with_purchases(acme => {
-    expect sell(acme, "S1", 30, "02-01") == "30.00: 30 of P1 at 8.00 less 0.00"
+  with_purchases(two_purchases, acme => {
+    expect acme.sell("S1", 30, "2026-02-01") == "30.00: 30 of P1 at 8.00"
     before = books_of(acme)
     expect outcome_of(acme.correct(p1, 7.99)) == "409 already_claimed"
     expect books_of(acme) == before
@@ -222,10 +187,10 @@ test "a price can't go so low that a live claim's units end below the approved p
 
     // It can come down as far as the dearest live claim was credited from.
     expect acme.correct(p1, 100).status() == 200 and acme.correct(p1, 10).status() == 200
-    expect sell(acme, "S2", 2, "02-01") == "6.00: 2 of P1 at 10.00 less 0.00"
-    _ = take_back(acme, "S2", 1, "02-05")
+    expect acme.sell("S2", 2, "2026-02-01") == "6.00: 2 of P1 at 10.00"
+    _ = acme.take_back("S2", 1, "2026-02-05")
     expect outcome_of(acme.correct(p1, 9.99)) == "409 already_claimed"
-    _ = take_back(acme, "S2", 1, "02-06")
+    _ = acme.take_back("S2", 1, "2026-02-06")
     expect acme.correct(p1, 8).status() == 200
 
     _ = created(acme.cut(p1, "C1", 1, 8, 7.50, "2026-01-10"))
@@ -234,23 +199,23 @@ test "a price can't go so low that a live claim's units end below the approved p
 }
 
 test "units that earned nothing don't keep a price from being lowered" {
-  with_purchases(acme => {
+  with_purchases(two_purchases, acme => {
     expect acme.correct(p1, 7).status() == 200
-    expect sell(acme, "S1", 30, "02-01") == "0.00: 30 of P1 at 7.00 less 0.00"
+    expect acme.sell("S1", 30, "2026-02-01") == "0.00: 30 of P1 at 7.00"
     expect acme.correct(p1, 5).status() == 200
-    expect take_back(acme, "S1", 10, "02-05") == "0.00: 10 of P1 at 7.00 less 0.00"
+    expect acme.take_back("S1", 10, "2026-02-05") == "0.00: 10 of P1 at 7.00"
   })
 }
 
 test "a return shows each match's own price, across a correction and a later cut" {
-  with_purchases(acme => {
+  with_purchases(two_purchases, acme => {
     _ = admin().patch("/approvals/1", `{"quantity_limit":10}`)
-    expect sell(acme, "S1", 30, "02-01") == "10.00: 10 of P1 at 8.00 less 0.00"
+    expect acme.sell("S1", 30, "2026-02-01") == "10.00: 10 of P1 at 8.00, 20 limit_reached"
     expect acme.correct(p1, 10).status() == 200
     _ = created(acme.cut(p1, "C1", 5, 10, 9.50, "2026-01-10"))
     _ = admin().patch("/approvals/1", `{"quantity_limit":30}`)
-    _ = sell(acme, "S1", 30, "02-01")
-    expect take_back(acme, "S1", 30, "02-05")
-      == "-67.50: 15 of P1 at 10.00 less 0.00, 5 of P1 at 10.00 less 0.50, 10 of P1 at 8.00 less 0.00"
+    _ = acme.sell("S1", 30, "2026-02-01")
+    expect acme.take_back("S1", 30, "2026-02-05")
+      == "-67.50: 15 of P1 at 10.00, 5 of P1 at 10.00 less 0.50, 10 of P1 at 8.00"
   })
 }

@@ -179,12 +179,27 @@ pub fn Distributor.approve_2026(self) -> Int {
   approve("A1", 7, 1000, [@id], "2026-01-01", "2026-06-30")
 }
 
-// Runs a scene that begins with that approval, and a purchase of 100 units at 10.00 on 2026-01-05.
-pub fn with_2026(scene: fn(Distributor, Int)) {
+pub fn could_still_cost(approval_id: Int = 1) -> Text {
+  admin().get("/approvals/{approval_id}").json_at("could_still_cost")
+}
+
+// The ids of the first distributor's first purchases.
+pub const p1 = 1_000_000_001
+pub const p2 = 1_000_000_002
+
+// Runs a scene that begins with the approval of `approve_2026`, and purchases called P1, P2 and so
+// on. Each has its quantity, its price and its day.
+pub fn with_purchases(purchases: [(Int, Money, Text)], scene: fn(Distributor)) {
   with_distributor(acme => {
     _ = acme.approve_2026()
-    scene(acme, acme.buy("P1", 100, 10, "2026-01-05"))
+    for at, (quantity, price, day) in purchases { _ = acme.buy("P{at + 1}", quantity, price, day) }
+    scene(acme)
   })
+}
+
+// The same with one purchase, of 100 units at 10.00 on 2026-01-05. The scene is given its id.
+pub fn with_2026(scene: fn(Distributor, Int)) {
+  with_purchases([(100, 10, "2026-01-05")], acme => scene(acme, p1))
 }
 
 pub fn sale(
@@ -220,6 +235,31 @@ pub fn claim_body(reference: Str, lines: [Text]) -> Text {
 
 pub fn Distributor.claim(self, reference: Str, lines: [Text]) -> Reply {
   @client.post(@path("claims"), claim_body(reference, lines))
+}
+
+// Sends a line in a claim of its own. Returns its credit, its matches and its rejections, as in
+// "25.00: 10 of P1 at 10.00 less 0.50, 2 no_purchase". A match shows its `paid`, and any cuts.
+pub fn Distributor.send(self, line: Text) -> Text {
+  reply = @claim("K{@get("claims").int_at("items.size")}", [line])
+  var parts = List.filled_by(reply.int_at("lines.0.matches.size"), at => {
+    path = "lines.0.matches.{at}"
+    cuts = reply.json_at("{path}.price_cuts")
+    "{reply.int_at("{path}.quantity")} of {reply.text_at("{path}.purchase")}"
+      + " at {reply.json_at("{path}.paid")}{if cuts == "0.00" { "" } else { " less {cuts}" }}"
+  })
+
+  rejected = rejections_of(reply, 0)
+  if not rejected.is_empty() { parts.push(rejected) }
+  "{reply.json_at("credit")}: {parts.join(", ")}"
+}
+
+pub fn Distributor.sell(self, reference: Str, quantity: Int, day: Str) -> Text {
+  @send(sale(reference, quantity, day))
+}
+
+// The return's reference is made from its resale and its day.
+pub fn Distributor.take_back(self, resale: Str, quantity: Int, day: Str) -> Text {
+  @send(give_back("{resale} on {day}", resale, quantity, day))
 }
 
 // From now on each trip to the database takes time, so a claim of many lines takes seconds.

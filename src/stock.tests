@@ -1,28 +1,19 @@
 import keys
 import server/scenarios
-import ./scene { Distributor, created, give_back, sale }
+import ./scene { Distributor, could_still_cost, created, give_back, p1, p2, sale, with_purchases }
+import ./values { Money }
 
 with scenarios, Keys, KeyChecks = scene.server_keys()
 
-// Acme has three purchases of 100 units, and an approval at 7.00 that has ended. A scene begins in
-// March 2027, so the days here are all in 2026.
-fn with_purchases(rest: fn(Distributor)) {
-  scene.with_distributor(acme => {
-    _ = acme.buy("P1", 100, 10, "2026-01-05")
-    _ = acme.buy("P2", 100, 11, "2026-01-20")
-    _ = acme.buy("P3", 100, 12, "2026-02-10")
-    _ = acme.approve_2026()
-    rest(acme)
-  })
-}
-
-fn report(by: Distributor, on_hand: Int, day: Str = "01-31") -> Int {
-  by.report("{on_hand} on {day}", on_hand, "2026-{day}")
-}
+const three_purchases: List<(Int, Money, Text)> = [
+  (100, 10, "2026-01-05"),
+  (100, 11, "2026-01-20"),
+  (100, 12, "2026-02-10"),
+]
 
 // Lists the stock, as in "P1 20, P2 100".
 fn stock_on(by: Distributor, day: Str) -> Text {
-  shown = by.get("stock?sku=CB-20&on=2026-{day}")
+  shown = by.get("stock?sku=CB-20&on={day}")
   List
     .filled_by(shown.int_at("items.size"), at => {
       "{shown.text_at("items.{at}.purchase")} {shown.int_at("items.{at}.units")}"
@@ -30,56 +21,34 @@ fn stock_on(by: Distributor, day: Str) -> Text {
     .join(", ")
 }
 
-// Sends a line in a claim of its own. Returns its credit, each match and each rejection.
-fn send(by: Distributor, line: Text) -> Text {
-  reply = by.claim("K{by.get("claims").int_at("items.size")}", [line])
-  var parts = List<Text>()
-  for at in 0..reply.int_at("lines.0.matches.size") {
-    path = "lines.0.matches.{at}"
-    parts.push("{reply.int_at("{path}.quantity")} of {reply.text_at("{path}.purchase")}")
-  }
-
-  rejected = scene.rejections_of(reply, 0)
-  if not rejected.is_empty() { parts.push(rejected) }
-  "{reply.json_at("credit")}: {parts.join(", ")}"
-}
-
-fn sell(by: Distributor, reference: Str, quantity: Int, day: Str) -> Text {
-  send(by, sale(reference, quantity, "2026-{day}"))
-}
-
-fn take_back(by: Distributor, resale: Str, quantity: Int, day: Str) -> Text {
-  send(by, give_back("{resale} on {day}", resale, quantity, "2026-{day}"))
-}
-
 fn earned(by: Distributor) -> Text { by.get("credits").body + by.get("claims/1000000001").body }
 
 // ## Seeing the stock
 
 test "without reports, the stock is the unclaimed units that were bought by that day" {
-  with_purchases(acme => {
-    _ = acme.cut(1_000_000_002, "C1", 40, 11, 9)
+  with_purchases(three_purchases, acme => {
+    _ = acme.cut(p2, "C1", 40, 11, 9)
     _ = acme.claim("K1", [sale("S1", 130, "2026-02-15")])
     expect acme.get("stock?sku=CB-20&on=2026-02-09").json_at("items")
       == `[{"purchase_id":1000000002,"purchase":"P2","units":70}]`
-    expect stock_on(acme, "02-10") == "P2 70, P3 100"
-    expect stock_on(acme, "01-04") == ""
+    expect stock_on(acme, "2026-02-10") == "P2 70, P3 100"
+    expect stock_on(acme, "2026-01-04") == ""
     expect acme.get("stock?sku=other&on=2026-02-15").json_at("items") == "[]"
   })
 }
 
 test "a report leaves later resales the newest units, and its withdrawal gives back the rest" {
-  with_purchases(acme => {
-    id = report(acme, 120)
-    expect stock_on(acme, "01-31") == "P1 100, P2 100"
-    expect stock_on(acme, "02-15") == "P1 20, P2 100, P3 100"
+  with_purchases(three_purchases, acme => {
+    id = acme.report("JAN", 120, "2026-01-31")
+    expect stock_on(acme, "2026-01-31") == "P1 100, P2 100"
+    expect stock_on(acme, "2026-02-15") == "P1 20, P2 100, P3 100"
     expect acme.withdraw_report(id).status() == 204
-    expect stock_on(acme, "02-15") == "P1 100, P2 100, P3 100"
+    expect stock_on(acme, "2026-02-15") == "P1 100, P2 100, P3 100"
   })
 }
 
 test "a report allows for what was claimed and returned before it arrived" {
-  with_purchases(acme => {
+  with_purchases(three_purchases, acme => {
     _ = acme.claim("K1", [
       sale("S1", 10, "2026-01-31"),
       give_back("R1", "S1", 4, "2026-01-31"),
@@ -89,27 +58,27 @@ test "a report allows for what was claimed and returned before it arrived" {
       sale("REJECTED", 5, "2026-01-30", customer: "PORT"),
       give_back("R4", "REJECTED", 5, "2026-02-02"),
     ])
-    _ = report(acme, 50)
-    expect stock_on(acme, "02-05") == "P2 {50 + 3 - 19}"
+    _ = acme.report("JAN", 50, "2026-01-31")
+    expect stock_on(acme, "2026-02-05") == "P2 {50 + 3 - 19}"
   })
 }
 
 test "a report limits only its own distributor, and the products that it lists" {
-  with_purchases(acme => {
+  with_purchases(three_purchases, acme => {
     scene.extend_catalog()
     bolt = scene.add_distributor("bolt")
-    _ = report(bolt, 0)
+    _ = bolt.report("JAN", 0, "2026-01-31")
     body = scene.stock_report("SW", "2026-01-31", [("SW-15", 0)])
     _ = created(acme.client.post(acme.path("stock-reports"), body))
-    expect stock_on(acme, "02-15") == "P1 100, P2 100, P3 100"
+    expect stock_on(acme, "2026-02-15") == "P1 100, P2 100, P3 100"
     expect bolt.client.get(acme.path("stock?sku=CB-20&on=2026-02-15")).status() == 404
   })
 }
 
 test "the stock is paged in the order of matching" {
-  with_purchases(acme => {
+  with_purchases(three_purchases, acme => {
     _ = acme.buy("LATE", 5, 10, "2026-01-20")
-    _ = report(acme, 45)
+    _ = acme.report("JAN", 45, "2026-01-31")
     path = "stock?sku=CB-20&on=2026-02-15&limit=2"
     first = acme.get(path)
     expect (first.int_at("items.0.units"), first.text_at("items.1.purchase")) == (40, "LATE")
@@ -119,7 +88,7 @@ test "the stock is paged in the order of matching" {
 }
 
 test "the stock needs a product and a day" {
-  with_purchases(acme => {
+  with_purchases(three_purchases, acme => {
     for query in ["sku=CB-20", "on=2026-02-15", "sku=&on=2026-02-15", "sku=CB-20&on=2026-02-30"] {
       expect acme.get("stock?{query}").status() == 400
     }
@@ -129,60 +98,60 @@ test "the stock needs a product and a day" {
 // ## Matching
 
 test "a resale takes what was on the shelf, and a late one takes what had gone by the report" {
-  with_purchases(acme => {
-    _ = report(acme, 120)
-    expect sell(acme, "S1", 30, "02-15") == "100.00: 20 of P1, 10 of P2"
-    expect sell(acme, "S2", 50, "01-31") == "150.00: 50 of P1"
-    expect stock_on(acme, "02-15") == "P2 90, P3 100"
+  with_purchases(three_purchases, acme => {
+    _ = acme.report("JAN", 120, "2026-01-31")
+    expect acme.sell("S1", 30, "2026-02-15") == "100.00: 20 of P1 at 10.00, 10 of P2 at 11.00"
+    expect acme.sell("S2", 50, "2026-01-31") == "150.00: 50 of P1 at 10.00"
+    expect stock_on(acme, "2026-02-15") == "P2 90, P3 100"
   })
 }
 
 test "units that a report kept back can be sent again once it's withdrawn" {
-  with_purchases(acme => {
-    id = report(acme, 30)
-    expect sell(acme, "S1", 250, "02-05") == "120.00: 30 of P2, 170 not_in_stock, 50 no_purchase"
+  with_purchases(three_purchases, acme => {
+    id = acme.report("JAN", 30, "2026-01-31")
+    expect acme.sell("S1", 250, "2026-02-05")
+      == "120.00: 30 of P2 at 11.00, 170 not_in_stock, 50 no_purchase"
     (billing, path) = (scene.add_account("bea", "billing"), acme.path("stock-reports/{id}"))
     expect [acme.client, billing, billing].map(by => by.delete(path).status()) == [403, 204, 404]
-    expect sell(acme, "S1", 250, "02-05")
-      == "580.00: 100 of P1, 70 of P2, 30 already_credited, 50 no_purchase"
+    expect acme.sell("S1", 250, "2026-02-05")
+      == "580.00: 100 of P1 at 10.00, 70 of P2 at 11.00, 30 already_credited, 50 no_purchase"
   })
 }
 
 test "every report limits a resale, in whatever order they arrived" {
-  with_purchases(acme => {
-    _ = (report(acme, 250, "02-28"), report(acme, 50))
-    expect stock_on(acme, "03-01") == "P2 50, P3 100"
+  with_purchases(three_purchases, acme => {
+    _ = (acme.report("FEB", 250, "2026-02-28"), acme.report("JAN", 50, "2026-01-31"))
+    expect stock_on(acme, "2026-03-01") == "P2 50, P3 100"
     body = scene.stock_report("RECOUNT", "2026-02-28", [("CB-20", 60)])
     _ = created(scene.add_account("bea", "billing").post(acme.path("stock-reports"), body))
-    expect sell(acme, "S1", 70, "03-01") == "300.00: 60 of P3, 10 not_in_stock"
+    expect acme.sell("S1", 70, "2026-03-01") == "300.00: 60 of P3 at 12.00, 10 not_in_stock"
   })
 }
 
 test "only units that came back after a report add to its allowance" {
-  with_purchases(acme => {
-    expect sell(acme, "S1", 10, "01-10") == "30.00: 10 of P1"
-    _ = report(acme, 0)
-    expect take_back(acme, "S1", 4, "01-25") == "-12.00: 4 of P1"
-    expect take_back(acme, "S1", 3, "02-02") == "-9.00: 3 of P1"
-    expect sell(acme, "S2", 10, "02-05") == "12.00: 3 of P2, 7 not_in_stock"
+  with_purchases(three_purchases, acme => {
+    expect acme.sell("S1", 10, "2026-01-10") == "30.00: 10 of P1 at 10.00"
+    _ = acme.report("JAN", 0, "2026-01-31")
+    expect acme.take_back("S1", 4, "2026-01-25") == "-12.00: 4 of P1 at 10.00"
+    expect acme.take_back("S1", 3, "2026-02-02") == "-9.00: 3 of P1 at 10.00"
+    expect acme.sell("S2", 10, "2026-02-05") == "12.00: 3 of P2 at 11.00, 7 not_in_stock"
   })
 }
 
 test "a purchase's share comes from its units in their usual order" {
-  with_purchases(acme => {
-    _ = report(acme, 140)
-    _ = created(acme.cut(1_000_000_001, "C1", 40, 10, 9, "2026-02-01"))
-    expect sell(acme, "S1", 50, "02-05") == "120.00: 40 of P1, 10 of P2"
-    expect sell(acme, "S2", 10, "01-15") == "30.00: 10 of P1"
+  with_purchases(three_purchases, acme => {
+    _ = acme.report("JAN", 140, "2026-01-31")
+    _ = created(acme.cut(p1, "C1", 40, 10, 9, "2026-02-01"))
+    expect acme.sell("S1", 50, "2026-02-05")
+      == "120.00: 40 of P1 at 10.00 less 1.00, 10 of P2 at 11.00"
+    expect acme.sell("S2", 10, "2026-01-15") == "30.00: 10 of P1 at 10.00"
   })
 }
 
 test "a share is filled from however many lots its purchase has" {
-  with_purchases(acme => {
-    _ = report(acme, 110)
-    for n in 1..=12 {
-      _ = created(acme.cut(1_000_000_001, "C{n}", 1, 10, 9, "2026-01-10"))
-    }
+  with_purchases(three_purchases, acme => {
+    _ = acme.report("JAN", 110, "2026-01-31")
+    for n in 1..=12 { _ = created(acme.cut(p1, "C{n}", 1, 10, 9, "2026-01-10")) }
 
     expect acme.claim("K", [sale("S1", 15, "2026-02-05")]).json_at("credit")
       == "{10 * 2 + 5 * 4}.00"
@@ -190,33 +159,33 @@ test "a share is filled from however many lots its purchase has" {
 }
 
 test "a report that's below what has been claimed changes no credit, and allows no more" {
-  with_purchases(acme => {
-    expect sell(acme, "S1", 60, "02-05") == "180.00: 60 of P1"
+  with_purchases(three_purchases, acme => {
+    expect acme.sell("S1", 60, "2026-02-05") == "180.00: 60 of P1 at 10.00"
     before = earned(acme)
-    _ = report(acme, 50)
+    _ = acme.report("JAN", 50, "2026-01-31")
     expect earned(acme) == before
-    expect sell(acme, "S2", 5, "02-06") == "0.00: 5 not_in_stock"
-    expect take_back(acme, "S1", 20, "02-07") == "-60.00: 20 of P1"
-    expect sell(acme, "S2", 5, "02-06") == "20.00: 5 of P2"
+    expect acme.sell("S2", 5, "2026-02-06") == "0.00: 5 not_in_stock"
+    expect acme.take_back("S1", 20, "2026-02-07") == "-60.00: 20 of P1 at 10.00"
+    expect acme.sell("S2", 5, "2026-02-06") == "20.00: 5 of P2 at 11.00"
     _ = acme.buy("P4", 3, 13, "2026-01-30")
-    expect stock_on(acme, "02-08") == "P2 2, P4 3"
+    expect stock_on(acme, "2026-02-08") == "P2 2, P4 3"
   })
 }
 
 test "withdrawing a report changes no credit, and a return still takes back what was earned" {
-  with_purchases(acme => {
-    id = report(acme, 30)
-    expect sell(acme, "S1", 30, "02-05") == "120.00: 30 of P2"
+  with_purchases(three_purchases, acme => {
+    id = acme.report("JAN", 30, "2026-01-31")
+    expect acme.sell("S1", 30, "2026-02-05") == "120.00: 30 of P2 at 11.00"
     before = earned(acme)
     expect acme.withdraw_report(id).status() == 204
     expect earned(acme) == before
-    expect take_back(acme, "S1", 30, "02-07") == "-120.00: 30 of P2"
+    expect acme.take_back("S1", 30, "2026-02-07") == "-120.00: 30 of P2 at 11.00"
   })
 }
 
 test "each line of a claim counts the matches and the returns of those before it" {
-  with_purchases(acme => {
-    _ = report(acme, 10)
+  with_purchases(three_purchases, acme => {
+    _ = acme.report("JAN", 10, "2026-01-31")
     reply = acme.claim("K", [
       sale("S1", 105, "2026-01-25"),
       sale("S2", 8, "2026-02-01"),
@@ -231,27 +200,23 @@ test "each line of a claim counts the matches and the returns of those before it
 
 // ## What an approval could still cost
 
-fn could_still_cost(id: Int) -> Text {
-  scene.admin().get("/approvals/{id}").json_at("could_still_cost")
-}
-
 test "only the reports from before an approval starts lower what it could still cost" {
-  with_purchases(acme => {
+  with_purchases(three_purchases, acme => {
     second = scene.approve("A2", 8, 150, [acme.id], "2026-02-01", "2026-06-30")
     expect (could_still_cost(1), could_still_cost(second)) == ("1200.00", "550.00")
-    _ = report(acme, 20)
+    _ = acme.report("JAN", 20, "2026-01-31")
     expect (could_still_cost(1), could_still_cost(second)) == ("1200.00", "460.00")
-    _ = report(acme, 0, "02-01")
+    _ = acme.report("FEB", 0, "2026-02-01")
     expect could_still_cost(second) == "460.00"
   })
 }
 
 test "an approval could still cost the dearest units of each distributor's shares" {
-  with_purchases(acme => {
+  with_purchases(three_purchases, acme => {
     (bolt, coil) = (scene.add_distributor("bolt"), scene.add_distributor("coil"))
     for each in [bolt, coil] { _ = each.buy("P1", 10, 20, "2026-01-05") }
-    _ = created(acme.cut(1_000_000_002, "C1", 95, 11, 9, "2026-01-25"))
-    _ = (report(acme, 20), report(bolt, 3))
+    _ = created(acme.cut(p2, "C1", 95, 11, 9, "2026-01-25"))
+    _ = (acme.report("JAN", 20, "2026-01-31"), bolt.report("JAN", 3, "2026-01-31"))
     id = scene.approve("A2", 8, 1000, [acme.id, bolt.id, coil.id], "2026-02-01", "2026-06-30")
     expect could_still_cost(id) == "{5 * 3 + 15 * 1 + 100 * 4 + 3 * 12 + 10 * 12}.00"
   })
