@@ -3,23 +3,22 @@
 import time
 from concurrent.futures import ThreadPoolExecutor
 
-from service import LINES, add_distributor, approve, buy, call, health, resale, two_copies
+from service import LINES, add_distributor, add_product, approve, health, resale, two_copies
 
 DISTRIBUTORS = 20
 
 
 def set_up(name):
-    distributor, token = add_distributor(name)
-    call("POST", "/products", {"sku": name, "name": name, "standard_price": 10})
+    distributor = add_distributor(name)
+    add_product(name)
     approve(name, 7, LINES, [distributor])
-    buy(distributor, name, name, LINES, 10)
-    body = {"reference": "K", "lines": [resale(f"S{n}", name, 1) for n in range(LINES)]}
-    return "POST", f"/distributors/{distributor}/claims", body, token
+    distributor.buy(name, name, LINES, 10)
+    return distributor, [resale(f"S{n}", name, 1) for n in range(LINES)]
 
 
 with two_copies(), ThreadPoolExecutor(DISTRIBUTORS) as pool:
-    requests = [set_up(f"D{n}") for n in range(DISTRIBUTORS)]
-    claims = [pool.submit(call, *request) for request in requests]
+    senders = [set_up(f"D{n}") for n in range(DISTRIBUTORS)]
+    claims = [pool.submit(distributor.claim, "K", lines) for distributor, lines in senders]
     slowest = 0
     while not all(each.done() for each in claims):
         began = time.monotonic()

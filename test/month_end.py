@@ -7,7 +7,8 @@ Last come one claim that's sent to both copies, and one with the largest amounts
 from decimal import Decimal
 
 from service import (
-    LINES, add_distributor, approve, buy, call, claim_at_once, longest, resale, two_copies,
+    LINES, add_distributor, add_product, approve, call, claim_at_once, give_back, longest, resale,
+    two_copies,
 )
 
 PRODUCTS, DISTRIBUTORS, LIMIT = 10, 4, 1000
@@ -16,11 +17,11 @@ PRODUCTS, DISTRIBUTORS, LIMIT = 10, 4, 1000
 def month_end(distributors):
     skus = [longest(f"SKU{n}") for n in range(PRODUCTS)]
     for n, sku in enumerate(skus):
-        call("POST", "/products", {"sku": sku, "name": sku, "standard_price": 10})
-        approve(sku, 7.5, LIMIT, [distributor for distributor, _ in distributors])
-        for distributor, _ in distributors:
+        add_product(sku)
+        approve(sku, 7.5, LIMIT, distributors)
+        for distributor in distributors:
             for part in range(4):
-                buy(distributor, f"P{n}-{part}", sku, 100, 10)
+                distributor.buy(f"P{n}-{part}", sku, 100, 10)
 
     # Half of them list the products backward, which would deadlock if each line took its own lock.
     sold = claim_at_once(distributors, "resales", lambda at: [
@@ -31,11 +32,7 @@ def month_end(distributors):
     assert [each["remaining"] for each in call("GET", "/approvals")["items"]] == [0] * PRODUCTS
 
     returned = claim_at_once(distributors, "returns", lambda _: [
-        {
-            "type": "return", "reference": longest(f"R{n}"), "resale": longest(f"S{n}"),
-            "quantity": 3, "returned_on": "2020-03-01",
-        }
-        for n in range(LINES)
+        give_back(f"R{n}", f"S{n}", 3) for n in range(LINES)
     ])
     assert [-reply["credit"] for reply in returned] == [reply["credit"] for reply in sold]
     for approval in call("GET", "/approvals")["items"]:
@@ -45,9 +42,9 @@ def month_end(distributors):
 
 def twice_at_once(distributor):
     """Each copy has its own queue, so only the database can make these two take turns."""
-    call("POST", "/products", {"sku": "TWICE", "name": "Twice", "standard_price": 10})
-    approve("TWICE", 7, 2 * LINES, [distributor[0]])
-    buy(distributor[0], "TWICE", "TWICE", 2 * LINES, 10)
+    add_product("TWICE")
+    approve("TWICE", 7, 2 * LINES, [distributor])
+    distributor.buy("TWICE", "TWICE", 2 * LINES, 10)
     first, second = claim_at_once([distributor, distributor], "twice", lambda _: [
         resale(f"TWICE{n}", "TWICE", 1) for n in range(LINES)
     ])
@@ -58,9 +55,9 @@ def twice_at_once(distributor):
 def largest_amounts(distributor):
     units, price = 10_000_000, 1_000_000
     for n in range(LINES):
-        call("POST", "/products", {"sku": f"BIG{n}", "name": "Big", "standard_price": price})
-        approve(f"BIG{n}", 0, units, [distributor[0]])
-        buy(distributor[0], f"BIG{n}", f"BIG{n}", units, price)
+        add_product(f"BIG{n}", price)
+        approve(f"BIG{n}", 0, units, [distributor])
+        distributor.buy(f"BIG{n}", f"BIG{n}", units, price)
 
     [reply] = claim_at_once([distributor], "largest", lambda _: [
         resale(f"BIG{n}", f"BIG{n}", units) for n in range(LINES)

@@ -5,26 +5,24 @@ import time
 from concurrent.futures import ThreadPoolExecutor
 
 from service import (
-    LINES, add_distributor, approve, buy, call, claim_at_once, longest, resale, two_copies,
+    LINES, add_distributor, add_product, approve, call, claim_at_once, give_back, resale,
+    two_copies,
 )
 
 
 def most_matches(distributor, other):
     """Each pair of lines sells a thousand purchases' units, and takes them all back."""
     purchases = 1000
-    call("POST", "/products", {"sku": "MANY", "name": "Many", "standard_price": 10})
-    approve("MANY", 7, 2 * purchases, [distributor[0], other[0]])
-    buy(other[0], "MANY", "MANY", 1, 10)
+    add_product("MANY")
+    approve("MANY", 7, 2 * purchases, [distributor, other])
+    other.buy("MANY", "MANY", 1, 10)
     for n in range(purchases):
-        buy(distributor[0], f"MANY{n}", "MANY", 1, 10)
+        distributor.buy(f"MANY{n}", "MANY", 1, 10)
 
     def pairs(count):
         return [line for n in range(count) for line in [
             resale(f"MANY{n}", "MANY", purchases),
-            {
-                "type": "return", "reference": f"MANY{n}", "resale": longest(f"MANY{n}"),
-                "quantity": purchases, "returned_on": "2020-02-01",
-            },
+            give_back(f"MANY{n}", f"MANY{n}", purchases, "2020-02-01"),
         ]]
 
     with ThreadPoolExecutor(1) as pool:
@@ -39,7 +37,7 @@ def most_matches(distributor, other):
     # It left nothing behind, and a claim that's just at the limit is settled.
     [reply] = claim_at_once([distributor], "many", lambda _: pairs(5))
     assert sum(len(line["matches"]) for line in reply["lines"]) == 10_000
-    assert call("GET", f"/distributors/{distributor[0]}/claims/{reply['id']}") == reply
+    assert call("GET", distributor.path(f"claims/{reply['id']}")) == reply
 
 
 with two_copies():

@@ -3,21 +3,15 @@
 import time
 from concurrent.futures import ThreadPoolExecutor
 
-from service import LINES, add_distributor, approve, buy, call, longest, resale, two_copies
-
-
-def give_back(reference, sale, quantity):
-    return {
-        "type": "return", "reference": longest(reference), "resale": longest(sale),
-        "quantity": quantity, "returned_on": "2020-03-01",
-    }
+from service import (
+    LINES, add_distributor, add_product, approve, call, give_back, resale, two_copies,
+)
 
 
 def credit_for(distributor, reference, lines):
     """Sends the lines to each copy, as two claims, and returns their total."""
     def send(copy):
-        body = {"reference": f"{reference}/{copy}", "lines": lines}
-        return call("POST", f"/distributors/{distributor[0]}/claims", body, distributor[1], copy)
+        return distributor.claim(f"{reference}/{copy}", lines, copy)
 
     began = time.monotonic()
     with ThreadPoolExecutor(2) as pool:
@@ -27,9 +21,9 @@ def credit_for(distributor, reference, lines):
 
 
 def returns_again(acme):
-    call("POST", "/products", {"sku": "AGAIN", "name": "Again", "standard_price": 10})
-    approve("AGAIN", 7, 10 * LINES, [acme[0]])
-    buy(acme[0], "AGAIN", "AGAIN", 10 * LINES, 10)
+    add_product("AGAIN")
+    approve("AGAIN", 7, 10 * LINES, [acme])
+    acme.buy("AGAIN", "AGAIN", 10 * LINES, 10)
 
     sales = [resale(f"S{n}", "AGAIN", 5) for n in range(LINES)]
     assert credit_for(acme, "resales", sales) == 3 * 5 * LINES

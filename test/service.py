@@ -7,6 +7,7 @@ import urllib.error
 import urllib.request
 from concurrent.futures import ThreadPoolExecutor
 from contextlib import contextmanager
+from dataclasses import dataclass
 from decimal import Decimal
 
 ADMIN = "a token for this test's admin"
@@ -46,40 +47,65 @@ def longest(code):
     return code.ljust(64, "-")
 
 
+@dataclass
+class Distributor:
+    id: int
+    token: str
+
+    def path(self, rest):
+        return f"/distributors/{self.id}/{rest}"
+
+    def buy(self, reference, sku, quantity, price, day="2020-01-05", copy=0):
+        """Records a purchase, and returns its id."""
+        return call("POST", self.path("purchases"), {
+            "reference": reference, "sku": sku, "quantity": quantity, "unit_price": price,
+            "purchased_on": str(day),
+        }, copy=copy)["id"]
+
+    def claim(self, reference, lines, copy=0):
+        body = {"reference": reference, "lines": lines}
+        return call("POST", self.path("claims"), body, self.token, copy)
+
+
 def add_distributor(name):
-    distributor = call("POST", "/distributors", {"name": name})["id"]
-    account = {"name": name, "role": "distributor", "distributor_id": distributor}
+    distributor_id = call("POST", "/distributors", {"name": name})["id"]
+    account = {"name": name, "role": "distributor", "distributor_id": distributor_id}
     account_id = call("POST", "/accounts", account)["id"]
-    return distributor, call("POST", f"/accounts/{account_id}/token")["token"]
+    return Distributor(distributor_id, call("POST", f"/accounts/{account_id}/token")["token"])
 
 
-def buy(distributor, reference, sku, quantity, price, copy=0):
-    call("POST", f"/distributors/{distributor}/purchases", {
-        "reference": reference, "sku": sku, "quantity": quantity, "unit_price": price,
-        "purchased_on": "2020-01-05",
-    }, copy=copy)
+def add_product(sku, standard_price=10):
+    call("POST", "/products", {"sku": sku, "name": sku, "standard_price": standard_price})
 
 
-def approve(sku, price, limit, distributors):
+def approve(
+    sku, price, limit, distributors, reference=None, starts_on="2020-01-01", ends_on="2020-12-31",
+):
+    """Enters an approval, and returns its id. Its reference is the SKU, unless it's given one."""
     return call("POST", "/approvals", {
-        "reference": sku, "customer": longest("CITY"), "sku": sku, "price": price,
-        "starts_on": "2020-01-01", "ends_on": "2020-12-31", "quantity_limit": limit,
-        "distributor_ids": distributors,
+        "reference": reference or sku, "customer": longest("CITY"), "sku": sku, "price": price,
+        "starts_on": starts_on, "ends_on": ends_on, "quantity_limit": limit,
+        "distributor_ids": [each.id for each in distributors],
     })["id"]
 
 
-def resale(reference, sku, quantity):
+def resale(reference, sku, quantity, day="2020-02-01"):
     return {
         "type": "resale", "reference": longest(reference), "customer": longest("CITY"), "sku": sku,
-        "quantity": quantity, "sold_on": "2020-02-01",
+        "quantity": quantity, "sold_on": str(day),
+    }
+
+
+def give_back(reference, sale, quantity, day="2020-03-01"):
+    return {
+        "type": "return", "reference": longest(reference), "resale": longest(sale),
+        "quantity": quantity, "returned_on": str(day),
     }
 
 
 def claim_at_once(distributors, reference, lines_for):
     def send(at):
-        distributor, token = distributors[at]
-        body = {"reference": reference, "lines": lines_for(at)}
-        return call("POST", f"/distributors/{distributor}/claims", body, token, copy=at % 2)
+        return distributors[at].claim(reference, lines_for(at), copy=at % 2)
 
     started = time.monotonic()
     with ThreadPoolExecutor(len(distributors)) as pool:

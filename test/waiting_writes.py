@@ -6,23 +6,21 @@ Callers who have nothing to do with those claims have to be answered meanwhile, 
 import time
 from concurrent.futures import ThreadPoolExecutor
 
-from service import LINES, add_distributor, approve, buy, call, resale, two_copies
+from service import LINES, add_distributor, add_product, approve, call, resale, two_copies
 
 CLAIMS, CROWD = 3, 100
 
 
-def add_product(sku, distributors):
-    call("POST", "/products", {"sku": sku, "name": sku, "standard_price": 10})
-    for distributor, _ in distributors:
-        buy(distributor, sku, sku, 10_000, 10)
-    return approve(sku, 7, 10_000, [distributor for distributor, _ in distributors])
+def set_up_product(sku, distributors):
+    add_product(sku)
+    for distributor in distributors:
+        distributor.buy(sku, sku, 10_000, 10)
+    return approve(sku, 7, 10_000, distributors)
 
 
 def claim(sender, reference, skus, copy):
     lines = [resale(f"{reference}/{n}", sku, 1) for n, sku in enumerate(skus)]
-    body = {"reference": reference, "lines": lines}
-    reply = call("POST", f"/distributors/{sender[0]}/claims", body, sender[1], copy)
-    assert reply["credit"] == 3 * len(skus)
+    assert sender.claim(reference, lines, copy)["credit"] == 3 * len(skus)
 
 
 def end_of(request, *arguments):
@@ -35,9 +33,11 @@ def crowd_on(copy):
     busy, other = add_distributor(f"{name} busy"), add_distributor(f"{name} other")
     sharers = [add_distributor(f"{name} sharer {n}") for n in range(20)]
     skus = [f"{name} SKU{n}" for n in range(CROWD)]
-    approvals = [add_product(sku, [busy] + ([] if n else sharers)) for n, sku in enumerate(skus)]
+    approvals = [
+        set_up_product(sku, [busy] + ([] if n else sharers)) for n, sku in enumerate(skus)
+    ]
     side = f"{name} side"
-    add_product(side, [other] + sharers)
+    set_up_product(side, [other] + sharers)
 
     with ThreadPoolExecutor(CLAIMS + 2 * CROWD + len(sharers)) as pool:
         long_claims = [
@@ -49,7 +49,7 @@ def crowd_on(copy):
         for n, approval in enumerate(approvals):
             amendment = ("PATCH", f"/approvals/{approval}", {"quantity_limit": 9000})
             writes.append(pool.submit(call, *amendment, copy=copy))
-            writes.append(pool.submit(buy, busy[0], f"W{n}", skus[0], 1, 10, copy))
+            writes.append(pool.submit(busy.buy, f"W{n}", skus[0], 1, 10, copy=copy))
 
         # One round could come before the crowd, so these go on for as long as the claims do.
         began, rounds = time.monotonic(), []
@@ -57,8 +57,8 @@ def crowd_on(copy):
             start = time.monotonic()
             for on in (0, 1):
                 claim(other, f"O{len(rounds)}/{on}", [side], on)
-                call("GET", f"/distributors/{other[0]}/credits", token=other[1], copy=on)
-                buy(sharers[0][0], f"O{len(rounds)}/{on}", side, 1, 10, on)
+                call("GET", other.path("credits"), token=other.token, copy=on)
+                sharers[0].buy(f"O{len(rounds)}/{on}", side, 1, 10, copy=on)
             rounds.append(time.monotonic() - start)
 
         one_claim = (max(each.result() for each in long_claims) - began) / CLAIMS
