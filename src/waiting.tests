@@ -15,6 +15,8 @@ fn end_of(delay: Duration, work: fn()) -> MonotonicTime {
   Clock.monotonic()
 }
 
+// ## Writes that wait for a claim
+
 test "writes that wait for one distributor's claim don't hold up another distributor" {
   set_time_limit(5m)
   with_distributor(acme => {
@@ -226,5 +228,69 @@ test "a claim uses an approval that's entered while it waits, but not one that c
       () => end_of(6s, () => _ = approve("A2", 6, 100, [acme.id])),
     )
     expect credits == ["60.00", "80.00"]
+  })
+}
+
+// ## Claims that pile up
+
+fn time_of(work: fn()) -> Duration {
+  began = Clock.monotonic()
+  work()
+  Clock.monotonic() - began
+}
+
+// Returns how much longer some requests take just after a flood of others than they do alone. They
+// are sent twice, so they're given a reference to use.
+fn delay_by(flood: concurrent fn(), send: fn(Str)) -> Duration {
+  alone = time_of(() => send("ALONE"))
+  (crowded, _) = tasks.all(() => {
+    scenarios.wait(3s)
+    time_of(() => send("CROWDED"))
+  }, flood)
+
+  crowded - alone
+}
+
+test "one distributor's many claims don't hold up another's" {
+  set_time_limit(5m)
+  with_distributor(acme => {
+    bolt = add_distributor("bolt")
+    scene.slow_the_database()
+    delay = delay_by(
+      () => _ = tasks.map_index(24, at => acme.claim("K{at}", scene.sales("S{at}", 4))),
+      reference => expect bolt.claim(reference, [sale(reference, 1)]).status() == 201,
+    )
+    expect delay < 1s
+  })
+}
+
+test "claims that wait for a distributor or an approval leave the server to everyone else" {
+  set_time_limit(5m)
+  (distributors, accounts) = each((1, 1), (1, 20), (20, 20))
+  with_distributor(acme => {
+    others = List.filled_by(distributors, at => add_distributor("other {at}"))
+    for each in others { _ = each.buy("P1", 99, 10, "2027-01-05") }
+    senders = List.filled_by(accounts, at => {
+      id = others[at % distributors].id
+      Distributor { id, client: scene.add_account("clerk {at}", "distributor", id) }
+    })
+
+    path = "/approvals/{approve("A1", 7, 99, others.map(each => each.id))}"
+    purchase = acme.buy("P1", 5, 10, "2027-01-05")
+    scene.slow_the_database()
+    delay = delay_by(
+      () => {
+        statuses = tasks.map_index(
+          20,
+          at => senders[at % accounts].claim("K{at}", scene.sales("S{at}", 4)).status(),
+        )
+        expect statuses == List.filled(20, 201)
+      },
+      reference => {
+        expect acme.get("credits").status() == 200 and admin().get(path).status() == 200
+        expect acme.cut(purchase, reference, 1, 10, 9).status() == 201
+      },
+    )
+    expect delay < 1s and admin().get(path).int_at("used") == 80
   })
 }

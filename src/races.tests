@@ -7,6 +7,18 @@ import ./scene { add_distributor, admin, approve, cents_at, give_back, sale, wit
 
 with scenarios, Keys, KeyChecks = scene.server_keys()
 
+// Sends a claim and another request at once, in either order, and returns their replies.
+fn race(claim: concurrent fn() -> Reply, other: concurrent fn() -> Reply) -> (Reply, Reply) {
+  claim_at = each(0, 1)
+  replies = simulate(only: [], () => tasks.map_index(2, at => if at == claim_at {
+    claim()
+  } else {
+    other()
+  }))
+
+  (replies[claim_at], replies[1 - claim_at])
+}
+
 test "distributors who claim at once share the limit, and none of them fails" {
   with_distributor(acme => {
     distributors = [copy acme, add_distributor("bolt"), add_distributor("coil")]
@@ -51,47 +63,27 @@ test "a return that's sent again for more, several times at once, takes back onl
 }
 
 test "when a price cut races a claim, the units still end at the approved price" {
+  set_time_limit(5m)
   with_distributor(acme => {
     id = acme.buy("P1", 5, 10, "2027-01-05")
     _ = approve("A1", 7, 99, [acme.id])
-    claim_at = each(0, 1)
-    replies = tasks.map_index(2, at => if at == claim_at {
-      acme.claim("K1", [sale("S1", 5)])
-    } else {
-      acme.cut(id, "C1", 5, 10, 9)
-    })
-
-    outcome = (replies[1 - claim_at].status(), cents_at(replies[claim_at], "credit"))
-    expect outcome is (201, 1000) | (409, 1500)
+    (claimed, cut) =
+      race(() => acme.claim("K1", [sale("S1", 5)]), () => acme.cut(id, "C1", 5, 10, 9))
+    expect (cut.status(), cents_at(claimed, "credit")) is (201, 1000) | (409, 1500)
   })
 }
 
 test "when a lower limit races a claim, the limit that's saved holds" {
+  set_time_limit(5m)
   with_distributor(acme => {
     _ = acme.buy("P1", 5, 10, "2027-01-05")
     path = "/approvals/{approve("A1", 7, 5, [acme.id])}"
-    claim_at = each(0, 1)
-    replies = tasks.map_index(2, at => if at == claim_at {
-      acme.claim("K1", [sale("S1", 5)])
-    } else {
-      admin().patch(path, `{"quantity_limit":2}`)
-    })
-
-    outcome = (replies[1 - claim_at].status(), replies[claim_at].int_at("lines.0.accepted"))
-    expect outcome is (200, 2) | (409, 5)
+    (claimed, amended) = race(
+      () => acme.claim("K1", [sale("S1", 5)]),
+      () => admin().patch(path, `{"quantity_limit":2}`),
+    )
+    expect (amended.status(), claimed.int_at("lines.0.accepted")) is (200, 2) | (409, 5)
   })
-}
-
-// Sends a claim and another request at once, in either order, and returns their replies.
-fn race(claim: concurrent fn() -> Reply, other: concurrent fn() -> Reply) -> (Reply, Reply) {
-  claim_at = each(0, 1)
-  replies = simulate(only: [], () => tasks.map_index(2, at => if at == claim_at {
-    claim()
-  } else {
-    other()
-  }))
-
-  (replies[claim_at], replies[1 - claim_at])
 }
 
 test "when an earlier end races a claim, no sale after the end that's saved is credited" {
@@ -256,69 +248,5 @@ test "claims that use the same approvals in opposite orders don't deadlock" {
     )
     expect credits == [900, 900]
     expect test_db.rows("select max(id) from resale")[0][0] == "6"
-  })
-}
-
-// ## Claims that pile up
-
-fn time_of(work: fn()) -> Duration {
-  began = Clock.monotonic()
-  work()
-  Clock.monotonic() - began
-}
-
-// Returns how much longer some requests take just after a flood of others than they do alone. They
-// are sent twice, so they're given a reference to use.
-fn delay_by(flood: concurrent fn(), send: fn(Str)) -> Duration {
-  alone = time_of(() => send("ALONE"))
-  (crowded, _) = tasks.all(() => {
-    scenarios.wait(3s)
-    time_of(() => send("CROWDED"))
-  }, flood)
-
-  crowded - alone
-}
-
-test "one distributor's many claims don't hold up another's" {
-  set_time_limit(5m)
-  with_distributor(acme => {
-    bolt = add_distributor("bolt")
-    scene.slow_the_database()
-    delay = delay_by(
-      () => _ = tasks.map_index(24, at => acme.claim("K{at}", scene.sales("S{at}", 4))),
-      reference => expect bolt.claim(reference, [sale(reference, 1)]).status() == 201,
-    )
-    expect delay < 1s
-  })
-}
-
-test "claims that wait for a distributor or an approval leave the server to everyone else" {
-  set_time_limit(5m)
-  (distributors, accounts) = each((1, 1), (1, 20), (20, 20))
-  with_distributor(acme => {
-    others = List.filled_by(distributors, at => add_distributor("other {at}"))
-    for each in others { _ = each.buy("P1", 99, 10, "2027-01-05") }
-    senders = List.filled_by(accounts, at => {
-      id = others[at % distributors].id
-      scene.Distributor { id, client: scene.add_account("clerk {at}", "distributor", id) }
-    })
-
-    path = "/approvals/{approve("A1", 7, 99, others.map(each => each.id))}"
-    purchase = acme.buy("P1", 5, 10, "2027-01-05")
-    scene.slow_the_database()
-    delay = delay_by(
-      () => {
-        statuses = tasks.map_index(
-          20,
-          at => senders[at % accounts].claim("K{at}", scene.sales("S{at}", 4)).status(),
-        )
-        expect statuses == List.filled(20, 201)
-      },
-      reference => {
-        expect acme.get("credits").status() == 200 and admin().get(path).status() == 200
-        expect acme.cut(purchase, reference, 1, 10, 9).status() == 201
-      },
-    )
-    expect delay < 1s and admin().get(path).int_at("used") == 80
   })
 }
