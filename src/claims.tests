@@ -1,8 +1,6 @@
 import keys
 import server/scenarios { kill, start }
-import server/test_db
 import ./database
-import ./main as server
 import ./scene { add_distributor, admin, approve, give_back, rejections_of, sale, with_distributor }
 
 with scenarios, Keys, KeyChecks = scene.server_keys()
@@ -108,9 +106,6 @@ test "a claim with too many matches is refused, unless it's a single line" {
   set_time_limit(5m)
   inserts: List<Sql> = [
     """
-      insert into product (sku, name, standard_price) values ('CB-20', 'Breaker', 10);
-      insert into customer (code, name) values ('CITY', 'City Hospital');
-      insert into distributor (name) values ('acme');
       with bought as (
         insert into purchase (distributor_id, reference, sku, quantity, unit_price, purchased_on)
         select 1, 'P' || n, 'CB-20', 1, 10, '2027-01-05' from generate_series(1, 10001) n returning *)
@@ -118,8 +113,7 @@ test "a claim with too many matches is refused, unless it's a single line" {
       select 1, id, sku, purchased_on, 10, 1 from bought
       """,
   ]
-  test_db.run(server.main, database.Migrations.steps, inserts: inserts, () => {
-    acme = scene.Distributor { id: 1, client: scene.add_account("ann", "distributor", 1) }
+  scene.with_rows(database.Migrations.steps, inserts, acme => {
     _ = approve("A1", 7, 20_000, [acme.id])
     expect acme.claim("K1", [sale("S1", 10_000), sale("S2", 1)]).text_at("code")
       == "too_many_matches"

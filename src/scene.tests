@@ -2,6 +2,7 @@
 // database, on a simulated network and clock. Its first day is 2027-03-01.
 import json
 import keys { FakeKeys }
+import sql
 import server/db { Schema }
 import server/scenarios { Reply, TestClient, as_user }
 import server/test_db
@@ -69,6 +70,22 @@ pub fn extend_catalog() {
 // Runs a scene that begins with the catalog and one distributor.
 pub fn with_distributor(scene: fn(Distributor)) {
   with_catalog(() => scene(add_distributor("acme")))
+}
+
+const catalog_and_distributor: Sql = """
+  insert into product (sku, name, standard_price) values ('CB-20', 'Breaker', 10);
+  insert into customer (code, name) values ('CITY', 'City Hospital');
+  insert into distributor (name) values ('acme')
+  """
+
+// The same, but its rows are saved by SQL once those migrations have run, and before the server
+// starts. `inserts` add more.
+pub fn with_rows(migrations: [db.Step], inserts: [Sql], scene: fn(Distributor)) {
+  var all: List<Sql> = [catalog_and_distributor]
+  all.extend(inserts)
+  test_db.run(server.main, migrations, inserts: all, () => {
+    scene(Distributor { id: 1, client: add_account("acme", "distributor", 1) })
+  })
 }
 
 pub fn purchase(reference: Str, quantity: Int, price: Money, day: Str, sku: Str = "CB-20") -> Text {
@@ -282,4 +299,15 @@ pub fn rejections_of(reply: Reply, line: Int) -> Text {
 
 pub fn cents_at(reply: Reply, path: Str) -> Int {
   (Money.read(reply.json_at(path)) else panic("that's an amount")).units
+}
+
+// Returns the reason that the database gives for refusing some statements, or "saved".
+pub fn refusal(statements: [sql.Statement]) -> Text {
+  with db.Pool = db.new_pool(), db.Db = test_db.of_scene() {
+    db.transaction(tx => for statement in statements { tx.execute(statement) }) catch e {
+      return "{e.detail()}"
+    }
+  }
+
+  "saved"
 }
