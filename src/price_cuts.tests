@@ -57,7 +57,7 @@ test "a cut's day is in the future until it has begun somewhere on Earth" {
 
 // ## Cuts that are recorded late
 
-// Enters three cuts of 10 units in the order given, and returns their ids. A and B are from 10.00
+// Enters cuts of 10 units in the order given, and returns their ids. A and B are from 10.00
 // to 9.00, and C is from 9.00 to 8.00.
 fn enter_cuts(
   acme: Distributor,
@@ -102,6 +102,15 @@ test "it's the earlier cut that has been cut again, or on one day the one entere
     cuts = enter_cuts(acme, id, "B A C", day_of_b)
     expect outcome_of(acme.withdraw(id, cuts[taken])) == "409 cut_again"
     expect outcome_of(acme.withdraw(id, cuts[left])) == "204"
+  })
+}
+
+test "between cuts to one price, a resale takes the one that was entered first" {
+  scene.with_2026((acme, id) => {
+    cuts = enter_cuts(acme, id, "B A", day_of_b: "2026-02-01")
+    expect acme.sell("S", 10, "2026-03-01") == "20.00: 10 of P1 at 10.00 less 1.00"
+    expect outcome_of(acme.withdraw(id, cuts["B"])) == "409 already_claimed"
+    expect outcome_of(acme.withdraw(id, cuts["A"])) == "204"
   })
 }
 

@@ -198,6 +198,20 @@ test "a price can't go so low that a live claim's units end below the approved p
   })
 }
 
+test "a cut stops a price that was keyed too high from overpaying, and then it can't be corrected" {
+  with_purchases([(100, 100, "2026-01-05")], acme => {
+    expect acme.sell("S1", 1, "2026-02-10") == "93.00: 1 of P1 at 100.00"
+    expect outcome_of(acme.correct(p1, 10)) == "409 already_claimed"
+    _ = created(acme.cut(p1, "C1", 99, 100, 10, "2026-02-15"))
+    expect acme.sell("S2", 99, "2026-03-01") == "297.00: 99 of P1 at 100.00 less 90.00"
+    expect outcome_of(acme.correct(p1, 10)) == "409 has_price_cuts"
+
+    credits = acme.get("credits")
+    expect credits.int_at("items.size") == 2
+    expect [0, 1].map(at => credits.json_at("items.{at}.amount")) == ["93.00", "297.00"]
+  })
+}
+
 test "units that earned nothing don't keep a price from being lowered" {
   with_purchases(two_purchases, acme => {
     expect acme.correct(p1, 7).status() == 200

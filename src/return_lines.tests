@@ -4,6 +4,12 @@ import ./scene { add_distributor, admin, approve, give_back, rejections_of, sale
 
 with scenarios, Keys, KeyChecks = scene.server_keys()
 
+// Shows a line's answer, as in "3 for -9.00; 5 repeated_return".
+fn answer_to(reply: Reply, line: Int) -> Text {
+  (accepted, credit) = (reply.int_at("lines.{line}.accepted"), reply.json_at("lines.{line}.credit"))
+  "{accepted} for {credit}; {rejections_of(reply, line)}"
+}
+
 test "a return reverses what its units earned, whatever has changed since" {
   with_distributor(acme => {
     _ = acme.buy("P1", 4, 10, "2027-01-05")
@@ -93,13 +99,68 @@ test "a return is taken once, and only for the distributor's own earlier resale"
   })
 }
 
-// ## Returns that are sent again
-
-// Shows a line's answer, as in "3 for -9.00; 5 repeated_return".
-fn answer_to(reply: Reply, line: Int) -> Text {
-  (accepted, credit) = (reply.int_at("lines.{line}.accepted"), reply.json_at("lines.{line}.credit"))
-  "{accepted} for {credit}; {rejections_of(reply, line)}"
+// Lists the approvals of a claim's first line, as in "5 under A1, 2 under A2".
+fn approvals_of(reply: Reply) -> Text {
+  path = "lines.0.matches"
+  List
+    .filled_by(reply.int_at("{path}.size"), at => {
+      "{reply.int_at("{path}.{at}.quantity")} under {reply.text_at("{path}.{at}.approval")}"
+    })
+    .join(", ")
 }
+
+test "equal prices go by the soonest end and then the oldest, and a return undoes that order" {
+  with_distributor(acme => {
+    _ = acme.buy("P1", 100, 10, "2026-01-05")
+    for (name, ends_on) in [("X", "2026-06-30"), ("Y", "2026-03-31"), ("Z", "2026-03-31")] {
+      _ = approve(name, 7, 5, [acme.id], "2026-01-01", ends_on)
+    }
+
+    sold = acme.claim("K1", [sale("S", 12, "2026-02-10")])
+    expect sold.json_at("credit") == "36.00"
+    expect approvals_of(sold) == "5 under Y, 5 under Z, 2 under X"
+    returned = acme.claim("K2", [give_back("R", "S", 3, "2026-02-20")])
+    expect returned.json_at("credit") == "-9.00"
+    expect approvals_of(returned) == "2 under X, 1 under Z"
+  })
+}
+
+test "unmatched units come back first, and then the latest matched, even if others earned nothing" {
+  scene.with_purchases([(10, 6, "2026-01-05"), (10, 10, "2026-01-06")], acme => {
+    expect acme.sell("S", 25, "2026-02-10")
+      == "30.00: 10 of P1 at 6.00, 10 of P2 at 10.00, 5 no_purchase"
+    expect acme.send(give_back("R1", "S", 12, "2026-02-20")) == "-21.00: 7 of P2 at 10.00"
+    expect acme.send(give_back("R2", "S", 13, "2026-02-20"))
+      == "-9.00: 3 of P2 at 10.00, 10 of P1 at 6.00"
+  })
+}
+
+test "returned units support a sale from before they came back only in a later claim" {
+  scene.with_purchases([(5, 10, "2026-01-05")], acme => {
+    reply = acme.claim("K", [
+      sale("S", 5, "2026-02-01"),
+      give_back("R", "S", 5, "2026-02-20"),
+      sale("T", 5, "2026-02-10"),
+    ])
+    for line, answer in ["5 for 15.00; ", "5 for -15.00; ", "0 for 0.00; 5 no_purchase"] {
+      expect answer_to(reply, line) == answer
+    }
+
+    expect acme.sell("T", 5, "2026-02-10") == "15.00: 5 of P1 at 10.00"
+  })
+}
+
+test "a resale can be moved past its return, but not made smaller than it" {
+  with_distributor(acme => {
+    _ = acme.buy("P1", 100, 10, "2026-01-05")
+    _ = acme.claim("K", [sale("S", 10, "2026-02-10"), give_back("R", "S", 6, "2026-02-20")])
+    _ = acme.approve_2026()
+    expect acme.sell("S", 5, "2026-02-10") == "0.00: 5 differs_from_earlier"
+    expect answer_to(acme.claim("K2", [sale("S", 8, "2026-03-01")]), 0) == "2 for 6.00; 6 returned"
+  })
+}
+
+// ## Returns that are sent again
 
 test "the rest of a partly accepted return is taken when it's sent again" {
   with_distributor(acme => {
@@ -179,5 +240,15 @@ test "a return is told that it's before a resale in its claim, even one that's r
     expect rejections_of(reply, 0) == "10 future_date"
     expect rejections_of(reply, 1) == "5 before_resale"
     expect acme.get("credits").int_at("items.size") == 0
+  })
+}
+
+test "a resale that was dated in the future is unknown to a later claim, until it's sent again" {
+  scene.with_2026((acme, _) => {
+    back = give_back("R", "S", 5, "2026-02-15")
+    expect acme.sell("S", 10, "2062-02-10") == "0.00: 10 future_date"
+    expect acme.send(back) == "0.00: 5 unknown_resale"
+    reply = acme.claim("K2", [copy back, sale("S", 10, "2026-02-10")])
+    expect answer_to(reply, 0) == "5 for -15.00; " and answer_to(reply, 1) == "10 for 30.00; "
   })
 }

@@ -221,3 +221,20 @@ test "an approval could still cost the dearest units of each distributor's share
     expect could_still_cost(id) == "{5 * 3 + 15 * 1 + 100 * 4 + 3 * 12 + 10 * 12}.00"
   })
 }
+
+test "what an approval could still cost follows a new distributor's stock, and its report" {
+  scene.with_distributor(acme => {
+    _ = acme.buy("P1", 100, 10, "2026-01-05")
+    id = scene.approve("A1", 7, 100, [acme.id], "2026-02-01", "2026-06-30")
+    bolt = scene.add_distributor("bolt")
+    _ = created(bolt.cut(bolt.buy("P1", 40, 20, "2026-01-05"), "C1", 30, 20, 15, "2026-01-20"))
+    expect could_still_cost(id) == "300.00"
+
+    expect scene.admin().put("/approvals/{id}/distributors/{bolt.id}", "").status() == 200
+    expect could_still_cost(id) == "550.00"
+    report = bolt.report("JAN", 15, "2026-01-31")
+    expect could_still_cost(id) == "425.00"
+    expect bolt.withdraw_report(report).status() == 204
+    expect could_still_cost(id) == "550.00"
+  })
+}
