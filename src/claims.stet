@@ -131,7 +131,7 @@ fn settle_all(claimant: Claimant, edit tx: Tx, claim_id: Int, sent: [Line]) -> L
   // Nothing else can change those rows while the books are locked.
   skus: List<Text> =
     sent.filter_map(line => if line is :resale(sale) { copy sale.sku } else { none })
-  var shelves = stock.shelves_of(claimant.books(), edit tx, skus)
+  var shelves = stock.shelves_by_sku(claimant.books(), edit tx, skus)
   today = values.latest_day()
   var settled = List<(Int, Outcome)>(), match_count = 0
   for at in lines.settling_order(sent) {

@@ -18,7 +18,7 @@ data Whose<T> { distributor_id: Int, row: T }
 Whose<T: Row> is Row
 
 // Returns the shelf of each of these distributors that has reported a product.
-pub fn shelves(
+pub fn shelves_by_distributor(
   edit tx: Tx,
   tables: StockTables,
   sku: Str,
@@ -78,17 +78,17 @@ pub fn shelves(
 }
 
 // Returns none if the distributor hasn't reported that product.
-fn shelf_of(books: Books, edit tx: Tx, sku: Str) -> Shelf? {
+fn load_shelf(books: Books, edit tx: Tx, sku: Str) -> Shelf? {
   id = books.distributor_id
-  var found = shelves(edit tx, access.stock_tables(books), sku, [id])
+  var found = shelves_by_distributor(edit tx, access.stock_tables(books), sku, [id])
   found.swap_remove(id)
 }
 
-// Returns the shelves of those products that the distributor has reported, by SKU.
-pub fn shelves_of(books: Books, edit tx: Tx, skus: [Text]) -> Map<Text, Shelf> {
+// Returns the shelves of those products that the distributor has reported.
+pub fn shelves_by_sku(books: Books, edit tx: Tx, skus: [Text]) -> Map<Text, Shelf> {
   reported =
     tx.all<Text>("select distinct sku from {access.stock_counts(books)} where sku = any({skus})")
-  Map.of_pairs(reported.filter_map(sku => (copy sku, try shelf_of(books, edit tx, sku))))
+  Map.of_pairs(reported.filter_map(sku => (copy sku, try load_shelf(books, edit tx, sku))))
 }
 
 // Returns the unclaimed lots that a resale could use. Those of the cutoff's own purchase may have
@@ -110,7 +110,7 @@ data Share is Json { purchase_id: Int, purchase: Text, units: Units }
 fn list_stock(books: Books, edit tx: Tx, wanted: Wanted, paging: Paging) -> Page<Share> {
   (some(sku), some(day)) =
     (wanted.sku, wanted.on) else fail error.bad_request("The query needs both sku and on.")
-  cutoff = shelf_of(books, edit tx, sku)?.cutoff(day)
+  cutoff = load_shelf(books, edit tx, sku)?.cutoff(day)
   rows: sql.Rows<Unclaimed> = """
     select lot.purchased_on, purchase_id, reference as purchase, sum(units - claimed) as units
     from {lots_for(books, sku, day, cutoff)}
