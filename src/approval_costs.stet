@@ -24,40 +24,41 @@ pub fn in_full(employee: Employee, edit tx: Tx, approval: Approval) -> ApprovalI
   all_in_full(employee, edit tx, [copy approval])[0]
 }
 
-// Returns them in the order of their ids. Those for one product share its shelves, which take all
-// of its history to load.
+// Returns them in the order of their ids. A product's shelves take all of its history to load, so
+// they're loaded once for all of its approvals.
 pub fn all_in_full(employee: Employee, edit tx: Tx, approvals: [Approval]) -> List<ApprovalInFull> {
   var shown = List<ApprovalInFull>()
   for sku, group in approvals.group_by(approval => copy approval.sku) {
-    sharers = group.map(approval => tx.all<Int>("""
-      select distributor_id from {access.shares(employee)} where approval_id = {approval.id}
-      order by distributor_id
-      """))
-    everyone = Set.of(sharers.flat_map(ids => copy ids)).keys()
+    usages = group.map(approval => usage_of(employee, edit tx, approval.id))
+    everyone = Set.of(usages.flat_map(usage => copy usage.distributor_ids)).keys()
     shelves =
       stock.shelves_by_distributor(edit tx, access.all_stock_tables(employee), sku, everyone)
     for at, approval in group {
-      shown.push(with_amounts(employee, edit tx, approval, sharers[at], shelves))
+      usage = usages[at]
+      supplies = supplies_for(employee, edit tx, approval, usage.distributor_ids, shelves)
+      shown.push(ApprovalInFull {
+        approval: format.Flat(approval),
+        distributor_ids: usage.distributor_ids,
+        credited: usage.credited,
+        could_still_cost: exposure.worst_case(approval.remaining, approval.price, supplies),
+      })
     }
   }
 
   shown.sorted_by(each => each.approval.value.id)
 }
 
-fn with_amounts(
-  employee: Employee,
-  edit tx: Tx,
-  approval: Approval,
-  take distributor_ids: List<Int>,
-  shelves: Map<Int, Shelf>,
-) -> ApprovalInFull {
-  credited = row.required(tx.one<Money>("""
-    select coalesce(sum(live * unit_credit), 0) from {access.all_matches(employee)}
-    where approval_id = {approval.id}
+// Who may claim under an approval, and what their live claims have earned.
+data Usage is Row { distributor_ids: List<Int>, credited: Money }
+
+fn usage_of(employee: Employee, edit tx: Tx, approval_id: Int) -> Usage {
+  row.required(tx.one<Usage>("""
+    select coalesce(sum(live * unit_credit), 0) as credited,
+      array(
+        select distributor_id from {access.shares(employee)} where approval_id = {approval_id}
+        order by distributor_id) as distributor_ids
+    from {access.all_matches(employee)} where approval_id = {approval_id}
     """))
-  supplies = supplies_for(employee, edit tx, approval, distributor_ids, shelves)
-  could_still_cost = exposure.worst_case(approval.remaining, approval.price, supplies)
-  ApprovalInFull { approval: format.Flat(approval), distributor_ids, credited, could_still_cost }
 }
 
 // Returns the units that could still be claimed under an approval. Those are its distributors'
@@ -76,63 +77,20 @@ fn supplies_for(
     if shelves.get(id)?.cutoff(approval.starts_on) is some(cutoff) { cutoffs.put(id, cutoff) }
   }
 
-  unlimited = distributor_ids.filter(id => not cutoffs.has(id))
-  var supplies = tx.all<Supply>("""
-    select cost, least(sum(units - claimed), {approval.remaining}) as units
-    from {access.all_lots(employee)}
-    where distributor_id = any({unlimited}) and sku = {approval.sku}
-      and purchased_on <= {approval.ends_on} and claimed < units
-    group by cost
-    """)
-  supplies.append(shelved_supplies(employee, edit tx, approval, cutoffs))
+  var supplies = stock.supplies(
+    edit tx,
+    access.all_lots(employee),
+    approval.sku,
+    approval.ends_on,
+    distributor_ids,
+    cutoffs,
+    approval.remaining,
+  )
   if approval.ends_on >= time.date(Clock.now()) {
     cost = row.required(
       tx.one<Price>("select standard_price from {access.products()} where sku = {approval.sku}")
     )
     supplies.push(Supply { cost, units: approval.remaining })
-  }
-
-  supplies
-}
-
-// `cutoff_id` is the units' purchase, if that's one of the cutoffs.
-data Shelved is Row { cutoff_id: Int?, supply: Supply }
-
-// Returns the supplies of the distributors whose reports keep some units back. Of a cutoff's own
-// purchase, those are the dearest, up to its share.
-fn shelved_supplies(
-  employee: Employee,
-  edit tx: Tx,
-  approval: Approval,
-  cutoffs: Map<Int, Cutoff>,
-) -> List<Supply> {
-  if cutoffs.is_empty() { return [] }
-  purchases = cutoffs.values().map(cutoff => cutoff.purchase)
-  (days, ids) = (purchases.map(each => each.purchased_on), purchases.map(each => each.id))
-  dearest_first = tx.all<Shelved>("""
-    select case when purchase_id = cutoff.id then purchase_id end as cutoff_id, cost,
-      least(sum(units - claimed), {approval.remaining}) as units
-    from unnest({cutoffs.keys()}::bigint[], {days}::date[], {ids}::bigint[])
-        as cutoff (distributor_id, day, id),
-      lateral (
-        select purchase_id, cost, units, claimed from {access.all_lots(employee)}
-        where lot.distributor_id = cutoff.distributor_id and sku = {approval.sku}
-          and (purchased_on, purchase_id) >= (cutoff.day, cutoff.id)
-          and purchased_on <= {approval.ends_on} and claimed < units
-        offset 0) shelved
-    group by cutoff_id, cost order by cost desc
-    """)
-
-  var left = Map.of(cutoffs.values(), cutoff => (cutoff.purchase.id, cutoff.share))
-  var supplies = List<Supply>()
-  for each in dearest_first {
-    var supply = each.supply
-    if each.cutoff_id is some(id) {
-      supply.units = min(supply.units, left[id])
-      left[id] -= supply.units
-    }
-
-    supplies.push(supply)
   }
 
   supplies

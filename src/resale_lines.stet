@@ -4,10 +4,10 @@ import sql { Row }
 import server/db { Tx }
 import server/row
 import ./access { Books, Claimant }
-import ./allot
 import ./lines { Basis, Outcome, Part, ResaleLine }
 import ./matching { Lot, Match, Offer }
 import ./resale { Tally }
+import ./shares { Shares }
 import ./shelf { Cutoff, Shelf }
 import ./stock
 import ./values { Money, Price, Units }
@@ -130,17 +130,14 @@ fn oldest_lots(
       order by lot.purchased_on, purchase_id, coalesce(cut_on > {line.sold_on}, false), cost, lot.id
       limit {limit}
       """)
-    if cutoff is some(end) { keep_to_share(edit lots, end) }
+    var left = Shares.under(cutoff)
+    for edit each in lots {
+      each.lot.unclaimed = left.draw(each.purchase_id, each.lot.unclaimed)
+    }
+
     if lots.size < limit or lots.sum(each => each.lot.unclaimed) >= wanted { return lots }
     limit *= 8
   }
-}
-
-// The cutoff's purchase comes first, and gives its share from its lots in their order.
-fn keep_to_share(edit lots: List<NamedLot>, cutoff: Cutoff) {
-  own: List<Units> =
-    lots.filter(each => each.purchase_id == cutoff.purchase.id).map(each => each.lot.unclaimed)
-  for at, units in allot.in_order(cutoff.share, own) { lots[at].lot.unclaimed = units }
 }
 
 fn save_match(

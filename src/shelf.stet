@@ -76,8 +76,8 @@ fn Shelf.change(edit self, purchase_id: Int, day: Date, units: Int) {
 }
 
 // The units still held are the newest, so one purchase marks where the shares end. It's at position
-// `at`, and has only `share` of its unclaimed units. Newer ones have all of theirs, and older ones
-// have none. `kept_back` counts all the unclaimed units that are in no share.
+// `at`, and has only `share` of its unclaimed units. `kept_back` counts all the unclaimed units
+// that are in no share. shares.stet applies it to the lots.
 pub data Cutoff { at: Size, purchase: Bought, share: Units, kept_back: Size }
 
 spec fn unclaimed_by(day: Date, purchases: [Bought]) -> Int {

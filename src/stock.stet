@@ -1,4 +1,4 @@
-// Loads what shelf.stet needs, and shows the stock that a resale could be matched to.
+// Loads what shelf.stet needs, and then the stock that the reports leave for a resale.
 import error
 import json { Json }
 import sql { Row }
@@ -7,12 +7,16 @@ import server/db { Page, Tx }
 import server/http
 import server/verbs { Verbs }
 import ./access { Books, StockTables }
+import ./exposure { Supply }
+import ./shares { Shares }
 import ./shelf { Bought, Count, Cutoff, Shelf }
 import ./values { Code, Paging, Units }
 
 pub fn add_routes(edit router: access.Router) {
   router.query("GET /distributors/:distributor/stock", list_stock)
 }
+
+// ## Shelves
 
 data Whose<T> { distributor_id: Int, row: T }
 Whose<T: Row> is Row
@@ -91,21 +95,77 @@ pub fn shelves_by_sku(books: Books, edit tx: Tx, skus: [Text]) -> Map<Text, Shel
   Map.of_pairs(reported.filter_map(sku => (copy sku, try load_shelf(books, edit tx, sku))))
 }
 
-// Returns the unclaimed lots that a resale could use. Those of the cutoff's own purchase may have
-// more units than its share.
-pub fn lots_for(books: Books, sku: Str, sold_on: Date, cutoff: Cutoff?) -> sql.Rows<access.Lots> {
-  lots = access.lots(books).where("sku = {sku} and purchased_on <= {sold_on} and claimed < units")
-  end = cutoff else return lots
-  first_id = if end.share > 0 { end.purchase.id } else { end.purchase.id + 1 }
-  lots.where("(purchased_on, purchase_id) >= ({end.purchase.purchased_on}, {first_id})")
+// ## What the reports leave
+
+fn unclaimed(lots: sql.Rows<access.Lots>, sku: Str, bought_by: Date) -> sql.Rows<access.Lots> {
+  lots.where("sku = {sku} and purchased_on <= {bought_by} and claimed < units")
 }
+
+// Returns the unclaimed lots that a resale could use. The first purchase's may have more units than
+// its share, so draw each of them from `Shares`.
+pub fn lots_for(books: Books, sku: Str, sold_on: Date, cutoff: Cutoff?) -> sql.Rows<access.Lots> {
+  lots = unclaimed(access.lots(books), sku, sold_on)
+  start = shares.start_of(cutoff else return lots)
+  lots.where("(purchased_on, purchase_id) >= ({start.purchased_on}, {start.purchase_id})")
+}
+
+// The units at one cost. Those of the purchase at a start are kept apart, and have its id.
+data AtCost is Row { start_id: Int?, supply: Supply }
+
+// Returns some distributors' unclaimed units of a product, by cost, that were bought by a day.
+// `cutoffs` is by distributor, and a share is filled with its purchase's dearest units. No supply
+// counts more than the `most` that could be claimed.
+pub fn supplies(
+  edit tx: Tx,
+  all_lots: sql.Rows<access.Lots>,
+  sku: Str,
+  bought_by: Date,
+  distributor_ids: [Int],
+  cutoffs: Map<Int, Cutoff>,
+  most: Units,
+) -> List<Supply> {
+  lots = unclaimed(all_lots, sku, bought_by)
+  unlimited = distributor_ids.filter(id => not cutoffs.has(id))
+  starts = cutoffs.values().map(cutoff => shares.start_of(cutoff))
+  (days, ids) = (starts.map(start => start.purchased_on), starts.map(start => start.purchase_id))
+
+  // Those with no cutoff are read in one scan, which is faster than a lookup for each.
+  dearest_first = tx.all<AtCost>("""
+    select start_id, cost, least(sum(units), {most}) as units
+    from (
+      select null::bigint as start_id, cost, sum(units - claimed) as units
+      from {lots} where distributor_id = any({unlimited}) group by cost
+      union all
+      select case when purchase_id = start.id then start.id end, cost, units - claimed
+      from unnest({cutoffs.keys()}::bigint[], {days}::date[], {ids}::bigint[])
+          as start (distributor_id, day, id),
+        lateral (
+          select purchase_id, cost, units, claimed from {lots}
+          where lot.distributor_id = start.distributor_id
+            and (purchased_on, purchase_id) >= (start.day, start.id)
+          offset 0) from_start
+    ) in_stock
+    group by start_id, cost order by cost desc
+    """)
+
+  var left = Shares(cutoffs.values()), found = List<Supply>()
+  for each in dearest_first {
+    var supply = each.supply
+    if each.start_id is some(id) { supply.units = left.draw(id, supply.units) }
+    found.push(supply)
+  }
+
+  found
+}
+
+// ## Showing the stock
 
 // Both are needed, but the refusal names no `field`. If it did, or if these weren't optional,
 // two_worlds would try every pair of words in them, and the tests that use it wouldn't finish.
 data Wanted is http.Query { sku: Code? = none, on: Date? = none }
 
-data Unclaimed is Row { purchased_on: Date, purchase_id: Int, purchase: Text, units: Units }
 data Share is Json { purchase_id: Int, purchase: Text, units: Units }
+data Unclaimed is Row { purchased_on: Date, purchase_id: Int, purchase: Text, units: Units }
 
 fn list_stock(books: Books, edit tx: Tx, wanted: Wanted, paging: Paging) -> Page<Share> {
   (some(sku), some(day)) =
@@ -118,15 +178,11 @@ fn list_stock(books: Books, edit tx: Tx, wanted: Wanted, paging: Paging) -> Page
     group by lot.purchased_on, purchase_id, reference
     """
   page = tx.page<Unclaimed>(rows, "purchased_on, purchase_id", paging.page())
-  items = page.items.map(each => Share {
-    purchase_id: each.purchase_id,
-    purchase: each.purchase,
-    units: if cutoff is some(end) and end.purchase.id == each.purchase_id {
-      end.share
-    } else {
-      each.units
-    },
-  })
+  var left = Shares.under(cutoff), items = List<Share>()
+  for each in page.items {
+    units = left.draw(each.purchase_id, each.units)
+    items.push(Share { purchase_id: each.purchase_id, purchase: each.purchase, units })
+  }
 
   Page { items, next: page.next }
 }
