@@ -13,7 +13,7 @@ import ./credits
 import ./lines { Line, Outcome }
 import ./resale_lines
 import ./return_lines
-import ./stock
+import ./settlement { Settlement }
 import ./turn_queue { Turn }
 import ./turns
 import ./values { Code, Money, Paging }
@@ -117,8 +117,8 @@ fn submit(claimant: Claimant, edit tx: Tx, new: NewClaim) -> http.Response {
 // Returns the outcomes in the order that the lines were sent.
 fn settle_all(claimant: Claimant, edit tx: Tx, claim_id: Int, sent: [Line]) -> List<Outcome> {
   // Without this, another copy could change an approval while a line is using it.
-  claim before resale_lines.settle(_, _, _, _, _, _) { lock_approvals returned _ }
-  claim before return_lines.settle(_, _, _, _, _, _) { lock_approvals returned _ }
+  claim before resale_lines.settle(_, _, _) { lock_approvals returned _ }
+  claim before return_lines.settle(_, _, _) { lock_approvals returned _ }
 
   // However its lines reuse the same units, a claim that could be split has only so many matches.
   claim if succeeds {
@@ -126,26 +126,16 @@ fn settle_all(claimant: Claimant, edit tx: Tx, claim_id: Int, sent: [Line]) -> L
   }
 
   approval_ids = lock_approvals(claimant, edit tx, sent)
-
-  // A shelf takes all of its product's history to load, so each line updates it as it saves.
-  // Nothing else can change those rows while the books are locked.
-  skus: List<Text> =
-    sent.filter_map(line => if line is :resale(sale) { copy sale.sku } else { none })
-  var shelves = stock.shelves_by_sku(claimant.books(), edit tx, skus)
+  var settlement = Settlement(claimant, edit tx, claim_id, approval_ids, sent)
   today = values.latest_day()
   var settled = List<(Int, Outcome)>(), match_count = 0
   for at in lines.settling_order(sent) {
     invariant match_count == settled.sum(each => each.1.matches.size)
 
     outcome = match sent[at] {
-      :resale(line) if line.sold_on > today =>
-        Outcome.rejected(line.reference, line.quantity, :future_date)
-      :resale(line) =>
-        resale_lines.settle(claimant, edit tx, claim_id, approval_ids, edit shelves, line)
-      :customer_return(line) if line.returned_on > today =>
-        Outcome.rejected(line.reference, line.quantity, :future_date)
-      :customer_return(line) =>
-        return_lines.settle(claimant, edit tx, claim_id, edit shelves, sent, line)
+      line if lines.day_of(line) > today => line.rejected_as(:future_date)
+      :resale(line) => resale_lines.settle(edit settlement, edit tx, line)
+      :customer_return(line) => return_lines.settle(edit settlement, edit tx, line)
     }
 
     match_count += outcome.matches.size
@@ -164,12 +154,12 @@ fn settle_all(claimant: Claimant, edit tx: Tx, claim_id: Int, sent: [Line]) -> L
 }
 
 // Returns their ids. More may have been entered or shared since the claim joined the queue.
-fn lock_approvals(claimant: Claimant, edit tx: Tx, sent: [Line]) -> Set<Int> {
+fn lock_approvals(claimant: Claimant, edit tx: Tx, sent: [Line]) -> List<Int> {
   claim if succeeds { access.lock_approvals returned _ }
 
   ids = tx.all<Int>("select id from {approvals_for(claimant.books(), sent)} order by id")
   access.lock_approvals(edit tx, access.claimable_approvals(claimant), ids)
-  Set.of(ids)
+  ids
 }
 
 data Filter is http.Query { reference: Code? = none }

@@ -25,7 +25,7 @@ pub data ResaleLine is Json, Row {
 // `resale` is the reference of the line that sold these units.
 pub data ReturnLine is Json { reference: Code, resale: Code, quantity: Quantity, returned_on: Date }
 
-fn day_of(line: Line) -> Date {
+pub fn day_of(line: Line) -> Date {
   claim if line is :resale(sale) { result == sale.sold_on }
   claim if line is :customer_return(back) { result == back.returned_on }
 
@@ -151,6 +151,12 @@ pub fn Outcome.new(
   Outcome { reference, accepted, credit, matches, rejections }
 }
 
-pub fn Outcome.rejected(reference: Str, quantity: Quantity, reason: Reason) -> Outcome {
+// Returns the outcome of a line whose units are all rejected for one reason.
+pub fn Line.rejected_as(self, reason: Reason) -> Outcome {
+  (reference, quantity) = match self {
+    :resale(sale) => (sale.reference, sale.quantity)
+    :customer_return(back) => (back.reference, back.quantity)
+  }
+
   Outcome(reference, 0, 0, [], [Rejection { quantity, reason }])
 }

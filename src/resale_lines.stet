@@ -4,43 +4,33 @@ import sql { Row }
 import server/db { Tx }
 import server/row
 import ./access { Books, Claimant }
-import ./lines { Basis, Outcome, Part, ResaleLine }
+import ./lines { Basis, Line, Outcome, Part, ResaleLine }
 import ./matching { Lot, Match, Offer }
 import ./resale { Tally }
+import ./settlement { Settlement }
 import ./shares { Shares }
-import ./shelf { Cutoff, Shelf }
+import ./shelf { Cutoff }
 import ./stock
 import ./values { Money, Price, Units }
 
-// It uses only the approvals that its claim has locked, and so none that's entered or shared during
-// it.
-pub fn settle(
-  claimant: Claimant,
-  edit tx: Tx,
-  claim_id: Int,
-  locked_ids: Set<Int>,
-  edit shelves: Map<Text, Shelf>,
-  line: ResaleLine,
-) -> Outcome {
-  (resale_id, tally) = record(claimant, edit tx, line)
-    else return Outcome.rejected(line.reference, line.quantity, :differs_from_earlier)
+pub fn settle(edit settlement: Settlement, edit tx: Tx, line: ResaleLine) -> Outcome {
+  (resale_id, tally) = record(settlement.claimant, edit tx, line)
+    else return Line.resale(line).rejected_as(:differs_from_earlier)
 
-  approvals =
-    offers_for(claimant.books(), edit tx, line).filter(each => locked_ids.has(each.offer.id))
+  books = settlement.claimant.books()
+  approvals = offers_for(books, edit tx, line).filter(each => settlement.may_use(each.offer.id))
   offers = approvals.map(each => each.offer)
   approved = resale.approved_units(tally, line.sold_on, offers)
-  cutoff = shelves.get(line.sku)?.cutoff(line.sold_on)
-  lots = oldest_lots(claimant.books(), edit tx, line, cutoff, approved)
+  cutoff = settlement.cutoff(line.sku, line.sold_on)
+  lots = oldest_lots(books, edit tx, line, cutoff, approved)
   kept_back = cutoff?.kept_back else 0
   verdict = resale.judge(tally, line.sold_on, offers, lots.map(each => each.lot), kept_back)
 
   var parts = List<Part>()
   for found in verdict.matches {
     (approval, source) = (approvals[found.offer_at], lots[found.lot_at])
-    save_match(claimant, edit tx, claim_id, resale_id, approval.offer, source, found)
-    if edit shelves.get(line.sku) is some(shelf) {
-      shelf.add_match(source.purchase_id, line.sold_on, found.quantity)
-    }
+    save_match(settlement, edit tx, resale_id, approval.offer, source, found)
+    settlement.add_match(line.sku, source.purchase_id, line.sold_on, found.quantity)
 
     basis = Basis {
       approval: approval.reference,
@@ -109,6 +99,12 @@ fn offers_for(books: Books, edit tx: Tx, line: ResaleLine) -> List<NamedOffer> {
 
 data NamedLot is Row { lot: Lot, purchase_id: Int, purchase: Text, paid: Price }
 
+// A product may have thousands of unclaimed lots, and most lines need one or two. So a line first
+// loads a few, and starts again with several times as many until it has enough. Growing this fast,
+// even a line that needs 10,000 lots takes only five statements.
+const first_lot_limit = 8
+const lot_limit_growth = 8
+
 // Returns enough of the oldest lots to cover the `wanted` units, or all that there are. Within a
 // purchase, the units that had been cut by the day of the sale come first, since they were the ones
 // in stock. Any that were cut after it come last, since they hadn't been sold.
@@ -120,7 +116,7 @@ fn oldest_lots(
   wanted: Units,
 ) -> List<NamedLot> {
   if wanted == 0 { return [] }
-  var limit = 8
+  var limit = first_lot_limit
   loop {
     var lots = tx.all<NamedLot>("""
       select lot.id, lot.purchased_on, cost, units - claimed as unclaimed,
@@ -136,19 +132,19 @@ fn oldest_lots(
     }
 
     if lots.size < limit or lots.sum(each => each.lot.unclaimed) >= wanted { return lots }
-    limit *= 8
+    limit *= lot_limit_growth
   }
 }
 
 fn save_match(
-  claimant: Claimant,
+  settlement: Settlement,
   edit tx: Tx,
-  claim_id: Int,
   resale_id: Int,
   offer: Offer,
   source: NamedLot,
   found: Match,
 ) {
+  (claimant, claim_id) = (settlement.claimant, settlement.claim_id)
   tx.execute("""
     insert into {access.editable_matches(claimant)}
       (distributor_id, claim_id, resale_id, approval_id, lot_id, quantity, unit_credit, paid)

@@ -4,71 +4,87 @@ import sql { Row }
 import time { Date }
 import server/db { Tx }
 import server/row
-import ./access { Books, Claimant }
-import ./lines { Basis, Line, Outcome, Part, ReturnLine }
-import ./rejections { Reason }
+import ./access { Books }
+import ./lines { Basis, Outcome, Part, ReturnLine }
+import ./rejections { Reason, Rejection }
 import ./reversal { Accepted, Earned }
-import ./shelf { Shelf }
-import ./values { Quantity, Units }
+import ./settlement { Settlement }
+import ./values { Money, Quantity, Units }
+
+pub fn settle(edit settlement: Settlement, edit tx: Tx, line: ReturnLine) -> Outcome {
+  so_far = accepted_under(settlement.claimant.books(), edit tx, line.reference)
+  repeated = reversal.repeated_units(line, so_far)
+  rest = if repeated < line.quantity {
+    settle_rest(edit settlement, edit tx, line, repeated)
+  } else {
+    Rest {}
+  }
+
+  rejected = rejections.of(repeated, :repeated_return) + rest.rejections
+  Outcome(line.reference, rest.accepted, -rest.amount, rest.parts, rejected)
+}
+
+// What became of the units that weren't repeats. `amount` is the credit that they took back.
+data Rest {
+  accepted: Units = 0,
+  amount: Money = 0,
+  parts: List<Part> = [],
+  rejections: List<Rejection> = [],
+}
 
 data Resale is Row { id: Int, sku: Text, sold_on: Date, kept: Units }
 
-// `sent` has all of the claim's lines.
-pub fn settle(
-  claimant: Claimant,
+fn settle_rest(
+  edit settlement: Settlement,
   edit tx: Tx,
-  claim_id: Int,
-  edit shelves: Map<Text, Shelf>,
-  sent: [Line],
   line: ReturnLine,
-) -> Outcome {
-  books = claimant.books()
-  repeated = reversal.repeated_units(line, accepted_under(books, edit tx, line.reference))
-  rest = line.quantity - repeated
-  if rest == 0 {
-    return Outcome.rejected(line.reference, line.quantity, :repeated_return)
-  }
-
-  resale = tx.one<Resale>("""
-    select id, sku, sold_on, quantity - returned as kept from {access.resales(books)}
-    where reference = {line.resale}
+  repeated: Units,
+) -> Rest {
+  saved = tx.one<Resale>("""
+    select id, sku, sold_on, quantity - returned as kept
+    from {access.resales(settlement.claimant.books())} where reference = {line.resale}
     """)
-    else return Outcome.rejected(line.reference, line.quantity, why_unsaved(line.resale, sent))
-  repeats = rejections.of(repeated, :repeated_return)
-  if line.returned_on < resale.sold_on {
-    return Outcome(line.reference, 0, 0, [], repeats + rejections.of(rest, :before_resale))
+  if saved is some(resale) and resale.sold_on <= line.returned_on {
+    return take_back(edit settlement, edit tx, line, repeated, resale)
   }
 
-  matches = latest_matches(books, edit tx, resale.id)
-  taken = reversal.take_back(rest, resale.kept, matches.map(each => each.earned))
-  rejected = repeats + rejections.of(rest - taken.accepted, :more_than_sold)
-  accepted = Quantity.of(taken.accepted) else return Outcome(line.reference, 0, 0, [], rejected)
-
-  return_id = save_return(claimant, edit tx, claim_id, resale.id, line, repeated, accepted)
-  var parts = List<Part>()
-  for at, undone in taken.undone {
-    quantity = Quantity.of(undone) else continue
-    saved = matches[at]
-    save_reversal(claimant, edit tx, claim_id, return_id, saved, quantity)
-    if edit shelves.get(resale.sku) is some(shelf) {
-      shelf.add_reversal(saved.purchase_id, line.returned_on, quantity)
-    }
-
-    parts.push(Part {
-      quantity,
-      basis: format.Flat(copy saved.basis),
-      unit_credit: saved.earned.unit_credit,
-    })
-  }
-
-  Outcome(line.reference, accepted, -taken.amount, parts, rejected)
+  // Lines are settled by date, so a resale of this claim's that hasn't been saved is a later one
+  // too.
+  is_later = saved is not none or settlement.has_resale(line.resale)
+  reason: Reason = if is_later { :before_resale } else { :unknown_resale }
+  Rest { rejections: rejections.of(line.quantity - repeated, reason) }
 }
 
-// Lines are settled by date, so a resale of this claim's that hasn't been saved is dated after its
-// return.
-fn why_unsaved(resale: Str, sent: [Line]) -> Reason {
-  is_in_claim = sent.any(line => line is :resale(sale) and sale.reference == resale)
-  if is_in_claim { :before_resale } else { :unknown_resale }
+// Accepts as many of the rest as the customer still has, and reverses what they earned.
+fn take_back(
+  edit settlement: Settlement,
+  edit tx: Tx,
+  line: ReturnLine,
+  repeated: Units,
+  resale: Resale,
+) -> Rest {
+  wanted = line.quantity - repeated
+  matches = latest_matches(settlement.claimant.books(), edit tx, resale.id)
+  taken = reversal.take_back(wanted, resale.kept, matches.map(each => each.earned))
+
+  var parts = List<Part>()
+  if Quantity.of(taken.accepted) is some(accepted) {
+    return_id = save_return(settlement, edit tx, resale.id, line, repeated, accepted)
+    for at, undone in taken.undone {
+      quantity = Quantity.of(undone) else continue
+      saved = matches[at]
+      save_reversal(settlement, edit tx, return_id, saved, quantity)
+      settlement.add_reversal(resale.sku, saved.purchase_id, line.returned_on, quantity)
+      parts.push(Part {
+        quantity,
+        basis: format.Flat(copy saved.basis),
+        unit_credit: saved.earned.unit_credit,
+      })
+    }
+  }
+
+  rejected = rejections.of(wanted - taken.accepted, :more_than_sold)
+  Rest { accepted: taken.accepted, amount: taken.amount, parts, rejections: rejected }
 }
 
 fn accepted_under(books: Books, edit tx: Tx, reference: Str) -> Accepted? {
@@ -104,14 +120,14 @@ fn latest_matches(books: Books, edit tx: Tx, resale_id: Int) -> List<SavedMatch>
 }
 
 fn save_return(
-  claimant: Claimant,
+  settlement: Settlement,
   edit tx: Tx,
-  claim_id: Int,
   resale_id: Int,
   line: ReturnLine,
   accepted_before: Units,
   accepted: Quantity,
 ) -> Int {
+  (claimant, claim_id) = (settlement.claimant, settlement.claim_id)
   tx.must_change("""
     update {access.editable_resales(claimant)} set returned = returned + {accepted}
     where id = {resale_id}
@@ -127,13 +143,13 @@ fn save_return(
 
 // The units go back to their lot, and their share of the limit goes back to their approval.
 fn save_reversal(
-  claimant: Claimant,
+  settlement: Settlement,
   edit tx: Tx,
-  claim_id: Int,
   return_id: Int,
   saved: SavedMatch,
   quantity: Quantity,
 ) {
+  (claimant, claim_id) = (settlement.claimant, settlement.claim_id)
   tx.execute("""
     insert into {access.editable_reversals(claimant)}
       (distributor_id, claim_id, return_id, match_id, quantity, unit_credit)
