@@ -10,7 +10,7 @@ import server/db { Tx }
 import server/http { SignedIn }
 import server/tables
 import server/verbs
-import ./turn_queue { Turn }
+import ./turn_queue { Kind, Turn }
 import ./turns { Taken }
 
 // ## Callers
@@ -142,22 +142,6 @@ fn open_books(user: User, id: Int, edit tx: Tx) -> Books {
   Books { distributor_id: id }
 }
 
-// Every write to a distributor's rows needs one of these, so they take turns, and what one has read
-// stays true until it commits.
-pub check LockedBooks { pub books: Books }
-
-fn lock_books(user: User, take books: Books, edit tx: Tx) -> LockedBooks {
-  id = books.distributor_id
-  if tx.one<Int>(
-    "select id from {Distributors.rows()} where id = {id} for no key update skip locked"
-  ) is none {
-    fail Taken { turn: :distributor(id) }
-  }
-
-  user.check_token(edit tx)
-  LockedBooks { books }
-}
-
 // Billing, as it sends a change to the rows of the distributor in the path.
 pub check Clerk { user: User, books: Books }
 
@@ -169,23 +153,6 @@ pub Clerk is verbs.Caller<Credential> {
     books = open_books(user, given.distributor, edit tx)
     Clerk { user, books }
   }
-}
-
-// A clerk whose turn has come.
-pub check Bookkeeper { pub locked: LockedBooks }
-
-pub fn Clerk.in_turn<R: Owned>(self, write: fn(Bookkeeper, edit Tx) -> R fails error.Error) -> R {
-  in_turn(@user, @books, (locked, tx) => write(Bookkeeper { locked }, edit tx))
-}
-
-fn in_turn<R: Owned>(
-  user: User,
-  books: Books,
-  write: fn(LockedBooks, edit Tx) -> R fails error.Error,
-) -> R {
-  turns.transaction(:brief, [Turn.distributor(books.distributor_id)], tx => {
-    write(lock_books(user, books, edit tx), edit tx)
-  })
 }
 
 // Billing, or one of the distributor's own accounts, as it sends a stock report.
@@ -201,13 +168,6 @@ pub Reporter is verbs.Caller<Credential> {
   }
 }
 
-pub fn Reporter.in_turn<R: Owned>(
-  self,
-  write: fn(LockedBooks, edit Tx) -> R fails error.Error,
-) -> R {
-  in_turn(@user, @books, write)
-}
-
 // One of a distributor's own accounts, as it sends a claim. Employees can't claim on its behalf.
 pub check Sender { user: User, pub books: Books }
 
@@ -221,14 +181,63 @@ pub Sender is verbs.Caller<Credential> {
   }
 }
 
-// A sender whose claim's turn has come.
-pub check Claimant { pub user: User, pub locked: LockedBooks }
+// ## Turns and locks
 
-pub fn Sender.lock(self, edit tx: Tx) -> Claimant {
-  Claimant { user: @user, locked: lock_books(@user, @books, edit tx) }
+// A `Clerk`, a `Reporter` or a `Sender` whose turn has come, and who has locked the books. Every
+// write to a distributor's rows needs one, so what it has read stays true until it commits. Which
+// tables it may change depends on the `Caller`.
+pub check InTurn<Caller> { user: User, pub books: Books }
+
+pub fn InTurn.distributor_id(self) -> Int { @books.distributor_id }
+pub fn InTurn.check_token(self, edit tx: Tx) { @user.check_token(edit tx) }
+
+pub fn Clerk.in_turn<R: Owned>(
+  self,
+  write: fn(InTurn<Clerk>, edit Tx) -> R fails error.Error,
+) -> R {
+  in_turn<Clerk, R>(@user, @books, :brief, [], write)
 }
 
-pub fn Claimant.books(self) -> read Books { @locked.books }
+pub fn Reporter.in_turn<R: Owned>(
+  self,
+  write: fn(InTurn<Reporter>, edit Tx) -> R fails error.Error,
+) -> R {
+  in_turn<Reporter, R>(@user, @books, :brief, [], write)
+}
+
+// A claim also waits for the turns of the approvals that it expects to lock.
+pub fn Sender.in_turn<R: Owned>(
+  self,
+  approval_ids: [Int],
+  write: fn(InTurn<Sender>, edit Tx) -> R fails error.Error | Taken,
+) -> R {
+  in_turn<Sender, R>(@user, @books, :claim, approval_ids, write)
+}
+
+fn in_turn<Caller, R: Owned>(
+  user: User,
+  books: Books,
+  kind: Kind,
+  approval_ids: [Int],
+  write: fn(InTurn<Caller>, edit Tx) -> R fails error.Error | Taken,
+) -> R {
+  needed = [Turn.distributor(books.distributor_id)] + approval_ids.map(id => Turn.approval(id))
+  turns.transaction(kind, needed, tx => {
+    lock_books(books, edit tx)
+    user.check_token(edit tx)
+    write(InTurn<Caller> { user, books }, edit tx)
+  })
+}
+
+// Locks a distributor's row, or fails with Taken. It never waits.
+fn lock_books(books: Books, edit tx: Tx) {
+  id = books.distributor_id
+  if tx.one<Int>(
+    "select id from {Distributors.rows()} where id = {id} for no key update skip locked"
+  ) is none {
+    fail Taken { turn: :distributor(id) }
+  }
+}
 
 // Locks all of some approvals, which have to exist, or fails with Taken. It never waits.
 pub fn lock_approvals(edit tx: Tx, approvals: Editable<Approvals>, ids: [Int]) {
@@ -300,9 +309,7 @@ fn purchases_in(books: Books) -> Editable<Purchases> {
 
 pub fn purchases(books: Books) -> sql.Rows<Purchases> { purchases_in(books).read_only() }
 
-pub fn editable_purchases(keeper: Bookkeeper) -> Editable<Purchases> {
-  purchases_in(keeper.locked.books)
-}
+pub fn editable_purchases(clerk: InTurn<Clerk>) -> Editable<Purchases> { purchases_in(clerk.books) }
 
 pub type Lots {}
 Lots is tables.Shared { name = "lot" }
@@ -311,9 +318,16 @@ fn lots_in(books: Books) -> Editable<Lots> {
   Lots.rows().restrict_to("distributor_id = {books.distributor_id}")
 }
 
+pub trait ChangesLots {}
+pub Clerk is ChangesLots
+pub Sender is ChangesLots
+
 pub fn all_lots(_: Employee) -> sql.Rows<Lots> { Lots.rows().read_only() }
 pub fn lots(books: Books) -> sql.Rows<Lots> { lots_in(books).read_only() }
-pub fn editable_lots(locked: LockedBooks) -> Editable<Lots> { lots_in(locked.books) }
+
+pub fn editable_lots<Caller: ChangesLots>(caller: InTurn<Caller>) -> Editable<Lots> {
+  lots_in(caller.books)
+}
 
 pub type PriceCuts {}
 PriceCuts is tables.Shared { name = "price_cut" }
@@ -324,15 +338,15 @@ fn price_cuts_in(books: Books) -> Editable<PriceCuts> {
 
 pub fn price_cuts(books: Books) -> sql.Rows<PriceCuts> { price_cuts_in(books).read_only() }
 
-pub fn editable_price_cuts(keeper: Bookkeeper) -> Editable<PriceCuts> {
-  price_cuts_in(keeper.locked.books)
+pub fn editable_price_cuts(clerk: InTurn<Clerk>) -> Editable<PriceCuts> {
+  price_cuts_in(clerk.books)
 }
 
 pub type CutSources {}
 CutSources is tables.Shared { name = "cut_source" }
 
-pub fn editable_cut_sources(keeper: Bookkeeper) -> Editable<CutSources> {
-  CutSources.rows().restrict_to("distributor_id = {keeper.locked.books.distributor_id}")
+pub fn editable_cut_sources(clerk: InTurn<Clerk>) -> Editable<CutSources> {
+  CutSources.rows().restrict_to("distributor_id = {clerk.distributor_id()}")
 }
 
 pub type StockReports {}
@@ -342,10 +356,16 @@ fn stock_reports_in(books: Books) -> Editable<StockReports> {
   StockReports.rows().restrict_to("distributor_id = {books.distributor_id}")
 }
 
+pub trait ChangesReports {}
+pub Clerk is ChangesReports
+pub Reporter is ChangesReports
+
 pub fn stock_reports(books: Books) -> sql.Rows<StockReports> { stock_reports_in(books).read_only() }
 
-pub fn editable_stock_reports(locked: LockedBooks) -> Editable<StockReports> {
-  stock_reports_in(locked.books)
+pub fn editable_stock_reports<Caller: ChangesReports>(
+  caller: InTurn<Caller>,
+) -> Editable<StockReports> {
+  stock_reports_in(caller.books)
 }
 
 pub type StockCounts {}
@@ -357,8 +377,10 @@ fn stock_counts_in(books: Books) -> Editable<StockCounts> {
 
 pub fn stock_counts(books: Books) -> sql.Rows<StockCounts> { stock_counts_in(books).read_only() }
 
-pub fn editable_stock_counts(locked: LockedBooks) -> Editable<StockCounts> {
-  stock_counts_in(locked.books)
+pub fn editable_stock_counts<Caller: ChangesReports>(
+  caller: InTurn<Caller>,
+) -> Editable<StockCounts> {
+  stock_counts_in(caller.books)
 }
 
 pub type Claims {}
@@ -369,7 +391,7 @@ fn claims_in(books: Books) -> Editable<Claims> {
 }
 
 pub fn claims(books: Books) -> sql.Rows<Claims> { claims_in(books).read_only() }
-pub fn editable_claims(claimant: Claimant) -> Editable<Claims> { claims_in(claimant.books()) }
+pub fn editable_claims(sender: InTurn<Sender>) -> Editable<Claims> { claims_in(sender.books) }
 
 pub type Resales {}
 Resales is tables.Shared { name = "resale" }
@@ -380,7 +402,7 @@ fn resales_in(books: Books) -> Editable<Resales> {
 
 pub fn all_resales(_: Employee) -> sql.Rows<Resales> { Resales.rows().read_only() }
 pub fn resales(books: Books) -> sql.Rows<Resales> { resales_in(books).read_only() }
-pub fn editable_resales(claimant: Claimant) -> Editable<Resales> { resales_in(claimant.books()) }
+pub fn editable_resales(sender: InTurn<Sender>) -> Editable<Resales> { resales_in(sender.books) }
 
 pub type Matches {}
 Matches is tables.Shared { name = "resale_match" }
@@ -391,7 +413,7 @@ fn matches_in(books: Books) -> Editable<Matches> {
 
 pub fn all_matches(_: Employee) -> sql.Rows<Matches> { Matches.rows().read_only() }
 pub fn matches(books: Books) -> sql.Rows<Matches> { matches_in(books).read_only() }
-pub fn editable_matches(claimant: Claimant) -> Editable<Matches> { matches_in(claimant.books()) }
+pub fn editable_matches(sender: InTurn<Sender>) -> Editable<Matches> { matches_in(sender.books) }
 
 pub type Returns {}
 Returns is tables.Shared { name = "customer_return" }
@@ -401,7 +423,7 @@ fn returns_in(books: Books) -> Editable<Returns> {
 }
 
 pub fn returns(books: Books) -> sql.Rows<Returns> { returns_in(books).read_only() }
-pub fn editable_returns(claimant: Claimant) -> Editable<Returns> { returns_in(claimant.books()) }
+pub fn editable_returns(sender: InTurn<Sender>) -> Editable<Returns> { returns_in(sender.books) }
 
 pub type Reversals {}
 Reversals is tables.Shared { name = "reversal" }
@@ -410,8 +432,8 @@ fn reversals_in(books: Books) -> Editable<Reversals> {
   Reversals.rows().restrict_to("distributor_id = {books.distributor_id}")
 }
 
-pub fn editable_reversals(claimant: Claimant) -> Editable<Reversals> {
-  reversals_in(claimant.books())
+pub fn editable_reversals(sender: InTurn<Sender>) -> Editable<Reversals> {
+  reversals_in(sender.books)
 }
 
 pub type Credits {}
@@ -422,7 +444,7 @@ fn credits_in(books: Books) -> Editable<Credits> {
 }
 
 pub fn credits(books: Books) -> sql.Rows<Credits> { credits_in(books).read_only() }
-pub fn editable_credits(claimant: Claimant) -> Editable<Credits> { credits_in(claimant.books()) }
+pub fn editable_credits(sender: InTurn<Sender>) -> Editable<Credits> { credits_in(sender.books) }
 
 // The rows that say what's in stock.
 pub data StockTables {
@@ -474,8 +496,8 @@ fn approvals_in(books: Books) -> Editable<Approvals> {
 
 pub fn shared_approvals(books: Books) -> sql.Rows<Approvals> { approvals_in(books).read_only() }
 
-pub fn claimable_approvals(claimant: Claimant) -> Editable<Approvals> {
-  approvals_in(claimant.books())
+pub fn claimable_approvals(sender: InTurn<Sender>) -> Editable<Approvals> {
+  approvals_in(sender.books)
 }
 
 pub type Shares {}

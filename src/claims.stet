@@ -8,13 +8,12 @@ import server/http
 import server/row
 import server/slots
 import server/verbs { Verbs }
-import ./access { Books, Claimant, Sender }
+import ./access { Books, InTurn, Sender }
 import ./credits
 import ./lines { Line, Outcome }
 import ./resale_lines
 import ./return_lines
 import ./settlement { Settlement }
-import ./turn_queue { Turn }
 import ./turns
 import ./values { Code, Money, Paging }
 
@@ -47,21 +46,21 @@ Answer is Json { is_saved = true }
 
 // A distributor's claims join the queue one at a time, so that they stay in order, and a pile of
 // them doesn't go ahead of everyone who comes later.
-fn submit_in_turn(sender: Sender, new: NewClaim) -> http.Response {
-  slots.run_when_free("claims of {sender.books.distributor_id}", () => 1, time_limit, () => {
-    turns.transaction(:claim, turns_for(sender.books, new), tx => {
-      submit(sender.lock(edit tx), edit tx, new)
-    })
+fn submit_in_turn(caller: Sender, new: NewClaim) -> http.Response {
+  slots.run_when_free("claims of {caller.books.distributor_id}", () => 1, time_limit, () => {
+    caller.in_turn(
+      approvals_to_wait_for(caller.books, new),
+      (sender, tx) => submit(sender, edit tx, new),
+    )
   }) else fail turns.busy()
 }
 
 // A claim that's sent again only gets its first answer, so it needs no approval.
-fn turns_for(books: Books, new: NewClaim) -> List<Turn> {
-  approval_ids = db.all<Int>("""
+fn approvals_to_wait_for(books: Books, new: NewClaim) -> List<Int> {
+  db.all<Int>("""
     select id from {approvals_for(books, new.lines)}
     where not exists (select 1 from {access.claims(books)} where claim.reference = {new.reference})
     """)
-  [Turn.distributor(books.distributor_id)] + approval_ids.map(id => Turn.approval(id))
 }
 
 // Returns the approvals that some lines could use.
@@ -88,25 +87,25 @@ fn approvals_for(books: Books, sent: [Line]) -> sql.Rows<access.Approvals> {
 data Earlier is Row { id: Int, sent: json.AsText<NewClaim> }
 
 // A claim that's sent again gets its first answer, so it's always safe to retry one.
-fn submit(claimant: Claimant, edit tx: Tx, new: NewClaim) -> http.Response {
-  claims = access.editable_claims(claimant)
+fn submit(sender: InTurn<Sender>, edit tx: Tx, new: NewClaim) -> http.Response {
+  claims = access.editable_claims(sender)
   if tx.one<Earlier>("select id, sent from {claims} where reference = {new.reference}")
       is some(earlier) {
     if earlier.sent.value != new {
       fail error.conflict("A claim with other lines already has that reference.", code: "taken")
     }
 
-    return http.json(200, json.encode(show_claim(claimant.books(), edit tx, earlier.id)))
+    return http.json(200, json.encode(show_claim(sender.books, edit tx, earlier.id)))
   }
 
   id = row.required(tx.execute_one<Int>("""
     insert into {claims} (distributor_id, reference, sent)
-    values ({claimant.books().distributor_id}, {new.reference}, {json.AsText(copy new)}) returning id
+    values ({sender.distributor_id()}, {new.reference}, {json.AsText(copy new)}) returning id
     """))
-  answer = Answer { lines: settle_all(claimant, edit tx, id, new.lines) }
-  claimant.user.check_token(edit tx)
+  answer = Answer { lines: settle_all(sender, edit tx, id, new.lines) }
+  sender.check_token(edit tx)
   credit = answer.lines.sum(outcome => outcome.credit)
-  credits.issue(claimant, edit tx, id, credit)
+  credits.issue(sender, edit tx, id, credit)
   summary = row.required(tx.execute_one<Summary>("""
     update {claims} set credit = {credit}, answer = {json.AsText(copy answer)} where id = {id}
     returning id, reference, received_at, credit
@@ -115,7 +114,7 @@ fn submit(claimant: Claimant, edit tx: Tx, new: NewClaim) -> http.Response {
 }
 
 // Returns the outcomes in the order that the lines were sent.
-fn settle_all(claimant: Claimant, edit tx: Tx, claim_id: Int, sent: [Line]) -> List<Outcome> {
+fn settle_all(sender: InTurn<Sender>, edit tx: Tx, claim_id: Int, sent: [Line]) -> List<Outcome> {
   // Without this, another copy could change an approval while a line is using it.
   claim before resale_lines.settle(_, _, _) { lock_approvals returned _ }
   claim before return_lines.settle(_, _, _) { lock_approvals returned _ }
@@ -125,8 +124,8 @@ fn settle_all(claimant: Claimant, edit tx: Tx, claim_id: Int, sent: [Line]) -> L
     sent.size == 1 or result.sum(outcome => outcome.matches.size) <= 10_000
   }
 
-  approval_ids = lock_approvals(claimant, edit tx, sent)
-  var settlement = Settlement(claimant, edit tx, claim_id, approval_ids, sent)
+  approval_ids = lock_approvals(sender, edit tx, sent)
+  var settlement = Settlement(sender, edit tx, claim_id, approval_ids, sent)
   today = values.latest_day()
   var settled = List<(Int, Outcome)>(), match_count = 0
   for at in lines.settling_order(sent) {
@@ -154,11 +153,11 @@ fn settle_all(claimant: Claimant, edit tx: Tx, claim_id: Int, sent: [Line]) -> L
 }
 
 // Returns their ids. More may have been entered or shared since the claim joined the queue.
-fn lock_approvals(claimant: Claimant, edit tx: Tx, sent: [Line]) -> List<Int> {
+fn lock_approvals(sender: InTurn<Sender>, edit tx: Tx, sent: [Line]) -> List<Int> {
   claim if succeeds { access.lock_approvals returned _ }
 
-  ids = tx.all<Int>("select id from {approvals_for(claimant.books(), sent)} order by id")
-  access.lock_approvals(edit tx, access.claimable_approvals(claimant), ids)
+  ids = tx.all<Int>("select id from {approvals_for(sender.books, sent)} order by id")
+  access.lock_approvals(edit tx, access.claimable_approvals(sender), ids)
   ids
 }
 

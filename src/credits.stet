@@ -5,7 +5,7 @@ import sql { Row }
 import server/db { Page, Tx }
 import server/http
 import server/verbs { Verbs }
-import ./access { Books, Claimant }
+import ./access { Books, InTurn, Sender }
 import ./values { Money, Paging }
 
 pub fn add_routes(edit router: access.Router) {
@@ -14,13 +14,13 @@ pub fn add_routes(edit router: access.Router) {
 
 // A distributor's credits are numbered from 1, with no gaps. Its books are locked, so they're also
 // committed in that order, and a reader who follows them misses none.
-pub fn issue(claimant: Claimant, edit tx: Tx, claim_id: Int, amount: Money) {
+pub fn issue(sender: InTurn<Sender>, edit tx: Tx, claim_id: Int, amount: Money) {
   if amount == 0 { return }
-  credits = access.editable_credits(claimant)
+  credits = access.editable_credits(sender)
   last = tx.one<Int>("select number from {credits} order by number desc limit 1") else 0
   tx.execute("""
     insert into {credits} (distributor_id, number, claim_id, amount)
-    values ({claimant.books().distributor_id}, {last + 1}, {claim_id}, {amount})
+    values ({sender.distributor_id()}, {last + 1}, {claim_id}, {amount})
     """)
 }
 

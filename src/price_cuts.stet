@@ -7,7 +7,7 @@ import time { Date }
 import server/db { Tx }
 import server/http { Created }
 import server/verbs { Verbs }
-import ./access { Bookkeeper, Books, Clerk }
+import ./access { Books, Clerk, InTurn }
 import ./cutting { Candidate }
 import ./purchases { Purchase }
 import ./turns
@@ -39,19 +39,24 @@ pub data PriceCut is Json, Row {
   amount: Money,
 }
 
-fn add_in_turn(clerk: Clerk, id: Int, new: NewPriceCut) -> Created<PriceCut> {
-  clerk.in_turn((keeper, tx) => add_price_cut(keeper, edit tx, id, new))
+fn add_in_turn(caller: Clerk, id: Int, new: NewPriceCut) -> Created<PriceCut> {
+  caller.in_turn((clerk, tx) => add_price_cut(clerk, edit tx, id, new))
 }
 
-fn add_price_cut(keeper: Bookkeeper, edit tx: Tx, id: Int, new: NewPriceCut) -> Created<PriceCut> {
-  books = keeper.locked.books
+fn add_price_cut(
+  clerk: InTurn<Clerk>,
+  edit tx: Tx,
+  id: Int,
+  new: NewPriceCut,
+) -> Created<PriceCut> {
+  books = clerk.books
   purchase = error.found(tx.find<Purchase>(access.purchases(books), id))
   error.check(new.to_price < new.from_price, "to_price has to be less than from_price.")
   error.check(new.cut_on >= purchase.purchased_on, "cut_on can't be before the purchase.")
   error.check(new.cut_on <= values.latest_day(), "cut_on can't be in the future.")
 
   cut = tx.execute_one<PriceCut>("""
-    insert into {access.editable_price_cuts(keeper)}
+    insert into {access.editable_price_cuts(clerk)}
       (distributor_id, purchase_id, reference, quantity, from_price, to_price, cut_on)
     values ({books.distributor_id}, {id}, {new.reference}, {new.quantity}, {new.from_price},
       {new.to_price}, {new.cut_on})
@@ -59,13 +64,13 @@ fn add_price_cut(keeper: Bookkeeper, edit tx: Tx, id: Int, new: NewPriceCut) -> 
     """)
     else fail error.conflict("A cut on this purchase already has that reference.", code: "taken")
 
-  move_to_new_lot(keeper, edit tx, purchase, cut)
+  move_to_new_lot(clerk, edit tx, purchase, cut)
   Created(cut)
 }
 
 // A claimed unit is already down to its approved price, so only unclaimed ones can be cut.
-fn move_to_new_lot(keeper: Bookkeeper, edit tx: Tx, purchase: Purchase, cut: PriceCut) {
-  lots = access.editable_lots(keeper.locked)
+fn move_to_new_lot(clerk: InTurn<Clerk>, edit tx: Tx, purchase: Purchase, cut: PriceCut) {
+  lots = access.editable_lots(clerk)
   sources = tx.all<Candidate>("""
     select id, coalesce(cut_on, purchased_on) as priced_on, units - claimed as unclaimed from {lots}
     where purchase_id = {purchase.id} and cost = {cut.from_price} and claimed < units order by id
@@ -75,12 +80,12 @@ fn move_to_new_lot(keeper: Bookkeeper, edit tx: Tx, purchase: Purchase, cut: Pri
     code: "too_few_units",
   )
 
-  distributor_id = keeper.locked.books.distributor_id
+  distributor_id = clerk.distributor_id()
   for at, share in shares {
     if share == 0 { continue }
     tx.must_change("update {lots} set units = units - {share} where id = {sources[at].id}")
     tx.execute("""
-      insert into {access.editable_cut_sources(keeper)} (distributor_id, cut_id, lot_id, units)
+      insert into {access.editable_cut_sources(clerk)} (distributor_id, cut_id, lot_id, units)
       values ({distributor_id}, {cut.id}, {sources[at].id}, {share})
       """)
   }
@@ -92,16 +97,16 @@ fn move_to_new_lot(keeper: Bookkeeper, edit tx: Tx, purchase: Purchase, cut: Pri
     """)
 }
 
-fn withdraw_in_turn(clerk: Clerk, id: Int, cut: Int) {
-  clerk.in_turn((keeper, tx) => withdraw_cut(keeper, edit tx, id, cut))
+fn withdraw_in_turn(caller: Clerk, id: Int, cut: Int) {
+  caller.in_turn((clerk, tx) => withdraw_cut(clerk, edit tx, id, cut))
 }
 
 data CutLot is Row { id: Int, units: Units, cut_quantity: Quantity }
 data Source is Row { lot_id: Int, units: Quantity }
 
 // This is for a cut that was entered wrongly. Its units go back to the lots that they came from.
-fn withdraw_cut(keeper: Bookkeeper, edit tx: Tx, id: Int, cut: Int) {
-  (lots, cuts) = (access.editable_lots(keeper.locked), access.editable_price_cuts(keeper))
+fn withdraw_cut(clerk: InTurn<Clerk>, edit tx: Tx, id: Int, cut: Int) {
+  (lots, cuts) = (access.editable_lots(clerk), access.editable_price_cuts(clerk))
   lot = error.found(tx.one<CutLot>("""
     select lot.id, units, quantity as cut_quantity from {lots} join {cuts} on price_cut.id = cut_id
     where price_cut.id = {cut} and price_cut.purchase_id = {id}
@@ -113,12 +118,12 @@ fn withdraw_cut(keeper: Bookkeeper, edit tx: Tx, id: Int, cut: Int) {
     )
   }
 
-  matches = access.matches(keeper.locked.books)
+  matches = access.matches(clerk.books)
   if tx.one<Int>("select id from {matches} where lot_id = {lot.id} limit 1") is not none {
     fail error.conflict("A resale has been matched to this cut's units.", code: "already_claimed")
   }
 
-  sources = access.editable_cut_sources(keeper)
+  sources = access.editable_cut_sources(clerk)
   for source in tx.all<Source>("select lot_id, units from {sources} where cut_id = {cut}") {
     tx.must_change("update {lots} set units = units + {source.units} where id = {source.lot_id}")
   }

@@ -7,7 +7,7 @@ import time { Date }
 import server/db { Page, Tx }
 import server/http { Created }
 import server/verbs { Verbs }
-import ./access { Bookkeeper, Books, Clerk }
+import ./access { Books, Clerk, InTurn }
 import ./catalog
 import ./matching
 import ./price_cuts { PriceCut }
@@ -42,15 +42,15 @@ pub data Purchase is Json, Row {
   purchased_on: Date,
 }
 
-fn add_in_turn(clerk: Clerk, new: NewPurchase) -> Created<Purchase> {
-  clerk.in_turn((keeper, tx) => add_purchase(keeper, edit tx, new))
+fn add_in_turn(caller: Clerk, new: NewPurchase) -> Created<Purchase> {
+  caller.in_turn((clerk, tx) => add_purchase(clerk, edit tx, new))
 }
 
-fn add_purchase(keeper: Bookkeeper, edit tx: Tx, new: NewPurchase) -> Created<Purchase> {
+fn add_purchase(clerk: InTurn<Clerk>, edit tx: Tx, new: NewPurchase) -> Created<Purchase> {
   catalog.check_sku(edit tx, new.sku)
-  distributor_id = keeper.locked.books.distributor_id
+  distributor_id = clerk.distributor_id()
   purchase = tx.execute_one<Purchase>("""
-    insert into {access.editable_purchases(keeper)}
+    insert into {access.editable_purchases(clerk)}
       (distributor_id, reference, sku, quantity, unit_price, purchased_on)
     values
       ({distributor_id}, {new.reference}, {new.sku}, {new.quantity}, {new.unit_price}, {new.purchased_on})
@@ -59,7 +59,7 @@ fn add_purchase(keeper: Bookkeeper, edit tx: Tx, new: NewPurchase) -> Created<Pu
     else fail error.conflict("A purchase already has that reference.", code: "taken")
 
   tx.execute("""
-    insert into {access.editable_lots(keeper.locked)}
+    insert into {access.editable_lots(clerk)}
       (distributor_id, purchase_id, sku, purchased_on, cost, units)
     values
       ({distributor_id}, {purchase.id}, {new.sku}, {new.purchased_on}, {new.unit_price}, {new.quantity})
@@ -100,21 +100,21 @@ fn show_purchase(books: Books, edit tx: Tx, id: Int) -> PurchaseInFull {
 
 data Correction is Json { unit_price: Price }
 
-fn correct_in_turn(clerk: Clerk, id: Int, correction: Correction) -> PurchaseInFull {
-  clerk.in_turn((keeper, tx) => correct_price(keeper, edit tx, id, correction.unit_price))
+fn correct_in_turn(caller: Clerk, id: Int, correction: Correction) -> PurchaseInFull {
+  caller.in_turn((clerk, tx) => correct_price(clerk, edit tx, id, correction.unit_price))
 }
 
 // This is for a price that was keyed wrongly. Earlier matches keep what they earned.
-fn correct_price(keeper: Bookkeeper, edit tx: Tx, id: Int, price: Price) -> PurchaseInFull {
-  books = keeper.locked.books
+fn correct_price(clerk: InTurn<Clerk>, edit tx: Tx, id: Int, price: Price) -> PurchaseInFull {
+  books = clerk.books
   if error.found(tx.find<Purchase>(access.purchases(books), id)).unit_price != price {
     check_no_cuts(books, edit tx, id)
     check_live_credits(books, edit tx, id, price)
     tx.must_change(
-      "update {access.editable_purchases(keeper)} set unit_price = {price} where id = {id}"
+      "update {access.editable_purchases(clerk)} set unit_price = {price} where id = {id}"
     )
     tx.must_change(
-      "update {access.editable_lots(keeper.locked)} set cost = {price} where purchase_id = {id}"
+      "update {access.editable_lots(clerk)} set cost = {price} where purchase_id = {id}"
     )
   }
 
@@ -147,13 +147,13 @@ fn check_live_credits(books: Books, edit tx: Tx, id: Int, price: Price) {
   }
 }
 
-fn delete_in_turn(clerk: Clerk, id: Int) {
-  clerk.in_turn((keeper, tx) => delete_purchase(keeper, edit tx, id))
+fn delete_in_turn(caller: Clerk, id: Int) {
+  caller.in_turn((clerk, tx) => delete_purchase(clerk, edit tx, id))
 }
 
 // This is for a purchase that was entered wrongly. Its lot goes with it.
-fn delete_purchase(keeper: Bookkeeper, edit tx: Tx, id: Int) {
-  books = keeper.locked.books
+fn delete_purchase(clerk: InTurn<Clerk>, edit tx: Tx, id: Int) {
+  books = clerk.books
   matched = tx.one<Int>("""
     select lot.id from {access.lots(books)} join {access.matches(books)} on lot_id = lot.id
     where purchase_id = {id} limit 1
@@ -163,5 +163,5 @@ fn delete_purchase(keeper: Bookkeeper, edit tx: Tx, id: Int) {
   }
 
   check_no_cuts(books, edit tx, id)
-  tx.must_change("delete from {access.editable_purchases(keeper)} where id = {id}")
+  tx.must_change("delete from {access.editable_purchases(clerk)} where id = {id}")
 }

@@ -3,7 +3,7 @@ import format
 import sql { Row }
 import server/db { Tx }
 import server/row
-import ./access { Books, Claimant }
+import ./access { Books, InTurn, Sender }
 import ./lines { Basis, Line, Outcome, Part, ResaleLine }
 import ./matching { Lot, Match, Offer }
 import ./resale { Tally }
@@ -14,10 +14,10 @@ import ./stock
 import ./values { Money, Price, Units }
 
 pub fn settle(edit settlement: Settlement, edit tx: Tx, line: ResaleLine) -> Outcome {
-  (resale_id, tally) = record(settlement.claimant, edit tx, line)
+  (resale_id, tally) = record(settlement.sender, edit tx, line)
     else return Line.resale(line).rejected_as(:differs_from_earlier)
 
-  books = settlement.claimant.books()
+  books = settlement.sender.books
   approvals = offers_for(books, edit tx, line).filter(each => settlement.may_use(each.offer.id))
   offers = approvals.map(each => each.offer)
   approved = resale.approved_units(tally, line.sold_on, offers)
@@ -56,8 +56,8 @@ data Earlier is Row { id: Int, line: ResaleLine, returned: Units, live: Units, m
 
 // Saves the resale, even if none of it will be matched, and returns its id. Until some of it has
 // been matched, the distributor can correct it by sending it again. Returns none if it's too late.
-fn record(claimant: Claimant, edit tx: Tx, line: ResaleLine) -> (Int, Tally)? {
-  (resales, matches) = (access.editable_resales(claimant), access.matches(claimant.books()))
+fn record(sender: InTurn<Sender>, edit tx: Tx, line: ResaleLine) -> (Int, Tally)? {
+  (resales, matches) = (access.editable_resales(sender), access.matches(sender.books))
   found = tx.one<Earlier>("""
     select resale.*, coalesce(sum(resale_match.live), 0) as live, count(resale_match.id) as match_count
     from {resales} left join {matches} on resale_match.resale_id = resale.id
@@ -67,7 +67,7 @@ fn record(claimant: Claimant, edit tx: Tx, line: ResaleLine) -> (Int, Tally)? {
   earlier = found else {
     id = row.required(tx.execute_one<Int>("""
       insert into {resales} (distributor_id, reference, customer, sku, quantity, sold_on)
-      values ({claimant.books().distributor_id}, {line.reference}, {line.customer}, {line.sku},
+      values ({sender.distributor_id()}, {line.reference}, {line.customer}, {line.sku},
         {line.quantity}, {line.sold_on})
       returning id
       """))
@@ -144,19 +144,19 @@ fn save_match(
   source: NamedLot,
   found: Match,
 ) {
-  (claimant, claim_id) = (settlement.claimant, settlement.claim_id)
+  (sender, claim_id) = (settlement.sender, settlement.claim_id)
   tx.execute("""
-    insert into {access.editable_matches(claimant)}
+    insert into {access.editable_matches(sender)}
       (distributor_id, claim_id, resale_id, approval_id, lot_id, quantity, unit_credit, paid)
-    values ({claimant.books().distributor_id}, {claim_id}, {resale_id}, {offer.id}, {source.lot.id},
+    values ({sender.distributor_id()}, {claim_id}, {resale_id}, {offer.id}, {source.lot.id},
       {found.quantity}, {found.unit_credit}, {source.paid})
     """)
   tx.must_change("""
-    update {access.editable_lots(claimant.locked)} set claimed = claimed + {found.quantity}
+    update {access.editable_lots(sender)} set claimed = claimed + {found.quantity}
     where id = {source.lot.id}
     """)
   tx.must_change("""
-    update {access.claimable_approvals(claimant)} set used = used + {found.quantity}
+    update {access.claimable_approvals(sender)} set used = used + {found.quantity}
     where id = {offer.id}
     """)
 }

@@ -12,7 +12,7 @@ import ./settlement { Settlement }
 import ./values { Money, Quantity, Units }
 
 pub fn settle(edit settlement: Settlement, edit tx: Tx, line: ReturnLine) -> Outcome {
-  so_far = accepted_under(settlement.claimant.books(), edit tx, line.reference)
+  so_far = accepted_under(settlement.sender.books, edit tx, line.reference)
   repeated = reversal.repeated_units(line, so_far)
   rest = if repeated < line.quantity {
     settle_rest(edit settlement, edit tx, line, repeated)
@@ -42,7 +42,7 @@ fn settle_rest(
 ) -> Rest {
   saved = tx.one<Resale>("""
     select id, sku, sold_on, quantity - returned as kept
-    from {access.resales(settlement.claimant.books())} where reference = {line.resale}
+    from {access.resales(settlement.sender.books)} where reference = {line.resale}
     """)
   if saved is some(resale) and resale.sold_on <= line.returned_on {
     return take_back(edit settlement, edit tx, line, repeated, resale)
@@ -64,7 +64,7 @@ fn take_back(
   resale: Resale,
 ) -> Rest {
   wanted = line.quantity - repeated
-  matches = latest_matches(settlement.claimant.books(), edit tx, resale.id)
+  matches = latest_matches(settlement.sender.books, edit tx, resale.id)
   taken = reversal.take_back(wanted, resale.kept, matches.map(each => each.earned))
 
   var parts = List<Part>()
@@ -127,15 +127,15 @@ fn save_return(
   accepted_before: Units,
   accepted: Quantity,
 ) -> Int {
-  (claimant, claim_id) = (settlement.claimant, settlement.claim_id)
+  (sender, claim_id) = (settlement.sender, settlement.claim_id)
   tx.must_change("""
-    update {access.editable_resales(claimant)} set returned = returned + {accepted}
+    update {access.editable_resales(sender)} set returned = returned + {accepted}
     where id = {resale_id}
     """)
   row.required(tx.execute_one<Int>("""
-    insert into {access.editable_returns(claimant)}
+    insert into {access.editable_returns(sender)}
       (distributor_id, claim_id, resale_id, reference, accepted_before, quantity, returned_on)
-    values ({claimant.books().distributor_id}, {claim_id}, {resale_id}, {line.reference},
+    values ({sender.distributor_id()}, {claim_id}, {resale_id}, {line.reference},
       {accepted_before}, {accepted}, {line.returned_on})
     returning id
     """))
@@ -149,23 +149,23 @@ fn save_reversal(
   saved: SavedMatch,
   quantity: Quantity,
 ) {
-  (claimant, claim_id) = (settlement.claimant, settlement.claim_id)
+  (sender, claim_id) = (settlement.sender, settlement.claim_id)
   tx.execute("""
-    insert into {access.editable_reversals(claimant)}
+    insert into {access.editable_reversals(sender)}
       (distributor_id, claim_id, return_id, match_id, quantity, unit_credit)
-    values ({claimant.books().distributor_id}, {claim_id}, {return_id}, {saved.earned.id},
+    values ({sender.distributor_id()}, {claim_id}, {return_id}, {saved.earned.id},
       {quantity}, {saved.earned.unit_credit})
     """)
   tx.must_change("""
-    update {access.editable_matches(claimant)} set returned = returned + {quantity}
+    update {access.editable_matches(sender)} set returned = returned + {quantity}
     where id = {saved.earned.id}
     """)
   tx.must_change("""
-    update {access.editable_lots(claimant.locked)} set claimed = claimed - {quantity}
+    update {access.editable_lots(sender)} set claimed = claimed - {quantity}
     where id = {saved.lot_id}
     """)
   tx.must_change("""
-    update {access.claimable_approvals(claimant)} set used = used - {quantity}
+    update {access.claimable_approvals(sender)} set used = used - {quantity}
     where id = {saved.approval_id}
     """)
 }

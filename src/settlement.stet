@@ -1,7 +1,7 @@
 // What the lines of one claim have in common while they're settled.
 import time { Date }
 import server/db { Tx }
-import ./access { Claimant }
+import ./access { InTurn, Sender }
 import ./lines { Line }
 import ./shelf { Cutoff, Shelf }
 import ./stock
@@ -11,7 +11,7 @@ import ./values { Quantity }
 // every match and reversal that's saved. Nothing else can change those rows while the books are
 // locked.
 pub type Settlement {
-  pub readonly claimant: Claimant,
+  pub readonly sender: InTurn<Sender>,
   pub readonly claim_id: Int,
   locked_approvals: Set<Int>,
   resale_references: Set<Text>,
@@ -19,7 +19,7 @@ pub type Settlement {
 }
 
 pub fn Settlement.new(
-  take claimant: Claimant,
+  take sender: InTurn<Sender>,
   edit tx: Tx,
   claim_id: Int,
   locked_approvals: [Int],
@@ -28,9 +28,9 @@ pub fn Settlement.new(
   sales = sent.filter_map(line => if line is :resale(sale) { copy sale } else { none })
   skus: List<Text> = sales.map(sale => copy sale.sku)
   references: List<Text> = sales.map(sale => copy sale.reference)
-  shelves = stock.shelves_by_sku(claimant.books(), edit tx, skus)
+  shelves = stock.shelves_by_sku(sender.books, edit tx, skus)
   Settlement {
-    claimant,
+    sender,
     claim_id,
     locked_approvals: Set.of(locked_approvals),
     resale_references: Set.of(references),

@@ -7,7 +7,7 @@ import time { Date }
 import server/db { Page, Tx }
 import server/http { Created }
 import server/verbs { Verbs }
-import ./access { Books, Clerk, LockedBooks, Reporter }
+import ./access { Books, Clerk, InTurn, Reporter }
 import ./catalog
 import ./turns
 import ./values { Code, Paging, Units }
@@ -32,8 +32,8 @@ data NewReport is Json { reference: Code, counted_on: Date, lines: Lines }
 data Report is Json, Row { id: Int, reference: Text, counted_on: Date }
 data ReportInFull is Json { report: format.Flat<Report>, lines: List<Line> }
 
-fn add_in_turn(reporter: Reporter, new: NewReport) -> Created<ReportInFull> {
-  reporter.in_turn((locked, tx) => add_report(locked, edit tx, new))
+fn add_in_turn(caller: Reporter, new: NewReport) -> Created<ReportInFull> {
+  caller.in_turn((reporter, tx) => add_report(reporter, edit tx, new))
 }
 
 data NewCount is Row {
@@ -44,15 +44,15 @@ data NewCount is Row {
   line: Line,
 }
 
-fn add_report(locked: LockedBooks, edit tx: Tx, new: NewReport) -> Created<ReportInFull> {
+fn add_report(reporter: InTurn<Reporter>, edit tx: Tx, new: NewReport) -> Created<ReportInFull> {
   skus: List<Text> = new.lines.map(line => copy line.sku)
   error.check(new.counted_on <= values.latest_day(), "counted_on can't be in the future.")
   error.check(Set.of(skus).size == skus.size, "A report can't list a product twice.")
   catalog.check_skus(edit tx, skus)
 
-  distributor_id = locked.books.distributor_id
+  distributor_id = reporter.distributor_id()
   report = tx.execute_one<Report>("""
-    insert into {access.editable_stock_reports(locked)} (distributor_id, reference, counted_on)
+    insert into {access.editable_stock_reports(reporter)} (distributor_id, reference, counted_on)
     values ({distributor_id}, {new.reference}, {new.counted_on})
     on conflict (distributor_id, reference) do nothing returning *
     """)
@@ -66,7 +66,7 @@ fn add_report(locked: LockedBooks, edit tx: Tx, new: NewReport) -> Created<Repor
     line: new.lines[position],
   })
 
-  _ = tx.insert_all(access.editable_stock_counts(locked), counts)
+  _ = tx.insert_all(access.editable_stock_counts(reporter), counts)
   Created(ReportInFull { report: format.Flat(report), lines: new.lines })
 }
 
@@ -87,8 +87,8 @@ fn show_report(books: Books, edit tx: Tx, id: Int) -> ReportInFull {
 }
 
 // This is for a report that was wrong. Its counts go with it, and no match is moved.
-fn withdraw_in_turn(clerk: Clerk, id: Int) {
-  clerk.in_turn((keeper, tx) => {
-    tx.must_change("delete from {access.editable_stock_reports(keeper.locked)} where id = {id}")
+fn withdraw_in_turn(caller: Clerk, id: Int) {
+  caller.in_turn((clerk, tx) => {
+    tx.must_change("delete from {access.editable_stock_reports(clerk)} where id = {id}")
   })
 }
