@@ -490,8 +490,8 @@ pub fn approvals(_: Employee) -> sql.Rows<Approvals> { Approvals.rows().read_onl
 pub fn editable_approvals(_: Sales) -> Editable<Approvals> { Approvals.rows() }
 
 fn approvals_in(books: Books) -> Editable<Approvals> {
-  own_shares = Shares.rows().where("distributor_id = {books.distributor_id}")
-  Approvals.rows().where("id in (select approval_id from {own_shares})")
+  own = ApprovalDistributors.rows().where("distributor_id = {books.distributor_id}")
+  Approvals.rows().where("id in (select approval_id from {own})")
 }
 
 pub fn shared_approvals(books: Books) -> sql.Rows<Approvals> { approvals_in(books).read_only() }
@@ -500,8 +500,14 @@ pub fn claimable_approvals(sender: InTurn<Sender>) -> Editable<Approvals> {
   approvals_in(sender.books)
 }
 
-pub type Shares {}
-Shares is tables.Shared { name = "approval_share" }
+// Each row lets one distributor claim under one approval.
+pub type ApprovalDistributors {}
+ApprovalDistributors is tables.Shared { name = "approval_share" }
 
-pub fn shares(_: Employee) -> sql.Rows<Shares> { Shares.rows().read_only() }
-pub fn editable_shares(_: Sales) -> Editable<Shares> { Shares.rows() }
+pub fn approval_distributors(_: Employee) -> sql.Rows<ApprovalDistributors> {
+  ApprovalDistributors.rows().read_only()
+}
+
+pub fn editable_approval_distributors(_: Sales) -> Editable<ApprovalDistributors> {
+  ApprovalDistributors.rows()
+}

@@ -14,16 +14,16 @@ pub fn in_order(wanted: Units, sources: [Units]) -> List<Units> {
 
   claim if wanted >= sources.sum() { result == sources }
 
-  var shares = List<Units>(), left: Units = wanted
+  var taken = List<Units>(), left: Units = wanted
   for done, available in sources {
-    invariant shares.size == done and shares.sum() + left == wanted
+    invariant taken.size == done and taken.sum() + left == wanted
 
-    share = min(left, available)
-    shares.push(share)
-    left -= share
+    units = min(left, available)
+    taken.push(units)
+    left -= units
   }
 
-  shares
+  taken
 }
 
 expect in_order(5, [2, 0, 4, 1]) == [2, 0, 3, 0]

@@ -55,8 +55,8 @@ fn usage_of(employee: Employee, edit tx: Tx, approval_id: Int) -> Usage {
   row.required(tx.one<Usage>("""
     select coalesce(sum(live * unit_credit), 0) as credited,
       array(
-        select distributor_id from {access.shares(employee)} where approval_id = {approval_id}
-        order by distributor_id) as distributor_ids
+        select distributor_id from {access.approval_distributors(employee)}
+        where approval_id = {approval_id} order by distributor_id) as distributor_ids
     from {access.all_matches(employee)} where approval_id = {approval_id}
     """))
 }

@@ -66,7 +66,7 @@ fn add_approval(sales: Sales, edit tx: Tx, new: NewApproval) -> Created<Approval
 
   for id in new.distributor_ids {
     found = tx.find<Known>(access.distributors(sales.employee), id)
-    add_share(
+    share_with(
       sales,
       edit tx,
       approval,
@@ -83,9 +83,9 @@ fn check_dates(starts_on: Date, ends_on: Date) {
 
 data Known is Row { id: Int }
 
-fn add_share(sales: Sales, edit tx: Tx, approval: Approval, distributor: Known) {
+fn share_with(sales: Sales, edit tx: Tx, approval: Approval, distributor: Known) {
   tx.execute("""
-    insert into {access.editable_shares(sales)} (approval_id, distributor_id)
+    insert into {access.editable_approval_distributors(sales)} (approval_id, distributor_id)
     values ({approval.id}, {distributor.id}) on conflict do nothing
     """)
 }
@@ -93,7 +93,7 @@ fn add_share(sales: Sales, edit tx: Tx, approval: Approval, distributor: Known) 
 fn share_approval(sales: Sales, edit tx: Tx, id: Int, distributor_id: Int) -> ApprovalInFull {
   approval = error.found(tx.find<Approval>(access.approvals(sales.employee), id))
   distributor = error.found(tx.find<Known>(access.distributors(sales.employee), distributor_id))
-  add_share(sales, edit tx, approval, distributor)
+  share_with(sales, edit tx, approval, distributor)
   in_full(sales.employee, edit tx, approval)
 }
 

@@ -4,11 +4,11 @@ import time { Date }
 import ./values { Quantity, Units }
 
 // A lot at the cut's `from_price`, which it reached on `priced_on`.
-pub data Candidate is Row { id: Int, priced_on: Date, unclaimed: Units }
+pub data Candidate is Row { priced_on: Date, unclaimed: Units }
 
 // Returns the units to take from each lot, or none if they have too few. The lots are in the order
 // that they were entered.
-pub fn shares(quantity: Quantity, lots: [Candidate]) -> List<Units>? {
+pub fn units_to_take(quantity: Quantity, lots: [Candidate]) -> List<Units>? {
   claim (result is none) == (lots.sum(lot => lot.unclaimed) < quantity)
   claim if result is some(taken) {
     taken.size == lots.size

@@ -26,14 +26,14 @@ pub data LotRow {
   claimed: Int = 0,
 }
 
-// `lot` is the one that it made, and `shares` has the units that it took from each earlier lot.
+// `lot` is the one that it made, and `taken` has the units that it took from each earlier lot.
 pub data CutRow {
   purchase: Size,
   lot: Size,
   quantity: Quantity,
   from: Price,
   amount: Money,
-  shares: List<Units>,
+  taken: List<Units>,
 }
 
 pub data ApprovalRow {
@@ -94,12 +94,12 @@ pub type Ledger {
   claim every lot in @lots { lot.purchase < @purchases.size }
 
   claim every cut in @cuts {
-    cut.shares.size == cut.lot < @lots.size
+    cut.taken.size == cut.lot < @lots.size
       and @lots[cut.lot].purchase == cut.purchase
       and cut.amount.units == cut.quantity * (cut.from.units - @lots[cut.lot].cost.units)
-      and cut.shares.sum() == cut.quantity
-      and every at, share in cut.shares {
-        if share > 0 {
+      and cut.taken.sum() == cut.quantity
+      and every at, units in cut.taken {
+        if units > 0 {
           @lots[at].purchase == @lots[cut.lot].purchase and @lots[at].cost == cut.from
         }
       }
@@ -244,7 +244,6 @@ pub fn Ledger.cut(
   require purchase < @purchases.size
 
   candidates = @lots.map(lot => Candidate {
-    id: 0,
     priced_on: lot.priced_on,
     unclaimed: if lot.purchase == purchase and lot.cost == from {
       lot.units - lot.claimed
@@ -253,35 +252,35 @@ pub fn Ledger.cut(
     },
   })
 
-  shares = cutting.shares(quantity, candidates) else return false
+  taken = cutting.units_to_take(quantity, candidates) else return false
   purchased_on = @lots.first_where(lot => lot.purchase == purchase)?.purchased_on
     else panic("a purchase has a lot")
   var lots = copy @lots
-  for at, share in shares {
+  for at, units in taken {
     invariant lots.size == @lots.size
     invariant every other in 0..lots.size {
       lots[other].purchase == @lots[other].purchase
         and lots[other].cost == @lots[other].cost
         and lots[other].claimed == @lots[other].claimed
-        and lots[other].units == @lots[other].units - if other < at { shares[other] } else { 0 }
+        and lots[other].units == @lots[other].units - if other < at { taken[other] } else { 0 }
     }
 
     invariant every other in 0..@purchases.size {
       units_in(lots, other)
-        == units_in(@lots, other) - if other == purchase { shares[..at].sum() } else { 0 }
+        == units_in(@lots, other) - if other == purchase { taken[..at].sum() } else { 0 }
     }
 
     invariant every other in 0..@purchases.size {
       cents_in(lots, other)
         == cents_in(@lots, other)
-          - if other == purchase { shares[..at].sum() * from.units } else { 0 }
+          - if other == purchase { taken[..at].sum() * from.units } else { 0 }
     }
 
-    lots[at].units -= share
+    lots[at].units -= units
   }
 
   amount = (from - to) * quantity
-  @cuts.push(CutRow { purchase, lot: lots.size, quantity, from, amount, shares })
+  @cuts.push(CutRow { purchase, lot: lots.size, quantity, from, amount, taken })
   lots.push(LotRow { purchase, purchased_on, priced_on: cut_on, cost: to, units: quantity })
   @lots = lots
   @purchases[purchase].cuts += amount
@@ -301,27 +300,27 @@ pub fn Ledger.withdraw(edit self, cut_at: Size) -> Bool {
   if own.units != cut.quantity or @matches.any(each => each.lot == cut.lot) { return false }
 
   var lots = copy @lots
-  for at, share in cut.shares {
+  for at, units in cut.taken {
     invariant lots.size == @lots.size
     invariant every other in 0..lots.size {
       lots[other].purchase == @lots[other].purchase
         and lots[other].cost == @lots[other].cost
         and lots[other].claimed == @lots[other].claimed
-        and lots[other].units == @lots[other].units + if other < at { cut.shares[other] } else { 0 }
+        and lots[other].units == @lots[other].units + if other < at { cut.taken[other] } else { 0 }
     }
 
     invariant every other in 0..@purchases.size {
       units_in(lots, other)
-        == units_in(@lots, other) + if other == own.purchase { cut.shares[..at].sum() } else { 0 }
+        == units_in(@lots, other) + if other == own.purchase { cut.taken[..at].sum() } else { 0 }
     }
 
     invariant every other in 0..@purchases.size {
       cents_in(lots, other)
         == cents_in(@lots, other)
-          + if other == own.purchase { cut.shares[..at].sum() * cut.from.units } else { 0 }
+          + if other == own.purchase { cut.taken[..at].sum() * cut.from.units } else { 0 }
     }
 
-    lots[at].units += share
+    lots[at].units += units
   }
 
   lots[cut.lot].units = 0
@@ -490,7 +489,6 @@ pub fn Ledger.give_back(edit self, sale: Size, quantity: Quantity) -> Reversal {
   claim every at in 0..@sales.size { at == sale or @sales[at] == (old @sales)[at] }
 
   earned = @matches.map(each => Earned {
-    id: 0,
     live: if each.sale == sale { each.live } else { 0 },
     unit_credit: each.unit_credit,
   })

@@ -68,25 +68,28 @@ fn add_price_cut(
   Created(cut)
 }
 
+data CandidateLot is Row { id: Int, candidate: Candidate }
+
 // A claimed unit is already down to its approved price, so only unclaimed ones can be cut.
 fn move_to_new_lot(clerk: InTurn<Clerk>, edit tx: Tx, purchase: Purchase, cut: PriceCut) {
   lots = access.editable_lots(clerk)
-  sources = tx.all<Candidate>("""
+  sources = tx.all<CandidateLot>("""
     select id, coalesce(cut_on, purchased_on) as priced_on, units - claimed as unclaimed from {lots}
     where purchase_id = {purchase.id} and cost = {cut.from_price} and claimed < units order by id
     """)
-  shares = cutting.shares(cut.quantity, sources) else fail error.conflict(
+  candidates = sources.map(source => source.candidate)
+  taken = cutting.units_to_take(cut.quantity, candidates) else fail error.conflict(
     "The purchase doesn't have that many unclaimed units that cost from_price.",
     code: "too_few_units",
   )
 
   distributor_id = clerk.distributor_id()
-  for at, share in shares {
-    if share == 0 { continue }
-    tx.must_change("update {lots} set units = units - {share} where id = {sources[at].id}")
+  for at, units in taken {
+    if units == 0 { continue }
+    tx.must_change("update {lots} set units = units - {units} where id = {sources[at].id}")
     tx.execute("""
       insert into {access.editable_cut_sources(clerk)} (distributor_id, cut_id, lot_id, units)
-      values ({distributor_id}, {cut.id}, {sources[at].id}, {share})
+      values ({distributor_id}, {cut.id}, {sources[at].id}, {units})
       """)
   }
 

@@ -97,6 +97,7 @@ fn accepted_under(books: Books, edit tx: Tx, reference: Str) -> Accepted? {
 }
 
 data SavedMatch is Row {
+  id: Int,
   earned: Earned,
   lot_id: Int,
   purchase_id: Int,
@@ -141,7 +142,7 @@ fn save_return(
     """))
 }
 
-// The units go back to their lot, and their share of the limit goes back to their approval.
+// The units go back to their lot, and no longer count toward their approval's limit.
 fn save_reversal(
   settlement: Settlement,
   edit tx: Tx,
@@ -153,12 +154,12 @@ fn save_reversal(
   tx.execute("""
     insert into {access.editable_reversals(sender)}
       (distributor_id, claim_id, return_id, match_id, quantity, unit_credit)
-    values ({sender.distributor_id()}, {claim_id}, {return_id}, {saved.earned.id},
+    values ({sender.distributor_id()}, {claim_id}, {return_id}, {saved.id},
       {quantity}, {saved.earned.unit_credit})
     """)
   tx.must_change("""
     update {access.editable_matches(sender)} set returned = returned + {quantity}
-    where id = {saved.earned.id}
+    where id = {saved.id}
     """)
   tx.must_change("""
     update {access.editable_lots(sender)} set claimed = claimed - {quantity}

@@ -32,7 +32,7 @@ test "a return reverses what its units earned, whatever has changed since" {
   })
 }
 
-test "a return frees its units, and its share of the limit" {
+test "a return frees its units, and makes room under the limit" {
   with_distributor(acme => {
     bolt = add_distributor("bolt")
     for each in [acme, bolt] { _ = each.buy("P1", 5, 10, "2027-01-05") }

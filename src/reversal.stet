@@ -18,21 +18,21 @@ pub fn repeated_units(line: ReturnLine, earlier: Accepted?) -> Units {
   claim before <= after <= max(before, line.quantity)
 
   // Nor is any left out. But a reference stays with its first resale and day.
-  claim if earlier is some(first)
-      and (first.resale != line.resale or first.returned_on != line.returned_on) {
+  claim if earlier is some(so_far)
+      and (so_far.resale != line.resale or so_far.returned_on != line.returned_on) {
     after == before
   } else {
     after >= line.quantity
   }
 
-  first = earlier else return 0
-  is_same = first.resale == line.resale and first.returned_on == line.returned_on
-  if is_same { min(first.units, line.quantity) } else { line.quantity }
+  so_far = earlier else return 0
+  is_same = so_far.resale == line.resale and so_far.returned_on == line.returned_on
+  if is_same { min(so_far.units, line.quantity) } else { line.quantity }
 }
 
 // A match as it was saved. `live` counts its units that haven't come back, and `unit_credit` is
 // what each of them earned at the time.
-pub data Earned is Row { id: Int, live: Units, unit_credit: Price }
+pub data Earned is Row { live: Units, unit_credit: Price }
 
 // `undone` has the units that come back from each match, and `amount` is what they had earned.
 pub data Reversal { accepted: Units, undone: List<Units>, amount: Money }

@@ -1,6 +1,6 @@
 const matches: List<Earned> = [
-  Earned { id: 2, live: 2, unit_credit: 1.25 },
-  Earned { id: 1, live: 4, unit_credit: 3 },
+  Earned { live: 2, unit_credit: 1.25 },
+  Earned { live: 4, unit_credit: 3 },
 ]
 
 test "each returned unit gives back its own credit, and not an average" {

@@ -85,7 +85,7 @@ type Kind =
   | report_withdrawal
   | amendment
   | spread_amendment
-  | share
+  | sharing
   | shared_claim
 
 // Sends one of a crowd of writes, and expects its usual answer.
@@ -102,7 +102,7 @@ fn MonthEnd.write(self, kind: Kind, at: Size) {
     :report_withdrawal => expect @acme.withdraw_report(@reports[at]).status() == 204
     :amendment => expect admin().patch("/approvals/{@approvals[0]}", limit).status() == 200
     :spread_amendment => expect admin().patch("/approvals/{@approvals[at]}", limit).status() == 200
-    :share => expect admin()
+    :sharing => expect admin()
         .put("/approvals/{@approvals[0]}/distributors/{@sharers[at].id}", "")
         .status()
       == 200
@@ -173,7 +173,7 @@ test "no crowd of waiting writes holds up other callers, and each gets its usual
 // The queue keeps one copy's writes apart, so this is what shows that they take the locks too.
 test "each write waits for another copy's lock on its distributor, or on its approval" {
   set_time_limit(5m)
-  kind = each(Kind.all.filter(kind => kind != :share))
+  kind = each(Kind.all.filter(kind => kind != :sharing))
   with_distributor(acme => {
     month_end = MonthEnd(acme)
     (distributor_id, approval_ids): (Int, List<Int>) = match kind {
