@@ -1,34 +1,42 @@
 # Special Price Claims
 
-A manufacturer's HTTP service, on Postgres, that checks distributors' claims for discounted resales.
-Sales managers approve a special price for one customer and product. Billing records what each
-distributor bought, and the price cuts that it has credited. Distributors report their stock, and
-send resale and return lines. The service matches each resale to an approval and an earlier purchase
-that was still on the shelf, issues the credit, says why it rejected any units, and shows what each
-approval could still cost.
+Distributors buy a manufacturer's products at a standard price. Sometimes a sales manager approves a
+lower price for resales to one customer, and the distributor then claims the difference. This HTTP
+service checks those claims for the manufacturer, and keeps its data in Postgres.
 
-[NOTES.md](NOTES.md) has the rules that must hold, and those that the spec leaves unsaid.
+Sales managers enter the approvals. Billing records what each distributor bought, and any price cuts
+that it has already credited. Distributors report their stock, and send claims that list their
+resales and their customers' returns. The service matches each resale to an approval and an earlier
+purchase, issues the credit, and says why it rejected any units. It also shows what each approval
+could still cost.
 
-## Running it
+[SPEC.md](SPEC.md) is the owner's brief, and [NOTES.md](NOTES.md) has the detailed rules.
 
-It needs Postgres 14 or later, and makes its own tables. Any number of copies can share a database.
+## Settling a first claim
+
+You need `stet`, Postgres 14 or later, `openssl` and `curl` 7.82 or later. Paste these commands into a
+shell in the project's folder. The first few build the server, start it on port 8080 with an empty
+development database, and wait until it answers.
 
     stet build
     export ADMIN_TOKEN=$(openssl rand -hex 16)
-    kit/bin/with-database tmp/main &
+    DATA=$(mktemp -d) kit/bin/with-database tmp/main > server.log 2>&1 &
+    SERVER=$!
+    curl -s --retry 60 --retry-delay 1 --retry-connrefused 127.0.0.1:8080/healthz; echo
 
-That serves http://127.0.0.1:8080 on a development database. To use your own, set `DATABASE_URL` and
-run the program itself. `HOST` and `PORT` say where it listens, and `HOSTS` lists its names. Claims,
-and writes that wait for another copy, can hold ten of a copy's 16 connections, so if you set
-`SQL_POOL`, keep it well above ten. Each waiting write keeps its caller's connection open, and those
-may take three eighths of `ulimit -Hn`.
+    get() { curl -sS "127.0.0.1:8080$2" -H "Authorization: Bearer $1"; echo; }
+    post() { curl -sS "127.0.0.1:8080$2" -H "Authorization: Bearer $1" --json "$3"; echo; }
 
-    post() { curl -s "127.0.0.1:8080$2" -H "Authorization: Bearer $1" --json "$3"; echo; }
+The admin adds a product, a customer and the distributor Acme, and gives Acme a token.
+
     post $ADMIN_TOKEN /products '{"sku": "CB-20", "name": "20 A breaker", "standard_price": 10.00}'
     post $ADMIN_TOKEN /customers '{"code": "CITY", "name": "City Hospital"}'
     post $ADMIN_TOKEN /distributors '{"name": "Acme"}'
     post $ADMIN_TOKEN /accounts '{"name": "ann", "role": "distributor", "distributor_id": 1}'
     ACME=$(post $ADMIN_TOKEN /accounts/2/token '' | cut -d '"' -f 4)
+
+Acme bought 100 units at 10.00, and their price was later cut to 9.50. It's approved a price of 7.00
+for 50 units that it sells to the hospital.
 
     post $ADMIN_TOKEN /distributors/1/purchases '{"reference": "PO-1", "sku": "CB-20",
       "quantity": 100, "unit_price": 10.00, "purchased_on": "2026-01-05"}'
@@ -38,22 +46,42 @@ may take three eighths of `ulimit -Hn`.
       "price": 7.00, "starts_on": "2026-01-01", "ends_on": "2026-06-30", "quantity_limit": 50,
       "distributor_ids": [1]}'
 
+Acme claims for a resale of 60 units, of which 12 came back.
+
     post $ACME /distributors/1/claims '{"reference": "FEB", "lines": [
       {"type": "resale", "reference": "INV-7/1", "customer": "CITY", "sku": "CB-20",
        "quantity": 60, "sold_on": "2026-02-10"},
       {"type": "return", "reference": "RMA-1", "resale": "INV-7/1",
        "quantity": 12, "returned_on": "2026-02-20"}]}'
-    curl -s 127.0.0.1:8080/approvals/1 -H "Authorization: Bearer $ADMIN_TOKEN"
+    get $ADMIN_TOKEN /approvals/1
 
 Of the 60 units, 50 earn 2.50 each, and 10 are rejected as `limit_reached`. The return takes back
 those 10, and two that were credited. So the claim's `credit` is 120.00, and the approval
 `could_still_cost` 5.00.
 
-To upgrade from a build that can't withdraw cuts, stop all of its copies first, since it takes other
-locks. A build that has no stock reports ignores them, so stop its copies before the first report is
-entered. A build that can't correct prices fails to match any resale once this one has started, so
-stop its copies first too. Do the same with a build that can't take the rest of a return, which
-fails on one that has been accepted in parts. None of them starts again on the new tables.
+The service never hears of ordinary sales. So a stock report says what was left at the end of a day,
+including any units in transit, and later resales can take only that many of the earlier purchases.
+
+    post $ACME /distributors/1/stock-reports '{"reference": "JAN", "counted_on": "2026-01-31",
+      "lines": [{"sku": "CB-20", "on_hand": 70}]}'
+    get $ACME '/distributors/1/stock?sku=CB-20&on=2026-02-15'
+
+Of those 70 units, 48 are already claimed, so 22 are left. When you've finished, stop the server.
+
+    kill $SERVER
+
+## Running it on your own database
+
+Run the program with `DATABASE_URL` and an `ADMIN_TOKEN` of at least 16 bytes. It makes its own
+tables, and any number of copies can share a database. `HOST` and `PORT` say where it listens, and
+`HOSTS` lists the names that it answers to.
+
+Claims, and writes that wait for another copy, can hold ten of a copy's 16 connections, so if you set
+`SQL_POOL`, keep it well above ten. Each waiting write keeps its caller's connection open, and those
+may take three eighths of `ulimit -Hn`.
+
+To upgrade, stop all of the old copies, and then start the new ones. They update the tables as they
+start, and an older build may then refuse to run on them.
 
 ## Routes
 
@@ -92,8 +120,8 @@ A list has up to 100 `items`, and a `next` to pass as `?after=`. Approvals can b
 `reference`, `customer` and `sku`, purchases by `reference` and `sku`, and claims and stock reports by
 `reference`. [src/rejections.stet](src/rejections.stet) lists the reasons for a rejection.
 
-`GET /healthz` gets 503 if the database hasn't answered it in ten seconds, and 200 again once it does,
-with no restart. A copy that's only busy with claims or waiting writes gets 200.
+`GET /healthz` answers within 15 seconds. It gets 503 if the database hasn't answered it in ten, and
+200 again once it does, with no restart. A copy that's only busy with claims or waiting writes gets 200.
 
 ## Putting a mistake right
 
@@ -119,129 +147,47 @@ stands for good, and so the purchase's own price can no longer be corrected.
 order of matching. That gets 409 while any of them has a later cut (`cut_again`), and for good once a
 resale has been matched to any of them (`already_claimed`), even if they were returned.
 
-**Withdraw a stock report** if its count was too low, since a higher count doesn't undo a lower one.
-The reference of a report or a cut that's withdrawn can be used again.
+**Withdraw a stock report** if it's wrong, since a higher count doesn't undo a lower one. Lines that it
+left `not_in_stock` can then be sent again. A withdrawn report's or cut's reference is free to use.
 
-## Stock reports
+## What's proved, and what's only tested
 
-The service never hears of ordinary sales, so a report says what was left at the end of a day,
-including any units in transit.
+`stet prove` checks the proofs, and `stet test --scripts` runs the tests. No proof can see what a SQL
+statement does, so the proofs are about the service's decisions, given the rows that it has loaded.
 
-    post $ACME /distributors/1/stock-reports '{"reference": "JAN", "counted_on": "2026-01-31",
-      "lines": [{"sku": "CB-20", "on_hand": 70}]}'
+### Proved
 
-Resales after that day can then take only that many units from the purchases made by it, and those
-are the newest. Here 48 are already claimed, so 22 are left. Units that a report keeps from a line
-are rejected as `not_in_stock`, and can be sent again. [NOTES.md](NOTES.md) has the exact rule.
+- A resale takes no more units than its purchases have unclaimed, or than its approvals have left.
+  Each match has an open approval for that day, and a purchase that was made by then.
+- A unit earns its cost less the approved price, or nothing if it already costs less.
+- A resale's credited and returned units aren't matched again. Its other units are matched unless the
+  approvals or the purchases run out, and each that's left gets a reason.
+- A return takes back just what each of its units earned, and no unit comes back twice. If it's sent
+  again, only the units beyond those that were accepted count as new.
+- A price cut takes exactly its quantity, if there are that many unclaimed units at its price. It
+  takes those that have been at that price longest.
+- Each purchase's share of the stock is worked out so that they fit every earlier report.
+- `could_still_cost` is the most that the units it counts could earn, within what's left of the limit.
+- In a model of the books, [src/ledger.stet](src/ledger.stet), no run of purchases, corrections, cuts,
+  withdrawals of cuts, approvals, amendments, resales and returns breaks the three rules in SPEC.md.
+  A unit supports at most one live claim, no live credit takes it below the approved price, each limit
+  holds, and a resale's net credit is what its unreturned units earned.
 
-## What's proved, and what's tested
+### Checked by the database
 
-No proof can see what a SQL statement does. So the proofs cover the decisions, the database checks
-what's saved, and tests cover the statements in between.
+At every commit, the database checks that live claims stay within each purchase, resale and limit,
+that each new match is supported and earns the right amount, that a return reverses what was earned,
+and that each claim's credit adds up. It won't delete a claim, a match, a return or a credit.
 
-**Proved of one line,** given the approvals, purchases, reports, matches and returns that are loaded
-for it. That the right ones are loaded, and in the order that NOTES.md gives, is only tested.
-- A resale takes no more units from a purchase than are unclaimed, and no more from an approval than
-  it has left. Each match has an open approval for that day, and a purchase made by then.
-- A unit earns its cost less the approved price, or nothing if it already costs less. So its credit
-  never takes it below that price.
-- A resale's credited and returned units aren't matched again. Its other units are all matched,
-  unless the approvals or the purchases run out. Those are used up in order.
-- Each unit of a resale that matching leaves out gets a reason that fits. `limit_reached` means that
-  the line asked for more than its open approvals had left, even if none of that was then used. Of
-  the units that they had room for, as many get `not_in_stock` as the reports kept back.
-- The purchases' shares of the stock fit every report from before the resale. The newest purchases
-  get theirs first, and a unit is left out only if a report that counted it has no allowance left.
-  That the resale then keeps to those shares is only tested.
-- A return takes back just what each of its units earned, and no unit comes back twice. The resale's
-  unmatched units come back first. The matched ones follow in order, whether or not they earned
-  anything. Returning everything takes back the whole credit.
-- When a return is sent again, the units that count as new are just those beyond what its reference
-  has had accepted, and none if its resale or day differs. That the server then settles those and no
-  others, and so never takes back more than the largest quantity sent, is only tested.
+### Only tested
 
-**Proved of a run of steps,** in a model of the books, [src/ledger.stet](src/ledger.stet). Its steps
-are purchases, corrections, price cuts and their withdrawals, approvals, amendments, resales (new or
-sent again) and returns. After any of them, in any order:
-- A purchase's live claims are within the units that were bought, and an approval's are within its
-  limit.
-- A purchase's units cost, in all, what was paid less the cuts that are recorded at the time. No live
-  credit takes a unit's cost below the approved price.
-- Each claimed unit has earned its cost less the approved price, or nothing if it costs less. The
-  exception is a unit whose price was corrected after it was matched, which keeps what it earned.
-- A correction gives all of a purchase's units the new price, and changes no match, credit or other
-  purchase. It's refused in just the two cases under "Putting a mistake right". One that's refused, or has
-  the same price, changes nothing.
-- A resale's net credit is what was earned by its matched units that haven't come back. So it's never
-  negative, and it's zero once they've all come back.
-- Withdrawing a cut changes no match, and no resale's credit. That its units get their place back,
-  and when it's refused, are only tested.
-
-The server doesn't run the ledger. They share the code that matches a resale, picks a cut's units and
-reverses a return. That they save the same rows, and refuse the same corrections, is only tested.
-The ledger takes one step at a time, and its rules hold whatever the stock reports say. It knows
-nothing of distributors, customers, products, references or deleting a purchase. So it isn't proved
-that a claim or a return that's sent twice counts only once. That's tested, and the database refuses
-a second claim with the same reference.
-
-**Also proved:**
-- A cut gets exactly its quantity of the unclaimed units at its price, if there are that many. It
-  never takes one and leaves another that reached the price on an earlier day, or on the same day by
-  a cut that was entered first. That the right units and days are loaded for it, in the order of
-  entry, is only tested.
-- `could_still_cost` is the most that any choice of units could earn, from the stock that's counted
-  and within the limit. Which stock that is, and what's left of the limit, are only tested.
-- A match or a return changes a report's allowance as NOTES.md says. That each line of a claim passes
-  that change on to the next is only tested.
-- The order for a claim's lines has each of them once. It's by date, and then as they were sent,
-  except that a return waits for its own resale if that's on the same day.
-- A claim asks the database to lock its approvals before it settles any line. That the right ones get
-  locked is only tested.
-- A claim of several lines is answered with at most 10,000 matches. That's checked after each line,
-  and that a claim within the limit is taken is only tested.
-- The queue's rule never starts a write whose distributor or approval is in use. It makes a write
-  wait only for a running or earlier one that needs the same distributor or approval, or makes a claim
-  wait because eight others are ahead of it. A write that's waiting behind a claim holds nobody up.
-  That the queue follows this rule, that each write names the right distributor and approvals, and
-  what happens between copies are only tested.
-
-**Checked by the database at every commit:**
-- Live claims stay within each purchase, each resale and each approval's shared limit.
-- A new match has the right distributor, customer, product, dates and credit. A change to its resale
-  has to fit it, and its approval can't end before the sale while it's live.
-- A purchase's costs, in all, allow for all of its cuts. No cut is changed, or deleted with its
-  purchase. Units change their cost only by a cut or a correction, and a cut's withdrawal puts them
-  back where they were.
-- Only a purchase's price can change. Its units' cost changes with it, only while it has no cuts, and
-  can't fall below the `paid` of a live match that earned credit. A match's `paid` never changes.
-- A reversal has its match's unit credit. It belongs to a return of the same resale, which reverses
-  no more units than came back.
-- Units that are added to a return have its resale and day, and count on from those that it had.
-- A claim's credit is its matches less its reversals, and is its own distributor's next in number.
-- No claim, match, return, reversal or credit is deleted.
-- The first admin has no stored token.
-
-**Only tested:**
-- Finding, ordering and saving the rows, correcting a resale, future dates, and why a return is
-  rejected. The server is compared with a model that follows each unit, over several products,
-  customers and lines, as approvals are amended and time passes. Generated requests look for a 500.
-- Which cuts can be withdrawn, and what that puts back. The model withdraws cuts too, and the
-  migration that finds where older cuts took their units from has an example.
-- Entering and withdrawing stock reports, that neither changes a credit, and the stock that's shown.
-  The model follows reports too, and after each step the saved rows are checked for a report whose
-  allowance has been passed. A script times the largest claims after three years of reports.
-- That a corrected purchase keeps its place and its share, and the `paid` and `price_cuts` that a
-  claim or a return shows. The model corrects prices too, and the migration that gives older matches
-  their `paid` has an example. A script corrects the largest purchase between the largest claims.
-- Roles, and keeping distributors apart. Every route is tried as the wrong caller. Scenes are also
-  played twice, with different purchases, prices and claims for one distributor, and another has to
-  be sent the same replies in both. It can still see how much of a shared limit is used, and from an
-  approval's id, how many were entered before it. How long a reply takes isn't compared.
-- Replacing a token. Every route is tried with one that's replaced while the request arrives, and so
-  are a claim, a report, a correction, a deletion and an amendment that are waiting for a lock.
-- Retries, and requests that arrive at once. The tests inject faults into a claim, race it with
-  other writes, and send the largest claims to two copies of the built program. While writes of each
-  kind pile up behind a claim, on its copy or another, other callers have to be answered about as
-  quickly as before.
-- `/healthz`. It's probed while the database refuses connections, is silent and comes back, and has
-  to stay 200 while 20 of the largest claims arrive at once.
+- That the server loads the right rows in the right order, keeps to the shares, and saves what it has
+  decided. The server never runs the ledger. Over random steps, it's compared with that, and with a
+  separate model that follows each unit.
+- That a claim or a return that's sent twice counts once, even after a fault or on two copies at once.
+- Future dates, why a return is rejected, correcting a resale, and when the server refuses a
+  correction, a deletion or a withdrawal.
+- Roles, replaced tokens, and keeping distributors apart. Every route is tried as the wrong caller.
+  Whether a reply's timing gives anything away isn't tested.
+- That writes which arrive at once take turns, and that those which wait don't hold up other callers.
+- `/healthz` during outages, upgrades from earlier tables, and the time that the largest claims take.
