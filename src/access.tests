@@ -9,6 +9,9 @@ import ./scene { Distributor, give_back, sale }
 
 with scenarios, Keys, KeyChecks = scene.server_keys()
 
+// For a test that calls a module's queries on a connection of its own.
+pub fn test_employee() -> Employee { Employee {} }
+
 fn set_up_distributor(name: Str) -> Customer {
   distributor = scene.add_distributor(name)
   staff = ["admin", "sales", "billing"].map(role => scene.add_account("{name}-{role}", role))
