@@ -62,9 +62,35 @@ fn replanned() -> List<Text> {
   }
 }
 
-test "where nobody has reported, Postgres doesn't plan a statement for each approval" {
-  with_approvals([none], () => {
-    expect scene.could_still_cost() == "9000.00"
+// Returns what an approval could still cost, and expects Postgres to keep its plans.
+fn cost_with_kept_plans(reports: [Int?]) -> Text {
+  var cost = ""
+  with_approvals(reports, () => {
+    cost = scene.could_still_cost()
     expect replanned() == []
   })
+
+  cost
+}
+
+fn times(count: Size, report: Int?) -> List<Int?> { List.filled(count, report) }
+
+test cost_with_kept_plans {
+  times(1, none)                  => "9000.00"
+  times(10, none)                 => "90000.00"
+  times(50, none)                 => "450000.00"
+  times(1, 3000)                  => "9000.00"
+  times(5, 1650) + times(5, none) => "69750.00"
+  times(10, 1650)                 => "49500.00"
+}
+
+type OnHand = Int where 0 <= it <= 4000
+type Reports = List<OnHand?> where 1 <= it.size <= 12
+
+test "whoever has reported, Postgres doesn't plan a statement for each approval" (
+  reports: Reports,
+) {
+  set_time_limit(5m)
+  units = reports.sum(report => min(report else 3000, 3000))
+  expect cost_with_kept_plans(reports.map(report => report.map(n => Int(n)))) == "{3 * units}.00"
 }
