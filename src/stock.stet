@@ -125,11 +125,22 @@ pub fn supplies(
   most: Units,
 ) -> List<Supply> {
   lots = unclaimed(all_lots, sku, bought_by)
+
+  // Those with no cutoff are read in one scan, which is faster than a lookup for each. If that's
+  // everyone, the longer statement below would only cost more to plan and to run.
   unlimited = distributor_ids.filter(id => not cutoffs.has(id))
+  if cutoffs.is_empty() {
+    return tx.all<Supply>("""
+      select cost, least(sum(units - claimed), {most}) as units
+      from {lots} where distributor_id = any({unlimited}) group by cost
+      """)
+  }
+
   starts = cutoffs.values().map(cutoff => shares.start_of(cutoff))
   (days, ids) = (starts.map(start => start.purchased_on), starts.map(start => start.purchase_id))
 
-  // Those with no cutoff are read in one scan, which is faster than a lookup for each.
+  // Each of unnest's lists is in a subquery, which hides its size. If Postgres saw that they were
+  // short, it would plan this again for each approval, and that takes longer than running it.
   dearest_first = tx.all<AtCost>("""
     select start_id, cost, least(sum(units), {most}) as units
     from (
@@ -137,8 +148,9 @@ pub fn supplies(
       from {lots} where distributor_id = any({unlimited}) group by cost
       union all
       select case when purchase_id = start.id then start.id end, cost, units - claimed
-      from unnest({cutoffs.keys()}::bigint[], {days}::date[], {ids}::bigint[])
-          as start (distributor_id, day, id),
+      from unnest(
+          (select {cutoffs.keys()}::bigint[]), (select {days}::date[]), (select {ids}::bigint[])
+        ) as start (distributor_id, day, id),
         lateral (
           select purchase_id, cost, units, claimed from {lots}
           where lot.distributor_id = start.distributor_id
